@@ -1,0 +1,4 @@
+stem,form,gloss
+walk,pira,walk
+sing,ombe,sing
+sleep,zub,be asleep

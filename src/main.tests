@@ -1,0 +1,40 @@
+// These tests run the real main on a simulated network and clock.
+import server/scenarios { checkpoint, send_sigterm, udp_connect_to, write_bytes }
+
+with scenarios
+
+const stems: [u8] = embed "../example/stems.csv"
+
+fn with_server(scenario: fn()) {
+  scenarios.run(
+    main,
+    settings: ["--listen", "127.0.0.1:8090", "--tables", "tables"],
+    files: [("tables/stems.csv", stems)],
+    scenario,
+  )
+}
+
+// Returns the reply, which is empty if none came.
+fn ask(device: Str, request: Str) -> Text {
+  udp_connect_to(device, 8090)
+  write_bytes(device, request, 1s).bytes().utf8_lossy()
+}
+
+test "a device asks for a form" {
+  with_server(() => {
+    expect ask("tablet", `{"build":"walk"}`) == `{"word":"pira"}`
+    expect ask("tablet", `{"build":"fly"}`) == `{"error":"unknown_stem"}`
+  })
+}
+
+test "a datagram that isn't a request gets no reply" {
+  with_server(() => { expect ask("tablet", "hello") == "" })
+}
+
+test "it stops at once when it's told to" {
+  with_server(() => {
+    since = checkpoint()
+    send_sigterm()
+    expect since.exit_codes() == [0] and checkpoint().at - since.at < 1000
+  })
+}
