@@ -6,6 +6,7 @@ import cli
 import io
 import net
 import serving
+import system
 import tasks
 import ./grammar { Grammar }
 import ./protocol
@@ -49,7 +50,9 @@ fn serve(socket: net.Socket, grammar: Grammar) -> Bool {
 
 fn main() -> u8 {
   options = cli.read<Options>("verb-pieces") catch e { return cli.report(e) }
-  grammar = tables.load(options.tables.path()) catch e { return io.report(2, "verb-pieces: {e}") }
+  grammar = tables.load(options.tables.path()) catch mistake {
+    return io.report(2, "verb-pieces: {system.unquoted_line(mistake.text())}")
+  }
 
   _serving = serving.begin()
   socket = net.listen_udp(options.listen.host, options.listen.port) catch e {

@@ -1,5 +1,5 @@
 // These tests run the real main on a simulated network and clock.
-import server/scenarios { checkpoint, send_sigterm, udp_connect_to, write_bytes }
+import server/scenarios { checkpoint, run_command, send_sigterm, udp_connect_to, write_bytes }
 
 with scenarios
 
@@ -36,5 +36,13 @@ test "it stops at once when it's told to" {
     since = checkpoint()
     send_sigterm()
     expect since.exit_codes() == [0] and checkpoint().at - since.at < 1000
+  })
+}
+
+test "it doesn't start without its tables" {
+  scenarios.run(main, autostart: false, () => {
+    ended = run_command("--listen 127.0.0.1:8090 --tables tables")
+    expect ended.exit_code == 2 and ended.stdout == ""
+    expect ended.stderr.contains(`"tables/stems.csv": no such file or folder`)
   })
 }

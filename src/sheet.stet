@@ -1,0 +1,102 @@
+// Reads one CSV table, and words its mistakes for the person who keeps it in a spreadsheet.
+import csv
+import unicode
+import ./spelling
+
+// `place` is a file's name, and the row if there is one.
+pub data Mistake { place: Text, problem: Text }
+
+pub Mistake is Shown {
+  fn text(self) -> Text { "{@place}: {@problem}" }
+}
+
+// A table's file, the columns that it must have, and the others that it may.
+pub data Layout { file: Text, columns: List<Text>, optional_columns: List<Text> = [] }
+
+pub type Row { place: Text, cells: Map<Text, Text> }
+
+// Every table may have this column, which is only for its keepers.
+const notes_column = "notes"
+
+// An unknown column is refused, since a misspelled one would otherwise be silently ignored.
+fn Layout.check_header(self, header: [Text]) {
+  for column in @columns {
+    if not header.has(column) {
+      fail Mistake { place: @file, problem: "the column \"{column}\" is missing" }
+    }
+  }
+
+  for column in header {
+    if column == "" or column == notes_column { continue }
+    if not @columns.has(column) and not @optional_columns.has(column) {
+      fail Mistake { place: @file, problem: "the column \"{column}\" isn't known" }
+    }
+
+    if header.count(other => other == column) > 1 {
+      fail Mistake { place: @file, problem: "the column \"{column}\" is there twice" }
+    }
+  }
+}
+
+// Returns the rows below the header, without the blank ones.
+pub fn Layout.rows(self, text: Str) -> List<Row> {
+  var reader = csv.reader(text, ','), header = List<Text>(), rows = List<Row>()
+  while reader.next() catch e { fail Mistake { place: @file, problem: "{e}" } } {
+    cells = reader.row.map(cell => copy unicode.trim(cell))
+    if cells.all(cell => cell == "") { continue }
+    if header.is_empty() {
+      header = cells.map(cell => cell.lower_ascii())
+      continue
+    }
+
+    var row = Row { place: "{@file}, row {reader.row_number}", cells: Map() }
+    for at, cell in cells {
+      if header.get(at) is some(column) and column != "" {
+        row.cells[column] = cell
+      } else if cell != "" {
+        fail row.mistake("\"{cell}\" isn't under a column's name")
+      }
+    }
+
+    rows.push(row)
+  }
+
+  @check_header(header)
+  rows
+}
+
+pub fn Row.mistake(self, problem: Str) -> Mistake { Mistake { place: @place, problem } }
+
+// A column that the table leaves out counts as blank.
+pub fn Row.text(self, column: Str) -> Text { @cells.get(column) else "" }
+
+pub fn Row.required_text(self, column: Str) -> Text {
+  text = @text(column)
+  if text == "" { fail @mistake("\"{column}\" is blank") }
+  text
+}
+
+// A name has no spaces, so that a cell can list several.
+pub fn Row.name(self, column: Str) -> Text {
+  name = spelling.normalize(@required_text(column))
+  if unicode.words(name).size != 1 { fail @mistake("the name \"{name}\" can't have spaces") }
+  name
+}
+
+// Checks text that becomes part of a word. Such parts can be put side by side, and the word is
+// still in its normal spelling, so a device can send it back as it is.
+pub fn Row.check_sounds(self, sounds: Str) {
+  if sounds.char_list().any(c => c == '-' or c.is_space()) {
+    fail @mistake("write \"{sounds}\" without hyphens or spaces")
+  }
+
+  if spelling.starts_with_accent(sounds) {
+    fail @mistake("\"{sounds}\" begins with an accent that has no letter")
+  }
+}
+
+pub fn Row.sounds(self, column: Str) -> Text {
+  sounds = spelling.normalize(@text(column))
+  @check_sounds(sounds)
+  sounds
+}

@@ -1,0 +1,29 @@
+const layout: Layout = Layout { file: "t.csv", columns: ["name"], optional_columns: ["form"] }
+
+fn shown(text: Str) -> Text {
+  layout.rows(text).map(row => "{row.name("name")}={row.sounds("form")}").join(" ") catch e {
+    "{e}"
+  }
+}
+
+test "a table is read as a spreadsheet saves it" {
+  expect shown("\u{feff}Form, Name ,notes,\r\n Pira ,walk,\"a, b\",\r\n,,,\r\n,now\r\n")
+    == "walk=pira now="
+  expect shown("name\nwalk") == "walk="
+}
+
+test "a mistake in the header is named" {
+  expect shown("") == `t.csv: the column "name" is missing`
+  expect shown("name,from\n") == `t.csv: the column "from" isn't known`
+  expect shown("name,form,form\n") == `t.csv: the column "form" is there twice`
+}
+
+test "a mistake in a row has the number that the spreadsheet shows" {
+  expect shown("name,form\n\n,pira") == `t.csv, row 3: "name" is blank`
+  expect shown("name\nbe asleep") == `t.csv, row 2: the name "be asleep" can't have spaces`
+  expect shown("name\nwalk,pira") == `t.csv, row 2: "pira" isn't under a column's name`
+  expect shown("name,form\ni,zo-") == `t.csv, row 2: write "zo-" without hyphens or spaces`
+  expect shown("name,form\ni,z\u{a0}o").contains("without hyphens or spaces")
+  expect shown("name,form\ni,\u{301}a").contains("an accent that has no letter")
+  expect shown("name\n\"walk").starts_with("t.csv: ")
+}

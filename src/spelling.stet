@@ -1,0 +1,26 @@
+// One spelling for what different keyboards type in different ways.
+import unicode
+
+// Ignores case, spaces at the ends, how an accent was typed, and which apostrophe was. Accents
+// themselves count, since they mark tone. This folds case rather than lowering it, which would turn
+// the syllabary into its rarely used small letters.
+pub fn normalize(text: Str) -> Text {
+  folded = unicode.fold_simple(unicode.nfd(unicode.trim(text)))
+  unicode.nfc(folded).replace("’", "'").replace("‘", "'").replace("ʼ", "'")
+}
+
+// Returns true if the text begins with an accent that belongs to the letter before it.
+pub fn starts_with_accent(text: Str) -> Bool {
+  (first, _) = text.decode_char(0) else return false
+  unicode.category(first) is :nonspacing_mark | :spacing_mark | :enclosing_mark
+}
+
+expect normalize(" Pi\u{301}RA\n") == "p\u{ed}ra"
+expect normalize("zo’a") == "zo'a"
+expect normalize("\u{13a0}\u{ab70}") == "\u{13a0}\u{13a0}"
+expect starts_with_accent("\u{301}a")
+expect not starts_with_accent("\u{e1}") and not starts_with_accent("")
+
+test "normalizing twice changes nothing more" (text: Text) {
+  expect normalize(normalize(text)) == normalize(text)
+}
