@@ -50,7 +50,7 @@ fn serve(socket: net.Socket, grammar: Grammar) -> Bool {
 
 fn main() -> u8 {
   options = cli.read<Options>("verb-pieces") catch e { return cli.report(e) }
-  grammar = tables.load(options.tables.path()) catch mistake {
+  grammar = tables.read_folder(options.tables.path()).grammar() catch mistake {
     return io.report(2, "verb-pieces: {system.unquoted_line(mistake.text())}")
   }
 

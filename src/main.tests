@@ -3,13 +3,13 @@ import server/scenarios { checkpoint, run_command, send_sigterm, udp_connect_to,
 
 with scenarios
 
-const stems: [u8] = embed "../example/stems.csv"
+const example_files = embed "../example/"
 
 fn with_server(scenario: fn()) {
   scenarios.run(
     main,
-    settings: ["--listen", "127.0.0.1:8090", "--tables", "tables"],
-    files: [("tables/stems.csv", stems)],
+    settings: ["--listen", "127.0.0.1:8090", "--tables", "."],
+    files: example_files,
     scenario,
   )
 }
@@ -22,8 +22,8 @@ fn ask(device: Str, request: Str) -> Text {
 
 test "a device asks for a form" {
   with_server(() => {
-    expect ask("tablet", `{"build":"walk"}`) == `{"word":"pira"}`
-    expect ask("tablet", `{"build":"fly"}`) == `{"error":"unknown_stem"}`
+    expect ask("tablet", `{"build":"walk","meanings":["i","future"]}`).contains(`"zopirapu"`)
+    expect ask("tablet", `{"build":"fly"}`).starts_with(`{"error":"unknown_stem"`)
   })
 }
 
@@ -43,6 +43,6 @@ test "it doesn't start without its tables" {
   scenarios.run(main, autostart: false, () => {
     ended = run_command("--listen 127.0.0.1:8090 --tables tables")
     expect ended.exit_code == 2 and ended.stdout == ""
-    expect ended.stderr.contains(`"tables/stems.csv": no such file or folder`)
+    expect ended.stderr.contains(`"tables/slots.csv": no such file or folder`)
   })
 }

@@ -1,9 +1,18 @@
-// Reads the tables that a language program keeps as CSV files.
+// Reads the tables that a language program keeps as CSV files, and refuses any with a mistake.
 import io
-import ./grammar { Grammar, Stem }
-import ./sheet { Layout, Mistake }
+import ./grammar { Entry, Grammar, Slot, stem_slot }
+import ./sheet { Layout, Mistake, Row }
 
+const slots_layout: Layout = Layout { file: "slots.csv", columns: ["slot", "required"] }
 const stems_layout: Layout = Layout { file: "stems.csv", columns: ["stem", "form", "gloss"] }
+
+const affixes_layout: Layout = Layout {
+  file: "affixes.csv",
+  columns: ["slot", "meaning", "form", "gloss"],
+}
+
+// The text of each table.
+pub data Tables { slots: Text, stems: Text, affixes: Text }
 
 fn read_table(folder: Path, layout: Layout) -> Text {
   io.read_text("{folder}/{layout.file}") catch e {
@@ -11,11 +20,73 @@ fn read_table(folder: Path, layout: Layout) -> Text {
   }
 }
 
-pub fn load(folder: Path) -> Grammar {
-  var stems = Map<Text, Stem>()
-  for row in stems_layout.rows(read_table(folder, stems_layout)) {
-    stems[row.name("stem")] = Stem { form: row.sounds("form"), gloss: row.required_text("gloss") }
+pub fn read_folder(folder: Path) -> Tables {
+  Tables {
+    slots: read_table(folder, slots_layout),
+    stems: read_table(folder, stems_layout),
+    affixes: read_table(folder, affixes_layout),
+  }
+}
+
+// Returns the slots by name and in order, still empty.
+fn parse_slots(text: Str) -> Map<Text, Slot> {
+  var slots = Map<Text, Slot>()
+  for row in slots_layout.rows(text) {
+    name = row.name("slot")
+    if slots.has(name) { fail row.mistake("the slot \"{name}\" is there twice") }
+    is_required = match row.name("required") {
+      "yes" => true
+      "no" => false
+      else => fail row.mistake("\"required\" has to be yes or no")
+    }
+
+    if name == stem_slot and not is_required { fail row.mistake("the stem is always required") }
+    slots[name] = Slot { name, is_required, entries: [] }
   }
 
-  Grammar { stems }
+  if not slots.has(stem_slot) {
+    fail Mistake { place: slots_layout.file, problem: "one slot has to be named \"{stem_slot}\"" }
+  }
+
+  slots
+}
+
+// A row of stems.csv or of affixes.csv.
+data EntryRow { slot: Text, name: Text, row: Row }
+
+fn Tables.entry_rows(self) -> List<EntryRow> {
+  var rows = List<EntryRow>()
+  for row in stems_layout.rows(@stems) {
+    _ = row.required_text("form")  // Only an affix may be silent.
+    rows.push(EntryRow { slot: stem_slot, name: row.name("stem"), row })
+  }
+
+  for row in affixes_layout.rows(@affixes) {
+    slot = row.name("slot")
+    if slot == stem_slot { fail row.mistake("stems go in {stems_layout.file}") }
+    rows.push(EntryRow { slot, name: row.name("meaning"), row })
+  }
+
+  rows
+}
+
+fn parse_entry(name: Str, rows: [EntryRow]) -> Entry {
+  if rows.size > 1 {
+    fail rows[1].row.mistake("the name \"{name}\" is already used")
+  }
+
+  first = rows[0].row
+  Entry { name, gloss: first.required_text("gloss"), form: first.sounds("form") }
+}
+
+pub fn Tables.grammar(self) -> Grammar {
+  var slots = parse_slots(@slots)
+  for name, rows in @entry_rows().group_by(row => row.name) {
+    first = rows[0]
+    edit slot =
+      slots.get(first.slot) else fail first.row.mistake("there's no slot named \"{first.slot}\"")
+    slot.entries.push(parse_entry(name, rows))
+  }
+
+  Grammar(slots.values())
 }

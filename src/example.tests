@@ -1,0 +1,10 @@
+// The invented vocabulary in example/, for other tests to use.
+import ./tables { Tables }
+
+const slots: [u8] = embed "../example/slots.csv"
+const stems: [u8] = embed "../example/stems.csv"
+const affixes: [u8] = embed "../example/affixes.csv"
+
+pub fn example() -> Tables {
+  Tables { slots: slots.utf8_lossy(), stems: stems.utf8_lossy(), affixes: affixes.utf8_lossy() }
+}

@@ -1,0 +1,34 @@
+import ./example { example }
+
+fn mistake_in(tables: Tables) -> Text {
+  _ = tables.grammar() catch mistake { return "{mistake}" }
+  "none"
+}
+
+fn slots_mistake(rows: Str) -> Text {
+  mistake_in(Tables { ..example(), slots: "slot,required\n{rows}" })
+}
+
+fn stems_mistake(rows: Str) -> Text {
+  mistake_in(Tables { ..example(), stems: "stem,form,gloss\n{rows}" })
+}
+
+fn affixes_mistake(rows: Str) -> Text {
+  mistake_in(Tables { ..example(), affixes: "slot,meaning,form,gloss\n{rows}" })
+}
+
+test "mistakes in the slots" {
+  expect slots_mistake("person,yes") == `slots.csv: one slot has to be named "stem"`
+  expect slots_mistake("stem,no") == "slots.csv, row 2: the stem is always required"
+  expect slots_mistake("stem,maybe") == `slots.csv, row 2: "required" has to be yes or no`
+  expect slots_mistake("stem,yes\nStem,yes") == `slots.csv, row 3: the slot "stem" is there twice`
+}
+
+test "mistakes in the stems and affixes" {
+  expect stems_mistake("walk,,walk") == `stems.csv, row 2: "form" is blank`
+  expect stems_mistake("walk,pira,") == `stems.csv, row 2: "gloss" is blank`
+  expect affixes_mistake("mood,may,po,may") == `affixes.csv, row 2: there's no slot named "mood"`
+  expect affixes_mistake("stem,fly,po,fly") == "affixes.csv, row 2: stems go in stems.csv"
+  expect affixes_mistake("tense,walk,po,walk")
+    == `affixes.csv, row 2: the name "walk" is already used`
+}
