@@ -4,8 +4,16 @@ import json { Json }
 // The name of the slot that holds the stems. Prefixes come before it, and suffixes after.
 pub const stem_slot = "stem"
 
-// A stem or an affix. An affix's name is the meaning that a device asks for.
-pub data Entry { name: Text, gloss: Text, form: Text }
+// A label is the name of an entry, of a class or of a slot. A condition asks that some piece of the
+// word has that label, or that none does.
+pub data Condition { label: Text, is_present: Bool }
+
+// One form of an entry (an allomorph), and when it's used.
+pub data Shape { form: Text, conditions: List<Condition> }
+
+// A stem or an affix. An affix's name is the meaning that a device asks for. A word uses the first
+// shape whose conditions all hold.
+pub data Entry { name: Text, gloss: Text, labels: List<Text>, shapes: List<Shape> }
 
 // A position in the word, which at most one of its entries fills.
 pub data Slot { name: Text, is_required: Bool, entries: List<Entry> }
@@ -27,6 +35,7 @@ pub type BuildError =
   | unknown_meaning(Text)
   | conflicting_meanings(first: Text, second: Text)
   | missing_meaning(slot: Text)
+  | no_form(entry: Text)
 
 pub BuildError is Shown {
   fn text(self) -> Text {
@@ -35,6 +44,7 @@ pub BuildError is Shown {
       :unknown_meaning(name) => "there's no meaning named \"{name}\""
       :conflicting_meanings(first, second) => "\"{first}\" and \"{second}\" fill the same slot"
       :missing_meaning(slot) => "the slot \"{slot}\" needs a meaning"
+      :no_form(entry) => "the tables have no form of \"{entry}\" for this word"
     }
   }
 }
@@ -71,14 +81,42 @@ pub fn Grammar.recipe(self, stem: Str, meanings: [Text]) -> Recipe fails BuildEr
   recipe
 }
 
-pub fn Grammar.generate(self, recipe: Recipe) -> Breakdown fails BuildError {
+fn Grammar.labels(self, recipe: Recipe) -> List<Text> {
+  var labels = List<Text>()
+  for at, slot in @slots {
+    if recipe[at] is some(chosen) { labels.extend(slot.entries[chosen].labels) }
+  }
+
+  labels
+}
+
+fn Shape.suits(self, labels: [Text]) -> Bool {
+  @conditions.all(condition => labels.has(condition.label) == condition.is_present)
+}
+
+// Returns what this slot adds to a word whose pieces have these labels.
+fn Slot.choose_form(self, choice: Size?, labels: [Text]) -> Text fails BuildError {
+  if choice is none and @is_required { fail :missing_meaning(@name) }
+  entry = @entries[choice else return ""]
+  shape = entry.shapes.first_where(shape => shape.suits(labels)) else fail :no_form(entry.name)
+  shape.form
+}
+
+// Puts together the word that has these forms, one for each slot.
+fn Grammar.assemble(self, recipe: Recipe, forms: [Text]) -> Breakdown {
   var word = "", pieces = List<Piece>()
   for at, slot in @slots {
-    if recipe[at] is none and slot.is_required { fail :missing_meaning(slot.name) }
     entry = slot.entries[recipe[at] else continue]
-    word += entry.form
-    pieces.push(Piece { slot: slot.name, name: entry.name, gloss: entry.gloss, form: entry.form })
+    word += forms[at]
+    pieces.push(Piece { slot: slot.name, name: entry.name, gloss: entry.gloss, form: forms[at] })
   }
 
   Breakdown { word, pieces }
+}
+
+pub fn Grammar.generate(self, recipe: Recipe) -> Breakdown fails BuildError {
+  labels = @labels(recipe)
+  var forms = List<Text>()
+  for at, slot in @slots { forms.push(slot.choose_form(recipe[at], labels)) }
+  @assemble(recipe, forms)
 }

@@ -25,3 +25,13 @@ test "meanings that make no word are refused" {
   expect generated("walk", "i you past") fails BuildError.conflicting_meanings("i", "you")
   expect generated("walk", "i") fails BuildError.missing_meaning("tense")
 }
+
+test "an affix's form can depend on the stem's class, and a stem's on the meaning" {
+  expect generated("sleep", "i present").word == "arzub"
+  expect generated("eat", "i future").word == "zofepu"
+  expect generated("eat", "i past").word == "zofarnef"
+}
+
+test "a word isn't guessed when none of an entry's forms suits it" {
+  expect generated("sleep", "i again past") fails BuildError.no_form("again")
+}

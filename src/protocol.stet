@@ -14,6 +14,7 @@ type ErrorCode =
   | unknown_meaning
   | conflicting_meanings
   | missing_meaning
+  | no_form
 
 data Refusal is Json { id: Int?, error: ErrorCode, message: Text }
 
@@ -22,6 +23,7 @@ table code_of(reason: BuildError) -> ErrorCode {
   :unknown_meaning(_)         => :unknown_meaning
   :conflicting_meanings(_, _) => :conflicting_meanings
   :missing_meaning(_)         => :missing_meaning
+  :no_form(_)                 => :no_form
 }
 
 fn refuse(id: Int?, error: ErrorCode, message: Str) -> Text {

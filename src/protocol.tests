@@ -18,6 +18,7 @@ test "a refusal has a code for the device and a message for the learner" {
   expect error_of(`{"build":"walk","meanings":["we"]}`) == :unknown_meaning
   expect error_of(`{"build":"walk","meanings":["i","you"]}`) == :conflicting_meanings
   expect error_of(`{"build":"walk"}`) == :missing_meaning
+  expect error_of(`{"build":"sleep","meanings":["i","again","past"]}`) == :no_form
 }
 
 test "a malformed request is refused, and keeps its id" {

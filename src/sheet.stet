@@ -76,11 +76,25 @@ pub fn Row.required_text(self, column: Str) -> Text {
   text
 }
 
-// A name has no spaces, so that a cell can list several.
+// Returns the items of a cell that lists them with spaces between.
+pub fn Row.list(self, column: Str) -> List<Text> {
+  unicode.words(@text(column)).map(word => spelling.normalize(word))
+}
+
+pub fn Row.names(self, column: Str) -> List<Text> {
+  names = @list(column)
+  if names.first_where(name => name.starts_with("!")) is some(name) {
+    fail @mistake("the name \"{name}\" can't begin with !, which means \"not\"")
+  }
+
+  names
+}
+
 pub fn Row.name(self, column: Str) -> Text {
-  name = spelling.normalize(@required_text(column))
-  if unicode.words(name).size != 1 { fail @mistake("the name \"{name}\" can't have spaces") }
-  name
+  text = @required_text(column)
+  names = @names(column)
+  if names.size != 1 { fail @mistake("the name \"{text}\" can't have spaces") }
+  names[0]
 }
 
 // Checks text that becomes part of a word. Such parts can be put side by side, and the word is

@@ -1,14 +1,20 @@
 // Reads the tables that a language program keeps as CSV files, and refuses any with a mistake.
 import io
-import ./grammar { Entry, Grammar, Slot, stem_slot }
+import ./grammar { Condition, Entry, Grammar, Shape, Slot, stem_slot }
 import ./sheet { Layout, Mistake, Row }
 
 const slots_layout: Layout = Layout { file: "slots.csv", columns: ["slot", "required"] }
-const stems_layout: Layout = Layout { file: "stems.csv", columns: ["stem", "form", "gloss"] }
+
+const stems_layout: Layout = Layout {
+  file: "stems.csv",
+  columns: ["stem", "form", "gloss"],
+  optional_columns: ["classes", "when"],
+}
 
 const affixes_layout: Layout = Layout {
   file: "affixes.csv",
   columns: ["slot", "meaning", "form", "gloss"],
+  optional_columns: ["classes", "when"],
 }
 
 // The text of each table.
@@ -70,22 +76,65 @@ fn Tables.entry_rows(self) -> List<EntryRow> {
   rows
 }
 
-fn parse_entry(name: Str, rows: [EntryRow]) -> Entry {
-  if rows.size > 1 {
-    fail rows[1].row.mistake("the name \"{name}\" is already used")
+fn EntryRow.labels(self) -> List<Text> { [@name, @slot] + @row.names("classes") }
+
+// A misspelled label would silently never match.
+fn check_label(row: Row, label: Str, known_labels: Set<Text>) {
+  if not known_labels.has(label) {
+    fail row.mistake("\"{label}\" isn't a stem, a meaning, a class or a slot")
+  }
+}
+
+fn parse_shape(row: Row, known_labels: Set<Text>) -> Shape {
+  conditions = row.list("when").map(word => {
+    label = word.trim_prefix("!")
+    check_label(row, label, known_labels)
+    Condition { label, is_present: not word.starts_with("!") }
+  })
+
+  Shape { form: row.sounds("form"), conditions }
+}
+
+// An entry's later rows only add shapes. They may repeat its gloss and classes, or leave them
+// blank.
+fn EntryRow.check_continues(self, first: EntryRow) {
+  if @slot != first.slot {
+    fail @row.mistake("the name \"{@name}\" is already used in the slot \"{first.slot}\"")
   }
 
-  first = rows[0].row
-  Entry { name, gloss: first.required_text("gloss"), form: first.sounds("form") }
+  for column in ["gloss", "classes"] {
+    if @row.text(column) != "" and @row.text(column) != first.row.text(column) {
+      fail @row.mistake("\"{column}\" differs from the first row of \"{@name}\"")
+    }
+  }
+}
+
+fn parse_entry(rows: [EntryRow], known_labels: Set<Text>) -> Entry {
+  first = rows[0]
+  var shapes = List<Shape>()
+  for entry_row in rows {
+    entry_row.check_continues(first)
+    shape = parse_shape(entry_row.row, known_labels)
+    if shapes.any(earlier => earlier.conditions.all(each => shape.conditions.has(each))) {
+      fail entry_row.row.mistake("an earlier row of \"{first.name}\" is always used instead")
+    }
+
+    shapes.push(shape)
+  }
+
+  gloss = first.row.required_text("gloss")
+  Entry { name: first.name, gloss, labels: first.labels(), shapes }
 }
 
 pub fn Tables.grammar(self) -> Grammar {
   var slots = parse_slots(@slots)
-  for name, rows in @entry_rows().group_by(row => row.name) {
+  entry_rows = @entry_rows()
+  known_labels = Set.of(slots.keys() + entry_rows.flat_map(row => row.labels()))
+  for _, rows in entry_rows.group_by(row => row.name) {
     first = rows[0]
     edit slot =
       slots.get(first.slot) else fail first.row.mistake("there's no slot named \"{first.slot}\"")
-    slot.entries.push(parse_entry(name, rows))
+    slot.entries.push(parse_entry(rows, known_labels))
   }
 
   Grammar(slots.values())

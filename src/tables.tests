@@ -10,11 +10,11 @@ fn slots_mistake(rows: Str) -> Text {
 }
 
 fn stems_mistake(rows: Str) -> Text {
-  mistake_in(Tables { ..example(), stems: "stem,form,gloss\n{rows}" })
+  mistake_in(Tables { ..example(), stems: "stem,form,gloss,classes,when\n{rows}" })
 }
 
 fn affixes_mistake(rows: Str) -> Text {
-  mistake_in(Tables { ..example(), affixes: "slot,meaning,form,gloss\n{rows}" })
+  mistake_in(Tables { ..example(), affixes: example().affixes + rows })
 }
 
 test "mistakes in the slots" {
@@ -27,8 +27,21 @@ test "mistakes in the slots" {
 test "mistakes in the stems and affixes" {
   expect stems_mistake("walk,,walk") == `stems.csv, row 2: "form" is blank`
   expect stems_mistake("walk,pira,") == `stems.csv, row 2: "gloss" is blank`
-  expect affixes_mistake("mood,may,po,may") == `affixes.csv, row 2: there's no slot named "mood"`
-  expect affixes_mistake("stem,fly,po,fly") == "affixes.csv, row 2: stems go in stems.csv"
+  expect affixes_mistake("mood,may,po,may") == `affixes.csv, row 11: there's no slot named "mood"`
+  expect affixes_mistake("stem,fly,po,fly") == "affixes.csv, row 11: stems go in stems.csv"
   expect affixes_mistake("tense,walk,po,walk")
-    == `affixes.csv, row 2: the name "walk" is already used`
+    == `affixes.csv, row 11: the name "walk" is already used in the slot "stem"`
+}
+
+test "mistakes in an entry with several forms" {
+  expect stems_mistake("eat,fe,eat,state,pst")
+    == `stems.csv, row 2: "pst" isn't a stem, a meaning, a class or a slot`
+  expect stems_mistake("eat,fe,eat,state,\neat,farn,,,past")
+    == `stems.csv, row 3: an earlier row of "eat" is always used instead`
+  expect stems_mistake("eat,farn,eat,state,past\neat,fe,dine")
+    == `stems.csv, row 3: "gloss" differs from the first row of "eat"`
+  expect stems_mistake("eat,farn,eat,,past\neat,fe,,state")
+    == `stems.csv, row 3: "classes" differs from the first row of "eat"`
+  expect stems_mistake("eat,fe,eat,!state").contains("can't begin with !")
+  expect stems_mistake("eat,farn,eat,state,past\neat,fe,eat,state") == "none"
 }
