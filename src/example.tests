@@ -4,7 +4,13 @@ import ./tables { Tables }
 const slots: [u8] = embed "../example/slots.csv"
 const stems: [u8] = embed "../example/stems.csv"
 const affixes: [u8] = embed "../example/affixes.csv"
+const rules: [u8] = embed "../example/rules.csv"
 
 pub fn example() -> Tables {
-  Tables { slots: slots.utf8_lossy(), stems: stems.utf8_lossy(), affixes: affixes.utf8_lossy() }
+  Tables {
+    slots: slots.utf8_lossy(),
+    stems: stems.utf8_lossy(),
+    affixes: affixes.utf8_lossy(),
+    rules: rules.utf8_lossy(),
+  }
 }

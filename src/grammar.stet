@@ -1,5 +1,6 @@
 // The pieces that words are made of, and how a word is generated from them.
 import json { Json }
+import ./joining { Change, Rule, Side }
 
 // The name of the slot that holds the stems. Prefixes come before it, and suffixes after.
 pub const stem_slot = "stem"
@@ -23,9 +24,14 @@ pub type Recipe = List<Size?>
 
 data Place { slot: Size, entry: Size }
 
-pub type Grammar { pub readonly slots: List<Slot>, places: Map<Text, Place> }
+pub type Grammar {
+  pub readonly slots: List<Slot>,
+  pub readonly rules: List<Rule>,
+  places: Map<Text, Place>,
+}
 
-pub data Piece { slot: Text, name: Text, gloss: Text, form: Text }
+// `change` is what happened where this piece met the ones before it.
+pub data Piece { slot: Text, name: Text, gloss: Text, form: Text, change: Change? = none }
 pub Piece is Json
 
 pub data Breakdown { word: Text, pieces: List<Piece> }
@@ -50,7 +56,7 @@ pub BuildError is Shown {
 }
 
 // No two entries may have the same name.
-pub fn Grammar.new(take slots: List<Slot>) -> Grammar {
+pub fn Grammar.new(take slots: List<Slot>, take rules: List<Rule>) -> Grammar {
   var places = Map<Text, Place>()
   for slot_at, slot in slots {
     for entry_at, entry in slot.entries {
@@ -58,7 +64,7 @@ pub fn Grammar.new(take slots: List<Slot>) -> Grammar {
     }
   }
 
-  Grammar { slots, places }
+  Grammar { slots, rules, places }
 }
 
 // The meanings may be in any order.
@@ -104,11 +110,22 @@ fn Slot.choose_form(self, choice: Size?, labels: [Text]) -> Text fails BuildErro
 
 // Puts together the word that has these forms, one for each slot.
 fn Grammar.assemble(self, recipe: Recipe, forms: [Text]) -> Breakdown {
-  var word = "", pieces = List<Piece>()
+  var word = "", pieces = List<Piece>(), left_labels = List<Text>()
   for at, slot in @slots {
     entry = slot.entries[recipe[at] else continue]
-    word += forms[at]
-    pieces.push(Piece { slot: slot.name, name: entry.name, gloss: entry.gloss, form: forms[at] })
+    form = forms[at]
+    left = Side { sounds: word, labels: left_labels }
+    joined = joining.join(@rules, left, Side { sounds: form, labels: entry.labels })
+    pieces.push(Piece {
+      slot: slot.name,
+      name: entry.name,
+      gloss: entry.gloss,
+      form,
+      change: joined.change,
+    })
+
+    word = joined.word
+    if form != "" { left_labels = entry.labels }
   }
 
   Breakdown { word, pieces }

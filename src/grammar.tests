@@ -7,7 +7,7 @@ fn generated(stem: Str, meanings: Str) -> Breakdown {
 
 test "pieces go in the order of the slots, whatever order the meanings came in" {
   built = generated("sing", each("not you again future", "future again you not you"))
-  expect built.word == "biruombereppu"
+  expect built.word == "birombereppu"
   expect built.pieces.map(piece => piece.name) == ["not", "you", "sing", "again", "future"]
 }
 
@@ -34,4 +34,22 @@ test "an affix's form can depend on the stem's class, and a stem's on the meanin
 
 test "a word isn't guessed when none of an entry's forms suits it" {
   expect generated("sleep", "i again past") fails BuildError.no_form("again")
+}
+
+test "each sound change is shown on the piece that was being joined" {
+  built = generated("walk", "not they past")
+  expect built.word == "bapiréf"
+  expect built.pieces.map(piece => piece.form) == ["bi", "a", "pira", "ef"]
+  expect built.pieces.map(piece => piece.change) == [
+    none,
+    Change { rule: "a vowel drops before a vowel", left: "i", right: "", becomes: "" },
+    none,
+    Change { rule: "a and e merge", left: "a", right: "e", becomes: "é" },
+  ]
+}
+
+test "a rule's limits are read from the table" {
+  expect generated("sing", "they present").word == "anombe"
+  expect generated("sing", "i present").word == "zombe"
+  expect generated("sleep", "you future").word == "ruzubbu"
 }

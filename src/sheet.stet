@@ -100,13 +100,19 @@ pub fn Row.name(self, column: Str) -> Text {
 // Checks text that becomes part of a word. Such parts can be put side by side, and the word is
 // still in its normal spelling, so a device can send it back as it is.
 pub fn Row.check_sounds(self, sounds: Str) {
-  if sounds.char_list().any(c => c == '-' or c.is_space()) {
-    fail @mistake("write \"{sounds}\" without hyphens or spaces")
+  if sounds.char_list().any(c => c is '-' | ',' or c.is_space()) {
+    fail @mistake("write \"{sounds}\" without hyphens, commas or spaces")
   }
 
   if spelling.starts_with_accent(sounds) {
     fail @mistake("\"{sounds}\" begins with an accent that has no letter")
   }
+}
+
+pub fn Row.sound_list(self, column: Str) -> List<Text> {
+  choices = @list(column)
+  for sounds in choices { @check_sounds(sounds) }
+  choices
 }
 
 pub fn Row.sounds(self, column: Str) -> Text {

@@ -1,6 +1,7 @@
 // Reads the tables that a language program keeps as CSV files, and refuses any with a mistake.
 import io
 import ./grammar { Condition, Entry, Grammar, Shape, Slot, stem_slot }
+import ./joining { Change, Rule }
 import ./sheet { Layout, Mistake, Row }
 
 const slots_layout: Layout = Layout { file: "slots.csv", columns: ["slot", "required"] }
@@ -17,8 +18,14 @@ const affixes_layout: Layout = Layout {
   optional_columns: ["classes", "when"],
 }
 
+const rules_layout: Layout = Layout {
+  file: "rules.csv",
+  columns: ["rule", "left", "right", "becomes"],
+  optional_columns: ["after", "before", "left_piece", "right_piece"],
+}
+
 // The text of each table.
-pub data Tables { slots: Text, stems: Text, affixes: Text }
+pub data Tables { slots: Text, stems: Text, affixes: Text, rules: Text }
 
 fn read_table(folder: Path, layout: Layout) -> Text {
   io.read_text("{folder}/{layout.file}") catch e {
@@ -31,6 +38,7 @@ pub fn read_folder(folder: Path) -> Tables {
     slots: read_table(folder, slots_layout),
     stems: read_table(folder, stems_layout),
     affixes: read_table(folder, affixes_layout),
+    rules: read_table(folder, rules_layout),
   }
 }
 
@@ -126,6 +134,38 @@ fn parse_entry(rows: [EntryRow], known_labels: Set<Text>) -> Entry {
   Entry { name: first.name, gloss, labels: first.labels(), shapes }
 }
 
+fn parse_labels(row: Row, column: Str, known_labels: Set<Text>) -> List<Text> {
+  labels = row.list(column)
+  for label in labels { check_label(row, label, known_labels) }
+  labels
+}
+
+// A blank side of a rule replaces no sounds.
+fn parse_side(row: Row, column: Str) -> List<Text> {
+  if row.text(column) == "" { [""] } else { row.sound_list(column) }
+}
+
+// A row that lists several sounds on a side stands for a rule for each.
+fn parse_rules(text: Str, known_labels: Set<Text>) -> List<Rule> {
+  var rules = List<Rule>()
+  for row in rules_layout.rows(text) {
+    name = row.required_text("rule")
+    for left in parse_side(row, "left") {
+      for right in parse_side(row, "right") {
+        rules.push(Rule {
+          change: Change { rule: name, left, right, becomes: row.sounds("becomes") },
+          after: row.sound_list("after"),
+          before: row.sound_list("before"),
+          left_labels: parse_labels(row, "left_piece", known_labels),
+          right_labels: parse_labels(row, "right_piece", known_labels),
+        })
+      }
+    }
+  }
+
+  rules
+}
+
 pub fn Tables.grammar(self) -> Grammar {
   var slots = parse_slots(@slots)
   entry_rows = @entry_rows()
@@ -137,5 +177,5 @@ pub fn Tables.grammar(self) -> Grammar {
     slot.entries.push(parse_entry(rows, known_labels))
   }
 
-  Grammar(slots.values())
+  Grammar(slots.values(), parse_rules(@rules, known_labels))
 }

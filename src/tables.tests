@@ -45,3 +45,14 @@ test "mistakes in an entry with several forms" {
   expect stems_mistake("eat,fe,eat,!state").contains("can't begin with !")
   expect stems_mistake("eat,farn,eat,state,past\neat,fe,eat,state") == "none"
 }
+
+fn rules_mistake(rows: Str) -> Text {
+  mistake_in(Tables { ..example(), rules: "rule,left,right,becomes,right_piece\n{rows}" })
+}
+
+test "mistakes in the rules" {
+  expect rules_mistake(",a,e,e") == `rules.csv, row 2: "rule" is blank`
+  expect rules_mistake(`drop,"a, o",e,e`).starts_with(`rules.csv, row 2: write "a," without`)
+  expect rules_mistake("drop,a,e,e i").starts_with(`rules.csv, row 2: write "e i" without`)
+  expect rules_mistake("drop,a,e,e,pst").starts_with(`rules.csv, row 2: "pst" isn't a stem`)
+}
