@@ -29,16 +29,30 @@ fn allows(choices: [Text], matches: fn(Str) -> Bool) -> Bool {
   choices.is_empty() or choices.any(choice => matches(choice))
 }
 
+// `head` and `tail` are what the change leaves of the word so far and of the next piece.
+fn Rule.suits(self, head: Str, tail: Str, right_labels: [Text]) -> Bool {
+  not spelling.starts_with_accent(tail)
+    and allows(@after, sounds => head.ends_with(sounds))
+    and allows(@before, sounds => begins_with(tail, sounds))
+    and allows(@right_labels, label => right_labels.has(label))
+}
+
 // Returns the joined word, or none if the rule doesn't match.
 fn Rule.apply(self, left: Side, right: Side) -> Text? {
   head = try left.sounds.strip_suffix(@change.left)
   tail = try right.sounds.strip_prefix(@change.right)
-  matches = not spelling.starts_with_accent(tail)
-    and allows(@after, sounds => head.ends_with(sounds))
-    and allows(@before, sounds => begins_with(tail, sounds))
-    and allows(@left_labels, label => left.labels.has(label))
-    and allows(@right_labels, label => right.labels.has(label))
-  if matches { head + @change.becomes + tail } else { none }
+  if not @suits(head, tail, right.labels) { return none }
+  if not allows(@left_labels, label => left.labels.has(label)) { return none }
+  head + @change.becomes + tail
+}
+
+// Returns what the word was, if this rule could have joined `right` to it.
+fn Rule.undo(self, word: Str, right: Side) -> Text? {
+  tail = try right.sounds.strip_prefix(@change.right)
+  changed = try word.strip_suffix(tail)
+  head = try changed.strip_suffix(@change.becomes)
+  if not @suits(head, tail, right.labels) { return none }
+  head + @change.left
 }
 
 // A silent piece changes nothing, so the pieces on either side of it meet.
@@ -50,4 +64,16 @@ pub fn join(rules: [Rule], left: Side, right: Side) -> Joined {
   }
 
   Joined { word: left.sounds + right.sounds, change: none }
+}
+
+// Returns all that the word could have been before `right` was joined to it, and perhaps more.
+pub fn unjoin(rules: [Rule], word: Str, right: Side) -> List<Text> {
+  var earlier = List<Text>()
+  if word.strip_suffix(right.sounds) is some(head) { earlier.push(head) }
+  if right.sounds == "" { return earlier }
+  for rule in rules {
+    if rule.undo(word, right) is some(head) { earlier.push(head) }
+  }
+
+  earlier
 }

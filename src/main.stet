@@ -8,7 +8,7 @@ import net
 import serving
 import system
 import tasks
-import ./grammar { Grammar }
+import ./lexicon { Lexicon }
 import ./protocol
 import ./tables
 
@@ -31,26 +31,26 @@ fn next_datagram(socket: net.Socket) -> tasks.Next<Datagram> {
   }
 }
 
-fn handle_datagram(socket: net.Socket, grammar: Grammar, datagram: Datagram) {
-  reply = protocol.answer(grammar, datagram.bytes) else return
+fn handle_datagram(socket: net.Socket, lexicon: Lexicon, datagram: Datagram) {
+  reply = protocol.answer(lexicon, datagram.bytes) else return
 
   // A request changes nothing, so a device whose reply is lost just asks again.
   _ = Udp.reply(socket, datagram.sender, reply)
 }
 
 // Returns true if it was canceled, and false if the socket failed.
-fn serve(socket: net.Socket, grammar: Grammar) -> Bool {
+fn serve(socket: net.Socket, lexicon: Lexicon) -> Bool {
   tasks.workers<Datagram>(
     limits: tasks.request_limits,
     () => next_datagram(socket),
-    datagram => handle_datagram(socket, grammar, datagram),
+    datagram => handle_datagram(socket, lexicon, datagram),
   )
   tasks.is_canceled()
 }
 
 fn main() -> u8 {
   options = cli.read<Options>("verb-pieces") catch e { return cli.report(e) }
-  grammar = tables.read_folder(options.tables.path()).grammar() catch mistake {
+  lexicon = Lexicon(tables.read_folder(options.tables.path()).grammar()) catch mistake {
     return io.report(2, "verb-pieces: {system.unquoted_line(mistake.text())}")
   }
 
@@ -61,6 +61,6 @@ fn main() -> u8 {
 
   Console.line("listening on {options.listen}")
   was_told_to_stop =
-    tasks.cancel_when(() => serve(socket, grammar), () => { _ = Signal.wait_for_term() })
+    tasks.cancel_when(() => serve(socket, lexicon), () => { _ = Signal.wait_for_term() })
   if was_told_to_stop { 0 } else { io.report(1, "verb-pieces: the socket failed") }
 }

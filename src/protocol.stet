@@ -1,10 +1,11 @@
 // A request is one datagram of JSON, and so is its reply.
 import json { Json }
-import ./grammar { Breakdown, BuildError, Grammar }
+import ./grammar { Breakdown, BuildError }
+import ./lexicon { Lexicon }
 import ./spelling { normalize }
 
 // The reply repeats `id`, so that a device can tell a late reply from the one it's waiting for.
-data Request is Json { id: Int?, build: Text, meanings: List<Text> = [] }
+data Request is Json { id: Int?, analyze: Text?, build: Text?, meanings: List<Text> = [] }
 
 data Page is Json { id: Int?, results: List<Breakdown> }
 
@@ -30,20 +31,33 @@ fn refuse(id: Int?, error: ErrorCode, message: Str) -> Text {
   json.encode(Refusal { id, error, message })
 }
 
-fn look_up(grammar: Grammar, request: Request) -> Text {
-  recipe = grammar.recipe(normalize(request.build), request.meanings.map(name => normalize(name)))
-  json.encode(Page { id: request.id, results: [grammar.generate(recipe)] })
+// Returns none unless the request asks for exactly one thing.
+fn look_up(lexicon: Lexicon, request: Request) -> List<Breakdown>? {
+  match (request.analyze, request.build) {
+    (some(word), none) if request.meanings.is_empty() => lexicon.analyze(normalize(word))
+    (none, some(stem)) => {
+      meanings = request.meanings.map(name => normalize(name))
+      lexicon.build(lexicon.grammar.recipe(normalize(stem), meanings))
+    }
+    else => none
+  }
 }
 
 // Returns none for a datagram that doesn't ask for anything. That covers every reply, so a forged
 // datagram can't set two servers answering each other forever.
-pub fn answer(grammar: Grammar, datagram: [u8]) -> Text? {
+pub fn answer(lexicon: Lexicon, datagram: [u8]) -> Text? {
   message = json.parse(datagram) catch _ { return none }
-  if not message.at("build").has_value() { return none }
+  if not message.at("analyze").has_value() and not message.at("build").has_value() { return none }
 
   request = json.decode_strict<Request>(datagram) catch e {
     return refuse(message.at("id").as_int(), :bad_request, e.public_message())
   }
 
-  look_up(grammar, request) catch reason { refuse(request.id, code_of(reason), reason.text()) }
+  found = look_up(lexicon, request) catch reason {
+    return refuse(request.id, code_of(reason), reason.text())
+  }
+
+  results =
+    found else return refuse(request.id, :bad_request, "send a word, or a stem with meanings")
+  json.encode(Page { id: request.id, results })
 }

@@ -1,6 +1,8 @@
 import ./example { example }
 
-fn ask(request: Str) -> Text { answer(example().grammar(), request) else "no reply" }
+fn ask(request: Str) -> Text {
+  answer(Lexicon(example().grammar()), request) else "no reply"
+}
 
 fn error_of(request: Str) -> ErrorCode { json.decode<Refusal>(ask(request)).error }
 
@@ -10,6 +12,12 @@ test "a built form is sent piece by piece" {
       + `{"slot":"person","name":"i","gloss":"I","form":"zo"},`
       + `{"slot":"stem","name":"walk","gloss":"walk","form":"pira"},`
       + `{"slot":"tense","name":"future","gloss":"will","form":"pu"}]}]}`
+}
+
+test "a word is analyzed however it was typed" {
+  word = each("bapiréf", " BAPIRE\u{301}F")
+  expect ask(json.object().put("analyze", word).finish())
+    == ask(`{"build":"walk","meanings":["not","they","past"]}`)
 }
 
 test "a refusal has a code for the device and a message for the learner" {
@@ -24,6 +32,8 @@ test "a refusal has a code for the device and a message for the learner" {
 test "a malformed request is refused, and keeps its id" {
   expect ask(`{"id":7,"build":5}`).starts_with(`{"id":7,"error":"bad_request"`)
   expect error_of(`{"build":"walk","meaning":["i"]}`) == :bad_request
+  expect error_of(`{"build":"walk","analyze":"zopira"}`) == :bad_request
+  expect error_of(`{"analyze":"zopira","meanings":["i"]}`) == :bad_request
   expect error_of(`{"id":"x","build":"walk"}`) == :bad_request
 }
 
