@@ -5,6 +5,7 @@ const slots: [u8] = embed "../example/slots.csv"
 const stems: [u8] = embed "../example/stems.csv"
 const affixes: [u8] = embed "../example/affixes.csv"
 const rules: [u8] = embed "../example/rules.csv"
+const forms: [u8] = embed "../example/forms.csv"
 
 pub fn example() -> Tables {
   Tables {
@@ -12,5 +13,6 @@ pub fn example() -> Tables {
     stems: stems.utf8_lossy(),
     affixes: affixes.utf8_lossy(),
     rules: rules.utf8_lossy(),
+    forms: forms.utf8_lossy(),
   }
 }

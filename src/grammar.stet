@@ -30,8 +30,9 @@ pub type Grammar {
   places: Map<Text, Place>,
 }
 
-// `change` is what happened where this piece met the ones before it.
-pub data Piece { slot: Text, name: Text, gloss: Text, form: Text, change: Change? = none }
+// `change` is what happened where this piece met the ones before it. `form` is none in a speaker's
+// irregular word that they didn't split.
+pub data Piece { slot: Text, name: Text, gloss: Text, form: Text?, change: Change? = none }
 pub Piece is Json
 
 pub data Breakdown { word: Text, pieces: List<Piece> }
@@ -108,8 +109,20 @@ fn Slot.choose_form(self, choice: Size?, labels: [Text]) -> Text fails BuildErro
   shape.form
 }
 
+// Returns the recipe's pieces with no sound changes. `form_in` gives the form for a slot's
+// position.
+pub fn Grammar.plain_pieces(self, recipe: Recipe, form_in: fn(Int) -> Text?) -> List<Piece> {
+  var pieces = List<Piece>()
+  for at, slot in @slots {
+    entry = slot.entries[recipe[at] else continue]
+    pieces.push(Piece { slot: slot.name, name: entry.name, gloss: entry.gloss, form: form_in(at) })
+  }
+
+  pieces
+}
+
 // Puts together the word that has these forms, one for each slot.
-fn Grammar.assemble(self, recipe: Recipe, forms: [Text]) -> Breakdown {
+pub fn Grammar.assemble(self, recipe: Recipe, forms: [Text]) -> Breakdown {
   var word = "", pieces = List<Piece>(), left_labels = List<Text>()
   for at, slot in @slots {
     entry = slot.entries[recipe[at] else continue]

@@ -2,9 +2,7 @@ import ./example { example }
 import ./tables { Tables }
 
 fn analyses(tables: Tables, word: Str) -> List<Text> {
-  Lexicon(tables.grammar())
-    .analyze(word)
-    .map(form => form.pieces.map(piece => piece.name).join(" "))
+  tables.lexicon().analyze(word).map(form => form.pieces.map(piece => piece.name).join(" "))
 }
 
 test "a word is taken apart through its sound changes and silent pieces" {
@@ -30,9 +28,47 @@ test "a piece is found even when a rule has swallowed all of it" {
 }
 
 test "every word of the example is analyzed into the pieces that built it" {
-  lexicon = Lexicon(example().grammar())
+  lexicon = example().lexicon()
   meanings: List<Text> = [each("i", "you", "they"), each("present", "past", "future")]
   extras: List<Text> = each([], ["not"], ["again"], ["not", "again"])
   form = lexicon.build(lexicon.grammar.recipe(each("walk", "sing", "eat"), meanings + extras))[0]
   expect lexicon.analyze(form.word) == [form]
+}
+
+fn labeled(forms: [Form]) -> List<Text> {
+  forms.map(form => "{form.word} {form.source.name} {form.speaker else "-"}")
+}
+
+fn built(tables: Tables, stem: Str, meanings: List<Text>) -> List<Text> {
+  lexicon = tables.lexicon()
+  labeled(lexicon.build(lexicon.grammar.recipe(stem, meanings)))
+}
+
+test "every speaker's form is given, in place of the generated one" {
+  expect built(example(), "eat", ["past", "i"])
+    == ["zumo speaker Speaker A", "zomef speaker Speaker B"]
+  expect built(example(), "eat", ["past", "i", "not"]) == ["bizofarnef generated -"]
+}
+
+test "the word that a speaker replaced is no longer analyzed" {
+  expect analyses(example(), "zofarnef") == []
+  expect analyses(Tables { ..example(), forms: "word,stem,meanings,speaker" }, "zofarnef")
+    == ["i eat past"]
+}
+
+test "a regular word that a speaker gave is listed once, as theirs" {
+  expect labeled(example().lexicon().analyze("rupiréf")) == ["rupiréf speaker Speaker A"]
+}
+
+test "a speaker's analysis comes before a generated one, spelled as they wrote it" {
+  var tables = example()
+  tables.forms += "Zopira,sing,not you again past,C\n"
+  expect labeled(tables.lexicon().analyze("zopira")) == ["Zopira speaker C", "zopira generated -"]
+}
+
+test "a speaker can give a form that the grammar can't generate" {
+  var tables = example()
+  tables.forms += "zuzub,sleep,i again past,C\npir,walk,you,C\n"
+  expect built(tables, "sleep", ["i", "again", "past"]) == ["zuzub speaker C"]
+  expect built(tables, "walk", ["you"]) == ["pir speaker C"]
 }

@@ -50,7 +50,7 @@ fn serve(socket: net.Socket, lexicon: Lexicon) -> Bool {
 
 fn main() -> u8 {
   options = cli.read<Options>("verb-pieces") catch e { return cli.report(e) }
-  lexicon = Lexicon(tables.read_folder(options.tables.path()).grammar()) catch mistake {
+  lexicon = tables.read_folder(options.tables.path()).lexicon() catch mistake {
     return io.report(2, "verb-pieces: {system.unquoted_line(mistake.text())}")
   }
 

@@ -1,13 +1,13 @@
 // A request is one datagram of JSON, and so is its reply.
 import json { Json }
-import ./grammar { Breakdown, BuildError }
-import ./lexicon { Lexicon }
+import ./grammar { BuildError }
+import ./lexicon { Form, Lexicon }
 import ./spelling { normalize }
 
 // The reply repeats `id`, so that a device can tell a late reply from the one it's waiting for.
 data Request is Json { id: Int?, analyze: Text?, build: Text?, meanings: List<Text> = [] }
 
-data Page is Json { id: Int?, results: List<Breakdown> }
+data Page is Json { id: Int?, results: List<Form> }
 
 type ErrorCode =
   | bad_request
@@ -32,7 +32,7 @@ fn refuse(id: Int?, error: ErrorCode, message: Str) -> Text {
 }
 
 // Returns none unless the request asks for exactly one thing.
-fn look_up(lexicon: Lexicon, request: Request) -> List<Breakdown>? {
+fn look_up(lexicon: Lexicon, request: Request) -> List<Form>? {
   match (request.analyze, request.build) {
     (some(word), none) if request.meanings.is_empty() => lexicon.analyze(normalize(word))
     (none, some(stem)) => {

@@ -1,17 +1,22 @@
 import ./example { example }
 
-fn ask(request: Str) -> Text {
-  answer(Lexicon(example().grammar()), request) else "no reply"
-}
+fn ask(request: Str) -> Text { answer(example().lexicon(), request) else "no reply" }
 
 fn error_of(request: Str) -> ErrorCode { json.decode<Refusal>(ask(request)).error }
 
 test "a built form is sent piece by piece" {
   expect ask(`{"id":7,"build":"Walk","meanings":["future"," I"]}`)
-    == `{"id":7,"results":[{"word":"zopirapu","pieces":[`
+    == `{"id":7,"results":[{"word":"zopirapu","source":"generated","pieces":[`
       + `{"slot":"person","name":"i","gloss":"I","form":"zo"},`
       + `{"slot":"stem","name":"walk","gloss":"walk","form":"pira"},`
       + `{"slot":"tense","name":"future","gloss":"will","form":"pu"}]}]}`
+}
+
+test "a speaker's form is labeled, and names the speaker" {
+  expect ask(`{"analyze":"zumo"}`).contains(
+    `{"word":"zumo","source":"speaker","speaker":"Speaker A","pieces":[`
+      + `{"slot":"person","name":"i","gloss":"I"},`
+  )
 }
 
 test "a word is analyzed however it was typed" {

@@ -1,7 +1,9 @@
 // Reads the tables that a language program keeps as CSV files, and refuses any with a mistake.
 import io
+import ./approved
 import ./grammar { Condition, Entry, Grammar, Shape, Slot, stem_slot }
 import ./joining { Change, Rule }
+import ./lexicon { Lexicon }
 import ./sheet { Layout, Mistake, Row }
 
 const slots_layout: Layout = Layout { file: "slots.csv", columns: ["slot", "required"] }
@@ -24,8 +26,14 @@ const rules_layout: Layout = Layout {
   optional_columns: ["after", "before", "left_piece", "right_piece"],
 }
 
+const forms_layout: Layout = Layout {
+  file: "forms.csv",
+  columns: ["word", "stem", "meanings", "speaker"],
+  optional_columns: ["pieces"],
+}
+
 // The text of each table.
-pub data Tables { slots: Text, stems: Text, affixes: Text, rules: Text }
+pub data Tables { slots: Text, stems: Text, affixes: Text, rules: Text, forms: Text }
 
 fn read_table(folder: Path, layout: Layout) -> Text {
   io.read_text("{folder}/{layout.file}") catch e {
@@ -39,6 +47,7 @@ pub fn read_folder(folder: Path) -> Tables {
     stems: read_table(folder, stems_layout),
     affixes: read_table(folder, affixes_layout),
     rules: read_table(folder, rules_layout),
+    forms: read_table(folder, forms_layout),
   }
 }
 
@@ -178,4 +187,10 @@ pub fn Tables.grammar(self) -> Grammar {
   }
 
   Grammar(slots.values(), parse_rules(@rules, known_labels))
+}
+
+pub fn Tables.lexicon(self) -> Lexicon {
+  grammar = @grammar()
+  forms = approved.parse(forms_layout.rows(@forms), grammar)
+  Lexicon(grammar, forms)
 }

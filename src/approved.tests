@@ -1,0 +1,37 @@
+import ./example { example }
+import ./tables { Tables }
+
+// Returns the pieces of the first row's word, with a * for a sound change, or else the mistake.
+fn shown(rows: Str) -> Text {
+  tables = Tables { ..example(), forms: "word,stem,meanings,speaker,pieces\n{rows}" }
+  lexicon = tables.lexicon() catch mistake { return mistake.problem }
+  form = lexicon.analyze(rows.cut(',').0)[0]
+  form.pieces
+    .map(piece => {
+      mark = if piece.change is none { "" } else { "*" }
+      "{piece.name}={mark}{piece.form else "?"}"
+    })
+    .join(" ")
+}
+
+test "a regular word gets its pieces from the tables" {
+  expect shown("rupiréf,walk,past you,A") == "you=ru walk=pira past=*ef"
+}
+
+test "an irregular word is only split as the speaker split it" {
+  expect shown("zumo,eat,i past,A") == "i=? eat=? past=?"
+  expect shown("zumo,eat,i past,A,zu-mo-") == "i=zu eat=mo past="
+  expect shown("zumo,eat,i past,A,zo-um-o") == "i=zo eat=*um past=o"
+}
+
+test "a speaker's pieces needn't follow the joining rules" {
+  expect shown("zoombe,sing,i present,A,zo-ombe-") == "i=zo sing=ombe present="
+}
+
+test "mistakes in the forms" {
+  expect shown("zumo,eat,i past,") == `"speaker" is blank`
+  expect shown("zumo,eat,i pst,A") == `there's no meaning named "pst"`
+  expect shown("zumo,eat,i past,A,zu-mo").starts_with(`"pieces" needs 3 parts`)
+  expect shown("zumo,eat,i past,A,zu-m-e") == `the pieces make "zume", not "zumo"`
+  expect shown("zumo,eat,i past,A\nZumo,eat,past i,A").starts_with("an earlier row has this form")
+}
