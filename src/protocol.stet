@@ -2,22 +2,17 @@
 import json { Json }
 import ./grammar { BuildError }
 import ./lexicon { Form, Lexicon }
+import ./reply { ErrorCode, ReplySize }
 import ./spelling { normalize }
 
-// The reply repeats `id`, so that a device can tell a late reply from the one it's waiting for.
-data Request is Json { id: Int?, analyze: Text?, build: Text?, meanings: List<Text> = [] }
-
-data Page is Json { id: Int?, results: List<Form> }
-
-type ErrorCode =
-  | bad_request
-  | unknown_stem
-  | unknown_meaning
-  | conflicting_meanings
-  | missing_meaning
-  | no_form
-
-data Refusal is Json { id: Int?, error: ErrorCode, message: Text }
+data Request is Json {
+  id: Int?,  // repeated in the reply, so that a device can tell a late one from the one it awaits
+  analyze: Text?,
+  build: Text?,
+  meanings: List<Text> = [],
+  skip: Size = 0,
+  max_bytes: ReplySize = 1400,  // one Ethernet or Wi-Fi frame, with room for the headers
+}
 
 table code_of(reason: BuildError) -> ErrorCode {
   :unknown_stem(_)            => :unknown_stem
@@ -25,10 +20,6 @@ table code_of(reason: BuildError) -> ErrorCode {
   :conflicting_meanings(_, _) => :conflicting_meanings
   :missing_meaning(_)         => :missing_meaning
   :no_form(_)                 => :no_form
-}
-
-fn refuse(id: Int?, error: ErrorCode, message: Str) -> Text {
-  json.encode(Refusal { id, error, message })
 }
 
 // Returns none unless the request asks for exactly one thing.
@@ -50,14 +41,14 @@ pub fn answer(lexicon: Lexicon, datagram: [u8]) -> Text? {
   if not message.at("analyze").has_value() and not message.at("build").has_value() { return none }
 
   request = json.decode_strict<Request>(datagram) catch e {
-    return refuse(message.at("id").as_int(), :bad_request, e.public_message())
+    return reply.refusal(message.at("id").as_int(), :bad_request, e.public_message())
   }
 
   found = look_up(lexicon, request) catch reason {
-    return refuse(request.id, code_of(reason), reason.text())
+    return reply.refusal(request.id, code_of(reason), reason.text())
   }
 
-  results =
-    found else return refuse(request.id, :bad_request, "send a word, or a stem with meanings")
-  json.encode(Page { id: request.id, results })
+  forms = found
+    else return reply.refusal(request.id, :bad_request, "send a word, or a stem with meanings")
+  reply.page(request.id, forms, request.skip, request.max_bytes)
 }

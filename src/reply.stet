@@ -1,0 +1,42 @@
+// Writes a reply that fits the size that a device can take.
+import json { Json }
+import ./lexicon { Form }
+
+const min_size = 512     // This has room for any reply's id and counts.
+const max_size = 65_507  // This is all that UDP carries over IPv4.
+
+pub type ReplySize = Int where min_size <= it <= max_size
+
+// `omitted` counts the results that come after these ones, and didn't fit.
+pub data Page { id: Int?, total: Size, omitted: Size, results: List<Form> }
+pub Page is Json
+
+pub type ErrorCode =
+  | bad_request
+  | unknown_stem
+  | unknown_meaning
+  | conflicting_meanings
+  | missing_meaning
+  | no_form
+
+pub data Refusal { id: Int?, error: ErrorCode, message: Text? }
+pub Refusal is Json
+
+fn encode_page(id: Int?, forms: [Form], start: Size, end: Size) -> Text {
+  json.encode(Page { id, total: forms.size, omitted: forms.size - end, results: forms[start..end] })
+}
+
+// Passes over the first `skip` forms, and sends as many of the next as fit. It stops at the first
+// that doesn't, or a short generated form could be sent in place of a speaker's longer one.
+pub fn page(id: Int?, forms: [Form], skip: Size, max_bytes: ReplySize) -> Text {
+  start = min(skip, forms.size)
+  var end = start
+  while end < forms.size and encode_page(id, forms, start, end + 1).size <= max_bytes { end += 1 }
+  encode_page(id, forms, start, end)
+}
+
+// A message can quote a long name from the request, so it's left out if it doesn't fit.
+pub fn refusal(id: Int?, error: ErrorCode, message: Str) -> Text {
+  text = json.encode(Refusal { id, error, message })
+  if text.size <= min_size { text } else { json.encode(Refusal { id, error, message: none }) }
+}
