@@ -29,51 +29,70 @@ fn allows(choices: [Text], matches: fn(Str) -> Bool) -> Bool {
   choices.is_empty() or choices.any(choice => matches(choice))
 }
 
-// `head` and `tail` are what the change leaves of the word so far and of the next piece.
-fn Rule.suits(self, head: Str, tail: Str, right_labels: [Text]) -> Bool {
-  not spelling.starts_with_accent(tail)
+// Returns the joined word, or none if the rule doesn't match. This leaves out `left_labels`, which
+// can't be known when a word is taken apart from its end.
+fn Rule.apply(self, word: Str, right: Side) -> Text? {
+  head = try word.strip_suffix(@change.left)
+  tail = try right.sounds.strip_prefix(@change.right)
+  matches = word != ""
+    and right.sounds != ""
+    and not spelling.starts_with_accent(tail)
     and allows(@after, sounds => head.ends_with(sounds))
     and allows(@before, sounds => begins_with(tail, sounds))
-    and allows(@right_labels, label => right_labels.has(label))
-}
-
-// Returns the joined word, or none if the rule doesn't match.
-fn Rule.apply(self, left: Side, right: Side) -> Text? {
-  head = try left.sounds.strip_suffix(@change.left)
-  tail = try right.sounds.strip_prefix(@change.right)
-  if not @suits(head, tail, right.labels) { return none }
-  if not allows(@left_labels, label => left.labels.has(label)) { return none }
-  head + @change.becomes + tail
-}
-
-// Returns what the word was, if this rule could have joined `right` to it.
-fn Rule.undo(self, word: Str, right: Side) -> Text? {
-  tail = try right.sounds.strip_prefix(@change.right)
-  changed = try word.strip_suffix(tail)
-  head = try changed.strip_suffix(@change.becomes)
-  if not @suits(head, tail, right.labels) { return none }
-  head + @change.left
+    and allows(@right_labels, label => right.labels.has(label))
+  if matches { head + @change.becomes + tail } else { none }
 }
 
 // A silent piece changes nothing, so the pieces on either side of it meet.
 pub fn join(rules: [Rule], left: Side, right: Side) -> Joined {
-  if left.sounds != "" and right.sounds != "" {
-    for rule in rules {
-      if rule.apply(left, right) is some(word) { return Joined { word, change: rule.change } }
+  for rule in rules {
+    word = rule.apply(left.sounds, right) else continue
+    if allows(rule.left_labels, label => left.labels.has(label)) {
+      return Joined { word, change: rule.change }
     }
   }
 
   Joined { word: left.sounds + right.sounds, change: none }
 }
 
-// Returns all that the word could have been before `right` was joined to it, and perhaps more.
-pub fn unjoin(rules: [Rule], word: Str, right: Side) -> List<Text> {
-  var earlier = List<Text>()
-  if word.strip_suffix(right.sounds) is some(head) { earlier.push(head) }
-  if right.sounds == "" { return earlier }
+// Returns false if joining `right` to `rest` can't make the word, whichever piece `rest` ends in.
+fn may_join(rules: [Rule], rest: Str, right: Side, word: Str) -> Bool {
   for rule in rules {
-    if rule.undo(word, right) is some(head) { earlier.push(head) }
+    joined = rule.apply(rest, right) else continue
+    if joined == word { return true }
+    if rule.left_labels.is_empty() { return false }
   }
 
-  earlier
+  rest + right.sounds == word
+}
+
+// Returns what the word was, if this change could have joined the form to it.
+fn Change.undo(self, word: Str, form: Str) -> Text? {
+  tail = try form.strip_prefix(@right)
+  changed = try word.strip_suffix(tail)
+  head = try changed.strip_suffix(@becomes)
+  head + @left
+}
+
+// Returns all that the word may have been before `right` was joined to it.
+pub fn unjoin(rules: [Rule], word: Str, right: Side) -> List<Text> {
+  var earlier = List<Text>()
+  if word.strip_suffix(right.sounds) is some(rest) { earlier.push(rest) }
+  for rule in rules {
+    if rule.change.undo(word, right.sounds) is some(rest) { earlier.push_unique(rest) }
+  }
+
+  earlier.filter(rest => may_join(rules, rest, right, word))
+}
+
+// Returns the end of a form that no rule can replace as the form is joined.
+pub fn kept_ending(rules: [Rule], form: Str) -> Text {
+  var ending = form
+  for rule in rules {
+    if form.strip_prefix(rule.change.right) is some(tail) and tail.size < ending.size {
+      ending = tail
+    }
+  }
+
+  ending
 }

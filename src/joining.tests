@@ -46,3 +46,8 @@ test "a rule doesn't part a letter from its accent" {
   expect joined([rule], "zo", "vb") == "zvb"
   expect joined([rule], "zo", "v\u{300}b") == "zov\u{300}b"
 }
+
+test "the kept ending is what's left by the rule that replaces most" {
+  rules = ["o", "omb", "om", "pira"].map(right => Rule { change: change("a", right, "") })
+  expect ["ombe", "pira", "zub"].map(form => kept_ending(rules, form)) == ["e", "", "zub"]
+}

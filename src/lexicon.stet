@@ -15,12 +15,14 @@ pub Form is Json
 
 pub type Lexicon {
   pub readonly grammar: Grammar,
+  index: search.Index,
   by_recipe: Map<Recipe, List<Frozen<Approved>>>,
   by_word: Map<Text, List<Frozen<Approved>>>,  // by normal spelling
 }
 
 pub fn Lexicon.new(take grammar: Grammar, take approved: List<Frozen<Approved>>) -> Lexicon {
   Lexicon {
+    index: search.Index(grammar),
     grammar,
     by_recipe: approved.group_by(given => given.recipe),
     by_word: approved.group_by(given => spelling.normalize(given.word)),
@@ -44,7 +46,7 @@ pub fn Lexicon.build(self, recipe: Recipe) -> List<Form> {
 // A word that a speaker has replaced isn't offered. Analyses with fewer pieces come first.
 fn Lexicon.generated_analyses(self, word: Str) -> List<Form> {
   var forms = List<Form>()
-  for recipe in search.candidates(@grammar, word) {
+  for recipe in @index.candidates(@grammar, word) {
     if @by_recipe.has(recipe) { continue }
     built = @grammar.generate(recipe) catch _ { continue }
     if built.word == word { forms.push(generated_form(built)) }
