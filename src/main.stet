@@ -8,44 +8,12 @@ import net
 import serving
 import system
 import tasks
-import ./lexicon { Lexicon }
-import ./protocol
+import ./server
 import ./tables
-
-// No UDP datagram is larger than this.
-const max_request_size = 65_535
 
 data Options is cli.Cli {
   listen: net.Address,  // where devices send their requests
   tables: cli.File,     // the folder of CSV tables
-}
-
-data Datagram { sender: net.Peer, bytes: List<u8> }
-
-fn next_datagram(socket: net.Socket) -> tasks.Next<Datagram> {
-  var bytes = List<u8>()
-  match Udp.receive(socket, edit bytes, max_request_size) {
-    :ok(_, sender) => :ok(Datagram { sender, bytes })
-    :refused | :timed_out => :not_yet
-    :closed | :canceled | :malformed => :done
-  }
-}
-
-fn handle_datagram(socket: net.Socket, lexicon: Lexicon, datagram: Datagram) {
-  reply = protocol.answer(lexicon, datagram.bytes) else return
-
-  // A request changes nothing, so a device whose reply is lost just asks again.
-  _ = Udp.reply(socket, datagram.sender, reply)
-}
-
-// Returns true if it was canceled, and false if the socket failed.
-fn serve(socket: net.Socket, lexicon: Lexicon) -> Bool {
-  tasks.workers<Datagram>(
-    limits: tasks.request_limits,
-    () => next_datagram(socket),
-    datagram => handle_datagram(socket, lexicon, datagram),
-  )
-  tasks.is_canceled()
 }
 
 fn main() -> u8 {
@@ -61,6 +29,6 @@ fn main() -> u8 {
 
   Console.line("listening on {options.listen}")
   was_told_to_stop =
-    tasks.cancel_when(() => serve(socket, lexicon), () => { _ = Signal.wait_for_term() })
+    tasks.cancel_when(() => server.serve(socket, lexicon), () => { _ = Signal.wait_for_term() })
   if was_told_to_stop { 0 } else { io.report(1, "verb-pieces: the socket failed") }
 }

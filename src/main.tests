@@ -27,6 +27,19 @@ test "a device asks for a form" {
   })
 }
 
+test "devices that ask at once each get their own reply" {
+  with_server(() => {
+    words = ["zumo", "zopira", "anombe"]
+    replies = simulate(only: [], () => tasks.map_index(3, n => {
+      ask("tablet-{n}", "\{\"id\":{n},\"analyze\":\"{words[n]}\"}")
+    }))
+
+    for n, reply in replies {
+      expect reply.starts_with("\{\"id\":{n},\"total\":1,") and reply.contains(words[n])
+    }
+  })
+}
+
 test "a datagram that isn't a request gets no reply" {
   with_server(() => { expect ask("tablet", "hello") == "" })
 }

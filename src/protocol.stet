@@ -1,9 +1,14 @@
 // A request is one datagram of JSON, and so is its reply.
+import cores
 import json { Json }
+import tasks
 import ./grammar { BuildError }
 import ./lexicon { Form, Lexicon }
 import ./reply { ErrorCode, ReplySize }
 import ./spelling { normalize }
+
+// Where many pieces sound alike, a word can have too many analyses to count.
+const lookup_limits: tasks.Limits = tasks.Limits { cpu: :total(2s), memory: 256 << 20 }
 
 data Request is Json {
   id: Int?,  // repeated in the reply, so that a device can tell a late one from the one it awaits
@@ -34,6 +39,16 @@ fn look_up(lexicon: Lexicon, request: Request) -> List<Form>? {
   }
 }
 
+fn respond(lexicon: Lexicon, request: Request) -> Text {
+  found = look_up(lexicon, request) catch reason {
+    return reply.refusal(request.id, code_of(reason), reason.text())
+  }
+
+  forms = found
+    else return reply.refusal(request.id, :bad_request, "send a word, or a stem with meanings")
+  reply.page(request.id, forms, request.skip, request.max_bytes)
+}
+
 // Returns none for a datagram that doesn't ask for anything. That covers every reply, so a forged
 // datagram can't set two servers answering each other forever.
 pub fn answer(lexicon: Lexicon, datagram: [u8]) -> Text? {
@@ -44,11 +59,15 @@ pub fn answer(lexicon: Lexicon, datagram: [u8]) -> Text? {
     return reply.refusal(message.at("id").as_int(), :bad_request, e.public_message())
   }
 
-  found = look_up(lexicon, request) catch reason {
-    return reply.refusal(request.id, code_of(reason), reason.text())
+  tasks.isolated(
+    limits: lookup_limits,
+    () => cores.compute(() => respond(lexicon, request)),
+  ) catch stop {
+    match stop.reason {
+      :cpu | :memory =>
+        reply.refusal(request.id, :too_complex, "there are too many ways to read this word")
+      :panic => reply.refusal(request.id, :internal_error, "the server has a bug")
+      :canceled | :shutdown => none
+    }
   }
-
-  forms = found
-    else return reply.refusal(request.id, :bad_request, "send a word, or a stem with meanings")
-  reply.page(request.id, forms, request.skip, request.max_bytes)
 }

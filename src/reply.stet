@@ -18,6 +18,8 @@ pub type ErrorCode =
   | conflicting_meanings
   | missing_meaning
   | no_form
+  | too_complex
+  | internal_error
 
 pub data Refusal { id: Int?, error: ErrorCode, message: Text? }
 pub Refusal is Json

@@ -1,0 +1,40 @@
+// Receives datagrams, and answers each in a task of its own.
+import net
+import tasks
+import ./lexicon { Lexicon }
+import ./protocol
+
+// No UDP datagram is larger than this, so any word that was sent in a reply can be sent back.
+const max_request_size = 65_535
+
+// Further requests wait in the socket's buffer.
+const max_requests_at_once = 64
+
+data Datagram { sender: net.Peer, bytes: List<u8> }
+
+fn next_datagram(socket: net.Socket) -> tasks.Next<Datagram> {
+  var bytes = List<u8>()
+  match Udp.receive(socket, edit bytes, max_request_size) {
+    :ok(_, sender) => :ok(Datagram { sender, bytes })
+    :refused | :timed_out => :not_yet
+    :closed | :canceled | :malformed => :done
+  }
+}
+
+fn handle_datagram(socket: net.Socket, lexicon: Lexicon, datagram: Datagram) {
+  reply = protocol.answer(lexicon, datagram.bytes) else return
+
+  // A request changes nothing, so a device whose reply is lost just asks again.
+  _ = Udp.reply(socket, datagram.sender, reply)
+}
+
+// Returns true if it was canceled, and false if the socket failed.
+pub fn serve(socket: net.Socket, lexicon: Lexicon) -> Bool {
+  tasks.workers<Datagram>(
+    max_tasks: max_requests_at_once,
+    limits: tasks.request_limits,
+    () => next_datagram(socket),
+    datagram => handle_datagram(socket, lexicon, datagram),
+  )
+  tasks.is_canceled()
+}

@@ -1,0 +1,129 @@
+#!/usr/bin/env python3
+"""Runs the built server on real sockets, with large tables, many devices and costly words."""
+import contextlib
+import json
+import os
+import pathlib
+import random
+import socket
+import subprocess
+
+PORT = int(os.environ["PORT"])
+LARGEST_DATAGRAM = 65_507
+HEADERS = {
+    "slots": "slot,required",
+    "stems": "stem,form,gloss,when",
+    "affixes": "slot,meaning,form,gloss",
+    "rules": "rule,left,right,becomes,before",
+    "forms": "word,stem,meanings,speaker",
+}
+
+
+@contextlib.contextmanager
+def server(**rows):
+    folder = pathlib.Path("tables")
+    folder.mkdir(exist_ok=True)
+    for name, header in HEADERS.items():
+        (folder / f"{name}.csv").write_text("\n".join([header, *rows.get(name, [])]))
+
+    command = [os.environ["PROGRAM"], "--listen", f"127.0.0.1:{PORT}", "--tables", folder]
+    with subprocess.Popen(command, stdout=subprocess.PIPE, text=True) as process:
+        try:
+            assert process.stdout.readline() == f"listening on 127.0.0.1:{PORT}\n"
+            yield
+            process.terminate()
+            assert process.wait(10) == 0
+        finally:
+            process.kill()
+
+
+class Device:
+    def __init__(self):
+        self.socket = socket.socket(socket.AF_INET, socket.SOCK_DGRAM)
+        self.socket.connect(("127.0.0.1", PORT))
+        self.socket.settimeout(30)
+
+    def send(self, **request):
+        self.max_bytes = request.get("max_bytes", 1400)
+        self.socket.send(json.dumps(request).encode())
+
+    def receive(self):
+        datagram = self.socket.recv(1 << 16)
+        assert len(datagram) <= self.max_bytes
+        return json.loads(datagram)
+
+    def ask(self, **request):
+        self.send(**request)
+        return self.receive()
+
+    def all_analyses(self, word):
+        results = []
+        while True:
+            page = self.ask(analyze=word, skip=len(results), max_bytes=LARGEST_DATAGRAM)
+            assert page.get("results"), (word, page)
+            results += page["results"]
+            assert len(results) + page["omitted"] == page["total"]
+            if page["omitted"] == 0:
+                return results
+
+
+def a_class_uses_a_whole_dictionary():
+    rng = random.Random(1)
+
+    def sounds(syllables):
+        start = rng.choice(["", "", "a", "e"])
+        return start + "".join(rng.choice("bfprz") + rng.choice("aeiou") for _ in range(syllables))
+
+    sizes = {f"prefix{n}": 2 for n in range(7)} | {"person": 70, "stem": 0}
+    sizes |= {f"suffix{n}": 6 for n in range(4)} | {"tense": 5}
+    required = ["person", "stem", "tense"]
+
+    def random_meanings():
+        slots = [slot for slot in sizes if slot in required or rng.random() < 0.3]
+        return [f"{slot}.{rng.randrange(sizes[slot])}" for slot in slots if slot != "stem"]
+
+    with server(
+        slots=[f"{slot},{'yes' if slot in required else 'no'}" for slot in sizes],
+        stems=[f"s{n},{sounds(3)},gloss,tense.{t}" for n in range(10_000) for t in range(5)],
+        affixes=[f"{s},{s}.{n},{sounds(2)},gloss" for s in sizes for n in range(sizes[s])],
+        rules=[f"merge,{v},{c},{c}{c}," for v in "iou" for c in "bfprz"] + ["drop,a e i o u,,,a e"],
+        forms=[f"{sounds(6)},s{n % 10_000},person.{n % 70},Speaker" for n in range(50_000)],
+    ):
+        devices = [Device() for _ in range(100)]
+        for n, device in enumerate(devices):
+            device.send(id=n, build=f"s{n * 100}", meanings=random_meanings(), max_bytes=4000)
+        replies = [device.receive() for device in devices]
+
+        for n, (device, reply) in enumerate(zip(devices, replies)):
+            [form] = reply["results"]
+            assert reply["id"] == n and f"s{n * 100}" in [piece["name"] for piece in form["pieces"]]
+            assert form in device.all_analyses(form["word"])
+
+        longest = "a" * (LARGEST_DATAGRAM - len('{"analyze": ""}'))
+        assert devices[0].ask(analyze=longest) == {"total": 0, "omitted": 0, "results": []}
+        assert devices[0].ask(build=longest) == {"error": "unknown_stem"}
+
+
+def a_costly_word_holds_nobody_up():
+    # Any of 40 slots can add an a, so a word that ends in 20 of them has 10^11 analyses.
+    with server(
+        slots=["stem,yes"] + [f"slot{n},no" for n in range(40)],
+        stems=["sleep,zub,gloss"],
+        affixes=[f"slot{n},m{n},a,gloss" for n in range(40)],
+    ):
+        costly, other = Device(), Device()
+        costly.send(id=1, analyze="zub" + "a" * 20)
+        costly.send(id=2, analyze="zub")
+        assert costly.receive()["id"] == 2
+        refusal = costly.receive()
+        assert (refusal["id"], refusal["error"]) == (1, "too_complex")
+
+        assert len(other.all_analyses("zubaa")) == 40 * 39 // 2
+        assert other.ask(analyze="fub" + "a" * 20)["total"] == 0
+
+        # The server has to stop cleanly even in the middle of one.
+        costly.send(analyze="zub" + "a" * 20)
+
+
+a_class_uses_a_whole_dictionary()
+a_costly_word_holds_nobody_up()
