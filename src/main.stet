@@ -1,7 +1,8 @@
-// verb-pieces --listen HOST:PORT --tables FOLDER
+// verb-pieces --listen HOST:PORT --tables FOLDER [--allow NETWORK]...
 //
 // A UDP server that builds and takes apart verb forms, from the tables in a folder.
 
+import addr
 import cli
 import io
 import net
@@ -12,8 +13,9 @@ import ./server
 import ./tables
 
 data Options is cli.Cli {
-  listen: net.Address,  // where devices send their requests
-  tables: cli.File,     // the folder of CSV tables
+  listen: net.Address,    // where devices send their requests
+  tables: cli.File,       // the folder of CSV tables
+  allow: List<addr.Net>,  // a network to answer, in place of all the local ones
 }
 
 fn main() -> u8 {
@@ -28,7 +30,9 @@ fn main() -> u8 {
   }
 
   Console.line("listening on {options.listen}")
-  was_told_to_stop =
-    tasks.cancel_when(() => server.serve(socket, lexicon), () => { _ = Signal.wait_for_term() })
+  was_told_to_stop = tasks.cancel_when(
+    () => server.serve(socket, lexicon, options.allow),
+    () => { _ = Signal.wait_for_term() },
+  )
   if was_told_to_stop { 0 } else { io.report(1, "verb-pieces: the socket failed") }
 }

@@ -1,5 +1,7 @@
 // These tests run the real main on a simulated network and clock.
-import server/scenarios { checkpoint, run_command, send_sigterm, udp_connect_to, write_bytes }
+import server/scenarios {
+  checkpoint, run_command, send_sigterm, start, udp_connect_to, write_bytes,
+}
 
 with scenarios
 
@@ -42,6 +44,17 @@ test "devices that ask at once each get their own reply" {
 
 test "a datagram that isn't a request gets no reply" {
   with_server(() => { expect ask("tablet", "hello") == "" })
+}
+
+test "only the networks that are allowed get replies" {
+  with_server(() => {
+    options: List<Text> = ["--listen", "127.0.0.1:8090", "--tables", ".", "--allow", "192.0.2.0/24"]
+    start(options)
+    expect ask("tablet", `{"analyze":"zumo"}`) == ""
+
+    start(options + ["--allow", "127.0.0.0/8"])
+    expect ask("tablet", `{"analyze":"zumo"}`).contains("Speaker A")
+  })
 }
 
 test "it stops at once when it's told to" {

@@ -1,4 +1,5 @@
 // Receives datagrams, and answers each in a task of its own.
+import addr
 import net
 import tasks
 import ./lexicon { Lexicon }
@@ -12,10 +13,28 @@ const max_requests_at_once = 64
 
 data Datagram { sender: net.Peer, bytes: List<u8> }
 
-fn next_datagram(socket: net.Socket) -> tasks.Next<Datagram> {
+// A sender's address can be forged, and a reply is much larger than its request, so a server that
+// answered everyone could be used to flood a stranger. With no networks given, it answers local
+// ones.
+fn is_allowed(sender: addr.Addr, networks: [addr.Net]) -> Bool {
+  if networks.is_empty() {
+    return sender.unmapped().scope() is :loopback | :private | :link_local
+  }
+
+  networks.any(network => network.contains(sender))
+}
+
+fn next_datagram(socket: net.Socket, networks: [addr.Net]) -> tasks.Next<Datagram> {
   var bytes = List<u8>()
   match Udp.receive(socket, edit bytes, max_request_size) {
-    :ok(_, sender) => :ok(Datagram { sender, bytes })
+    :ok(_, sender) => {
+      endpoint = sender.endpoint() else panic("a UDP sender has an address")
+      if is_allowed(endpoint.address, networks) {
+        :ok(Datagram { sender, bytes })
+      } else {
+        :not_yet
+      }
+    }
     :refused | :timed_out => :not_yet
     :closed | :canceled | :malformed => :done
   }
@@ -29,11 +48,11 @@ fn handle_datagram(socket: net.Socket, lexicon: Lexicon, datagram: Datagram) {
 }
 
 // Returns true if it was canceled, and false if the socket failed.
-pub fn serve(socket: net.Socket, lexicon: Lexicon) -> Bool {
+pub fn serve(socket: net.Socket, lexicon: Lexicon, networks: [addr.Net]) -> Bool {
   tasks.workers<Datagram>(
     max_tasks: max_requests_at_once,
     limits: tasks.request_limits,
-    () => next_datagram(socket),
+    () => next_datagram(socket, networks),
     datagram => handle_datagram(socket, lexicon, datagram),
   )
   tasks.is_canceled()
