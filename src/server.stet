@@ -1,6 +1,7 @@
 // Receives datagrams, and answers each in a task of its own.
 import addr
 import net
+import semaphore { Semaphore }
 import tasks
 import ./lexicon { Lexicon }
 import ./protocol
@@ -8,10 +9,26 @@ import ./protocol
 // No UDP datagram is larger than this, so any word that was sent in a reply can be sent back.
 const max_request_size = 65_535
 
-// Further requests wait in the socket's buffer.
-const max_requests_at_once = 64
+// By then a device has asked again or given up, so a lookup that's still waiting is dropped.
+const request_timeout = 10s
 
-data Datagram { sender: net.Peer, bytes: List<u8> }
+data Datagram { sender: net.Peer, address: addr.Addr, bytes: List<u8> }
+
+// Each device's requests take turns, so one that sends many costly words only holds itself up.
+shared port Turns = DeviceQueues { handle }
+
+type DeviceQueues { queues: Map<addr.Addr, Semaphore> = Map() }
+
+fn DeviceQueues.handle(
+  edit self,
+  device: addr.Addr,
+  request: semaphore.Request,
+) -> semaphore.Response {
+  edit queue = @queues.get_or_insert(device, Semaphore.new(1))
+  response = queue.handle(request)
+  if queue.is_idle() { @queues.swap_remove(device) }
+  response
+}
 
 // A sender's address can be forged, and a reply is much larger than its request, so a server that
 // answered everyone could be used to flood a stranger. With no networks given, it answers local
@@ -30,7 +47,7 @@ fn next_datagram(socket: net.Socket, networks: [addr.Net]) -> tasks.Next<Datagra
     :ok(_, sender) => {
       endpoint = sender.endpoint() else panic("a UDP sender has an address")
       if is_allowed(endpoint.address, networks) {
-        :ok(Datagram { sender, bytes })
+        :ok(Datagram { sender, address: endpoint.address, bytes })
       } else {
         :not_yet
       }
@@ -41,7 +58,16 @@ fn next_datagram(socket: net.Socket, networks: [addr.Net]) -> tasks.Next<Datagra
 }
 
 fn handle_datagram(socket: net.Socket, lexicon: Lexicon, datagram: Datagram) {
-  reply = protocol.answer(lexicon, datagram.bytes) else return
+  answered = tasks.limit_waits(request_timeout, () => {
+    semaphore.with_permit_from(
+      request => Turns.handle(datagram.address, request),
+      () => protocol.answer(lexicon, datagram.bytes),
+    )
+  }) catch tasks.CancelReason(_) {
+    none
+  }
+
+  reply = answered else return
 
   // A request changes nothing, so a device whose reply is lost just asks again.
   _ = Udp.reply(socket, datagram.sender, reply)
@@ -49,11 +75,13 @@ fn handle_datagram(socket: net.Socket, lexicon: Lexicon, datagram: Datagram) {
 
 // Returns true if it was canceled, and false if the socket failed.
 pub fn serve(socket: net.Socket, lexicon: Lexicon, networks: [addr.Net]) -> Bool {
-  tasks.workers<Datagram>(
-    max_tasks: max_requests_at_once,
-    limits: tasks.request_limits,
-    () => next_datagram(socket, networks),
-    datagram => handle_datagram(socket, lexicon, datagram),
-  )
+  with Turns = DeviceQueues {} {
+    tasks.workers<Datagram>(
+      limits: tasks.request_limits,
+      () => next_datagram(socket, networks),
+      datagram => handle_datagram(socket, lexicon, datagram),
+    )
+  }
+
   tasks.is_canceled()
 }

@@ -5,6 +5,7 @@ import json
 import os
 import pathlib
 import random
+import select
 import socket
 import subprocess
 
@@ -38,8 +39,9 @@ def server(**rows):
 
 
 class Device:
-    def __init__(self):
+    def __init__(self, number):
         self.socket = socket.socket(socket.AF_INET, socket.SOCK_DGRAM)
+        self.socket.bind((f"127.0.0.{number + 1}", 0))
         self.socket.connect(("127.0.0.1", PORT))
         self.socket.settimeout(30)
 
@@ -55,6 +57,13 @@ class Device:
     def ask(self, **request):
         self.send(**request)
         return self.receive()
+
+    def count_waiting_replies(self):
+        count = 0
+        while select.select([self.socket], [], [], 0)[0]:
+            self.receive()
+            count += 1
+        return count
 
     def all_analyses(self, word):
         results = []
@@ -89,7 +98,7 @@ def a_class_uses_a_whole_dictionary():
         rules=[f"merge,{v},{c},{c}{c}," for v in "iou" for c in "bfprz"] + ["drop,a e i o u,,,a e"],
         forms=[f"{sounds(6)},s{n % 10_000},person.{n % 70},Speaker" for n in range(50_000)],
     ):
-        devices = [Device() for _ in range(100)]
+        devices = [Device(n) for n in range(100)]
         for n, device in enumerate(devices):
             device.send(id=n, build=f"s{n * 100}", meanings=random_meanings(), max_bytes=4000)
         replies = [device.receive() for device in devices]
@@ -111,18 +120,18 @@ def a_costly_word_holds_nobody_up():
         stems=["sleep,zub,gloss"],
         affixes=[f"slot{n},m{n},a,gloss" for n in range(40)],
     ):
-        costly, other = Device(), Device()
-        costly.send(id=1, analyze="zub" + "a" * 20)
-        costly.send(id=2, analyze="zub")
-        assert costly.receive()["id"] == 2
-        refusal = costly.receive()
+        costly, other = Device(0), Device(1)
+        refusal = costly.ask(id=1, analyze="zub" + "a" * 20)
         assert (refusal["id"], refusal["error"]) == (1, "too_complex")
 
         assert len(other.all_analyses("zubaa")) == 40 * 39 // 2
         assert other.ask(analyze="fub" + "a" * 20)["total"] == 0
 
-        # The server has to stop cleanly even in the middle of one.
-        costly.send(analyze="zub" + "a" * 20)
+        # Most of these are still waiting when the server is told to stop.
+        for _ in range(200):
+            costly.send(analyze="zub" + "a" * 20)
+        assert other.ask(analyze="zub")["total"] == 1
+        assert costly.count_waiting_replies() < 20
 
 
 a_class_uses_a_whole_dictionary()
