@@ -58,7 +58,7 @@ pub fn parse(rows: [Row], grammar: Grammar) -> List<Frozen<Approved>> {
     }
 
     pieces = parse_pieces(row, grammar, recipe, word)
-    approved.push(Frozen.of(Approved { recipe, word: written, speaker, pieces }))
+    approved.push(Frozen.of(Approved { recipe, word: written, normal_word: word, speaker, pieces }))
   }
 
   approved

@@ -24,6 +24,14 @@ pub type ErrorCode =
 pub data Refusal { id: Int?, error: ErrorCode, message: Text? }
 pub Refusal is Json
 
+// Every form was skipped, is in the page or is counted as omitted, in that order.
+spec fn accounts_for(sent: Page, forms: [Form], skipped: Int) -> Bool {
+  0 <= skipped
+    and sent.total == forms.size
+    and skipped + sent.results.size + sent.omitted == forms.size
+    and sent.results == forms[skipped..skipped + sent.results.size]
+}
+
 fn encode_page(id: Int?, forms: [Form], start: Size, end: Size) -> Text {
   json.encode(Page { id, total: forms.size, omitted: forms.size - end, results: forms[start..end] })
 }
@@ -31,6 +39,11 @@ fn encode_page(id: Int?, forms: [Form], start: Size, end: Size) -> Text {
 // Passes over the first `skip` forms, and sends as many of the next as fit. It stops at the first
 // that doesn't, or a short generated form could be sent in place of a speaker's longer one.
 pub fn page(id: Int?, forms: [Form], skip: Size, max_bytes: ReplySize) -> Text {
+  claim json.try_decode<Page>(result) is some(sent)
+    and sent.id == id
+    and accounts_for(sent, forms, min(skip, forms.size))
+    and (sent.results.is_empty() or result.size <= max_bytes)
+
   start = min(skip, forms.size)
   var end = start
   while end < forms.size and encode_page(id, forms, start, end + 1).size <= max_bytes { end += 1 }
