@@ -103,6 +103,8 @@ fn Shape.suits(self, labels: [Text]) -> Bool {
 
 // Returns what this slot adds to a word whose pieces have these labels.
 fn Slot.choose_form(self, choice: Size?, labels: [Text]) -> Text fails BuildError {
+  claim if succeeds { @offers(choice, result) }
+
   if choice is none and @is_required { fail :missing_meaning(@name) }
   entry = @entries[choice else return ""]
   shape = entry.shapes.first_where(shape => shape.suits(labels)) else fail :no_form(entry.name)
@@ -121,10 +123,40 @@ pub fn Grammar.plain_pieces(self, recipe: Recipe, form_in: fn(Int) -> Text?) -> 
   pieces
 }
 
+// Filling this slot with the choice may turn `rest` into the word, if conditions are ignored.
+pub spec fn Slot.extends(self, rules: [Rule], rest: Str, choice: Size?, word: Str) -> Bool {
+  chosen = choice else return not @is_required and rest == word
+  chosen < @entries.size and any shape in @entries[chosen].shapes {
+    joining.joins(rules, rest, Side { sounds: shape.form, labels: @entries[chosen].labels }, word)
+  }
+}
+
+// These choices for the first slots may make the word. It's true of whatever is generated, and the
+// search finds all that it's true of, which is why a generated word can always be analyzed.
+pub spec fn Grammar.may_spell(self, choices: [Size?], word: Str) -> Bool {
+  if choices.size == 0 { return word == "" }
+  last = choices.size - 1
+  last < @slots.size and any rest: Text {
+    @slots[last].extends(@rules, rest, choices[last], word) and @may_spell(choices[..last], rest)
+  }
+}
+
+spec fn Slot.offers(self, choice: Size?, form: Str) -> Bool {
+  chosen = choice else return not @is_required
+  chosen < @entries.size and any shape in @entries[chosen].shapes { shape.form == form }
+}
+
 // Puts together the word that has these forms, one for each slot.
 pub fn Grammar.assemble(self, recipe: Recipe, forms: [Text]) -> Breakdown {
+  spec is_regular = recipe.size == @slots.size
+    and forms.size == @slots.size
+    and every at, slot in @slots { slot.offers(recipe[at], forms[at]) }
+  claim if is_regular { @may_spell(recipe, result.word) }
+
   var word = "", pieces = List<Piece>(), left_labels = List<Text>()
   for at, slot in @slots {
+    invariant if is_regular { @may_spell(recipe[..at], word) }
+
     entry = slot.entries[recipe[at] else continue]
     form = forms[at]
     left = Side { sounds: word, labels: left_labels }
@@ -145,6 +177,9 @@ pub fn Grammar.assemble(self, recipe: Recipe, forms: [Text]) -> Breakdown {
 }
 
 pub fn Grammar.generate(self, recipe: Recipe) -> Breakdown fails BuildError {
+  require recipe.size == @slots.size
+  claim if succeeds { @may_spell(recipe, result.word) }
+
   labels = @labels(recipe)
   var forms = List<Text>()
   for at, slot in @slots { forms.push(slot.choose_form(recipe[at], labels)) }

@@ -29,56 +29,113 @@ fn allows(choices: [Text], matches: fn(Str) -> Bool) -> Bool {
   choices.is_empty() or choices.any(choice => matches(choice))
 }
 
-// Returns the joined word, or none if the rule doesn't match. This leaves out `left_labels`, which
-// can't be known when a word is taken apart from its end.
-fn Rule.apply(self, word: Str, right: Side) -> Text? {
-  head = try word.strip_suffix(@change.left)
-  tail = try right.sounds.strip_prefix(@change.right)
-  matches = word != ""
+// This leaves out `left_labels`, which can't be known when a word is taken apart from its end.
+fn Rule.matches(self, word: Str, right: Side) -> Bool {
+  head = word.strip_suffix(@change.left) else return false
+  tail = right.sounds.strip_prefix(@change.right) else return false
+  word != ""
     and right.sounds != ""
     and not spelling.starts_with_accent(tail)
     and allows(@after, sounds => head.ends_with(sounds))
     and allows(@before, sounds => begins_with(tail, sounds))
     and allows(@right_labels, label => right.labels.has(label))
-  if matches { head + @change.becomes + tail } else { none }
 }
 
-// A silent piece changes nothing, so the pieces on either side of it meet.
-pub fn join(rules: [Rule], left: Side, right: Side) -> Joined {
-  for rule in rules {
-    word = rule.apply(left.sounds, right) else continue
-    if allows(rule.left_labels, label => left.labels.has(label)) {
-      return Joined { word, change: rule.change }
-    }
-  }
-
-  Joined { word: left.sounds + right.sounds, change: none }
+// Joining the form to `rest` with this change gives the word.
+pub spec fn Change.makes(self, rest: Str, form: Str, word: Str) -> Bool {
+  rest.strip_suffix(@left) is some(head)
+    and form.strip_prefix(@right) is some(tail)
+    and word == head + @becomes + tail
 }
 
-// Returns false if joining `right` to `rest` can't make the word, whichever piece `rest` ends in.
-fn may_join(rules: [Rule], rest: Str, right: Side, word: Str) -> Bool {
-  for rule in rules {
-    joined = rule.apply(rest, right) else continue
-    if joined == word { return true }
-    if rule.left_labels.is_empty() { return false }
-  }
+fn Change.apply(self, rest: Str, form: Str) -> Text {
+  claim @makes(rest, form, result)
 
-  rest + right.sounds == word
+  head = rest.strip_suffix(@left) else panic("the rule matched")
+  tail = form.strip_prefix(@right) else panic("the rule matched")
+  head + @becomes + tail
 }
 
 // Returns what the word was, if this change could have joined the form to it.
 fn Change.undo(self, word: Str, form: Str) -> Text? {
+  claim every rest: Text {
+    if @makes(rest, form, word) { result == rest }
+  }
+
   tail = try form.strip_prefix(@right)
   changed = try word.strip_suffix(tail)
   head = try changed.strip_suffix(@becomes)
   head + @left
 }
 
+// Joining `right` to `rest` may give the word, depending on which piece `rest` ends in.
+pub spec fn joins(rules: [Rule], rest: Str, right: Side, word: Str) -> Bool {
+  claim if result {
+    word == rest + right.sounds or any rule in rules { rule.change.makes(rest, right.sounds, word) }
+  }
+
+  rule = rules.first() else return word == rest + right.sounds
+  if rule.matches(rest, right) {
+    if rule.change.makes(rest, right.sounds, word) { return true }
+    if rule.left_labels.is_empty() { return false }
+  }
+
+  joins(rules[1..], rest, right, word)
+}
+
+// A silent piece changes nothing, so the pieces on either side of it meet.
+pub fn join(rules: [Rule], left: Side, right: Side) -> Joined {
+  claim joins(rules, left.sounds, right, result.word)
+  claim if result.change is some(change) {
+    change.makes(left.sounds, right.sounds, result.word)
+  } else {
+    result.word == left.sounds + right.sounds
+  }
+
+  for at, rule in rules {
+    invariant every word: Text {
+      if joins(rules[at..], left.sounds, right, word) { joins(rules, left.sounds, right, word) }
+    }
+
+    if rule.matches(left.sounds, right)
+        and allows(rule.left_labels, label => left.labels.has(label)) {
+      return Joined { word: rule.change.apply(left.sounds, right.sounds), change: rule.change }
+    }
+  }
+
+  Joined { word: left.sounds + right.sounds, change: none }
+}
+
+fn may_join(rules: [Rule], rest: Str, right: Side, word: Str) -> Bool {
+  claim result == joins(rules, rest, right, word)
+
+  for at, rule in rules {
+    invariant joins(rules, rest, right, word) == joins(rules[at..], rest, right, word)
+
+    if not rule.matches(rest, right) { continue }
+    if rule.change.apply(rest, right.sounds) == word { return true }
+    if rule.left_labels.is_empty() { return false }
+  }
+
+  rest + right.sounds == word
+}
+
 // Returns all that the word may have been before `right` was joined to it.
 pub fn unjoin(rules: [Rule], word: Str, right: Side) -> List<Text> {
+  claim every rest: Text {
+    if joins(rules, rest, right, word) { result.has(rest) }
+  }
+
   var earlier = List<Text>()
   if word.strip_suffix(right.sounds) is some(rest) { earlier.push(rest) }
-  for rule in rules {
+  for at, rule in rules {
+    invariant every rest: Text {
+      if word == rest + right.sounds
+          or any done in rules[..at] { done.change.makes(rest, right.sounds, word) } {
+        earlier.has(rest)
+      }
+    }
+
     if rule.change.undo(word, right.sounds) is some(rest) { earlier.push_unique(rest) }
   }
 
@@ -87,12 +144,27 @@ pub fn unjoin(rules: [Rule], word: Str, right: Side) -> List<Text> {
 
 // Returns the end of a form that no rule can replace as the form is joined.
 pub fn kept_ending(rules: [Rule], form: Str) -> Text {
+  claim is_kept(rules, form, result)
+
   var ending = form
-  for rule in rules {
+  for at, rule in rules {
+    invariant is_kept(rules[..at], form, ending)
+
     if form.strip_prefix(rule.change.right) is some(tail) and tail.size < ending.size {
       ending = tail
     }
   }
 
   ending
+}
+
+pub spec fn is_kept(rules: [Rule], form: Str, ending: Str) -> Bool {
+  form.ends_with(ending) and every rule in rules {
+    if form.strip_prefix(rule.change.right) is some(tail) { ending.size <= tail.size }
+  }
+}
+
+pub proof fn word_has_kept_ending(rules: [Rule], rest: Str, right: Side, word: Str, ending: Str) {
+  require joins(rules, rest, right, word), is_kept(rules, right.sounds, ending)
+  claim word.ends_with(ending)
 }
