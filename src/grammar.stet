@@ -37,6 +37,20 @@ pub Piece is Json
 
 pub data Breakdown { word: Text, pieces: List<Piece> }
 
+// A learner who joins the pieces in order, making just the changes that are shown, gets the word.
+pub spec fn adds_up(pieces: [Piece], word: Str) -> Bool {
+  last = pieces.last() else return word == ""
+  form = last.form else return false
+  any rest: Text {
+    adds_up(pieces[..pieces.size - 1], rest)
+      and if last.change is some(change) {
+        change.makes(rest, form, word)
+      } else {
+        word == rest + form
+      }
+  }
+}
+
 pub type BuildError =
   | unknown_stem(Text)
   | unknown_meaning(Text)
@@ -66,6 +80,12 @@ pub fn Grammar.new(take slots: List<Slot>, take rules: List<Rule>) -> Grammar {
   }
 
   Grammar { slots, rules, places }
+}
+
+pub fn Grammar.is_recipe(self, recipe: Recipe) -> Bool {
+  recipe.size == @slots.size and every at, slot in @slots {
+    if recipe[at] is some(chosen) { chosen < slot.entries.size } else { true }
+  }
 }
 
 // The meanings may be in any order.
@@ -152,9 +172,11 @@ pub fn Grammar.assemble(self, recipe: Recipe, forms: [Text]) -> Breakdown {
     and forms.size == @slots.size
     and every at, slot in @slots { slot.offers(recipe[at], forms[at]) }
   claim if is_regular { @may_spell(recipe, result.word) }
+  claim adds_up(result.pieces, result.word)
 
   var word = "", pieces = List<Piece>(), left_labels = List<Text>()
   for at, slot in @slots {
+    invariant adds_up(pieces, word)
     invariant if is_regular { @may_spell(recipe[..at], word) }
 
     entry = slot.entries[recipe[at] else continue]
@@ -177,8 +199,10 @@ pub fn Grammar.assemble(self, recipe: Recipe, forms: [Text]) -> Breakdown {
 }
 
 pub fn Grammar.generate(self, recipe: Recipe) -> Breakdown fails BuildError {
-  require recipe.size == @slots.size
-  claim if succeeds { @may_spell(recipe, result.word) }
+  require @is_recipe(recipe)
+  claim if succeeds {
+    @may_spell(recipe, result.word) and adds_up(result.pieces, result.word)
+  }
 
   labels = @labels(recipe)
   var forms = List<Text>()

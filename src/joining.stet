@@ -164,7 +164,9 @@ pub spec fn is_kept(rules: [Rule], form: Str, ending: Str) -> Bool {
   }
 }
 
-pub proof fn word_has_kept_ending(rules: [Rule], rest: Str, right: Side, word: Str, ending: Str) {
-  require joins(rules, rest, right, word), is_kept(rules, right.sounds, ending)
-  claim word.ends_with(ending)
+pub proof fn word_has_kept_ending(rules: [Rule], rest: Str, right: Side, word: Str) {
+  require joins(rules, rest, right, word)
+  claim every ending: Text {
+    if is_kept(rules, right.sounds, ending) { word.ends_with(ending) }
+  }
 }

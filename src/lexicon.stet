@@ -1,7 +1,7 @@
 // The two lookups: from a recipe to its forms, and from a word to its analyses. In both, what a
 // speaker gave takes precedence over what the grammar generates.
 import json { Json }
-import ./grammar { Breakdown, Grammar, Piece, Recipe }
+import ./grammar { Breakdown, Grammar, Piece, Recipe, adds_up }
 import ./search
 
 // A form that a speaker gave. `word` is as they wrote it, and `normal_word` is how it's looked up.
@@ -25,6 +25,7 @@ pub type Lexicon {
   by_word: Map<Text, List<Frozen<Approved>>>,  // by normal spelling
   approved: ProofOnly<List<Frozen<Approved>>>,
 }
+  claim @index.covers(@grammar)
   claim every given in @approved {
     @by_recipe.has(given.recipe) and @by_word.has(given.normal_word)
   }
@@ -48,6 +49,8 @@ spec fn is_labeled_generated(form: Form) -> Bool {
 }
 
 pub fn Lexicon.new(take grammar: Grammar, take approved: List<Frozen<Approved>>) -> Lexicon {
+  claim result.approved == approved
+
   Lexicon {
     index: search.Index(grammar),
     grammar,
@@ -73,22 +76,43 @@ pub fn Lexicon.build(self, recipe: Recipe) -> List<Form> {
       and result.size == for_recipe.size
       and every at, form in result { credits(form, for_recipe[at]) }
   } else if succeeds {
-    result.size == 1 and is_labeled_generated(result[0])
+    result.size == 1
+      and is_labeled_generated(result[0])
+      and adds_up(result[0].pieces, result[0].word)
   }
 
   if @by_recipe.get(recipe) is some(approved) { return approved.map(given => speaker_form(given)) }
   [generated_form(@grammar.generate(recipe))]
 }
 
-// A word that a speaker has replaced isn't offered. Analyses with fewer pieces come first.
+// Returns none if a speaker has replaced the recipe's word, or if the grammar can't make one.
+fn Lexicon.generated(self, recipe: Recipe) -> Form? {
+  require @grammar.is_recipe(recipe)
+  claim if result is some(form) {
+    @grammar.may_spell(recipe, form.word) and is_labeled_generated(form)
+  }
+
+  if @by_recipe.has(recipe) { return none }
+  built = @grammar.generate(recipe) catch _ { return none }
+  generated_form(built)
+}
+
+// Analyses with fewer pieces come first.
 fn Lexicon.generated_analyses(self, word: Str) -> List<Form> {
   claim every form in result { is_labeled_generated(form) and form.word == word }
+  claim every form in result {
+    any recipe: Recipe { @grammar.is_recipe(recipe) and @generated(recipe) == form }
+  }
+
+  claim every recipe: Recipe {
+    if @grammar.is_recipe(recipe) and @generated(recipe) is some(form) and form.word == word {
+      result.has(form)
+    }
+  }
 
   var forms = List<Form>()
   for recipe in @index.candidates(@grammar, word) {
-    if @by_recipe.has(recipe) { continue }
-    built = @grammar.generate(recipe) catch _ { continue }
-    if built.word == word { forms.push(generated_form(built)) }
+    if @generated(recipe) is some(form) and form.word == word { forms.push(form) }
   }
 
   forms.sort_by(form => form.pieces.size)
@@ -107,6 +131,41 @@ pub fn Lexicon.analyze(self, word: Str) -> List<Form> {
     }
   }
 
+  claim every form in result {
+    if form.source is :generated {
+      any recipe: Recipe { @grammar.is_recipe(recipe) and @generated(recipe) == form }
+    }
+  }
+
+  claim every recipe: Recipe {
+    if @grammar.is_recipe(recipe) and @generated(recipe) is some(form) and form.word == word {
+      result.has(form)
+    }
+  }
+
   approved = @by_word.get(word) else return @generated_analyses(word)
   approved.map(given => speaker_form(given)) + @generated_analyses(word)
+}
+
+// Analyzing a generated word recovers the pieces that built it, with the same sound changes.
+pub proof fn generated_word_is_recovered(
+  lexicon: Lexicon,
+  recipe: Recipe,
+  form: Form,
+  analyses: [Form],
+) {
+  require lexicon.grammar.is_recipe(recipe), form.source is :generated
+  require lexicon.build(recipe).has(form) catch _ { false }
+  require analyses == lexicon.analyze(form.word)
+  claim analyses.has(form)
+}
+
+// A generated analysis is just what building some recipe gives, so it's never a replaced word.
+pub proof fn analysis_can_be_built(lexicon: Lexicon, word: Str, form: Form) {
+  require form.source is :generated
+  claim if lexicon.analyze(word).has(form) {
+    any recipe: Recipe {
+      lexicon.grammar.is_recipe(recipe) and (lexicon.build(recipe).has(form) catch _ { false })
+    }
+  }
 }
