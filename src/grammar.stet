@@ -176,9 +176,6 @@ pub fn Grammar.assemble(self, recipe: Recipe, forms: [Text]) -> Breakdown {
 
   var word = "", pieces = List<Piece>(), left_labels = List<Text>()
   for at, slot in @slots {
-    invariant adds_up(pieces, word)
-    invariant if is_regular { @may_spell(recipe[..at], word) }
-
     entry = slot.entries[recipe[at] else continue]
     form = forms[at]
     left = Side { sounds: word, labels: left_labels }

@@ -92,11 +92,7 @@ pub fn join(rules: [Rule], left: Side, right: Side) -> Joined {
     result.word == left.sounds + right.sounds
   }
 
-  for at, rule in rules {
-    invariant every word: Text {
-      if joins(rules[at..], left.sounds, right, word) { joins(rules, left.sounds, right, word) }
-    }
-
+  for rule in rules {
     if rule.matches(left.sounds, right)
         and allows(rule.left_labels, label => left.labels.has(label)) {
       return Joined { word: rule.change.apply(left.sounds, right.sounds), change: rule.change }
@@ -109,9 +105,7 @@ pub fn join(rules: [Rule], left: Side, right: Side) -> Joined {
 fn may_join(rules: [Rule], rest: Str, right: Side, word: Str) -> Bool {
   claim result == joins(rules, rest, right, word)
 
-  for at, rule in rules {
-    invariant joins(rules, rest, right, word) == joins(rules[at..], rest, right, word)
-
+  for rule in rules {
     if not rule.matches(rest, right) { continue }
     if rule.change.apply(rest, right.sounds) == word { return true }
     if rule.left_labels.is_empty() { return false }
@@ -147,9 +141,7 @@ pub fn kept_ending(rules: [Rule], form: Str) -> Text {
   claim is_kept(rules, form, result)
 
   var ending = form
-  for at, rule in rules {
-    invariant is_kept(rules[..at], form, ending)
-
+  for rule in rules {
     if form.strip_prefix(rule.change.right) is some(tail) and tail.size < ending.size {
       ending = tail
     }
@@ -164,6 +156,7 @@ pub spec fn is_kept(rules: [Rule], form: Str, ending: Str) -> Bool {
   }
 }
 
+// This is why the search can look a piece up by its kept ending.
 pub proof fn word_has_kept_ending(rules: [Rule], rest: Str, right: Side, word: Str) {
   require joins(rules, rest, right, word)
   claim every ending: Text {

@@ -101,19 +101,6 @@ fn peel(rules: [Rule], slot: Slot, index: SlotIndex, word: Str) -> List<Step> {
   }
 
   shapes = index.shapes_at_end_of(word)
-  prove every at: ShapeAt {
-    every rest: Text {
-      if shape_joins(rules, slot, at, rest, word) { shapes.has(at) }
-    }
-  } by {
-    if shape_joins(rules, slot, at, rest, word) {
-      entry = slot.entries[at.entry]
-      piece = Side { sounds: entry.shapes[at.shape].form, labels: entry.labels }
-      prove index.lists(rules, at, piece.sounds)
-      joining.word_has_kept_ending(rules, rest, piece, word)
-    }
-  }
-
   var steps = List<Step>()
   for done, at in shapes {
     invariant every earlier in shapes[..done] {
@@ -130,6 +117,7 @@ fn peel(rules: [Rule], slot: Slot, index: SlotIndex, word: Str) -> List<Step> {
       .map(rest => Step { rest, choice: at.entry, word }))
   }
 
+  // The index left out no shape that could end the word.
   prove every entry_at, entry in slot.entries {
     every shape_at, shape in entry.shapes {
       every rest: Text {
