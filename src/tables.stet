@@ -95,6 +95,22 @@ fn Tables.entry_rows(self) -> List<EntryRow> {
 
 fn EntryRow.labels(self) -> List<Text> { [@name, @slot] + @row.names("classes") }
 
+// A label must mean one thing, or a stem named "state" would take the affixes of the class "state".
+// An affix may have its slot's name only if it's alone there.
+fn check_labels_differ(rows: [EntryRow], slot_names: [Text]) {
+  names = Set.of(rows.map(each => each.name) + slot_names)
+  for each in rows {
+    if each.row.names("classes").first_where(class => names.has(class)) is some(class) {
+      fail each.row.mistake("the class \"{class}\" has the name of a stem, a meaning or a slot")
+    }
+
+    if slot_names.has(each.name)
+        and rows.any(other => (other.slot == each.name) != (other.name == each.name)) {
+      fail each.row.mistake("\"{each.name}\" is also the name of a slot")
+    }
+  }
+}
+
 // A misspelled label would silently never match.
 fn check_label(row: Row, label: Str, known_labels: Set<Text>) {
   if not known_labels.has(label) {
@@ -178,6 +194,7 @@ fn parse_rules(text: Str, known_labels: Set<Text>) -> List<Rule> {
 pub fn Tables.grammar(self) -> Grammar {
   var slots = parse_slots(@slots)
   entry_rows = @entry_rows()
+  check_labels_differ(entry_rows, slots.keys())
   known_labels = Set.of(slots.keys() + entry_rows.flat_map(row => row.labels()))
   for _, rows in entry_rows.group_by(row => row.name) {
     first = rows[0]

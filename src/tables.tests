@@ -56,3 +56,14 @@ test "mistakes in the rules" {
   expect rules_mistake("drop,a,e,e i").starts_with(`rules.csv, row 2: write "e i" without`)
   expect rules_mistake("drop,a,e,e,pst").starts_with(`rules.csv, row 2: "pst" isn't a stem`)
 }
+
+test "a label can't mean two things" {
+  expect stems_mistake("sleep,zub,sleep,state\nstate,pof,declare")
+    == `stems.csv, row 2: the class "state" has the name of a stem, a meaning or a slot`
+  expect stems_mistake("tense,pof,tighten")
+    == `stems.csv, row 2: "tense" is also the name of a slot`
+  expect affixes_mistake("tense,tense,po,some time").ends_with("is also the name of a slot")
+
+  affixes = example().affixes.replace("negation,not,", "negation,negation,")
+  expect mistake_in(Tables { ..example(), affixes }) == "none"
+}
