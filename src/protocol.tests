@@ -68,3 +68,30 @@ test "a reply or a stray datagram gets no reply" {
   expect ask(each("", "hello", "[]", `{}`)) == "no reply"
   expect ask(ask(each(`{"build":"fly"}`, `{"build":"walk","meanings":["i","past"]}`))) == "no reply"
 }
+
+// The proof of the round trip begins after a word is normalized, so this covers that step.
+test "a generated word is found when it's sent back, in any script that the tables accept" {
+  prefix = each("Fo", "v\u{300}", "e\u{301}", "a’", "\u{13a0}", "\u{1100}", "\u{16d63}")
+  stem = each("\u{c9}b", "ʔa", "\u{ab70}", "\u{301}b", "\u{1161}", "\u{16d67}")
+  var tables = example()
+  tables.affixes += "person,we,{prefix},we\n"
+  tables.stems += "fly,{stem},fly\n"
+  lexicon = tables.lexicon() catch mistake {
+    expect stem is "\u{301}b" | "\u{1161}" | "\u{16d67}"
+    expect mistake.problem.ends_with("an accent that has no letter")
+    return
+  }
+
+  built = answer(lexicon, `{"build":"fly","meanings":["we","past"]}`) else "no reply"
+  word = json.decode<Page>(built).results[0].word
+  expect answer(lexicon, json.object().put("analyze", word).finish()) == built
+}
+
+test "any text gets a reply that fits" (text: Text, meanings: List<Text>) {
+  request = each(
+    Request { id: none, analyze: text, build: none },
+    Request { id: none, analyze: none, build: text },
+    Request { id: none, analyze: none, build: "walk", meanings },
+  )
+  expect answer(example().lexicon(), json.encode(request)) is some(sent) and sent.size <= 1400
+}

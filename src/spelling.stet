@@ -9,10 +9,12 @@ pub fn normalize(text: Str) -> Text {
   unicode.nfc(folded).replace("’", "'").replace("‘", "'").replace("ʼ", "'")
 }
 
-// Returns true if the text begins with an accent that belongs to the letter before it.
+// Returns true if the text begins with an accent that belongs to the letter before it. Some Hangul
+// and Kirat Rai letters count, since normalizing merges them with that letter too.
 pub fn starts_with_accent(text: Str) -> Bool {
   (first, _) = text.decode_char(0) else return false
   unicode.category(first) is :nonspacing_mark | :spacing_mark | :enclosing_mark
+    or first is '\u{1161}'..='\u{11c2}' | '\u{16d67}' | '\u{16d68}'
 }
 
 expect normalize(" Pi\u{301}RA\n") == "p\u{ed}ra"
