@@ -19,3 +19,23 @@ SPEC.md is a short brief, so the tables' columns and the protocol are this proje
 4. Every analysis is true: asking for its stem and meanings builds the word that I looked up.
 5. A reply fits my device, and tells me exactly how many results it left out.
 6. The pieces and sound changes that I'm shown add up to the word.
+
+## Other rules
+- Words and names match whatever their case, the spaces around them, the way an accent was typed and
+  the kind of apostrophe. Accents themselves count, and a rule for `v` doesn't match `v̀`.
+- A speaker's word is sent as they wrote it. A generated one is in lower case.
+- A speaker's form covers exactly its own stem and meanings. With one more meaning, the word is
+  generated again.
+- A speaker's form may leave a required slot empty, or have meanings that the tables have no form for.
+- Several speakers' forms for the same meanings are all given, in the order of forms.csv. Generated
+  analyses are listed with the fewest pieces first.
+- A speaker's `pieces` have to spell the word, either through the joining rules or as they stand.
+- Stems, meanings, classes and slots all need different names, except that a slot's only affix may
+  have the slot's name.
+- A word with no analyses gets a `total` of 0, and not an error.
+- A lookup that needs over 2 s of processor time or 256 MiB is refused whole, as `too_complex`, so
+  a count is never a guess.
+- A refusal's `message` is left out if the reply would be over 512 bytes.
+- A datagram gets no reply unless it's a JSON object with `analyze` or `build`.
+- Requests from one address are answered one at a time, and one that isn't answered in 10 s is
+  dropped.
