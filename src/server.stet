@@ -57,17 +57,17 @@ fn next_datagram(socket: net.Socket, networks: [addr.Net]) -> tasks.Next<Datagra
   }
 }
 
-fn handle_datagram(socket: net.Socket, lexicon: Lexicon, datagram: Datagram) {
-  answered = tasks.limit_waits(request_timeout, () => {
-    semaphore.with_permit_from(
-      request => Turns.handle(datagram.address, request),
-      () => protocol.answer(lexicon, datagram.bytes),
-    )
+// Does the work after the device's earlier requests, or returns none if they took too long.
+fn in_turn(device: addr.Addr, work: fn() -> Text?) -> Text? {
+  tasks.limit_waits(request_timeout, () => {
+    semaphore.with_permit_from(request => Turns.handle(device, request), work)
   }) catch tasks.CancelReason(_) {
     none
   }
+}
 
-  reply = answered else return
+fn handle_datagram(socket: net.Socket, lexicon: Lexicon, datagram: Datagram) {
+  reply = in_turn(datagram.address, () => protocol.answer(lexicon, datagram.bytes)) else return
 
   // A request changes nothing, so a device whose reply is lost just asks again.
   _ = Udp.reply(socket, datagram.sender, reply)

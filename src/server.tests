@@ -1,5 +1,9 @@
+import ./example { example }
+
+fn address(text: Str) -> addr.Addr { addr.parse(text) else panic("that's an address") }
+
 fn answers(sender: Str, networks: Str = "") -> Bool {
-  is_allowed(addr.parse(sender) else panic("that's an address"), addr.parse_nets(networks))
+  is_allowed(address(sender), addr.parse_nets(networks))
 }
 
 test "local networks are answered, and the internet isn't" {
@@ -10,4 +14,52 @@ test "local networks are answered, and the internet isn't" {
 test "a school can name its own networks instead" {
   expect answers(each("192.0.2.7", "::ffff:192.0.2.7"), "192.0.2.0/24")
   expect not answers("10.1.2.3", "192.0.2.0/24")
+}
+
+with Turns = DeviceQueues {}
+
+// A request that arrives `at` some time after the first, and whose lookup `takes` some time.
+data Arrival { device: Text = "10.0.0.1", at: Duration = 0s, takes: Duration = 0s }
+
+// Says when each request's lookup began, or when the request was dropped.
+fn turns(arrivals: [Arrival]) -> List<Text> {
+  start = Clock.monotonic()
+  tasks.map(arrivals, max_tasks: arrivals.size, arrival => {
+    _ = tasks.sleep(arrival.at)
+    in_turn(address(arrival.device), () => {
+      began = Clock.monotonic() - start
+      _ = tasks.sleep(arrival.takes)
+      "began at {began}"
+    }) else "dropped at {Clock.monotonic() - start}"
+  })
+}
+
+test "a device's requests take turns, and don't hold up another device" {
+  expect turns([
+    Arrival { takes: 3s },
+    Arrival { at: 1s, takes: 3s },
+    Arrival { at: 2s },
+    Arrival { at: 2s, device: "10.0.0.2" },
+  ]) == ["began at 0s", "began at 3s", "began at 6s", "began at 2s"]
+}
+
+test "a request that's still waiting after 10 s is dropped, and its device is answered again" {
+  // Only work that ignores its deadline can keep a turn for longer than a later request waits.
+  (_, later) = tasks.all(
+    () => in_turn(address("10.0.0.1"), () => tasks.uncanceled(1m, () => "{tasks.sleep(12s)}")),
+    () => turns([Arrival { at: 1s }, Arrival { at: 2001ms }, Arrival { at: 20s }]),
+  )
+  expect later == ["dropped at 11s", "began at 12s", "began at 20s"]
+  expect Turns.queues.is_empty()
+}
+
+test "a lookup that's not done in 10 s gives no reply" {
+  lexicon = example().lexicon()
+  delay = each(9s, 11s)
+  reply = in_turn(address("10.0.0.1"), () => {
+    _ = tasks.sleep(delay)
+    protocol.answer(lexicon, `{"analyze":"zumo"}`)
+  })
+
+  expect (reply is none) == (delay == 11s)
 }

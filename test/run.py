@@ -8,6 +8,7 @@ import random
 import select
 import socket
 import subprocess
+import time
 
 PORT = int(os.environ["PORT"])
 LARGEST_DATAGRAM = 65_507
@@ -113,15 +114,19 @@ def a_class_uses_a_whole_dictionary():
         assert devices[0].ask(build=longest) == {"error": "unknown_stem"}
 
 
+# Any of 40 slots can add an a, so a word that ends in 20 of them has 10^11 analyses.
+ALIKE_SLOTS = {
+    "slots": ["stem,yes"] + [f"slot{n},no" for n in range(40)],
+    "stems": ["sleep,zub,gloss"],
+    "affixes": [f"slot{n},m{n},a,gloss" for n in range(40)],
+}
+COSTLY_WORD = "zub" + "a" * 20
+
+
 def a_costly_word_holds_nobody_up():
-    # Any of 40 slots can add an a, so a word that ends in 20 of them has 10^11 analyses.
-    with server(
-        slots=["stem,yes"] + [f"slot{n},no" for n in range(40)],
-        stems=["sleep,zub,gloss"],
-        affixes=[f"slot{n},m{n},a,gloss" for n in range(40)],
-    ):
+    with server(**ALIKE_SLOTS):
         costly, other = Device(0), Device(1)
-        refusal = costly.ask(id=1, analyze="zub" + "a" * 20)
+        refusal = costly.ask(id=1, analyze=COSTLY_WORD)
         assert (refusal["id"], refusal["error"]) == (1, "too_complex")
 
         assert len(other.all_analyses("zubaa")) == 40 * 39 // 2
@@ -129,10 +134,25 @@ def a_costly_word_holds_nobody_up():
 
         # Most of these are still waiting when the server is told to stop.
         for _ in range(200):
-            costly.send(analyze="zub" + "a" * 20)
+            costly.send(analyze=COSTLY_WORD)
         assert other.ask(analyze="zub")["total"] == 1
         assert costly.count_waiting_replies() < 20
 
 
+def a_backlog_is_dropped_after_ten_seconds():
+    with server(**ALIKE_SLOTS):
+        device = Device(0)
+        for _ in range(200):  # Together these would take minutes.
+            device.send(analyze=COSTLY_WORD)
+            time.sleep(0.001)
+
+        time.sleep(11)
+        assert 0 < device.count_waiting_replies() < 200
+        assert device.ask(id=1, analyze="zub")["id"] == 1
+        time.sleep(1)
+        assert device.count_waiting_replies() == 0
+
+
 a_class_uses_a_whole_dictionary()
 a_costly_word_holds_nobody_up()
+a_backlog_is_dropped_after_ten_seconds()
