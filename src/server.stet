@@ -12,12 +12,34 @@ const max_request_size = 65_535
 // By then a device has asked again or given up, so a lookup that's still waiting is dropped.
 const request_timeout = 10s
 
+// A request keeps one of the server's workers while it waits, and there may be only 512. This
+// leaves half of those for other devices, and is enough for a class that shares one address.
+const max_requests_per_device = 256
+
 data Datagram { sender: net.Peer, address: addr.Addr, bytes: List<u8> }
 
 // Each device's requests take turns, so one that sends many costly words only holds itself up.
-shared port Turns = DeviceQueues { handle }
+shared port Turns = DeviceQueues { admit, release, handle }
 
-type DeviceQueues { queues: Map<addr.Addr, Semaphore> = Map() }
+type DeviceQueues {
+  queues: Map<addr.Addr, Semaphore> = Map(),
+  request_counts: Map<addr.Addr, Int> = Map(),
+}
+
+// A request counts toward its device's limit until this is dropped.
+unique type Admission { device: addr.Addr } cleanup Turns.release(device)
+
+fn DeviceQueues.admit(edit self, device: addr.Addr) -> Admission? {
+  if @request_counts.get(device) == max_requests_per_device { return none }
+  @request_counts.increment(device)
+  Admission { device }
+}
+
+fn DeviceQueues.release(edit self, device: addr.Addr) {
+  edit count = @request_counts.get(device) else return
+  count -= 1
+  if count == 0 { @request_counts.swap_remove(device) }
+}
 
 fn DeviceQueues.handle(
   edit self,
@@ -57,8 +79,10 @@ fn next_datagram(socket: net.Socket, networks: [addr.Net]) -> tasks.Next<Datagra
   }
 }
 
-// Does the work after the device's earlier requests, or returns none if they took too long.
+// Does the work after the device's earlier requests. Returns none if there are too many of those,
+// or if they take too long.
 fn in_turn(device: addr.Addr, work: fn() -> Text?) -> Text? {
+  _admission = try Turns.admit(device)
   tasks.limit_waits(request_timeout, () => {
     semaphore.with_permit_from(request => Turns.handle(device, request), work)
   }) catch tasks.CancelReason(_) {

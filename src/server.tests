@@ -50,7 +50,7 @@ test "a request that's still waiting after 10 s is dropped, and its device is an
     () => turns([Arrival { at: 1s }, Arrival { at: 2001ms }, Arrival { at: 20s }]),
   )
   expect later == ["dropped at 11s", "began at 12s", "began at 20s"]
-  expect Turns.queues.is_empty()
+  expect Turns.queues.is_empty() and Turns.request_counts.is_empty()
 }
 
 test "a lookup that's not done in 10 s gives no reply" {
@@ -62,4 +62,13 @@ test "a lookup that's not done in 10 s gives no reply" {
   })
 
   expect (reply is none) == (delay == 11s)
+}
+
+test "a device with 256 requests under way has more dropped at once, until one is done" {
+  full = [Arrival { takes: 3s }] + List.filled(255, Arrival { at: 1s })
+  more = [Arrival { at: 2s }, Arrival { at: 2s, device: "10.0.0.2" }, Arrival { at: 4s }]
+  outcomes = turns(full + more)
+  expect outcomes[..256].all(outcome => outcome.starts_with("began"))
+  expect outcomes[256..] == ["dropped at 2s", "began at 2s", "began at 4s"]
+  expect Turns.queues.is_empty() and Turns.request_counts.is_empty()
 }

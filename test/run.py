@@ -5,6 +5,7 @@ import json
 import os
 import pathlib
 import random
+import resource
 import select
 import socket
 import subprocess
@@ -139,6 +140,18 @@ def a_costly_word_holds_nobody_up():
         assert costly.count_waiting_replies() < 20
 
 
+def a_flood_holds_nobody_up():
+    with server(**ALIKE_SLOTS):
+        costly, other = Device(0), Device(1)
+        for n in range(2000):
+            costly.send(analyze=COSTLY_WORD)
+            if n % 20 == 0:
+                time.sleep(0.005)  # Otherwise the kernel would drop most of them.
+
+        other.socket.settimeout(5)
+        assert other.ask(analyze="zub")["total"] == 1
+
+
 def a_backlog_is_dropped_after_ten_seconds():
     with server(**ALIKE_SLOTS):
         device = Device(0)
@@ -153,6 +166,10 @@ def a_backlog_is_dropped_after_ten_seconds():
         assert device.count_waiting_replies() == 0
 
 
+# With this common limit on open files, the server works on 512 requests at a time.
+resource.setrlimit(resource.RLIMIT_NOFILE, (1024, 1024))
+
 a_class_uses_a_whole_dictionary()
 a_costly_word_holds_nobody_up()
+a_flood_holds_nobody_up()
 a_backlog_is_dropped_after_ten_seconds()
