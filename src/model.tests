@@ -1,8 +1,14 @@
-// Compares the lookups with a slow model, on small random languages. The model follows README.md,
+// Compares the replies with a slow model, on small random languages. The model follows README.md,
 // calls none of the code, and analyzes a word by building every word of the language. With so few
 // letters, pieces sound alike, and rules overlap and swallow whole pieces.
+import json
 import random
-import ./lexicon { Form }
+import unicode
+import ./grammar { Breakdown, Piece }
+import ./joining { Change }
+import ./lexicon { Form, Lexicon }
+import ./protocol
+import ./reply { Page, Refusal }
 import ./tables { Tables }
 
 const slot_names: List<Text> = ["outer", "inner", "stem", "near", "far"]
@@ -35,15 +41,16 @@ data ModelRule {
   right_piece: List<Text>,
 }
 
-// `steps` has a generated word's forms, and the number of each rule that applied.
-data ModelForm { word: Text, names: List<Text>, speaker: Text?, steps: List<Text> = [] }
+// A row of forms.csv. `written` is how the speaker typed the word, and `split` is the `pieces`
+// cell.
+data Given { word: Text, written: Text, names: List<Text>, speaker: Text, split: List<Letters>? }
 
 data Language {
   alphabet: Letters,
   required: List<Text>,
   shapes: List<ModelShape> = [],
   rules: List<ModelRule> = [],
-  given: List<ModelForm> = [],
+  given: List<Given> = [],
 }
 
 fn Language.sounds(self, edit rng: random.Rng, least: Int, most: Int) -> Letters {
@@ -89,6 +96,30 @@ fn all_choices() -> List<List<Text>> {
   choices
 }
 
+// Spells a word as some keyboard might.
+fn typed(edit rng: random.Rng, word: Str) -> Text {
+  match rng.below(3) {
+    0 => unicode.upper(word)
+    1 => unicode.nfd(word)
+    else => word
+  }
+}
+
+// The word may be irregular or regular, or have pieces that spell it with or without the rules.
+fn Language.random_given(self, edit rng: random.Rng, names: [Text], speaker: Str) -> Given {
+  parts = names.map(_ => @sounds(edit rng, 0, 2))
+  kind = rng.below(4)
+  word = match kind {
+    0 => @sounds(edit rng, 1, 5).join("")
+    1 => @generate(names)?.word else ""
+    2 => @join(names, parts).word
+    else => parts.map(part => part.join("")).join("")
+  }
+
+  split = if kind < 2 { none } else { some(parts) }
+  Given { word, written: typed(edit rng, word), names, speaker, split }
+}
+
 fn random_language(seed: u64) -> Language {
   var rng = random.new(seed)
   var language = Language { alphabet: alphabets[rng.below(alphabets.size)], required: ["stem"] }
@@ -117,12 +148,8 @@ fn random_language(seed: u64) -> Language {
   for names in all_choices() {
     for speaker in ["A", "B"] {
       if rng.below(12) > 0 { continue }
-      var word = language.sounds(edit rng, 1, 5).join("")
-      if rng.below(2) == 0 and language.generate(names) is some(regular) and regular.word != "" {
-        word = regular.word
-      }
-
-      language.given.push(ModelForm { word, names, speaker })
+      given = language.random_given(edit rng, names, speaker)
+      if given.word != "" { language.given.push(given) }
     }
   }
 
@@ -140,7 +167,7 @@ fn Language.tables(self) -> Tables {
     stems: "stem,form,when,gloss,classes\n",
     affixes: "slot,meaning,form,when,gloss\n",
     rules: "rule,left,right,becomes,after,before,left_piece,right_piece\n",
-    forms: "word,stem,meanings,speaker\n",
+    forms: "word,stem,meanings,speaker,pieces\n",
   }
 
   for slot in slot_names {
@@ -148,7 +175,7 @@ fn Language.tables(self) -> Tables {
   }
 
   for shape in @shapes {
-    cells = "{shape.name},{shape.form.join("")},{shape.when.join(" ")},gloss"
+    cells = "{shape.name},{shape.form.join("")},{shape.when.join(" ")},gloss of {shape.name}"
     match shape.name {
       "stem0" => tables.stems += "{cells},odd\n"
       "stem1" => tables.stems += "{cells}\n"
@@ -162,9 +189,10 @@ fn Language.tables(self) -> Tables {
     tables.rules += "{rule.left_piece.join(" ")},{rule.right_piece.join(" ")}\n"
   }
 
-  for form in @given {
-    meanings = meanings_of(form.names).join(" ")
-    tables.forms += "{form.word},{stem_of(form.names)},{meanings},{form.speaker else ""}\n"
+  for given in @given {
+    meanings = meanings_of(given.names).join(" ")
+    pieces = (given.split else []).map(part => part.join("")).join("-")
+    tables.forms += "{given.written},{stem_of(given.names)},{meanings},{given.speaker},{pieces}\n"
   }
 
   tables
@@ -199,83 +227,125 @@ fn ModelRule.sides(self, word: Letters, form: Letters) -> (Letters, Letters)? {
   (copy left, copy right)
 }
 
-fn Language.generate(self, names: [Text]) -> ModelForm? {
-  if not @required.all(slot => holds(slot, names)) { return none }
-  var word: Letters = [], previous = "", steps = List<Text>()
-  for name in names {
-    form = (try @shapes.first_where(shape => {
-      shape.name == name and shape.when.all(condition => holds(condition, names))
-    })).form
+fn piece(name: Str, form: Text?, change: Change? = none) -> Piece {
+  Piece { slot: name[..name.size - 1], name, gloss: "gloss of {name}", form, change }
+}
 
-    steps.push(form.join(""))
-    if form.is_empty() { continue }
+fn Language.join(self, names: [Text], forms: [Letters]) -> Breakdown {
+  var word: Letters = [], previous = "", pieces = List<Piece>()
+  for at, name in names {
+    form = forms[at]
     matching = @rules.find_where(rule => {
       not word.is_empty()
+        and not form.is_empty()
         and rule.sides(word, form) is not none
         and passes(rule.left_piece, previous)
         and passes(rule.right_piece, name)
     })
 
     if matching is some(number) and @rules[number].sides(word, form) is some((left, right)) {
-      word = word[..word.size - left.size] + @rules[number].becomes + form[right.size..]
-      steps.push("{number}")
+      becomes = @rules[number].becomes
+      word = word[..word.size - left.size] + becomes + form[right.size..]
+      pieces.push(piece(name, form.join(""), Change {
+        rule: "{number}",
+        left: left.join(""),
+        right: right.join(""),
+        becomes: becomes.join(""),
+      }))
     } else {
       word += form
+      pieces.push(piece(name, form.join("")))
     }
 
-    previous = name
+    if not form.is_empty() { previous = name }
   }
 
-  ModelForm { word: word.join(""), names, speaker: none, steps }
+  Breakdown { word: word.join(""), pieces }
 }
 
-fn Language.build(self, names: [Text]) -> List<ModelForm> {
-  given = @given.filter(form => form.names == names)
-  if given.is_empty() and @generate(names) is some(form) { [form] } else { given }
+fn Language.generate(self, names: [Text]) -> Breakdown? {
+  if not @required.all(slot => holds(slot, names)) { return none }
+  var forms = List<Letters>()
+  for name in names {
+    shape = try @shapes.first_where(shape => {
+      shape.name == name and shape.when.all(condition => holds(condition, names))
+    })
+
+    forms.push(shape.form)
+  }
+
+  @join(names, forms)
 }
 
-fn as_model(form: Form) -> ModelForm {
-  expect (form.source is :speaker) == (form.speaker is not none)
-  var steps = List<Text>()
-  if form.source is :generated {
-    for piece in form.pieces {
-      steps.push(piece.form else "?")
-      if piece.change is some(change) { steps.push(change.rule) }
+fn Language.pieces_of(self, given: Given) -> List<Piece> {
+  made = if given.split is some(parts) { @join(given.names, parts) } else { @generate(given.names) }
+  if made is some(breakdown) and breakdown.word == given.word { return breakdown.pieces }
+  List.filled_by(given.names.size, at => {
+    piece(given.names[at], given.split.map(parts => parts[at].join("")))
+  })
+}
+
+fn Language.speaker_form(self, given: Given) -> Form {
+  Form { word: given.written, source: :speaker, speaker: given.speaker, pieces: @pieces_of(given) }
+}
+
+fn Language.build(self, names: [Text]) -> List<Form> {
+  given = @given.filter(given => given.names == names)
+  if given.is_empty() and @generate(names) is some(made) {
+    return [Form { word: made.word, source: :generated, speaker: none, pieces: made.pieces }]
+  }
+
+  given.map(each => @speaker_form(each))
+}
+
+// Asks for page after page, as a device would. A word that can't be built has no results.
+fn results(lexicon: Lexicon, question: Str) -> List<Form> {
+  var forms = List<Form>()
+  loop {
+    request = "\{{question},\"skip\":{forms.size},\"max_bytes\":4000}"
+    sent = protocol.answer(lexicon, request) else "no reply"
+    expect sent.size <= 4000
+    if json.try_decode<Refusal>(sent) is some(refusal) {
+      expect refusal.error is :missing_meaning | :no_form
+      return []
     }
-  }
 
-  ModelForm {
-    word: form.word,
-    names: form.pieces.map(piece => piece.name),
-    speaker: form.speaker,
-    steps,
+    page = json.decode<Page>(sent)
+    forms.extend(page.results)
+    expect forms.size + page.omitted == page.total
+    if page.omitted == 0 { return forms }
+    expect not page.results.is_empty()
   }
 }
 
 fn compare_with_model(seed: u64) {
   language = random_language(seed)
   lexicon = language.tables().lexicon()
-  var all_forms = List<ModelForm>(), words = Set<Text>()
+  var rng = random.new(seed), generated = List<Form>()
+  var words = Set.of(language.given.map(given => given.word))
   for names in all_choices() {
+    var meanings = meanings_of(names)
+    rng.shuffle(edit meanings)
     expected = language.build(names)
-    recipe = lexicon.grammar.recipe(stem_of(names), meanings_of(names))
-    built = lexicon.build(recipe) catch :missing_meaning(_) | :no_form(_) { [] }
-    expect built.map(as_model) == expected
+    expect results(lexicon, `"build":"` + stem_of(names) + `","meanings":` + json.encode(meanings))
+      == expected
 
-    all_forms.extend(expected)
-    for form in expected { words.add(form.word) }
+    generated.extend(expected.filter(form => form.source is :generated))
     if language.generate(names) is some(regular) {
       words.extend([regular.word, regular.word + language.alphabet[0]])
     }
   }
 
   for word in words {
-    expected = all_forms.filter(form => form.word == word)
-    found = lexicon.analyze(word).map(as_model)
-    expect found.size == expected.size and expected.all(form => found.has(form))
+    found = results(lexicon, `"analyze":` + json.encode(typed(edit rng, word)))
+    given =
+      language.given.filter(each => each.word == word).map(each => language.speaker_form(each))
+    expect found.first_items(given.size) == given
 
-    // Speakers' forms come first, and then the generated ones with the fewest pieces.
-    expect found.map(form => if form.speaker is none { form.names.size } else { 0 }).is_sorted()
+    expected = generated.filter(form => form.word == word)
+    others = found[given.size..]
+    expect others.size == expected.size and expected.all(form => others.has(form))
+    expect others.map(form => form.pieces.size).is_sorted()
   }
 }
 
