@@ -27,7 +27,27 @@ data Place { slot: Size, entry: Size }
 pub type Grammar {
   pub readonly slots: List<Slot>,
   pub readonly rules: List<Rule>,
+  stem_at: Size,  // the position of the stems' slot
   places: Map<Text, Place>,
+}
+  claim @stem_at < @slots.size and @slots[@stem_at].is_required
+  claim every at, slot in @slots { (slot.name == stem_slot) == (at == @stem_at) }
+  // Each name leads to its own entry, so no two entries share one.
+  claim is_index_of(@places, @slots)
+  claim every slot_at, slot in @slots {
+    every entry_at, entry in slot.entries { leads_to(@places, entry.name, slot_at, entry_at) }
+  }
+
+spec fn leads_to(places: Map<Text, Place>, name: Str, slot_at: Int, entry_at: Int) -> Bool {
+  places.get(name) is some(place) and place.slot == slot_at and place.entry == entry_at
+}
+
+spec fn is_index_of(places: Map<Text, Place>, slots: [Slot]) -> Bool {
+  every name, place in places {
+    place.slot < slots.size
+      and place.entry < slots[place.slot].entries.size
+      and slots[place.slot].entries[place.entry].name == name
+  }
 }
 
 // `change` is what happened where this piece met the ones before it. `form` is none in a speaker's
@@ -70,16 +90,24 @@ pub BuildError is Shown {
   }
 }
 
-// No two entries may have the same name.
+// Just one slot holds the stems, and it's required. No two entries may have the same name.
 pub fn Grammar.new(take slots: List<Slot>, take rules: List<Rule>) -> Grammar {
+  require every at, slot in slots {
+    if slot.name == stem_slot {
+      slot.is_required and every earlier in slots[..at] { earlier.name != stem_slot }
+    }
+  }
+
+  stem_at = slots.find_where(slot => slot.name == stem_slot) else panic("a slot holds the stems")
   var places = Map<Text, Place>()
   for slot_at, slot in slots {
     for entry_at, entry in slot.entries {
+      if places.has(entry.name) { panic("no two entries have the same name") }
       places[entry.name] = Place { slot: slot_at, entry: entry_at }
     }
   }
 
-  Grammar { slots, rules, places }
+  Grammar { slots, rules, stem_at, places }
 }
 
 pub fn Grammar.is_recipe(self, recipe: Recipe) -> Bool {
@@ -88,16 +116,44 @@ pub fn Grammar.is_recipe(self, recipe: Recipe) -> Bool {
   }
 }
 
+// The recipe fills the slot at this position with the entry that has this name.
+spec fn Grammar.fills(self, recipe: [Size?], at: Int, name: Str) -> Bool {
+  @slots.get(at) is some(slot)
+    and at < recipe.size
+    and recipe[at] is some(chosen)
+    and slot.entries.get(chosen) is some(entry)
+    and entry.name == name
+}
+
+// The recipe has this stem and these meanings, and nothing else.
+pub spec fn Grammar.is_recipe_for(self, recipe: Recipe, stem: Str, meanings: [Text]) -> Bool {
+  @is_recipe(recipe)
+    and @fills(recipe, @stem_at, stem)
+    and (every meaning in meanings {
+      any at in 0..recipe.size { at != @stem_at and @fills(recipe, at, meaning) }
+    })
+    and every at, choice in recipe {
+      if at != @stem_at and choice is not none {
+        any meaning in meanings { @fills(recipe, at, meaning) }
+      }
+    }
+}
+
 // The meanings may be in any order.
 pub fn Grammar.recipe(self, stem: Str, meanings: [Text]) -> Recipe fails BuildError {
+  claim if succeeds { @is_recipe_for(result, stem, meanings) }
+  claim every wanted: Recipe {
+    if @is_recipe_for(wanted, stem, meanings) { succeeds and result == wanted }
+  }
+
   stem_place = @places.get(stem) else fail :unknown_stem(stem)
-  if @slots[stem_place.slot].name != stem_slot { fail :unknown_stem(stem) }
+  if stem_place.slot != @stem_at { fail :unknown_stem(stem) }
 
   var recipe: Recipe = List.filled(@slots.size, none)
-  recipe[stem_place.slot] = stem_place.entry
+  recipe[@stem_at] = stem_place.entry
   for meaning in meanings {
     place = @places.get(meaning) else fail :unknown_meaning(meaning)
-    if place.slot == stem_place.slot { fail :unknown_meaning(meaning) }
+    if place.slot == @stem_at { fail :unknown_meaning(meaning) }
     if recipe[place.slot] is some(other) and other != place.entry {
       fail :conflicting_meanings(@slots[place.slot].entries[other].name, meaning)
     }
@@ -131,9 +187,87 @@ fn Slot.choose_form(self, choice: Size?, labels: [Text]) -> Text fails BuildErro
   shape.form
 }
 
+// There's one piece for each slot that's filled, in the order of the slots. Each shows its own
+// slot, and the name and gloss of the entry that was chosen there.
+pub spec fn Grammar.are_pieces_of(self, choices: [Size?], pieces: [Piece]) -> Bool {
+  if choices.size == 0 { return pieces.size == 0 }
+  last = choices.size - 1
+  chosen = choices[last] else return @are_pieces_of(choices[..last], pieces)
+  @slots.get(last) is some(slot)
+    and slot.entries.get(chosen) is some(entry)
+    and pieces.last() is some(piece)
+    and piece.slot == slot.name
+    and piece.name == entry.name
+    and piece.gloss == entry.gloss
+    and @are_pieces_of(choices[..last], pieces[..pieces.size - 1])
+}
+
+// The pieces are this stem and these meanings, and no others.
+pub spec fn are_named(pieces: [Piece], stem: Str, meanings: [Text]) -> Bool {
+  (any piece in pieces { piece.slot == stem_slot })
+    and (every piece in pieces {
+      if piece.slot == stem_slot { piece.name == stem } else { meanings.has(piece.name) }
+    })
+    and every meaning in meanings {
+      any piece in pieces { piece.slot != stem_slot and piece.name == meaning }
+    }
+}
+
+pub spec fn has_no_name_twice(pieces: [Piece]) -> Bool {
+  every at, piece in pieces {
+    every earlier in 0..at { pieces[earlier].name != piece.name }
+  }
+}
+
+proof fn pieces_match_choices(grammar: Grammar, choices: [Size?], pieces: [Piece]) {
+  require grammar.are_pieces_of(choices, pieces)
+  claim every piece in pieces {
+    any at in 0..choices.size {
+      grammar.fills(choices, at, piece.name) and piece.slot == grammar.slots[at].name
+    }
+  }
+
+  claim every at, choice in choices {
+    if choice is not none {
+      any piece in pieces {
+        grammar.fills(choices, at, piece.name) and piece.slot == grammar.slots[at].name
+      }
+    }
+  }
+
+  claim has_no_name_twice(pieces)
+
+  if choices.size > 0 {
+    last = choices.size - 1
+    if choices[last] is none {
+      pieces_match_choices(grammar, choices[..last], pieces)
+    } else {
+      pieces_match_choices(grammar, choices[..last], pieces[..pieces.size - 1])
+    }
+  }
+}
+
+// A word's pieces name just the stem and meanings that lead to its recipe, once each.
+pub proof fn pieces_name_their_recipe(
+  grammar: Grammar,
+  recipe: Recipe,
+  pieces: [Piece],
+  stem: Str,
+  meanings: [Text],
+) {
+  require grammar.is_recipe(recipe), grammar.are_pieces_of(recipe, pieces)
+  claim if grammar.is_recipe_for(recipe, stem, meanings) { are_named(pieces, stem, meanings) }
+  claim if are_named(pieces, stem, meanings) { grammar.is_recipe_for(recipe, stem, meanings) }
+  claim has_no_name_twice(pieces)
+
+  pieces_match_choices(grammar, recipe, pieces)
+}
+
 // Returns the recipe's pieces with no sound changes. `form_in` gives the form for a slot's
 // position.
 pub fn Grammar.plain_pieces(self, recipe: Recipe, form_in: fn(Int) -> Text?) -> List<Piece> {
+  claim if @is_recipe(recipe) { @are_pieces_of(recipe, result) }
+
   var pieces = List<Piece>()
   for at, slot in @slots {
     entry = slot.entries[recipe[at] else continue]
@@ -173,6 +307,7 @@ pub fn Grammar.assemble(self, recipe: Recipe, forms: [Text]) -> Breakdown {
     and every at, slot in @slots { slot.offers(recipe[at], forms[at]) }
   claim if is_regular { @may_spell(recipe, result.word) }
   claim adds_up(result.pieces, result.word)
+  claim if @is_recipe(recipe) { @are_pieces_of(recipe, result.pieces) }
 
   var word = "", pieces = List<Piece>(), left_labels = List<Text>()
   for at, slot in @slots {
@@ -198,7 +333,9 @@ pub fn Grammar.assemble(self, recipe: Recipe, forms: [Text]) -> Breakdown {
 pub fn Grammar.generate(self, recipe: Recipe) -> Breakdown fails BuildError {
   require @is_recipe(recipe)
   claim if succeeds {
-    @may_spell(recipe, result.word) and adds_up(result.pieces, result.word)
+    @may_spell(recipe, result.word)
+      and adds_up(result.pieces, result.word)
+      and @are_pieces_of(recipe, result.pieces)
   }
 
   labels = @labels(recipe)
