@@ -1,5 +1,5 @@
 // Reads the rows of the table of forms that speakers gave.
-import ./grammar { Grammar, Piece, Recipe }
+import ./grammar { Grammar, Piece, Recipe, adds_up, is_unsplit }
 import ./lexicon { Approved }
 import ./sheet { Row }
 import ./spelling { normalize }
@@ -29,23 +29,42 @@ fn parse_split(row: Row, recipe: Recipe) -> List<Text> {
 // An irregular word is never cut up by guesswork. Unless the speaker split it, its pieces say only
 // what it means.
 fn parse_pieces(row: Row, grammar: Grammar, recipe: Recipe, word: Str) -> List<Piece> {
+  require grammar.is_recipe(recipe)
+  claim if succeeds { grammar.are_pieces_of(recipe, result) }
+  claim if succeeds {
+    adds_up(result, word) or (row.text("pieces") == "" and is_unsplit(result))
+  }
+
   if row.text("pieces") == "" {
-    regular = grammar.generate(recipe) catch _ { return grammar.plain_pieces(recipe, _ => none) }
-    return if regular.word == word {
-      regular.pieces
-    } else {
-      grammar.plain_pieces(recipe, _ => none)
-    }
+    regular = grammar.generate(recipe) catch _ { return grammar.unsplit_pieces(recipe) }
+    return if regular.word == word { regular.pieces } else { grammar.unsplit_pieces(recipe) }
   }
 
   forms = parse_split(row, recipe)
   joined = grammar.assemble(recipe, forms)
   if joined.word == word { return joined.pieces }
-  if forms.join("") == word { return grammar.plain_pieces(recipe, slot => forms[slot]) }
+  plain = grammar.line_up(recipe, forms)
+  if plain.word == word { return plain.pieces }
   fail row.mistake("the pieces make \"{joined.word}\", not \"{word}\"")
 }
 
+// The form has this row's word and speaker, and is for its stem and meanings.
+pub spec fn is_from_row(given: Approved, row: Row, grammar: Grammar) -> Bool {
+  given.word == row.text("word")
+    and given.speaker == row.text("speaker")
+    and row.list("stem").first() is some(stem)
+    and grammar.is_recipe_for(given.recipe, stem, row.list("meanings"))
+}
+
 pub fn parse(rows: [Row], grammar: Grammar) -> List<Frozen<Approved>> {
+  claim if succeeds {
+    every given in result { given.is_sound(grammar) }
+  }
+
+  claim if succeeds {
+    result.size == rows.size and every at, row in rows { is_from_row(result[at], row, grammar) }
+  }
+
   var approved = List<Frozen<Approved>>(), seen = Set<(Recipe, Text, Text)>()
   for row in rows {
     written = row.required_text("word")

@@ -71,6 +71,10 @@ pub spec fn adds_up(pieces: [Piece], word: Str) -> Bool {
   }
 }
 
+pub spec fn is_unsplit(pieces: [Piece]) -> Bool {
+  every piece in pieces { piece.form is none and piece.change is none }
+}
+
 pub type BuildError =
   | unknown_stem(Text)
   | unknown_meaning(Text)
@@ -112,7 +116,7 @@ pub fn Grammar.new(take slots: List<Slot>, take rules: List<Rule>) -> Grammar {
 
 pub fn Grammar.is_recipe(self, recipe: Recipe) -> Bool {
   recipe.size == @slots.size and every at, slot in @slots {
-    if recipe[at] is some(chosen) { chosen < slot.entries.size } else { true }
+    if recipe[at] is some(chosen) { chosen < slot.entries.size } else { at != @stem_at }
   }
 }
 
@@ -263,18 +267,33 @@ pub proof fn pieces_name_their_recipe(
   pieces_match_choices(grammar, recipe, pieces)
 }
 
-// Returns the recipe's pieces with no sound changes. `form_in` gives the form for a slot's
-// position.
-pub fn Grammar.plain_pieces(self, recipe: Recipe, form_in: fn(Int) -> Text?) -> List<Piece> {
+// Returns pieces that say only what a word means.
+pub fn Grammar.unsplit_pieces(self, recipe: Recipe) -> List<Piece> {
   claim if @is_recipe(recipe) { @are_pieces_of(recipe, result) }
+  claim is_unsplit(result)
 
   var pieces = List<Piece>()
   for at, slot in @slots {
     entry = slot.entries[recipe[at] else continue]
-    pieces.push(Piece { slot: slot.name, name: entry.name, gloss: entry.gloss, form: form_in(at) })
+    pieces.push(Piece { slot: slot.name, name: entry.name, gloss: entry.gloss, form: none })
   }
 
   pieces
+}
+
+// Puts these forms, one for each slot, side by side with no sound changes.
+pub fn Grammar.line_up(self, recipe: Recipe, forms: [Text]) -> Breakdown {
+  claim if @is_recipe(recipe) { @are_pieces_of(recipe, result.pieces) }
+  claim adds_up(result.pieces, result.word)
+
+  var word = "", pieces = List<Piece>()
+  for at, slot in @slots {
+    entry = slot.entries[recipe[at] else continue]
+    pieces.push(Piece { slot: slot.name, name: entry.name, gloss: entry.gloss, form: forms[at] })
+    word += forms[at]
+  }
+
+  Breakdown { word, pieces }
 }
 
 // Filling this slot with the choice may turn `rest` into the word, if conditions are ignored.

@@ -1,8 +1,9 @@
 // The two lookups: from a recipe to its forms, and from a word to its analyses. In both, what a
 // speaker gave takes precedence over what the grammar generates.
 import json { Json }
-import ./grammar { Breakdown, Grammar, Piece, Recipe, adds_up }
+import ./grammar { Breakdown, Grammar, Piece, Recipe, adds_up, is_unsplit }
 import ./search
+import ./spelling { normalize }
 
 // A form that a speaker gave. `word` is as they wrote it, and `normal_word` is how it's looked up.
 pub data Approved {
@@ -11,6 +12,15 @@ pub data Approved {
   normal_word: Text,
   speaker: Text,
   pieces: List<Piece>,
+}
+
+// The form is looked up by its own word, and its pieces are its own stem and meanings. If they show
+// any sounds, those add up to the word.
+pub spec fn Approved.is_sound(self, grammar: Grammar) -> Bool {
+  @normal_word == normalize(@word)
+    and grammar.is_recipe(@recipe)
+    and grammar.are_pieces_of(@recipe, @pieces)
+    and (is_unsplit(@pieces) or adds_up(@pieces, @normal_word))
 }
 
 pub type Source = speaker | generated
@@ -23,9 +33,10 @@ pub type Lexicon {
   index: search.Index,
   by_recipe: Map<Recipe, List<Frozen<Approved>>>,
   by_word: Map<Text, List<Frozen<Approved>>>,  // by normal spelling
-  approved: ProofOnly<List<Frozen<Approved>>>,
+  pub readonly approved: ProofOnly<List<Frozen<Approved>>>,
 }
   claim @index.covers(@grammar)
+  claim every given in @approved { given.is_sound(@grammar) }
   claim every given in @approved {
     @by_recipe.has(given.recipe) and @by_word.has(given.normal_word)
   }
@@ -49,6 +60,7 @@ spec fn is_labeled_generated(form: Form) -> Bool {
 }
 
 pub fn Lexicon.new(take grammar: Grammar, take approved: List<Frozen<Approved>>) -> Lexicon {
+  proved require every given in approved { given.is_sound(grammar) }
   claim result.approved == approved
 
   Lexicon {

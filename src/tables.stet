@@ -207,6 +207,13 @@ pub fn Tables.grammar(self) -> Grammar {
 }
 
 pub fn Tables.lexicon(self) -> Lexicon {
+  // The speakers' forms are just the rows of their table, in order.
+  claim if succeeds and forms_layout.rows(@forms) returns rows {
+    result.approved.size == rows.size and every at, row in rows {
+      approved.is_from_row(result.approved[at], row, result.grammar)
+    }
+  }
+
   grammar = @grammar()
   forms = approved.parse(forms_layout.rows(@forms), grammar)
   Lexicon(grammar, forms)
