@@ -181,8 +181,15 @@ fn Shape.suits(self, labels: [Text]) -> Bool {
   @conditions.all(condition => labels.has(condition.label) == condition.is_present)
 }
 
+// A required slot has to be filled, and with an entry that has a shape for this word.
+spec fn Slot.has_form(self, choice: Size?, labels: [Text]) -> Bool {
+  chosen = choice else return not @is_required
+  @entries.get(chosen) is some(entry) and any shape in entry.shapes { shape.suits(labels) }
+}
+
 // Returns what this slot adds to a word whose pieces have these labels.
 fn Slot.choose_form(self, choice: Size?, labels: [Text]) -> Text fails BuildError {
+  claim succeeds == @has_form(choice, labels)
   claim if succeeds { @offers(choice, result) }
 
   if choice is none and @is_required { fail :missing_meaning(@name) }
@@ -249,6 +256,24 @@ proof fn pieces_match_choices(grammar: Grammar, choices: [Size?], pieces: [Piece
       pieces_match_choices(grammar, choices[..last], pieces[..pieces.size - 1])
     }
   }
+}
+
+// Two recipes never have the same pieces.
+pub proof fn pieces_have_one_recipe(
+  grammar: Grammar,
+  first: Recipe,
+  second: Recipe,
+  pieces: [Piece],
+) {
+  about grammar.are_pieces_of(first, pieces), grammar.are_pieces_of(second, pieces)
+
+  require grammar.is_recipe(first), grammar.are_pieces_of(first, pieces)
+  require grammar.is_recipe(second), grammar.are_pieces_of(second, pieces)
+
+  claim first == second
+
+  pieces_match_choices(grammar, first, pieces)
+  pieces_match_choices(grammar, second, pieces)
 }
 
 // A word's pieces name just the stem and meanings that lead to its recipe, once each.
@@ -351,6 +376,7 @@ pub fn Grammar.assemble(self, recipe: Recipe, forms: [Text]) -> Breakdown {
 
 pub fn Grammar.generate(self, recipe: Recipe) -> Breakdown fails BuildError {
   require @is_recipe(recipe)
+  claim succeeds == every at, slot in @slots { slot.has_form(recipe[at], @labels(recipe)) }
   claim if succeeds {
     @may_spell(recipe, result.word)
       and adds_up(result.pieces, result.word)

@@ -59,6 +59,14 @@ spec fn is_labeled_generated(form: Form) -> Bool {
   form.source is :generated and form.speaker is none
 }
 
+// The pieces and sound changes add up to the word. Only a speaker's form may show no sounds at all.
+pub spec fn shows_its_word(form: Form) -> Bool {
+  match form.source {
+    :generated => adds_up(form.pieces, form.word)
+    :speaker => is_unsplit(form.pieces) or adds_up(form.pieces, normalize(form.word))
+  }
+}
+
 pub fn Lexicon.new(take grammar: Grammar, take approved: List<Frozen<Approved>>) -> Lexicon {
   proved require every given in approved { given.is_sound(grammar) }
   claim result.approved == approved
@@ -93,6 +101,13 @@ pub fn Lexicon.build(self, recipe: Recipe) -> List<Form> {
       and adds_up(result[0].pieces, result[0].word)
   }
 
+  claim if for_recipe.size == 0 and (@grammar.generate(recipe) succeeds) { succeeds }
+  claim if succeeds {
+    every form in result {
+      @grammar.are_pieces_of(recipe, form.pieces) and shows_its_word(form)
+    }
+  }
+
   if @by_recipe.get(recipe) is some(approved) { return approved.map(given => speaker_form(given)) }
   [generated_form(@grammar.generate(recipe))]
 }
@@ -101,7 +116,10 @@ pub fn Lexicon.build(self, recipe: Recipe) -> List<Form> {
 fn Lexicon.generated(self, recipe: Recipe) -> Form? {
   require @grammar.is_recipe(recipe)
   claim if result is some(form) {
-    @grammar.may_spell(recipe, form.word) and is_labeled_generated(form)
+    @grammar.may_spell(recipe, form.word)
+      and is_labeled_generated(form)
+      and @grammar.are_pieces_of(recipe, form.pieces)
+      and shows_its_word(form)
   }
 
   if @by_recipe.has(recipe) { return none }
@@ -109,7 +127,14 @@ fn Lexicon.generated(self, recipe: Recipe) -> Form? {
   generated_form(built)
 }
 
-// Analyses with fewer pieces come first.
+pub spec fn are_distinct_and_shortest_first(forms: [Form]) -> Bool {
+  every at, form in forms {
+    every earlier in 0..at {
+      forms[earlier] != form and forms[earlier].pieces.size <= form.pieces.size
+    }
+  }
+}
+
 fn Lexicon.generated_analyses(self, word: Str) -> List<Form> {
   claim every form in result { is_labeled_generated(form) and form.word == word }
   claim every form in result {
@@ -122,8 +147,23 @@ fn Lexicon.generated_analyses(self, word: Str) -> List<Form> {
     }
   }
 
+  claim are_distinct_and_shortest_first(result)
+
   var forms = List<Form>()
-  for recipe in @index.candidates(@grammar, word) {
+  candidates = @index.candidates(@grammar, word)
+  for recipe in candidates {
+    invariant every form in forms {
+      any done in candidates {
+        not _rest.has(done)
+          and @grammar.is_recipe(done)
+          and @grammar.are_pieces_of(done, form.pieces)
+      }
+    }
+
+    invariant every at, form in forms {
+      every earlier in 0..at { forms[earlier] != form }
+    }
+
     if @generated(recipe) is some(form) and form.word == word { forms.push(form) }
   }
 
@@ -154,6 +194,9 @@ pub fn Lexicon.analyze(self, word: Str) -> List<Form> {
       result.has(form)
     }
   }
+
+  claim every form in result { shows_its_word(form) }
+  claim are_distinct_and_shortest_first(result[for_word.size..])
 
   approved = @by_word.get(word) else return @generated_analyses(word)
   approved.map(given => speaker_form(given)) + @generated_analyses(word)
