@@ -39,7 +39,19 @@ fn look_up(lexicon: Lexicon, request: Request) -> List<Form>? {
   }
 }
 
+// The reply has the request's id. It's a page of what was looked up, or else says why there's none.
+spec fn is_response(text: Str, lexicon: Lexicon, request: Request) -> Bool {
+  found = look_up(lexicon, request) catch reason {
+    return reply.is_refusal(text, request.id, code_of(reason))
+  }
+
+  forms = found else return reply.is_refusal(text, request.id, :bad_request)
+  reply.is_page(text, request.id, forms, request.skip)
+}
+
 fn respond(lexicon: Lexicon, request: Request) -> Text {
+  claim is_response(result, lexicon, request) and result.size <= request.max_bytes
+
   found = look_up(lexicon, request) catch reason {
     return reply.refusal(request.id, code_of(reason), reason.text())
   }
@@ -52,6 +64,17 @@ fn respond(lexicon: Lexicon, request: Request) -> Text {
 // Returns none for a datagram that doesn't ask for anything. That covers every reply, so a forged
 // datagram can't set two servers answering each other forever.
 pub fn answer(lexicon: Lexicon, datagram: [u8]) -> Text? {
+  claim if result is some(text) {
+    if json.decode_strict<Request>(datagram) returns request {
+      text.size <= request.max_bytes
+        and (is_response(text, lexicon, request)
+          or reply.is_refusal(text, request.id, :too_complex)
+          or reply.is_refusal(text, request.id, :internal_error))
+    } else {
+      any id: Int? { reply.is_refusal(text, id, :bad_request) }
+    }
+  }
+
   message = json.parse(datagram) catch _ { return none }
   if not message.at("analyze").has_value() and not message.at("build").has_value() { return none }
 

@@ -2,8 +2,8 @@
 import json { Json }
 import ./lexicon { Form }
 
-const min_size = 512     // This has room for any reply's id and counts.
-const max_size = 65_507  // This is all that UDP carries over IPv4.
+pub const min_size = 512  // This has room for any reply's id and counts.
+const max_size = 65_507   // This is all that UDP carries over IPv4.
 
 pub type ReplySize = Int where min_size <= it <= max_size
 
@@ -32,6 +32,24 @@ spec fn accounts_for(sent: Page, forms: [Form], skipped: Int) -> Bool {
     and sent.results == forms[skipped..skipped + sent.results.size]
 }
 
+pub spec fn is_page(text: Str, id: Int?, forms: [Form], skip: Size) -> Bool {
+  any sent: Page {
+    json.spells(text, sent) and sent.id == id and accounts_for(sent, forms, min(skip, forms.size))
+  }
+}
+
+pub spec fn is_refusal(text: Str, id: Int?, error: ErrorCode) -> Bool {
+  text.size <= min_size and any sent: Refusal {
+    json.spells(text, sent) and sent.id == id and sent.error == error
+  }
+}
+
+// A proof can't tell how long a JSON text is, so this checks the replies that always ought to fit.
+fn checked_short(take text: Text) -> Text {
+  if text.size > min_size { panic("a reply with no results or message fits any device") }
+  text
+}
+
 fn encode_page(id: Int?, forms: [Form], start: Size, end: Size) -> Text {
   json.encode(Page { id, total: forms.size, omitted: forms.size - end, results: forms[start..end] })
 }
@@ -39,19 +57,27 @@ fn encode_page(id: Int?, forms: [Form], start: Size, end: Size) -> Text {
 // Passes over the first `skip` forms, and sends as many of the next as fit. It stops at the first
 // that doesn't, or a short generated form could be sent in place of a speaker's longer one.
 pub fn page(id: Int?, forms: [Form], skip: Size, max_bytes: ReplySize) -> Text {
+  claim is_page(result, id, forms, skip)
+  claim result.size <= max_bytes
+
+  // A form is only left out if the page would be too large with it.
   claim json.try_decode<Page>(result) is some(sent)
-    and sent.id == id
-    and accounts_for(sent, forms, min(skip, forms.size))
-    and (sent.results.is_empty() or result.size <= max_bytes)
+    and (sent.omitted == 0
+      or encode_page(id, forms, min(skip, forms.size), forms.size - sent.omitted + 1).size
+        > max_bytes)
 
   start = min(skip, forms.size)
   var end = start
   while end < forms.size and encode_page(id, forms, start, end + 1).size <= max_bytes { end += 1 }
-  encode_page(id, forms, start, end)
+  text = encode_page(id, forms, start, end)
+  if end == start { checked_short(text) } else { text }
 }
 
 // A message can quote a long name from the request, so it's left out if it doesn't fit.
 pub fn refusal(id: Int?, error: ErrorCode, message: Str) -> Text {
+  claim is_refusal(result, id, error)
+
   text = json.encode(Refusal { id, error, message })
-  if text.size <= min_size { text } else { json.encode(Refusal { id, error, message: none }) }
+  if text.size <= min_size { return text }
+  checked_short(json.encode(Refusal { id, error, message: none }))
 }

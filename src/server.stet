@@ -91,6 +91,16 @@ fn in_turn(device: addr.Addr, work: fn() -> Text?) -> Text? {
 }
 
 fn handle_datagram(socket: net.Socket, lexicon: Lexicon, datagram: Datagram) {
+  // All that's sent is this datagram's answer, to its sender, and at most once.
+  claim before Udp.reply(_, receiver, sent) {
+    receiver == datagram.sender and any protocol.answer(_, asked) returned some(answer) {
+      asked == datagram.bytes and sent == answer.bytes
+    }
+  }
+
+  claim Udp.reply.calls.size <= 1
+  claim never uses Udp except [Udp.reply]
+
   reply = in_turn(datagram.address, () => protocol.answer(lexicon, datagram.bytes)) else return
 
   // A request changes nothing, so a device whose reply is lost just asks again.
@@ -99,6 +109,8 @@ fn handle_datagram(socket: net.Socket, lexicon: Lexicon, datagram: Datagram) {
 
 // Returns true if it was canceled, and false if the socket failed.
 pub fn serve(socket: net.Socket, lexicon: Lexicon, networks: [addr.Net]) -> Bool {
+  claim never uses Udp except [Udp.receive, handle_datagram]
+
   with Turns = DeviceQueues {} {
     tasks.workers<Datagram>(
       limits: tasks.request_limits,
