@@ -1,6 +1,7 @@
 // The pieces that words are made of, and how a word is generated from them.
 import json { Json }
 import ./joining { Change, Rule, Side }
+import ./spelling { normalize }
 
 // The name of the slot that holds the stems. Prefixes come before it, and suffixes after.
 pub const stem_slot = "stem"
@@ -36,6 +37,10 @@ pub type Grammar {
   claim is_index_of(@places, @slots)
   claim every slot_at, slot in @slots {
     every entry_at, entry in slot.entries { leads_to(@places, entry.name, slot_at, entry_at) }
+  }
+  // A name that a reply shows can be sent back in a request.
+  claim every slot in @slots {
+    every entry in slot.entries { normalize(entry.name) == entry.name }
   }
 
 spec fn leads_to(places: Map<Text, Place>, name: Str, slot_at: Int, entry_at: Int) -> Bool {
@@ -94,12 +99,17 @@ pub BuildError is Shown {
   }
 }
 
-// Just one slot holds the stems, and it's required. No two entries may have the same name.
+// Just one slot holds the stems, and it's required. No two entries may have the same name, and
+// the names have to be in their normal spelling.
 pub fn Grammar.new(take slots: List<Slot>, take rules: List<Rule>) -> Grammar {
   require every at, slot in slots {
     if slot.name == stem_slot {
       slot.is_required and every earlier in slots[..at] { earlier.name != stem_slot }
     }
+  }
+
+  require every slot in slots {
+    every entry in slot.entries { normalize(entry.name) == entry.name }
   }
 
   stem_at = slots.find_where(slot => slot.name == stem_slot) else panic("a slot holds the stems")
@@ -288,6 +298,8 @@ pub proof fn pieces_name_their_recipe(
   claim if grammar.is_recipe_for(recipe, stem, meanings) { are_named(pieces, stem, meanings) }
   claim if are_named(pieces, stem, meanings) { grammar.is_recipe_for(recipe, stem, meanings) }
   claim has_no_name_twice(pieces)
+  claim any piece in pieces { piece.slot == stem_slot }
+  claim every piece in pieces { normalize(piece.name) == piece.name }
 
   pieces_match_choices(grammar, recipe, pieces)
 }

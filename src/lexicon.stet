@@ -48,14 +48,14 @@ pub type Lexicon {
   }
 
 // The form is just what this speaker gave, and is labeled as theirs.
-spec fn credits(form: Form, given: Approved) -> Bool {
+pub spec fn credits(form: Form, given: Approved) -> Bool {
   form.source is :speaker
     and form.speaker == given.speaker
     and form.word == given.word
     and form.pieces == given.pieces
 }
 
-spec fn is_labeled_generated(form: Form) -> Bool {
+pub spec fn is_labeled_generated(form: Form) -> Bool {
   form.source is :generated and form.speaker is none
 }
 
@@ -196,6 +196,12 @@ pub fn Lexicon.analyze(self, word: Str) -> List<Form> {
   }
 
   claim every form in result { shows_its_word(form) }
+  claim every form in result {
+    any recipe: Recipe {
+      @grammar.is_recipe(recipe) and @grammar.are_pieces_of(recipe, form.pieces)
+    }
+  }
+
   claim are_distinct_and_shortest_first(result[for_word.size..])
 
   approved = @by_word.get(word) else return @generated_analyses(word)
@@ -222,5 +228,39 @@ pub proof fn analysis_can_be_built(lexicon: Lexicon, word: Str, form: Form) {
     any recipe: Recipe {
       lexicon.grammar.is_recipe(recipe) and (lexicon.build(recipe).has(form) catch _ { false })
     }
+  }
+}
+
+// A form that a speaker gave is found again under its normal spelling.
+pub proof fn speaker_form_is_recovered(
+  lexicon: Lexicon,
+  recipe: Recipe,
+  form: Form,
+  analyses: [Form],
+) {
+  require form.source is :speaker
+  require lexicon.build(recipe).has(form) catch _ { false }
+  require analyses == lexicon.analyze(normalize(form.word))
+  claim analyses.has(form)
+
+  spec for_recipe = lexicon.approved.filter(given => given.recipe == recipe)
+  spec for_word = lexicon.approved.filter(given => given.normal_word == normalize(form.word))
+  prove any given in for_recipe { credits(form, given) }
+  prove any given in for_word { credits(form, given) }
+}
+
+// An analysis is among what's built for the recipe that its pieces show.
+pub proof fn analysis_is_built(lexicon: Lexicon, word: Str, form: Form, recipe: Recipe) {
+  require lexicon.analyze(word).has(form)
+  require lexicon.grammar.is_recipe(recipe), lexicon.grammar.are_pieces_of(recipe, form.pieces)
+  claim lexicon.build(recipe).has(form)
+
+  spec for_recipe = lexicon.approved.filter(given => given.recipe == recipe)
+  spec for_word = lexicon.approved.filter(given => given.normal_word == word)
+  if form.source is :speaker {
+    prove any given in for_word { credits(form, given) }
+    prove any given in for_recipe { credits(form, given) }
+  } else {
+    prove lexicon.generated(recipe) == form
   }
 }

@@ -1,4 +1,6 @@
 // A request is one datagram of JSON, and so is its reply.
+part promises
+
 import cores
 import json { Json }
 import tasks
@@ -19,6 +21,14 @@ data Request is Json {
   max_bytes: ReplySize = 1400,  // one Ethernet or Wi-Fi frame, with room for the headers
 }
 
+fn Request.normal_meanings(self) -> List<Text> { @meanings.map(name => normalize(name)) }
+
+// A generated word is only found under its own spelling. The reason that this always holds is in
+// Unicode's tables, which spelling.tests goes through and a proof can't.
+fn can_be_sent_back(form: Form) -> Bool {
+  form.source is :speaker or normalize(form.word) == form.word
+}
+
 table code_of(reason: BuildError) -> ErrorCode {
   :unknown_stem(_)            => :unknown_stem
   :unknown_meaning(_)         => :unknown_meaning
@@ -29,11 +39,19 @@ table code_of(reason: BuildError) -> ErrorCode {
 
 // Returns none unless the request asks for exactly one thing.
 fn look_up(lexicon: Lexicon, request: Request) -> List<Form>? {
+  claim if request.analyze is some(word) and request.analyzes(word) {
+    succeeds and result == lexicon.analyze(normalize(word))
+  }
+
   match (request.analyze, request.build) {
     (some(word), none) if request.meanings.is_empty() => lexicon.analyze(normalize(word))
     (none, some(stem)) => {
-      meanings = request.meanings.map(name => normalize(name))
-      lexicon.build(lexicon.grammar.recipe(normalize(stem), meanings))
+      forms = lexicon.build(lexicon.grammar.recipe(normalize(stem), request.normal_meanings()))
+      if not forms.all(can_be_sent_back) {
+        panic("parts in their normal spelling make such a word")
+      }
+
+      forms
     }
     else => none
   }
