@@ -12,6 +12,77 @@ spec fn Request.analyzes(self, word: Str) -> Bool {
 
 spec fn Request.builds(self, stem: Str) -> Bool { @build == stem and @analyze is none }
 
+// A request that's refused has no results.
+fn results(lexicon: Lexicon, request: Request) -> List<Form> {
+  (look_up(lexicon, request) catch _ { none }) else []
+}
+
+// Rule 1. If a speaker gave a form for what I mean, I get it, and never a generated one.
+pub proof fn speaker_is_never_overruled(
+  lexicon: Lexicon,
+  request: Request,
+  stem: Str,
+  at: Size,
+  forms: List<Form>,
+) {
+  require request.builds(stem), at < lexicon.approved.size
+  require are_named(lexicon.approved[at].pieces, normalize(stem), request.normal_meanings())
+  require forms == results(lexicon, request)
+  claim any form in forms { credits(form, lexicon.approved[at]) }
+  claim every form in forms { form.source is :speaker }
+
+  given = lexicon.approved[at]
+  meanings = request.normal_meanings()
+  pieces_name_their_recipe(lexicon.grammar, given.recipe, given.pieces, normalize(stem), meanings)
+  prove lexicon.approved.filter(other => other.recipe == given.recipe).has(given)
+  prove lexicon.grammar.recipe(normalize(stem), meanings) == given.recipe
+  prove forms == lexicon.build(given.recipe)
+}
+
+// Rule 1. When I look up a word, I get all that speakers said of it, ahead of anything generated.
+pub proof fn speakers_come_first(
+  lexicon: Lexicon,
+  request: Request,
+  word: Str,
+  at: Size,
+  forms: List<Form>,
+) {
+  require request.analyzes(word), at < lexicon.approved.size
+  require normalize(lexicon.approved[at].word) == normalize(word)
+  require forms == results(lexicon, request)
+  claim any position, form in forms {
+    credits(form, lexicon.approved[at])
+      and every earlier in 0..position { forms[earlier].source is :speaker }
+  }
+
+  given = lexicon.approved[at]
+  prove lexicon.approved.filter(other => other.normal_word == normalize(word)).has(given)
+  prove forms == lexicon.analyze(normalize(word))
+}
+
+// Rules 2 and 6, for every result of every request.
+pub proof fn result_is_honest(lexicon: Lexicon, request: Request, form: Form) {
+  require results(lexicon, request).has(form)
+  claim is_labeled_generated(form) or any given in lexicon.approved { credits(form, given) }
+  claim shows_its_word(form)
+  claim any recipe: Recipe {
+    lexicon.grammar.is_recipe(recipe) and lexicon.grammar.are_pieces_of(recipe, form.pieces)
+  }
+}
+
+// A built word's pieces are the stem and the meanings that I asked for, once each.
+pub proof fn pieces_are_as_asked(lexicon: Lexicon, request: Request, stem: Str, form: Form) {
+  require request.builds(stem)
+  require results(lexicon, request).has(form)
+  claim are_named(form.pieces, normalize(stem), request.normal_meanings())
+  claim has_no_name_twice(form.pieces)
+
+  meanings = request.normal_meanings()
+  recipe = lexicon.grammar.recipe(normalize(stem), meanings)
+  prove lexicon.build(recipe).has(form)
+  pieces_name_their_recipe(lexicon.grammar, recipe, form.pieces, normalize(stem), meanings)
+}
+
 // Rule 3. A word that was built is found again, with the same label, pieces and sound changes.
 pub proof fn built_word_is_recovered(
   lexicon: Lexicon,
@@ -22,8 +93,8 @@ pub proof fn built_word_is_recovered(
   analyses: List<Form>,
 ) {
   require build.builds(stem), analyze.analyzes(form.word)
-  require look_up(lexicon, build) returns some(built) and built.has(form)
-  require look_up(lexicon, analyze) returns some(found) and found == analyses
+  require results(lexicon, build).has(form)
+  require analyses == results(lexicon, analyze)
   claim analyses.has(form)
 
   recipe = lexicon.grammar.recipe(normalize(stem), build.normal_meanings())
@@ -34,5 +105,37 @@ pub proof fn built_word_is_recovered(
   } else {
     prove normalize(form.word) == form.word
     generated_word_is_recovered(lexicon, recipe, form, analyses)
+  }
+}
+
+// Rule 4. An analysis is of my word, and asking for the stem and meanings that it shows gives it.
+pub proof fn analysis_is_true(
+  lexicon: Lexicon,
+  analyze: Request,
+  word: Str,
+  form: Form,
+  build: Request,
+  stem: Str,
+  built: List<Form>,
+) {
+  require analyze.analyzes(word)
+  require results(lexicon, analyze).has(form)
+  require build.builds(stem), are_named(form.pieces, stem, build.meanings)
+  require built == results(lexicon, build)
+  claim form.word == normalize(word) or normalize(form.word) == normalize(word)
+  claim built.has(form)
+
+  prove lexicon.analyze(normalize(word)).has(form)
+  prove every recipe: Recipe {
+    if lexicon.grammar.is_recipe(recipe) and lexicon.grammar.are_pieces_of(recipe, form.pieces) {
+      built.has(form)
+    }
+  } by {
+    pieces_name_their_recipe(lexicon.grammar, recipe, form.pieces, stem, build.meanings)
+    prove normalize(stem) == stem
+    prove every meaning in build.meanings { normalize(meaning) == meaning }
+    prove build.normal_meanings() == build.meanings
+    prove lexicon.grammar.recipe(normalize(stem), build.normal_meanings()) == recipe
+    analysis_is_built(lexicon, normalize(word), form, recipe)
   }
 }
