@@ -1,4 +1,6 @@
+import sim
 import ./example { example }
+import ./grammar { Entry, Grammar, Shape, Slot }
 import ./reply { Page, Refusal }
 
 fn ask(request: Str) -> Text { answer(example().lexicon(), request) else "no reply" }
@@ -69,7 +71,7 @@ test "a reply or a stray datagram gets no reply" {
   expect ask(ask(each(`{"build":"fly"}`, `{"build":"walk","meanings":["i","past"]}`))) == "no reply"
 }
 
-// The proof of the round trip begins after a word is normalized, so this covers that step.
+// That a generated word is in its normal spelling is only checked, so this shows that it passes.
 test "a generated word is found when it's sent back, in any script that the tables accept" {
   prefix = each("Fo", "v\u{300}", "e\u{301}", "a’", "\u{13a0}", "\u{1100}", "\u{16d63}")
   stem = each("\u{c9}b", "ʔa", "\u{ab70}", "\u{301}b", "\u{1161}", "\u{16d67}")
@@ -85,6 +87,61 @@ test "a generated word is found when it's sent back, in any script that the tabl
   built = answer(lexicon, `{"build":"fly","meanings":["we","past"]}`) else "no reply"
   word = json.decode<Page>(built).results[0].word
   expect answer(lexicon, json.object().put("analyze", word).finish()) == built
+}
+
+// These change when they're normalized, by themselves or beside each other.
+table Awkward  | sounds: Str {
+  capital      | "J"
+  dotted       | "\u{130}"
+  alpha        | "\u{1fb3}"
+  iota_below   | "\u{345}"
+  caron        | "\u{30c}"
+  dot_below    | "\u{323}"
+  apostrophe   | "\u{2bc}"
+  syllable     | "\u{ab70}"
+  hangul_start | "\u{1100}"
+  hangul_vowel | "\u{1161}"
+}
+
+type AwkwardText = List<Awkward> where it.size <= 4
+
+fn spelled(text: AwkwardText) -> Text { text.map(each => copy each.sounds).join("") }
+
+test "awkward names and sounds are refused in the tables, or else survive both round trips" (
+  name: AwkwardText,
+  form: AwkwardText,
+  becomes: AwkwardText,
+) {
+  var tables = example()
+  tables.stems += "x{spelled(name)},{spelled(form)}b,fly\n"
+  tables.rules += "odd,o,,{spelled(becomes)}\n"
+  lexicon = tables.lexicon() catch mistake {
+    expect mistake.problem.ends_with("an accent that has no letter")
+    return
+  }
+
+  var request = Request {
+    id: none,
+    analyze: none,
+    build: "x{spelled(name)}",
+    meanings: ["i", "past"],
+  }
+
+  built = respond(lexicon, request)
+  [found] = json.decode<Page>(built).results else panic("one word is built")
+  expect respond(lexicon, Request { id: none, analyze: found.word, build: none }) == built
+
+  request.build = found.pieces[1].name
+  expect respond(lexicon, request) == built
+}
+
+test "a word that couldn't be sent back is reported as a bug, and never sent" {
+  sim.allow_panics(1)
+  shapes = [Shape { form: "Pira", conditions: [] }]  // No table could give this capital.
+  entries = [Entry { name: "walk", gloss: "walk", labels: [], shapes }]
+  lexicon = Lexicon(Grammar([Slot { name: "stem", is_required: true, entries }], []), [])
+  expect answer(lexicon, `{"id":7,"build":"walk"}`)
+    == `{"id":7,"error":"internal_error","message":"the server has a bug"}`
 }
 
 test "any text gets a reply that fits" (text: Text, meanings: List<Text>) {

@@ -27,13 +27,23 @@ spec fn SlotIndex.covers(self, rules: [Rule], entries: [Entry]) -> Bool {
   }
 }
 
+spec fn SlotIndex.lists_only(self, entries: [Entry]) -> Bool {
+  every _, shapes in @by_ending {
+    every at in shapes {
+      at.entry < entries.size and at.shape < entries[at.entry].shapes.size
+    }
+  }
+}
+
+// The index lists each of the grammar's shapes, and nothing else.
 pub spec fn Index.covers(self, grammar: Grammar) -> Bool {
-  @slots.size == grammar.slots.size
-    and every at, slot in grammar.slots { @slots[at].covers(grammar.rules, slot.entries) }
+  @slots.size == grammar.slots.size and every at, slot in grammar.slots {
+    @slots[at].covers(grammar.rules, slot.entries) and @slots[at].lists_only(slot.entries)
+  }
 }
 
 fn SlotIndex.new(rules: [Rule], slot: Slot) -> SlotIndex {
-  claim result.covers(rules, slot.entries)
+  claim result.covers(rules, slot.entries) and result.lists_only(slot.entries)
 
   var index = SlotIndex {}
   for entry_at, entry in slot.entries {
