@@ -28,10 +28,20 @@ test "a speaker's pieces needn't follow the joining rules" {
   expect shown("zoombe,sing,i present,A,zo-ombe-") == "i=zo sing=ombe present="
 }
 
+test "a speaker's pieces match however they were typed" {
+  expect shown("zúmo,eat,i past,A,ZU\u{301} - mo-") == "i=zú eat=mo past="
+}
+
+test "one speaker can give two words for the same meanings" {
+  expect shown("zumo,eat,i past,A\nzomo,eat,i past,A") == "i=? eat=? past=?"
+}
+
 test "mistakes in the forms" {
   expect shown("zumo,eat,i past,") == `"speaker" is blank`
   expect shown("zumo,eat,i pst,A") == `there's no meaning named "pst"`
   expect shown("zumo,eat,i past,A,zu-mo").starts_with(`"pieces" needs 3 parts`)
+  expect shown("zumo,eat,i past,A,zu-m-o-f").starts_with(`"pieces" needs 3 parts`)
+  expect shown("zv\u{300}mo,eat,i past,A,zv-\u{300}m-o").ends_with("an accent that has no letter")
   expect shown("zumo,eat,i past,A,zu-m-e") == `the pieces make "zume", not "zumo"`
   expect shown("zumo,eat,i past,A\nZumo,eat,past i,A").starts_with("an earlier row has this form")
 }

@@ -32,6 +32,13 @@ test "an affix's form can depend on the stem's class, and a stem's on the meanin
   expect generated("eat", "i past").word == "zofarnef"
 }
 
+test "an entry keeps the classes of its first row" {
+  var tables = example()
+  tables.stems += "rest,fub,rest,state,past\nrest,fob\n"
+  grammar = tables.grammar()
+  expect grammar.generate(grammar.recipe("rest", ["i", "present"])).word == "arfob"
+}
+
 test "a word isn't guessed when none of an entry's forms suits it" {
   expect generated("sleep", "i again past") fails BuildError.no_form("again")
 }

@@ -13,8 +13,8 @@ import ./tables { Tables }
 
 const slot_names: List<Text> = ["outer", "inner", "stem", "near", "far"]
 
-// Each slot has two entries, such as near0 and near1. The class of stem0 is "odd".
-const labels: List<Text> = ["odd", "stem1", "inner0", "near1", "far0", "outer", "near"]
+// Each slot has two entries, such as near0 and near1. The classes of stem0 are "rare" and "odd".
+const labels: List<Text> = ["odd", "rare", "stem1", "inner0", "near1", "far0", "outer", "near"]
 
 // An accent is part of its letter. Unicode has one character for é, none for v̀, and for ẹ́ it has
 // one that takes in just the dot.
@@ -177,7 +177,7 @@ fn Language.tables(self) -> Tables {
   for shape in @shapes {
     cells = "{shape.name},{shape.form.join("")},{shape.when.join(" ")},gloss of {shape.name}"
     match shape.name {
-      "stem0" => tables.stems += "{cells},odd\n"
+      "stem0" => tables.stems += "{cells},rare odd\n"
       "stem1" => tables.stems += "{cells}\n"
       else => tables.affixes += "{shape.slot},{cells}\n"
     }
@@ -199,7 +199,7 @@ fn Language.tables(self) -> Tables {
 }
 
 fn has_label(name: Str, label: Str) -> Bool {
-  name.starts_with(label) or (name == "stem0" and label == "odd")
+  name.starts_with(label) or (name == "stem0" and label is "odd" | "rare")
 }
 
 fn holds(condition: Str, names: [Text]) -> Bool {

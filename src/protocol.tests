@@ -46,6 +46,10 @@ test "a device can skip the analyses that it has, or ask for a larger reply" {
   expect counts(`{"analyze":"zopira","max_bytes":9000}`) == (30, 30, 0)
 }
 
+test "a reply is limited to 1400 bytes unless the device says otherwise" {
+  expect json.decode<Request>(`{"analyze":"zopira"}`).max_bytes == 1400
+}
+
 test "a refusal has a code for the device and a message for the learner" {
   expect ask(`{"id":7,"build":"fly"}`)
     == `{"id":7,"error":"unknown_stem","message":"there's no stem named \"fly\""}`

@@ -18,7 +18,7 @@ pub fn starts_with_accent(text: Str) -> Bool {
 }
 
 expect normalize(" Pi\u{301}RA\n") == "p\u{ed}ra"
-expect normalize("zo’a") == "zo'a"
+expect normalize("zo’a‘aʼa") == "zo'a'a'a"
 expect normalize("\u{13a0}\u{ab70}") == "\u{13a0}\u{13a0}"
 expect starts_with_accent("\u{301}a")
 expect not starts_with_accent("\u{e1}") and not starts_with_accent("")

@@ -38,6 +38,8 @@ test "mistakes in an entry with several forms" {
     == `stems.csv, row 2: "pst" isn't a stem, a meaning, a class or a slot`
   expect stems_mistake("eat,fe,eat,state,\neat,farn,,,past")
     == `stems.csv, row 3: an earlier row of "eat" is always used instead`
+  expect stems_mistake("eat,fe,eat,state,past\neat,farn,,,!i past")
+    == `stems.csv, row 3: an earlier row of "eat" is always used instead`
   expect stems_mistake("eat,farn,eat,state,past\neat,fe,dine")
     == `stems.csv, row 3: "gloss" differs from the first row of "eat"`
   expect stems_mistake("eat,farn,eat,,past\neat,fe,,state")
@@ -55,6 +57,15 @@ test "mistakes in the rules" {
   expect rules_mistake(`drop,"a, o",e,e`).starts_with(`rules.csv, row 2: write "a," without`)
   expect rules_mistake("drop,a,e,e i").starts_with(`rules.csv, row 2: write "e i" without`)
   expect rules_mistake("drop,a,e,e,pst").starts_with(`rules.csv, row 2: "pst" isn't a stem`)
+}
+
+test "a mistake is found in any of a rule's cells" {
+  columns: List<Text> = ["left", "right", "after", "before", "left_piece", "right_piece"]
+  column = each(columns)
+  cells = columns.map(other => if other == column { "i a-" } else { "" })
+  rules = "rule,becomes,{columns.join(",")}\ndrop,,{cells.join(",")}"
+  problem = if column.ends_with("piece") { `"a-" isn't a stem` } else { `write "a-" without` }
+  expect mistake_in(Tables { ..example(), rules }).starts_with("rules.csv, row 2: {problem}")
 }
 
 test "a label can't mean two things" {
