@@ -244,9 +244,7 @@ pub proof fn speaker_form_is_recovered(
   claim analyses.has(form)
 
   spec for_recipe = lexicon.approved.filter(given => given.recipe == recipe)
-  spec for_word = lexicon.approved.filter(given => given.normal_word == normalize(form.word))
   prove any given in for_recipe { credits(form, given) }
-  prove any given in for_word { credits(form, given) }
 }
 
 // An analysis is among what's built for the recipe that its pieces show.
@@ -255,11 +253,9 @@ pub proof fn analysis_is_built(lexicon: Lexicon, word: Str, form: Form, recipe: 
   require lexicon.grammar.is_recipe(recipe), lexicon.grammar.are_pieces_of(recipe, form.pieces)
   claim lexicon.build(recipe).has(form)
 
-  spec for_recipe = lexicon.approved.filter(given => given.recipe == recipe)
   spec for_word = lexicon.approved.filter(given => given.normal_word == word)
   if form.source is :speaker {
     prove any given in for_word { credits(form, given) }
-    prove any given in for_recipe { credits(form, given) }
   } else {
     prove lexicon.generated(recipe) == form
   }

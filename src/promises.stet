@@ -1,10 +1,12 @@
-// The rules in NOTES.md, for requests as devices send them. `answer` claims that a reply is a page
-// of what `look_up` finds, and these say what that is.
+// The rules in NOTES.md, for requests as devices send them. `answer` claims that a reply fits, and
+// is a page of what `look_up` finds, which is rule 5. These say what it finds.
 part of protocol
 
-import ./grammar { Recipe, are_named, has_no_name_twice, pieces_name_their_recipe, stem_slot }
-import ./lexicon { Approved, credits, is_labeled_generated, shows_its_word }
-import ./lexicon { analysis_is_built, generated_word_is_recovered, speaker_form_is_recovered }
+import ./grammar { Recipe, are_named, has_no_name_twice, pieces_name_their_recipe }
+import ./lexicon {
+  analysis_is_built, credits, generated_word_is_recovered, is_labeled_generated, shows_its_word,
+  speaker_form_is_recovered,
+}
 
 spec fn Request.analyzes(self, word: Str) -> Bool {
   @analyze == word and @build is none and @meanings.is_empty()
@@ -55,8 +57,6 @@ pub proof fn speakers_come_first(
       and every earlier in 0..position { forms[earlier].source is :speaker }
   }
 
-  given = lexicon.approved[at]
-  prove lexicon.approved.filter(other => other.normal_word == normalize(word)).has(given)
   prove forms == lexicon.analyze(normalize(word))
 }
 
@@ -99,10 +99,10 @@ pub proof fn built_word_is_recovered(
 
   recipe = lexicon.grammar.recipe(normalize(stem), build.normal_meanings())
   prove lexicon.build(recipe).has(form)
-  prove analyses == lexicon.analyze(normalize(form.word))
   if form.source is :speaker {
     speaker_form_is_recovered(lexicon, recipe, form, analyses)
   } else {
+    // This is what `look_up` checks before it returns a generated word.
     prove normalize(form.word) == form.word
     generated_word_is_recovered(lexicon, recipe, form, analyses)
   }
