@@ -48,12 +48,14 @@ fn parse_pieces(row: Row, grammar: Grammar, recipe: Recipe, word: Str) -> List<P
   fail row.mistake("the pieces make \"{joined.word}\", not \"{word}\"")
 }
 
-// The form has this row's word and speaker, and is for its stem and meanings.
+// The form has this row's word and speaker, and is for its stem and meanings. If the row splits the
+// word, the form shows sounds that add up to it.
 pub spec fn is_from_row(given: Approved, row: Row, grammar: Grammar) -> Bool {
   given.word == row.text("word")
     and given.speaker == row.text("speaker")
     and row.list("stem").first() is some(stem)
     and grammar.is_recipe_for(given.recipe, stem, row.list("meanings"))
+    and (row.text("pieces") == "" or adds_up(given.pieces, given.normal_word))
 }
 
 pub fn parse(rows: [Row], grammar: Grammar) -> List<Frozen<Approved>> {

@@ -32,6 +32,7 @@ pub proof fn speaker_is_never_overruled(
   require forms == results(lexicon, request)
   claim any form in forms { credits(form, lexicon.approved[at]) }
   claim every form in forms { form.source is :speaker }
+  claim forms == lexicon.build(lexicon.approved[at].recipe)
 
   given = lexicon.approved[at]
   meanings = request.normal_meanings()
