@@ -79,20 +79,43 @@ their pieces. Otherwise its pieces have meanings but no `form`, unless `pieces` 
 `zo-m-ef`. That has a part for the stem and for each meaning, in the order of the slots.
 
 ## What's proved, and what's tested
-These are proved for any tables once they're read, and for any lookup that finishes:
+**Proved,** for any tables once they're read, and for any request that gets a reply:
 - If speakers gave forms for a stem and meanings, building it returns exactly those. Analyzing a
   word lists all that speakers gave for it first.
-- Those forms are labeled as a speaker's, with the right name. All others are labeled as generated.
-- Analyzing a generated word recovers the same pieces and sound changes.
-- A generated analysis has the word that was asked about, and is just what some stem and meanings
-  build.
-- A generated word's pieces and sound changes add up to the word.
-- A reply has its results in order, and its `total` and `omitted` are exact. If it has any results,
-  it's within `max_bytes`.
+- Those forms are labeled as a speaker's, and each has the word, speaker, stem and meanings of its
+  own row of forms.csv. All others are labeled as generated.
+- A built word's pieces are the stem and meanings that were asked for, once each. In every result,
+  the pieces are in the order of the slots, and each has its own slot and gloss.
+- Analyzing a word that was built, whether it's a speaker's or generated, recovers the same pieces
+  and sound changes.
+- Every analysis is of the word that was asked about, and asking for its stem and meanings gives
+  that same result. No generated analysis is listed twice, and the fewest pieces come first.
+- The pieces and sound changes add up to the word, or for a speaker's word, to its normal spelling.
+  The one exception is a speaker's word that they didn't split, which may show no sounds at all.
+- A reply has the request's `id`, and is a refusal or a page of those results in order. Its `total`
+  and `omitted` are exact, it's within `max_bytes`, and it ends early only if the next result
+  wouldn't fit.
+- A datagram gets at most one reply, which goes to its sender.
 
-The rest is only tested. That includes reading the tables and requests, normalizing a word's
-spelling, choosing the right forms and rules, the pieces of a speaker's form, listing no analysis
-twice, sending as many results as fit, and the size of a reply that has none. Both lookups are
-compared with a slow model on random languages. test/run.py runs the built server with 10,000 stems
-and 100 devices, and floods it with costly words. Each lookup's time and memory are limited as it
-runs.
+src/promises.stet states these rules for requests, and `answer` in src/protocol.stet ties them to
+the reply. The proofs don't say that a reply comes, or that a lookup stays within its limits. Any
+request may be refused as `too_complex` or `internal_error`.
+
+**Checked as it runs.** The proofs rely on these checks, and only tests show that they pass:
+- As the server starts, that one required slot holds the stems, and that the names of stems and
+  meanings all differ and are in their normal spelling.
+- On every build, that a generated word is in its normal spelling. If it weren't, the reply would
+  be `internal_error`.
+- On every reply with no results or message, that it fits in 512 bytes.
+
+Each lookup's time and memory are also limited as it runs.
+
+**Only tested:**
+- Reading the CSV files, turning their rows into slots, pieces and rules, and reporting mistakes.
+- Normalizing a spelling, which the claims use just as the code does. It's tried on every assigned
+  character of Unicode.
+- Choosing the right form of a piece and the right rule, and splitting a speaker's word where they
+  did. Whole replies are compared with a slow model, on random languages.
+- Which error a refusal gives, and which datagrams and networks get no reply.
+- Taking turns, and dropping a request that's late or that comes in a flood. test/run.py also runs
+  the built server with 10,000 stems and 100 devices, and floods it with costly words.
