@@ -23,14 +23,14 @@ HEADERS = {
 
 
 @contextlib.contextmanager
-def server(**rows):
+def server(*options, **rows):
     folder = pathlib.Path("tables")
     folder.mkdir(exist_ok=True)
     for name, header in HEADERS.items():
         (folder / f"{name}.csv").write_text("\n".join([header, *rows.get(name, [])]))
 
     command = [os.environ["PROGRAM"], "--listen", f"127.0.0.1:{PORT}", "--tables", folder]
-    with subprocess.Popen(command, stdout=subprocess.PIPE, text=True) as process:
+    with subprocess.Popen([*command, *options], stdout=subprocess.PIPE, text=True) as process:
         try:
             assert process.stdout.readline() == f"listening on 127.0.0.1:{PORT}\n"
             yield
@@ -152,6 +152,20 @@ def a_flood_holds_nobody_up():
         assert other.ask(analyze="zub")["total"] == 1
 
 
+def a_stranger_holds_nobody_up():
+    with server("--allow", "127.0.0.1/32", **ALIKE_SLOTS):
+        device, stranger = Device(0), Device(1)
+        start = time.monotonic()
+        for _ in range(50):
+            for _ in range(100):
+                stranger.send(analyze="zub")
+            assert device.ask(analyze="zub")["total"] == 1
+
+        seconds = time.monotonic() - start
+        assert seconds < 3, f"5,000 datagrams from a stranger took {seconds:.1f} s"
+        assert stranger.count_waiting_replies() == 0
+
+
 def a_backlog_is_dropped_after_ten_seconds():
     with server(**ALIKE_SLOTS):
         device = Device(0)
@@ -172,4 +186,5 @@ resource.setrlimit(resource.RLIMIT_NOFILE, (1024, 1024))
 a_class_uses_a_whole_dictionary()
 a_costly_word_holds_nobody_up()
 a_flood_holds_nobody_up()
+a_stranger_holds_nobody_up()
 a_backlog_is_dropped_after_ten_seconds()
