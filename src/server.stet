@@ -64,6 +64,11 @@ fn is_allowed(sender: addr.Addr, networks: [addr.Net]) -> Bool {
 }
 
 fn next_datagram(socket: net.Socket, networks: [addr.Net]) -> tasks.Next<Datagram> {
+  // The pool pauses after `:not_yet`, so no sender may be able to cause that.
+  claim every Udp.receive(_, _, _) returned received {
+    if received is :ok(_, sender) { result is :ok(datagram) and datagram.sender == sender }
+  }
+
   var bytes = List<u8>()
   match Udp.receive(socket, edit bytes, max_request_size) {
     :ok(_, sender) => {
