@@ -63,7 +63,7 @@ fn is_allowed(sender: addr.Addr, networks: [addr.Net]) -> Bool {
   networks.any(network => network.contains(sender))
 }
 
-fn next_datagram(socket: net.Socket, networks: [addr.Net]) -> tasks.Next<Datagram> {
+fn next_datagram(socket: net.Socket) -> tasks.Next<Datagram> {
   // The pool pauses after `:not_yet`, so no sender may be able to cause that.
   claim every Udp.receive(_, _, _) returned received {
     if received is :ok(_, sender) { result is :ok(datagram) and datagram.sender == sender }
@@ -73,11 +73,7 @@ fn next_datagram(socket: net.Socket, networks: [addr.Net]) -> tasks.Next<Datagra
   match Udp.receive(socket, edit bytes, max_request_size) {
     :ok(_, sender) => {
       endpoint = sender.endpoint() else panic("a UDP sender has an address")
-      if is_allowed(endpoint.address, networks) {
-        :ok(Datagram { sender, address: endpoint.address, bytes })
-      } else {
-        :not_yet
-      }
+      :ok(Datagram { sender, address: endpoint.address, bytes })
     }
     :refused | :timed_out => :not_yet
     :closed | :canceled | :malformed => :done
@@ -95,7 +91,7 @@ fn in_turn(device: addr.Addr, work: fn() -> Text?) -> Text? {
   }
 }
 
-fn handle_datagram(socket: net.Socket, lexicon: Lexicon, datagram: Datagram) {
+fn handle_datagram(socket: net.Socket, lexicon: Lexicon, networks: [addr.Net], datagram: Datagram) {
   // All that's sent is this datagram's answer, to its sender, and at most once.
   claim before Udp.reply(_, receiver, sent) {
     receiver == datagram.sender and any protocol.answer(_, asked) returned some(answer) {
@@ -103,9 +99,11 @@ fn handle_datagram(socket: net.Socket, lexicon: Lexicon, datagram: Datagram) {
     }
   }
 
+  claim before Udp.reply(_, _, _) { is_allowed(datagram.address, networks) }
   claim Udp.reply.calls.size <= 1
   claim never uses Udp except [Udp.reply]
 
+  if not is_allowed(datagram.address, networks) { return }
   reply = in_turn(datagram.address, () => protocol.answer(lexicon, datagram.bytes)) else return
 
   // A request changes nothing, so a device whose reply is lost just asks again.
@@ -119,8 +117,8 @@ pub fn serve(socket: net.Socket, lexicon: Lexicon, networks: [addr.Net]) -> Bool
   with Turns = DeviceQueues {} {
     tasks.workers<Datagram>(
       limits: tasks.request_limits,
-      () => next_datagram(socket, networks),
-      datagram => handle_datagram(socket, lexicon, datagram),
+      () => next_datagram(socket),
+      datagram => handle_datagram(socket, lexicon, networks, datagram),
     )
   }
 
