@@ -140,11 +140,11 @@ def a_costly_word_holds_nobody_up():
         assert costly.count_waiting_replies() < 20
 
 
-def a_flood_holds_nobody_up():
+def a_flood_holds_nobody_up(addresses):
     with server(**ALIKE_SLOTS):
-        costly, other = Device(0), Device(1)
+        other, *costly = [Device(n) for n in range(1 + addresses)]
         for n in range(2000):
-            costly.send(analyze=COSTLY_WORD)
+            costly[n % addresses].send(analyze=COSTLY_WORD)
             if n % 20 == 0:
                 time.sleep(0.005)  # Otherwise the kernel would drop most of them.
 
@@ -185,6 +185,7 @@ resource.setrlimit(resource.RLIMIT_NOFILE, (1024, 1024))
 
 a_class_uses_a_whole_dictionary()
 a_costly_word_holds_nobody_up()
-a_flood_holds_nobody_up()
+a_flood_holds_nobody_up(addresses=1)
+a_flood_holds_nobody_up(addresses=2)
 a_stranger_holds_nobody_up()
 a_backlog_is_dropped_after_ten_seconds()
