@@ -12,8 +12,10 @@ const max_request_size = 65_535
 // By then a device has asked again or given up, so a lookup that's still waiting is dropped.
 const request_timeout = 10s
 
-// A request keeps one of the server's workers while it waits, and there may be only 512. This
-// leaves half of those for other devices, and is enough for a class that shares one address.
+// A request keeps a worker while it waits for its turn. When all are busy, no datagram is read.
+const max_workers = 512
+
+// This is enough for a class that shares one address.
 const max_requests_per_device = 256
 
 data Datagram { sender: net.Peer, address: addr.Addr, bytes: List<u8> }
@@ -116,6 +118,7 @@ pub fn serve(socket: net.Socket, lexicon: Lexicon, networks: [addr.Net]) -> Bool
 
   with Turns = DeviceQueues {} {
     tasks.workers<Datagram>(
+      max_tasks: max_workers,
       limits: tasks.request_limits,
       () => next_datagram(socket),
       datagram => handle_datagram(socket, lexicon, networks, datagram),

@@ -72,3 +72,20 @@ test "a device with 256 requests under way has more dropped at once, until one i
   expect outcomes[256..] == ["dropped at 2s", "began at 2s", "began at 4s"]
   expect Turns.queues.is_empty() and Turns.request_counts.is_empty()
 }
+
+type Floods = List<u8> where it.size <= 40
+
+test "however many addresses flood, each gets a turn, and half the workers are left for others" (
+  floods: Floods,
+) {
+  var under_way = List<Admission>()
+  for n, size in floods {
+    device = address("10.0.0.{n}")
+    under_way.push(Turns.admit(device) else panic("a device's only request is admitted"))
+    for _ in 0..2 * Int(size) {
+      if Turns.admit(device) is some(admission) { under_way.push(admission) }
+    }
+  }
+
+  expect under_way.size <= max_workers / 2 + floods.size
+}
