@@ -39,4 +39,5 @@ SPEC.md is a short brief, so the tables' columns and the protocol are this proje
 - A refusal's `message` is left out if the reply would be over 512 bytes.
 - A datagram gets no reply unless it's a JSON object with `analyze` or `build`.
 - Requests from one address are answered one at a time, and one that isn't answered in 10 s is
-  dropped. So is one that arrives while its address already has 256 under way.
+  dropped. So is one that arrives while its address already has 256 under way, or has any while
+  the server has 1,024.

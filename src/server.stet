@@ -13,7 +13,10 @@ const max_request_size = 65_535
 const request_timeout = 10s
 
 // A request keeps a worker while it waits for its turn. When all are busy, no datagram is read.
-const max_workers = 512
+const max_workers = 2048
+
+// With this many under way, a device only gets in if it has none, so floods can't take the rest.
+const crowded_size = max_workers / 2
 
 // This is enough for a class that shares one address.
 const max_requests_per_device = 256
@@ -26,20 +29,27 @@ shared port Turns = DeviceQueues { admit, release, handle }
 type DeviceQueues {
   queues: Map<addr.Addr, Semaphore> = Map(),
   request_counts: Map<addr.Addr, Int> = Map(),
+  total: Int = 0,
 }
 
 // A request counts toward its device's limit until this is dropped.
 unique type Admission { device: addr.Addr } cleanup Turns.release(device)
 
 fn DeviceQueues.admit(edit self, device: addr.Addr) -> Admission? {
-  if @request_counts.get(device) == max_requests_per_device { return none }
+  if @request_counts.get(device) is some(count)
+      and (count == max_requests_per_device or @total >= crowded_size) {
+    return none
+  }
+
   @request_counts.increment(device)
+  @total += 1
   Admission { device }
 }
 
 fn DeviceQueues.release(edit self, device: addr.Addr) {
   edit count = @request_counts.get(device) else return
   count -= 1
+  @total -= 1
   if count == 0 { @request_counts.swap_remove(device) }
 }
 

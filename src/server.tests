@@ -88,4 +88,14 @@ test "however many addresses flood, each gets a turn, and half the workers are l
   }
 
   expect under_way.size <= max_workers / 2 + floods.size
+  under_way.clear()
+  expect Turns.total == 0 and Turns.request_counts.is_empty()
+}
+
+test "with 1,024 requests under way, a device's second is dropped, until the crowd has gone" {
+  crowd = List.filled_by(1023, n => Arrival { device: "10.0.1.{n % 4}", takes: 10ms })
+  pair = [Arrival { at: 1ms, takes: 5ms }, Arrival { at: 2ms }]
+  later = [Arrival { at: 5s, takes: 1s }, Arrival { at: 5001ms }]
+  expect turns(crowd + pair + later)[1023..]
+    == ["began at 1ms", "dropped at 2ms", "began at 5s", "began at 6s"]
 }

@@ -180,7 +180,7 @@ def a_backlog_is_dropped_after_ten_seconds():
         assert device.count_waiting_replies() == 0
 
 
-# With this common limit on open files, the server works on 512 requests at a time.
+# This common limit on open files mustn't shrink the server's pool of workers.
 resource.setrlimit(resource.RLIMIT_NOFILE, (1024, 1024))
 
 a_class_uses_a_whole_dictionary()
