@@ -78,3 +78,8 @@ test "a label can't mean two things" {
   affixes = example().affixes.replace("negation,not,", "negation,negation,")
   expect mistake_in(Tables { ..example(), affixes }) == "none"
 }
+
+test "a comma between classes is a mistake, and doesn't become part of a name" {
+  expect stems_mistake("sleep,zub,sleep,state\nrest,fub,rest,\"state, slow\"")
+    == `stems.csv, row 3: write "state," without commas or semicolons, and put spaces between classes`
+}
