@@ -83,3 +83,42 @@ test "a comma between classes is a mistake, and doesn't become part of a name" {
   expect stems_mistake("sleep,zub,sleep,state\nrest,fub,rest,\"state, slow\"")
     == `stems.csv, row 3: write "state," without commas or semicolons, and put spaces between classes`
 }
+
+table Separator | cell_text: Str {
+  space         | " "
+  tab           | "\t"
+  line_break    | "\n"
+  no_break      | "\u{a0}"
+  comma         | ","
+  semicolon     | ";"
+}
+
+type Separators = List<Separator> where it.size <= 3
+
+// Each list in these tables has two items, with one of the gaps between them.
+fn with_lists(gaps: [Text]) -> Tables {
+  Tables {
+    slots: example().slots,
+    stems: "stem,form,gloss,classes,when\nrest,fub,rest,\"c{gaps[0]}d\",\"i{gaps[1]}past\"",
+    affixes: "slot,meaning,form,gloss,classes\nperson,i,zo,I,\"e{gaps[2]}f\"\ntense,past,ef,past",
+    rules: "rule,left,right,becomes,after,right_piece\nr,\"a{gaps[3]}o\",,,\"b{gaps[4]}z\","
+      + "\"i{gaps[5]}past\"",
+    forms: "",
+  }
+}
+
+test "whatever is between a list's items, it's read as a space or else refused" (
+  first: Separator,
+  more: Separators,
+) {
+  var gaps = List<Text>.filled(6, " ")
+  expected = with_lists(gaps).grammar()
+  gap = ([first] + more).map(separator => copy separator.cell_text).join("")
+  gaps[each(0..6)] = gap
+  grammar = with_lists(gaps).grammar() catch _ {
+    expect gap.has(',') or gap.has(';')
+    return
+  }
+
+  expect grammar.slots == expected.slots and grammar.rules == expected.rules
+}
