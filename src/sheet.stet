@@ -97,11 +97,23 @@ pub fn Row.name(self, column: Str) -> Text {
   names[0]
 }
 
+fn is_separator(c: Char) -> Bool { c is ',' | ';' }
+
+// A class is named by its first use, so nothing else would notice one that's called "state,".
+pub fn Row.classes(self) -> List<Text> {
+  classes = @names("classes")
+  if classes.first_where(class => class.char_list().any(is_separator)) is some(class) {
+    fail @mistake("write \"{class}\" without commas or semicolons, and put spaces between classes")
+  }
+
+  classes
+}
+
 // Checks text that becomes part of a word. Such parts can be put side by side, and the word is
 // still in its normal spelling, so a device can send it back as it is.
 pub fn Row.check_sounds(self, sounds: Str) {
-  if sounds.char_list().any(c => c is '-' | ',' or c.is_space()) {
-    fail @mistake("write \"{sounds}\" without hyphens, commas or spaces")
+  if sounds.char_list().any(c => c is '-' or is_separator(c) or c.is_space()) {
+    fail @mistake("write \"{sounds}\" without hyphens, commas, semicolons or spaces")
   }
 
   if spelling.starts_with_accent(sounds) {

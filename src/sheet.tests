@@ -22,8 +22,9 @@ test "a mistake in a row has the number that the spreadsheet shows" {
   expect shown("name,form\n\n,pira") == `t.csv, row 3: "name" is blank`
   expect shown("name\nbe asleep") == `t.csv, row 2: the name "be asleep" can't have spaces`
   expect shown("name\nwalk,pira") == `t.csv, row 2: "pira" isn't under a column's name`
-  expect shown("name,form\ni,zo-") == `t.csv, row 2: write "zo-" without hyphens, commas or spaces`
-  expect shown("name,form\ni,z\u{a0}o").contains("without hyphens, commas or spaces")
+  expect shown("name,form\ni,zo-")
+    == `t.csv, row 2: write "zo-" without hyphens, commas, semicolons or spaces`
+  expect shown("name,form\ni,z\u{a0}o").contains("without hyphens, commas, semicolons or spaces")
   expect shown("name,form\ni,\u{301}a").contains("an accent that has no letter")
   expect shown("name\n\"walk").starts_with("t.csv: ")
 }

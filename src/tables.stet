@@ -93,14 +93,14 @@ fn Tables.entry_rows(self) -> List<EntryRow> {
   rows
 }
 
-fn EntryRow.labels(self) -> List<Text> { [@name, @slot] + @row.names("classes") }
+fn EntryRow.labels(self) -> List<Text> { [@name, @slot] + @row.classes() }
 
 // A label must mean one thing, or a stem named "state" would take the affixes of the class "state".
 // An affix may have its slot's name only if it's alone there.
 fn check_labels_differ(rows: [EntryRow], slot_names: [Text]) {
   names = Set.of(rows.map(each => each.name) + slot_names)
   for each in rows {
-    if each.row.names("classes").first_where(class => names.has(class)) is some(class) {
+    if each.row.classes().first_where(class => names.has(class)) is some(class) {
       fail each.row.mistake("the class \"{class}\" has the name of a stem, a meaning or a slot")
     }
 
