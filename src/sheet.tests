@@ -28,3 +28,8 @@ test "a mistake in a row has the number that the spreadsheet shows" {
   expect shown("name,form\ni,\u{301}a").contains("an accent that has no letter")
   expect shown("name\n\"walk").starts_with("t.csv: ")
 }
+
+test "a hyphen from a word processor is refused too" {
+  expect shown("name,form\ni,zo\u{2011}").contains("without hyphens")
+  expect shown("name,form\npast,\u{2013}ef").contains("without hyphens")
+}
