@@ -44,6 +44,7 @@ test "mistakes in an entry with several forms" {
     == `stems.csv, row 3: "gloss" differs from the first row of "eat"`
   expect stems_mistake("eat,farn,eat,,past\neat,fe,,state")
     == `stems.csv, row 3: "classes" differs from the first row of "eat"`
+  expect stems_mistake("eat,farn,eat,state,past\neat,fe,eat,State") == "none"
   expect stems_mistake("eat,fe,eat,!state").contains("can't begin with !")
   expect stems_mistake("eat,farn,eat,state,past\neat,fe,eat,state") == "none"
 }
