@@ -1,3 +1,4 @@
+import unicode
 import ./example { example }
 
 fn mistake_in(tables: Tables) -> Text {
@@ -122,4 +123,44 @@ test "whatever is between a list's items, it's read as a space or else refused" 
   }
 
   expect grammar.slots == expected.slots and grammar.rules == expected.rules
+}
+
+// Types a row's cells in some other way, apart from the gloss, which is shown as it is.
+fn retyped(row: Str, ways: [u8]) -> Text {
+  var cells = row.split(',').map(cell => copy cell)
+  for at, way in ways.first_items(cells.size) {
+    if cells[at] == "gloss" { continue }
+    cells[at] = match way % 4 {
+      0 => unicode.upper(cells[at])
+      1 => unicode.nfd(cells[at])
+      2 => cells[at].replace("'", "’")
+      else => " " + cells[at].replace(" ", "  ")
+    }
+  }
+
+  cells.join(",")
+}
+
+test "how a name or a sound was typed changes nothing, in any cell" (ways: [[u8; 6]; 4]) {
+  rows: List<Text> = [
+    "pérson,i',zó,gloss,sét' b,pást",
+    "pérson,i',ár,gloss,sét' b,",
+    "ténse,pást,'éf,gloss,,",
+    "gloss,ó á,é,',sét' b,pást",
+  ]
+
+  var grammars = List<Grammar>()
+  for typed in [rows, List.filled_by(4, at => retyped(rows[at], ways[at]))] {
+    grammars.push(
+      Tables {
+        slots: "slot,required\npérson,yes\nstem,yes\nténse,no",
+        stems: "stem,form,gloss",
+        affixes: "slot,meaning,form,gloss,classes,when\n" + typed[..3].join("\n"),
+        rules: "rule,left,right,becomes,left_piece,right_piece\n" + typed[3],
+        forms: "",
+      }.grammar()
+    )
+  }
+
+  expect grammars[0].slots == grammars[1].slots and grammars[0].rules == grammars[1].rules
 }
