@@ -135,10 +135,13 @@ fn EntryRow.check_continues(self, first: EntryRow) {
     fail @row.mistake("the name \"{@name}\" is already used in the slot \"{first.slot}\"")
   }
 
-  for column in ["gloss", "classes"] {
-    if @row.text(column) != "" and @row.text(column) != first.row.text(column) {
-      fail @row.mistake("\"{column}\" differs from the first row of \"{@name}\"")
-    }
+  if @row.text("gloss") != "" and @row.text("gloss") != first.row.text("gloss") {
+    fail @row.mistake("\"gloss\" differs from the first row of \"{@name}\"")
+  }
+
+  classes = @row.classes()
+  if not classes.is_empty() and Set.of(classes) != Set.of(first.row.classes()) {
+    fail @row.mistake("\"classes\" differs from the first row of \"{@name}\"")
   }
 }
 
