@@ -156,3 +156,11 @@ test "any text gets a reply that fits" (text: Text, meanings: List<Text>) {
   )
   expect answer(example().lexicon(), json.encode(request)) is some(sent) and sent.size <= 1400
 }
+
+test "a speaker's word is found even if it was pasted with an invisible character" {
+  var tables = example()
+  tables.forms += "zopira\u{200b},sing,you past,C\n"
+  found = answer(tables.lexicon(), `{"analyze":"zopira"}`) else "no reply"
+  expect json.decode<Page>(found).results.map(form => form.speaker) == ["C", none]
+  expect ask(`{"analyze":"\ufeffzu\u00admo"}`) == ask(`{"analyze":"zumo"}`)
+}
