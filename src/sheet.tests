@@ -20,6 +20,7 @@ test "a mistake in the header is named" {
 
 test "a mistake in a row has the number that the spreadsheet shows" {
   expect shown("name,form\n\n,pira") == `t.csv, row 3: "name" is blank`
+  expect shown("name,form\n\u{200b},pira") == `t.csv, row 2: "name" is blank`
   expect shown("name\nbe asleep") == `t.csv, row 2: the name "be asleep" can't have spaces`
   expect shown("name\nwalk,pira") == `t.csv, row 2: "pira" isn't under a column's name`
   expect shown("name,form\ni,zo-")

@@ -33,3 +33,10 @@ test "whatever can merge with the letter before it counts as an accent" {
     }
   })
 }
+
+test "a character that can't be seen changes no word, wherever it is" {
+  each_character(character => {
+    if not character.char_list().all(unicode.is_default_ignorable) { return }
+    expect normalize("{character} pi{character}\u{301}{character}ra {character}") == "p\u{ed}ra"
+  })
+}

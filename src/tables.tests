@@ -130,10 +130,12 @@ fn retyped(row: Str, ways: [u8]) -> Text {
   var cells = row.split(',').map(cell => copy cell)
   for at, way in ways.first_items(cells.size) {
     if cells[at] == "gloss" { continue }
-    cells[at] = match way % 4 {
+    cells[at] = match way % 6 {
       0 => unicode.upper(cells[at])
       1 => unicode.nfd(cells[at])
       2 => cells[at].replace("'", "’")
+      3 => cells[at].char_list().map(c => "{c}\u{ad}").join("")
+      4 => "\u{200b} {cells[at]} \u{feff}"
       else => " " + cells[at].replace(" ", "  ")
     }
   }
@@ -141,22 +143,23 @@ fn retyped(row: Str, ways: [u8]) -> Text {
   cells.join(",")
 }
 
-test "how a name or a sound was typed changes nothing, in any cell" (ways: [[u8; 6]; 4]) {
+test "how a name or a sound was typed changes nothing, in any cell" (ways: [[u8; 6]; 5]) {
   rows: List<Text> = [
     "pérson,i',zó,gloss,sét' b,pást",
     "pérson,i',ár,gloss,sét' b,",
     "ténse,pást,'éf,gloss,,",
     "gloss,ó á,é,',sét' b,pást",
+    "gloss,,,n,,",
   ]
 
   var grammars = List<Grammar>()
-  for typed in [rows, List.filled_by(4, at => retyped(rows[at], ways[at]))] {
+  for typed in [rows, List.filled_by(5, at => retyped(rows[at], ways[at]))] {
     grammars.push(
       Tables {
         slots: "slot,required\npérson,yes\nstem,yes\nténse,no",
         stems: "stem,form,gloss",
         affixes: "slot,meaning,form,gloss,classes,when\n" + typed[..3].join("\n"),
-        rules: "rule,left,right,becomes,left_piece,right_piece\n" + typed[3],
+        rules: "rule,left,right,becomes,left_piece,right_piece\n" + typed[3..].join("\n"),
         forms: "",
       }.grammar()
     )
