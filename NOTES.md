@@ -22,7 +22,10 @@ SPEC.md is a short brief, so the tables' columns and the protocol are this proje
 
 ## Other rules
 - Words and names match whatever their case, the spaces around them, the way an accent was typed and
-  the kind of apostrophe. Accents themselves count, and a rule for `v` doesn't match `v̀`.
+  any invisible characters in them. `'`, `’`, `‘` and `ʼ` are one letter, and other marks such as `ʔ`
+  are letters of their own. Accents themselves count, and a rule for `v` doesn't match `v̀`.
+- Sounds in the tables can't have a dash, a comma, a semicolon or a space. Nor can a class have a
+  comma or a semicolon.
 - If several choices in a rule's `left` or `right` match, the one that's listed first is used.
 - A speaker's word is sent as they wrote it. A generated one is in lower case.
 - A speaker's form covers exactly its own stem and meanings. With one more meaning, the word is

@@ -42,7 +42,8 @@ fn Layout.check_header(self, header: [Text]) {
 pub fn Layout.rows(self, text: Str) -> List<Row> {
   var reader = csv.reader(text, ','), header = List<Text>(), rows = List<Row>()
   while reader.next() catch e { fail Mistake { place: @file, problem: "{e}" } } {
-    cells = reader.row.map(cell => copy unicode.trim(cell))
+    cells =
+      reader.row.map(cell => if spelling.looks_blank(cell) { "" } else { copy unicode.trim(cell) })
     if cells.all(cell => cell == "") { continue }
     if header.is_empty() {
       header = cells.map(cell => cell.lower_ascii())
@@ -78,7 +79,7 @@ pub fn Row.required_text(self, column: Str) -> Text {
 
 // Returns the items of a cell that lists them with spaces between.
 pub fn Row.list(self, column: Str) -> List<Text> {
-  unicode.words(@text(column)).map(word => spelling.normalize(word))
+  unicode.words(spelling.normalize(@text(column))).map(word => copy word)
 }
 
 pub fn Row.names(self, column: Str) -> List<Text> {

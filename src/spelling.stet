@@ -1,11 +1,23 @@
 // One spelling for what different keyboards type in different ways.
 import unicode
 
-// Ignores case, spaces at the ends, how an accent was typed, and which apostrophe was. Accents
-// themselves count, since they mark tone. This folds case rather than lowering it, which would turn
-// the syllabary into its rarely used small letters.
+// Pasted text can bring characters that nobody sees, such as a soft hyphen or a zero-width space.
+fn visible(text: Str) -> Text {
+  var kept = ""
+  for c in text.chars {
+    if not unicode.is_default_ignorable(c) { kept.push_char(c) }
+  }
+
+  kept
+}
+
+pub fn looks_blank(text: Str) -> Bool { unicode.trim(visible(text)) == "" }
+
+// Ignores case, invisible characters, spaces at the ends, how an accent was typed, and whether an
+// apostrophe is curly. Accents themselves count, since they mark tone. This folds case rather than
+// lowering it, which would turn the syllabary into its rarely used small letters.
 pub fn normalize(text: Str) -> Text {
-  folded = unicode.fold_simple(unicode.nfd(unicode.trim(text)))
+  folded = unicode.fold_simple(unicode.nfd(unicode.trim(visible(text))))
   unicode.nfc(folded).replace("’", "'").replace("‘", "'").replace("ʼ", "'")
 }
 
