@@ -15,8 +15,8 @@ PORT = int(os.environ["PORT"])
 LARGEST_DATAGRAM = 65_507
 HEADERS = {
     "slots": "slot,required",
-    "stems": "stem,form,gloss,when",
-    "affixes": "slot,meaning,form,gloss",
+    "stems": "stem,form,gloss,when,classes",
+    "affixes": "slot,meaning,form,gloss,when",
     "rules": "rule,left,right,becomes,before",
     "forms": "word,stem,meanings,speaker",
 }
@@ -115,6 +115,45 @@ def a_class_uses_a_whole_dictionary():
         assert devices[0].ask(build=longest) == {"error": "unknown_stem"}
 
 
+def short_affixes_vary_by_class_and_meaning():
+    rng = random.Random(1)
+    vowels = "a e i o u v"
+
+    def sounds(consonants):
+        start, end = (rng.choice(["", rng.choice(vowels.split())]) for _ in range(2))
+        return start + "a".join(rng.choices("bfhkmnprstwz", k=consonants)) + end
+
+    def affix(when):
+        chance = rng.random()
+        if when and chance < 0.1:
+            return ""
+        return rng.choice(vowels.split()) if chance > 0.85 else sounds(rng.choice([1, 1, 2]))
+
+    sizes = {f"prefix{n}": 2 for n in range(7)} | {"person": 70, "stem": 0, "aspect": 5}
+    sizes |= {f"suffix{n}": 5 for n in range(4)} | {"tense": 7, "clitic": 10}
+    required = ["person", "stem", "aspect", "tense"]
+    classes = [f"class{n}" for n in range(28)]
+    labels = classes + [f"{slot}.{n}" for slot in ["person", "aspect", "tense"] for n in range(5)]
+
+    with server(
+        slots=[f"{slot},{'yes' if slot in required else 'no'}" for slot in sizes],
+        stems=[f"s{n},{sounds(rng.randint(2, 4))},gloss,,{classes[n % 28]}" for n in range(2000)],
+        affixes=[
+            f"{slot},{slot}.{n},{affix(when)},gloss,{when}"
+            for slot in sizes
+            for n in range(sizes[slot])
+            for when in (classes if slot == "aspect" else rng.sample(labels, 2) + [""])
+        ],
+        rules=[f"drop,{vowels},,,{vowels}"],
+    ):
+        device = Device(0)
+        for n in range(50):
+            slots = [slot for slot in sizes if slot in required or rng.random() < 0.15]
+            meanings = [f"{slot}.{rng.randrange(sizes[slot])}" for slot in slots if slot != "stem"]
+            [form] = device.ask(build=f"s{n}", meanings=meanings, max_bytes=4000)["results"]
+            assert form in device.all_analyses(form["word"])
+
+
 # Any of 40 slots can add an a, so a word that ends in 20 of them has 10^11 analyses.
 ALIKE_SLOTS = {
     "slots": ["stem,yes"] + [f"slot{n},no" for n in range(40)],
@@ -184,6 +223,7 @@ def a_backlog_is_dropped_after_ten_seconds():
 resource.setrlimit(resource.RLIMIT_NOFILE, (1024, 1024))
 
 a_class_uses_a_whole_dictionary()
+short_affixes_vary_by_class_and_meaning()
 a_costly_word_holds_nobody_up()
 a_flood_holds_nobody_up(addresses=1)
 a_flood_holds_nobody_up(addresses=2)
