@@ -4,11 +4,12 @@
 import json
 import random
 import unicode
-import ./grammar { Breakdown, Piece }
+import ./grammar { Breakdown, Piece, Recipe }
 import ./joining { Change }
 import ./lexicon { Form, Lexicon }
 import ./protocol
 import ./reply { Page, Refusal }
+import ./search
 import ./tables { Tables }
 
 const slot_names: List<Text> = ["outer", "inner", "stem", "near", "far"]
@@ -352,4 +353,22 @@ fn compare_with_model(seed: u64) {
 test "both lookups agree with the model" (seed: u64) {
   set_time_limit(120s)
   compare_with_model(seed)
+}
+
+// Each wrong guess multiplies with those in the other slots, until a plain word is too complex.
+test "the search offers no recipe that a `when` rules out" (seed: u64) {
+  set_time_limit(120s)
+  var language = random_language(seed)
+  language.given = []
+  for edit rule in language.rules { rule.left_piece = [] }  // The search doesn't check these.
+
+  grammar = language.tables().grammar()
+  index = search.Index(grammar)
+  var recipes = Map<Text, Set<Recipe>>()
+  for names in all_choices() {
+    made = language.generate(names) else continue
+    recipes.get_or_insert(made.word, Set()).add(grammar.recipe(stem_of(names), meanings_of(names)))
+  }
+
+  for word, expected in recipes { expect index.candidates(grammar, word) == expected }
 }
