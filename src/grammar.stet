@@ -178,17 +178,43 @@ pub fn Grammar.recipe(self, stem: Str, meanings: [Text]) -> Recipe fails BuildEr
   recipe
 }
 
-fn Grammar.labels(self, recipe: Recipe) -> List<Text> {
-  var labels = List<Text>()
-  for at, slot in @slots {
-    if recipe[at] is some(chosen) { labels.extend(slot.entries[chosen].labels) }
-  }
+// The piece that's chosen in this slot has the label.
+pub spec fn Slot.gives(self, choice: Size?, label: Str) -> Bool {
+  choice is some(chosen) and @entries.get(chosen) is some(entry) and entry.labels.has(label)
+}
 
+pub fn Slot.labels(self, choice: Size?) -> [Text] {
+  claim every label: Text { result.has(label) == @gives(choice, label) }
+
+  @entries[choice else return []].labels
+}
+
+// These are the labels of the recipe's pieces, and no others.
+pub spec fn are_labels_of(slots: [Slot], recipe: [Size?], labels: [Text]) -> Bool {
+  recipe.size == slots.size and every label: Text {
+    labels.has(label) == any at, slot in slots { slot.gives(recipe[at], label) }
+  }
+}
+
+fn Grammar.labels(self, recipe: Recipe) -> List<Text> {
+  claim if recipe.size == @slots.size { are_labels_of(@slots, recipe, result) }
+
+  var labels = List<Text>()
+  for at, slot in @slots { labels.extend(slot.labels(recipe[at])) }
   labels
 }
 
 fn Shape.suits(self, labels: [Text]) -> Bool {
   @conditions.all(condition => labels.has(condition.label) == condition.is_present)
+}
+
+// The shape at this position is the first of the chosen entry's to suit these labels.
+pub spec fn Slot.uses_shape(self, choice: Size?, shape_at: Int, labels: [Text]) -> Bool {
+  chosen = choice else return true
+  @entries.get(chosen) is some(entry)
+    and entry.shapes.get(shape_at) is some(shape)
+    and shape.suits(labels)
+    and every earlier in 0..shape_at { not entry.shapes[earlier].suits(labels) }
 }
 
 // A required slot has to be filled, and with an entry that has a shape for this word.
@@ -200,7 +226,7 @@ spec fn Slot.has_form(self, choice: Size?, labels: [Text]) -> Bool {
 // Returns what this slot adds to a word whose pieces have these labels.
 fn Slot.choose_form(self, choice: Size?, labels: [Text]) -> Text fails BuildError {
   claim succeeds == @has_form(choice, labels)
-  claim if succeeds { @offers(choice, result) }
+  claim if succeeds { @offers(choice, result, labels) }
 
   if choice is none and @is_required { fail :missing_meaning(@name) }
   entry = @entries[choice else return ""]
@@ -333,35 +359,57 @@ pub fn Grammar.line_up(self, recipe: Recipe, forms: [Text]) -> Breakdown {
   Breakdown { word, pieces }
 }
 
-// Filling this slot with the choice may turn `rest` into the word, if conditions are ignored.
-pub spec fn Slot.extends(self, rules: [Rule], rest: Str, choice: Size?, word: Str) -> Bool {
-  chosen = choice else return not @is_required and rest == word
-  chosen < @entries.size and any shape in @entries[chosen].shapes {
-    joining.joins(rules, rest, Side { sounds: shape.form, labels: @entries[chosen].labels }, word)
-  }
+// Filling this slot with the choice, in the shape at this position, may turn `rest` into the word.
+pub spec fn Slot.extends(
+  self,
+  rules: [Rule],
+  rest: Str,
+  choice: Size?,
+  shape_at: Int,
+  word: Str,
+) -> Bool {
+  chosen = choice else return not @is_required and shape_at == 0 and rest == word
+  @entries.get(chosen) is some(entry)
+    and entry.shapes.get(shape_at) is some(shape)
+    and joining.joins(rules, rest, Side { sounds: shape.form, labels: entry.labels }, word)
 }
 
-// These choices for the first slots may make the word. It's true of whatever is generated, and the
-// search finds all that it's true of, which is why a generated word can always be analyzed.
-pub spec fn Grammar.may_spell(self, choices: [Size?], word: Str) -> Bool {
+// These choices for the first slots may make the word, where all the pieces have these labels.
+pub spec fn Grammar.may_begin(self, choices: [Size?], labels: [Text], word: Str) -> Bool {
   if choices.size == 0 { return word == "" }
   last = choices.size - 1
   last < @slots.size and any rest: Text {
-    @slots[last].extends(@rules, rest, choices[last], word) and @may_spell(choices[..last], rest)
+    @may_begin(choices[..last], labels, rest) and any shape_at: Size {
+      @slots[last].extends(@rules, rest, choices[last], shape_at, word)
+        and @slots[last].uses_shape(choices[last], shape_at, labels)
+    }
   }
 }
 
-spec fn Slot.offers(self, choice: Size?, form: Str) -> Bool {
+// This is true of whatever is generated, and the search finds all that it's true of, which is why a
+// generated word can always be analyzed.
+pub spec fn Grammar.may_spell(self, recipe: [Size?], word: Str) -> Bool {
+  any labels: List<Text> {
+    are_labels_of(@slots, recipe, labels) and @may_begin(recipe, labels, word)
+  }
+}
+
+spec fn Slot.offers(self, choice: Size?, form: Str, labels: [Text]) -> Bool {
   chosen = choice else return not @is_required
-  chosen < @entries.size and any shape in @entries[chosen].shapes { shape.form == form }
+  @entries.get(chosen) is some(entry)
+    and any at, shape in entry.shapes { shape.form == form and @uses_shape(choice, at, labels) }
 }
 
 // Puts together the word that has these forms, one for each slot.
 pub fn Grammar.assemble(self, recipe: Recipe, forms: [Text]) -> Breakdown {
-  spec is_regular = recipe.size == @slots.size
-    and forms.size == @slots.size
-    and every at, slot in @slots { slot.offers(recipe[at], forms[at]) }
-  claim if is_regular { @may_spell(recipe, result.word) }
+  claim every labels: List<Text> {
+    if recipe.size == @slots.size
+        and forms.size == @slots.size
+        and (every at, slot in @slots { slot.offers(recipe[at], forms[at], labels) }) {
+      @may_begin(recipe, labels, result.word)
+    }
+  }
+
   claim adds_up(result.pieces, result.word)
   claim if @is_recipe(recipe) { @are_pieces_of(recipe, result.pieces) }
 

@@ -1,10 +1,11 @@
 // Finds the recipes that might have made a word, by taking pieces off its end and undoing their
 // sound changes. Listing every form ahead of time wouldn't do, since one stem can have millions.
 //
-// The search must never miss a recipe, but it may find too many: it ignores a shape's conditions,
-// and a rule's left labels. Its caller settles each recipe by generating it.
+// The search must never miss a recipe, but it may find too many, as it ignores a rule's left
+// labels. Its caller settles each recipe by generating it.
 import ./grammar { Entry, Grammar, Recipe, Slot }
 import ./joining { Rule, Side }
+import ./trails { Layers, Step }
 
 data ShapeAt { entry: Size, shape: Size }
 
@@ -95,19 +96,14 @@ fn SlotIndex.shapes_at_end_of(self, word: Str) -> List<ShapeAt> {
   shapes
 }
 
-// One way that a slot may have been filled, to turn `rest` into `word`.
-data Step { rest: Text, choice: Size?, word: Text }
-
-spec fn shape_joins(rules: [Rule], slot: Slot, at: ShapeAt, rest: Str, word: Str) -> Bool {
-  slot.entries.get(at.entry) is some(entry)
-    and entry.shapes.get(at.shape) is some(shape)
-    and joining.joins(rules, rest, Side { sounds: shape.form, labels: entry.labels }, word)
+spec fn is_step(rules: [Rule], slot: Slot, step: Step) -> Bool {
+  slot.extends(rules, step.rest, step.choice, step.shape, step.word)
 }
 
 fn peel(rules: [Rule], slot: Slot, index: SlotIndex, word: Str) -> List<Step> {
   proved require index.covers(rules, slot.entries)
   claim every step: Step {
-    if step.word == word and slot.extends(rules, step.rest, step.choice, word) { result.has(step) }
+    if step.word == word and is_step(rules, slot, step) { result.has(step) }
   }
 
   shapes = index.shapes_at_end_of(word)
@@ -115,8 +111,8 @@ fn peel(rules: [Rule], slot: Slot, index: SlotIndex, word: Str) -> List<Step> {
   for done, at in shapes {
     invariant every earlier in shapes[..done] {
       every rest: Text {
-        if shape_joins(rules, slot, earlier, rest, word) {
-          steps.has(Step { rest, choice: earlier.entry, word })
+        if slot.extends(rules, rest, earlier.entry, earlier.shape, word) {
+          steps.has(Step { rest, choice: earlier.entry, shape: earlier.shape, word })
         }
       }
     }
@@ -124,7 +120,7 @@ fn peel(rules: [Rule], slot: Slot, index: SlotIndex, word: Str) -> List<Step> {
     entry = slot.entries[at.entry]
     piece = Side { sounds: entry.shapes[at.shape].form, labels: entry.labels }
     steps.append(joining.unjoin(rules, word, piece)
-      .map(rest => Step { rest, choice: at.entry, word }))
+      .map(rest => Step { rest, choice: at.entry, shape: at.shape, word }))
   }
 
   // The index left out no shape that could end the word.
@@ -132,62 +128,46 @@ fn peel(rules: [Rule], slot: Slot, index: SlotIndex, word: Str) -> List<Step> {
     every shape_at, shape in entry.shapes {
       every rest: Text {
         if joining.joins(rules, rest, Side { sounds: shape.form, labels: entry.labels }, word) {
-          shape_joins(rules, slot, ShapeAt { entry: entry_at, shape: shape_at }, rest, word)
+          slot.extends(rules, rest, entry_at, shape_at, word)
             and shapes.has(ShapeAt { entry: entry_at, shape: shape_at })
         }
       }
     }
   }
 
-  if not slot.is_required { steps.push(Step { rest: word, choice: none, word }) }
+  if not slot.is_required {
+    steps.push(Step { rest: word, choice: none, shape: 0, word })
+  }
+
   steps
 }
 
-// The recipes, or starts of recipes, that may make each word.
-type Found = Map<Text, Set<Recipe>>
-
-spec fn is_found(found: Found, word: Str, recipe: [Size?]) -> Bool {
-  found.get(word) is some(recipes) and recipes.has(recipe)
-}
-
-// Adds one more slot to the recipes that were found for the slots before it.
-fn follow(earlier: Found, steps: [Step]) -> Found {
-  claim follows(earlier, steps, result)
-
-  var found: Found = Map()
-  for done, step in steps {
-    invariant follows(earlier, steps[..done], found)
-
-    starts = earlier.get(step.rest) else continue
-    found.get_or_insert(step.word, Set()).extend(starts.map(start => start + [step.choice]))
-  }
-
-  found
-}
-
-spec fn follows(earlier: Found, steps: [Step], found: Found) -> Bool {
-  every step in steps {
-    every start: Recipe {
-      if is_found(earlier, step.rest, start) { is_found(found, step.word, start + [step.choice]) }
-    }
-  }
-}
-
-// Returns the ways that the first `count` slots may have made each of the words. It takes all the
-// words at once, so one that's reached in many ways is still only searched once.
-fn Index.search(self, grammar: Grammar, count: Size, words: Set<Text>) -> Found {
+// Returns the steps by which the first `count` slots may have made any of the words. It takes all
+// the words at once, so one that's reached in many ways is still only searched once.
+fn Index.search(self, grammar: Grammar, count: Size, words: Set<Text>) -> Layers {
   proved require @covers(grammar), count <= grammar.slots.size
   claim terminates
+  claim result.size == count
   claim every word in words {
-    every recipe: Recipe {
-      if recipe.size == count and grammar.may_spell(recipe, word) { is_found(result, word, recipe) }
+    every choices: Recipe {
+      every labels: List<Text> {
+        if choices.size == count and grammar.may_begin(choices, labels, word) {
+          trails.leads(grammar.slots, result, choices, labels, word)
+        }
+      }
     }
   }
 
   if count == 0 {
-    var found: Found = Map()
-    found.get_or_insert("", Set()).add([])
-    return found
+    prove every choices: Recipe {
+      every labels: List<Text> {
+        if choices.size == 0 { trails.leads(grammar.slots, [], choices, labels, "") }
+      }
+    } by {
+      trails.leads_from_nothing(grammar.slots, [], choices, labels)
+    }
+
+    return []
   }
 
   last = count - 1
@@ -195,9 +175,7 @@ fn Index.search(self, grammar: Grammar, count: Size, words: Set<Text>) -> Found 
   var steps = List<Step>()
   for word in words {
     invariant every step: Step {
-      if words.has(step.word)
-          and not _rest.has(step.word)
-          and slot.extends(grammar.rules, step.rest, step.choice, step.word) {
+      if words.has(step.word) and not _rest.has(step.word) and is_step(grammar.rules, slot, step) {
         steps.has(step)
       }
     }
@@ -206,16 +184,32 @@ fn Index.search(self, grammar: Grammar, count: Size, words: Set<Text>) -> Found 
   }
 
   // allow(deep-input): It goes one level deep for each row of slots.csv, whatever the word.
-  earlier = @search(grammar, last, Set.of(steps.map(step => step.rest)))
-  follow(earlier, steps)
+  var layers = @search(grammar, last, Set.of(steps.map(step => step.rest)))
+  prove every choices: Recipe {
+    every labels: List<Text> {
+      every step in steps {
+        if choices.size == count
+            and step.choice == choices[last]
+            and slot.uses_shape(step.choice, step.shape, labels)
+            and trails.leads(grammar.slots, layers, choices[..last], labels, step.rest) {
+          trails.leads(grammar.slots, layers + [steps], choices, labels, step.word)
+        }
+      }
+    }
+  } by {
+    trails.leads_further(grammar.slots, layers, steps, choices, labels, step)
+  }
+
+  layers.push(steps)
+  layers
 }
 
 pub fn Index.candidates(self, grammar: Grammar, word: Str) -> Set<Recipe> {
   proved require @covers(grammar)
   claim every recipe: Recipe {
-    if recipe.size == grammar.slots.size and grammar.may_spell(recipe, word) { result.has(recipe) }
+    if grammar.may_spell(recipe, word) { result.has(recipe) }
   }
 
-  var recipes = @search(grammar, grammar.slots.size, Set.of([copy word]))
-  recipes.swap_remove(word) else Set()
+  layers = @search(grammar, grammar.slots.size, Set.of([copy word]))
+  trails.recipes(grammar.slots, layers, word)
 }
