@@ -84,6 +84,22 @@ pub proof fn pieces_are_as_asked(lexicon: Lexicon, request: Request, stem: Str, 
   pieces_name_their_recipe(lexicon.grammar, recipe, form.pieces, normalize(stem), meanings)
 }
 
+// A word that the tables can make is never refused, which the rules below would otherwise allow.
+pub proof fn regular_word_is_built(
+  lexicon: Lexicon,
+  request: Request,
+  stem: Str,
+  recipe: Recipe,
+  forms: List<Form>,
+) {
+  require request.builds(stem)
+  require lexicon.grammar.is_recipe_for(recipe, normalize(stem), request.normal_meanings())
+  require forms == results(lexicon, request)
+  claim if lexicon.grammar.generate(recipe) returns _ { forms.size > 0 }
+
+  prove lexicon.grammar.recipe(normalize(stem), request.normal_meanings()) == recipe
+}
+
 // Rule 3. A word that was built is found again, with the same label, pieces and sound changes.
 pub proof fn built_word_is_recovered(
   lexicon: Lexicon,

@@ -21,7 +21,12 @@ data Request is Json {
   max_bytes: ReplySize = 1400,  // one Ethernet or Wi-Fi frame, with room for the headers
 }
 
-fn Request.normal_meanings(self) -> List<Text> { @meanings.map(name => normalize(name)) }
+fn Request.normal_meanings(self) -> List<Text> {
+  claim result.size == @meanings.size
+    and every at, name in @meanings { result[at] == normalize(name) }
+
+  @meanings.map(name => normalize(name))
+}
 
 // A generated word is only found under its own spelling. The reason that this always holds is in
 // Unicode's tables, which spelling.tests goes through and a proof can't.
@@ -57,7 +62,8 @@ fn look_up(lexicon: Lexicon, request: Request) -> List<Form>? {
   }
 }
 
-// The reply has the request's id. It's a page of what was looked up, or else says why there's none.
+// The reply has the request's id. It's a page of what was looked up, as full as `page` makes it for
+// this device, or else says why there's none.
 spec fn is_response(text: Str, lexicon: Lexicon, request: Request) -> Bool {
   found = look_up(lexicon, request) catch reason {
     return reply.is_refusal(text, request.id, code_of(reason))
@@ -65,6 +71,7 @@ spec fn is_response(text: Str, lexicon: Lexicon, request: Request) -> Bool {
 
   forms = found else return reply.is_refusal(text, request.id, :bad_request)
   reply.is_page(text, request.id, forms, request.skip)
+    and text == reply.page(request.id, forms, request.skip, request.max_bytes)
 }
 
 fn respond(lexicon: Lexicon, request: Request) -> Text {
@@ -89,7 +96,8 @@ pub fn answer(lexicon: Lexicon, datagram: [u8]) -> Text? {
           or reply.is_refusal(text, request.id, :too_complex)
           or reply.is_refusal(text, request.id, :internal_error))
     } else {
-      any id: Int? { reply.is_refusal(text, id, :bad_request) }
+      json.parse(datagram) returns message
+        and reply.is_refusal(text, message.at("id").as_int(), :bad_request)
     }
   }
 
