@@ -150,9 +150,7 @@ pub proof fn analysis_is_true(
   } by {
     pieces_name_their_recipe(lexicon.grammar, recipe, form.pieces, stem, build.meanings)
     prove normalize(stem) == stem
-    prove every meaning in build.meanings { normalize(meaning) == meaning }
     prove build.normal_meanings() == build.meanings
-    prove lexicon.grammar.recipe(normalize(stem), build.normal_meanings()) == recipe
     analysis_is_built(lexicon, normalize(word), form, recipe)
   }
 }
