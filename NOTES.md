@@ -9,6 +9,20 @@ SPEC.md is a short brief, so the tables' columns and the protocol are this proje
 - **Should a word in the syllabary find its pieces in romanized tables?** Today it doesn't. The
   syllabary leaves out vowel length, tone and some consonants, so converting it would be a guess.
   Speakers can add a syllabary spelling as one more approved form.
+- **Should forms.csv refuse a row that leaves a required slot empty?** Today it doesn't. A speaker
+  who lists `i` and forgets a silent `present` overrides nothing: asking for `i present` still gets
+  the generated word. Refusing the row would also rule out forms that really have no tense.
+- **Should a class that no `when` or rule mentions be a mistake?** Today it isn't, so a stem whose
+  class is misspelled gets the wrong affixes with no warning. Refusing it would rule out classes
+  that are kept for later.
+- **Should a reply say who split a speaker's word?** Today it doesn't. If the tables make the same
+  word, their pieces are shown under the speaker's name, just like pieces that the speaker gave.
+- **What should a word get when its analyses are too many to count?** Today, from about 100,000,
+  it gets `too_complex`, even if a speaker gave it or the server built it. The reply could instead
+  have the speakers' forms and the first few others, but then its count couldn't be exact.
+- **Should cheap lookups go ahead of other devices' costly ones?** Today they don't. If 30 addresses
+  send a `too_complex` word at once, the next device waits about 4 s on four cores, and with
+  hundreds it gets no reply. Giving costly words fewer cores would drop more of those instead.
 
 ## Rules that must always hold
 1. If a speaker gave a form for what I mean, I get that form, and never a generated one. When I

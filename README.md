@@ -84,6 +84,7 @@ their pieces. Otherwise its pieces have meanings but no `form`, unless `pieces` 
   word lists all that speakers gave for it first.
 - Those forms are labeled as a speaker's, and each has the word, speaker, stem and meanings of its
   own row of forms.csv. All others are labeled as generated.
+- If the tables can make a word for a stem and meanings, building it returns a form.
 - A built word's pieces are the stem and meanings that were asked for, once each. In every result,
   the pieces are in the order of the slots, and each has its own slot and gloss.
 - Analyzing a word that was built, whether it's a speaker's or generated, recovers the same pieces
@@ -92,10 +93,11 @@ their pieces. Otherwise its pieces have meanings but no `form`, unless `pieces` 
   that same result. No generated analysis is listed twice, and the fewest pieces come first.
 - The pieces and sound changes add up to the word, or for a speaker's word, to its normal spelling.
   The one exception is a speaker's word that they didn't split, which may show no sounds at all.
-- A reply has the request's `id`, and is a refusal or a page of those results in order. Its `total`
-  and `omitted` are exact, it's within `max_bytes`, and it ends early only if the next result
-  wouldn't fit.
-- A datagram gets at most one reply, which goes to its sender.
+- A reply has the request's `id`, if that's a whole number that fits in 64 bits, and is a refusal or
+  a page of those results in order. Its `total` and `omitted` are exact, it's within `max_bytes`,
+  and it ends early only if the next result wouldn't fit.
+- A datagram gets at most one reply, which goes to its sender, and only after the check of the
+  sender's network has passed.
 
 src/promises.stet states these rules for requests, and `answer` in src/protocol.stet ties them to
 the reply. The proofs don't say that a reply comes, or that a lookup stays within its limits. Any
@@ -108,7 +110,8 @@ request may be refused as `too_complex` or `internal_error`.
   be `internal_error`.
 - On every reply with no results or message, that it fits in 512 bytes.
 
-Each lookup's time and memory are also limited as it runs.
+Each lookup's time and memory are also limited as it runs. The limit on memory is loose, and costly
+words from many devices can take about 600 MB for each core.
 
 **Only tested:**
 - Reading the CSV files, turning their rows into slots, pieces and rules, and reporting mistakes.
@@ -116,6 +119,8 @@ Each lookup's time and memory are also limited as it runs.
   character of Unicode.
 - Choosing the right form of a piece and the right rule, and splitting a speaker's word where they
   did. Whole replies are compared with a slow model, on random languages.
+- That the search rules out forms by their `when`, so that an ordinary word stays within the limits.
 - Which error a refusal gives, and which datagrams and networks get no reply.
 - Taking turns, and dropping a request that's late or that comes in a flood. test/run.py also runs
-  the built server with 10,000 stems and 100 devices, and floods it with costly words.
+  the built server with 10,000 stems and 100 devices, and floods it with costly words and with a
+  stranger's datagrams.
