@@ -146,8 +146,9 @@ fn Labels.new(slots: [Slot], layers: Layers) -> Labels {
     slot = slots[at]
     first = steps.first() else continue
     for step in steps { possible.extend(slot.labels(step.choice)) }
-    certain.extend(slot.labels(first.choice)
-      .filter(label => { steps.all(step => slot.labels(step.choice).has(label)) }))
+    for label in slot.labels(first.choice) {
+      if steps.all(step => slot.labels(step.choice).has(label)) { certain.add(label) }
+    }
   }
 
   Labels { certain, possible }
@@ -268,8 +269,7 @@ fn all_recipes(layers: Layers, word: Str) -> Set<Recipe> {
   found.swap_remove(word) else Set()
 }
 
-// The trail is the recipe's own: it makes the word, in the shapes that the recipe's labels call
-// for.
+// The trail makes the word from the recipe, in the shapes that the recipe's labels call for.
 spec fn is_true_trail(slots: [Slot], trail: [Step], recipe: [Size?], word: Str) -> Bool {
   is_trail(trail, word) and any labels: List<Text> {
     are_labels_of(slots, recipe, labels) and follows(slots, trail, recipe, labels)
@@ -327,6 +327,7 @@ fn refine(slots: [Slot], layers: Layers) -> List<Layers>? {
   split(slots, layers, try known.undecided(slots, layers))
 }
 
+// Returns the recipe of every true trail through the layers.
 pub fn recipes(slots: [Slot], all: Layers, word: Str) -> Set<Recipe> {
   claim every recipe: Recipe {
     every labels: List<Text> {
