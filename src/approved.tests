@@ -45,3 +45,8 @@ test "mistakes in the forms" {
   expect shown("zumo,eat,i past,A,zu-m-e") == `the pieces make "zume", not "zumo"`
   expect shown("zumo,eat,i past,A\nZumo,eat,past i,A").starts_with("an earlier row has this form")
 }
+
+test "a row that forgets a silent meaning is a mistake, and isn't passed over" {
+  expect shown("zufo,eat,i,A")
+    == `the slot "tense" needs a meaning, or write !tense if this form has none`
+}
