@@ -48,6 +48,21 @@ fn parse_pieces(row: Row, grammar: Grammar, recipe: Recipe, word: Str) -> List<P
   fail row.mistake("the pieces make \"{joined.word}\", not \"{word}\"")
 }
 
+spec fn leaves_empty(grammar: Grammar, recipe: Recipe, name: Str) -> Bool {
+  recipe.size == grammar.slots.size and any at, slot in grammar.slots {
+    slot.name == name and slot.is_required and recipe[at] is none
+  }
+}
+
+// A request that fills every required slot would pass over a form that doesn't. So such a slot is
+// empty just where the row says so, by ! and the slot's name.
+spec fn says_what_is_empty(row: Row, grammar: Grammar, recipe: Recipe) -> Bool {
+  every slot: Text {
+    leaves_empty(grammar, recipe, slot)
+      == any name in row.list("meanings") { name.strip_prefix("!") == slot }
+  }
+}
+
 // The form has this row's word and speaker, and is for its stem and meanings. If the row splits the
 // word, the form shows sounds that add up to it.
 pub spec fn is_from_row(given: Approved, row: Row, grammar: Grammar) -> Bool {
@@ -55,6 +70,7 @@ pub spec fn is_from_row(given: Approved, row: Row, grammar: Grammar) -> Bool {
     and given.speaker == row.text("speaker")
     and row.list("stem").first() is some(stem)
     and grammar.is_recipe_for(given.recipe, stem, row.list("meanings"))
+    and says_what_is_empty(row, grammar, given.recipe)
     and (row.text("pieces") == "" or adds_up(given.pieces, given.normal_word))
 }
 
