@@ -9,9 +9,6 @@ SPEC.md is a short brief, so the tables' columns and the protocol are this proje
 - **Should a word in the syllabary find its pieces in romanized tables?** Today it doesn't. The
   syllabary leaves out vowel length, tone and some consonants, so converting it would be a guess.
   Speakers can add a syllabary spelling as one more approved form.
-- **Should forms.csv refuse a row that leaves a required slot empty?** Today it doesn't. A speaker
-  who lists `i` and forgets a silent `present` overrides nothing: asking for `i present` still gets
-  the generated word. Refusing the row would also rule out forms that really have no tense.
 - **Should a class that no `when` or rule mentions be a mistake?** Today it isn't, so a stem whose
   class is misspelled gets the wrong affixes with no warning. Refusing it would rule out classes
   that are kept for later.
@@ -44,7 +41,8 @@ SPEC.md is a short brief, so the tables' columns and the protocol are this proje
 - A speaker's word is sent as they wrote it. A generated one is in lower case.
 - A speaker's form covers exactly its own stem and meanings. With one more meaning, the word is
   generated again.
-- A speaker's form may leave a required slot empty, or have meanings that the tables have no form for.
+- A speaker's form may have meanings that the tables have no form for.
+- If a row of forms.csv leaves several required slots empty without a `!`, the message names the first.
 - Several speakers' forms for the same meanings are all given, in the order of forms.csv. Generated
   analyses are listed with the fewest pieces first.
 - A speaker's `pieces` have to spell the word, either through the joining rules or as they stand.

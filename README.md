@@ -78,12 +78,18 @@ and `right_piece` ask for a label of the piece on that side. All but `becomes` c
 their pieces. Otherwise its pieces have meanings but no `form`, unless `pieces` splits it, as in
 `zo-m-ef`. That has a part for the stem and for each meaning, in the order of the slots.
 
+A form's `meanings` have to fill every required slot, even with a silent affix. If the form really
+has no tense, say so by `!` and the slot's name, as in `i !tense`. Then `pieces` has no part for that
+slot, and a device gets the form by asking for just `i`, since requests don't take `!`. It's a
+mistake to put `!` before anything but a required slot that the row leaves empty.
+
 ## What's proved, and what's tested
 **Proved,** for any tables once they're read, and for any request that gets a reply:
 - If speakers gave forms for a stem and meanings, building it returns exactly those. Analyzing a
   word lists all that speakers gave for it first.
 - Those forms are labeled as a speaker's, and each has the word, speaker, stem and meanings of its
   own row of forms.csv. All others are labeled as generated.
+- A speaker's form leaves a required slot empty just where its row says so with `!`.
 - If the tables can make a word for a stem and meanings, building it returns a form.
 - A built word's pieces are the stem and meanings that were asked for, once each. In every result,
   the pieces are in the order of the slots, and each has its own slot and gloss.

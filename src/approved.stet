@@ -4,6 +4,46 @@ import ./lexicon { Approved }
 import ./sheet { Row }
 import ./spelling { normalize }
 
+// A name after ! in this cell is a slot's, and not a meaning.
+fn meanings_of(row: Row) -> List<Text> {
+  row.list("meanings").filter(name => not name.starts_with("!"))
+}
+
+fn empty_required_slots(grammar: Grammar, recipe: Recipe) -> List<Text> {
+  require grammar.is_recipe(recipe)
+  claim every name: Text { result.has(name) == leaves_empty(grammar, recipe, name) }
+
+  var names = List<Text>()
+  for at, slot in grammar.slots {
+    if slot.is_required and recipe[at] is none { names.push(slot.name) }
+  }
+
+  names
+}
+
+fn check_empty_slots(row: Row, grammar: Grammar, recipe: Recipe) {
+  require grammar.is_recipe(recipe)
+  claim if succeeds { says_what_is_empty(row, grammar, recipe) }
+
+  empty = empty_required_slots(grammar, recipe)
+  names = row.list("meanings")
+  for name in names {
+    if name.strip_prefix("!") is some(slot) and not empty.has(slot) {
+      fail row.mistake(
+        "in \"{name}\", ! has to be before a required slot that the row leaves empty"
+      )
+    }
+  }
+
+  for slot in empty {
+    if not names.any(name => name.strip_prefix("!") == slot) {
+      fail row.mistake(
+        "the slot \"{slot}\" needs a meaning, or write !{slot} if this form has none"
+      )
+    }
+  }
+}
+
 // Reads a cell such as "zo-m-ef", and returns a form for each slot.
 fn parse_split(row: Row, recipe: Recipe) -> List<Text> {
   parts = row.text("pieces").split('-').map(part => normalize(part))
@@ -69,7 +109,7 @@ pub spec fn is_from_row(given: Approved, row: Row, grammar: Grammar) -> Bool {
   given.word == row.text("word")
     and given.speaker == row.text("speaker")
     and row.list("stem").first() is some(stem)
-    and grammar.is_recipe_for(given.recipe, stem, row.list("meanings"))
+    and grammar.is_recipe_for(given.recipe, stem, meanings_of(row))
     and says_what_is_empty(row, grammar, given.recipe)
     and (row.text("pieces") == "" or adds_up(given.pieces, given.normal_word))
 }
@@ -89,7 +129,8 @@ pub fn parse(rows: [Row], grammar: Grammar) -> List<Frozen<Approved>> {
     word = normalize(written)
     speaker = row.required_text("speaker")
     stem = row.name("stem")
-    recipe = grammar.recipe(stem, row.list("meanings")) catch e { fail row.mistake(e.text()) }
+    recipe = grammar.recipe(stem, meanings_of(row)) catch e { fail row.mistake(e.text()) }
+    check_empty_slots(row, grammar, recipe)
     if not seen.add((recipe, word, speaker)) {
       fail row.mistake("an earlier row has this form from the same speaker")
     }

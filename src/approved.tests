@@ -50,3 +50,29 @@ test "a row that forgets a silent meaning is a mistake, and isn't passed over" {
   expect shown("zufo,eat,i,A")
     == `the slot "tense" needs a meaning, or write !tense if this form has none`
 }
+
+test "a row says which required slots it leaves empty, and has no pieces for them" {
+  expect shown("zufo,eat,{each("i !tense", "!Tense i", "i !tense !tense")},A,zu-fo")
+    == "i=zu eat=fo"
+  expect shown("zufo,eat,i !tense,A,zu-fo-").starts_with(`"pieces" needs 2 parts`)
+  expect shown("fo,eat,!tense !person,A") == "eat=?"
+  expect shown("fo,eat,{each("", "!tense", "past")},A").contains("write !person")
+  expect shown("fo,eat,!person,A").contains("write !tense")
+}
+
+test "! only goes before a required slot that the row leaves empty" {
+  mark = each("!person", "!stem", "!negation", "!past", "!i", "!state", "!mood", "!", "!!tense")
+  expect shown("zufo,eat,i {each("present", "!tense", "")} {mark},A")
+    == "in \"{mark}\", ! has to be before a required slot that the row leaves empty"
+  expect shown("zufo,eat,i present !tense,A").starts_with(`in "!tense", ! has to be`)
+}
+
+test "! names the slot, even where its only affix has the same name" {
+  var tables = example()
+  tables.slots += "mood,yes\n"
+  tables.affixes += "mood,mood,,plainly\n"
+  meanings = each("mood", "!mood", "mood !mood", "")
+  tables.forms = "word,stem,meanings,speaker\nzumo,eat,i past {meanings},A"
+  is_accepted = (tables.lexicon().analyze("zumo").size == 1) catch _ { false }
+  expect is_accepted == (meanings is "mood" | "!mood")
+}

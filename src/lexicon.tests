@@ -68,7 +68,7 @@ test "a speaker's analysis comes before a generated one, spelled as they wrote i
 
 test "a speaker can give a form that the grammar can't generate" {
   var tables = example()
-  tables.forms += "zuzub,sleep,i again past,C\npir,walk,you,C\n"
+  tables.forms += "zuzub,sleep,i again past,C\npir,walk,you !tense,C\n"
   expect built(tables, "sleep", ["i", "again", "past"]) == ["zuzub speaker C"]
   expect built(tables, "walk", ["you"]) == ["pir speaker C"]
 }

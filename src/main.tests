@@ -72,3 +72,21 @@ test "it doesn't start without its tables" {
     expect ended.stderr.contains(`"tables/slots.csv": no such file or folder`)
   })
 }
+
+// The example's files, with more rows at the end of one.
+fn example_with(file: Str, rows: Str) -> List<(Text, List<u8>)> {
+  example_files.map(((name, bytes)) => {
+    (copy name, if name == file { concat([bytes, rows]) } else { copy bytes })
+  })
+}
+
+test "it doesn't start if a speaker's row leaves a required slot empty, or misplaces a !" {
+  meanings = each("i", "i present !tense", "i present !negation", "i !past")
+  files = example_with("forms.csv", "zufo,eat,{meanings},Speaker A,,\n")
+  scenarios.run(main, autostart: false, files: files.map(file => (file.0[..], file.1[..])), () => {
+    ended = run_command("--listen 127.0.0.1:8090 --tables .")
+    expect ended.exit_code == 2 and ended.stdout == ""
+    expect ended.stderr.starts_with("verb-pieces: forms.csv, row 5: ")
+    expect meanings != "i" or ended.stderr.contains("!tense")
+  })
+}

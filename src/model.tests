@@ -191,7 +191,8 @@ fn Language.tables(self) -> Tables {
   }
 
   for given in @given {
-    meanings = meanings_of(given.names).join(" ")
+    empty = slot_names.filter(slot => @required.has(slot) and not holds(slot, given.names))
+    meanings = (empty.map(slot => "!{slot}") + meanings_of(given.names)).join(" ")
     pieces = (given.split else []).map(part => part.join("")).join("-")
     tables.forms += "{given.written},{stem_of(given.names)},{meanings},{given.speaker},{pieces}\n"
   }

@@ -164,3 +164,23 @@ test "a speaker's word is found even if it was pasted with an invisible characte
   expect json.decode<Page>(found).results.map(form => form.speaker) == ["C", none]
   expect ask(`{"analyze":"\ufeffzu\u00admo"}`) == ask(`{"analyze":"zumo"}`)
 }
+
+fn page_of(lexicon: Lexicon, request: Str) -> Page {
+  json.decode<Page>(answer(lexicon, request) else "no reply")
+}
+
+test "a form with no tense is built and analyzed without one, and requests don't take !" {
+  var tables = example()
+  tables.forms += "zufo,eat,i !tense,Speaker A,zu-fo,\n"
+  lexicon = tables.lexicon()
+  [given] = page_of(lexicon, `{"build":"eat","meanings":["i"]}`).results else panic("there's one")
+  expect given.word == "zufo" and given.speaker == "Speaker A"
+  expect given.pieces.map(piece => piece.form) == ["zu", "fo"]
+  expect page_of(lexicon, `{"analyze":"zufo"}`).results == [given]
+
+  regular = page_of(lexicon, `{"build":"eat","meanings":["i","present"]}`).results
+  expect regular.map(form => "{form.word} {form.source.name}") == ["zofe generated"]
+
+  refused = answer(lexicon, `{"build":"eat","meanings":["i","!tense"]}`) else "no reply"
+  expect json.decode<Refusal>(refused).error == :unknown_meaning
+}

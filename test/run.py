@@ -98,7 +98,7 @@ def a_class_uses_a_whole_dictionary():
         stems=[f"s{n},{sounds(3)},gloss,tense.{t}" for n in range(10_000) for t in range(5)],
         affixes=[f"{s},{s}.{n},{sounds(2)},gloss" for s in sizes for n in range(sizes[s])],
         rules=[f"merge,{v},{c},{c}{c}," for v in "iou" for c in "bfprz"] + ["drop,a e i o u,,,a e"],
-        forms=[f"{sounds(6)},s{n % 10_000},person.{n % 70},Speaker" for n in range(50_000)],
+        forms=[f"{sounds(6)},s{n % 10_000},person.{n % 70} !tense,Speaker" for n in range(50_000)],
     ):
         devices = [Device(n) for n in range(100)]
         for n, device in enumerate(devices):
