@@ -184,3 +184,10 @@ test "a form with no tense is built and analyzed without one, and requests don't
   refused = answer(lexicon, `{"build":"eat","meanings":["i","!tense"]}`) else "no reply"
   expect json.decode<Refusal>(refused).error == :unknown_meaning
 }
+
+test "a split that the tables supplied isn't shown as the speaker's" {
+  expect ask(`{"analyze":"rupiréf"}`)
+    .contains(`"source":"speaker","speaker":"Speaker A","pieces_source":"generated","pieces":[`)
+  expect ask(`{"analyze":"zomef"}`)
+    .contains(`"source":"speaker","speaker":"Speaker B","pieces_source":"speaker","pieces":[`)
+}
