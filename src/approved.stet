@@ -1,6 +1,6 @@
 // Reads the rows of the table of forms that speakers gave.
 import ./grammar { Grammar, Piece, Recipe, adds_up, is_unsplit }
-import ./lexicon { Approved }
+import ./lexicon { Approved, Source }
 import ./sheet { Row }
 import ./spelling { normalize }
 
@@ -103,6 +103,25 @@ spec fn says_what_is_empty(row: Row, grammar: Grammar, recipe: Recipe) -> Bool {
   }
 }
 
+// The split is called the speaker's just if the row has one. Otherwise it's the tables' own, if
+// they make the same word, or else there's none.
+spec fn credits_split(
+  source: Source?,
+  pieces: [Piece],
+  row: Row,
+  grammar: Grammar,
+  recipe: Recipe,
+) -> Bool {
+  if row.text("pieces") != "" { return source is some(:speaker) }
+  if grammar.is_recipe(recipe)
+      and grammar.generate(recipe) returns regular
+      and regular.word == normalize(row.text("word")) {
+    source is some(:generated) and pieces == regular.pieces
+  } else {
+    source is none
+  }
+}
+
 // The form has this row's word and speaker, and is for its stem and meanings. If the row splits the
 // word, the form shows sounds that add up to it.
 pub spec fn is_from_row(given: Approved, row: Row, grammar: Grammar) -> Bool {
@@ -111,6 +130,7 @@ pub spec fn is_from_row(given: Approved, row: Row, grammar: Grammar) -> Bool {
     and row.list("stem").first() is some(stem)
     and grammar.is_recipe_for(given.recipe, stem, meanings_of(row))
     and says_what_is_empty(row, grammar, given.recipe)
+    and credits_split(given.pieces_source, given.pieces, row, grammar, given.recipe)
     and (row.text("pieces") == "" or adds_up(given.pieces, given.normal_word))
 }
 
@@ -136,7 +156,14 @@ pub fn parse(rows: [Row], grammar: Grammar) -> List<Frozen<Approved>> {
     }
 
     pieces = parse_pieces(row, grammar, recipe, word)
-    approved.push(Frozen.of(Approved { recipe, word: written, normal_word: word, speaker, pieces }))
+    approved.push(Frozen.of(Approved {
+      recipe,
+      word: written,
+      normal_word: word,
+      speaker,
+      pieces_source: none,
+      pieces,
+    }))
   }
 
   approved

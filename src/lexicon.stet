@@ -5,27 +5,35 @@ import ./grammar { Breakdown, Grammar, Piece, Recipe, adds_up, is_unsplit }
 import ./search
 import ./spelling { normalize }
 
+pub type Source = speaker | generated
+
 // A form that a speaker gave. `word` is as they wrote it, and `normal_word` is how it's looked up.
 pub data Approved {
   recipe: Recipe,
   word: Text,
   normal_word: Text,
   speaker: Text,
+  pieces_source: Source?,  // who split the word, if anyone did
   pieces: List<Piece>,
 }
 
-// The form is looked up by its own word, and its pieces are its own stem and meanings. If they show
-// any sounds, those add up to the word.
+// The form is looked up by its own word, and its pieces are its own stem and meanings. They show
+// sounds only if it says who split it, and then those add up to the word.
 pub spec fn Approved.is_sound(self, grammar: Grammar) -> Bool {
   @normal_word == normalize(@word)
     and grammar.is_recipe(@recipe)
     and grammar.are_pieces_of(@recipe, @pieces)
-    and (is_unsplit(@pieces) or adds_up(@pieces, @normal_word))
+    and if @pieces_source is none { is_unsplit(@pieces) } else { adds_up(@pieces, @normal_word) }
 }
 
-pub type Source = speaker | generated
+pub data Form {
+  word: Text,
+  source: Source,
+  speaker: Text?,
+  pieces_source: Source? = none,  // only in a speaker's form whose pieces show sounds
+  pieces: List<Piece>,
+}
 
-pub data Form { word: Text, source: Source, speaker: Text?, pieces: List<Piece> }
 pub Form is Json
 
 pub type Lexicon {
@@ -52,18 +60,21 @@ pub spec fn credits(form: Form, given: Approved) -> Bool {
   form.source is :speaker
     and form.speaker == given.speaker
     and form.word == given.word
+    and form.pieces_source == given.pieces_source
     and form.pieces == given.pieces
 }
 
 pub spec fn is_labeled_generated(form: Form) -> Bool {
-  form.source is :generated and form.speaker is none
+  form.source is :generated and form.speaker is none and form.pieces_source is none
 }
 
-// The pieces and sound changes add up to the word. Only a speaker's form may show no sounds at all.
+// The pieces and sound changes add up to the word. A speaker's form that doesn't say who split it
+// shows no sounds at all.
 pub spec fn shows_its_word(form: Form) -> Bool {
   match form.source {
     :generated => adds_up(form.pieces, form.word)
-    :speaker => is_unsplit(form.pieces) or adds_up(form.pieces, normalize(form.word))
+    :speaker if form.pieces_source is none => is_unsplit(form.pieces)
+    :speaker => adds_up(form.pieces, normalize(form.word))
   }
 }
 

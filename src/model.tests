@@ -6,7 +6,7 @@ import random
 import unicode
 import ./grammar { Breakdown, Piece, Recipe }
 import ./joining { Change }
-import ./lexicon { Form, Lexicon }
+import ./lexicon { Form, Lexicon, Source }
 import ./protocol
 import ./reply { Page, Refusal }
 import ./search
@@ -287,8 +287,19 @@ fn Language.pieces_of(self, given: Given) -> List<Piece> {
   })
 }
 
+fn Language.who_split(self, given: Given) -> Source? {
+  if given.split is not none { return :speaker }
+  if @generate(given.names)?.word == given.word { :generated } else { none }
+}
+
 fn Language.speaker_form(self, given: Given) -> Form {
-  Form { word: given.written, source: :speaker, speaker: given.speaker, pieces: @pieces_of(given) }
+  Form {
+    word: given.written,
+    source: :speaker,
+    speaker: given.speaker,
+    pieces_source: @who_split(given),
+    pieces: @pieces_of(given),
+  }
 }
 
 fn Language.build(self, names: [Text]) -> List<Form> {
