@@ -12,8 +12,6 @@ SPEC.md is a short brief, so the tables' columns and the protocol are this proje
 - **Should a class that no `when` or rule mentions be a mistake?** Today it isn't, so a stem whose
   class is misspelled gets the wrong affixes with no warning. Refusing it would rule out classes
   that are kept for later.
-- **Should a reply say who split a speaker's word?** Today it doesn't. If the tables make the same
-  word, their pieces are shown under the speaker's name, just like pieces that the speaker gave.
 - **What should a word get when its analyses are too many to count?** Today, from about 100,000,
   it gets `too_complex`, even if a speaker gave it or the server built it. The reply could instead
   have the speakers' forms and the first few others, but then its count couldn't be exact.
@@ -25,7 +23,7 @@ SPEC.md is a short brief, so the tables' columns and the protocol are this proje
 1. If a speaker gave a form for what I mean, I get that form, and never a generated one. When I
    look up a word, what speakers said of it comes first.
 2. I can always tell a speaker's form from a generated one. Nothing is credited to a speaker who
-   didn't give it.
+   didn't give it, and that includes the split.
 3. If the server built a word for me, analyzing that word gives me the same pieces back.
 4. Every analysis is true: asking for its stem and meanings builds the word that I looked up.
 5. A reply fits my device, and tells me exactly how many results it left out.

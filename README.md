@@ -38,6 +38,9 @@ Each is one datagram of JSON. The request above and `{"id":1,"analyze":"zopiréf
 | `skip` | How many results to pass over. The default is 0 |
 
 - `source` is `"generated"` or `"speaker"`. A speaker's form also has `speaker`, with their name.
+- If a speaker's form shows its pieces' sounds, `pieces_source` says who split it. That's `"speaker"`
+  if their row has `pieces`, even where the tables agree, and `"generated"` if the tables did. An
+  unsplit form and a generated one have no such field.
 - A piece's `change` is what happened where it met the pieces before it.
 - `omitted` is how many more results didn't fit. Ask again with `skip` to get them, or with a larger
   `max_bytes` if not even one fit.
@@ -90,6 +93,9 @@ mistake to put `!` before anything but a required slot that the row leaves empty
 - Those forms are labeled as a speaker's, and each has the word, speaker, stem and meanings of its
   own row of forms.csv. All others are labeled as generated.
 - A speaker's form leaves a required slot empty just where its row says so with `!`.
+- `pieces_source` is `"speaker"` just where the row has `pieces`. It's `"generated"` just where the
+  row has none and the tables make the same word, and then the pieces are the tables' own. A
+  speaker's form without it shows no sounds, and a generated form never has it.
 - If the tables can make a word for a stem and meanings, building it returns a form.
 - A built word's pieces are the stem and meanings that were asked for, once each. In every result,
   the pieces are in the order of the slots, and each has its own slot and gloss.
@@ -98,7 +104,7 @@ mistake to put `!` before anything but a required slot that the row leaves empty
 - Every analysis is of the word that was asked about, and asking for its stem and meanings gives
   that same result. No generated analysis is listed twice, and the fewest pieces come first.
 - The pieces and sound changes add up to the word, or for a speaker's word, to its normal spelling.
-  The one exception is a speaker's word that they didn't split, which may show no sounds at all.
+  The one exception is a speaker's word that nobody split.
 - A reply has the request's `id`, if that's a whole number that fits in 64 bits, and is a refusal or
   a page of those results in order. Its `total` and `omitted` are exact, it's within `max_bytes`,
   and it ends early only if the next result wouldn't fit.

@@ -66,25 +66,37 @@ fn parse_split(row: Row, recipe: Recipe) -> List<Text> {
   forms
 }
 
-// An irregular word is never cut up by guesswork. Unless the speaker split it, its pieces say only
-// what it means.
-fn parse_pieces(row: Row, grammar: Grammar, recipe: Recipe, word: Str) -> List<Piece> {
+// A word's pieces, and who split it into them. If nobody did, they say only what it means.
+data Split { source: Source?, pieces: List<Piece> }
+
+// An irregular word is never cut up by guesswork.
+fn parse_pieces(row: Row, grammar: Grammar, recipe: Recipe, word: Str) -> Split {
   require grammar.is_recipe(recipe)
-  claim if succeeds { grammar.are_pieces_of(recipe, result) }
+  proved require word == normalize(row.text("word"))
   claim if succeeds {
-    adds_up(result, word) or (row.text("pieces") == "" and is_unsplit(result))
+    grammar.are_pieces_of(recipe, result.pieces)
+      and credits_split(result.source, result.pieces, row, grammar, recipe)
+      and if result.source is none {
+        is_unsplit(result.pieces)
+      } else {
+        adds_up(result.pieces, word)
+      }
   }
 
   if row.text("pieces") == "" {
-    regular = grammar.generate(recipe) catch _ { return grammar.unsplit_pieces(recipe) }
-    return if regular.word == word { regular.pieces } else { grammar.unsplit_pieces(recipe) }
+    regular = some(grammar.generate(recipe)) catch _ { none }
+    if regular is some(made) and made.word == word {
+      return Split { source: :generated, pieces: made.pieces }
+    }
+
+    return Split { source: none, pieces: grammar.unsplit_pieces(recipe) }
   }
 
   forms = parse_split(row, recipe)
   joined = grammar.assemble(recipe, forms)
-  if joined.word == word { return joined.pieces }
+  if joined.word == word { return Split { source: :speaker, pieces: joined.pieces } }
   plain = grammar.line_up(recipe, forms)
-  if plain.word == word { return plain.pieces }
+  if plain.word == word { return Split { source: :speaker, pieces: plain.pieces } }
   fail row.mistake("the pieces make \"{joined.word}\", not \"{word}\"")
 }
 
@@ -155,14 +167,14 @@ pub fn parse(rows: [Row], grammar: Grammar) -> List<Frozen<Approved>> {
       fail row.mistake("an earlier row has this form from the same speaker")
     }
 
-    pieces = parse_pieces(row, grammar, recipe, word)
+    split = parse_pieces(row, grammar, recipe, word)
     approved.push(Frozen.of(Approved {
       recipe,
       word: written,
       normal_word: word,
       speaker,
-      pieces_source: none,
-      pieces,
+      pieces_source: split.source,
+      pieces: split.pieces,
     }))
   }
 

@@ -92,7 +92,13 @@ pub fn Lexicon.new(take grammar: Grammar, take approved: List<Frozen<Approved>>)
 }
 
 fn speaker_form(given: Approved) -> Form {
-  Form { word: given.word, source: :speaker, speaker: given.speaker, pieces: given.pieces }
+  Form {
+    word: given.word,
+    source: :speaker,
+    speaker: given.speaker,
+    pieces_source: given.pieces_source,
+    pieces: given.pieces,
+  }
 }
 
 fn generated_form(take built: Breakdown) -> Form {

@@ -175,6 +175,7 @@ test "a form with no tense is built and analyzed without one, and requests don't
   lexicon = tables.lexicon()
   [given] = page_of(lexicon, `{"build":"eat","meanings":["i"]}`).results else panic("there's one")
   expect given.word == "zufo" and given.speaker == "Speaker A"
+  expect given.pieces_source is some(:speaker)
   expect given.pieces.map(piece => piece.form) == ["zu", "fo"]
   expect page_of(lexicon, `{"analyze":"zufo"}`).results == [given]
 
@@ -190,4 +191,27 @@ test "a split that the tables supplied isn't shown as the speaker's" {
     .contains(`"source":"speaker","speaker":"Speaker A","pieces_source":"generated","pieces":[`)
   expect ask(`{"analyze":"zomef"}`)
     .contains(`"source":"speaker","speaker":"Speaker B","pieces_source":"speaker","pieces":[`)
+}
+
+fn splitters(page: Page) -> List<Text> {
+  page.results.map(form => "{form.word} {form.pieces_source?.name else "-"}")
+}
+
+test "only a speaker's form that shows sounds says who split it" {
+  lexicon = example().lexicon()
+  expect splitters(page_of(lexicon, `{"build":"eat","meanings":["i","past"]}`))
+    == ["zumo -", "zomef speaker"]
+  expect not ask(each(`{"analyze":"zumo"}`, `{"analyze":"zopiréf"}`)).contains("pieces_source")
+  expect page_of(lexicon, `{"analyze":"zofarnef"}`).total == 0
+}
+
+test "a speaker's split is theirs even where the tables agree" {
+  var tables = example()
+  tables.forms += "rupiréf,walk,you past,Speaker B,ru-pira-ef,\n"
+  request = each(`{"build":"walk","meanings":["you","past"]}`, `{"analyze":"rupiréf"}`)
+  page = page_of(tables.lexicon(), request)
+  expect splitters(page) == ["rupiréf generated", "rupiréf speaker"]
+  expect page.results.map(form => form.speaker) == ["Speaker A", "Speaker B"]
+  expect page.results[0].pieces == page.results[1].pieces
+  expect page.results[1].pieces[2].change?.rule == "a and e merge"
 }
