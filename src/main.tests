@@ -73,20 +73,48 @@ test "it doesn't start without its tables" {
   })
 }
 
-// The example's files, with more rows at the end of one.
-fn example_with(file: Str, rows: Str) -> List<(Text, List<u8>)> {
-  example_files.map(((name, bytes)) => {
-    (copy name, if name == file { concat([bytes, rows]) } else { copy bytes })
+// Runs the scenario before any server has started, with more rows in some of the example's files.
+fn with_rows(rows: [(Str, Str)], scenario: fn()) {
+  files = example_files.map(((name, bytes)) => {
+    (name, concat([bytes, rows.first_where(more => more.0 == name)?.1 else ""]))
   })
+
+  scenarios.run(main, autostart: false, files: files.map(file => (file.0, file.1[..])), scenario)
 }
 
 test "it doesn't start if a speaker's row leaves a required slot empty, or misplaces a !" {
   meanings = each("i", "i present !tense", "i present !negation", "i !past")
-  files = example_with("forms.csv", "zufo,eat,{meanings},Speaker A,,\n")
-  scenarios.run(main, autostart: false, files: files.map(file => (file.0[..], file.1[..])), () => {
+  with_rows([("forms.csv", "zufo,eat,{meanings},Speaker A,,\n")], () => {
     ended = run_command("--listen 127.0.0.1:8090 --tables .")
     expect ended.exit_code == 2 and ended.stdout == ""
     expect ended.stderr.starts_with("verb-pieces: forms.csv, row 5: ")
     expect meanings != "i" or ended.stderr.contains("!tense")
+  })
+}
+
+// Starts the server, and returns the lines that it wrote on standard error.
+fn start_up() -> List<Text> {
+  since = checkpoint()
+  start(["--listen", "127.0.0.1:8090", "--tables", "."])
+  since.log_lines()
+}
+
+fn unused_class(place: Str, class: Str) -> Text {
+  "verb-pieces: warning: {place}: no when, left_piece or right_piece names the class \"{class}\""
+}
+
+const i_am_seated = `{"build":"sit","meanings":["i","present"]}`
+
+test "a misspelled class gets one warning, and the server still answers" {
+  with_rows([("stems.csv", "sit,rom,be seated,stat,\nlie,fum,be lying down,Stat,\n")], () => {
+    expect start_up() == [unused_class("stems.csv, row 7", "stat")]
+    expect ask("tablet", i_am_seated).contains(`"word":"zorom"`)
+  })
+}
+
+test "there's no warning once the class is spelled right" {
+  with_rows([("stems.csv", "sit,rom,be seated,state,\nlie,fum,be lying down,state,\n")], () => {
+    expect start_up() == []
+    expect ask("tablet", i_am_seated).contains(`"word":"arrom"`)
   })
 }
