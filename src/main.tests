@@ -118,3 +118,65 @@ test "there's no warning once the class is spelled right" {
     expect ask("tablet", i_am_seated).contains(`"word":"arrom"`)
   })
 }
+
+type Class = calm | slow | round | wet
+
+// Where a class is named. A `when` can be in either file, and can ask that the class be absent.
+type Mention = stem_when | stem_unless | affix_when | affix_unless | left_piece | right_piece
+
+type Classes = List<Class> where it.size <= 3
+type Mentions = List<(Class, Mention)> where it.size <= 4
+
+// Two stems and then two affixes have these classes. The stems type theirs in capitals, and the
+// first repeats them in a later row.
+fn tables_with(classes: [Classes; 4], mentions: [(Class, Mention)]) -> List<(Text, Text)> {
+  cells = classes.map(listed => listed.map(class => copy class.name).join(" "))
+  var stems = "stem,form,gloss,classes,when\nsit,rom,sit,{cells[0].upper_ascii()},near\n"
+  stems += "lie,fum,lie,{cells[1].upper_ascii()}\nsit,rum,,{cells[0]}\n"
+  var affixes = "slot,meaning,form,gloss,classes,when\n"
+  affixes += "place,near,a,near,{cells[2]}\nplace,far,o,far,{cells[3]}\n"
+  var rules = "rule,left,right,becomes,left_piece,right_piece\n"
+  for n, (class, mention) in mentions {
+    match mention {
+      :stem_when => stems += "stem{n},zub,gloss,,far {class.name}\n"
+      :stem_unless => stems += "stem{n},zub,gloss,,!{class.name}\n"
+      :affix_when => affixes += "place,affix{n},e,gloss,,{class.name.upper_ascii()}\n"
+      :affix_unless => affixes += "place,affix{n},e,gloss,,sit !{class.name}\n"
+      :left_piece => rules += "rule{n},m,,n,sit {class.name},\n"
+      :right_piece => rules += "rule{n},m,,n,,{class.name} near\n"
+    }
+  }
+
+  [
+    ("slots.csv", "slot,required\nstem,yes\nplace,no"),
+    ("stems.csv", stems),
+    ("affixes.csv", affixes),
+    ("rules.csv", rules),
+    ("forms.csv", "word,stem,meanings,speaker"),
+  ]
+}
+
+test "each class that nothing names gets one warning, where it first appears, and no other does" (
+  classes: [Classes; 4],
+  drawn: Mentions,
+) {
+  // To name a class that nothing has is a mistake, which tables.tests covers.
+  mentions = drawn.filter(mention => classes.any(listed => listed.has(mention.0)))
+  places = ["stems.csv, row 2", "stems.csv, row 3", "affixes.csv, row 2", "affixes.csv, row 3"]
+  expected = Class.all.filter_map(class => {
+    first = try classes.find_where(listed => listed.has(class))
+    if mentions.any(mention => mention.0 == class) { return none }
+    some(unused_class(places[first], class.name))
+  })
+
+  files = tables_with(classes, mentions)
+  scenarios.run(
+    main,
+    autostart: false,
+    files: files.map(file => (file.0[..], file.1.bytes)),
+    () => {
+      expect start_up().sorted() == expected.sorted()
+      expect ask("tablet", `{"build":"lie"}`).contains(`"word":"fum"`)
+    },
+  )
+}
