@@ -9,9 +9,6 @@ SPEC.md is a short brief, so the tables' columns and the protocol are this proje
 - **Should a word in the syllabary find its pieces in romanized tables?** Today it doesn't. The
   syllabary leaves out vowel length, tone and some consonants, so converting it would be a guess.
   Speakers can add a syllabary spelling as one more approved form.
-- **Should a class that no `when` or rule mentions be a mistake?** Today it isn't, so a stem whose
-  class is misspelled gets the wrong affixes with no warning. Refusing it would rule out classes
-  that are kept for later.
 - **What should a word get when its analyses are too many to count?** Today, from about 100,000,
   it gets `too_complex`, even if a speaker gave it or the server built it. The reply could instead
   have the speakers' forms and the first few others, but then its count couldn't be exact.
@@ -46,6 +43,7 @@ SPEC.md is a short brief, so the tables' columns and the protocol are this proje
 - A speaker's `pieces` have to spell the word, either through the joining rules or as they stand.
 - Stems, meanings, classes and slots all need different names, except that a slot's only affix may
   have the slot's name.
+- A warning gives a class in its normal spelling. Tables with a mistake get no warnings.
 - A word with no analyses gets a `total` of 0, and not an error.
 - A lookup that needs over 2 s of processor time or 256 MiB is refused whole, as `too_complex`, so
   a count is never a guess.

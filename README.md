@@ -71,6 +71,10 @@ piece's *labels* are its name, its slot and its classes. If it has several forms
 each, and the first whose `when` holds is used. `state !past` holds if some piece of the word has
 the label `state`, and none has `past`.
 
+A class that no `when`, `left_piece` or `right_piece` names, with or without `!`, may be misspelled.
+As the server starts, it warns of each in one line on standard error, and goes on. The line has the
+file and row where the class first appears, taking stems.csv before affixes.csv.
+
 **Rules** apply as the pieces are joined from left to right. Where the word so far ends with `left`
 and the next piece begins with `right`, the two are replaced by `becomes`. Any of those can be blank.
 Each join uses only the first rule that matches, and silent pieces are passed over. `after` asks for
@@ -126,7 +130,8 @@ Each lookup's time and memory are also limited as it runs. The limit on memory i
 words from many devices can take about 600 MB for each core.
 
 **Only tested:**
-- Reading the CSV files, turning their rows into slots, pieces and rules, and reporting mistakes.
+- Reading the CSV files, turning their rows into slots, pieces and rules, and reporting mistakes
+  and unused classes.
 - Normalizing a spelling, which the claims use just as the code does. It's tried on every assigned
   character of Unicode.
 - Choosing the right form of a piece and the right rule, and splitting a speaker's word where they

@@ -9,6 +9,7 @@ import net
 import serving
 import system
 import tasks
+import ./lexicon { Lexicon }
 import ./server
 import ./tables
 
@@ -18,9 +19,19 @@ data Options is cli.Cli {
   allow: List<addr.Net>,  // a network to answer, in place of all the local ones
 }
 
+fn load(folder: Path) -> Lexicon {
+  texts = tables.read_folder(folder)
+  lexicon = texts.lexicon()
+  for warning in texts.unused_classes(lexicon.grammar) {
+    Log.line("verb-pieces: warning: {system.unquoted_line(warning.text())}")
+  }
+
+  lexicon
+}
+
 fn main() -> u8 {
   options = cli.read<Options>("verb-pieces") catch e { return cli.report(e) }
-  lexicon = tables.read_folder(options.tables.path()).lexicon() catch mistake {
+  lexicon = load(options.tables.path()) catch mistake {
     return io.report(2, "verb-pieces: {system.unquoted_line(mistake.text())}")
   }
 

@@ -221,3 +221,33 @@ pub fn Tables.lexicon(self) -> Lexicon {
   forms = approved.parse(forms_layout.rows(@forms), grammar)
   Lexicon(grammar, forms)
 }
+
+// The labels that some `when`, `left_piece` or `right_piece` names.
+fn named_labels(grammar: Grammar) -> Set<Text> {
+  var labels = Set.of(grammar.rules.flat_map(rule => rule.left_labels + rule.right_labels))
+  for slot in grammar.slots {
+    for entry in slot.entries {
+      for shape in entry.shapes {
+        for condition in shape.conditions { labels.add(condition.label) }
+      }
+    }
+  }
+
+  labels
+}
+
+// A class that nothing names may be misspelled, or may be kept for later, so it isn't refused. This
+// reports each one's first row. The grammar is the one that was read from these tables.
+pub fn Tables.unused_classes(self, grammar: Grammar) -> List<Mistake> {
+  named = named_labels(grammar)
+  var unused = Map<Text, Mistake>()
+  for each in @entry_rows() {
+    for class in each.row.classes() {
+      if named.has(class) or unused.has(class) { continue }
+      unused[class] =
+        each.row.mistake("no when, left_piece or right_piece names the class \"{class}\"")
+    }
+  }
+
+  unused.values()
+}
