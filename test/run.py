@@ -179,6 +179,23 @@ def a_costly_word_holds_nobody_up():
         assert costly.count_waiting_replies() < 20
 
 
+def a_speaker_is_heard_however_many_readings_there_are():
+    forms = [f"{COSTLY_WORD},sleep,m0,A", f"{COSTLY_WORD},sleep,m1,B", "zubaa,sleep,m2,A"]
+    with server(**ALIKE_SLOTS, forms=forms):
+        device = Device(0)
+        for skip, speakers in enumerate([["A", "B"], ["B"], []]):
+            page = device.ask(id=1, analyze=COSTLY_WORD, skip=skip)
+            assert [form["speaker"] for form in page.get("results", [])] == speakers, page
+            del page["results"]
+            assert page == {"id": 1, "total": 2, "omitted": 0, "incomplete": True}
+
+        assert device.ask(analyze=COSTLY_WORD + "a")["error"] == "too_complex"
+
+        page = device.ask(analyze="zubaa")
+        assert page["results"][0]["speaker"] == "A"
+        assert page["total"] == 781 and "incomplete" not in page
+
+
 def a_flood_holds_nobody_up(addresses):
     with server(**ALIKE_SLOTS):
         other, *costly = [Device(n) for n in range(1 + addresses)]
@@ -225,6 +242,7 @@ resource.setrlimit(resource.RLIMIT_NOFILE, (1024, 1024))
 a_class_uses_a_whole_dictionary()
 short_affixes_vary_by_class_and_meaning()
 a_costly_word_holds_nobody_up()
+a_speaker_is_heard_however_many_readings_there_are()
 a_flood_holds_nobody_up(addresses=1)
 a_flood_holds_nobody_up(addresses=2)
 a_stranger_holds_nobody_up()
