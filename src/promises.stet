@@ -14,6 +14,13 @@ spec fn Request.analyzes(self, word: Str) -> Bool {
 
 spec fn Request.builds(self, stem: Str) -> Bool { @build == stem and @analyze is none }
 
+// Some speaker gave the word that the request asks about.
+spec fn Request.analyzes_given_word(self, lexicon: Lexicon) -> Bool {
+  @analyze is some(word)
+    and @analyzes(word)
+    and any given in lexicon.approved { normalize(given.word) == normalize(word) }
+}
+
 // A request that's refused has no results.
 fn results(lexicon: Lexicon, request: Request) -> List<Form> {
   (look_up(lexicon, request) catch _ { none }) else []

@@ -93,7 +93,8 @@ pub fn answer(lexicon: Lexicon, datagram: [u8]) -> Text? {
     if json.decode_strict<Request>(datagram) returns request {
       text.size <= request.max_bytes
         and (is_response(text, lexicon, request)
-          or reply.is_refusal(text, request.id, :too_complex)
+          or (reply.is_refusal(text, request.id, :too_complex)
+            and not request.analyzes_given_word(lexicon))
           or reply.is_refusal(text, request.id, :internal_error))
     } else {
       json.parse(datagram) returns message
