@@ -9,21 +9,18 @@ SPEC.md is a short brief, so the tables' columns and the protocol are this proje
 - **Should a word in the syllabary find its pieces in romanized tables?** Today it doesn't. The
   syllabary leaves out vowel length, tone and some consonants, so converting it would be a guess.
   Speakers can add a syllabary spelling as one more approved form.
-- **What should a word get when its analyses are too many to count?** Today, from about 100,000,
-  it gets `too_complex`, even if a speaker gave it or the server built it. The reply could instead
-  have the speakers' forms and the first few others, but then its count couldn't be exact.
 - **Should cheap lookups go ahead of other devices' costly ones?** Today they don't. If 30 addresses
   send a `too_complex` word at once, the next device waits about 4 s on four cores, and with
   hundreds it gets no reply. Giving costly words fewer cores would drop more of those instead.
 
 ## Rules that must always hold
 1. If a speaker gave a form for what I mean, I get that form, and never a generated one. When I
-   look up a word, what speakers said of it comes first.
+   look up a word, I get what speakers said of it first, however many other readings it has.
 2. I can always tell a speaker's form from a generated one. Nothing is credited to a speaker who
    didn't give it, and that includes the split.
 3. If the server built a word for me, analyzing that word gives me the same pieces back.
 4. Every analysis is true: asking for its stem and meanings builds the word that I looked up.
-5. A reply fits my device, and tells me exactly how many results it left out.
+5. A reply fits my device, and either counts every result exactly or tells me that it's incomplete.
 6. The pieces and sound changes that I'm shown add up to the word.
 
 ## Other rules
@@ -45,8 +42,6 @@ SPEC.md is a short brief, so the tables' columns and the protocol are this proje
   have the slot's name.
 - A warning gives a class in its normal spelling. Tables with a mistake get no warnings.
 - A word with no analyses gets a `total` of 0, and not an error.
-- A lookup that needs over 2 s of processor time or 256 MiB is refused whole, as `too_complex`, so
-  a count is never a guess.
 - A refusal's `message` is left out if the reply would be over 512 bytes.
 - A datagram gets no reply unless it's a JSON object with `analyze` or `build`.
 - Requests from one address are answered one at a time, and one that isn't answered in 10 s is

@@ -44,6 +44,9 @@ Each is one datagram of JSON. The request above and `{"id":1,"analyze":"zopiréf
 - A piece's `change` is what happened where it met the pieces before it.
 - `omitted` is how many more results didn't fit. Ask again with `skip` to get them, or with a larger
   `max_bytes` if not even one fit.
+- `"incomplete":true` says that the word had too many generated analyses to count, so the results
+  are just the speakers' forms. `total`, `omitted`, `skip` and `max_bytes` then cover those alone. No
+  other reply has this field.
 - A refusal looks like `{"id":1,"error":"unknown_stem","message":"…"}`. The other errors are
   `unknown_meaning`, `conflicting_meanings`, `missing_meaning`, `no_form`, `bad_request`,
   `too_complex` and `internal_error`.
@@ -90,6 +93,11 @@ has no tense, say so by `!` and the slot's name, as in `i !tense`. Then `pieces`
 slot, and a device gets the form by asking for just `i`, since requests don't take `!`. It's a
 mistake to put `!` before anything but a required slot that the row leaves empty.
 
+## Limits
+- A lookup gets 2 s of processor time and 256 MiB, which is enough for about 100,000 analyses. Past
+  that, a word that speakers gave gets their forms, marked `incomplete`. Any other is refused as
+  `too_complex`, even if the server built it.
+
 ## What's proved, and what's tested
 **Proved,** for any tables once they're read, and for any request that gets a reply:
 - If speakers gave forms for a stem and meanings, building it returns exactly those. Analyzing a
@@ -112,12 +120,16 @@ mistake to put `!` before anything but a required slot that the row leaves empty
 - A reply has the request's `id`, if that's a whole number that fits in 64 bits, and is a refusal or
   a page of those results in order. Its `total` and `omitted` are exact, it's within `max_bytes`,
   and it ends early only if the next result wouldn't fit.
+- A page is of all the results unless it's marked `incomplete`. Then it's of all the forms that
+  speakers gave for the word, and no others. Analyzing a word that a speaker gave never gets
+  `too_complex`.
 - A datagram gets at most one reply, which goes to its sender, and only after the check of the
   sender's network has passed.
 
 src/promises.stet states these rules for requests, and `answer` in src/protocol.stet ties them to
 the reply. The proofs don't say that a reply comes, or that a lookup stays within its limits. Any
-request may be refused as `too_complex` or `internal_error`.
+request may be refused as `internal_error`, and any may get the reply for a lookup that's over its
+limits.
 
 **Checked as it runs.** The proofs rely on these checks, and only tests show that they pass:
 - As the server starts, that one required slot holds the stems, and that the names of stems and
@@ -137,6 +149,7 @@ words from many devices can take about 600 MB for each core.
 - Choosing the right form of a piece and the right rule, and splitting a speaker's word where they
   did. Whole replies are compared with a slow model, on random languages.
 - That the search rules out forms by their `when`, so that an ordinary word stays within the limits.
+- That a reply is only `incomplete` or `too_complex` when its lookup went over a limit.
 - Which error a refusal gives, and which datagrams and networks get no reply.
 - Taking turns, and dropping a request that's late or that comes in a flood. test/run.py also runs
   the built server with 10,000 stems and 100 devices, and floods it with costly words and with a

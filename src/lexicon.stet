@@ -188,6 +188,15 @@ fn Lexicon.generated_analyses(self, word: Str) -> List<Form> {
   forms
 }
 
+// Returns what speakers said of a word that's in its normal spelling. This takes no search.
+pub fn Lexicon.speaker_analyses(self, word: Str) -> List<Form> {
+  spec for_word = @approved.filter(given => given.normal_word == word)
+  claim result.size == for_word.size and every at, form in result { credits(form, for_word[at]) }
+
+  approved = @by_word.get(word) else return []
+  approved.map(given => speaker_form(given))
+}
+
 // The word has to be in its normal spelling.
 pub fn Lexicon.analyze(self, word: Str) -> List<Form> {
   spec for_word = @approved.filter(given => given.normal_word == word)
@@ -221,8 +230,7 @@ pub fn Lexicon.analyze(self, word: Str) -> List<Form> {
 
   claim are_distinct_and_shortest_first(result[for_word.size..])
 
-  approved = @by_word.get(word) else return @generated_analyses(word)
-  approved.map(given => speaker_form(given)) + @generated_analyses(word)
+  @speaker_analyses(word) + @generated_analyses(word)
 }
 
 // Analyzing a generated word recovers the pieces that built it, with the same sound changes.

@@ -325,7 +325,7 @@ fn results(lexicon: Lexicon, question: Str) -> List<Form> {
 
     page = json.decode<Page>(sent)
     forms.extend(page.results)
-    expect forms.size + page.omitted == page.total
+    expect forms.size + page.omitted == page.total and page.incomplete is none
     if page.omitted == 0 { return forms }
     expect not page.results.is_empty()
   }

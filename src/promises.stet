@@ -1,5 +1,6 @@
 // The rules in NOTES.md, for requests as devices send them. `answer` claims that a reply fits, and
-// is a page of what `look_up` finds, which is rule 5. These say what it finds.
+// is a page of what `look_up` finds or is marked as incomplete, which is rule 5. These say what it
+// finds.
 part of protocol
 
 import ./grammar { Recipe, are_named, has_no_name_twice, pieces_name_their_recipe }
@@ -66,6 +67,21 @@ pub proof fn speakers_come_first(
   }
 
   prove forms == lexicon.analyze(normalize(word))
+}
+
+// An incomplete reply's forms are the first of those that a complete one would have, so the rules
+// about each result hold for them too.
+pub proof fn incomplete_results_come_first(
+  lexicon: Lexicon,
+  request: Request,
+  word: Str,
+  given: List<Form>,
+  forms: List<Form>,
+) {
+  require request.analyzes(word)
+  require given == lexicon.speaker_analyses(normalize(word))
+  require forms == results(lexicon, request)
+  claim given.size <= forms.size and every at, form in given { form == forms[at] }
 }
 
 // Rules 2 and 6, for every result of every request.

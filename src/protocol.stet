@@ -6,7 +6,7 @@ import json { Json }
 import tasks
 import ./grammar { BuildError }
 import ./lexicon { Form, Lexicon }
-import ./reply { ErrorCode, ReplySize }
+import ./reply { Coverage, ErrorCode, ReplySize }
 import ./spelling { normalize }
 
 // Where many pieces sound alike, a word can have too many analyses to count.
@@ -62,16 +62,21 @@ fn look_up(lexicon: Lexicon, request: Request) -> List<Form>? {
   }
 }
 
-// The reply has the request's id. It's a page of what was looked up, as full as `page` makes it for
-// this device, or else says why there's none.
+// The reply has the request's id, and is a page of the forms, as full as `page` makes it for this
+// device.
+spec fn is_page_for(text: Str, request: Request, forms: [Form], coverage: Coverage) -> Bool {
+  reply.is_page(text, request.id, forms, coverage, request.skip)
+    and text == reply.page(request.id, forms, coverage, request.skip, request.max_bytes)
+}
+
+// The reply is a page of all that was looked up, or else says why there's none.
 spec fn is_response(text: Str, lexicon: Lexicon, request: Request) -> Bool {
   found = look_up(lexicon, request) catch reason {
     return reply.is_refusal(text, request.id, code_of(reason))
   }
 
   forms = found else return reply.is_refusal(text, request.id, :bad_request)
-  reply.is_page(text, request.id, forms, request.skip)
-    and text == reply.page(request.id, forms, request.skip, request.max_bytes)
+  is_page_for(text, request, forms, :complete)
 }
 
 fn respond(lexicon: Lexicon, request: Request) -> Text {
@@ -83,7 +88,31 @@ fn respond(lexicon: Lexicon, request: Request) -> Text {
 
   forms = found
     else return reply.refusal(request.id, :bad_request, "send a word, or a stem with meanings")
-  reply.page(request.id, forms, request.skip, request.max_bytes)
+  reply.page(request.id, forms, :complete, request.skip, request.max_bytes)
+}
+
+// A word that speakers gave gets a page of their forms, and only other requests are refused.
+spec fn is_response_over_limit(text: Str, lexicon: Lexicon, request: Request) -> Bool {
+  if request.analyze is some(word) and request.analyzes_given_word(lexicon) {
+    is_page_for(text, request, lexicon.speaker_analyses(normalize(word)), :speakers_only)
+  } else {
+    reply.is_refusal(text, request.id, :too_complex)
+  }
+}
+
+// Answers a request whose lookup ran out of time or memory. This is little work, so it's done at
+// once, and doesn't wait for a core behind other costly words.
+fn respond_over_limit(lexicon: Lexicon, request: Request) -> Text {
+  claim is_response_over_limit(result, lexicon, request) and result.size <= request.max_bytes
+
+  if request.analyze is some(word) and request.build is none and request.meanings.is_empty() {
+    forms = lexicon.speaker_analyses(normalize(word))
+    if not forms.is_empty() {
+      return reply.page(request.id, forms, :speakers_only, request.skip, request.max_bytes)
+    }
+  }
+
+  reply.refusal(request.id, :too_complex, "there are too many ways to read this word")
 }
 
 // Returns none for a datagram that doesn't ask for anything. That covers every reply, so a forged
@@ -93,8 +122,7 @@ pub fn answer(lexicon: Lexicon, datagram: [u8]) -> Text? {
     if json.decode_strict<Request>(datagram) returns request {
       text.size <= request.max_bytes
         and (is_response(text, lexicon, request)
-          or (reply.is_refusal(text, request.id, :too_complex)
-            and not request.analyzes_given_word(lexicon))
+          or is_response_over_limit(text, lexicon, request)
           or reply.is_refusal(text, request.id, :internal_error))
     } else {
       json.parse(datagram) returns message
@@ -114,8 +142,7 @@ pub fn answer(lexicon: Lexicon, datagram: [u8]) -> Text? {
     () => cores.compute(() => respond(lexicon, request)),
   ) catch stop {
     match stop.reason {
-      :cpu | :memory =>
-        reply.refusal(request.id, :too_complex, "there are too many ways to read this word")
+      :cpu | :memory => respond_over_limit(lexicon, request)
       :panic => reply.refusal(request.id, :internal_error, "the server has a bug")
       :canceled | :shutdown => none
     }

@@ -2,6 +2,7 @@ import sim
 import ./example { example }
 import ./grammar { Entry, Grammar, Shape, Slot }
 import ./reply { Page, Refusal }
+import ./tables { Tables }
 
 fn ask(request: Str) -> Text { answer(example().lexicon(), request) else "no reply" }
 
@@ -214,4 +215,45 @@ test "a speaker's split is theirs even where the tables agree" {
   expect page.results.map(form => form.speaker) == ["Speaker A", "Speaker B"]
   expect page.results[0].pieces == page.results[1].pieces
   expect page.results[1].pieces[2].change?.rule == "a and e merge"
+}
+
+// Any of 40 slots can add an a, so a word that ends in 20 of them has 10^11 analyses.
+fn alike_slots() -> Lexicon {
+  costly = "zub" + "a".repeat(20)
+  Tables {
+    slots: "slot,required\nstem,yes\n" + List.filled_by(40, n => "s{n},no").join("\n"),
+    stems: "stem,form,gloss\nsleep,zub,sleep",
+    affixes: "slot,meaning,form,gloss\n" + List.filled_by(40, n => "s{n},m{n},a,g").join("\n"),
+    rules: "rule,left,right,becomes",
+    forms: "word,stem,meanings,speaker\n{costly},sleep,m0,A\n{costly},sleep,m1,B\nzubaa,sleep,m2,A",
+  }.lexicon()
+}
+
+test "a speaker's word with too many analyses gets their forms alone, however it was typed" {
+  set_time_limit(120s)
+  sim.allow_panics(1)
+  lexicon = alike_slots()
+  given = ["m0", "m1"].flat_map(meaning => {
+    page_of(lexicon, `{"build":"sleep","meanings":["` + meaning + `"]}`).results
+  })
+
+  expect given.map(form => form.speaker) == ["A", "B"]
+  expect page_of(lexicon, `{"id":7,"analyze":" ZUB` + "a".repeat(20) + `"}`)
+    == Page { id: 7, total: 2, omitted: 0, incomplete: true, results: given }
+}
+
+test "a lookup that's over its limits is refused, unless it analyzes a speaker's word" {
+  request = each(
+    Request { id: 7, analyze: "zopira", build: none },
+    Request { id: 7, analyze: none, build: "eat", meanings: ["i", "past"] },
+    Request { id: 7, analyze: "zumo", build: "eat" },
+    Request { id: 7, analyze: "zumo", build: none, meanings: ["i"] },
+  )
+  expect respond_over_limit(example().lexicon(), request)
+    .starts_with(`{"id":7,"error":"too_complex"`)
+}
+
+test "a speaker's word whose analyses can be counted isn't marked as incomplete" {
+  page = page_of(alike_slots(), `{"analyze":"zubaa"}`)
+  expect page.total == 781 and page.incomplete is none and page.results[0].speaker == "A"
 }

@@ -7,9 +7,20 @@ const max_size = 65_507   // This is all that UDP carries over IPv4.
 
 pub type ReplySize = Int where min_size <= it <= max_size
 
-// `omitted` counts the results that come after these ones, and didn't fit.
-pub data Page { id: Int?, total: Size, omitted: Size, results: List<Form> }
+// `omitted` counts the results that come after these ones, and didn't fit. `incomplete` is either
+// true or left out, and says that the generated analyses weren't counted.
+pub data Page {
+  id: Int?,
+  total: Size,
+  omitted: Size,
+  incomplete: Bool? = none,
+  results: List<Form>,
+}
+
 pub Page is Json
+
+// A lookup's results are either all that there are, or just those that speakers gave.
+pub type Coverage = complete | speakers_only
 
 pub type ErrorCode =
   | bad_request
@@ -32,9 +43,12 @@ spec fn accounts_for(sent: Page, forms: [Form], skipped: Int) -> Bool {
     and sent.results == forms[skipped..skipped + sent.results.size]
 }
 
-pub spec fn is_page(text: Str, id: Int?, forms: [Form], skip: Size) -> Bool {
+pub spec fn is_page(text: Str, id: Int?, forms: [Form], coverage: Coverage, skip: Size) -> Bool {
   any sent: Page {
-    json.spells(text, sent) and sent.id == id and accounts_for(sent, forms, min(skip, forms.size))
+    json.spells(text, sent)
+      and sent.id == id
+      and accounts_for(sent, forms, min(skip, forms.size))
+      and if coverage is :complete { sent.incomplete is none } else { sent.incomplete == true }
   }
 }
 
@@ -50,26 +64,36 @@ fn checked_short(take text: Text) -> Text {
   text
 }
 
-fn encode_page(id: Int?, forms: [Form], start: Size, end: Size) -> Text {
-  json.encode(Page { id, total: forms.size, omitted: forms.size - end, results: forms[start..end] })
+fn encode_page(id: Int?, forms: [Form], coverage: Coverage, start: Size, end: Size) -> Text {
+  incomplete = if coverage is :speakers_only { some(true) } else { none }
+  json.encode(Page {
+    id,
+    total: forms.size,
+    omitted: forms.size - end,
+    incomplete,
+    results: forms[start..end],
+  })
 }
 
 // Passes over the first `skip` forms, and sends as many of the next as fit. It stops at the first
 // that doesn't, or a short generated form could be sent in place of a speaker's longer one.
-pub fn page(id: Int?, forms: [Form], skip: Size, max_bytes: ReplySize) -> Text {
-  claim is_page(result, id, forms, skip)
+pub fn page(id: Int?, forms: [Form], coverage: Coverage, skip: Size, max_bytes: ReplySize) -> Text {
+  claim is_page(result, id, forms, coverage, skip)
   claim result.size <= max_bytes
 
   // A form is only left out if the page would be too large with it.
   claim json.try_decode<Page>(result) is some(sent)
     and (sent.omitted == 0
-      or encode_page(id, forms, min(skip, forms.size), forms.size - sent.omitted + 1).size
+      or encode_page(id, forms, coverage, min(skip, forms.size), forms.size - sent.omitted + 1).size
         > max_bytes)
 
   start = min(skip, forms.size)
   var end = start
-  while end < forms.size and encode_page(id, forms, start, end + 1).size <= max_bytes { end += 1 }
-  text = encode_page(id, forms, start, end)
+  while end < forms.size and encode_page(id, forms, coverage, start, end + 1).size <= max_bytes {
+    end += 1
+  }
+
+  text = encode_page(id, forms, coverage, start, end)
   if end == start { checked_short(text) } else { text }
 }
 

@@ -196,6 +196,18 @@ def a_speaker_is_heard_however_many_readings_there_are():
         assert page["total"] == 781 and "incomplete" not in page
 
 
+def a_costly_word_from_many_speakers_is_sent_in_pages():
+    speakers = [f"Speaker {n}" for n in range(50_000)]
+    with server(**ALIKE_SLOTS, forms=[f"{COSTLY_WORD},sleep,m0,{name}" for name in speakers]):
+        device = Device(0)
+        for skip, max_bytes in [(0, 512), (40_000, LARGEST_DATAGRAM)]:
+            page = device.ask(analyze=COSTLY_WORD, skip=skip, max_bytes=max_bytes)
+            sent = [form["speaker"] for form in page["results"]]
+            assert sent and sent == speakers[skip : skip + len(sent)]
+            assert page["incomplete"] is True
+            assert page["total"] == 50_000 == skip + len(sent) + page["omitted"]
+
+
 def a_flood_holds_nobody_up(addresses):
     with server(**ALIKE_SLOTS):
         other, *costly = [Device(n) for n in range(1 + addresses)]
@@ -243,6 +255,7 @@ a_class_uses_a_whole_dictionary()
 short_affixes_vary_by_class_and_meaning()
 a_costly_word_holds_nobody_up()
 a_speaker_is_heard_however_many_readings_there_are()
+a_costly_word_from_many_speakers_is_sent_in_pages()
 a_flood_holds_nobody_up(addresses=1)
 a_flood_holds_nobody_up(addresses=2)
 a_stranger_holds_nobody_up()
