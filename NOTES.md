@@ -1,17 +1,7 @@
 # Notes
 
 ## Open questions
-SPEC.md is a short brief, so the tables' columns and the protocol are this project's own.
-
-- **Should a regular word that a speaker has replaced still be analyzed?** Today it isn't. Once a
-  speaker gives a form for a stem and meanings, the word that the rules would have made is never
-  offered for them, so a learner who sends it may get no analyses.
-- **Should a word in the syllabary find its pieces in romanized tables?** Today it doesn't. The
-  syllabary leaves out vowel length, tone and some consonants, so converting it would be a guess.
-  Speakers can add a syllabary spelling as one more approved form.
-- **Should cheap lookups go ahead of other devices' costly ones?** Today they don't. If 30 addresses
-  send a `too_complex` word at once, the next device waits about 4 s on four cores, and with
-  hundreds it gets no reply. Giving costly words fewer cores would drop more of those instead.
+There are none.
 
 ## Rules that must always hold
 1. If a speaker gave a form for what I mean, I get that form, and never a generated one. When I
@@ -44,6 +34,3 @@ SPEC.md is a short brief, so the tables' columns and the protocol are this proje
 - A word with no analyses gets a `total` of 0, and not an error.
 - A refusal's `message` is left out if the reply would be over 512 bytes.
 - A datagram gets no reply unless it's a JSON object with `analyze` or `build`.
-- Requests from one address are answered one at a time, and one that isn't answered in 10 s is
-  dropped. So is one that arrives while its address already has 256 under way, or has any while
-  the server has 1,024.

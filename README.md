@@ -97,6 +97,16 @@ mistake to put `!` before anything but a required slot that the row leaves empty
 - A lookup gets 2 s of processor time and 256 MiB, which is enough for about 100,000 analyses. Past
   that, a word that speakers gave gets their forms, marked `incomplete`. Any other is refused as
   `too_complex`, even if the server built it.
+- Once a speaker gives a form for a stem and meanings, the regular word that it replaces is never
+  offered as an analysis of them. A learner who sends that word may get no analyses.
+- The syllabary isn't converted, so a word in it doesn't find its pieces in romanized tables.
+  Speakers can add a syllabary spelling as one more form.
+- Cheap lookups don't go ahead of other devices' costly ones. If 30 addresses send a word that's over
+  the limits at once, the next device waits about 4 s on four cores, and with hundreds it gets no
+  reply.
+- Requests from one address are answered one at a time, and one that isn't answered in 10 s is
+  dropped. So is one that arrives while its address already has 256 under way, or has any while the
+  server has 1,024. With 2,048 under way, the server reads no more until one is done.
 
 ## What's proved, and what's tested
 **Proved,** for any tables once they're read, and for any request that gets a reply:
