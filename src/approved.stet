@@ -6,6 +6,10 @@ import ./spelling { normalize }
 
 // A name after ! in this cell is a slot's, and not a meaning.
 fn meanings_of(row: Row) -> List<Text> {
+  claim every name: Text {
+    result.has(name) == (row.list("meanings").has(name) and name.strip_prefix("!") is none)
+  }
+
   row.list("meanings").filter(name => not name.starts_with("!"))
 }
 
