@@ -24,7 +24,8 @@ There are none.
 - A speaker's form covers exactly its own stem and meanings. With one more meaning, the word is
   generated again.
 - A speaker's form may have meanings that the tables have no form for.
-- If a row of forms.csv leaves several required slots empty without a `!`, the message names the first.
+- If a row of forms.csv leaves several required slots empty without a `!`, the message names the
+  first.
 - Several speakers' forms for the same meanings are all given, in the order of forms.csv. Generated
   analyses are listed with the fewest pieces first.
 - A speaker's `pieces` have to spell the word, either through the joining rules or as they stand.

@@ -44,9 +44,9 @@ Each is one datagram of JSON. The request above and `{"id":1,"analyze":"zopiréf
 - A piece's `change` is what happened where it met the pieces before it.
 - `omitted` is how many more results didn't fit. Ask again with `skip` to get them, or with a larger
   `max_bytes` if not even one fit.
-- `"incomplete":true` says that the word had too many generated analyses to count, so the results
-  are just the speakers' forms. `total`, `omitted`, `skip` and `max_bytes` then cover those alone. No
-  other reply has this field.
+- `"incomplete":true` says that analyzing ran out of time or memory, so the generated analyses
+  weren't counted. The results are just the speakers' forms, and `total`, `omitted`, `skip` and
+  `max_bytes` cover those alone. No other reply has this field.
 - A refusal looks like `{"id":1,"error":"unknown_stem","message":"…"}`. The other errors are
   `unknown_meaning`, `conflicting_meanings`, `missing_meaning`, `no_form`, `bad_request`,
   `too_complex` and `internal_error`.
@@ -122,7 +122,7 @@ mistake to put `!` before anything but a required slot that the row leaves empty
 - A built word's pieces are the stem and meanings that were asked for, once each. In every result,
   the pieces are in the order of the slots, and each has its own slot and gloss.
 - Analyzing a word that was built, whether it's a speaker's or generated, recovers the same pieces
-  and sound changes.
+  and sound changes. For a generated word, that's only if the lookup stays within its limits.
 - Every analysis is of the word that was asked about, and asking for its stem and meanings gives
   that same result. No generated analysis is listed twice, and the fewest pieces come first.
 - The pieces and sound changes add up to the word, or for a speaker's word, to its normal spelling.
