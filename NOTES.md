@@ -12,11 +12,21 @@ There are none.
 4. Every analysis is true: asking for its stem and meanings builds the word that I looked up.
 5. A reply fits my device, and either counts every result exactly or tells me that it's incomplete.
 6. The pieces and sound changes that I'm shown add up to the word.
+7. If the server builds a word, I find it by any spelling with the same plain spelling, unless I
+   narrowed it away or am told that the lookup went over its limits.
+8. Every result of a `find` shows the word as it's truly spelled, and tells me if that differs from
+   what I typed. Forgiving a spelling never makes a new word, or brings back a replaced one.
 
 ## Other rules
 - Words and names match whatever their case, the spaces around them, the way an accent was typed and
   any invisible characters in them. `'`, `’`, `‘` and `ʼ` are one letter, and other marks such as `ʔ`
-  are letters of their own. Accents themselves count, and a rule for `v` doesn't match `v̀`.
+  are letters of their own. Accents themselves count, except in the word of a `find`, and a rule for
+  `v` doesn't match `v̀`.
+- For a plain spelling, an accent is any of Unicode's combining marks, and a dash is any of its dash
+  punctuation. A letter such as `ł` or `ø` has no accent to take off, so it needs a row in letters.csv.
+- A word whose plain spelling is empty is found like any other.
+- A letters.csv that's there has to be readable and have its header. A `plain` that contains a letter
+  with a row is only reported once the table has no other mistake.
 - Sounds in the tables can't have a dash, a comma, a semicolon or a space. Nor can a class have a
   comma or a semicolon.
 - If several choices in a rule's `left` or `right` match, the one that's listed first is used.
@@ -34,4 +44,5 @@ There are none.
 - A warning gives a class in its normal spelling. Tables with a mistake get no warnings.
 - A word with no analyses gets a `total` of 0, and not an error.
 - A refusal's `message` is left out if the reply would be over 512 bytes.
-- A datagram gets no reply unless it's a JSON object with `analyze` or `build`.
+- A datagram gets no reply unless it's a JSON object with `analyze`, `build` or `find`. A field
+  that's null, such as `stem`, counts as left out.
