@@ -2,6 +2,7 @@
 // speaker gave takes precedence over what the grammar generates.
 import json { Json }
 import ./grammar { Breakdown, Grammar, Piece, Recipe, adds_up, is_unsplit }
+import ./letters { Letters }
 import ./search
 import ./spelling { normalize }
 
@@ -38,6 +39,7 @@ pub Form is Json
 
 pub type Lexicon {
   pub readonly grammar: Grammar,
+  pub readonly letters: Letters,
   index: search.Index,
   by_recipe: Map<Recipe, List<Frozen<Approved>>>,
   by_word: Map<Text, List<Frozen<Approved>>>,  // by normal spelling
@@ -78,13 +80,18 @@ pub spec fn shows_its_word(form: Form) -> Bool {
   }
 }
 
-pub fn Lexicon.new(take grammar: Grammar, take approved: List<Frozen<Approved>>) -> Lexicon {
+pub fn Lexicon.new(
+  take grammar: Grammar,
+  take approved: List<Frozen<Approved>>,
+  take letters: Letters = Letters(),
+) -> Lexicon {
   proved require every given in approved { given.is_sound(grammar) }
   claim result.approved == approved
 
   Lexicon {
     index: search.Index(grammar),
     grammar,
+    letters,
     by_recipe: approved.group_by(given => given.recipe),
     by_word: approved.group_by(given => given.normal_word),
     approved: proof_only(approved),

@@ -92,6 +92,31 @@ test "it doesn't start if a speaker's row leaves a required slot empty, or mispl
   })
 }
 
+// Runs the scenario before any server has started, with a letters table beside the example's five.
+fn with_letters(table: [u8], scenario: fn()) {
+  files = example_files.map(file => (file.0, file.1[..])) + [("letters.csv", table)]
+  scenarios.run(main, autostart: false, files: files, scenario)
+}
+
+test "it doesn't start if the letters table has a mistake" {
+  row = each("P,f", "ts,j", "é,e", "j,é", "f,ph", "b,v")
+  with_letters("letter,plain\np,b\n{row}\n", () => {
+    ended = run_command("--listen 127.0.0.1:8090 --tables .")
+    expect ended.exit_code == 2 and ended.stdout == ""
+    expect ended.stderr.starts_with(
+      "verb-pieces: letters.csv, row {if row == "b,v" { 2 } else { 3 }}: "
+    )
+  })
+}
+
+test "a letters table that can't be read isn't taken for a missing one" {
+  table: List<u8> = each([], [0xff])
+  with_letters(table, () => {
+    ended = run_command("--listen 127.0.0.1:8090 --tables .")
+    expect ended.exit_code == 2 and ended.stderr.starts_with("verb-pieces: letters.csv: ")
+  })
+}
+
 // Starts the server, and returns the lines that it wrote on standard error.
 fn start_up() -> List<Text> {
   since = checkpoint()

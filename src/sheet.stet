@@ -113,8 +113,7 @@ pub fn Row.classes(self) -> List<Text> {
 // Checks text that becomes part of a word. Such parts can be put side by side, and the word is
 // still in its normal spelling, so a device can send it back as it is.
 pub fn Row.check_sounds(self, sounds: Str) {
-  if sounds.char_list()
-      .any(c => unicode.category(c) is :dash_punctuation or is_separator(c) or c.is_space()) {
+  if sounds.char_list().any(c => spelling.is_dash_or_space(c) or is_separator(c)) {
     fail @mistake("write \"{sounds}\" without hyphens, commas, semicolons or spaces")
   }
 

@@ -21,12 +21,31 @@ pub fn normalize(text: Str) -> Text {
   unicode.nfc(folded).replace("’", "'").replace("‘", "'").replace("ʼ", "'")
 }
 
+pub fn is_dash_or_space(c: Char) -> Bool {
+  unicode.category(c) is :dash_punctuation or c.is_space()
+}
+
+fn is_accent(c: Char) -> Bool {
+  unicode.category(c) is :nonspacing_mark | :spacing_mark | :enclosing_mark
+}
+
+// Returns nothing for a character that's only an accent.
+pub fn without_accents(c: Char) -> Text {
+  var kept = ""
+  for part in unicode.nfd("{c}").chars {
+    if not is_accent(part) { kept.push_char(part) }
+  }
+
+  unicode.nfc(kept)
+}
+
+pub fn has_accent(text: Str) -> Bool { unicode.nfd(text).char_list().any(is_accent) }
+
 // Returns true if the text begins with an accent that belongs to the letter before it. Some Hangul
 // and Kirat Rai letters count, since normalizing merges them with that letter too.
 pub fn starts_with_accent(text: Str) -> Bool {
   (first, _) = text.decode_char(0) else return false
-  unicode.category(first) is :nonspacing_mark | :spacing_mark | :enclosing_mark
-    or first is '\u{1161}'..='\u{11c2}' | '\u{16d67}' | '\u{16d68}'
+  is_accent(first) or first is '\u{1161}'..='\u{11c2}' | '\u{16d67}' | '\u{16d68}'
 }
 
 expect normalize(" Pi\u{301}RA\n") == "p\u{ed}ra"

@@ -3,6 +3,7 @@ import io
 import ./approved
 import ./grammar { Condition, Entry, Grammar, Shape, Slot, stem_slot }
 import ./joining { Change, Rule }
+import ./letters { Letters }
 import ./lexicon { Lexicon }
 import ./sheet { Layout, Mistake, Row }
 
@@ -32,11 +33,27 @@ const forms_layout: Layout = Layout {
   optional_columns: ["pieces"],
 }
 
+const letters_layout: Layout = Layout { file: "letters.csv", columns: ["letter", "plain"] }
+
 // The text of each table.
-pub data Tables { slots: Text, stems: Text, affixes: Text, rules: Text, forms: Text }
+pub data Tables {
+  slots: Text,
+  stems: Text,
+  affixes: Text,
+  rules: Text,
+  forms: Text,
+  letters: Text? = none,
+}
 
 fn read_table(folder: Path, layout: Layout) -> Text {
   io.read_text("{folder}/{layout.file}") catch e {
+    fail Mistake { place: layout.file, problem: "{e}" }
+  }
+}
+
+fn read_optional_table(folder: Path, layout: Layout) -> Text? {
+  some(io.read_text("{folder}/{layout.file}")) catch e {
+    if e.reason is :missing { return none }
     fail Mistake { place: layout.file, problem: "{e}" }
   }
 }
@@ -48,6 +65,7 @@ pub fn read_folder(folder: Path) -> Tables {
     affixes: read_table(folder, affixes_layout),
     rules: read_table(folder, rules_layout),
     forms: read_table(folder, forms_layout),
+    letters: read_optional_table(folder, letters_layout),
   }
 }
 
@@ -209,6 +227,10 @@ pub fn Tables.grammar(self) -> Grammar {
   Grammar(slots.values(), parse_rules(@rules, known_labels))
 }
 
+pub fn Tables.forgiven_letters(self) -> Letters {
+  letters.parse(letters_layout.rows(@letters else return Letters()))
+}
+
 pub fn Tables.lexicon(self) -> Lexicon {
   // The speakers' forms are just the rows of their table, in order.
   claim if succeeds and forms_layout.rows(@forms) returns rows {
@@ -219,7 +241,7 @@ pub fn Tables.lexicon(self) -> Lexicon {
 
   grammar = @grammar()
   forms = approved.parse(forms_layout.rows(@forms), grammar)
-  Lexicon(grammar, forms)
+  Lexicon(grammar, forms, @forgiven_letters())
 }
 
 // The labels that some `when`, `left_piece` or `right_piece` names.

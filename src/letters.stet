@@ -1,0 +1,53 @@
+// A word's plain spelling, which is what `find` goes by, and the table of letters that speakers
+// choose to forgive in it.
+import ./sheet { Row }
+import ./spelling
+
+// What each letter that has a row counts as.
+pub type Letters { replacements: Map<Text, Text> }
+
+// With no table, no letter is replaced.
+pub fn Letters.new() -> Letters { Letters { replacements: Map() } }
+
+fn unaccented_sounds(row: Row, column: Str) -> Text {
+  sounds = row.sounds(column)
+  if spelling.has_accent(sounds) {
+    fail row.mistake("write \"{sounds}\" without accents, which are always forgiven")
+  }
+
+  sounds
+}
+
+pub fn parse(rows: [Row]) -> Letters {
+  var replacements = Map<Text, Text>()
+  for row in rows {
+    letter = unaccented_sounds(row, "letter")
+    if letter.char_count() != 1 { fail row.mistake("\"letter\" has to be exactly one letter") }
+    if replacements.has(letter) { fail row.mistake("the letter \"{letter}\" is there twice") }
+    replacements[letter] = unaccented_sounds(row, "plain")
+  }
+
+  // Otherwise a learner who typed a word's plain spelling wouldn't find it.
+  for row in rows {
+    plain = row.sounds("plain")
+    if plain.char_list().first_where(c => replacements.has("{c}")) is some(c) {
+      fail row.mistake("\"{plain}\" contains \"{c}\", which has a row of its own")
+    }
+  }
+
+  Letters { replacements }
+}
+
+fn Letters.plain_letter(self, c: Char) -> Text {
+  if spelling.is_dash_or_space(c) { return "" }
+  letter = spelling.without_accents(c)
+  @replacements.get(letter) else letter
+}
+
+// The word has to be in its normal spelling. Each character is spelled by itself, so a word's plain
+// spelling is that of its parts, side by side.
+pub fn Letters.plain(self, word: Str) -> Text {
+  var plain = ""
+  for c in word.chars { plain += @plain_letter(c) }
+  plain
+}
