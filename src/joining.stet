@@ -1,5 +1,6 @@
 // The sound changes that happen where two pieces meet. A word is joined from left to right, and
 // each join applies the first rule that matches, if any does.
+import ./letters { Letters }
 import ./spelling
 
 // When the word so far ends with `left` and the next piece begins with `right`, the two together
@@ -29,16 +30,19 @@ fn allows(choices: [Text], matches: fn(Str) -> Bool) -> Bool {
   choices.is_empty() or choices.any(choice => matches(choice))
 }
 
+// The rule may apply as this piece is joined, where `tail` is what follows the rule's `right`.
+fn Rule.accepts(self, right: Side, tail: Str) -> Bool {
+  right.sounds != ""
+    and not spelling.starts_with_accent(tail)
+    and allows(@before, sounds => begins_with(tail, sounds))
+    and allows(@right_labels, label => right.labels.has(label))
+}
+
 // This leaves out `left_labels`, which can't be known when a word is taken apart from its end.
 fn Rule.matches(self, word: Str, right: Side) -> Bool {
   head = word.strip_suffix(@change.left) else return false
   tail = right.sounds.strip_prefix(@change.right) else return false
-  word != ""
-    and right.sounds != ""
-    and not spelling.starts_with_accent(tail)
-    and allows(@after, sounds => head.ends_with(sounds))
-    and allows(@before, sounds => begins_with(tail, sounds))
-    and allows(@right_labels, label => right.labels.has(label))
+  word != "" and allows(@after, sounds => head.ends_with(sounds)) and @accepts(right, tail)
 }
 
 // Joining the form to `rest` with this change gives the word.
@@ -134,6 +138,27 @@ pub fn unjoin(rules: [Rule], word: Str, right: Side) -> List<Text> {
   }
 
   earlier.filter(rest => may_join(rules, rest, right, word))
+}
+
+// Like `undo`, from a word's plain spelling to that of what it was.
+fn Rule.undo_plain(self, letters: Letters, plain: Str, right: Side) -> Text? {
+  tail = try right.sounds.strip_prefix(@change.right)
+  if not @accepts(right, tail) { return none }
+  head = try plain.strip_suffix(letters.plain(@change.becomes + tail))
+  if not allows(@after, sounds => head.ends_with(letters.plain(sounds))) { return none }
+  head + letters.plain(@change.left)
+}
+
+// Like `unjoin`, from a word's plain spelling to those of all that it may have been. A mark that's
+// left out can keep any rule from matching, so no rule hides a later one here.
+pub fn unjoin_plain(rules: [Rule], letters: Letters, plain: Str, right: Side) -> List<Text> {
+  var earlier = List<Text>()
+  if plain.strip_suffix(letters.plain(right.sounds)) is some(rest) { earlier.push(rest) }
+  for rule in rules {
+    if rule.undo_plain(letters, plain, right) is some(rest) { earlier.push_unique(rest) }
+  }
+
+  earlier
 }
 
 // Returns the end of a form that no rule can replace as the form is joined.

@@ -26,6 +26,15 @@ const alphabets: List<List<Text>> = [
   ["e", "\u{1eb9}", "\u{1eb9}\u{301}"],
 ]
 
+// The rows of letters.csv, of which the first choice stands for having no table.
+const letter_tables: List<List<(Text, Text)>> = [
+  [],
+  [("a", "")],
+  [("v", "")],
+  [("e", "a"), ("v", "aa")],
+  [("a", "vev")],
+]
+
 // The model works on whole letters, so it can't part one from its accent.
 type Letters = List<Text>
 
@@ -52,6 +61,7 @@ data Language {
   shapes: List<ModelShape> = [],
   rules: List<ModelRule> = [],
   given: List<Given> = [],
+  letter_rows: List<(Text, Text)> = [],
 }
 
 fn Language.sounds(self, edit rng: random.Rng, least: Int, most: Int) -> Letters {
@@ -154,6 +164,7 @@ fn random_language(seed: u64) -> Language {
     }
   }
 
+  language.letter_rows = letter_tables[rng.below(letter_tables.size)]
   language
 }
 
@@ -195,6 +206,10 @@ fn Language.tables(self) -> Tables {
     meanings = (empty.map(slot => "!{slot}") + meanings_of(given.names)).join(" ")
     pieces = (given.split else []).map(part => part.join("")).join("-")
     tables.forms += "{given.written},{stem_of(given.names)},{meanings},{given.speaker},{pieces}\n"
+  }
+
+  if not @letter_rows.is_empty() {
+    tables.letters = "letter,plain\n" + @letter_rows.map(row => "{row.0},{row.1}\n").join("")
   }
 
   tables
@@ -311,6 +326,13 @@ fn Language.build(self, names: [Text]) -> List<Form> {
   given.map(each => @speaker_form(each))
 }
 
+fn Language.plain(self, word: Str) -> Text {
+  var plain = word.replace("\u{e9}", "e").replace("\u{1eb9}", "e")
+  for mark in ["\u{300}", "\u{301}"] { plain = plain.replace(mark, "") }
+  for (letter, replacement) in @letter_rows { plain = plain.replace(letter, replacement) }
+  plain
+}
+
 // Asks for page after page, as a device would. A word that can't be built has no results.
 fn results(lexicon: Lexicon, question: Str) -> List<Form> {
   var forms = List<Form>()
@@ -383,4 +405,25 @@ test "the search offers no recipe that a `when` rules out" (seed: u64) {
   }
 
   for word, expected in recipes { expect index.candidates(grammar, word) == expected }
+}
+
+test "the loose search offers just the recipes that have a plain spelling" (seed: u64) {
+  set_time_limit(120s)
+  var language = random_language(seed)
+
+  // Not every wrong guess at these is caught.
+  for edit rule in language.rules { rule.left_piece = [] }
+
+  tables = language.tables()
+  grammar = tables.grammar()
+  letters = tables.forgiven_letters()
+  index = search.LooseIndex(search.Index(grammar), letters)
+  var recipes = Map<Text, Set<Recipe>>()
+  for names in all_choices() {
+    made = language.generate(names) else continue
+    recipes.get_or_insert(language.plain(made.word), Set())
+      .add(grammar.recipe(stem_of(names), meanings_of(names)))
+  }
+
+  for plain, expected in recipes { expect index.candidates(grammar, letters, plain) == expected }
 }

@@ -3,6 +3,8 @@
 //
 // The search must never miss a recipe, but it may find too many, as it ignores a rule's left
 // labels. Its caller settles each recipe by generating it.
+part loose
+
 import ./grammar { Entry, Grammar, Recipe, Slot }
 import ./joining { Rule, Side }
 import ./trails { Layers, Step }
@@ -210,6 +212,6 @@ pub fn Index.candidates(self, grammar: Grammar, word: Str) -> Set<Recipe> {
     if grammar.may_spell(recipe, word) { result.has(recipe) }
   }
 
-  layers = @search(grammar, grammar.slots.size, Set.of([copy word]))
-  trails.recipes(grammar.slots, layers, word)
+  words = Set.of([copy word])
+  trails.recipes(grammar.slots, @search(grammar, grammar.slots.size, words), words)
 }

@@ -22,6 +22,10 @@ spec fn is_trail(trail: [Step], word: Str) -> Bool {
     }
 }
 
+spec fn makes_one_of(trail: [Step], words: Set<Text>) -> Bool {
+  any word in words { is_trail(trail, word) }
+}
+
 spec fn holds(layers: [List<Step>], trail: [Step]) -> Bool {
   layers.size == trail.size and every at, step in trail { layers[at].has(step) }
 }
@@ -86,16 +90,16 @@ pub proof fn leads_further(
 }
 
 // Drops the steps that are on no trail.
-fn connected(take layers: Layers, word: Str) -> Layers {
+fn connected(take layers: Layers, words: Set<Text>) -> Layers {
   claim result.size == old layers.size
   claim every trail: List<Step> {
-    if is_trail(trail, word) and holds(old layers, trail) { holds(result, trail) }
+    if makes_one_of(trail, words) and holds(old layers, trail) { holds(result, trail) }
   }
 
   var reached = Set.of([copy ""])
   for at in 0..layers.size {
     invariant every trail: List<Step> {
-      if is_trail(trail, word) and holds(old layers, trail) {
+      if makes_one_of(trail, words) and holds(old layers, trail) {
         holds(layers, trail) and (at == trail.size or reached.has(trail[at].rest))
       }
     }
@@ -104,10 +108,10 @@ fn connected(take layers: Layers, word: Str) -> Layers {
     reached = Set.of(layers[at].map(step => step.word))
   }
 
-  var needed = Set.of([copy word])
+  var needed = copy words
   for at in reverse 0..layers.size {
     invariant every trail: List<Step> {
-      if is_trail(trail, word) and holds(old layers, trail) {
+      if makes_one_of(trail, words) and holds(old layers, trail) {
         holds(layers, trail) and (at == 0 or needed.has(trail[at - 1].word))
       }
     }
@@ -243,11 +247,13 @@ spec fn chooses(trail: [Step], recipe: [Size?]) -> Bool {
   trail.size == recipe.size and every at, step in trail { step.choice == recipe[at] }
 }
 
-fn all_recipes(layers: Layers, word: Str) -> Set<Recipe> {
+fn all_recipes(layers: Layers) -> Found {
   claim every trail: List<Step> {
     every recipe: Recipe {
-      if is_trail(trail, word) and holds(layers, trail) and chooses(trail, recipe) {
-        result.has(recipe)
+      every word: Text {
+        if is_trail(trail, word) and holds(layers, trail) and chooses(trail, recipe) {
+          is_found(result, word, recipe)
+        }
       }
     }
   }
@@ -257,8 +263,10 @@ fn all_recipes(layers: Layers, word: Str) -> Set<Recipe> {
   for done, steps in layers {
     invariant every trail: List<Step> {
       every recipe: Recipe {
-        if is_trail(trail, word) and holds(layers, trail) and chooses(trail, recipe) {
-          is_found(found, if done == 0 { "" } else { trail[done - 1].word }, recipe[..done])
+        every word: Text {
+          if is_trail(trail, word) and holds(layers, trail) and chooses(trail, recipe) {
+            is_found(found, if done == 0 { "" } else { trail[done - 1].word }, recipe[..done])
+          }
         }
       }
     }
@@ -266,12 +274,12 @@ fn all_recipes(layers: Layers, word: Str) -> Set<Recipe> {
     found = extend(found, steps)
   }
 
-  found.swap_remove(word) else Set()
+  found
 }
 
-// The trail makes the word from the recipe, in the shapes that the recipe's labels call for.
-spec fn is_true_trail(slots: [Slot], trail: [Step], recipe: [Size?], word: Str) -> Bool {
-  is_trail(trail, word) and any labels: List<Text> {
+// The trail makes one of the words from the recipe, in the shapes that its labels call for.
+spec fn is_true_trail(slots: [Slot], trail: [Step], recipe: [Size?], words: Set<Text>) -> Bool {
+  makes_one_of(trail, words) and any labels: List<Text> {
     are_labels_of(slots, recipe, labels) and follows(slots, trail, recipe, labels)
   }
 }
@@ -327,32 +335,39 @@ fn refine(slots: [Slot], layers: Layers) -> List<Layers>? {
   split(slots, layers, try known.undecided(slots, layers))
 }
 
+// Takes out a group in which every trail's shapes suit it. Returns none once there are no more.
+pub fn next_settled(slots: [Slot], edit groups: List<Layers>, words: Set<Text>) -> Layers? {
+  while groups.pop() is some(group) {
+    layers = connected(group, words)
+    groups.append(refine(slots, layers) else return layers)
+  }
+
+  none
+}
+
 // Returns the recipe of every true trail through the layers.
-pub fn recipes(slots: [Slot], all: Layers, word: Str) -> Set<Recipe> {
-  claim every recipe: Recipe {
-    every labels: List<Text> {
-      if are_labels_of(slots, recipe, labels) and leads(slots, all, recipe, labels, word) {
-        result.has(recipe)
+pub fn recipes(slots: [Slot], all: Layers, words: Set<Text>) -> Set<Recipe> {
+  claim every word in words {
+    every recipe: Recipe {
+      every labels: List<Text> {
+        if are_labels_of(slots, recipe, labels) and leads(slots, all, recipe, labels, word) {
+          result.has(recipe)
+        }
       }
     }
   }
 
   var found = Set<Recipe>(), groups: List<Layers> = [all]
-  while groups.pop() is some(group) {
+  while next_settled(slots, edit groups, words) is some(layers) {
     invariant every trail: List<Step> {
       every recipe: Recipe {
-        if holds(all, trail) and is_true_trail(slots, trail, recipe, word) {
+        if holds(all, trail) and is_true_trail(slots, trail, recipe, words) {
           found.has(recipe) or any waiting in groups { holds(waiting, trail) }
         }
       }
     }
 
-    layers = connected(group, word)
-    if refine(slots, layers) is some(smaller) {
-      groups.append(smaller)
-    } else {
-      found.add_all(all_recipes(layers, word))
-    }
+    for _, more in all_recipes(layers) { found.add_all(more) }
   }
 
   found
