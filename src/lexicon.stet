@@ -1,5 +1,8 @@
-// The two lookups: from a recipe to its forms, and from a word to its analyses. In both, what a
-// speaker gave takes precedence over what the grammar generates.
+// The lookups: from a recipe to its forms, from a word to its analyses, and from a plain spelling
+// to the forms that have it. In each, what a speaker gave takes precedence over what the grammar
+// generates.
+part finding
+
 import json { Json }
 import ./grammar { Breakdown, Grammar, Piece, Recipe, adds_up, is_unsplit }
 import ./letters { Letters }
@@ -27,22 +30,28 @@ pub spec fn Approved.is_sound(self, grammar: Grammar) -> Bool {
     and if @pieces_source is none { is_unsplit(@pieces) } else { adds_up(@pieces, @normal_word) }
 }
 
+// Whether a form that was found is spelled as it was typed.
+pub type Match = exact | loose
+
 pub data Form {
   word: Text,
   source: Source,
   speaker: Text?,
   pieces_source: Source? = none,  // only in a speaker's form whose pieces show sounds
+  spelling: Match? = none,        // only in the results of a `find`
   pieces: List<Piece>,
 }
 
-pub Form is Json
+pub Form is Json { spelling as "match" }
 
 pub type Lexicon {
   pub readonly grammar: Grammar,
   pub readonly letters: Letters,
   index: search.Index,
+  loose_index: search.LooseIndex,
   by_recipe: Map<Recipe, List<Frozen<Approved>>>,
   by_word: Map<Text, List<Frozen<Approved>>>,  // by normal spelling
+  by_plain: Map<Text, List<Frozen<Approved>>>,
   pub readonly approved: ProofOnly<List<Frozen<Approved>>>,
 }
   claim @index.covers(@grammar)
@@ -88,12 +97,15 @@ pub fn Lexicon.new(
   proved require every given in approved { given.is_sound(grammar) }
   claim result.approved == approved
 
+  index = search.Index(grammar)
   Lexicon {
-    index: search.Index(grammar),
+    loose_index: search.LooseIndex(index, letters),
+    index,
     grammar,
-    letters,
     by_recipe: approved.group_by(given => given.recipe),
     by_word: approved.group_by(given => given.normal_word),
+    by_plain: approved.group_by(given => letters.plain(given.normal_word)),
+    letters,
     approved: proof_only(approved),
   }
 }

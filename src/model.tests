@@ -327,7 +327,7 @@ fn Language.build(self, names: [Text]) -> List<Form> {
 }
 
 fn Language.plain(self, word: Str) -> Text {
-  var plain = word.replace("\u{e9}", "e").replace("\u{1eb9}", "e")
+  var plain = word.replace("\u{e1}", "a").replace("\u{e9}", "e").replace("\u{1eb9}", "e")
   for mark in ["\u{300}", "\u{301}"] { plain = plain.replace(mark, "") }
   for (letter, replacement) in @letter_rows { plain = plain.replace(letter, replacement) }
   plain
@@ -387,6 +387,58 @@ fn compare_with_model(seed: u64) {
 test "both lookups agree with the model" (seed: u64) {
   set_time_limit(120s)
   compare_with_model(seed)
+}
+
+// Spells a word as a learner might, who doesn't know all its marks.
+fn Language.misspelled(self, edit rng: random.Rng, word: Str) -> Text {
+  match rng.below(4) {
+    0 => word
+    1 => @plain(word)
+    2 => word.replace("v\u{300}", "v").replace("a", "\u{e1}")
+    else => @sounds(edit rng, 0, 1).join("") + word
+  }
+}
+
+fn rank(form: Form) -> (Bool, Bool, Int) {
+  is_generated = form.source is :generated
+  (is_generated, form.spelling != :exact, if is_generated { form.pieces.size } else { 0 })
+}
+
+fn compare_finding_with_model(seed: u64) {
+  language = random_language(seed)
+  lexicon = language.tables().lexicon()
+  var rng = random.new(seed), words = Set<Text>()
+  var built = language.given.map(given => (given.word, language.speaker_form(given)))
+  for names in all_choices() {
+    regular = language.generate(names) else continue
+    words.add(regular.word)
+    generated = language.build(names).filter(form => form.source is :generated)
+    built.append(generated.map(form => (form.word, form)))
+  }
+
+  words.extend(language.given.map(given => given.word))
+  by_plain = built.group_by(((word, _)) => language.plain(word))
+  for word in words {
+    sent = language.misspelled(edit rng, word)
+    found = results(lexicon, `"find":` + json.encode(typed(edit rng, sent)))
+    expected = (by_plain.get(language.plain(sent)) else [])
+      .map(((spelled, form)) => Form {
+        ..form,
+        spelling: if spelled == sent { :exact } else { :loose },
+      })
+      .sorted_by(rank)
+
+    // Generated forms of the same rank may be in any order.
+    expect found.map(rank) == expected.map(rank)
+    expect expected.all(form => found.has(form))
+    expect found.filter(form => form.source is :speaker)
+      == expected.filter(form => form.source is :speaker)
+  }
+}
+
+test "finding agrees with the model" (seed: u64) {
+  set_time_limit(120s)
+  compare_finding_with_model(seed)
 }
 
 // Each wrong guess multiplies with those in the other slots, until a plain word is too complex.

@@ -16,6 +16,7 @@ data Request is Json {
   id: Int?,  // repeated in the reply, so that a device can tell a late one from the one it awaits
   analyze: Text?,
   build: Text?,
+  find: Text? = none,
   meanings: List<Text> = [],
   skip: Size = 0,
   max_bytes: ReplySize = 1400,  // one Ethernet or Wi-Fi frame, with room for the headers
@@ -48,9 +49,10 @@ fn look_up(lexicon: Lexicon, request: Request) -> List<Form>? {
     succeeds and result == lexicon.analyze(normalize(word))
   }
 
-  match (request.analyze, request.build) {
-    (some(word), none) if request.meanings.is_empty() => lexicon.analyze(normalize(word))
-    (none, some(stem)) => {
+  match (request.analyze, request.build, request.find) {
+    (some(word), none, none) if request.meanings.is_empty() => lexicon.analyze(normalize(word))
+    (none, none, some(word)) if request.meanings.is_empty() => lexicon.find(normalize(word))
+    (none, some(stem), none) => {
       forms = lexicon.build(lexicon.grammar.recipe(normalize(stem), request.normal_meanings()))
       if not forms.all(can_be_sent_back) {
         panic("parts in their normal spelling make such a word")
@@ -131,7 +133,7 @@ pub fn answer(lexicon: Lexicon, datagram: [u8]) -> Text? {
   }
 
   message = json.parse(datagram) catch _ { return none }
-  if not message.at("analyze").has_value() and not message.at("build").has_value() { return none }
+  if not ["analyze", "build", "find"].any(field => message.at(field).has_value()) { return none }
 
   request = json.decode_strict<Request>(datagram) catch e {
     return reply.refusal(message.at("id").as_int(), :bad_request, e.public_message())

@@ -1,0 +1,116 @@
+// These ask as a device does, so they cover the request and the reply too.
+import json
+import ./example { example }
+import ./protocol
+import ./reply { Page, Refusal }
+import ./tables { Tables }
+
+fn ask(tables: Tables, request: Str) -> Text {
+  protocol.answer(tables.lexicon(), request) else "no reply"
+}
+
+fn page_of(tables: Tables, request: Str) -> Page { json.decode<Page>(ask(tables, request)) }
+
+// Gives each result's word, its speaker or else its stem, and its match. `more` is more fields.
+fn found(tables: Tables, word: Str, more: Str = "") -> List<Text> {
+  page = page_of(tables, "\{\"find\":{json.encode(word)}{more}}")
+  expect page.total == page.results.size and page.incomplete is none
+  page.results.map(summary)
+}
+
+fn summary(form: Form) -> Text {
+  stem = form.pieces.filter(piece => piece.slot == "stem")[0]
+  "{form.word} {form.speaker else stem.name} {form.spelling?.name else "-"}"
+}
+
+test "a word is found without its marks, and shown just as building gives it" {
+  typed = each("zopiref", "ZO-PI-REF", "zo pi ref", "zópirèf", "zopiréf", " ZOPIRE\u{301}F")
+  kind = if normalize(typed) == "zopiréf" { "exact" } else { "loose" }
+  built = ask(example(), `{"id":7,"build":"walk","meanings":["i","past"]}`)
+  expect ask(example(), `{"id":7,"find":"` + typed + `"}`)
+    == built.replace(`"pieces":`, `"match":"` + kind + `","pieces":`)
+  expect found(example(), typed) == ["zopiréf walk {kind}"]
+}
+
+test "a speaker's form is found in place of the generated one" {
+  expect found(example(), "rupiref") == ["rupiréf Speaker A loose"]
+  expect page_of(example(), `{"find":"rupiref"}`).results[0].pieces_source is some(:generated)
+  expect found(example(), "zofarnef") == []
+}
+
+test "analyzing and building forgive nothing, and give no match" {
+  tables = Tables { ..example(), letters: "letter,plain\np,b" }
+  expect page_of(tables, each(`{"analyze":"zopiref"}`, `{"analyze":"zobira"}`)).total == 0
+  request =
+    each(`{"analyze":"zopiréf"}`, `{"analyze":"zumo"}`, `{"build":"eat","meanings":["i","past"]}`)
+  expect ask(tables, request) == ask(example(), request)
+    and not ask(tables, request).contains("match")
+}
+
+test "the rules work on the true sounds" {
+  var tables = example()
+  tables.stems += "hop,pirá,hop,,\n"
+  expect found(tables, "zopiraef") == ["zopiráef hop loose"]
+  expect found(tables, "zopiref") == ["zopiréf walk loose"]
+}
+
+fn with_homonyms() -> Tables {
+  var tables = example()
+  tables.stems += "peer,pir,peer,,\n"
+  tables.forms += "zòpiref,sing,i future,Speaker A,,\nzopiréf,sleep,i future,Speaker B,,\n"
+  tables
+}
+
+test "speakers' forms come first, and then the exact ones" {
+  expect found(with_homonyms(), "zopiréf") == [
+    "zopiréf Speaker B exact",
+    "zòpiref Speaker A loose",
+    "zopiréf walk exact",
+    "zopiref peer loose",
+  ]
+  expect found(with_homonyms(), "zopiref") == [
+    "zòpiref Speaker A loose",
+    "zopiréf Speaker B loose",
+    "zopiref peer exact",
+    "zopiréf walk loose",
+  ]
+
+  last = page_of(with_homonyms(), `{"find":"zopiref","skip":3}`)
+  expect last.results.map(summary) == ["zopiréf walk loose"]
+    and last.total == 4
+    and last.omitted == 0
+}
+
+test "the letters table says what else to forgive" {
+  var tables = example()
+  tables.stems += "cough,ʔo:x,cough,,\n"
+  tables.affixes += "repetition,briefly,ʔ,briefly,\n"
+  expect found(tables, each("zooks", "zobira")) == []
+
+  tables.letters = "letter,plain\nʔ,\n:,\nx,ks\np,b\n"
+  expect found(tables, "zooks") == ["zoʔo:x cough loose", "zoʔo:xʔ cough loose"]
+  expect found(tables, "zobira") == ["zopira walk loose", "zopiraʔ walk loose"]
+  expect found(tables, "zopiraʔ") == ["zopiraʔ walk exact", "zopira walk loose"]
+  expect page_of(tables, `{"analyze":"zobira"}`).total == 0
+}
+
+test "a piece that's all dropped letters still sets off its rules" {
+  var tables = Tables { ..example(), letters: "letter,plain\nʔ," }
+  tables.affixes += "person,we,ʔ,we,\nrepetition,briefly,ʔ,briefly,\n"
+  tables.rules += "a rounds before a stop,a,,o,,ʔ,,\np hardens after a stop,,p,k,ʔ,,,\n"
+  expect found(tables, "kiro") == ["ʔkiroʔ walk loose"]
+}
+
+test "a speaker's word may have dashes and spaces, or nothing else" {
+  var tables = example()
+  tables.forms += "Zu-Mó ra,sing,i future,C,,\n-,sing,you future,D,,\n"
+  expect found(tables, "zumora") == ["Zu-Mó ra C loose"]
+  expect found(tables, "zu-mó ra") == ["Zu-Mó ra C exact"]
+  expect found(tables, "") == ["- D loose"]
+}
+
+test "a request asks for one thing" {
+  request = each(`{"find":"zumo","analyze":"zumo"}`, `{"find":"zumo","build":"eat"}`, `{"find":5}`)
+  expect json.decode<Refusal>(ask(example(), request)).error == :bad_request
+  expect ask(example(), ask(example(), `{"find":"zumo"}`)) == "no reply"
+}
