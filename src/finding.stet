@@ -7,18 +7,21 @@ fn matched(take form: Form, is_exact: Bool) -> Form {
 }
 
 // Returns the forms that speakers gave, with the exact ones first. This takes no search.
-pub fn Lexicon.find_given(self, word: Str) -> List<Form> {
+pub fn Lexicon.find_given(self, word: Str, wanted: Narrowing) -> List<Form> {
   approved = @by_plain.get(@letters.plain(word)) else return []
-  exact = approved.filter(given => given.normal_word == word)
-  loose = approved.filter(given => given.normal_word != word)
+  kept = approved.filter(given => wanted.keeps(given.recipe))
+  exact = kept.filter(given => given.normal_word == word)
+  loose = kept.filter(given => given.normal_word != word)
   (exact + loose).map(given => matched(speaker_form(given), given.normal_word == word))
 }
 
-fn Lexicon.find_generated(self, word: Str) -> List<Form> {
+fn Lexicon.find_generated(self, word: Str, wanted: Narrowing) -> List<Form> {
   plain = @letters.plain(word)
   var forms = List<Form>()
-  for recipe in @loose_index.candidates(@grammar, @letters, plain) {
-    if @generated(recipe) is some(form) and @letters.plain(form.word) == plain {
+  for recipe in @loose_index.candidates(@grammar, @letters, wanted, plain) {
+    if wanted.keeps(recipe)
+        and @generated(recipe) is some(form)
+        and @letters.plain(form.word) == plain {
       is_exact = form.word == word
       forms.push(matched(form, is_exact))
     }
@@ -29,4 +32,6 @@ fn Lexicon.find_generated(self, word: Str) -> List<Form> {
 }
 
 // The word has to be in its normal spelling.
-pub fn Lexicon.find(self, word: Str) -> List<Form> { @find_given(word) + @find_generated(word) }
+pub fn Lexicon.find(self, word: Str, wanted: Narrowing) -> List<Form> {
+  @find_given(word, wanted) + @find_generated(word, wanted)
+}

@@ -2,7 +2,7 @@
 import json
 import ./example { example }
 import ./protocol
-import ./reply { Page, Refusal }
+import ./reply { ErrorCode, Page, Refusal }
 import ./tables { Tables }
 
 fn ask(tables: Tables, request: Str) -> Text {
@@ -81,6 +81,31 @@ test "speakers' forms come first, and then the exact ones" {
     and last.omitted == 0
 }
 
+test "a stem and meanings keep just the results that have them all" {
+  tables = with_homonyms()
+  expect found(tables, "zopiref", `,"meanings":["past"]`)
+    == ["zopiref peer exact", "zopiréf walk loose"]
+  expect found(tables, "zopiref", `,"meanings":["future","I"]`)
+    == ["zòpiref Speaker A loose", "zopiréf Speaker B loose"]
+  expect found(tables, "zopiref", each(`,"stem":"walk"`, `,"stem":" Walk","meanings":["i","i"]`))
+    == ["zopiréf walk loose"]
+  expect found(tables, "zopiref", `,"stem":"sing","meanings":["past"]`) == []
+  expect found(tables, "zopiref", `,"stem":null,"meanings":[]`) == found(tables, "zopiref")
+}
+
+fn error_of(request: Str) -> ErrorCode { json.decode<Refusal>(ask(with_homonyms(), request)).error }
+
+test "the names that narrow are matched as in building" {
+  word = each("zopiref", "nothing")
+  find = `{"find":"` + word + `",`
+  expect error_of(find + each(`"stem":"run"}`, `"stem":"wálk"}`, `"stem":"past"}`, `"stem":""}`))
+    == :unknown_stem
+  expect error_of(
+    find + each(`"meanings":["soon"]}`, `"meanings":["pást"]}`, `"meanings":["walk"]}`)
+  ) == :unknown_meaning
+  expect error_of(find + `"meanings":["past","future"]}`) == :conflicting_meanings
+}
+
 test "the letters table says what else to forgive" {
   var tables = example()
   tables.stems += "cough,ʔo:x,cough,,\n"
@@ -109,8 +134,17 @@ test "a speaker's word may have dashes and spaces, or nothing else" {
   expect found(tables, "") == ["- D loose"]
 }
 
-test "a request asks for one thing" {
-  request = each(`{"find":"zumo","analyze":"zumo"}`, `{"find":"zumo","build":"eat"}`, `{"find":5}`)
-  expect json.decode<Refusal>(ask(example(), request)).error == :bad_request
-  expect ask(example(), ask(example(), `{"find":"zumo"}`)) == "no reply"
+test "a request asks for one thing, and only a find takes a stem" {
+  request = each(
+    `{"find":"zumo","analyze":"zumo"}`,
+    `{"find":"zumo","build":"eat"}`,
+    `{"find":5}`,
+    `{"analyze":"zumo","stem":"eat"}`,
+    `{"build":"eat","stem":"eat","meanings":["i","past"]}`,
+  )
+  expect error_of(request) == :bad_request
+}
+
+test "a find's reply gets no reply, and nor does a stem by itself" {
+  expect ask(example(), each(ask(example(), `{"find":"zumo"}`), `{"stem":"eat"}`)) == "no reply"
 }

@@ -160,22 +160,39 @@ pub fn Grammar.recipe(self, stem: Str, meanings: [Text]) -> Recipe fails BuildEr
     if @is_recipe_for(wanted, stem, meanings) { succeeds and result == wanted }
   }
 
-  stem_place = @places.get(stem) else fail :unknown_stem(stem)
-  if stem_place.slot != @stem_at { fail :unknown_stem(stem) }
+  @narrowing(stem, meanings).choices
+}
 
-  var recipe: Recipe = List.filled(@slots.size, none)
-  recipe[@stem_at] = stem_place.entry
+// What's known of a recipe. A slot with no choice here may hold anything, or nothing.
+pub data Narrowing { choices: List<Size?> }
+
+pub fn Narrowing.allows(self, at: Size, choice: Size?) -> Bool {
+  @choices[at] is none or @choices[at] == choice
+}
+
+pub fn Narrowing.keeps(self, recipe: Recipe) -> Bool {
+  every at, choice in recipe { @allows(at, choice) }
+}
+
+pub fn Grammar.narrowing(self, stem: Str?, meanings: [Text]) -> Narrowing fails BuildError {
+  var choices: List<Size?> = List.filled(@slots.size, none)
+  if stem is some(name) {
+    place = @places.get(name) else fail :unknown_stem(name)
+    if place.slot != @stem_at { fail :unknown_stem(name) }
+    choices[@stem_at] = place.entry
+  }
+
   for meaning in meanings {
     place = @places.get(meaning) else fail :unknown_meaning(meaning)
     if place.slot == @stem_at { fail :unknown_meaning(meaning) }
-    if recipe[place.slot] is some(other) and other != place.entry {
+    if choices[place.slot] is some(other) and other != place.entry {
       fail :conflicting_meanings(@slots[place.slot].entries[other].name, meaning)
     }
 
-    recipe[place.slot] = place.entry
+    choices[place.slot] = place.entry
   }
 
-  recipe
+  Narrowing { choices }
 }
 
 // The piece that's chosen in this slot has the label.

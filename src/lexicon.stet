@@ -4,7 +4,7 @@
 part finding
 
 import json { Json }
-import ./grammar { Breakdown, Grammar, Piece, Recipe, adds_up, is_unsplit }
+import ./grammar { Breakdown, Grammar, Narrowing, Piece, Recipe, adds_up, is_unsplit }
 import ./letters { Letters }
 import ./search
 import ./spelling { normalize }

@@ -54,6 +54,7 @@ fn LooseIndex.search(
   self,
   grammar: Grammar,
   letters: Letters,
+  wanted: Narrowing,
   count: Size,
   plains: Set<Text>,
 ) -> Layers {
@@ -65,8 +66,10 @@ fn LooseIndex.search(
     steps.append(peel_plain(grammar.rules, letters, grammar.slots[last], @slots[last], plain))
   }
 
+  steps.retain(step => wanted.allows(last, step.choice))
+
   // allow(deep-input): It goes one level deep for each row of slots.csv, whatever the word.
-  var layers = @search(grammar, letters, last, Set.of(steps.map(step => step.rest)))
+  var layers = @search(grammar, letters, wanted, last, Set.of(steps.map(step => step.rest)))
   layers.push(steps)
   layers
 }
@@ -121,10 +124,16 @@ fn sounded_recipes(
   trails.recipes(grammar.slots, sounded.layers, Set.of(ends.map(end => end.word)))
 }
 
-pub fn LooseIndex.candidates(self, grammar: Grammar, letters: Letters, plain: Str) -> Set<Recipe> {
+pub fn LooseIndex.candidates(
+  self,
+  grammar: Grammar,
+  letters: Letters,
+  wanted: Narrowing,
+  plain: Str,
+) -> Set<Recipe> {
   plains = Set.of([copy plain])
   var found = Set<Recipe>()
-  var groups: List<Layers> = [@search(grammar, letters, grammar.slots.size, plains)]
+  var groups: List<Layers> = [@search(grammar, letters, wanted, grammar.slots.size, plains)]
 
   // The shapes are settled first, since those of one entry often differ only in their marks.
   while trails.next_settled(grammar.slots, edit groups, plains) is some(layers) {

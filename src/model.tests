@@ -399,6 +399,16 @@ fn Language.misspelled(self, edit rng: random.Rng, word: Str) -> Text {
   }
 }
 
+// Half of the time, a learner knows a few of these names.
+fn known_names(edit rng: random.Rng, names: [Text]) -> List<Text> {
+  if rng.below(2) == 0 { [] } else { names.filter(_ => rng.below(3) == 0) }
+}
+
+fn narrowing_fields(known: [Text]) -> Text {
+  stem = if holds("stem", known) { `,"stem":` + json.encode(stem_of(known)) } else { "" }
+  stem + `,"meanings":` + json.encode(meanings_of(known))
+}
+
 fn rank(form: Form) -> (Bool, Bool, Int) {
   is_generated = form.source is :generated
   (is_generated, form.spelling != :exact, if is_generated { form.pieces.size } else { 0 })
@@ -409,7 +419,8 @@ fn compare_finding_with_model(seed: u64) {
   lexicon = language.tables().lexicon()
   var rng = random.new(seed), words = Set<Text>()
   var built = language.given.map(given => (given.word, language.speaker_form(given)))
-  for names in all_choices() {
+  choices = all_choices()
+  for names in choices {
     regular = language.generate(names) else continue
     words.add(regular.word)
     generated = language.build(names).filter(form => form.source is :generated)
@@ -420,8 +431,11 @@ fn compare_finding_with_model(seed: u64) {
   by_plain = built.group_by(((word, _)) => language.plain(word))
   for word in words {
     sent = language.misspelled(edit rng, word)
-    found = results(lexicon, `"find":` + json.encode(typed(edit rng, sent)))
+    known = known_names(edit rng, choices[rng.below(choices.size)])
+    found =
+      results(lexicon, `"find":` + json.encode(typed(edit rng, sent)) + narrowing_fields(known))
     expected = (by_plain.get(language.plain(sent)) else [])
+      .filter(((_, form)) => known.all(name => form.pieces.any(each => each.name == name)))
       .map(((spelled, form)) => Form {
         ..form,
         spelling: if spelled == sent { :exact } else { :loose },
@@ -477,5 +491,7 @@ test "the loose search offers just the recipes that have a plain spelling" (seed
       .add(grammar.recipe(stem_of(names), meanings_of(names)))
   }
 
-  for plain, expected in recipes { expect index.candidates(grammar, letters, plain) == expected }
+  for plain, expected in recipes {
+    expect index.candidates(grammar, letters, grammar.narrowing(none, []), plain) == expected
+  }
 }

@@ -4,7 +4,7 @@ part promises
 import cores
 import json { Json }
 import tasks
-import ./grammar { BuildError }
+import ./grammar { BuildError, Narrowing }
 import ./lexicon { Form, Lexicon }
 import ./reply { Coverage, ErrorCode, ReplySize }
 import ./spelling { normalize }
@@ -17,6 +17,7 @@ data Request is Json {
   analyze: Text?,
   build: Text?,
   find: Text? = none,
+  stem: Text? = none,  // narrows a `find`
   meanings: List<Text> = [],
   skip: Size = 0,
   max_bytes: ReplySize = 1400,  // one Ethernet or Wi-Fi frame, with room for the headers
@@ -27,6 +28,11 @@ fn Request.normal_meanings(self) -> List<Text> {
     and every at, name in @meanings { result[at] == normalize(name) }
 
   @meanings.map(name => normalize(name))
+}
+
+fn Request.narrowing(self, lexicon: Lexicon) -> Narrowing {
+  stem = @stem.map(name => normalize(name))
+  lexicon.grammar.narrowing(stem, @normal_meanings())
 }
 
 // A generated word is only found under its own spelling. The reason that this always holds is in
@@ -49,9 +55,10 @@ fn look_up(lexicon: Lexicon, request: Request) -> List<Form>? {
     succeeds and result == lexicon.analyze(normalize(word))
   }
 
+  if request.stem is not none and request.find is none { return none }
   match (request.analyze, request.build, request.find) {
     (some(word), none, none) if request.meanings.is_empty() => lexicon.analyze(normalize(word))
-    (none, none, some(word)) if request.meanings.is_empty() => lexicon.find(normalize(word))
+    (none, none, some(word)) => lexicon.find(normalize(word), request.narrowing(lexicon))
     (none, some(stem), none) => {
       forms = lexicon.build(lexicon.grammar.recipe(normalize(stem), request.normal_meanings()))
       if not forms.all(can_be_sent_back) {

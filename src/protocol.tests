@@ -154,6 +154,7 @@ test "any text gets a reply that fits" (text: Text, meanings: List<Text>) {
     Request { id: none, analyze: text, build: none },
     Request { id: none, analyze: none, build: text },
     Request { id: none, analyze: none, build: none, find: text },
+    Request { id: none, analyze: none, build: none, find: "zopiref", stem: text, meanings },
     Request { id: none, analyze: none, build: "walk", meanings },
   )
   expect answer(example().lexicon(), json.encode(request)) is some(sent) and sent.size <= 1400
