@@ -1,5 +1,6 @@
 // These ask as a device does, so they cover the request and the reply too.
 import json
+import sim
 import ./example { example }
 import ./protocol
 import ./reply { ErrorCode, Page, Refusal }
@@ -147,4 +148,53 @@ test "a request asks for one thing, and only a find takes a stem" {
 
 test "a find's reply gets no reply, and nor does a stem by itself" {
   expect ask(example(), each(ask(example(), `{"find":"zumo"}`), `{"stem":"eat"}`)) == "no reply"
+}
+
+// Any of 40 slots can add an á, so a word that ends in 20 a's has 10^11 readings.
+fn alike_slots() -> Tables {
+  Tables {
+    slots: "slot,required\nstem,yes\n" + List.filled_by(40, n => "s{n},no").join("\n"),
+    stems: "stem,form,gloss\nsleep,zub,sleep\nhum,{"ná".repeat(30)},hum",
+    affixes: "slot,meaning,form,gloss\n" + List.filled_by(40, n => "s{n},m{n},á,g").join("\n"),
+    rules: "rule,left,right,becomes",
+    forms: "word,stem,meanings,speaker\nzub{"á".repeat(20)},sleep,m0,Speaker A",
+  }
+}
+
+const costly_word: Text = "zub" + "a".repeat(20)
+
+test "a word stays within the limits however many marks it lacks" {
+  expect found(alike_slots(), "na".repeat(30)) == ["{"ná".repeat(30)} hum loose"]
+  page = page_of(alike_slots(), `{"find":"zubaa"}`)
+  expect page.total == 780 and page.incomplete is none
+}
+
+test "a word with too many readings gets the speakers' forms alone" {
+  set_time_limit(120s)
+  sim.allow_panics(1)
+  page = page_of(alike_slots(), `{"find":"` + costly_word + `"}`)
+  expect page.results.map(summary) == ["zub{"á".repeat(20)} Speaker A loose"]
+  expect page.total == 1 and page.incomplete == true
+}
+
+test "a word with too many readings is refused if the speakers' forms are narrowed away" {
+  set_time_limit(120s)
+  sim.allow_panics(1)
+  refused = ask(alike_slots(), `{"find":"` + costly_word + `","meanings":["m1"]}`)
+  expect json.decode<Refusal>(refused).error == :too_complex
+}
+
+test "readings that are narrowed away don't count toward the limits" {
+  meanings = json.encode(List.filled_by(19, n => "m{n + 1}"))
+  expect found(alike_slots(), costly_word, `,"stem":"hum"`) == []
+  expect page_of(alike_slots(), `{"find":"` + costly_word + `","meanings":` + meanings + "}").total
+    == 21
+}
+
+test "nor do readings that the rules forbid, at the first joins or the last" {
+  var tables = alike_slots()
+  tables.slots += "\nlast,no"
+  tables.affixes += "\nlast,past,ef,past"
+  tables.rules += each("\ná drops,á,á,á", "\ná and e merge,á,e,o")
+  expect found(tables, costly_word + "ef") == []
 }

@@ -10,10 +10,16 @@ import ./lexicon {
 }
 
 spec fn Request.analyzes(self, word: Str) -> Bool {
-  @analyze == word and @build is none and @meanings.is_empty()
+  @analyze == word and @build is none and @find is none and @stem is none and @meanings.is_empty()
 }
 
-spec fn Request.builds(self, stem: Str) -> Bool { @build == stem and @analyze is none }
+spec fn Request.builds(self, stem: Str) -> Bool {
+  @build == stem and @analyze is none and @find is none and @stem is none
+}
+
+spec fn Request.finds(self, word: Str) -> Bool {
+  @find == word and @analyze is none and @build is none
+}
 
 // Some speaker gave the word that the request asks about.
 spec fn Request.analyzes_given_word(self, lexicon: Lexicon) -> Bool {

@@ -100,12 +100,31 @@ fn respond(lexicon: Lexicon, request: Request) -> Text {
   reply.page(request.id, forms, :complete, request.skip, request.max_bytes)
 }
 
-// A word that speakers gave gets a page of their forms, and only other requests are refused.
+// A word that speakers gave gets a page of their forms, as does a `find` that keeps any of theirs.
+// Only other requests are refused.
 spec fn is_response_over_limit(text: Str, lexicon: Lexicon, request: Request) -> Bool {
   if request.analyze is some(word) and request.analyzes_given_word(lexicon) {
     is_page_for(text, request, lexicon.speaker_analyses(normalize(word)), :speakers_only)
+  } else if request.find is some(word)
+      and request.finds(word)
+      and request.narrowing(lexicon) returns wanted
+      and lexicon.find_given(normalize(word), wanted).size > 0 {
+    is_page_for(text, request, lexicon.find_given(normalize(word), wanted), :speakers_only)
   } else {
     reply.is_refusal(text, request.id, :too_complex)
+  }
+}
+
+// Returns the speakers' forms that a search's results would have begun with.
+fn look_up_given(lexicon: Lexicon, request: Request) -> List<Form> {
+  match (request.analyze, request.build, request.find) {
+    (some(word), none, none) if request.meanings.is_empty() and request.stem is none =>
+      lexicon.speaker_analyses(normalize(word))
+    (none, none, some(word)) => {
+      wanted = request.narrowing(lexicon) catch _ { return [] }
+      lexicon.find_given(normalize(word), wanted)
+    }
+    else => []
   }
 }
 
@@ -114,14 +133,12 @@ spec fn is_response_over_limit(text: Str, lexicon: Lexicon, request: Request) ->
 fn respond_over_limit(lexicon: Lexicon, request: Request) -> Text {
   claim is_response_over_limit(result, lexicon, request) and result.size <= request.max_bytes
 
-  if request.analyze is some(word) and request.build is none and request.meanings.is_empty() {
-    forms = lexicon.speaker_analyses(normalize(word))
-    if not forms.is_empty() {
-      return reply.page(request.id, forms, :speakers_only, request.skip, request.max_bytes)
-    }
+  forms = look_up_given(lexicon, request)
+  if forms.is_empty() {
+    return reply.refusal(request.id, :too_complex, "there are too many ways to read this word")
   }
 
-  reply.refusal(request.id, :too_complex, "there are too many ways to read this word")
+  reply.page(request.id, forms, :speakers_only, request.skip, request.max_bytes)
 }
 
 // Returns none for a datagram that doesn't ask for anything. That covers every reply, so a forged

@@ -244,12 +244,17 @@ test "a speaker's word with too many analyses gets their forms alone, however it
     == Page { id: 7, total: 2, omitted: 0, incomplete: true, results: given }
 }
 
-test "a lookup that's over its limits is refused, unless it analyzes a speaker's word" {
+test "a lookup that's over its limits is refused, unless it would list a speaker's word" {
   request = each(
     Request { id: 7, analyze: "zopira", build: none },
     Request { id: 7, analyze: none, build: "eat", meanings: ["i", "past"] },
     Request { id: 7, analyze: "zumo", build: "eat" },
     Request { id: 7, analyze: "zumo", build: none, meanings: ["i"] },
+    Request { id: 7, analyze: "zumo", build: none, stem: "eat" },
+    Request { id: 7, analyze: "zumo", build: none, find: "zumo" },
+    Request { id: 7, analyze: none, build: none, find: "zopiref" },
+    Request { id: 7, analyze: none, build: none, find: "zumo", stem: "walk" },
+    Request { id: 7, analyze: none, build: none, find: "zumo", meanings: ["you"] },
   )
   expect respond_over_limit(example().lexicon(), request)
     .starts_with(`{"id":7,"error":"too_complex"`)
@@ -258,4 +263,23 @@ test "a lookup that's over its limits is refused, unless it analyzes a speaker's
 test "a speaker's word whose analyses can be counted isn't marked as incomplete" {
   page = page_of(alike_slots(), `{"analyze":"zubaa"}`)
   expect page.total == 781 and page.incomplete is none and page.results[0].speaker == "A"
+}
+
+test "a find that's over its limits is a page of the speakers' forms that it keeps, exact ones first" {
+  var tables = example()
+  tables.forms += "zúmo,sing,i past,C\nzùmo,sing,you past,D\n"
+  request = Request {
+    id: 7,
+    analyze: none,
+    build: none,
+    find: "ZÚMO",
+    meanings: ["i"],
+    skip: each(0, 1),
+  }
+
+  page = json.decode<Page>(respond_over_limit(tables.lexicon(), request))
+  expected: List<Text> = ["zúmo exact", "zumo loose"]
+  expect page.results.map(form => "{form.word} {form.spelling?.name else "-"}")
+    == expected[request.skip..]
+  expect page.id == 7 and page.total == 2 and page.omitted == 0 and page.incomplete == true
 }
