@@ -198,3 +198,18 @@ test "nor do readings that the rules forbid, at the first joins or the last" {
   tables.rules += each("\ná drops,á,á,á", "\ná and e merge,á,e,o")
   expect found(tables, costly_word + "ef") == []
 }
+
+// If each slot could put back any vowel, there'd be 6^10 words that this might have come from.
+test "nor do sounds that a dropped letter might have swallowed" {
+  tables = Tables {
+    slots: "slot,required\nstem,yes\n" + List.filled_by(10, n => "s{n},no").join("\n"),
+    stems: "stem,form,gloss\nwalk,pira,walk",
+    affixes: "slot,meaning,form,gloss\n" + List.filled_by(10, n => "s{n},m{n},ʔ,g").join("\n"),
+    rules: "rule,left,right,becomes,before\na vowel drops before a stop,a e i o u,,,ʔ",
+    forms: "word,stem,meanings,speaker",
+    letters: "letter,plain\nʔ,",
+  }
+
+  expect found(tables, "pira") == ["pira walk exact"]
+  expect page_of(tables, `{"find":"pir"}`).total == 1023
+}

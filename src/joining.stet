@@ -140,22 +140,36 @@ pub fn unjoin(rules: [Rule], word: Str, right: Side) -> List<Text> {
   earlier.filter(rest => may_join(rules, rest, right, word))
 }
 
-// Like `undo`, from a word's plain spelling to that of what it was.
-fn Rule.undo_plain(self, letters: Letters, plain: Str, right: Side) -> Text? {
-  tail = try right.sounds.strip_prefix(@change.right)
-  if not @accepts(right, tail) { return none }
-  head = try plain.strip_suffix(letters.plain(@change.becomes + tail))
-  if not allows(@after, sounds => head.ends_with(letters.plain(sounds))) { return none }
-  head + letters.plain(@change.left)
+// What's known of a word: its plain spelling, and perhaps some true sounds that it ends with.
+pub data Clue { plain: Text, ending: Text = "" }
+
+// Returns what's known of the rest of the word, if it can end with these sounds.
+fn Clue.without(self, letters: Letters, sounds: Str) -> Clue? {
+  if not sounds.ends_with(@ending) and not @ending.ends_with(sounds) { return none }
+  plain = try @plain.strip_suffix(letters.plain(sounds))
+  Clue { plain, ending: @ending.strip_suffix(sounds) else "" }
 }
 
-// Like `unjoin`, from a word's plain spelling to those of all that it may have been. A mark that's
-// left out can keep any rule from matching, so no rule hides a later one here.
-pub fn unjoin_plain(rules: [Rule], letters: Letters, plain: Str, right: Side) -> List<Text> {
-  var earlier = List<Text>()
-  if plain.strip_suffix(letters.plain(right.sounds)) is some(rest) { earlier.push(rest) }
+// Like `undo`, from a clue to a word to one for what it was.
+fn Rule.undo_loosely(self, letters: Letters, word: Clue, right: Side) -> Clue? {
+  tail = try right.sounds.strip_prefix(@change.right)
+  if not @accepts(right, tail) { return none }
+  head = try word.without(letters, @change.becomes + tail)
+  if not allows(@after, sounds => head.plain.ends_with(letters.plain(sounds))) { return none }
+
+  // Pieces of dropped letters fit anywhere, so without the ending, each could put back more sounds.
+  // Elsewhere it would only make more clues to follow.
+  ending = if head.plain == word.plain { head.ending + @change.left } else { "" }
+  Clue { plain: head.plain + letters.plain(@change.left), ending }
+}
+
+// Like `unjoin`, with clues in place of words. A mark that's left out can keep any rule from
+// matching, so no rule hides a later one here.
+pub fn unjoin_loosely(rules: [Rule], letters: Letters, word: Clue, right: Side) -> List<Clue> {
+  var earlier = List<Clue>()
+  if word.without(letters, right.sounds) is some(rest) { earlier.push(rest) }
   for rule in rules {
-    if rule.undo_plain(letters, plain, right) is some(rest) { earlier.push_unique(rest) }
+    if rule.undo_loosely(letters, word, right) is some(rest) { earlier.push_unique(rest) }
   }
 
   earlier

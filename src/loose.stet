@@ -26,51 +26,58 @@ pub fn LooseIndex.new(exact: Index, letters: Letters) -> LooseIndex {
   LooseIndex { slots: exact.slots.map(slot => slot.in_plain_spelling(letters)) }
 }
 
-// Like `peel`, but the steps lead from one plain spelling to another.
-fn peel_plain(
+// A step between two clues.
+data Guess { rest: Clue, choice: Size?, shape: Size, word: Clue }
+
+fn Guess.plain_step(self) -> Step {
+  Step { rest: @rest.plain, choice: @choice, shape: @shape, word: @word.plain }
+}
+
+fn peel_loosely(
   rules: [Rule],
   letters: Letters,
   slot: Slot,
   index: SlotIndex,
-  plain: Str,
-) -> List<Step> {
-  var steps = List<Step>()
-  for at in index.shapes_at_end_of(plain) {
+  word: Clue,
+) -> List<Guess> {
+  var guesses = List<Guess>()
+  for at in index.shapes_at_end_of(word.plain) {
     entry = slot.entries[at.entry]
     piece = Side { sounds: entry.shapes[at.shape].form, labels: entry.labels }
-    steps.append(joining.unjoin_plain(rules, letters, plain, piece)
-      .map(rest => Step { rest, choice: at.entry, shape: at.shape, word: plain }))
+    guesses.append(joining.unjoin_loosely(rules, letters, word, piece)
+      .map(rest => Guess { rest, choice: at.entry, shape: at.shape, word }))
   }
 
   if not slot.is_required {
-    steps.push(Step { rest: plain, choice: none, shape: 0, word: plain })
+    guesses.push(Guess { rest: word, choice: none, shape: 0, word })
   }
 
-  steps
+  guesses
 }
 
-// Returns the steps by which the first `count` slots may have made any of the plain spellings.
+// Returns the steps, from one plain spelling to another, by which the first `count` slots may have
+// made any of the words.
 fn LooseIndex.search(
   self,
   grammar: Grammar,
   letters: Letters,
   wanted: Narrowing,
   count: Size,
-  plains: Set<Text>,
+  words: Set<Clue>,
 ) -> Layers {
   if count == 0 { return [] }
 
   last = count - 1
-  var steps = List<Step>()
-  for plain in plains {
-    steps.append(peel_plain(grammar.rules, letters, grammar.slots[last], @slots[last], plain))
+  var guesses = List<Guess>()
+  for word in words {
+    guesses.append(peel_loosely(grammar.rules, letters, grammar.slots[last], @slots[last], word))
   }
 
-  steps.retain(step => wanted.allows(last, step.choice))
+  guesses.retain(guess => wanted.allows(last, guess.choice))
 
   // allow(deep-input): It goes one level deep for each row of slots.csv, whatever the word.
-  var layers = @search(grammar, letters, wanted, last, Set.of(steps.map(step => step.rest)))
-  layers.push(steps)
+  var layers = @search(grammar, letters, wanted, last, Set.of(guesses.map(guess => guess.rest)))
+  layers.push(Set.of(guesses.map(guess => guess.plain_step())).keys())
   layers
 }
 
@@ -132,8 +139,9 @@ pub fn LooseIndex.candidates(
   plain: Str,
 ) -> Set<Recipe> {
   plains = Set.of([copy plain])
+  clues = Set.of([Clue { plain }])
   var found = Set<Recipe>()
-  var groups: List<Layers> = [@search(grammar, letters, wanted, grammar.slots.size, plains)]
+  var groups: List<Layers> = [@search(grammar, letters, wanted, grammar.slots.size, clues)]
 
   // The shapes are settled first, since those of one entry often differ only in their marks.
   while trails.next_settled(grammar.slots, edit groups, plains) is some(layers) {

@@ -6,7 +6,7 @@
 part loose
 
 import ./grammar { Entry, Grammar, Narrowing, Recipe, Slot }
-import ./joining { Rule, Side }
+import ./joining { Clue, Rule, Side }
 import ./trails { Layers, Step }
 
 data ShapeAt { entry: Size, shape: Size }
