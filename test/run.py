@@ -10,6 +10,7 @@ import select
 import socket
 import subprocess
 import time
+import unicodedata
 
 PORT = int(os.environ["PORT"])
 LARGEST_DATAGRAM = 65_507
@@ -17,8 +18,9 @@ HEADERS = {
     "slots": "slot,required",
     "stems": "stem,form,gloss,when,classes",
     "affixes": "slot,meaning,form,gloss,when",
-    "rules": "rule,left,right,becomes,before",
+    "rules": "rule,left,right,becomes,before,left_piece",
     "forms": "word,stem,meanings,speaker",
+    "letters": "letter,plain",
 }
 
 
@@ -68,10 +70,13 @@ class Device:
         return count
 
     def all_analyses(self, word):
+        return self.all_results(analyze=word)
+
+    def all_results(self, **request):
         results = []
         while True:
-            page = self.ask(analyze=word, skip=len(results), max_bytes=LARGEST_DATAGRAM)
-            assert page.get("results"), (word, page)
+            page = self.ask(**request, skip=len(results), max_bytes=LARGEST_DATAGRAM)
+            assert page.get("results") and "incomplete" not in page, (request, page)
             results += page["results"]
             assert len(results) + page["omitted"] == page["total"]
             if page["omitted"] == 0:
@@ -109,10 +114,12 @@ def a_class_uses_a_whole_dictionary():
             [form] = reply["results"]
             assert reply["id"] == n and f"s{n * 100}" in [piece["name"] for piece in form["pieces"]]
             assert form in device.all_analyses(form["word"])
+            assert form | {"match": "exact"} in device.all_results(find=form["word"])
 
         longest = "a" * (LARGEST_DATAGRAM - len('{"analyze": ""}'))
         assert devices[0].ask(analyze=longest) == {"total": 0, "omitted": 0, "results": []}
         assert devices[0].ask(build=longest) == {"error": "unknown_stem"}
+        assert devices[0].ask(find=longest + "aaa") == {"total": 0, "omitted": 0, "results": []}
 
 
 def short_affixes_vary_by_class_and_meaning():
@@ -152,6 +159,57 @@ def short_affixes_vary_by_class_and_meaning():
             meanings = [f"{slot}.{rng.randrange(sizes[slot])}" for slot in slots if slot != "stem"]
             [form] = device.ask(build=f"s{n}", meanings=meanings, max_bytes=4000)["results"]
             assert form in device.all_analyses(form["word"])
+
+
+def a_learner_leaves_out_every_mark():
+    rng = random.Random(1)
+    tones = ["", "\u0301", "\u0300", "\u0302"]
+    vowels = [vowel + tone for vowel in "aeiouv" for tone in tones]
+
+    def sounds(consonants):
+        start, end = (rng.choice(["", rng.choice("aeiouv")]) for _ in range(2))
+        return start + rng.choice("aeiouv").join(rng.choices("bfhkmnprstwzʔ", k=consonants)) + end
+
+    def marked(form):
+        marks = [tone + length for tone in tones for length in ["", "", ":"]]
+        return "".join(c + rng.choice(marks) if c in "aeiouv" else c for c in form)
+
+    def plain(word):
+        letters = unicodedata.normalize("NFD", word)
+        return "".join(c for c in letters if not unicodedata.combining(c) and c not in "ʔ:")
+
+    sizes = {f"prefix{n}": 2 for n in range(7)} | {"person": 70, "stem": 0, "aspect": 5}
+    sizes |= {f"suffix{n}": 5 for n in range(4)} | {"tense": 7, "clitic": 10}
+    required = ["person", "stem", "aspect", "tense"]
+    classes = [f"class{n}" for n in range(28)]
+
+    # An affix's forms differ only in their marks, as do the sounds that a class's rules change.
+    with server(
+        slots=[f"{slot},{'yes' if slot in required else 'no'}" for slot in sizes],
+        stems=[f"s{n},{marked(sounds(2 + n % 3))},gloss,,{classes[n % 28]}" for n in range(10_000)],
+        affixes=[
+            f"{slot},{slot}.{n},{marked(form)},gloss,{when}"
+            for slot in sizes
+            for n in range(sizes[slot])
+            for form in [sounds(rng.choice([0, 1, 1, 2]))]
+            for when in (classes if slot == "aspect" else rng.sample(classes, 2) + [""])
+        ],
+        rules=[f"tone,{v[0]},,{v},,{name}" for v, name in zip(vowels, classes)]
+        + [f"merge,{' '.join(vowels)},{v},{v}" for v in vowels],
+        letters=["ʔ,", ":,"],
+    ):
+        device = Device(0)
+        for n in range(50):
+            slots = [slot for slot in sizes if slot in required or rng.random() < 0.15]
+            meanings = [f"{slot}.{rng.randrange(sizes[slot])}" for slot in slots if slot != "stem"]
+            [form] = device.ask(build=f"s{n}", meanings=meanings, max_bytes=4000)["results"]
+            typed = plain(form["word"])
+            form["match"] = "exact" if typed == form["word"] else "loose"
+
+            page = device.ask(find=typed, max_bytes=LARGEST_DATAGRAM)
+            assert page.get("results") and "incomplete" not in page, (typed, page)
+            assert all(plain(result["word"]) == typed for result in page["results"])
+            assert form in device.all_results(find=typed, stem=f"s{n}", meanings=meanings)
 
 
 # Any of 40 slots can add an a, so a word that ends in 20 of them has 10^11 analyses.
@@ -194,6 +252,11 @@ def a_speaker_is_heard_however_many_readings_there_are():
         page = device.ask(analyze="zubaa")
         assert page["results"][0]["speaker"] == "A"
         assert page["total"] == 781 and "incomplete" not in page
+
+        page = device.ask(find=COSTLY_WORD.replace("a", "á"), meanings=["m1"])
+        assert [(form["speaker"], form["match"]) for form in page["results"]] == [("B", "loose")]
+        assert page["total"] == 1 and page["incomplete"] is True
+        assert device.ask(find=COSTLY_WORD, meanings=["m2"])["error"] == "too_complex"
 
 
 def a_costly_word_from_many_speakers_is_sent_in_pages():
@@ -253,6 +316,7 @@ resource.setrlimit(resource.RLIMIT_NOFILE, (1024, 1024))
 
 a_class_uses_a_whole_dictionary()
 short_affixes_vary_by_class_and_meaning()
+a_learner_leaves_out_every_mark()
 a_costly_word_holds_nobody_up()
 a_speaker_is_heard_however_many_readings_there_are()
 a_costly_word_from_many_speakers_is_sent_in_pages()
