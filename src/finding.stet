@@ -1,13 +1,74 @@
 // Finds forms by their plain spelling, and says of each whether it's spelled as it was typed.
 part of lexicon
 
+// The form as building gives it.
+pub spec fn Form.unmatched(self) -> Form { Form { ..self, spelling: none } }
+
+pub spec fn is_matched(form: Form, is_exact: Bool) -> Bool {
+  if is_exact { form.spelling is some(:exact) } else { form.spelling is some(:loose) }
+}
+
 fn matched(take form: Form, is_exact: Bool) -> Form {
   form.spelling = if is_exact { :exact } else { :loose }
   form
 }
 
-// Returns the forms that speakers gave, with the exact ones first. This takes no search.
+spec fn are_grouped_by_plain(
+  groups: Map<Text, List<Frozen<Approved>>>,
+  approved: [Frozen<Approved>],
+  letters: Letters,
+) -> Bool {
+  every plain: Text {
+    (groups.get(plain) else [])
+      == approved.filter(given => letters.plain_of(given.normal_word) == plain.bytes)
+  }
+}
+
+fn group_by_plain(
+  approved: [Frozen<Approved>],
+  letters: Letters,
+) -> Map<Text, List<Frozen<Approved>>> {
+  claim are_grouped_by_plain(result, approved, letters)
+
+  var groups = Map<Text, List<Frozen<Approved>>>()
+  for at, given in approved {
+    invariant are_grouped_by_plain(groups, approved[..at], letters)
+
+    groups.get_or_insert(letters.plain(given.normal_word), []).push(given)
+  }
+
+  groups
+}
+
+// The speakers' forms that a `find` keeps: the exact ones and then the loose, each in their table's
+// order.
+pub spec fn Lexicon.given_like(self, word: Str, wanted: Narrowing) -> [Frozen<Approved>] {
+  claim every given in result {
+    @approved.has(given)
+      and wanted.keeps(given.recipe)
+      and @letters.plain_of(given.normal_word) == @letters.plain_of(word)
+  }
+
+  claim every given in @approved {
+    if wanted.keeps(given.recipe)
+        and @letters.plain_of(given.normal_word) == @letters.plain_of(word) {
+      result.has(given)
+    }
+  }
+
+  kept = @approved
+    .filter(given => @letters.plain_of(given.normal_word) == @letters.plain_of(word))
+    .filter(given => wanted.keeps(given.recipe))
+  kept.filter(given => given.normal_word == word) + kept.filter(given => given.normal_word != word)
+}
+
+// This takes no search.
 pub fn Lexicon.find_given(self, word: Str, wanted: Narrowing) -> List<Form> {
+  spec alike = @given_like(word, wanted)
+  claim result.size == alike.size and every at, form in result {
+    credits(form, alike[at]) and is_matched(form, alike[at].normal_word == word)
+  }
+
   approved = @by_plain.get(@letters.plain(word)) else return []
   kept = approved.filter(given => wanted.keeps(given.recipe))
   exact = kept.filter(given => given.normal_word == word)
@@ -15,10 +76,55 @@ pub fn Lexicon.find_given(self, word: Str, wanted: Narrowing) -> List<Form> {
   (exact + loose).map(given => matched(speaker_form(given), given.normal_word == word))
 }
 
+// The form is the one that's generated for the recipe, and a `find` for the word has to list it.
+spec fn Lexicon.is_generated_like(
+  self,
+  form: Form,
+  recipe: Recipe,
+  word: Str,
+  wanted: Narrowing,
+) -> Bool {
+  @grammar.is_recipe(recipe)
+    and wanted.keeps(recipe)
+    and @generated(recipe) == form.unmatched()
+    and @letters.plain_of(form.word) == @letters.plain_of(word)
+    and is_matched(form, form.word == word)
+}
+
+pub spec fn are_distinct_and_closest_first(forms: [Form], word: Str) -> Bool {
+  every at, form in forms {
+    every earlier in 0..at {
+      forms[earlier] != form
+        and if (forms[earlier].word == word) == (form.word == word) {
+          forms[earlier].pieces.size <= form.pieces.size
+        } else {
+          forms[earlier].word == word
+        }
+    }
+  }
+}
+
 fn Lexicon.find_generated(self, word: Str, wanted: Narrowing) -> List<Form> {
+  claim every form in result {
+    any recipe: Recipe { @is_generated_like(form, recipe, word, wanted) }
+  }
+
+  claim are_distinct_and_closest_first(result, word)
+
   plain = @letters.plain(word)
   var forms = List<Form>()
-  for recipe in @loose_index.candidates(@grammar, @letters, wanted, plain) {
+  candidates = @loose_index.candidates(@grammar, @letters, wanted, plain)
+  for recipe in candidates {
+    invariant every form in forms {
+      any done in candidates {
+        not _rest.has(done) and @is_generated_like(form, done, word, wanted)
+      }
+    }
+
+    invariant every at, form in forms {
+      every earlier in 0..at { forms[earlier] != form }
+    }
+
     if wanted.keeps(recipe)
         and @generated(recipe) is some(form)
         and @letters.plain(form.word) == plain {
@@ -33,5 +139,78 @@ fn Lexicon.find_generated(self, word: Str, wanted: Narrowing) -> List<Form> {
 
 // The word has to be in its normal spelling.
 pub fn Lexicon.find(self, word: Str, wanted: Narrowing) -> List<Form> {
+  spec alike = @given_like(word, wanted)
+  claim result.size >= alike.size
+  claim every at, form in result {
+    if at < alike.size {
+      credits(form, alike[at]) and is_matched(form, alike[at].normal_word == word)
+    } else {
+      any recipe: Recipe { @is_generated_like(form, recipe, word, wanted) }
+    }
+  }
+
+  claim are_distinct_and_closest_first(result[alike.size..], word)
+  claim every form in result {
+    (is_labeled_generated(form) or any given in @approved { credits(form, given) })
+      and shows_its_word(form)
+      and any recipe: Recipe {
+        @grammar.is_recipe(recipe) and @grammar.are_pieces_of(recipe, form.pieces)
+      }
+  }
+
   @find_given(word, wanted) + @find_generated(word, wanted)
+}
+
+// This is the form's word in its normal spelling.
+pub spec fn Form.has_word(self, word: Str) -> Bool {
+  if @source is :speaker { normalize(@word) == word } else { @word == word }
+}
+
+// The form has this word's plain spelling.
+pub spec fn Form.is_like(self, letters: Letters, word: Str) -> Bool {
+  if @source is :speaker {
+    letters.plain_of(normalize(@word)) == letters.plain_of(word)
+  } else {
+    letters.plain_of(@word) == letters.plain_of(word)
+  }
+}
+
+// A form that's found is one that's built.
+pub proof fn found_form_is_built(
+  lexicon: Lexicon,
+  word: Str,
+  wanted: Narrowing,
+  form: Form,
+  recipe: Recipe,
+) {
+  require lexicon.find(word, wanted).has(form)
+  require lexicon.grammar.is_recipe(recipe), lexicon.grammar.are_pieces_of(recipe, form.pieces)
+  claim wanted.keeps(recipe) and lexicon.build(recipe).has(form.unmatched())
+
+  if form.source is :speaker {
+    prove any given in lexicon.given_like(word, wanted) { credits(form, given) }
+  } else {
+    prove lexicon.generated(recipe) == form.unmatched()
+  }
+}
+
+// A form that's found is like the word, and is exact just if analyzing the word lists it.
+pub proof fn exact_form_is_analyzed(
+  lexicon: Lexicon,
+  word: Str,
+  wanted: Narrowing,
+  form: Form,
+  analyses: [Form],
+) {
+  require lexicon.find(word, wanted).has(form)
+  require analyses == lexicon.analyze(word)
+  claim is_matched(form, analyses.has(form.unmatched()))
+  claim is_matched(form, form.has_word(word))
+  claim form.is_like(lexicon.letters, word)
+
+  if form.source is :speaker {
+    prove any given in lexicon.given_like(word, wanted) {
+      credits(form, given) and is_matched(form, given.normal_word == word)
+    }
+  }
 }

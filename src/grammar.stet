@@ -171,10 +171,23 @@ pub fn Narrowing.allows(self, at: Size, choice: Size?) -> Bool {
 }
 
 pub fn Narrowing.keeps(self, recipe: Recipe) -> Bool {
-  every at, choice in recipe { @allows(at, choice) }
+  recipe.size == @choices.size and every at, choice in recipe { @allows(at, choice) }
+}
+
+// The recipe has the stem, if there is one, and all these meanings. It may have others too.
+pub spec fn Grammar.includes(self, recipe: Recipe, stem: Str?, meanings: [Text]) -> Bool {
+  (if stem is some(name) { @fills(recipe, @stem_at, name) }) and every meaning in meanings {
+    any at in 0..recipe.size { at != @stem_at and @fills(recipe, at, meaning) }
+  }
 }
 
 pub fn Grammar.narrowing(self, stem: Str?, meanings: [Text]) -> Narrowing fails BuildError {
+  claim every recipe: Recipe {
+    if @is_recipe(recipe) {
+      @includes(recipe, stem, meanings) == (succeeds and result.keeps(recipe))
+    }
+  }
+
   var choices: List<Size?> = List.filled(@slots.size, none)
   if stem is some(name) {
     place = @places.get(name) else fail :unknown_stem(name)
@@ -277,6 +290,16 @@ pub spec fn are_named(pieces: [Piece], stem: Str, meanings: [Text]) -> Bool {
     }
 }
 
+// The pieces have the stem, if there is one, and all these meanings. They may have others too.
+pub spec fn have_names(pieces: [Piece], stem: Str?, meanings: [Text]) -> Bool {
+  (if stem is some(name) {
+    any piece in pieces { piece.slot == stem_slot and piece.name == name }
+  })
+    and every meaning in meanings {
+      any piece in pieces { piece.slot != stem_slot and piece.name == meaning }
+    }
+}
+
 pub spec fn has_no_name_twice(pieces: [Piece]) -> Bool {
   every at, piece in pieces {
     every earlier in 0..at { pieces[earlier].name != piece.name }
@@ -343,6 +366,19 @@ pub proof fn pieces_name_their_recipe(
   claim has_no_name_twice(pieces)
   claim any piece in pieces { piece.slot == stem_slot }
   claim every piece in pieces { normalize(piece.name) == piece.name }
+
+  pieces_match_choices(grammar, recipe, pieces)
+}
+
+pub proof fn pieces_have_included_names(
+  grammar: Grammar,
+  recipe: Recipe,
+  pieces: [Piece],
+  stem: Str?,
+  meanings: [Text],
+) {
+  require grammar.is_recipe(recipe), grammar.are_pieces_of(recipe, pieces)
+  claim grammar.includes(recipe, stem, meanings) == have_names(pieces, stem, meanings)
 
   pieces_match_choices(grammar, recipe, pieces)
 }

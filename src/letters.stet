@@ -38,16 +38,43 @@ pub fn parse(rows: [Row]) -> Letters {
   Letters { replacements }
 }
 
-fn Letters.plain_letter(self, c: Char) -> Text {
-  if spelling.is_dash_or_space(c) { return "" }
+fn Letters.plain_letter(self, c: Char) -> Text? {
+  if spelling.is_dash_or_space(c) { return none }
   letter = spelling.without_accents(c)
-  @replacements.get(letter) else letter
+  some(@replacements.get(letter) else letter)
 }
 
-// The word has to be in its normal spelling. Each character is spelled by itself, so a word's plain
-// spelling is that of its parts, side by side.
+spec fn Letters.plain_code(self, code: Int) -> [u8] {
+  if 0 <= code <= 0x10ffff and Char.of(u32(code)) is some(c) and @plain_letter(c) is some(plain) {
+    plain.bytes
+  } else {
+    []
+  }
+}
+
+// A word's plain spelling is that of each of its characters, side by side.
+pub spec fn Letters.plain_of(self, word: [u8]) -> [u8] {
+  opaque
+  utf8_chars(word).flat_map(code => @plain_code(code))
+}
+
+// The word has to be in its normal spelling.
 pub fn Letters.plain(self, word: Str) -> Text {
+  claim result.bytes == @plain_of(word)
+
   var plain = ""
-  for c in word.chars { plain += @plain_letter(c) }
+  for c in word.chars {
+    invariant plain.bytes + @plain_of(_rest) == @plain_of(word)
+
+    if @plain_letter(c) is some(letter) { plain += letter }
+  }
+
   plain
+}
+
+// This is why the search can take pieces off a plain spelling.
+pub proof fn plain_parts_join(letters: Letters, first: Str, second: Str) {
+  claim letters.plain_of(first + second) == letters.plain_of(first) + letters.plain_of(second)
+
+  utf8_chars_join(first, second)
 }

@@ -65,6 +65,7 @@ pub type Lexicon {
   claim every word, group in @by_word {
     group == @approved.filter(given => given.normal_word == word)
   }
+  claim are_grouped_by_plain(@by_plain, @approved, @letters)
 
 // The form is just what this speaker gave, and is labeled as theirs.
 pub spec fn credits(form: Form, given: Approved) -> Bool {
@@ -104,7 +105,7 @@ pub fn Lexicon.new(
     grammar,
     by_recipe: approved.group_by(given => given.recipe),
     by_word: approved.group_by(given => given.normal_word),
-    by_plain: approved.group_by(given => letters.plain(given.normal_word)),
+    by_plain: group_by_plain(approved, letters),
     letters,
     approved: proof_only(approved),
   }
@@ -130,7 +131,7 @@ pub fn Lexicon.build(self, recipe: Recipe) -> List<Form> {
   claim if for_recipe.size > 0 {
     succeeds
       and result.size == for_recipe.size
-      and every at, form in result { credits(form, for_recipe[at]) }
+      and every at, form in result { credits(form, for_recipe[at]) and form.spelling is none }
   } else if succeeds {
     result.size == 1
       and is_labeled_generated(result[0])
@@ -140,7 +141,7 @@ pub fn Lexicon.build(self, recipe: Recipe) -> List<Form> {
   claim if for_recipe.size == 0 and (@grammar.generate(recipe) succeeds) { succeeds }
   claim if succeeds {
     every form in result {
-      @grammar.are_pieces_of(recipe, form.pieces) and shows_its_word(form)
+      @grammar.are_pieces_of(recipe, form.pieces) and shows_its_word(form) and form.spelling is none
     }
   }
 
@@ -156,6 +157,7 @@ fn Lexicon.generated(self, recipe: Recipe) -> Form? {
       and is_labeled_generated(form)
       and @grammar.are_pieces_of(recipe, form.pieces)
       and shows_its_word(form)
+      and form.spelling is none
   }
 
   if @by_recipe.has(recipe) { return none }
@@ -210,7 +212,8 @@ fn Lexicon.generated_analyses(self, word: Str) -> List<Form> {
 // Returns what speakers said of a word that's in its normal spelling. This takes no search.
 pub fn Lexicon.speaker_analyses(self, word: Str) -> List<Form> {
   spec for_word = @approved.filter(given => given.normal_word == word)
-  claim result.size == for_word.size and every at, form in result { credits(form, for_word[at]) }
+  claim result.size == for_word.size
+    and every at, form in result { credits(form, for_word[at]) and form.spelling is none }
 
   approved = @by_word.get(word) else return []
   approved.map(given => speaker_form(given))
@@ -222,7 +225,7 @@ pub fn Lexicon.analyze(self, word: Str) -> List<Form> {
   claim result.size >= for_word.size
   claim every at, form in result {
     if at < for_word.size {
-      credits(form, for_word[at])
+      credits(form, for_word[at]) and form.spelling is none
     } else {
       is_labeled_generated(form) and form.word == word
     }
@@ -240,7 +243,7 @@ pub fn Lexicon.analyze(self, word: Str) -> List<Form> {
     }
   }
 
-  claim every form in result { shows_its_word(form) }
+  claim every form in result { shows_its_word(form) and form.spelling is none }
   claim every form in result {
     any recipe: Recipe {
       @grammar.is_recipe(recipe) and @grammar.are_pieces_of(recipe, form.pieces)

@@ -65,6 +65,8 @@ fn LooseIndex.search(
   count: Size,
   words: Set<Clue>,
 ) -> Layers {
+  claim terminates
+
   if count == 0 { return [] }
 
   last = count - 1

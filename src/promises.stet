@@ -3,10 +3,13 @@
 // finds.
 part of protocol
 
-import ./grammar { Recipe, are_named, has_no_name_twice, pieces_name_their_recipe }
+import ./grammar {
+  Recipe, are_named, has_no_name_twice, have_names, pieces_have_included_names,
+  pieces_name_their_recipe,
+}
 import ./lexicon {
-  analysis_is_built, credits, generated_word_is_recovered, is_labeled_generated, shows_its_word,
-  speaker_form_is_recovered,
+  analysis_is_built, exact_form_is_analyzed, found_form_is_built, is_matched, credits,
+  generated_word_is_recovered, is_labeled_generated, shows_its_word, speaker_form_is_recovered,
 }
 
 spec fn Request.analyzes(self, word: Str) -> Bool {
@@ -182,4 +185,70 @@ pub proof fn analysis_is_true(
     prove build.normal_meanings() == build.meanings
     analysis_is_built(lexicon, normalize(word), form, recipe)
   }
+}
+
+// Rule 8. What I find has the names that I narrowed by, and is just what building its stem and
+// meanings gives. So it's spelled truly, and is never a new word or a replaced one.
+pub proof fn found_word_is_true(
+  lexicon: Lexicon,
+  find: Request,
+  word: Str,
+  form: Form,
+  build: Request,
+  stem: Str,
+  built: List<Form>,
+) {
+  require find.finds(word)
+  require results(lexicon, find).has(form)
+  require build.builds(stem), are_named(form.pieces, stem, build.meanings)
+  require built == results(lexicon, build)
+  claim have_names(form.pieces, find.normal_stem(), find.normal_meanings())
+  claim built.has(form.unmatched())
+
+  wanted = find.narrowing(lexicon)
+  prove lexicon.find(normalize(word), wanted).has(form)
+  prove every recipe: Recipe {
+    if lexicon.grammar.is_recipe(recipe) and lexicon.grammar.are_pieces_of(recipe, form.pieces) {
+      built.has(form.unmatched())
+        and have_names(form.pieces, find.normal_stem(), find.normal_meanings())
+    }
+  } by {
+    pieces_name_their_recipe(lexicon.grammar, recipe, form.pieces, stem, build.meanings)
+    pieces_have_included_names(
+      lexicon.grammar,
+      recipe,
+      form.pieces,
+      find.normal_stem(),
+      find.normal_meanings(),
+    )
+    prove normalize(stem) == stem
+    prove build.normal_meanings() == build.meanings
+    found_form_is_built(lexicon, normalize(word), wanted, form, recipe)
+  }
+}
+
+// Rule 8. What I find has my word's plain spelling. It's called exact if it's spelled as I typed
+// it, which is when analyzing would list it, and otherwise loose.
+pub proof fn match_is_honest(
+  lexicon: Lexicon,
+  find: Request,
+  word: Str,
+  form: Form,
+  analyze: Request,
+  analyses: List<Form>,
+) {
+  require find.finds(word), analyze.analyzes(word)
+  require results(lexicon, find).has(form)
+  require analyses == results(lexicon, analyze)
+  claim is_matched(form, form.has_word(normalize(word)))
+  claim is_matched(form, analyses.has(form.unmatched()))
+  claim form.is_like(lexicon.letters, normalize(word))
+
+  exact_form_is_analyzed(lexicon, normalize(word), find.narrowing(lexicon), form, analyses)
+}
+
+// Building and analyzing say nothing of a match.
+pub proof fn only_find_has_a_match(lexicon: Lexicon, request: Request, form: Form) {
+  require request.find is none, results(lexicon, request).has(form)
+  claim form.spelling is none
 }

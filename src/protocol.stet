@@ -30,8 +30,10 @@ fn Request.normal_meanings(self) -> List<Text> {
   @meanings.map(name => normalize(name))
 }
 
+fn Request.normal_stem(self) -> Text? { normalize(try @stem) }
+
 fn Request.narrowing(self, lexicon: Lexicon) -> Narrowing {
-  stem = @stem.map(name => normalize(name))
+  stem = @normal_stem()
   lexicon.grammar.narrowing(stem, @normal_meanings())
 }
 
@@ -53,6 +55,13 @@ table code_of(reason: BuildError) -> ErrorCode {
 fn look_up(lexicon: Lexicon, request: Request) -> List<Form>? {
   claim if request.analyze is some(word) and request.analyzes(word) {
     succeeds and result == lexicon.analyze(normalize(word))
+  }
+
+  claim if request.find is some(word) and request.finds(word) {
+    succeeds == (request.narrowing(lexicon) succeeds)
+      and if succeeds {
+        result == lexicon.find(normalize(word), request.narrowing(lexicon))
+      }
   }
 
   if request.stem is not none and request.find is none { return none }

@@ -277,6 +277,17 @@ fn all_recipes(layers: Layers) -> Found {
   found
 }
 
+fn add_found(edit recipes: Set<Recipe>, found: Found) {
+  claim every recipe in old recipes { recipes.has(recipe) }
+  claim every word: Text {
+    every recipe: Recipe {
+      if is_found(found, word, recipe) { recipes.has(recipe) }
+    }
+  }
+
+  for _, more in found { recipes.add_all(more) }
+}
+
 // The trail makes one of the words from the recipe, in the shapes that its labels call for.
 spec fn is_true_trail(slots: [Slot], trail: [Step], recipe: [Size?], words: Set<Text>) -> Bool {
   makes_one_of(trail, words) and any labels: List<Text> {
@@ -335,9 +346,31 @@ fn refine(slots: [Slot], layers: Layers) -> List<Layers>? {
   split(slots, layers, try known.undecided(slots, layers))
 }
 
+spec fn is_waiting(groups: [Layers], trail: [Step]) -> Bool {
+  any group in groups { holds(group, trail) }
+}
+
 // Takes out a group in which every trail's shapes suit it. Returns none once there are no more.
 pub fn next_settled(slots: [Slot], edit groups: List<Layers>, words: Set<Text>) -> Layers? {
+  claim every trail: List<Step> {
+    every recipe: Recipe {
+      if is_true_trail(slots, trail, recipe, words) and is_waiting(old groups, trail) {
+        is_waiting(groups, trail) or result is some(layers) and holds(layers, trail)
+      }
+    }
+  }
+
+  claim if result is none { groups.is_empty() }
+
   while groups.pop() is some(group) {
+    invariant every trail: List<Step> {
+      every recipe: Recipe {
+        if is_true_trail(slots, trail, recipe, words) and is_waiting(old groups, trail) {
+          is_waiting(groups, trail)
+        }
+      }
+    }
+
     layers = connected(group, words)
     groups.append(refine(slots, layers) else return layers)
   }
@@ -362,12 +395,12 @@ pub fn recipes(slots: [Slot], all: Layers, words: Set<Text>) -> Set<Recipe> {
     invariant every trail: List<Step> {
       every recipe: Recipe {
         if holds(all, trail) and is_true_trail(slots, trail, recipe, words) {
-          found.has(recipe) or any waiting in groups { holds(waiting, trail) }
+          found.has(recipe) or is_waiting(groups, trail)
         }
       }
     }
 
-    for _, more in all_recipes(layers) { found.add_all(more) }
+    add_found(edit found, all_recipes(layers))
   }
 
   found
