@@ -109,6 +109,15 @@ fn Lexicon.find_generated(self, word: Str, wanted: Narrowing) -> List<Form> {
     any recipe: Recipe { @is_generated_like(form, recipe, word, wanted) }
   }
 
+  claim every recipe: Recipe {
+    if @grammar.is_recipe(recipe)
+        and wanted.keeps(recipe)
+        and @generated(recipe) is some(form)
+        and form.is_like(@letters, word) {
+      result.has(matched(form, form.word == word))
+    }
+  }
+
   claim are_distinct_and_closest_first(result, word)
 
   plain = @letters.plain(word)
@@ -118,6 +127,16 @@ fn Lexicon.find_generated(self, word: Str, wanted: Narrowing) -> List<Form> {
     invariant every form in forms {
       any done in candidates {
         not _rest.has(done) and @is_generated_like(form, done, word, wanted)
+      }
+    }
+
+    invariant every done in candidates {
+      if not _rest.has(done)
+          and @grammar.is_recipe(done)
+          and wanted.keeps(done)
+          and @generated(done) is some(form)
+          and form.is_like(@letters, word) {
+        forms.has(matched(form, form.word == word))
       }
     }
 
@@ -146,6 +165,15 @@ pub fn Lexicon.find(self, word: Str, wanted: Narrowing) -> List<Form> {
       credits(form, alike[at]) and is_matched(form, alike[at].normal_word == word)
     } else {
       any recipe: Recipe { @is_generated_like(form, recipe, word, wanted) }
+    }
+  }
+
+  claim every recipe: Recipe {
+    if @grammar.is_recipe(recipe)
+        and wanted.keeps(recipe)
+        and @generated(recipe) is some(form)
+        and form.is_like(@letters, word) {
+      result.has(matched(form, form.word == word))
     }
   }
 
@@ -212,5 +240,28 @@ pub proof fn exact_form_is_analyzed(
     prove any given in lexicon.given_like(word, wanted) {
       credits(form, given) and is_matched(form, given.normal_word == word)
     }
+  }
+}
+
+// A form that's built is found by any word that it's like, unless it's narrowed away.
+pub proof fn built_form_is_found(
+  lexicon: Lexicon,
+  recipe: Recipe,
+  form: Form,
+  word: Str,
+  wanted: Narrowing,
+  forms: [Form],
+) {
+  require lexicon.grammar.is_recipe(recipe),
+    wanted.keeps(recipe),
+    form.is_like(lexicon.letters, word)
+  require lexicon.build(recipe).has(form) catch _ { false }
+  require forms == lexicon.find(word, wanted)
+  claim any found in forms { found.unmatched() == form }
+
+  if form.source is :speaker {
+    spec for_recipe = lexicon.approved.filter(given => given.recipe == recipe)
+    prove any given in for_recipe { credits(form, given) }
+    prove any given in lexicon.given_like(word, wanted) { credits(form, given) }
   }
 }

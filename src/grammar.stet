@@ -447,6 +447,50 @@ pub spec fn Grammar.may_spell(self, recipe: [Size?], word: Str) -> Bool {
   }
 }
 
+// A word so far, with the labels of its last piece that wasn't silent.
+pub data Start { word: Text, labels: List<Text> }
+
+// Like `extends`, but exact, since it knows which piece is on the left.
+pub spec fn Slot.turns(
+  self,
+  rules: [Rule],
+  earlier: Start,
+  choice: Size?,
+  shape_at: Int,
+  start: Start,
+) -> Bool {
+  chosen = choice else return not @is_required and shape_at == 0 and earlier == start
+  @entries.get(chosen) is some(entry)
+    and entry.shapes.get(shape_at) is some(shape)
+    and joining.joins_exactly(
+      rules,
+      Side { sounds: earlier.word, labels: earlier.labels },
+      Side { sounds: shape.form, labels: entry.labels },
+      start.word,
+    )
+    and if shape.form == "" { start.labels == earlier.labels } else { start.labels == entry.labels }
+}
+
+// Like `may_begin`, but exact.
+pub spec fn Grammar.begins(self, choices: [Size?], labels: [Text], start: Start) -> Bool {
+  if choices.size == 0 { return start.word == "" and start.labels.size == 0 }
+  last = choices.size - 1
+  last < @slots.size and any earlier: Start {
+    @begins(choices[..last], labels, earlier) and any shape_at: Size {
+      @slots[last].turns(@rules, earlier, choices[last], shape_at, start)
+        and @slots[last].uses_shape(choices[last], shape_at, labels)
+    }
+  }
+}
+
+// Like `may_spell`, but exact. The loose search finds all that this is true of.
+pub spec fn Grammar.spells(self, recipe: [Size?], word: Str) -> Bool {
+  any labels: List<Text> {
+    are_labels_of(@slots, recipe, labels)
+      and any start: Start { start.word == word and @begins(recipe, labels, start) }
+  }
+}
+
 spec fn Slot.offers(self, choice: Size?, form: Str, labels: [Text]) -> Bool {
   chosen = choice else return not @is_required
   @entries.get(chosen) is some(entry)
@@ -460,6 +504,7 @@ pub fn Grammar.assemble(self, recipe: Recipe, forms: [Text]) -> Breakdown {
         and forms.size == @slots.size
         and (every at, slot in @slots { slot.offers(recipe[at], forms[at], labels) }) {
       @may_begin(recipe, labels, result.word)
+        and any start: Start { start.word == result.word and @begins(recipe, labels, start) }
     }
   }
 
@@ -468,6 +513,14 @@ pub fn Grammar.assemble(self, recipe: Recipe, forms: [Text]) -> Breakdown {
 
   var word = "", pieces = List<Piece>(), left_labels = List<Text>()
   for at, slot in @slots {
+    invariant every labels: List<Text> {
+      if recipe.size == @slots.size
+          and forms.size == @slots.size
+          and (every each, other in @slots { other.offers(recipe[each], forms[each], labels) }) {
+        @begins(recipe[..at], labels, Start { word, labels: left_labels })
+      }
+    }
+
     entry = slot.entries[recipe[at] else continue]
     form = forms[at]
     left = Side { sounds: word, labels: left_labels }
@@ -492,6 +545,7 @@ pub fn Grammar.generate(self, recipe: Recipe) -> Breakdown fails BuildError {
   claim succeeds == every at, slot in @slots { slot.has_form(recipe[at], @labels(recipe)) }
   claim if succeeds {
     @may_spell(recipe, result.word)
+      and @spells(recipe, result.word)
       and adds_up(result.pieces, result.word)
       and @are_pieces_of(recipe, result.pieces)
   }

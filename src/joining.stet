@@ -1,6 +1,6 @@
 // The sound changes that happen where two pieces meet. A word is joined from left to right, and
 // each join applies the first rule that matches, if any does.
-import ./letters { Letters }
+import ./letters { Letters, plain_keeps_ending, plain_parts_join }
 import ./spelling
 
 // When the word so far ends with `left` and the next piece begins with `right`, the two together
@@ -87,9 +87,33 @@ pub spec fn joins(rules: [Rule], rest: Str, right: Side, word: Str) -> Bool {
   joins(rules[1..], rest, right, word)
 }
 
+// The word is made with no change, or with that of any rule that matches.
+pub spec fn joins_by_some(rules: [Rule], rest: Str, right: Side, word: Str) -> Bool {
+  word == rest + right.sounds or any rule in rules {
+    rule.matches(rest, right) and rule.change.makes(rest, right.sounds, word)
+  }
+}
+
+// Like `joins`, where the piece on the left is known, so that there's only one such word.
+pub spec fn joins_exactly(rules: [Rule], left: Side, right: Side, word: Str) -> Bool {
+  claim if result { joins_by_some(rules, left.sounds, right, word) }
+
+  rule = rules.first() else return word == left.sounds + right.sounds
+  if rule.matches(left.sounds, right)
+      and allows(rule.left_labels, label => left.labels.has(label)) {
+    return rule.change.makes(left.sounds, right.sounds, word)
+  }
+
+  joins_exactly(rules[1..], left, right, word)
+}
+
 // A silent piece changes nothing, so the pieces on either side of it meet.
 pub fn join(rules: [Rule], left: Side, right: Side) -> Joined {
   claim joins(rules, left.sounds, right, result.word)
+  claim every word: Text {
+    joins_exactly(rules, left, right, word) == (word == result.word)
+  }
+
   claim if result.change is some(change) {
     change.makes(left.sounds, right.sounds, result.word)
   } else {
@@ -143,32 +167,97 @@ pub fn unjoin(rules: [Rule], word: Str, right: Side) -> List<Text> {
 // What's known of a word: its plain spelling, and perhaps some true sounds that it ends with.
 pub data Clue { plain: Text, ending: Text = "" }
 
+pub spec fn Clue.fits(self, letters: Letters, word: Str) -> Bool {
+  @plain.bytes == letters.plain_of(word) and word.ends_with(@ending)
+}
+
+fn Clue.may_end_with(self, letters: Letters, sounds: Str) -> Bool {
+  claim every word: Text {
+    if @fits(letters, word) and word.ends_with(sounds) { result }
+  } by {
+    plain_keeps_ending(letters, word, sounds)
+  }
+
+  @plain.ends_with(letters.plain(sounds))
+}
+
 // Returns what's known of the rest of the word, if it can end with these sounds.
 fn Clue.without(self, letters: Letters, sounds: Str) -> Clue? {
+  claim every word: Text {
+    every rest: Text {
+      if @fits(letters, word) and word == rest + sounds {
+        result is some(clue) and clue.fits(letters, rest)
+      }
+    }
+  }
+
   if not sounds.ends_with(@ending) and not @ending.ends_with(sounds) { return none }
-  plain = try @plain.strip_suffix(letters.plain(sounds))
+  plain_sounds = letters.plain(sounds)
+  prove every rest: Text {
+    if @plain.bytes == letters.plain_of(rest + sounds) {
+      @plain.bytes == letters.plain_of(rest) + plain_sounds.bytes
+    }
+  } by {
+    plain_parts_join(letters, rest, sounds)
+  }
+
+  prove if @plain.ends_with(plain_sounds) { @plain.is_boundary(@plain.size - plain_sounds.size) }
+  plain = try @plain.strip_suffix(plain_sounds)
   Clue { plain, ending: @ending.strip_suffix(sounds) else "" }
 }
 
 // Like `undo`, from a clue to a word to one for what it was.
 fn Rule.undo_loosely(self, letters: Letters, word: Clue, right: Side) -> Clue? {
+  claim every made: Text {
+    every rest: Text {
+      if word.fits(letters, made)
+          and @matches(rest, right)
+          and @change.makes(rest, right.sounds, made) {
+        result is some(clue) and clue.fits(letters, rest)
+      }
+    }
+  }
+
   tail = try right.sounds.strip_prefix(@change.right)
   if not @accepts(right, tail) { return none }
   head = try word.without(letters, @change.becomes + tail)
-  if not allows(@after, sounds => head.plain.ends_with(letters.plain(sounds))) { return none }
+  if not allows(@after, sounds => head.may_end_with(letters, sounds)) { return none }
 
   // Pieces of dropped letters fit anywhere, so without the ending, each could put back more sounds.
   // Elsewhere it would only make more clues to follow.
   ending = if head.plain == word.plain { head.ending + @change.left } else { "" }
+  prove every start: Text {
+    letters.plain_of(start + @change.left)
+      == letters.plain_of(start) + letters.plain_of(@change.left)
+  } by {
+    plain_parts_join(letters, start, @change.left)
+  }
+
   Clue { plain: head.plain + letters.plain(@change.left), ending }
 }
 
 // Like `unjoin`, with clues in place of words. A mark that's left out can keep any rule from
 // matching, so no rule hides a later one here.
 pub fn unjoin_loosely(rules: [Rule], letters: Letters, word: Clue, right: Side) -> List<Clue> {
+  claim every made: Text {
+    every rest: Text {
+      if word.fits(letters, made) and joins_by_some(rules, rest, right, made) {
+        any clue in result { clue.fits(letters, rest) }
+      }
+    }
+  }
+
   var earlier = List<Clue>()
   if word.without(letters, right.sounds) is some(rest) { earlier.push(rest) }
-  for rule in rules {
+  for at, rule in rules {
+    invariant every made: Text {
+      every rest: Text {
+        if word.fits(letters, made) and joins_by_some(rules[..at], rest, right, made) {
+          any clue in earlier { clue.fits(letters, rest) }
+        }
+      }
+    }
+
     if rule.undo_loosely(letters, word, right) is some(rest) { earlier.push_unique(rest) }
   }
 

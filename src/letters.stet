@@ -78,3 +78,10 @@ pub proof fn plain_parts_join(letters: Letters, first: Str, second: Str) {
 
   utf8_chars_join(first, second)
 }
+
+pub proof fn plain_keeps_ending(letters: Letters, word: Str, ending: Str) {
+  require word.ends_with(ending)
+  claim letters.plain_of(word).ends_with(letters.plain_of(ending))
+
+  plain_parts_join(letters, word[..word.size - ending.size], ending)
+}

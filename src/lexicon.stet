@@ -55,6 +55,7 @@ pub type Lexicon {
   pub readonly approved: ProofOnly<List<Frozen<Approved>>>,
 }
   claim @index.covers(@grammar)
+  claim @loose_index.covers(@grammar, @letters)
   claim every given in @approved { given.is_sound(@grammar) }
   claim every given in @approved {
     @by_recipe.has(given.recipe) and @by_word.has(given.normal_word)
@@ -154,6 +155,7 @@ fn Lexicon.generated(self, recipe: Recipe) -> Form? {
   require @grammar.is_recipe(recipe)
   claim if result is some(form) {
     @grammar.may_spell(recipe, form.word)
+      and @grammar.spells(recipe, form.word)
       and is_labeled_generated(form)
       and @grammar.are_pieces_of(recipe, form.pieces)
       and shows_its_word(form)

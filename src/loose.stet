@@ -6,14 +6,54 @@
 // wrong guess where it's made, before it can multiply with those in later slots.
 part of search
 
-import ./letters { Letters }
+import ./letters { Letters, plain_keeps_ending }
+import ./trails { follows, holds, is_trail, is_waiting, leads }
 
 // Each slot's shapes, by the plain spelling of the ending that each is sure to leave.
 pub type LooseIndex { slots: List<SlotIndex> }
 
+// The shape is listed under the plain spelling of this ending.
+spec fn SlotIndex.lists_under(self, letters: Letters, at: ShapeAt, ending: Str) -> Bool {
+  any plain, shapes in @by_ending {
+    shapes.has(at) and plain.size <= @longest_ending and plain.bytes == letters.plain_of(ending)
+  }
+}
+
+spec fn SlotIndex.covers_loosely(self, rules: [Rule], letters: Letters, entries: [Entry]) -> Bool {
+  every at: ShapeAt {
+    if at.entry < entries.size and at.shape < entries[at.entry].shapes.size {
+      any ending: Text {
+        @lists_under(letters, at, ending)
+          and joining.is_kept(rules, entries[at.entry].shapes[at.shape].form, ending)
+      }
+    }
+  }
+}
+
+// The index lists each of the grammar's shapes.
+pub spec fn LooseIndex.covers(self, grammar: Grammar, letters: Letters) -> Bool {
+  @slots.size == grammar.slots.size and every at, slot in grammar.slots {
+    @slots[at].covers_loosely(grammar.rules, letters, slot.entries)
+  }
+}
+
+spec fn SlotIndex.respells(self, exact: SlotIndex, letters: Letters) -> Bool {
+  every ending, shapes in exact.by_ending {
+    every at in shapes { @lists_under(letters, at, ending) }
+  }
+}
+
 fn SlotIndex.in_plain_spelling(self, letters: Letters) -> SlotIndex {
+  claim result.respells(self, letters)
+
   var index = SlotIndex {}
   for ending, shapes in @by_ending {
+    invariant every done, listed in @by_ending {
+      if not _rest.has(done) {
+        every at in listed { index.lists_under(letters, at, done) }
+      }
+    }
+
     plain = letters.plain(ending)
     index.by_ending.get_or_insert(plain, []).extend(shapes)
     index.longest_ending = max(index.longest_ending, plain.size)
@@ -23,7 +63,14 @@ fn SlotIndex.in_plain_spelling(self, letters: Letters) -> SlotIndex {
 }
 
 pub fn LooseIndex.new(exact: Index, letters: Letters) -> LooseIndex {
+  claim result.respells(exact, letters)
+
   LooseIndex { slots: exact.slots.map(slot => slot.in_plain_spelling(letters)) }
+}
+
+pub spec fn LooseIndex.respells(self, exact: Index, letters: Letters) -> Bool {
+  @slots.size == exact.slots.size
+    and every at, slot in @slots { slot.respells(exact.slots[at], letters) }
 }
 
 // A step between two clues.
@@ -33,6 +80,51 @@ fn Guess.plain_step(self) -> Step {
   Step { rest: @rest.plain, choice: @choice, shape: @shape, word: @word.plain }
 }
 
+// A step in true sounds.
+data Turn { earlier: Start, choice: Size?, shape: Size, start: Start }
+
+spec fn Turn.is_taken(self, rules: [Rule], slot: Slot) -> Bool {
+  slot.turns(rules, @earlier, @choice, @shape, @start)
+}
+
+spec fn Guess.fits(self, letters: Letters, turn: Turn) -> Bool {
+  @choice == turn.choice and @shape == turn.shape and @rest.fits(letters, turn.earlier.word)
+}
+
+proof fn shape_is_listed(
+  rules: [Rule],
+  letters: Letters,
+  slot: Slot,
+  index: SlotIndex,
+  turn: Turn,
+) {
+  require index.covers_loosely(rules, letters, slot.entries), turn.is_taken(rules, slot)
+  claim if turn.choice is some(chosen) {
+    any plain, shapes in index.by_ending {
+      shapes.has(ShapeAt { entry: chosen, shape: turn.shape })
+        and plain.size <= index.longest_ending
+        and letters.plain_of(turn.start.word).ends_with(plain)
+    }
+  }
+
+  if turn.choice is some(chosen) {
+    form = slot.entries[chosen].shapes[turn.shape].form
+    prove any ending: Text {
+      index.lists_under(letters, ShapeAt { entry: chosen, shape: turn.shape }, ending)
+        and joining.is_kept(rules, form, ending)
+    }
+
+    prove every ending: Text {
+      if joining.is_kept(rules, form, ending) {
+        letters.plain_of(turn.start.word).ends_with(letters.plain_of(ending))
+      }
+    } by {
+      prove turn.start.word.ends_with(ending)
+      plain_keeps_ending(letters, turn.start.word, ending)
+    }
+  }
+}
+
 fn peel_loosely(
   rules: [Rule],
   letters: Letters,
@@ -40,12 +132,40 @@ fn peel_loosely(
   index: SlotIndex,
   word: Clue,
 ) -> List<Guess> {
+  proved require index.covers_loosely(rules, letters, slot.entries)
+  claim every turn: Turn {
+    if turn.is_taken(rules, slot) and word.fits(letters, turn.start.word) {
+      any guess in result { guess.word == word and guess.fits(letters, turn) }
+    }
+  }
+
+  shapes = index.shapes_at_end_of(word.plain)
   var guesses = List<Guess>()
-  for at in index.shapes_at_end_of(word.plain) {
+  for done, at in shapes {
+    invariant every turn: Turn {
+      if turn.is_taken(rules, slot)
+          and word.fits(letters, turn.start.word)
+          and turn.choice is some(chosen)
+          and shapes[..done].has(ShapeAt { entry: chosen, shape: turn.shape }) {
+        any guess in guesses { guess.word == word and guess.fits(letters, turn) }
+      }
+    }
+
     entry = slot.entries[at.entry]
     piece = Side { sounds: entry.shapes[at.shape].form, labels: entry.labels }
     guesses.append(joining.unjoin_loosely(rules, letters, word, piece)
       .map(rest => Guess { rest, choice: at.entry, shape: at.shape, word }))
+  }
+
+  // The index left out no shape that could end the word.
+  prove every turn: Turn {
+    if turn.is_taken(rules, slot)
+        and word.fits(letters, turn.start.word)
+        and turn.choice is some(chosen) {
+      shapes.has(ShapeAt { entry: chosen, shape: turn.shape })
+    }
+  } by {
+    shape_is_listed(rules, letters, slot, index, turn)
   }
 
   if not slot.is_required {
@@ -53,6 +173,77 @@ fn peel_loosely(
   }
 
   guesses
+}
+
+// True sounds can follow the trail of plain spellings, and make the start.
+spec fn sounds_out(grammar: Grammar, letters: Letters, trail: [Step], start: Start) -> Bool {
+  step = trail.last() else return start.word == "" and start.labels.size == 0
+  last = trail.size - 1
+  last < grammar.slots.size
+    and step.word.bytes == letters.plain_of(start.word)
+    and any earlier: Start {
+      sounds_out(grammar, letters, trail[..last], earlier)
+        and grammar.slots[last].turns(grammar.rules, earlier, step.choice, step.shape, start)
+    }
+}
+
+// Choices for the first slots, the labels of the whole word, and the start that they make.
+data Reading { choices: Recipe, labels: List<Text>, start: Start }
+
+// The trail makes the reading's choices, and is in the layers.
+spec fn Reading.has_trail(
+  self,
+  grammar: Grammar,
+  letters: Letters,
+  trail: [Step],
+  plain: Str,
+) -> Bool {
+  is_trail(trail, plain)
+    and follows(grammar.slots, trail, @choices, @labels)
+    and sounds_out(grammar, letters, trail, @start)
+}
+
+spec fn Reading.is_in(
+  self,
+  grammar: Grammar,
+  letters: Letters,
+  layers: [List<Step>],
+  plain: Str,
+) -> Bool {
+  any trail: List<Step> {
+    holds(layers, trail) and @has_trail(grammar, letters, trail, plain)
+  }
+}
+
+spec fn Reading.is_wanted(self, grammar: Grammar, wanted: Narrowing) -> Bool {
+  grammar.begins(@choices, @labels, @start)
+    and every at, choice in @choices { at < wanted.choices.size and wanted.allows(at, choice) }
+}
+
+proof fn reading_goes_further(
+  grammar: Grammar,
+  letters: Letters,
+  layers: [List<Step>],
+  steps: List<Step>,
+  step: Step,
+  earlier: Reading,
+  reading: Reading,
+) {
+  require layers.size < grammar.slots.size, earlier.is_in(grammar, letters, layers, step.rest)
+  require reading.choices == earlier.choices + [step.choice], reading.labels == earlier.labels
+  require steps.has(step), step.word.bytes == letters.plain_of(reading.start.word)
+  require grammar.slots[layers.size].uses_shape(step.choice, step.shape, reading.labels)
+  require grammar.slots[layers.size].turns(
+    grammar.rules, earlier.start, step.choice, step.shape, reading.start,
+  )
+  claim reading.is_in(grammar, letters, layers + [steps], step.word)
+
+  prove every trail: List<Step> {
+    if holds(layers, trail) and earlier.has_trail(grammar, letters, trail, step.rest) {
+      holds(layers + [steps], trail + [step])
+        and reading.has_trail(grammar, letters, trail + [step], step.word)
+    }
+  }
 }
 
 // Returns the steps, from one plain spelling to another, by which the first `count` slots may have
@@ -65,33 +256,95 @@ fn LooseIndex.search(
   count: Size,
   words: Set<Clue>,
 ) -> Layers {
+  proved require @covers(grammar, letters), count <= grammar.slots.size
   claim terminates
+  claim result.size == count
+  claim every word in words {
+    every reading: Reading {
+      if reading.choices.size == count
+          and reading.is_wanted(grammar, wanted)
+          and word.fits(letters, reading.start.word) {
+        reading.is_in(grammar, letters, result, word.plain)
+      }
+    }
+  }
 
-  if count == 0 { return [] }
+  if count == 0 {
+    prove letters.plain_of("").size == 0
+    prove every reading: Reading {
+      if reading.choices.size == 0 and reading.is_wanted(grammar, wanted) {
+        holds([], []) and reading.has_trail(grammar, letters, [], "")
+      }
+    }
+
+    return []
+  }
 
   last = count - 1
   var guesses = List<Guess>()
+  slot = grammar.slots[last]
   for word in words {
-    guesses.append(peel_loosely(grammar.rules, letters, grammar.slots[last], @slots[last], word))
+    invariant every done in words {
+      every turn: Turn {
+        if not _rest.has(done)
+            and turn.is_taken(grammar.rules, slot)
+            and done.fits(letters, turn.start.word) {
+          any guess in guesses { guess.word == done and guess.fits(letters, turn) }
+        }
+      }
+    }
+
+    guesses.append(peel_loosely(grammar.rules, letters, slot, @slots[last], word))
   }
 
   guesses.retain(guess => wanted.allows(last, guess.choice))
 
   // allow(deep-input): It goes one level deep for each row of slots.csv, whatever the word.
   var layers = @search(grammar, letters, wanted, last, Set.of(guesses.map(guess => guess.rest)))
-  layers.push(Set.of(guesses.map(guess => guess.plain_step())).keys())
+  steps = Set.of(guesses.map(guess => guess.plain_step())).keys()
+  prove every word in words {
+    every reading: Reading {
+      every earlier: Start {
+        every shape: Size {
+          if reading.choices.size == count
+              and reading.is_wanted(grammar, wanted)
+              and word.fits(letters, reading.start.word)
+              and grammar.begins(reading.choices[..last], reading.labels, earlier)
+              and slot.turns(grammar.rules, earlier, reading.choices[last], shape, reading.start)
+              and slot.uses_shape(reading.choices[last], shape, reading.labels) {
+            reading.is_in(grammar, letters, layers + [steps], word.plain)
+          }
+        }
+      }
+    }
+  } by {
+    turn = Turn { earlier, choice: reading.choices[last], shape, start: reading.start }
+    shorter = Reading { choices: reading.choices[..last], labels: reading.labels, start: earlier }
+    prove turn.is_taken(grammar.rules, slot) and shorter.is_wanted(grammar, wanted)
+    prove any guess in guesses { guess.word == word and guess.fits(letters, turn) }
+    prove every guess in guesses {
+      if guess.word == word and guess.fits(letters, turn) {
+        reading.is_in(grammar, letters, layers + [steps], word.plain)
+      }
+    } by {
+      reading_goes_further(grammar, letters, layers, steps, guess.plain_step(), shorter, reading)
+    }
+  }
+
+  layers.push(steps)
   layers
 }
 
-// A word so far, with the labels of its last piece that wasn't silent.
-data Start { word: Text, labels: List<Text> }
+fn extended(rules: [Rule], slot: Slot, earlier: Start, step: Step) -> Start {
+  claim every start: Start {
+    if slot.turns(rules, earlier, step.choice, step.shape, start) { result == start }
+  }
 
-fn Start.extended(self, rules: [Rule], slot: Slot, step: Step) -> Start {
-  entry = slot.entries[step.choice else return self]
+  entry = slot.entries[step.choice else return earlier]
   piece = Side { sounds: entry.shapes[step.shape].form, labels: entry.labels }
   Start {
-    word: joining.join(rules, Side { sounds: @word, labels: @labels }, piece).word,
-    labels: if piece.sounds == "" { @labels } else { entry.labels },
+    word: joining.join(rules, Side { sounds: earlier.word, labels: earlier.labels }, piece).word,
+    labels: if piece.sounds == "" { earlier.labels } else { entry.labels },
   }
 }
 
@@ -99,13 +352,75 @@ fn Start.extended(self, rules: [Rule], slot: Slot, step: Step) -> Start {
 // plain spelling.
 data Sounded { layers: Layers, starts: Map<Text, Set<Start>> }
 
+spec fn is_reached(starts: Map<Text, Set<Start>>, plain: Str, start: Start) -> Bool {
+  starts.get(plain) is some(alike) and alike.has(start)
+}
+
+spec fn Turn.is_along(self, rules: [Rule], letters: Letters, slot: Slot, plain_step: Step) -> Bool {
+  @is_taken(rules, slot)
+    and @choice == plain_step.choice
+    and @shape == plain_step.shape
+    and plain_step.word.bytes == letters.plain_of(@start.word)
+}
+
+spec fn Turn.step(self) -> Step {
+  Step { rest: @earlier.word, choice: @choice, shape: @shape, word: @start.word }
+}
+
+spec fn Sounded.adds_slot(
+  self,
+  before: Sounded,
+  rules: [Rule],
+  letters: Letters,
+  slot: Slot,
+  plain_steps: [Step],
+) -> Bool {
+  last = before.layers.size
+  @layers.size == last + 1 and @layers[..last] == before.layers and every step in plain_steps {
+    every turn: Turn {
+      if is_reached(before.starts, step.rest, turn.earlier)
+          and turn.is_along(rules, letters, slot, step) {
+        is_reached(@starts, step.word, turn.start) and @layers[last].has(turn.step())
+      }
+    }
+  }
+}
+
 // Follows the plain steps of one more slot from each start.
 fn Sounded.add_slot(edit self, rules: [Rule], letters: Letters, slot: Slot, plain_steps: [Step]) {
+  claim @adds_slot(old self, rules, letters, slot, plain_steps)
+
   var steps = Set<Step>(), starts = Map<Text, Set<Start>>()
-  for step in plain_steps {
+  for at, step in plain_steps {
+    invariant every done in plain_steps[..at] {
+      every turn: Turn {
+        if is_reached(@starts, done.rest, turn.earlier)
+            and turn.is_along(rules, letters, slot, done) {
+          is_reached(starts, done.word, turn.start) and steps.has(turn.step())
+        }
+      }
+    }
+
     earlier = @starts.get(step.rest) else continue
     for start in earlier {
-      next = start.extended(rules, slot, step)
+      invariant every done in plain_steps[..at] {
+        every turn: Turn {
+          if is_reached(@starts, done.rest, turn.earlier)
+              and turn.is_along(rules, letters, slot, done) {
+            is_reached(starts, done.word, turn.start) and steps.has(turn.step())
+          }
+        }
+      }
+
+      invariant every turn: Turn {
+        if earlier.has(turn.earlier)
+            and not _rest.has(turn.earlier)
+            and turn.is_along(rules, letters, slot, step) {
+          is_reached(starts, step.word, turn.start) and steps.has(turn.step())
+        }
+      }
+
+      next = extended(rules, slot, start, step)
       if letters.plain(next.word) != step.word { continue }
       steps.add(Step { rest: start.word, choice: step.choice, shape: step.shape, word: next.word })
       starts.get_or_insert(step.word, Set()).add(next)
@@ -116,6 +431,78 @@ fn Sounded.add_slot(edit self, rules: [Rule], letters: Letters, slot: Slot, plai
   @starts = starts
 }
 
+// Whatever true sounds make of a trail through the plain layers has been reached.
+spec fn Sounded.has_followed(
+  self,
+  grammar: Grammar,
+  letters: Letters,
+  plain_layers: [List<Step>],
+) -> Bool {
+  @layers.size == plain_layers.size and every reading: Reading {
+    every plain: Text {
+      if reading.is_in(grammar, letters, plain_layers, plain) {
+        is_reached(@starts, plain, reading.start)
+          and leads(grammar.slots, @layers, reading.choices, reading.labels, reading.start.word)
+      }
+    }
+  }
+}
+
+proof fn sounding_goes_further(
+  grammar: Grammar,
+  letters: Letters,
+  plain_layers: [List<Step>],
+  at: Size,
+  before: Sounded,
+  after: Sounded,
+) {
+  require at < plain_layers.size, at < grammar.slots.size
+  require before.has_followed(grammar, letters, plain_layers[..at])
+  require after.adds_slot(before, grammar.rules, letters, grammar.slots[at], plain_layers[at])
+  claim after.has_followed(grammar, letters, plain_layers[..at + 1])
+
+  prove every reading: Reading {
+    every plain: Text {
+      every trail: List<Step> {
+        every earlier: Start {
+          if holds(plain_layers[..at + 1], trail)
+              and reading.has_trail(grammar, letters, trail, plain)
+              and sounds_out(grammar, letters, trail[..at], earlier)
+              and grammar.slots[at].turns(
+                grammar.rules,
+                earlier,
+                trail[at].choice,
+                trail[at].shape,
+                reading.start,
+              ) {
+            is_reached(after.starts, plain, reading.start)
+              and leads(
+                grammar.slots, after.layers, reading.choices, reading.labels, reading.start.word,
+              )
+          }
+        }
+      }
+    }
+  } by {
+    step = trail[at]
+    turn = Turn { earlier, choice: step.choice, shape: step.shape, start: reading.start }
+    shorter = Reading { choices: reading.choices[..at], labels: reading.labels, start: earlier }
+    prove holds(plain_layers[..at], trail[..at])
+      and shorter.has_trail(grammar, letters, trail[..at], step.rest)
+    prove shorter.is_in(grammar, letters, plain_layers[..at], step.rest)
+    prove turn.is_along(grammar.rules, letters, grammar.slots[at], step)
+    trails.leads_further(
+      grammar.slots,
+      before.layers,
+      after.layers[at],
+      reading.choices,
+      reading.labels,
+      turn.step(),
+    )
+    prove after.layers == before.layers + [after.layers[at]]
+  }
+}
+
 // Returns the recipes of the plain trails whose true sounds have this plain spelling.
 fn sounded_recipes(
   grammar: Grammar,
@@ -123,14 +510,28 @@ fn sounded_recipes(
   plain_layers: Layers,
   plain: Str,
 ) -> Set<Recipe> {
+  claim every reading: Reading {
+    if are_labels_of(grammar.slots, reading.choices, reading.labels)
+        and reading.is_in(grammar, letters, plain_layers, plain) {
+      result.has(reading.choices)
+    }
+  }
+
   var sounded = Sounded { layers: [], starts: Map() }
   sounded.starts.get_or_insert("", Set()).add(Start { word: "", labels: [] })
   for at, steps in plain_layers {
+    invariant sounded.has_followed(grammar, letters, plain_layers[..at])
+
+    spec before = sounded
     sounded.add_slot(grammar.rules, letters, grammar.slots[at], steps)
+    proof sounding_goes_further(grammar, letters, plain_layers, at, before, sounded)
   }
 
+  prove sounded.has_followed(grammar, letters, plain_layers)
   ends = sounded.starts.get(plain) else return Set()
-  trails.recipes(grammar.slots, sounded.layers, Set.of(ends.map(end => end.word)))
+  words = Set.of(ends.map(end => end.word))
+  prove every end in ends { words.has(end.word) }
+  trails.recipes(grammar.slots, sounded.layers, words)
 }
 
 pub fn LooseIndex.candidates(
@@ -140,14 +541,52 @@ pub fn LooseIndex.candidates(
   wanted: Narrowing,
   plain: Str,
 ) -> Set<Recipe> {
+  proved require @covers(grammar, letters)
+  claim every recipe: Recipe {
+    every word: Text {
+      if grammar.spells(recipe, word)
+          and wanted.keeps(recipe)
+          and letters.plain_of(word) == plain.bytes {
+        result.has(recipe)
+      }
+    }
+  }
+
   plains = Set.of([copy plain])
   clues = Set.of([Clue { plain }])
   var found = Set<Recipe>()
   var groups: List<Layers> = [@search(grammar, letters, wanted, grammar.slots.size, clues)]
+  spec all = groups[0]
 
   // The shapes are settled first, since those of one entry often differ only in their marks.
   while trails.next_settled(grammar.slots, edit groups, plains) is some(layers) {
+    invariant every trail: List<Step> {
+      every reading: Reading {
+        if holds(all, trail)
+            and reading.has_trail(grammar, letters, trail, plain)
+            and are_labels_of(grammar.slots, reading.choices, reading.labels) {
+          trails.is_true_trail(grammar.slots, trail, reading.choices, plains)
+            and (found.has(reading.choices) or is_waiting(groups, trail))
+        }
+      }
+    }
+
     found.add_all(sounded_recipes(grammar, letters, layers, plain))
+  }
+
+  prove every recipe: Recipe {
+    every labels: List<Text> {
+      every start: Start {
+        if are_labels_of(grammar.slots, recipe, labels)
+            and grammar.begins(recipe, labels, start)
+            and wanted.keeps(recipe)
+            and letters.plain_of(start.word) == plain.bytes {
+          found.has(recipe)
+        }
+      }
+    }
+  } by {
+    prove Reading { choices: recipe, labels, start }.is_in(grammar, letters, all, plain)
   }
 
   found

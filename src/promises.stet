@@ -8,8 +8,9 @@ import ./grammar {
   pieces_name_their_recipe,
 }
 import ./lexicon {
-  analysis_is_built, exact_form_is_analyzed, found_form_is_built, is_matched, credits,
-  generated_word_is_recovered, is_labeled_generated, shows_its_word, speaker_form_is_recovered,
+  analysis_is_built, built_form_is_found, exact_form_is_analyzed, found_form_is_built, is_matched,
+  credits, generated_word_is_recovered, is_labeled_generated, shows_its_word,
+  speaker_form_is_recovered,
 }
 
 spec fn Request.analyzes(self, word: Str) -> Bool {
@@ -185,6 +186,38 @@ pub proof fn analysis_is_true(
     prove build.normal_meanings() == build.meanings
     analysis_is_built(lexicon, normalize(word), form, recipe)
   }
+}
+
+// Rule 7. A word that was built is found by any spelling with the same plain spelling, unless I
+// narrow by a name that it doesn't have.
+pub proof fn built_word_is_found(
+  lexicon: Lexicon,
+  build: Request,
+  stem: Str,
+  form: Form,
+  find: Request,
+  word: Str,
+  forms: List<Form>,
+) {
+  require build.builds(stem), find.finds(word)
+  require results(lexicon, build).has(form)
+  require lexicon.letters.plain_of(normalize(word))
+    == lexicon.letters.plain_of(normalize(form.word))
+  require have_names(form.pieces, find.normal_stem(), find.normal_meanings())
+  require forms == results(lexicon, find)
+  claim any found in forms { found.unmatched() == form }
+
+  recipe = lexicon.grammar.recipe(normalize(stem), build.normal_meanings())
+  prove lexicon.build(recipe).has(form)
+  prove form.is_like(lexicon.letters, normalize(word))
+  pieces_have_included_names(
+    lexicon.grammar,
+    recipe,
+    form.pieces,
+    find.normal_stem(),
+    find.normal_meanings(),
+  )
+  built_form_is_found(lexicon, recipe, form, normalize(word), find.narrowing(lexicon), forms)
 }
 
 // Rule 8. What I find has the names that I narrowed by, and is just what building its stem and

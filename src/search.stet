@@ -5,7 +5,7 @@
 // labels. Its caller settles each recipe by generating it.
 part loose
 
-import ./grammar { Entry, Grammar, Narrowing, Recipe, Slot }
+import ./grammar { Entry, Grammar, Narrowing, Recipe, Slot, Start, are_labels_of }
 import ./joining { Clue, Rule, Side }
 import ./trails { Layers, Step }
 

@@ -13,7 +13,7 @@ pub data Step { rest: Text, choice: Size?, shape: Size, word: Text }
 // The steps for each slot, which stand for all the trails that can be made of them.
 pub type Layers = List<List<Step>>
 
-spec fn is_trail(trail: [Step], word: Str) -> Bool {
+pub spec fn is_trail(trail: [Step], word: Str) -> Bool {
   (every at in 1..trail.size { trail[at].rest == trail[at - 1].word })
     and if trail.size == 0 {
       word == ""
@@ -26,12 +26,12 @@ spec fn makes_one_of(trail: [Step], words: Set<Text>) -> Bool {
   any word in words { is_trail(trail, word) }
 }
 
-spec fn holds(layers: [List<Step>], trail: [Step]) -> Bool {
+pub spec fn holds(layers: [List<Step>], trail: [Step]) -> Bool {
   layers.size == trail.size and every at, step in trail { layers[at].has(step) }
 }
 
 // The trail makes these choices, each in the shape that these labels call for.
-spec fn follows(slots: [Slot], trail: [Step], choices: [Size?], labels: [Text]) -> Bool {
+pub spec fn follows(slots: [Slot], trail: [Step], choices: [Size?], labels: [Text]) -> Bool {
   trail.size == choices.size and trail.size <= slots.size and every at, step in trail {
     step.choice == choices[at] and slots[at].uses_shape(step.choice, step.shape, labels)
   }
@@ -289,7 +289,7 @@ fn add_found(edit recipes: Set<Recipe>, found: Found) {
 }
 
 // The trail makes one of the words from the recipe, in the shapes that its labels call for.
-spec fn is_true_trail(slots: [Slot], trail: [Step], recipe: [Size?], words: Set<Text>) -> Bool {
+pub spec fn is_true_trail(slots: [Slot], trail: [Step], recipe: [Size?], words: Set<Text>) -> Bool {
   makes_one_of(trail, words) and any labels: List<Text> {
     are_labels_of(slots, recipe, labels) and follows(slots, trail, recipe, labels)
   }
@@ -346,7 +346,7 @@ fn refine(slots: [Slot], layers: Layers) -> List<Layers>? {
   split(slots, layers, try known.undecided(slots, layers))
 }
 
-spec fn is_waiting(groups: [Layers], trail: [Step]) -> Bool {
+pub spec fn is_waiting(groups: [Layers], trail: [Step]) -> Bool {
   any group in groups { holds(group, trail) }
 }
 
