@@ -217,8 +217,6 @@ pub proof fn found_form_is_built(
 
   if form.source is :speaker {
     prove any given in lexicon.given_like(word, wanted) { credits(form, given) }
-  } else {
-    prove lexicon.generated(recipe) == form.unmatched()
   }
 }
 

@@ -198,10 +198,9 @@ fn Clue.without(self, letters: Letters, sounds: Str) -> Clue? {
       @plain.bytes == letters.plain_of(rest) + plain_sounds.bytes
     }
   } by {
-    plain_parts_join(letters, rest, sounds)
+    plain_parts_join(letters, rest, sounds)  // The whole search rests on this.
   }
 
-  prove if @plain.ends_with(plain_sounds) { @plain.is_boundary(@plain.size - plain_sounds.size) }
   plain = try @plain.strip_suffix(plain_sounds)
   Clue { plain, ending: @ending.strip_suffix(sounds) else "" }
 }
@@ -249,15 +248,7 @@ pub fn unjoin_loosely(rules: [Rule], letters: Letters, word: Clue, right: Side) 
 
   var earlier = List<Clue>()
   if word.without(letters, right.sounds) is some(rest) { earlier.push(rest) }
-  for at, rule in rules {
-    invariant every made: Text {
-      every rest: Text {
-        if word.fits(letters, made) and joins_by_some(rules[..at], rest, right, made) {
-          any clue in earlier { clue.fits(letters, rest) }
-        }
-      }
-    }
-
+  for rule in rules {
     if rule.undo_loosely(letters, word, right) is some(rest) { earlier.push_unique(rest) }
   }
 

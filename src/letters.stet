@@ -75,8 +75,6 @@ pub fn Letters.plain(self, word: Str) -> Text {
 // This is why the search can take pieces off a plain spelling.
 pub proof fn plain_parts_join(letters: Letters, first: Str, second: Str) {
   claim letters.plain_of(first + second) == letters.plain_of(first) + letters.plain_of(second)
-
-  utf8_chars_join(first, second)
 }
 
 pub proof fn plain_keeps_ending(letters: Letters, word: Str, ending: Str) {

@@ -119,7 +119,6 @@ proof fn shape_is_listed(
         letters.plain_of(turn.start.word).ends_with(letters.plain_of(ending))
       }
     } by {
-      prove turn.start.word.ends_with(ending)
       plain_keeps_ending(letters, turn.start.word, ending)
     }
   }
@@ -270,7 +269,6 @@ fn LooseIndex.search(
   }
 
   if count == 0 {
-    prove letters.plain_of("").size == 0
     prove every reading: Reading {
       if reading.choices.size == 0 and reading.is_wanted(grammar, wanted) {
         holds([], []) and reading.has_trail(grammar, letters, [], "")
@@ -487,10 +485,7 @@ proof fn sounding_goes_further(
     step = trail[at]
     turn = Turn { earlier, choice: step.choice, shape: step.shape, start: reading.start }
     shorter = Reading { choices: reading.choices[..at], labels: reading.labels, start: earlier }
-    prove holds(plain_layers[..at], trail[..at])
-      and shorter.has_trail(grammar, letters, trail[..at], step.rest)
     prove shorter.is_in(grammar, letters, plain_layers[..at], step.rest)
-    prove turn.is_along(grammar.rules, letters, grammar.slots[at], step)
     trails.leads_further(
       grammar.slots,
       before.layers,
@@ -499,7 +494,6 @@ proof fn sounding_goes_further(
       reading.labels,
       turn.step(),
     )
-    prove after.layers == before.layers + [after.layers[at]]
   }
 }
 

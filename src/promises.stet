@@ -209,7 +209,6 @@ pub proof fn built_word_is_found(
 
   recipe = lexicon.grammar.recipe(normalize(stem), build.normal_meanings())
   prove lexicon.build(recipe).has(form)
-  prove form.is_like(lexicon.letters, normalize(word))
   pieces_have_included_names(
     lexicon.grammar,
     recipe,

@@ -112,6 +112,8 @@ fn respond(lexicon: Lexicon, request: Request) -> Text {
 // A word that speakers gave gets a page of their forms, as does a `find` that keeps any of theirs.
 // Only other requests are refused.
 spec fn is_response_over_limit(text: Str, lexicon: Lexicon, request: Request) -> Bool {
+  opaque
+
   if request.analyze is some(word) and request.analyzes_given_word(lexicon) {
     is_page_for(text, request, lexicon.speaker_analyses(normalize(word)), :speakers_only)
   } else if request.find is some(word)
