@@ -6,42 +6,10 @@
 // wrong guess where it's made, before it can multiply with those in later slots.
 part of search
 
-import ./letters { Letters, plain_keeps_ending }
-import ./trails { follows, holds, is_trail, is_waiting, leads }
+import ./letters { Letters }
 
 // Each slot's shapes, by the plain spelling of the ending that each is sure to leave.
 pub type LooseIndex { slots: List<SlotIndex> }
-
-// The shape is listed under the plain spelling of this ending.
-spec fn SlotIndex.lists_under(self, letters: Letters, at: ShapeAt, ending: Str) -> Bool {
-  any plain, shapes in @by_ending {
-    shapes.has(at) and plain.size <= @longest_ending and plain.bytes == letters.plain_of(ending)
-  }
-}
-
-spec fn SlotIndex.covers_loosely(self, rules: [Rule], letters: Letters, entries: [Entry]) -> Bool {
-  every at: ShapeAt {
-    if at.entry < entries.size and at.shape < entries[at.entry].shapes.size {
-      any ending: Text {
-        @lists_under(letters, at, ending)
-          and joining.is_kept(rules, entries[at.entry].shapes[at.shape].form, ending)
-      }
-    }
-  }
-}
-
-// The index lists each of the grammar's shapes.
-pub spec fn LooseIndex.covers(self, grammar: Grammar, letters: Letters) -> Bool {
-  @slots.size == grammar.slots.size and every at, slot in grammar.slots {
-    @slots[at].covers_loosely(grammar.rules, letters, slot.entries)
-  }
-}
-
-spec fn SlotIndex.respells(self, exact: SlotIndex, letters: Letters) -> Bool {
-  every ending, shapes in exact.by_ending {
-    every at in shapes { @lists_under(letters, at, ending) }
-  }
-}
 
 fn SlotIndex.in_plain_spelling(self, letters: Letters) -> SlotIndex {
   claim result.respells(self, letters)
@@ -68,11 +36,6 @@ pub fn LooseIndex.new(exact: Index, letters: Letters) -> LooseIndex {
   LooseIndex { slots: exact.slots.map(slot => slot.in_plain_spelling(letters)) }
 }
 
-pub spec fn LooseIndex.respells(self, exact: Index, letters: Letters) -> Bool {
-  @slots.size == exact.slots.size
-    and every at, slot in @slots { slot.respells(exact.slots[at], letters) }
-}
-
 // A step between two clues.
 data Guess { rest: Clue, choice: Size?, shape: Size, word: Clue }
 
@@ -80,50 +43,7 @@ fn Guess.plain_step(self) -> Step {
   Step { rest: @rest.plain, choice: @choice, shape: @shape, word: @word.plain }
 }
 
-// A step in true sounds.
-data Turn { earlier: Start, choice: Size?, shape: Size, start: Start }
-
-spec fn Turn.is_taken(self, rules: [Rule], slot: Slot) -> Bool {
-  slot.turns(rules, @earlier, @choice, @shape, @start)
-}
-
-spec fn Guess.fits(self, letters: Letters, turn: Turn) -> Bool {
-  @choice == turn.choice and @shape == turn.shape and @rest.fits(letters, turn.earlier.word)
-}
-
-proof fn shape_is_listed(
-  rules: [Rule],
-  letters: Letters,
-  slot: Slot,
-  index: SlotIndex,
-  turn: Turn,
-) {
-  require index.covers_loosely(rules, letters, slot.entries), turn.is_taken(rules, slot)
-  claim if turn.choice is some(chosen) {
-    any plain, shapes in index.by_ending {
-      shapes.has(ShapeAt { entry: chosen, shape: turn.shape })
-        and plain.size <= index.longest_ending
-        and letters.plain_of(turn.start.word).ends_with(plain)
-    }
-  }
-
-  if turn.choice is some(chosen) {
-    form = slot.entries[chosen].shapes[turn.shape].form
-    prove any ending: Text {
-      index.lists_under(letters, ShapeAt { entry: chosen, shape: turn.shape }, ending)
-        and joining.is_kept(rules, form, ending)
-    }
-
-    prove every ending: Text {
-      if joining.is_kept(rules, form, ending) {
-        letters.plain_of(turn.start.word).ends_with(letters.plain_of(ending))
-      }
-    } by {
-      plain_keeps_ending(letters, turn.start.word, ending)
-    }
-  }
-}
-
+// Like `peel`, with clues in place of words.
 fn peel_loosely(
   rules: [Rule],
   letters: Letters,
@@ -174,77 +94,6 @@ fn peel_loosely(
   guesses
 }
 
-// True sounds can follow the trail of plain spellings, and make the start.
-spec fn sounds_out(grammar: Grammar, letters: Letters, trail: [Step], start: Start) -> Bool {
-  step = trail.last() else return start.word == "" and start.labels.size == 0
-  last = trail.size - 1
-  last < grammar.slots.size
-    and step.word.bytes == letters.plain_of(start.word)
-    and any earlier: Start {
-      sounds_out(grammar, letters, trail[..last], earlier)
-        and grammar.slots[last].turns(grammar.rules, earlier, step.choice, step.shape, start)
-    }
-}
-
-// Choices for the first slots, the labels of the whole word, and the start that they make.
-data Reading { choices: Recipe, labels: List<Text>, start: Start }
-
-// The trail makes the reading's choices, and is in the layers.
-spec fn Reading.has_trail(
-  self,
-  grammar: Grammar,
-  letters: Letters,
-  trail: [Step],
-  plain: Str,
-) -> Bool {
-  is_trail(trail, plain)
-    and follows(grammar.slots, trail, @choices, @labels)
-    and sounds_out(grammar, letters, trail, @start)
-}
-
-spec fn Reading.is_in(
-  self,
-  grammar: Grammar,
-  letters: Letters,
-  layers: [List<Step>],
-  plain: Str,
-) -> Bool {
-  any trail: List<Step> {
-    holds(layers, trail) and @has_trail(grammar, letters, trail, plain)
-  }
-}
-
-spec fn Reading.is_wanted(self, grammar: Grammar, wanted: Narrowing) -> Bool {
-  grammar.begins(@choices, @labels, @start)
-    and every at, choice in @choices { at < wanted.choices.size and wanted.allows(at, choice) }
-}
-
-proof fn reading_goes_further(
-  grammar: Grammar,
-  letters: Letters,
-  layers: [List<Step>],
-  steps: List<Step>,
-  step: Step,
-  earlier: Reading,
-  reading: Reading,
-) {
-  require layers.size < grammar.slots.size, earlier.is_in(grammar, letters, layers, step.rest)
-  require reading.choices == earlier.choices + [step.choice], reading.labels == earlier.labels
-  require steps.has(step), step.word.bytes == letters.plain_of(reading.start.word)
-  require grammar.slots[layers.size].uses_shape(step.choice, step.shape, reading.labels)
-  require grammar.slots[layers.size].turns(
-    grammar.rules, earlier.start, step.choice, step.shape, reading.start,
-  )
-  claim reading.is_in(grammar, letters, layers + [steps], step.word)
-
-  prove every trail: List<Step> {
-    if holds(layers, trail) and earlier.has_trail(grammar, letters, trail, step.rest) {
-      holds(layers + [steps], trail + [step])
-        and reading.has_trail(grammar, letters, trail + [step], step.word)
-    }
-  }
-}
-
 // Returns the steps, from one plain spelling to another, by which the first `count` slots may have
 // made any of the words.
 fn LooseIndex.search(
@@ -279,8 +128,8 @@ fn LooseIndex.search(
   }
 
   last = count - 1
-  var guesses = List<Guess>()
   slot = grammar.slots[last]
+  var guesses = List<Guess>()
   for word in words {
     invariant every done in words {
       every turn: Turn {
@@ -333,6 +182,7 @@ fn LooseIndex.search(
   layers
 }
 
+// Joins the step's piece to the true sounds so far.
 fn extended(rules: [Rule], slot: Slot, earlier: Start, step: Step) -> Start {
   claim every start: Start {
     if slot.turns(rules, earlier, step.choice, step.shape, start) { result == start }
@@ -349,40 +199,6 @@ fn extended(rules: [Rule], slot: Slot, earlier: Start, step: Step) -> Start {
 // The steps in true sounds that the first slots may have taken, and the starts that those make, by
 // plain spelling.
 data Sounded { layers: Layers, starts: Map<Text, Set<Start>> }
-
-spec fn is_reached(starts: Map<Text, Set<Start>>, plain: Str, start: Start) -> Bool {
-  starts.get(plain) is some(alike) and alike.has(start)
-}
-
-spec fn Turn.is_along(self, rules: [Rule], letters: Letters, slot: Slot, plain_step: Step) -> Bool {
-  @is_taken(rules, slot)
-    and @choice == plain_step.choice
-    and @shape == plain_step.shape
-    and plain_step.word.bytes == letters.plain_of(@start.word)
-}
-
-spec fn Turn.step(self) -> Step {
-  Step { rest: @earlier.word, choice: @choice, shape: @shape, word: @start.word }
-}
-
-spec fn Sounded.adds_slot(
-  self,
-  before: Sounded,
-  rules: [Rule],
-  letters: Letters,
-  slot: Slot,
-  plain_steps: [Step],
-) -> Bool {
-  last = before.layers.size
-  @layers.size == last + 1 and @layers[..last] == before.layers and every step in plain_steps {
-    every turn: Turn {
-      if is_reached(before.starts, step.rest, turn.earlier)
-          and turn.is_along(rules, letters, slot, step) {
-        is_reached(@starts, step.word, turn.start) and @layers[last].has(turn.step())
-      }
-    }
-  }
-}
 
 // Follows the plain steps of one more slot from each start.
 fn Sounded.add_slot(edit self, rules: [Rule], letters: Letters, slot: Slot, plain_steps: [Step]) {
@@ -429,74 +245,6 @@ fn Sounded.add_slot(edit self, rules: [Rule], letters: Letters, slot: Slot, plai
   @starts = starts
 }
 
-// Whatever true sounds make of a trail through the plain layers has been reached.
-spec fn Sounded.has_followed(
-  self,
-  grammar: Grammar,
-  letters: Letters,
-  plain_layers: [List<Step>],
-) -> Bool {
-  @layers.size == plain_layers.size and every reading: Reading {
-    every plain: Text {
-      if reading.is_in(grammar, letters, plain_layers, plain) {
-        is_reached(@starts, plain, reading.start)
-          and leads(grammar.slots, @layers, reading.choices, reading.labels, reading.start.word)
-      }
-    }
-  }
-}
-
-proof fn sounding_goes_further(
-  grammar: Grammar,
-  letters: Letters,
-  plain_layers: [List<Step>],
-  at: Size,
-  before: Sounded,
-  after: Sounded,
-) {
-  require at < plain_layers.size, at < grammar.slots.size
-  require before.has_followed(grammar, letters, plain_layers[..at])
-  require after.adds_slot(before, grammar.rules, letters, grammar.slots[at], plain_layers[at])
-  claim after.has_followed(grammar, letters, plain_layers[..at + 1])
-
-  prove every reading: Reading {
-    every plain: Text {
-      every trail: List<Step> {
-        every earlier: Start {
-          if holds(plain_layers[..at + 1], trail)
-              and reading.has_trail(grammar, letters, trail, plain)
-              and sounds_out(grammar, letters, trail[..at], earlier)
-              and grammar.slots[at].turns(
-                grammar.rules,
-                earlier,
-                trail[at].choice,
-                trail[at].shape,
-                reading.start,
-              ) {
-            is_reached(after.starts, plain, reading.start)
-              and leads(
-                grammar.slots, after.layers, reading.choices, reading.labels, reading.start.word,
-              )
-          }
-        }
-      }
-    }
-  } by {
-    step = trail[at]
-    turn = Turn { earlier, choice: step.choice, shape: step.shape, start: reading.start }
-    shorter = Reading { choices: reading.choices[..at], labels: reading.labels, start: earlier }
-    prove shorter.is_in(grammar, letters, plain_layers[..at], step.rest)
-    trails.leads_further(
-      grammar.slots,
-      before.layers,
-      after.layers[at],
-      reading.choices,
-      reading.labels,
-      turn.step(),
-    )
-  }
-}
-
 // Returns the recipes of the plain trails whose true sounds have this plain spelling.
 fn sounded_recipes(
   grammar: Grammar,
@@ -528,6 +276,7 @@ fn sounded_recipes(
   trails.recipes(grammar.slots, sounded.layers, words)
 }
 
+// This may find too many, so its caller settles each recipe by generating it.
 pub fn LooseIndex.candidates(
   self,
   grammar: Grammar,

@@ -3,7 +3,7 @@
 //
 // The search must never miss a recipe, but it may find too many, as it ignores a rule's left
 // labels. Its caller settles each recipe by generating it.
-part loose
+part loose, loose_proofs
 
 import ./grammar { Entry, Grammar, Narrowing, Recipe, Slot, Start, are_labels_of }
 import ./joining { Clue, Rule, Side }
