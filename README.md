@@ -33,6 +33,7 @@ Each is one datagram of JSON. The request above and `{"id":1,"analyze":"zopiréf
 |-|-|
 | `analyze` | A word to take apart |
 | `build`, `meanings` | Or else a stem's name, and a list of meanings in any order |
+| `find`, `stem`, `meanings` | Or else a word in everyday spelling, with an optional stem's name and meanings to narrow it |
 | `id` | An optional whole number, which the reply repeats |
 | `max_bytes` | The largest reply to send, from 512 to 65507. The default is 1400 |
 | `skip` | How many results to pass over. The default is 0 |
@@ -44,19 +45,35 @@ Each is one datagram of JSON. The request above and `{"id":1,"analyze":"zopiréf
 - A piece's `change` is what happened where it met the pieces before it.
 - `omitted` is how many more results didn't fit. Ask again with `skip` to get them, or with a larger
   `max_bytes` if not even one fit.
-- `"incomplete":true` says that analyzing ran out of time or memory, so the generated analyses
-  weren't counted. The results are just the speakers' forms, and `total`, `omitted`, `skip` and
-  `max_bytes` cover those alone. No other reply has this field.
+- `"incomplete":true` says that analyzing or finding ran out of time or memory, so the generated
+  results weren't counted. The results are just the speakers' forms, and `total`, `omitted`, `skip`
+  and `max_bytes` cover those alone. No other reply has this field.
 - A refusal looks like `{"id":1,"error":"unknown_stem","message":"…"}`. The other errors are
   `unknown_meaning`, `conflicting_meanings`, `missing_meaning`, `no_form`, `bad_request`,
   `too_complex` and `internal_error`.
 - Datagrams can be lost, so ask again if no reply comes.
 
+### Finding a word from its everyday spelling
+`{"find":"zopiref"}` gets the reply above too, with `"match":"loose"` in its result. It gives every
+form that the server builds whose word has the same *plain spelling*. That's the word without its
+accents, dashes and spaces, and with each letter replaced that has a row in letters.csv. The joining
+rules still work on the true sounds, so forgiving a spelling never makes a new word.
+
+- Each result is just as building gives it, plus `match`. That's `"exact"` if analyzing the word as
+  sent would list the result, and otherwise `"loose"`. No other request's results have this field.
+- Speakers' exact forms come first, then their loose ones, then generated exact ones and generated
+  loose ones. In each group, speakers' forms keep their table's order, and generated ones have the
+  fewest pieces first.
+- `{"find":"zopiref","stem":"walk","meanings":["past"]}` keeps only results with that stem and all
+  those meanings, and `total` counts those. Either field can be left out, as can required slots.
+  The names are matched as in building, so their accents count.
+- `find` with `analyze` or `build` is a `bad_request`, and so is `stem` with either of those.
+
 ## The tables
-They're five CSV files in UTF-8, which a spreadsheet can save. Start from a copy of example/. The
-server reads them as it starts, and if it finds a mistake it names the file and row, and exits
-with 2. Columns in *italics* can be left out, and any table can have a *notes* column. A cell lists
-several things with spaces between them.
+They're five CSV files in UTF-8, which a spreadsheet can save, and an optional sixth. Start from a
+copy of example/. The server reads them as it starts, and if it finds a mistake it names the file
+and row, and exits with 2. Columns in *italics* can be left out, and any table can have a *notes*
+column. A cell lists several things with spaces between them.
 
 | File | Columns |
 |-|-|
@@ -65,6 +82,7 @@ several things with spaces between them.
 | affixes.csv | slot, meaning, form, gloss, *classes*, *when* |
 | rules.csv | rule, left, right, becomes, *after*, *before*, *left_piece*, *right_piece* |
 | forms.csv | word, stem, meanings, speaker, *pieces* |
+| letters.csv, which is optional | letter, plain |
 
 **Slots** are listed in the order of the word, and one is named `stem`. Each holds at most one piece.
 `required` is yes or no.
@@ -93,12 +111,18 @@ has no tense, say so by `!` and the slot's name, as in `i !tense`. Then `pieces`
 slot, and a device gets the form by asking for just `i`, since requests don't take `!`. It's a
 mistake to put `!` before anything but a required slot that the row leaves empty.
 
+**Letters** say what else `find` forgives, and change nothing for the other requests. The row `p,b`
+makes p count as b, `x,ks` makes x count as ks, and a blank `plain` drops the letter. A `letter` is
+exactly one letter or a sign such as `:`, and has just one row. Neither cell may have an accent, and
+no `plain` may contain a letter that has a row.
+
 ## Limits
 - A lookup gets 2 s of processor time and 256 MiB, which is enough for about 100,000 analyses. Past
   that, a word that speakers gave gets their forms, marked `incomplete`. Any other is refused as
-  `too_complex`, even if the server built it.
+  `too_complex`, even if the server built it. A `find` has the same limits, and past them gets the
+  speakers' forms that it would have kept, if there are any. Narrowing it makes less to search.
 - Once a speaker gives a form for a stem and meanings, the regular word that it replaces is never
-  offered as an analysis of them. A learner who sends that word may get no analyses.
+  offered for them, by analyzing or finding. A learner who sends that word may get no results.
 - The syllabary isn't converted, so a word in it doesn't find its pieces in romanized tables.
   Speakers can add a syllabary spelling as one more form.
 - Cheap lookups don't go ahead of other devices' costly ones. If 30 addresses send a word that's over
@@ -125,14 +149,21 @@ mistake to put `!` before anything but a required slot that the row leaves empty
   and sound changes. For a generated word, that's only if the lookup stays within its limits.
 - Every analysis is of the word that was asked about, and asking for its stem and meanings gives
   that same result. No generated analysis is listed twice, and the fewest pieces come first.
+- A word that was built is found by any spelling with the same plain spelling, unless the request
+  narrows by a name that it doesn't have, or the lookup goes over its limits.
+- Every result of a `find` has the word's plain spelling and the names that it was narrowed by, and
+  apart from `match` is just what building its stem and meanings gives. It's `"exact"` just if it's
+  spelled as it was sent, which is just if analyzing lists it. Other requests give no `match`.
+- A `find`'s results are in the order given above, with each row of forms.csv and each generated
+  form at most once.
 - The pieces and sound changes add up to the word, or for a speaker's word, to its normal spelling.
   The one exception is a speaker's word that nobody split.
 - A reply has the request's `id`, if that's a whole number that fits in 64 bits, and is a refusal or
   a page of those results in order. Its `total` and `omitted` are exact, it's within `max_bytes`,
   and it ends early only if the next result wouldn't fit.
 - A page is of all the results unless it's marked `incomplete`. Then it's of all the forms that
-  speakers gave for the word, and no others. Analyzing a word that a speaker gave never gets
-  `too_complex`.
+  speakers gave for the word, or that the `find` would have kept, and no others. If there are any
+  of those, the request never gets `too_complex`.
 - A datagram gets at most one reply, which goes to its sender, and only after the check of the
   sender's network has passed.
 
@@ -152,13 +183,14 @@ Each lookup's time and memory are also limited as it runs. The limit on memory i
 words from many devices can take about 600 MB for each core.
 
 **Only tested:**
-- Reading the CSV files, turning their rows into slots, pieces and rules, and reporting mistakes
-  and unused classes.
-- Normalizing a spelling, which the claims use just as the code does. It's tried on every assigned
-  character of Unicode.
+- Reading the CSV files, turning their rows into slots, pieces, rules and letters, and reporting
+  mistakes and unused classes.
+- Normalizing a spelling, and each character's plain spelling, which the claims use just as the code
+  does. Both are tried on every assigned character of Unicode.
 - Choosing the right form of a piece and the right rule, and splitting a speaker's word where they
   did. Whole replies are compared with a slow model, on random languages.
-- That the search rules out forms by their `when`, so that an ordinary word stays within the limits.
+- That the search rules out forms by their `when`, and a `find` by the true sounds, so that an
+  ordinary word stays within the limits.
 - That a reply is only `incomplete` or `too_complex` when its lookup went over a limit.
 - Which error a refusal gives, and which datagrams and networks get no reply.
 - Taking turns, and dropping a request that's late or that comes in a flood. test/run.py also runs

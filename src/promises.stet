@@ -94,6 +94,22 @@ pub proof fn incomplete_results_come_first(
   claim given.size <= forms.size and every at, form in given { form == forms[at] }
 }
 
+// The same goes for a `find`.
+pub proof fn incomplete_finds_come_first(
+  lexicon: Lexicon,
+  request: Request,
+  word: Str,
+  given: List<Form>,
+  forms: List<Form>,
+) {
+  require request.finds(word)
+  require given == look_up_given(lexicon, request)
+  require forms == results(lexicon, request)
+  claim given.size <= forms.size and every at, form in forms {
+    if at < given.size { form == given[at] } else { form.source is :generated }
+  }
+}
+
 // Rules 2 and 6, for every result of every request.
 pub proof fn result_is_honest(lexicon: Lexicon, request: Request, form: Form) {
   require results(lexicon, request).has(form)
