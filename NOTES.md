@@ -23,10 +23,10 @@ There are none.
   are letters of their own. Accents themselves count, except in the word of a `find`, and a rule for
   `v` doesn't match `v̀`.
 - For a plain spelling, an accent is any of Unicode's combining marks, and a dash is any of its dash
-  punctuation. A letter such as `ł` or `ø` has no accent to take off, so it needs a row in letters.csv.
+  punctuation. A letter such as `ł` has no accent to take off, so it needs a row in letters.csv.
 - A word whose plain spelling is empty is found like any other.
-- A letters.csv that's there has to be readable and have its header. A `plain` that contains a letter
-  with a row is only reported once the table has no other mistake.
+- A letters.csv that's there has to be readable and have its header. A `plain` that contains a
+  letter with a row is only reported once that table has no other mistake.
 - Sounds in the tables can't have a dash, a comma, a semicolon or a space. Nor can a class have a
   comma or a semicolon.
 - If several choices in a rule's `left` or `right` match, the one that's listed first is used.

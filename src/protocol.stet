@@ -30,7 +30,11 @@ fn Request.normal_meanings(self) -> List<Text> {
   @meanings.map(name => normalize(name))
 }
 
-fn Request.normal_stem(self) -> Text? { normalize(try @stem) }
+fn Request.normal_stem(self) -> Text? {
+  claim if @stem is some(name) { result == normalize(name) } else { result is none }
+
+  normalize(try @stem)
+}
 
 fn Request.narrowing(self, lexicon: Lexicon) -> Narrowing {
   stem = @normal_stem()
