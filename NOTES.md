@@ -1,7 +1,10 @@
 # Notes
 
 ## Open questions
-There are none.
+- Should a default pass over a speaker's form that leaves its slot empty? Say that a speaker gave
+  `zufo` for eat with `i !tense`, and that tense has a default. The ticket on defaults would fill in
+  the tense for eat with `i`. Then no request could build `zufo`, and asking for its analysis would
+  give another word, against rules 1 and 4. So for now that request gets `zufo`, with no default.
 
 ## Rules that must always hold
 1. If a speaker gave a form for what I mean, I get that form, and never a generated one. When I
@@ -16,6 +19,8 @@ There are none.
    narrowed it away or am told that the lookup went over its limits.
 8. Every result of a `find` shows the word as it's truly spelled, and tells me if that differs from
    what I typed. Forgiving a spelling never makes a new word, or brings back a replaced one.
+9. I never get `missing_meaning` for a slot that has a default.
+10. A default never replaces a meaning that I named.
 
 ## Other rules
 - Words and names match whatever their case, the spaces around them, the way an accent was typed and
@@ -33,6 +38,9 @@ There are none.
 - A speaker's word is sent as they wrote it. A generated one is in lower case.
 - A speaker's form covers exactly its own stem and meanings. With one more meaning, the word is
   generated again.
+- A `build` uses no defaults if a speaker gave a form for exactly the stem and meanings that it
+  names. Otherwise it uses the default of every slot that it leaves empty, even if using just some
+  of them would lead to a speaker's form.
 - A speaker's form may have meanings that the tables have no form for.
 - If a row of forms.csv leaves several required slots empty without a `!`, the message names the
   first.
