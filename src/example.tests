@@ -16,3 +16,13 @@ pub fn example() -> Tables {
     forms: forms.utf8_lossy(),
   }
 }
+
+// The example, with a `default` column that has these cells for these slots, and no others.
+pub fn with_defaults(cells: [(Str, Str)]) -> Tables {
+  var tables = Tables { ..example(), slots: "default,slot,required,notes\n" }
+  for row in example().slots.lines()[1..] {
+    tables.slots += "{cells.first_where(cell => row.starts_with("{cell.0},"))?.1 else ""},{row}\n"
+  }
+
+  tables
+}

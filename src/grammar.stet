@@ -17,8 +17,9 @@ pub data Shape { form: Text, conditions: List<Condition> }
 // shape whose conditions all hold.
 pub data Entry { name: Text, gloss: Text, labels: List<Text>, shapes: List<Shape> }
 
-// A position in the word, which at most one of its entries fills.
-pub data Slot { name: Text, is_required: Bool, entries: List<Entry> }
+// A position in the word, which at most one of its entries fills. `default` is the position of the
+// entry that's meant when a request to build a word names none of them.
+pub data Slot { name: Text, is_required: Bool, entries: List<Entry>, default: Size? = none }
 
 // A stem with its intended meaning. For each slot, it has the position of the entry that fills it.
 pub type Recipe = List<Size?>

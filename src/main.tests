@@ -2,6 +2,7 @@
 import server/scenarios {
   checkpoint, run_command, send_sigterm, start, udp_connect_to, write_bytes,
 }
+import ./example { with_defaults }
 
 with scenarios
 
@@ -89,6 +90,26 @@ test "it doesn't start if a speaker's row leaves a required slot empty, or mispl
     expect ended.exit_code == 2 and ended.stdout == ""
     expect ended.stderr.starts_with("verb-pieces: forms.csv, row 5: ")
     expect meanings != "i" or ended.stderr.contains("!tense")
+  })
+}
+
+test "it doesn't start if a default is a mistake" {
+  (slot, cell, row) = each(
+    ("negation", "not", 2),
+    ("person", "past", 3),
+    ("stem", "walk", 4),
+    ("tense", "soon", 6),
+    ("tense", "present past", 6),
+  )
+  slots = with_defaults([(slot, cell)]).slots
+  files = example_files.map(((name, bytes)) => {
+    (name, if name == "slots.csv" { slots.bytes } else { bytes[..] })
+  })
+
+  scenarios.run(main, autostart: false, files: files, () => {
+    ended = run_command("--listen 127.0.0.1:8090 --tables .")
+    expect ended.exit_code == 2 and ended.stdout == ""
+    expect ended.stderr.starts_with("verb-pieces: slots.csv, row {row}: ")
   })
 }
 

@@ -7,7 +7,11 @@ import ./letters { Letters }
 import ./lexicon { Lexicon }
 import ./sheet { Layout, Mistake, Row }
 
-const slots_layout: Layout = Layout { file: "slots.csv", columns: ["slot", "required"] }
+const slots_layout: Layout = Layout {
+  file: "slots.csv",
+  columns: ["slot", "required"],
+  optional_columns: ["default"],
+}
 
 const stems_layout: Layout = Layout {
   file: "stems.csv",
@@ -180,6 +184,17 @@ fn parse_entry(rows: [EntryRow], known_labels: Set<Text>) -> Entry {
   Entry { name: first.name, gloss, labels: first.labels(), shapes }
 }
 
+// Reads the slot's own row of slots.csv, once the slot has its entries.
+fn parse_default(row: Row, slot: Slot) -> Size? {
+  if row.text("default") == "" { return none }
+  if slot.name == stem_slot { fail row.mistake("the stem can't have a default") }
+  if not slot.is_required { fail row.mistake("only a required slot can have a default") }
+  [name] = row.names("default") else fail row.mistake("\"default\" has to be just one meaning")
+  at = slot.entries.find_where(entry => entry.name == name)
+    else fail row.mistake("the default \"{name}\" isn't a meaning of the slot \"{slot.name}\"")
+  at
+}
+
 fn parse_labels(row: Row, column: Str, known_labels: Set<Text>) -> List<Text> {
   labels = row.list(column)
   for label in labels { check_label(row, label, known_labels) }
@@ -222,6 +237,11 @@ pub fn Tables.grammar(self) -> Grammar {
     edit slot =
       slots.get(first.slot) else fail first.row.mistake("there's no slot named \"{first.slot}\"")
     slot.entries.push(parse_entry(rows, known_labels))
+  }
+
+  for row in slots_layout.rows(@slots) {
+    edit slot = slots.get(row.name("slot")) else panic("each row has made a slot")
+    slot.default = parse_default(row, slot)
   }
 
   Grammar(slots.values(), parse_rules(@rules, known_labels))

@@ -1,5 +1,5 @@
 import unicode
-import ./example { example }
+import ./example { example, with_defaults }
 
 fn mistake_in(tables: Tables) -> Text {
   _ = tables.grammar() catch mistake { return "{mistake}" }
@@ -23,6 +23,35 @@ test "mistakes in the slots" {
   expect slots_mistake("stem,no") == "slots.csv, row 2: the stem is always required"
   expect slots_mistake("stem,maybe") == `slots.csv, row 2: "required" has to be yes or no`
   expect slots_mistake("stem,yes\nStem,yes") == `slots.csv, row 3: the slot "stem" is there twice`
+}
+
+fn default_mistake(slot: Str, cell: Str) -> Text { mistake_in(with_defaults([(slot, cell)])) }
+
+test "mistakes in a default" {
+  expect default_mistake("negation", "not")
+    == "slots.csv, row 2: only a required slot can have a default"
+  expect default_mistake("stem", "walk") == "slots.csv, row 4: the stem can't have a default"
+  expect default_mistake("tense", each("present past", "past past", "past\u{a0}present"))
+    == `slots.csv, row 6: "default" has to be just one meaning`
+  expect default_mistake("tense", "!past").starts_with(`slots.csv, row 6: the name "!past" can't`)
+}
+
+test "a default has to be one of its own slot's meanings" {
+  name = each("past", "soon", "walk", "person", "state", "i;you", "thèy")
+  expect default_mistake("person", name)
+    == "slots.csv, row 3: the default \"{name}\" isn't a meaning of the slot \"person\""
+}
+
+test "a default is matched like any other name" {
+  cell = each("past", "PAST", " Past ", "pa\u{ad}st", "\u{200b} past")
+  slots = with_defaults([("person", "i"), ("tense", cell)]).grammar().slots
+  expect slots.map(slot => slot.default.map(at => slot.entries[at].name))
+    == [none, "i", none, none, "past"]
+}
+
+test "a default that looks blank is no default, in any slot" {
+  cell = (each("negation", "stem", "tense"), each("", " ", "\u{200b}"))
+  expect with_defaults([cell]).grammar().slots == example().grammar().slots
 }
 
 test "mistakes in the stems and affixes" {
