@@ -164,6 +164,11 @@ pub fn Grammar.recipe(self, stem: Str, meanings: [Text]) -> Recipe fails BuildEr
   @narrowing(stem, meanings).choices
 }
 
+// Gives each empty slot its default, if it has one.
+pub fn Grammar.with_defaults(self, named: Recipe) -> Recipe {
+  List.filled_by(@slots.size, at => named[at] else @slots[at].default)
+}
+
 // What's known of a recipe. A slot with no choice here may hold anything, or nothing.
 pub data Narrowing { choices: List<Size?> }
 

@@ -126,6 +126,12 @@ fn generated_form(take built: Breakdown) -> Form {
   Form { word: built.word, source: :generated, speaker: none, pieces: built.pieces }
 }
 
+// Returns what's meant by a request that names this recipe. A speaker's form that leaves a required
+// slot empty can only be asked for by leaving that slot out, so defaults mustn't hide it.
+pub fn Lexicon.intended(self, named: Recipe) -> Recipe {
+  if @by_recipe.has(named) { named } else { @grammar.with_defaults(named) }
+}
+
 // Returns every form that speakers gave for the recipe, or else the one that the grammar generates.
 pub fn Lexicon.build(self, recipe: Recipe) -> List<Form> {
   spec for_recipe = @approved.filter(given => given.recipe == recipe)

@@ -73,7 +73,8 @@ fn look_up(lexicon: Lexicon, request: Request) -> List<Form>? {
     (some(word), none, none) if request.meanings.is_empty() => lexicon.analyze(normalize(word))
     (none, none, some(word)) => lexicon.find(normalize(word), request.narrowing(lexicon))
     (none, some(stem), none) => {
-      forms = lexicon.build(lexicon.grammar.recipe(normalize(stem), request.normal_meanings()))
+      named = lexicon.grammar.recipe(normalize(stem), request.normal_meanings())
+      forms = lexicon.build(lexicon.intended(named))
       if not forms.all(can_be_sent_back) {
         panic("parts in their normal spelling make such a word")
       }

@@ -1,7 +1,8 @@
 import sim
-import ./example { example }
+import ./example { example, with_defaults }
 import ./grammar { Entry, Grammar, Shape, Slot }
 import ./reply { Page, Refusal }
+import ./sheet { Mistake }
 import ./tables { Tables }
 
 fn ask(request: Str) -> Text { answer(example().lexicon(), request) else "no reply" }
@@ -282,4 +283,105 @@ test "a find that's over its limits is a page of the speakers' forms that it kee
   expect page.results.map(form => "{form.word} {form.spelling?.name else "-"}")
     == expected[request.skip..]
   expect page.id == 7 and page.total == 2 and page.omitted == 0 and page.incomplete == true
+}
+
+fn ask_of(tables: Tables, request: Str) -> Text {
+  answer(tables.lexicon(), request) else "no reply"
+}
+
+// `names` is a stem and its meanings. `more` is more fields.
+fn build(tables: Tables, names: Str, more: Str = "") -> Text {
+  words = names.words().map(word => copy word)
+  ask_of(tables, `{"build":"` + words[0] + `","meanings":` + json.encode(words[1..]) + more + "}")
+}
+
+// Gives the error, or else each result's word with its speaker.
+fn outcome(sent: Str) -> Text {
+  if json.try_decode<Refusal>(sent) is some(refusal) { return refusal.error.name }
+  json.decode<Page>(sent).results.map(form => "{form.word} {form.speaker else "-"}").join(", ")
+}
+
+fn they_present() -> Tables { with_defaults([("person", "they"), ("tense", "present")]) }
+
+test "a stem alone is built with every default, and shows their pieces" {
+  expect ask_of(they_present(), `{"build":"walk"}`)
+    == `{"total":1,"omitted":0,"results":[{"word":"apira","source":"generated","pieces":[`
+      + `{"slot":"person","name":"they","gloss":"they","form":"a"},`
+      + `{"slot":"stem","name":"walk","gloss":"walk","form":"pira"},`
+      + `{"slot":"tense","name":"present","gloss":"now","form":""}]}]}`
+
+  [sung] = json.decode<Page>(build(they_present(), "sing")).results else panic("there's one")
+  expect sung.word == "anombe"
+  expect sung.pieces[1].change?.rule == "n comes between they and a vowel"
+}
+
+test "defaults fill just the slots that I left empty, and the reply is as if I'd named them" {
+  (names, defaults, expected) = each(
+    ("walk i", "present", "zopira -"),
+    ("walk past", "they", "apiréf -"),
+    ("walk not", "they present", "bapira -"),
+    ("walk you future", "", "rupirapu -"),
+    ("walk past future", "they", "conflicting_meanings"),
+    ("walk soon", "they present", "unknown_meaning"),
+    ("fly", "they present", "unknown_stem"),
+    ("sleep again", "they present", "no_form"),
+  )
+  sent = build(they_present(), names)
+  expect outcome(sent) == expected and sent == build(example(), "{names} {defaults}")
+}
+
+test "defaults don't narrow a find, or change an analysis" {
+  tables = they_present()
+  request = each(`{"find":"zopiref"}`, `{"find":"zopiref","meanings":["i"]}`)
+  page = page_of(tables.lexicon(), request)
+  expect page.total == 1
+    and page.results[0].pieces.map(piece => piece.name) == ["i", "walk", "past"]
+  expect ask_of(tables, request) == ask(request)
+  expect ask_of(tables, `{"analyze":"apira"}`) == build(tables, "walk")
+  expect page_of(tables.lexicon(), `{"analyze":"pira"}`).total == 0
+}
+
+test "a default leads to the speakers' forms, and a slot without one still needs a meaning" {
+  tables = with_defaults([("tense", "PAST")])
+  expect outcome(build(tables, "eat i")) == "zumo Speaker A, zomef Speaker B"
+  rest = build(tables, "eat i", `,"skip":1`)
+  expect outcome(rest) == "zomef Speaker B" and json.decode<Page>(rest).total == 2
+  expect outcome(build(tables, "eat you")) == "rufarnef -"
+  expect build(tables, each("walk", "walk future"))
+    == `{"error":"missing_meaning","message":"the slot \"person\" needs a meaning"}`
+}
+
+test "a default that has no form for the word is refused, and no other is tried" {
+  var tables = with_defaults([("tense", "habit")])
+  tables.affixes += "tense,habit,ox,usually,!state\n"
+  expect outcome(build(tables, "walk i")) == "zopirox -"
+  expect outcome(build(tables, "sleep i")) == "no_form"
+  expect outcome(build(tables, "sleep i present")) == "arzub -"
+}
+
+test "a column of blank defaults fills nothing in" {
+  expect outcome(build(with_defaults([]), "walk i")) == "missing_meaning"
+}
+
+test "defaults aren't added to a speaker's row" {
+  var tables = they_present()
+  tables.forms += "zufo,eat,i,C,,\n"
+  expect tables.lexicon() fails Mistake { place: "forms.csv, row 5", .. }
+}
+
+test "a default doesn't hide a speaker's form for just what I named" {
+  var tables = with_defaults([("person", "they"), ("tense", each("present", "past"))])
+  tables.forms += "zufo,eat,i !tense,C,,\npir,walk,!person !tense,C,,\n"
+  expect outcome(build(tables, "eat i")) == "zufo C"
+  expect build(tables, "eat i") == ask_of(tables, `{"analyze":"zufo"}`)
+  expect outcome(build(tables, "walk")) == "pir C"
+  expect outcome(build(tables, "eat i present")) == "zofe -"
+  expect outcome(build(tables, "eat i past")) == "zumo Speaker A, zomef Speaker B"
+}
+
+test "a speaker's form with an empty slot is reached through defaults only if that slot has none" {
+  (tense, expected) = each(("", "afo C"), ("present", "afe -"))
+  var tables = with_defaults([("person", "they"), ("tense", tense)])
+  tables.forms += "afo,eat,they !tense,C,,\n"
+  expect outcome(build(tables, "eat")) == expected
 }
