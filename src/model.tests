@@ -62,6 +62,7 @@ data Language {
   rules: List<ModelRule> = [],
   given: List<Given> = [],
   letter_rows: List<(Text, Text)> = [],
+  defaults: List<Text> = [],
 }
 
 fn Language.sounds(self, edit rng: random.Rng, least: Int, most: Int) -> Letters {
@@ -165,6 +166,10 @@ fn random_language(seed: u64) -> Language {
   }
 
   language.letter_rows = letter_tables[rng.below(letter_tables.size)]
+  for slot in language.required {
+    if slot != "stem" and rng.below(3) > 0 { language.defaults.push("{slot}{rng.below(2)}") }
+  }
+
   language
 }
 
@@ -175,7 +180,7 @@ fn cell(choices: [Letters]) -> Text { choices.map(choice => choice.join("")).joi
 
 fn Language.tables(self) -> Tables {
   var tables = Tables {
-    slots: "slot,required\n",
+    slots: "slot,required,default\n",
     stems: "stem,form,when,gloss,classes\n",
     affixes: "slot,meaning,form,when,gloss\n",
     rules: "rule,left,right,becomes,after,before,left_piece,right_piece\n",
@@ -183,7 +188,8 @@ fn Language.tables(self) -> Tables {
   }
 
   for slot in slot_names {
-    tables.slots += "{slot},{if @required.has(slot) { "yes" } else { "no" }}\n"
+    default = @defaults.first_where(name => has_label(name, slot)) else ""
+    tables.slots += "{slot},{if @required.has(slot) { "yes" } else { "no" }},{default}\n"
   }
 
   for shape in @shapes {
@@ -326,6 +332,14 @@ fn Language.build(self, names: [Text]) -> List<Form> {
   given.map(each => @speaker_form(each))
 }
 
+// What a request to build these names stands for.
+fn Language.meant(self, names: [Text]) -> List<Text> {
+  if @given.any(given => given.names == names) { return names }
+  slot_names.flat_map(slot => {
+    (if holds(slot, names) { names } else { @defaults[..] }).filter(name => has_label(name, slot))
+  })
+}
+
 fn Language.plain(self, word: Str) -> Text {
   var plain = word.replace("\u{e1}", "a").replace("\u{e9}", "e").replace("\u{1eb9}", "e")
   for mark in ["\u{300}", "\u{301}"] { plain = plain.replace(mark, "") }
@@ -361,11 +375,10 @@ fn compare_with_model(seed: u64) {
   for names in all_choices() {
     var meanings = meanings_of(names)
     rng.shuffle(edit meanings)
-    expected = language.build(names)
     expect results(lexicon, `"build":"` + stem_of(names) + `","meanings":` + json.encode(meanings))
-      == expected
+      == language.build(language.meant(names))
 
-    generated.extend(expected.filter(form => form.source is :generated))
+    generated.extend(language.build(names).filter(form => form.source is :generated))
     if language.generate(names) is some(regular) {
       words.extend([regular.word, regular.word + language.alphabet[0]])
     }

@@ -15,7 +15,7 @@ import unicodedata
 PORT = int(os.environ["PORT"])
 LARGEST_DATAGRAM = 65_507
 HEADERS = {
-    "slots": "slot,required",
+    "slots": "slot,required,default",
     "stems": "stem,form,gloss,when,classes",
     "affixes": "slot,meaning,form,gloss,when",
     "rules": "rule,left,right,becomes,before,left_piece",
@@ -212,6 +212,22 @@ def a_learner_leaves_out_every_mark():
             assert form in device.all_results(find=typed, stem=f"s{n}", meanings=meanings)
 
 
+def a_stem_alone_gets_every_default():
+    count = 1000  # Their pieces nearly fill the largest reply.
+    with server(
+        slots=["stem,yes"] + [f"s{n},yes,m{n}" for n in range(count)],
+        stems=["sleep,zub,gloss"],
+        affixes=[f"s{n},{name}{n},{form},g" for n in range(count) for name, form in ["ma", "no"]],
+    ):
+        device = Device(0)
+        [form] = device.all_results(build="sleep")
+        assert form["word"] == "zub" + "a" * count
+        assert [form] == device.all_results(build="sleep", meanings=[f"m{n}" for n in range(count)])
+
+        [form] = device.all_results(build="sleep", meanings=[f"n{n}" for n in range(0, count, 2)])
+        assert form["word"] == "zub" + "oa" * (count // 2)
+
+
 # Any of 40 slots can add an a, so a word that ends in 20 of them has 10^11 analyses.
 ALIKE_SLOTS = {
     "slots": ["stem,yes"] + [f"slot{n},no" for n in range(40)],
@@ -317,6 +333,7 @@ resource.setrlimit(resource.RLIMIT_NOFILE, (1024, 1024))
 a_class_uses_a_whole_dictionary()
 short_affixes_vary_by_class_and_meaning()
 a_learner_leaves_out_every_mark()
+a_stem_alone_gets_every_default()
 a_costly_word_holds_nobody_up()
 a_speaker_is_heard_however_many_readings_there_are()
 a_costly_word_from_many_speakers_is_sent_in_pages()
