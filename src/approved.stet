@@ -15,7 +15,7 @@ fn meanings_of(row: Row) -> List<Text> {
 
 fn empty_required_slots(grammar: Grammar, recipe: Recipe) -> List<Text> {
   require grammar.is_recipe(recipe)
-  claim every name: Text { result.has(name) == leaves_empty(grammar, recipe, name) }
+  claim every name: Text { result.has(name) == grammar.leaves_empty(recipe, name) }
 
   var names = List<Text>()
   for at, slot in grammar.slots {
@@ -104,17 +104,11 @@ fn parse_pieces(row: Row, grammar: Grammar, recipe: Recipe, word: Str) -> Split 
   fail row.mistake("the pieces make \"{joined.word}\", not \"{word}\"")
 }
 
-spec fn leaves_empty(grammar: Grammar, recipe: Recipe, name: Str) -> Bool {
-  recipe.size == grammar.slots.size and any at, slot in grammar.slots {
-    slot.name == name and slot.is_required and recipe[at] is none
-  }
-}
-
 // A request that fills every required slot would pass over a form that doesn't. So such a slot is
 // empty just where the row says so, by ! and the slot's name.
 spec fn says_what_is_empty(row: Row, grammar: Grammar, recipe: Recipe) -> Bool {
   every slot: Text {
-    leaves_empty(grammar, recipe, slot)
+    grammar.leaves_empty(recipe, slot)
       == any name in row.list("meanings") { name.strip_prefix("!") == slot }
   }
 }

@@ -21,6 +21,11 @@ pub data Entry { name: Text, gloss: Text, labels: List<Text>, shapes: List<Shape
 // entry that's meant when a request to build a word names none of them.
 pub data Slot { name: Text, is_required: Bool, entries: List<Entry>, default: Size? = none }
 
+fn Slot.has_valid_default(self) -> Bool {
+  chosen = @default else return true
+  @is_required and @name != stem_slot and chosen < @entries.size
+}
+
 // A stem with its intended meaning. For each slot, it has the position of the entry that fills it.
 pub type Recipe = List<Size?>
 
@@ -34,6 +39,7 @@ pub type Grammar {
 }
   claim @stem_at < @slots.size and @slots[@stem_at].is_required
   claim every at, slot in @slots { (slot.name == stem_slot) == (at == @stem_at) }
+  claim every slot in @slots { slot.has_valid_default() }
   // Each name leads to its own entry, so no two entries share one.
   claim is_index_of(@places, @slots)
   claim every slot_at, slot in @slots {
@@ -101,7 +107,8 @@ pub BuildError is Shown {
 }
 
 // Just one slot holds the stems, and it's required. No two entries may have the same name, and
-// the names have to be in their normal spelling.
+// the names have to be in their normal spelling. Only a required slot of affixes may have a
+// default.
 pub fn Grammar.new(take slots: List<Slot>, take rules: List<Rule>) -> Grammar {
   require every at, slot in slots {
     if slot.name == stem_slot {
@@ -112,6 +119,8 @@ pub fn Grammar.new(take slots: List<Slot>, take rules: List<Rule>) -> Grammar {
   require every slot in slots {
     every entry in slot.entries { normalize(entry.name) == entry.name }
   }
+
+  require every slot in slots { slot.has_valid_default() }
 
   stem_at = slots.find_where(slot => slot.name == stem_slot) else panic("a slot holds the stems")
   var places = Map<Text, Place>()
@@ -140,6 +149,13 @@ spec fn Grammar.fills(self, recipe: [Size?], at: Int, name: Str) -> Bool {
     and entry.name == name
 }
 
+// The recipe has nothing in the required slot that has this name.
+pub spec fn Grammar.leaves_empty(self, recipe: Recipe, name: Str) -> Bool {
+  recipe.size == @slots.size and any at, slot in @slots {
+    slot.name == name and slot.is_required and recipe[at] is none
+  }
+}
+
 // The recipe has this stem and these meanings, and nothing else.
 pub spec fn Grammar.is_recipe_for(self, recipe: Recipe, stem: Str, meanings: [Text]) -> Bool {
   @is_recipe(recipe)
@@ -166,7 +182,67 @@ pub fn Grammar.recipe(self, stem: Str, meanings: [Text]) -> Recipe fails BuildEr
 
 // Gives each empty slot its default, if it has one.
 pub fn Grammar.with_defaults(self, named: Recipe) -> Recipe {
+  claim if @is_recipe(named) { @is_filled_in(named, result) }
+
   List.filled_by(@slots.size, at => named[at] else @slots[at].default)
+}
+
+// The recipe has what was named, and each other slot has its default or else stays empty.
+pub spec fn Grammar.is_filled_in(self, named: Recipe, recipe: Recipe) -> Bool {
+  @is_recipe(named) and @is_recipe(recipe) and every at, slot in @slots {
+    if named[at] is none { recipe[at] == slot.default } else { recipe[at] == named[at] }
+  }
+}
+
+// None of the meanings is this slot's, and its default has this name.
+spec fn Slot.falls_back_on(self, name: Str, meanings: [Text]) -> Bool {
+  @default is some(chosen)
+    and @entries.get(chosen) is some(default)
+    and default.name == name
+    and every entry in @entries { not meanings.has(entry.name) }
+}
+
+// `meant` has these meanings and the default of each slot that they leave empty, and nothing else.
+pub spec fn Grammar.adds_defaults(self, meanings: [Text], meant: [Text]) -> Bool {
+  every name: Text {
+    meant.has(name)
+      == (meanings.has(name) or any slot in @slots { slot.falls_back_on(name, meanings) })
+  }
+}
+
+// Filling in the defaults gives the recipe that naming them would.
+pub proof fn defaults_fill_as_named(
+  grammar: Grammar,
+  named: Recipe,
+  recipe: Recipe,
+  stem: Str,
+  meanings: [Text],
+  meant: [Text],
+) {
+  require grammar.is_recipe_for(named, stem, meanings), grammar.adds_defaults(meanings, meant)
+  require grammar.is_filled_in(named, recipe)
+  claim grammar.is_recipe_for(recipe, stem, meant)
+
+  prove every at, slot in grammar.slots {
+    (named[at] is none)
+        == (at != grammar.stem_at and every entry in slot.entries { not meanings.has(entry.name) })
+      or at == grammar.stem_at
+  }
+
+  prove every at, slot in grammar.slots {
+    if named[at] is none and slot.default is some(chosen) {
+      slot.falls_back_on(slot.entries[chosen].name, meanings)
+        and meant.has(slot.entries[chosen].name)
+    }
+  }
+
+  prove every at, slot in grammar.slots {
+    every name: Text {
+      if slot.falls_back_on(name, meanings) {
+        at != grammar.stem_at and grammar.fills(recipe, at, name)
+      }
+    }
+  }
 }
 
 // What's known of a recipe. A slot with no choice here may hold anything, or nothing.
@@ -193,6 +269,8 @@ pub fn Grammar.narrowing(self, stem: Str?, meanings: [Text]) -> Narrowing fails 
       @includes(recipe, stem, meanings) == (succeeds and result.keeps(recipe))
     }
   }
+
+  claim never (fails :missing_meaning(_))
 
   var choices: List<Size?> = List.filled(@slots.size, none)
   if stem is some(name) {
@@ -263,6 +341,7 @@ spec fn Slot.has_form(self, choice: Size?, labels: [Text]) -> Bool {
 fn Slot.choose_form(self, choice: Size?, labels: [Text]) -> Text fails BuildError {
   claim succeeds == @has_form(choice, labels)
   claim if succeeds { @offers(choice, result, labels) }
+  claim if fails :missing_meaning(name) { name == @name and @is_required and choice is none }
 
   if choice is none and @is_required { fail :missing_meaning(@name) }
   entry = @entries[choice else return ""]
@@ -555,6 +634,8 @@ pub fn Grammar.generate(self, recipe: Recipe) -> Breakdown fails BuildError {
       and adds_up(result.pieces, result.word)
       and @are_pieces_of(recipe, result.pieces)
   }
+
+  claim if fails :missing_meaning(name) { @leaves_empty(recipe, name) }
 
   labels = @labels(recipe)
   var forms = List<Text>()

@@ -129,6 +129,14 @@ fn generated_form(take built: Breakdown) -> Form {
 // Returns what's meant by a request that names this recipe. A speaker's form that leaves a required
 // slot empty can only be asked for by leaving that slot out, so defaults mustn't hide it.
 pub fn Lexicon.intended(self, named: Recipe) -> Recipe {
+  claim if any given in @approved { given.recipe == named } {
+    result == named
+  } else if @grammar.is_recipe(named) {
+    @grammar.is_filled_in(named, result)
+  }
+
+  claim if @grammar.is_recipe(named) and (@build(named) succeeds) { result == named }
+
   if @by_recipe.has(named) { named } else { @grammar.with_defaults(named) }
 }
 
@@ -146,6 +154,7 @@ pub fn Lexicon.build(self, recipe: Recipe) -> List<Form> {
   }
 
   claim if for_recipe.size == 0 and (@grammar.generate(recipe) succeeds) { succeeds }
+  claim if fails :missing_meaning(name) { @grammar.leaves_empty(recipe, name) }
   claim if succeeds {
     every form in result {
       @grammar.are_pieces_of(recipe, form.pieces) and shows_its_word(form) and form.spelling is none

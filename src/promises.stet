@@ -4,8 +4,8 @@
 part of protocol
 
 import ./grammar {
-  Recipe, are_named, has_no_name_twice, have_names, pieces_have_included_names,
-  pieces_name_their_recipe,
+  Recipe, are_named, defaults_fill_as_named, has_no_name_twice, have_names,
+  pieces_have_included_names, pieces_name_their_recipe,
 }
 import ./lexicon {
   analysis_is_built, built_form_is_found, exact_form_is_analyzed, found_form_is_built, is_matched,
@@ -32,9 +32,21 @@ spec fn Request.analyzes_given_word(self, lexicon: Lexicon) -> Bool {
     and any given in lexicon.approved { normalize(given.word) == normalize(word) }
 }
 
+// Some speaker gave a form for just the stem and meanings that the request names.
+spec fn Request.names_given_form(self, lexicon: Lexicon) -> Bool {
+  @build is some(stem) and any given in lexicon.approved {
+    are_named(given.pieces, normalize(stem), @normal_meanings())
+  }
+}
+
 // A request that's refused has no results.
 fn results(lexicon: Lexicon, request: Request) -> List<Form> {
   (look_up(lexicon, request) catch _ { none }) else []
+}
+
+fn reason_refused(lexicon: Lexicon, request: Request) -> BuildError? {
+  _ = look_up(lexicon, request) catch reason { return reason }
+  none
 }
 
 // Rule 1. If a speaker gave a form for what I mean, I get it, and never a generated one.
@@ -120,17 +132,105 @@ pub proof fn result_is_honest(lexicon: Lexicon, request: Request, form: Form) {
   }
 }
 
-// A built word's pieces are the stem and the meanings that I asked for, once each.
-pub proof fn pieces_are_as_asked(lexicon: Lexicon, request: Request, stem: Str, form: Form) {
+// A built word's pieces are the stem and the meanings that I asked for, and the defaults of the
+// slots that I left empty. If a speaker gave just what I asked for, they have no defaults.
+pub proof fn pieces_are_as_asked(
+  lexicon: Lexicon,
+  request: Request,
+  stem: Str,
+  meant: List<Text>,
+  form: Form,
+) {
+  require request.builds(stem), lexicon.grammar.adds_defaults(request.normal_meanings(), meant)
+  require results(lexicon, request).has(form)
+  claim if request.names_given_form(lexicon) {
+    are_named(form.pieces, normalize(stem), request.normal_meanings())
+  } else {
+    are_named(form.pieces, normalize(stem), meant)
+  }
+
+  meanings = request.normal_meanings()
+  named = lexicon.grammar.recipe(normalize(stem), meanings)
+  recipe = lexicon.intended(named)
+  prove lexicon.build(recipe).has(form)
+  given_form_has_named_recipe(lexicon, request, stem, named)
+  if not request.names_given_form(lexicon) {
+    defaults_fill_as_named(lexicon.grammar, named, recipe, normalize(stem), meanings, meant)
+  }
+
+  pieces_name_their_recipe(lexicon.grammar, recipe, form.pieces, normalize(stem), meanings)
+  pieces_name_their_recipe(lexicon.grammar, recipe, form.pieces, normalize(stem), meant)
+}
+
+proof fn given_form_has_named_recipe(lexicon: Lexicon, request: Request, stem: Str, named: Recipe) {
+  require request.builds(stem)
+  require lexicon.grammar.recipe(normalize(stem), request.normal_meanings()) == named
+  claim request.names_given_form(lexicon) == any given in lexicon.approved { given.recipe == named }
+
+  meanings = request.normal_meanings()
+  prove every given in lexicon.approved {
+    are_named(given.pieces, normalize(stem), meanings) == (given.recipe == named)
+  } by {
+    pieces_name_their_recipe(lexicon.grammar, given.recipe, given.pieces, normalize(stem), meanings)
+  }
+}
+
+// Leaving defaults out gets what naming them would, unless a speaker gave just what I named. So
+// does a refusal, once my own names are known and don't conflict.
+pub proof fn defaults_are_as_if_named(
+  lexicon: Lexicon,
+  short: Request,
+  full: Request,
+  stem: Str,
+  named: Recipe,
+) {
+  require short.builds(stem), full.builds(stem), not short.names_given_form(lexicon)
+  require lexicon.grammar.is_recipe_for(named, normalize(stem), short.normal_meanings())
+  require lexicon.grammar.adds_defaults(short.normal_meanings(), full.normal_meanings())
+  require results(lexicon, short) returns _, results(lexicon, full) returns _
+  claim results(lexicon, short) == results(lexicon, full)
+  claim reason_refused(lexicon, short) == reason_refused(lexicon, full)
+
+  meanings = short.normal_meanings()
+  meant = full.normal_meanings()
+  prove lexicon.grammar.recipe(normalize(stem), meanings) == named
+  recipe = lexicon.intended(named)
+  given_form_has_named_recipe(lexicon, short, stem, named)
+  defaults_fill_as_named(lexicon.grammar, named, recipe, normalize(stem), meanings, meant)
+  prove lexicon.grammar.recipe(normalize(stem), meant) == recipe
+  prove lexicon.intended(recipe) == recipe
+}
+
+// Rule 9. I'm only told that a meaning is missing for a required slot that has no default.
+pub proof fn default_is_never_missing(lexicon: Lexicon, request: Request, stem: Str, name: Text) {
+  require request.builds(stem), reason_refused(lexicon, request) == BuildError.missing_meaning(name)
+  claim any slot in lexicon.grammar.slots {
+    slot.name == name and slot.is_required and slot.default is none
+  }
+
+  named = lexicon.grammar.recipe(normalize(stem), request.normal_meanings())
+  recipe = lexicon.intended(named)
+  prove lexicon.grammar.leaves_empty(recipe, name)
+  prove lexicon.grammar.is_filled_in(named, recipe)
+}
+
+// Rule 10. A built word has the stem and every meaning that I named, and no piece twice.
+pub proof fn named_meaning_is_never_replaced(
+  lexicon: Lexicon,
+  request: Request,
+  stem: Str,
+  form: Form,
+) {
   require request.builds(stem)
   require results(lexicon, request).has(form)
-  claim are_named(form.pieces, normalize(stem), request.normal_meanings())
+  claim have_names(form.pieces, normalize(stem), request.normal_meanings())
   claim has_no_name_twice(form.pieces)
 
   meanings = request.normal_meanings()
-  recipe = lexicon.grammar.recipe(normalize(stem), meanings)
+  recipe = lexicon.intended(lexicon.grammar.recipe(normalize(stem), meanings))
   prove lexicon.build(recipe).has(form)
   pieces_name_their_recipe(lexicon.grammar, recipe, form.pieces, normalize(stem), meanings)
+  pieces_have_included_names(lexicon.grammar, recipe, form.pieces, normalize(stem), meanings)
 }
 
 // A word that the tables can make is never refused, which the rules below would otherwise allow.
@@ -163,7 +263,7 @@ pub proof fn built_word_is_recovered(
   require analyses == results(lexicon, analyze)
   claim analyses.has(form)
 
-  recipe = lexicon.grammar.recipe(normalize(stem), build.normal_meanings())
+  recipe = lexicon.intended(lexicon.grammar.recipe(normalize(stem), build.normal_meanings()))
   prove lexicon.build(recipe).has(form)
   if form.source is :speaker {
     speaker_form_is_recovered(lexicon, recipe, form, analyses)
@@ -223,7 +323,7 @@ pub proof fn built_word_is_found(
   require forms == results(lexicon, find)
   claim any found in forms { found.unmatched() == form }
 
-  recipe = lexicon.grammar.recipe(normalize(stem), build.normal_meanings())
+  recipe = lexicon.intended(lexicon.grammar.recipe(normalize(stem), build.normal_meanings()))
   prove lexicon.build(recipe).has(form)
   pieces_have_included_names(
     lexicon.grammar,
@@ -272,6 +372,9 @@ pub proof fn found_word_is_true(
     prove normalize(stem) == stem
     prove build.normal_meanings() == build.meanings
     found_form_is_built(lexicon, normalize(word), wanted, form, recipe)
+    prove lexicon.grammar.recipe(stem, build.meanings) == recipe
+    prove lexicon.intended(recipe) == recipe
+    prove built == lexicon.build(recipe)
   }
 }
 
