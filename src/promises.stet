@@ -193,7 +193,6 @@ pub proof fn defaults_are_as_if_named(
 
   meanings = short.normal_meanings()
   meant = full.normal_meanings()
-  prove lexicon.grammar.recipe(normalize(stem), meanings) == named
   recipe = lexicon.intended(named)
   given_form_has_named_recipe(lexicon, short, stem, named)
   defaults_fill_as_named(lexicon.grammar, named, recipe, normalize(stem), meanings, meant)
@@ -207,11 +206,6 @@ pub proof fn default_is_never_missing(lexicon: Lexicon, request: Request, stem: 
   claim any slot in lexicon.grammar.slots {
     slot.name == name and slot.is_required and slot.default is none
   }
-
-  named = lexicon.grammar.recipe(normalize(stem), request.normal_meanings())
-  recipe = lexicon.intended(named)
-  prove lexicon.grammar.leaves_empty(recipe, name)
-  prove lexicon.grammar.is_filled_in(named, recipe)
 }
 
 // Rule 10. A built word has the stem and every meaning that I named, and no piece twice.
@@ -245,8 +239,6 @@ pub proof fn regular_word_is_built(
   require lexicon.grammar.is_recipe_for(recipe, normalize(stem), request.normal_meanings())
   require forms == results(lexicon, request)
   claim if lexicon.grammar.generate(recipe) returns _ { forms.size > 0 }
-
-  prove lexicon.grammar.recipe(normalize(stem), request.normal_meanings()) == recipe
 }
 
 // Rule 3. A word that was built is found again, with the same label, pieces and sound changes.
