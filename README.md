@@ -32,7 +32,7 @@ Each is one datagram of JSON. The request above and `{"id":1,"analyze":"zopiréf
 | A request's field | What it is |
 |-|-|
 | `analyze` | A word to take apart |
-| `build`, `meanings` | Or else a stem's name, and a list of meanings in any order |
+| `build`, `meanings` | Or else a stem's name, and a list of meanings in any order. A slot that's left out gets its default |
 | `find`, `stem`, `meanings` | Or else a word in everyday spelling, with an optional stem's name and meanings to narrow it |
 | `id` | An optional whole number, which the reply repeats |
 | `max_bytes` | The largest reply to send, from 512 to 65507. The default is 1400 |
@@ -77,7 +77,7 @@ column. A cell lists several things with spaces between them.
 
 | File | Columns |
 |-|-|
-| slots.csv | slot, required |
+| slots.csv | slot, required, *default* |
 | stems.csv | stem, form, gloss, *classes*, *when* |
 | affixes.csv | slot, meaning, form, gloss, *classes*, *when* |
 | rules.csv | rule, left, right, becomes, *after*, *before*, *left_piece*, *right_piece* |
@@ -86,6 +86,12 @@ column. A cell lists several things with spaces between them.
 
 **Slots** are listed in the order of the word, and one is named `stem`. Each holds at most one piece.
 `required` is yes or no.
+
+A required slot, other than the stem's, can have one of its own meanings as its `default`. If a
+`build` request has no meaning for that slot, the reply is the one that naming the default would
+get, and shows its piece like any other. So with `they` for person and `present` for tense,
+`{"build":"walk"}` gives `apira`. A required slot with no default gets `missing_meaning`. Defaults
+change nothing for `analyze` or `find`, and aren't added to the rows of forms.csv.
 
 **Stems and affixes** are written without hyphens, and an affix with a blank form is silent. A
 piece's *labels* are its name, its slot and its classes. If it has several forms, give it a row for
@@ -108,8 +114,9 @@ their pieces. Otherwise its pieces have meanings but no `form`, unless `pieces` 
 
 A form's `meanings` have to fill every required slot, even with a silent affix. If the form really
 has no tense, say so by `!` and the slot's name, as in `i !tense`. Then `pieces` has no part for that
-slot, and a device gets the form by asking for just `i`, since requests don't take `!`. It's a
-mistake to put `!` before anything but a required slot that the row leaves empty.
+slot, and a device gets the form by asking for just `i`, since requests don't take `!`. That request
+gets the speaker's form even if tense has a default. It's a mistake to put `!` before anything but a
+required slot that the row leaves empty.
 
 **Letters** say what else `find` forgives, and change nothing for the other requests. The row `p,b`
 makes p count as b, `x,ks` makes x count as ks, and a blank `plain` drops the letter. A `letter` is
@@ -143,8 +150,13 @@ no `plain` may contain a letter that has a row.
   row has none and the tables make the same word, and then the pieces are the tables' own. A
   speaker's form without it shows no sounds, and a generated form never has it.
 - If the tables can make a word for a stem and meanings, building it returns a form.
-- A built word's pieces are the stem and meanings that were asked for, once each. In every result,
-  the pieces are in the order of the slots, and each has its own slot and gloss.
+- A built word has the stem and every meaning that was named, once each, so a default never replaces
+  one. Its only other pieces are the defaults of all the slots that were left empty, and it has none
+  of those if a speaker gave a form for just what was named.
+- Unless a speaker gave such a form, a `build` whose names are known and don't conflict gets the
+  same results as naming its defaults would, or is refused for the same reason.
+- A `build` only gets `missing_meaning` for a required slot that has no default.
+- In every result, the pieces are in the order of the slots, and each has its own slot and gloss.
 - Analyzing a word that was built, whether it's a speaker's or generated, recovers the same pieces
   and sound changes. For a generated word, that's only if the lookup stays within its limits.
 - Every analysis is of the word that was asked about, and asking for its stem and meanings gives
@@ -173,8 +185,9 @@ request may be refused as `internal_error`, and any may get the reply for a look
 limits.
 
 **Checked as it runs.** The proofs rely on these checks, and only tests show that they pass:
-- As the server starts, that one required slot holds the stems, and that the names of stems and
-  meanings all differ and are in their normal spelling.
+- As the server starts, that one required slot holds the stems, that the names of stems and meanings
+  all differ and are in their normal spelling, and that only a required slot has a default, which is
+  one of its own meanings.
 - On every build, that a generated word is in its normal spelling. If it weren't, the reply would
   be `internal_error`.
 - On every reply with no results or message, that it fits in 512 bytes.
@@ -183,8 +196,8 @@ Each lookup's time and memory are also limited as it runs. The limit on memory i
 words from many devices can take about 600 MB for each core.
 
 **Only tested:**
-- Reading the CSV files, turning their rows into slots, pieces, rules and letters, and reporting
-  mistakes and unused classes.
+- Reading the CSV files, turning their rows into slots, defaults, pieces, rules and letters, and
+  reporting mistakes and unused classes.
 - Normalizing a spelling, and each character's plain spelling, which the claims use just as the code
   does. Both are tried on every assigned character of Unicode.
 - Choosing the right form of a piece and the right rule, and splitting a speaker's word where they
@@ -192,7 +205,7 @@ words from many devices can take about 600 MB for each core.
 - That the search rules out forms by their `when`, and a `find` by the true sounds, so that an
   ordinary word stays within the limits.
 - That a reply is only `incomplete` or `too_complex` when its lookup went over a limit.
-- Which error a refusal gives, and which datagrams and networks get no reply.
+- Which error a refusal gives, apart from the above, and which datagrams and networks get no reply.
 - Taking turns, and dropping a request that's late or that comes in a flood. test/run.py also runs
   the built server with 10,000 stems and 100 devices, and floods it with costly words and with a
   stranger's datagrams.
