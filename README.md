@@ -140,49 +140,58 @@ no `plain` may contain a letter that has a row.
   server has 1,024. With 2,048 under way, the server reads no more until one is done.
 
 ## What's proved, and what's tested
-**Proved,** for any tables once they're read, and for any request that gets a reply:
-- If speakers gave forms for a stem and meanings, building it returns exactly those. Analyzing a
-  word lists all that speakers gave for it first.
-- Those forms are labeled as a speaker's, and each has the word, speaker, stem and meanings of its
-  own row of forms.csv. All others are labeled as generated.
-- A speaker's form leaves a required slot empty just where its row says so with `!`.
-- `pieces_source` is `"speaker"` just where the row has `pieces`. It's `"generated"` just where the
-  row has none and the tables make the same word, and then the pieces are the tables' own. A
-  speaker's form without it shows no sounds, and a generated form never has it.
-- If the tables can make a word for a stem and meanings, building it returns a form.
-- A built word has the stem and every meaning that was named, once each, so a default never replaces
-  one. Its only other pieces are the defaults of all the slots that were left empty, and it has none
-  of those if a speaker gave a form for just what was named.
-- Unless a speaker gave such a form, a `build` whose names are known and don't conflict gets the
-  same results as naming its defaults would, or is refused for the same reason.
-- A `build` only gets `missing_meaning` for a required slot that has no default.
-- In every result, the pieces are in the order of the slots, and each has its own slot and gloss.
-- Analyzing a word that was built, whether it's a speaker's or generated, recovers the same pieces
-  and sound changes. For a generated word, that's only if the lookup stays within its limits.
-- Every analysis is of the word that was asked about, and asking for its stem and meanings gives
-  that same result. No generated analysis is listed twice, and the fewest pieces come first.
-- A word that was built is found by any spelling with the same plain spelling, unless the request
-  narrows by a name that it doesn't have, or the lookup goes over its limits.
-- Every result of a `find` has the word's plain spelling and the names that it was narrowed by, and
-  apart from `match` is just what building its stem and meanings gives. It's `"exact"` just if it's
-  spelled as it was sent, which is just if analyzing lists it. Other requests give no `match`.
-- A `find`'s results are in the order given above, with each row of forms.csv and each generated
-  form at most once.
-- The pieces and sound changes add up to the word, or for a speaker's word, to its normal spelling.
-  The one exception is a speaker's word that nobody split.
-- A reply has the request's `id`, if that's a whole number that fits in 64 bits, and is a refusal or
-  a page of those results in order. Its `total` and `omitted` are exact, it's within `max_bytes`,
-  and it ends early only if the next result wouldn't fit.
-- A page is of all the results unless it's marked `incomplete`. Then it's of all the forms that
-  speakers gave for the word, or that the `find` would have kept, and no others. If there are any
-  of those, the request never gets `too_complex`.
-- A datagram gets at most one reply, which goes to its sender, and only after the check of the
-  sender's network has passed.
+**Proved,** for any tables once they're read. The proofs don't say that a reply comes, or that a
+lookup finishes. Any request may get `internal_error`, or go over its limits and get `too_complex`
+or an `incomplete` page. So the rules on which results you get are for lookups that finish.
+
+Building:
+- If speakers gave forms for a stem and meanings, you get exactly those. Otherwise, if the tables
+  can make a word for them, you get a generated one.
+- The word has the stem and every meaning that you named, once each. A default never replaces one.
+- If a speaker gave a form for exactly what you named, no default is added. Otherwise you get the
+  same results or refusal as if you'd named the default of each slot that you left empty. That's
+  proved where your names are known and don't conflict.
+- You never get `missing_meaning` for an optional slot, or for one that has a default. It isn't
+  proved that you do get it when you leave out any other slot.
+
+Analyzing:
+- All the forms that speakers gave for the word come first. Generated ones follow, each once, with
+  the fewest pieces first.
+- Analyzing a word that was built recovers the same pieces and sound changes.
+- Every analysis is of the word that you sent, and building its stem and meanings gives it again.
+
+Finding:
+- A word that was built is found by any spelling with the same plain spelling, unless you narrow by
+  a name that it doesn't have.
+- Every result has your word's plain spelling, and the names that you narrowed by. Apart from
+  `match`, it's a form that building its stem and meanings gives.
+- A result is `"exact"` if analyzing your word would list it, and otherwise `"loose"`. Other
+  requests give no `match`.
+- The results are in the order given above, and no row of forms.csv or generated form comes twice.
+
+Every result:
+- A form labeled as a speaker's has the word, speaker, stem and meanings of its own row of
+  forms.csv. It leaves a required slot empty only where the row says so with `!`. All other forms
+  are labeled as generated.
+- A speaker's form has `pieces_source` `"speaker"` if its row has `pieces`. If not, and the tables
+  make the same word, it has `"generated"` and the tables' pieces. Otherwise it's unsplit, with no
+  `pieces_source` and no sounds. A generated form never has that field.
+- The pieces are in the order of the slots, and each has its own slot and gloss.
+- The pieces and sound changes add up to the word, unless it's unsplit. A speaker's word may differ
+  from them in how it was typed, such as its capitals.
+
+Every reply:
+- It's a refusal, or a page of the results in order, and it's within `max_bytes`. A page ends early
+  only if the next result wouldn't fit.
+- It repeats your `id`, if that's written in plain digits and fits a signed 64-bit integer.
+- `total` and `omitted` count all the results exactly, unless the page is marked `incomplete`.
+- If an `analyze` or a `find` goes over its limits, and speakers' forms are among its results, it
+  never gets `too_complex`. It gets an `incomplete` page that lists and counts just those forms.
+- A datagram gets at most one reply, which goes to its sender, and only after the check of networks
+  has passed. The check itself is only tested.
 
 src/promises.stet states these rules for requests, and `answer` in src/protocol.stet ties them to
-the reply. The proofs don't say that a reply comes, or that a lookup stays within its limits. Any
-request may be refused as `internal_error`, and any may get the reply for a lookup that's over its
-limits.
+the reply.
 
 **Checked as it runs.** The proofs rely on these checks, and only tests show that they pass:
 - As the server starts, that one required slot holds the stems, that the names of stems and meanings
@@ -198,12 +207,15 @@ words from many devices can take about 600 MB for each core.
 **Only tested:**
 - Reading the CSV files, turning their rows into slots, defaults, pieces, rules and letters, and
   reporting mistakes and unused classes.
-- Normalizing a spelling, and each character's plain spelling, which the claims use just as the code
-  does. Both are tried on every assigned character of Unicode.
+- Which JSON counts as a request, and which gets `bad_request`. The rules on results start from a
+  request that was accepted.
+- Which spellings count as the same word, and each character's plain spelling. The proofs take both
+  from the code. They're tried on every assigned character of Unicode.
 - Choosing the right form of a piece and the right rule, and splitting a speaker's word where they
   did. Whole replies are compared with a slow model, on random languages.
-- That the search rules out forms by their `when`, and a `find` by the true sounds, so that an
-  ordinary word stays within the limits.
+- That an ordinary word stays within the limits, on several large invented languages. That doesn't
+  hold for all tables. Where each of 10,000 stems has its own rows in affixes.csv, a word with only
+  a few analyses can get `too_complex`.
 - That a reply is only `incomplete` or `too_complex` when its lookup went over a limit.
 - Which error a refusal gives, apart from the above, and which datagrams and networks get no reply.
 - Taking turns, and dropping a request that's late or that comes in a flood. test/run.py also runs
