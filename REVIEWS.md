@@ -63,3 +63,57 @@ rows.**
 
 Two limits that the owner has already settled are as README.md says. A replaced word such as
 `zofarnef` gets no results, and 30 devices' costly words held up a speaker's form for 4 s.
+
+## 2027-01-08, at 03c47a0
+The code is the same as in the review above, so I looked elsewhere. I ran the built server and tried:
+- Analyzing and finding built words in large languages with tone and length, under 11 sets of rules
+  that drop, merge, insert or swap vowels and consonants, with letters tables that drop or merge.
+  Also a pronoun with 1,200 forms that depend on silent meanings.
+- Slips in hand-kept tables: stray quotes, line endings, row numbers after blank lines and cells of
+  several lines, rows that can never apply, odd splits, the syllabary, and rules that erase a word.
+- IPv6, forms of `--allow`, a second server on the same port, and the order of results across
+  restarts. Memory stayed flat over 200,000 requests from 20,000 addresses, and 50,000 stems with
+  200,000 speakers' forms loaded in 9 s.
+
+I found one new bug, a wrong refusal. I saw no panic, and no wrong word from correct tables.
+
+### Bug
+**`find` refuses ordinary words as `too_complex`, even with only four stems, where a consonant
+drops before a consonant and some affixes are just a letter that letters.csv drops.**
+- Input: the example, with these additions. Send `{"find":"zopiref"}`.
+  - slots.csv ends with nine optional slots, `s0,no,` to `s8,no,`.
+  - Each has two affixes, as in `s0,m0ʔ,ʔ,gloss,` and `s0,m0k,k,gloss,`.
+  - rules.csv ends with `a consonant drops,C,,,,C,,`, where each C is `b f h k m n p r s t w z ʔ`.
+  - letters.csv has the one row `ʔ,`.
+- Right answer: a `total` of 1, the loose `zopiréf`. I built walk with `i past` and all 19,683 ways
+  to fill the new slots, and no other word has that plain spelling. The ticket on `find` says "An
+  ordinary word has to stay well within the limits, however many marks it lacks".
+- It did: `too_complex`, three times out of three, after about 0.5 s. So did finding the exact
+  `zopiréf`, narrowing by the stem walk, and finding `qqq`, which matches nothing. Finding `zumo`
+  gave an `incomplete` page. Analyzing `zopiréf` takes under 0.01 s, as does the same `find` without
+  letters.csv. With eight new slots it's answered in about 0.2 s.
+- Larger tables have it too. I made 12 random languages of 3,000 stems, with slots like those of
+  `a_learner_leaves_out_every_mark` in test/run.py. Their two rules were that one and "a vowel drops
+  before a vowel", and 2 to 13 of their 503 affix rows were a bare `ʔ`. Finding a built word was
+  refused for 58 of 96 words, and for every word in 7 of the languages. Analyzing answered all 96.
+  No stem had its own affix rows, so README.md's remark on bug 3 above doesn't cover this.
+
+### For the owner to decide
+Each is a change to the example. The server starts with no warning on all of them.
+- **Two stray quotes swallow a speaker's row.** Add `zimo,eat,you past,Speaker A,,"` and then
+  `zamo,eat,they past,Speaker A,,"` to forms.csv, as someone typing ditto marks in a text editor
+  might. Eat with `they past` gives the generated `afarnef`. With the quotes under `speaker`, `zimo`
+  is credited to a name that has a line break and the next row in it. Both files are valid CSV.
+- **A `when` that can never hold is accepted.** With the stem rows `go,ket,go,,past future` and
+  `go,mo,,,`, go with `i past` is `zomef`, and `ket` is never used. A list means "any of these" in
+  `left_piece`, so a speaker could well mean that here.
+- **So is a rule that an earlier one always hides,** such as `special,a,e,o,,,walk,` at the end of
+  rules.csv. Walk with `i past` stays `zopiréf`.
+- **A silent optional affix brings back the very word that speakers replaced.** With
+  `repetition,once,,once,`, analyzing `zofarnef` gives it as generated, for eat with `i once past`.
+  That follows NOTES.md, but README.md's limits may lead a speaker to think that the word is gone.
+- **Signs in a form are taken as sounds.** `Ø` for a silent affix gives `zopiraøef`, and `ka/ko` gives
+  `zopiraka/kef`. `#NAME?`, which a spreadsheet may save for `-ka`, gives `zopira#name?ef`.
+- **`Letters.csv` with a capital counts as no table,** where file names are case-sensitive.
+- **README.md's "about 100,000 analyses" is for short words.** 91,390 analyses of 5 pieces were
+  counted, and 50,388 of 16 pieces, but 92,378 of 18 pieces got `too_complex`.
