@@ -93,6 +93,36 @@ test "it doesn't start if a speaker's row leaves a required slot empty, or mispl
   })
 }
 
+test "it doesn't start if a cell has a line break, as between two ditto marks" {
+  (file, rows, row) = each(
+    ("forms.csv", "zimo,eat,you past,Speaker A,,\"\nzamo,eat,they past,Speaker A,,\"\n", 5),
+    ("forms.csv", "zimo,eat,you past,\",,\nzamo,eat,they past,\",,\n", 5),
+    ("forms.csv", "zimo,eat,you past,Speaker A,,\"Said\ntwice\"\n", 5),
+    ("stems.csv", "hop,ket,\",,\nskip,mo,\",,\n", 7),
+  )
+  with_rows([(file, rows)], () => {
+    ended = run_command("--listen 127.0.0.1:8090 --tables .")
+    expect ended.exit_code == 2 and ended.stdout == ""
+    expect ended.stderr.starts_with("verb-pieces: {file}, row {row}: ")
+    expect ended.stderr.contains("stray quote")
+  })
+}
+
+test "a quoted cell on one line may have commas and quotes" {
+  rows = [
+    `zimo,eat,you past,"Speaker A, elder",,"Said ""zimo"", twice"`,
+    `zamo,eat,they past,Speaker A,,""""`,
+  ]
+  line_end = each("\n", "\r\n")
+  with_rows([("forms.csv", rows.join(line_end) + line_end)], () => {
+    expect start_up() == []
+    expect ask("tablet", `{"build":"eat","meanings":["you","past"]}`)
+      .contains(`"word":"zimo","source":"speaker","speaker":"Speaker A, elder",`)
+    expect ask("tablet", `{"build":"eat","meanings":["they","past"]}`)
+      .contains(`"word":"zamo","source":"speaker","speaker":"Speaker A",`)
+  })
+}
+
 test "it doesn't start if a default is a mistake" {
   (slot, cell, row) = each(
     ("negation", "not", 2),
