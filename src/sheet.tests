@@ -34,3 +34,35 @@ test "a hyphen from a word processor is refused too" {
   expect shown("name,form\ni,zo\u{2011}").contains("without hyphens")
   expect shown("name,form\npast,\u{2013}ef").contains("without hyphens")
 }
+
+// What a keeper may type in a cell.
+table Typed | cell_text: Str {
+  blank     | ""
+  word      | "pira"
+  quoted    | `"a, ""b"""`
+  ditto     | `"`
+  opened    | `"a`
+}
+
+data Line { cells: [Typed; 3], ends_in_crlf: Bool }
+
+fn Line.text(self) -> Text {
+  @cells.map(cell => copy cell.cell_text).join(",") + if @ends_in_crlf { "\r\n" } else { "\n" }
+}
+
+test "each line is read as it would be alone, or refused in the same words" (lines: List<Line>) {
+  header = each("name,form,notes\n", "notes,name,form\n")
+  text = header + lines.map(line => line.text()).join("")
+  var expected = List<Map<Text, Text>>()
+  for at, line in lines {
+    // Blank lines keep it at its own number.
+    alone = layout.rows(header + "\n".repeat(at) + line.text()) catch mistake {
+      expect layout.rows(text) fails mistake
+      return
+    }
+
+    expected.append(alone.map(row => row.cells))
+  }
+
+  expect layout.rows(text).map(row => row.cells) == expected
+}
