@@ -21,6 +21,7 @@
    what I typed. Forgiving a spelling never makes a new word, or brings back a replaced one.
 9. I never get `missing_meaning` for a slot that has a default.
 10. A default never replaces a meaning that I named.
+11. No line of a table is silently swallowed by another row's cell.
 
 ## Other rules
 - Words and names match whatever their case, the spaces around them, the way an accent was typed and
@@ -32,6 +33,8 @@
 - A word whose plain spelling is empty is found like any other.
 - A letters.csv that's there has to be readable and have its header. A `plain` that contains a
   letter with a row is only reported once that table has no other mistake.
+- A line break in a cell is an LF or a CR. Unicode's other separators, such as U+2028, can't end a
+  row, and count as spaces.
 - Sounds in the tables can't have a dash, a comma, a semicolon or a space. Nor can a class have a
   comma or a semicolon.
 - If several choices in a rule's `left` or `right` match, the one that's listed first is used.

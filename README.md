@@ -75,6 +75,9 @@ copy of example/. The server reads them as it starts, and if it finds a mistake 
 and row, and exits with 2. Columns in *italics* can be left out, and any table can have a *notes*
 column. A cell lists several things with spaces between them.
 
+A cell with a line break anywhere in it is a mistake, even under *notes*, since two stray quotes
+would make one such cell of all the rows between them. A quoted cell on one line is fine.
+
 | File | Columns |
 |-|-|
 | slots.csv | slot, required, *default* |

@@ -38,10 +38,31 @@ fn Layout.check_header(self, header: [Text]) {
   }
 }
 
+fn Layout.place_of(self, reader: csv.Reader) -> Text { "{@file}, row {reader.row_number}" }
+
+// Two stray quotes make one cell of all the lines between them, which looks just like a cell that's
+// meant to have several. So none may.
+const line_break_problem = "a cell has a line break in it, and a stray quote may be the cause"
+
+// Reads the text's next row, and returns false if there are no more.
+fn Layout.read_row(self, edit reader: csv.Reader, text: Str) -> Bool {
+  has_row = reader.next() catch e {
+    last_line = if e.kind is :unclosed_quote { text.count("\n") + 1 } else { e.line }
+    if last_line == reader.line { fail Mistake { place: @file, problem: "{e}" } }
+    fail Mistake { place: @place_of(reader), problem: line_break_problem }
+  }
+
+  if has_row and reader.row.any(cell => cell.has('\n') or cell.has('\r')) {
+    fail Mistake { place: @place_of(reader), problem: line_break_problem }
+  }
+
+  has_row
+}
+
 // Returns the rows below the header, without the blank ones.
 pub fn Layout.rows(self, text: Str) -> List<Row> {
   var reader = csv.reader(text, ','), header = List<Text>(), rows = List<Row>()
-  while reader.next() catch e { fail Mistake { place: @file, problem: "{e}" } } {
+  while @read_row(edit reader, text) {
     cells =
       reader.row.map(cell => if spelling.looks_blank(cell) { "" } else { copy unicode.trim(cell) })
     if cells.all(cell => cell == "") { continue }
@@ -50,7 +71,7 @@ pub fn Layout.rows(self, text: Str) -> List<Row> {
       continue
     }
 
-    var row = Row { place: "{@file}, row {reader.row_number}", cells: Map() }
+    var row = Row { place: @place_of(reader), cells: Map() }
     for at, cell in cells {
       if header.get(at) is some(column) and column != "" {
         row.cells[column] = cell

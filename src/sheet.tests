@@ -35,6 +35,23 @@ test "a hyphen from a word processor is refused too" {
   expect shown("name,form\npast,\u{2013}ef").contains("without hyphens")
 }
 
+test "a line break is a mistake in any cell, even one that's blank or in the header" {
+  line_break = each("\n", "\r\n", "\r")
+  (text, row) = each(
+    ("name,\"form|\"\nwalk,pira", 1),
+    ("name,notes\n\nwalk,\"a|b\"", 3),
+    ("name\n\"|walk\"", 2),
+    ("name\nwalk\n\"|\"", 3),
+    ("name,\nwalk,\"|\"", 2),
+  )
+  expect shown(text.replace("|", line_break)) == "t.csv, row {row}: {line_break_problem}"
+}
+
+test "a stray quote is reported in its own row, whatever comes after it" {
+  later = each("", "sing,", "sing,\"a, b\"", "sing,\",\"")
+  expect shown("name,notes\nwalk,\"\n{later}") == "t.csv, row 2: {line_break_problem}"
+}
+
 // What a keeper may type in a cell.
 table Typed | cell_text: Str {
   blank     | ""

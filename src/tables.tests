@@ -147,10 +147,11 @@ test "whatever is between a list's items, it's read as a space or else refused" 
   gap = ([first] + more).map(separator => copy separator.cell_text).join("")
   gaps[each(0..6)] = gap
   grammar = with_lists(gaps).grammar() catch _ {
-    expect gap.has(',') or gap.has(';')
+    expect gap.has(',') or gap.has(';') or gap.has('\n')
     return
   }
 
+  expect not gap.has('\n')
   expect grammar.slots == expected.slots and grammar.rules == expected.rules
 }
 
