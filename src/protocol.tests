@@ -385,3 +385,36 @@ test "a speaker's form with an empty slot is reached through defaults only if th
   tables.forms += "afo,eat,they !tense,C,,\n"
   expect outcome(build(tables, "eat")) == expected
 }
+
+// Each of eat's forms names its tense.
+fn with_tensed_eat(take tables: Tables) -> Tables {
+  tables.stems = tables.stems.replace("eat,fe,,,", "eat,fe,,,present")
+  tables
+}
+
+fn missing(slot: Str) -> Text {
+  json.encode(Refusal {
+    id: none,
+    error: :missing_meaning,
+    message: "the slot \"{slot}\" needs a meaning",
+  })
+}
+
+test "I'm told of the first empty slot, even if a piece has no form without it" {
+  tables = with_tensed_eat(example())
+  expect build(tables, each("eat i", "sleep i again")) == missing("tense")
+  expect build(tables, "eat") == missing("person")
+  expect build(with_tensed_eat(with_defaults([("person", "they")])), "eat") == missing("tense")
+
+  expect outcome(build(tables, "eat i present")) == "zofe -"
+  expect outcome(build(tables, each("eat i future", "sleep i again past"))) == "no_form"
+}
+
+test "speakers' forms, unknown names and conflicts go ahead of an empty slot" {
+  var tables = with_tensed_eat(example())
+  tables.forms += "zufo,eat,i !tense,Speaker A,,\n"
+  expect outcome(build(tables, "eat i")) == "zufo Speaker A"
+  expect outcome(build(tables, "eat i soon")) == "unknown_meaning"
+  expect outcome(build(tables, "eat i you")) == "conflicting_meanings"
+  expect build(tables, "eat you") == missing("tense")
+}
