@@ -156,6 +156,15 @@ pub spec fn Grammar.leaves_empty(self, recipe: Recipe, name: Str) -> Bool {
   }
 }
 
+// The slot at this position is the first required one that the recipe has nothing in.
+pub spec fn Grammar.is_first_empty(self, recipe: Recipe, at: Size) -> Bool {
+  recipe.size == @slots.size
+    and at < @slots.size
+    and @slots[at].is_required
+    and recipe[at] is none
+    and every earlier in 0..at { not @slots[earlier].is_required or recipe[earlier] is not none }
+}
+
 // The recipe has this stem and these meanings, and nothing else.
 pub spec fn Grammar.is_recipe_for(self, recipe: Recipe, stem: Str, meanings: [Text]) -> Bool {
   @is_recipe(recipe)

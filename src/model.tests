@@ -8,7 +8,7 @@ import ./grammar { Breakdown, Piece, Recipe }
 import ./joining { Change }
 import ./lexicon { Form, Lexicon, Source }
 import ./protocol
-import ./reply { Page, Refusal }
+import ./reply { ErrorCode, Page, Refusal }
 import ./search
 import ./tables { Tables }
 
@@ -347,18 +347,24 @@ fn Language.plain(self, word: Str) -> Text {
   plain
 }
 
-// Asks for page after page, as a device would. A word that can't be built has no results.
+// Why there's no word for these names.
+fn Language.refusal(self, names: [Text]) -> (ErrorCode, Text) {
+  empty = slot_names.first_where(slot => @required.has(slot) and not holds(slot, names))
+  if empty is some(slot) { return (:missing_meaning, slot) }
+  formless = names.filter(name => {
+    not @shapes.any(shape => shape.name == name and shape.when.all(each => holds(each, names)))
+  })
+
+  (:no_form, formless[0])
+}
+
+// Asks for page after page, as a device would.
 fn results(lexicon: Lexicon, question: Str) -> List<Form> {
   var forms = List<Form>()
   loop {
     request = "\{{question},\"skip\":{forms.size},\"max_bytes\":4000}"
     sent = protocol.answer(lexicon, request) else "no reply"
     expect sent.size <= 4000
-    if json.try_decode<Refusal>(sent) is some(refusal) {
-      expect refusal.error is :missing_meaning | :no_form
-      return []
-    }
-
     page = json.decode<Page>(sent)
     forms.extend(page.results)
     expect forms.size + page.omitted == page.total and page.incomplete is none
@@ -375,8 +381,16 @@ fn compare_with_model(seed: u64) {
   for names in all_choices() {
     var meanings = meanings_of(names)
     rng.shuffle(edit meanings)
-    expect results(lexicon, `"build":"` + stem_of(names) + `","meanings":` + json.encode(meanings))
-      == language.build(language.meant(names))
+    question = `"build":"` + stem_of(names) + `","meanings":` + json.encode(meanings)
+    built = language.build(language.meant(names))
+    if built.is_empty() {
+      (error, name) = language.refusal(language.meant(names))
+      refusal = json.decode<Refusal>(protocol.answer(lexicon, "\{{question}}") else "no reply")
+      expect refusal.error == error
+      expect refusal.message is some(message) and message.contains("\"{name}\"")
+    } else {
+      expect results(lexicon, question) == built
+    }
 
     generated.extend(language.build(names).filter(form => form.source is :generated))
     if language.generate(names) is some(regular) {

@@ -208,6 +208,24 @@ pub proof fn default_is_never_missing(lexicon: Lexicon, request: Request, stem: 
   }
 }
 
+// Rule 12. If a required slot is still empty after the defaults, I'm told of the first such slot,
+// and get no other refusal. Only a speaker's form goes ahead of that.
+pub proof fn empty_slot_is_reported(
+  lexicon: Lexicon,
+  request: Request,
+  stem: Str,
+  named: Recipe,
+  recipe: Recipe,
+  at: Size,
+) {
+  require request.builds(stem)
+  require lexicon.grammar.is_recipe_for(named, normalize(stem), request.normal_meanings())
+  require lexicon.grammar.is_filled_in(named, recipe), lexicon.grammar.is_first_empty(recipe, at)
+  require every given in lexicon.approved { given.recipe != named and given.recipe != recipe }
+  claim reason_refused(lexicon, request)
+    == BuildError.missing_meaning(lexicon.grammar.slots[at].name)
+}
+
 // Rule 10. A built word has the stem and every meaning that I named, and no piece twice.
 pub proof fn named_meaning_is_never_replaced(
   lexicon: Lexicon,
