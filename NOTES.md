@@ -22,6 +22,7 @@
 9. I never get `missing_meaning` for a slot that has a default.
 10. A default never replaces a meaning that I named.
 11. No line of a table is silently swallowed by another row's cell.
+12. I never get `no_form` while a required slot is still empty.
 
 ## Other rules
 - Words and names match whatever their case, the spaces around them, the way an accent was typed and

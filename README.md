@@ -93,8 +93,9 @@ would make one such cell of all the rows between them. A quoted cell on one line
 A required slot, other than the stem's, can have one of its own meanings as its `default`. If a
 `build` request has no meaning for that slot, the reply is the one that naming the default would
 get, and shows its piece like any other. So with `they` for person and `present` for tense,
-`{"build":"walk"}` gives `apira`. A required slot with no default gets `missing_meaning`. Defaults
-change nothing for `analyze` or `find`, and aren't added to the rows of forms.csv.
+`{"build":"walk"}` gives `apira`. The first required slot that's still empty gets
+`missing_meaning`, which goes ahead of `no_form`. Defaults change nothing for `analyze` or `find`,
+and aren't added to the rows of forms.csv.
 
 **Stems and affixes** are written without hyphens, and an affix with a blank form is silent. A
 piece's *labels* are its name, its slot and its classes. If it has several forms, give it a row for
@@ -154,8 +155,9 @@ Building:
 - If a speaker gave a form for exactly what you named, no default is added. Otherwise you get the
   same results or refusal as if you'd named the default of each slot that you left empty. That's
   proved where your names are known and don't conflict.
-- You never get `missing_meaning` for an optional slot, or for one that has a default. It isn't
-  proved that you do get it when you leave out any other slot.
+- You never get `missing_meaning` for an optional slot, or for one that has a default.
+- If a required slot is still empty after the defaults, you get `missing_meaning` for the first such
+  slot, and never `no_form`. Only a speaker's form, an unknown name or a conflict goes ahead of that.
 
 Analyzing:
 - All the forms that speakers gave for the word come first. Generated ones follow, each once, with

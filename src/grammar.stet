@@ -162,7 +162,9 @@ pub spec fn Grammar.is_first_empty(self, recipe: Recipe, at: Size) -> Bool {
     and at < @slots.size
     and @slots[at].is_required
     and recipe[at] is none
-    and every earlier in 0..at { not @slots[earlier].is_required or recipe[earlier] is not none }
+    and every earlier in 0..at {
+      not @slots[earlier].is_required or recipe[earlier] is not none
+    }
 }
 
 // The recipe has this stem and these meanings, and nothing else.
@@ -348,11 +350,11 @@ spec fn Slot.has_form(self, choice: Size?, labels: [Text]) -> Bool {
 
 // Returns what this slot adds to a word whose pieces have these labels.
 fn Slot.choose_form(self, choice: Size?, labels: [Text]) -> Text fails BuildError {
+  proved require choice is not none or not @is_required
   claim succeeds == @has_form(choice, labels)
   claim if succeeds { @offers(choice, result, labels) }
-  claim if fails :missing_meaning(name) { name == @name and @is_required and choice is none }
+  claim never (fails :missing_meaning(_))
 
-  if choice is none and @is_required { fail :missing_meaning(@name) }
   entry = @entries[choice else return ""]
   shape = entry.shapes.first_where(shape => shape.suits(labels)) else fail :no_form(entry.name)
   shape.form
@@ -645,6 +647,14 @@ pub fn Grammar.generate(self, recipe: Recipe) -> Breakdown fails BuildError {
   }
 
   claim if fails :missing_meaning(name) { @leaves_empty(recipe, name) }
+  claim every at: Size {
+    if @is_first_empty(recipe, at) { fails :missing_meaning(name) and name == @slots[at].name }
+  }
+
+  // This comes first, since a piece may have no form only because the slot is empty.
+  for at, slot in @slots {
+    if slot.is_required and recipe[at] is none { fail :missing_meaning(slot.name) }
+  }
 
   labels = @labels(recipe)
   var forms = List<Text>()

@@ -155,6 +155,12 @@ pub fn Lexicon.build(self, recipe: Recipe) -> List<Form> {
 
   claim if for_recipe.size == 0 and (@grammar.generate(recipe) succeeds) { succeeds }
   claim if fails :missing_meaning(name) { @grammar.leaves_empty(recipe, name) }
+  claim every at: Size {
+    if for_recipe.size == 0 and @grammar.is_first_empty(recipe, at) {
+      fails :missing_meaning(name) and name == @grammar.slots[at].name
+    }
+  }
+
   claim if succeeds {
     every form in result {
       @grammar.are_pieces_of(recipe, form.pieces) and shows_its_word(form) and form.spelling is none

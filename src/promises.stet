@@ -217,13 +217,17 @@ pub proof fn empty_slot_is_reported(
   named: Recipe,
   recipe: Recipe,
   at: Size,
+  reason: BuildError?,
 ) {
-  require request.builds(stem)
+  require request.builds(stem), reason == reason_refused(lexicon, request)
   require lexicon.grammar.is_recipe_for(named, normalize(stem), request.normal_meanings())
   require lexicon.grammar.is_filled_in(named, recipe), lexicon.grammar.is_first_empty(recipe, at)
   require every given in lexicon.approved { given.recipe != named and given.recipe != recipe }
-  claim reason_refused(lexicon, request)
-    == BuildError.missing_meaning(lexicon.grammar.slots[at].name)
+  claim reason == BuildError.missing_meaning(lexicon.grammar.slots[at].name)
+
+  prove lexicon.grammar.recipe(normalize(stem), request.normal_meanings()) == named
+  prove lexicon.intended(named) == recipe
+  prove lexicon.approved.filter(given => given.recipe == recipe).size == 0
 }
 
 // Rule 10. A built word has the stem and every meaning that I named, and no piece twice.
