@@ -418,3 +418,18 @@ test "speakers' forms, unknown names and conflicts go ahead of an empty slot" {
   expect outcome(build(tables, "eat i you")) == "conflicting_meanings"
   expect build(tables, "eat you") == missing("tense")
 }
+
+test "a null field counts as left out" {
+  expect ask(`{"id":1,"analyze":"zumo","meanings":null,"skip":null,"max_bytes":null}`)
+    == ask(`{"id":1,"analyze":"zumo"}`)
+  expect ask(`{"find":"zumo","stem":null,"meanings":null}`)
+    .contains(`"word":"zumo","source":"speaker","speaker":"Speaker A","match":"exact"`)
+  expect error_of(`{"build":"walk","meanings":null}`) == :missing_meaning
+  expect outcome(ask_of(they_present(), `{"build":"walk","meanings":null}`)) == "apira -"
+  expect ask(`{"id":1,"analyze":null}`) == "no reply"
+}
+
+test "a null doesn't excuse a meaning, or a field that no request has" {
+  request = each(`{"build":"walk","meanings":[null]}`, `{"analyze":"zumo","meaning":null}`)
+  expect error_of(request) == :bad_request
+}
