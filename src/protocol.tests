@@ -433,3 +433,28 @@ test "a null doesn't excuse a meaning, or a field that no request has" {
   request = each(`{"build":"walk","meanings":[null]}`, `{"analyze":"zumo","meaning":null}`)
   expect error_of(request) == :bad_request
 }
+
+// The fields are read off the type, so one that's added later is tried too.
+test "any request gets the same reply with a null field as without it" (drawn: Request) {
+  request = each(
+    drawn,
+    Request { ..drawn, analyze: "zumo", build: none, find: none, stem: none, meanings: [] },
+    Request {
+      ..drawn,
+      analyze: none,
+      build: "eat",
+      find: none,
+      stem: none,
+      meanings: ["i", "past"],
+    },
+    Request { ..drawn, analyze: none, build: none, find: "zumo", stem: "eat", meanings: ["i"] },
+  )
+  lexicon = example().lexicon()
+  message = json.parse(json.encode(request))
+  for field in message.root().entries() {
+    var with_null = message.tree(), without = message.tree()
+    _ = with_null.put(field.name, :null)
+    _ = without.remove(field.name)
+    expect answer(lexicon, with_null.json()) == answer(lexicon, without.json())
+  }
+}
