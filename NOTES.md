@@ -23,6 +23,7 @@
 10. A default never replaces a meaning that I named.
 11. No line of a table is silently swallowed by another row's cell.
 12. I never get `no_form` while a required slot is still empty.
+13. A null field gets the same reply as leaving it out.
 
 ## Other rules
 - Words and names match whatever their case, the spaces around them, the way an accent was typed and
@@ -56,5 +57,5 @@
 - A warning gives a class in its normal spelling. Tables with a mistake get no warnings.
 - A word with no analyses gets a `total` of 0, and not an error.
 - A refusal's `message` is left out if the reply would be over 512 bytes.
-- A datagram gets no reply unless it's a JSON object with `analyze`, `build` or `find`. A field
-  that's null, such as `stem`, counts as left out.
+- A datagram gets no reply unless it's a JSON object with `analyze`, `build` or `find`.
+- A field that no request can have is a `bad_request`, even if it's null.

@@ -38,6 +38,7 @@ Each is one datagram of JSON. The request above and `{"id":1,"analyze":"zopiréf
 | `max_bytes` | The largest reply to send, from 512 to 65507. The default is 1400 |
 | `skip` | How many results to pass over. The default is 0 |
 
+- Any of those fields may be null, which counts as left out.
 - `source` is `"generated"` or `"speaker"`. A speaker's form also has `speaker`, with their name.
 - If a speaker's form shows its pieces' sounds, `pieces_source` says who split it. That's `"speaker"`
   if their row has `pieces`, even where the tables agree, and `"generated"` if the tables did. An

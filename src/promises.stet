@@ -14,7 +14,11 @@ import ./lexicon {
 }
 
 spec fn Request.analyzes(self, word: Str) -> Bool {
-  @analyze == word and @build is none and @find is none and @stem is none and @meanings.is_empty()
+  @analyze == word
+    and @build is none
+    and @find is none
+    and @stem is none
+    and @named_meanings().is_empty()
 }
 
 spec fn Request.builds(self, stem: Str) -> Bool {
@@ -300,7 +304,7 @@ pub proof fn analysis_is_true(
 ) {
   require analyze.analyzes(word)
   require results(lexicon, analyze).has(form)
-  require build.builds(stem), are_named(form.pieces, stem, build.meanings)
+  require build.builds(stem), are_named(form.pieces, stem, build.named_meanings())
   require built == results(lexicon, build)
   claim form.word == normalize(word) or normalize(form.word) == normalize(word)
   claim built.has(form)
@@ -311,9 +315,9 @@ pub proof fn analysis_is_true(
       built.has(form)
     }
   } by {
-    pieces_name_their_recipe(lexicon.grammar, recipe, form.pieces, stem, build.meanings)
+    pieces_name_their_recipe(lexicon.grammar, recipe, form.pieces, stem, build.named_meanings())
     prove normalize(stem) == stem
-    prove build.normal_meanings() == build.meanings
+    prove build.normal_meanings() == build.named_meanings()
     analysis_is_built(lexicon, normalize(word), form, recipe)
   }
 }
@@ -362,7 +366,7 @@ pub proof fn found_word_is_true(
 ) {
   require find.finds(word)
   require results(lexicon, find).has(form)
-  require build.builds(stem), are_named(form.pieces, stem, build.meanings)
+  require build.builds(stem), are_named(form.pieces, stem, build.named_meanings())
   require built == results(lexicon, build)
   claim have_names(form.pieces, find.normal_stem(), find.normal_meanings())
   claim built.has(form.unmatched())
@@ -375,7 +379,7 @@ pub proof fn found_word_is_true(
         and have_names(form.pieces, find.normal_stem(), find.normal_meanings())
     }
   } by {
-    pieces_name_their_recipe(lexicon.grammar, recipe, form.pieces, stem, build.meanings)
+    pieces_name_their_recipe(lexicon.grammar, recipe, form.pieces, stem, build.named_meanings())
     pieces_have_included_names(
       lexicon.grammar,
       recipe,
@@ -384,9 +388,9 @@ pub proof fn found_word_is_true(
       find.normal_meanings(),
     )
     prove normalize(stem) == stem
-    prove build.normal_meanings() == build.meanings
+    prove build.normal_meanings() == build.named_meanings()
     found_form_is_built(lexicon, normalize(word), wanted, form, recipe)
-    prove lexicon.grammar.recipe(stem, build.meanings) == recipe
+    prove lexicon.grammar.recipe(stem, build.named_meanings()) == recipe
     prove lexicon.intended(recipe) == recipe
     prove built == lexicon.build(recipe)
   }

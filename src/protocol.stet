@@ -12,22 +12,29 @@ import ./spelling { normalize }
 // Where many pieces sound alike, a word can have too many analyses to count.
 const lookup_limits: tasks.Limits = tasks.Limits { cpu: :total(2s), memory: 256 << 20 }
 
+// Every field is optional, since only an optional can be null, which counts as left out.
 data Request is Json {
   id: Int?,  // repeated in the reply, so that a device can tell a late one from the one it awaits
   analyze: Text?,
   build: Text?,
   find: Text? = none,
   stem: Text? = none,  // narrows a `find`
-  meanings: List<Text> = [],
-  skip: Size = 0,
-  max_bytes: ReplySize = 1400,  // one Ethernet or Wi-Fi frame, with room for the headers
+  meanings: List<Text>? = none,
+  skip: Size? = none,
+  max_bytes: ReplySize? = none,
 }
 
-fn Request.normal_meanings(self) -> List<Text> {
-  claim result.size == @meanings.size
-    and every at, name in @meanings { result[at] == normalize(name) }
+fn Request.named_meanings(self) -> [Text] { @meanings else [] }
+fn Request.skip_count(self) -> Size { @skip else 0 }
 
-  @meanings.map(name => normalize(name))
+// The default is one Ethernet or Wi-Fi frame, with room for the headers.
+fn Request.size_limit(self) -> ReplySize { @max_bytes else 1400 }
+
+fn Request.normal_meanings(self) -> List<Text> {
+  claim result.size == @named_meanings().size
+    and every at, name in @named_meanings() { result[at] == normalize(name) }
+
+  @named_meanings().map(name => normalize(name))
 }
 
 fn Request.normal_stem(self) -> Text? {
@@ -70,7 +77,8 @@ fn look_up(lexicon: Lexicon, request: Request) -> List<Form>? {
 
   if request.stem is not none and request.find is none { return none }
   match (request.analyze, request.build, request.find) {
-    (some(word), none, none) if request.meanings.is_empty() => lexicon.analyze(normalize(word))
+    (some(word), none, none) if request.named_meanings().is_empty() =>
+      lexicon.analyze(normalize(word))
     (none, none, some(word)) => lexicon.find(normalize(word), request.narrowing(lexicon))
     (none, some(stem), none) => {
       named = lexicon.grammar.recipe(normalize(stem), request.normal_meanings())
@@ -88,8 +96,8 @@ fn look_up(lexicon: Lexicon, request: Request) -> List<Form>? {
 // The reply has the request's id, and is a page of the forms, as full as `page` makes it for this
 // device.
 spec fn is_page_for(text: Str, request: Request, forms: [Form], coverage: Coverage) -> Bool {
-  reply.is_page(text, request.id, forms, coverage, request.skip)
-    and text == reply.page(request.id, forms, coverage, request.skip, request.max_bytes)
+  reply.is_page(text, request.id, forms, coverage, request.skip_count())
+    and text == reply.page(request.id, forms, coverage, request.skip_count(), request.size_limit())
 }
 
 // The reply is a page of all that was looked up, or else says why there's none.
@@ -103,7 +111,7 @@ spec fn is_response(text: Str, lexicon: Lexicon, request: Request) -> Bool {
 }
 
 fn respond(lexicon: Lexicon, request: Request) -> Text {
-  claim is_response(result, lexicon, request) and result.size <= request.max_bytes
+  claim is_response(result, lexicon, request) and result.size <= request.size_limit()
 
   found = look_up(lexicon, request) catch reason {
     return reply.refusal(request.id, code_of(reason), reason.text())
@@ -111,7 +119,7 @@ fn respond(lexicon: Lexicon, request: Request) -> Text {
 
   forms = found
     else return reply.refusal(request.id, :bad_request, "send a word, or a stem with meanings")
-  reply.page(request.id, forms, :complete, request.skip, request.max_bytes)
+  reply.page(request.id, forms, :complete, request.skip_count(), request.size_limit())
 }
 
 // A word that speakers gave gets a page of their forms, as does a `find` that keeps any of theirs.
@@ -134,7 +142,7 @@ spec fn is_response_over_limit(text: Str, lexicon: Lexicon, request: Request) ->
 // Returns the speakers' forms that a search's results would have begun with.
 fn look_up_given(lexicon: Lexicon, request: Request) -> List<Form> {
   match (request.analyze, request.build, request.find) {
-    (some(word), none, none) if request.meanings.is_empty() and request.stem is none =>
+    (some(word), none, none) if request.named_meanings().is_empty() and request.stem is none =>
       lexicon.speaker_analyses(normalize(word))
     (none, none, some(word)) => {
       wanted = request.narrowing(lexicon) catch _ { return [] }
@@ -147,14 +155,14 @@ fn look_up_given(lexicon: Lexicon, request: Request) -> List<Form> {
 // Answers a request whose lookup ran out of time or memory. This is little work, so it's done at
 // once, and doesn't wait for a core behind other costly words.
 fn respond_over_limit(lexicon: Lexicon, request: Request) -> Text {
-  claim is_response_over_limit(result, lexicon, request) and result.size <= request.max_bytes
+  claim is_response_over_limit(result, lexicon, request) and result.size <= request.size_limit()
 
   forms = look_up_given(lexicon, request)
   if forms.is_empty() {
     return reply.refusal(request.id, :too_complex, "there are too many ways to read this word")
   }
 
-  reply.page(request.id, forms, :speakers_only, request.skip, request.max_bytes)
+  reply.page(request.id, forms, :speakers_only, request.skip_count(), request.size_limit())
 }
 
 // Returns none for a datagram that doesn't ask for anything. That covers every reply, so a forged
@@ -162,7 +170,7 @@ fn respond_over_limit(lexicon: Lexicon, request: Request) -> Text {
 pub fn answer(lexicon: Lexicon, datagram: [u8]) -> Text? {
   claim if result is some(text) {
     if json.decode_strict<Request>(datagram) returns request {
-      text.size <= request.max_bytes
+      text.size <= request.size_limit()
         and (is_response(text, lexicon, request)
           or is_response_over_limit(text, lexicon, request)
           or reply.is_refusal(text, request.id, :internal_error))

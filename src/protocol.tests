@@ -49,7 +49,7 @@ test "a device can skip the analyses that it has, or ask for a larger reply" {
 }
 
 test "a reply is limited to 1400 bytes unless the device says otherwise" {
-  expect json.decode<Request>(`{"analyze":"zopira"}`).max_bytes == 1400
+  expect json.decode<Request>(`{"analyze":"zopira"}`).size_limit() == 1400
 }
 
 test "a refusal has a code for the device and a message for the learner" {
@@ -281,7 +281,7 @@ test "a find that's over its limits is a page of the speakers' forms that it kee
   page = json.decode<Page>(respond_over_limit(tables.lexicon(), request))
   expected: List<Text> = ["zúmo exact", "zumo loose"]
   expect page.results.map(form => "{form.word} {form.spelling?.name else "-"}")
-    == expected[request.skip..]
+    == expected[request.skip_count()..]
   expect page.id == 7 and page.total == 2 and page.omitted == 0 and page.incomplete == true
 }
 
