@@ -1,6 +1,7 @@
 #!/usr/bin/env python3
 """Runs the built server on real sockets, with large tables, many devices and costly words."""
 import contextlib
+import itertools
 import json
 import os
 import pathlib
@@ -212,6 +213,32 @@ def a_learner_leaves_out_every_mark():
             assert form in device.all_results(find=typed, stem=f"s{n}", meanings=meanings)
 
 
+VOWELS = " ".join(v + tone for v in "aeiouv" for tone in ["", "\u0301", "\u0300", "\u0302"])
+A_VOWEL_DROPS = f"drop,{VOWELS},,,{VOWELS}"
+
+
+def each_stem_has_its_own_aspects():
+    stems = itertools.product(*["bfkmnprstz", "aeiou"] * 2, "bfkmnprstz")
+    forms = ["", "a", "e", "i", "o"]
+    aspects = [f"aspect,a{n},{forms[(n + i) % 5]},g,v{i}" for n in range(5) for i in range(10_000)]
+    with server(
+        slots=["stem,yes", "aspect,yes", "repetition,no", "tense,yes"],
+        stems=[f"v{i},{''.join(stem)},gloss" for i, stem in zip(range(10_000), stems)],
+        affixes=aspects + ["repetition,again,i,gloss", "tense,past,ef,gloss"],
+        rules=[A_VOWEL_DROPS],
+    ):
+        device = Device(0)
+        for stem, word in [("v0", "bababef"), ("v9999", "muzuzef")]:
+            [form] = device.all_results(build=stem, meanings=["a0", "past"])
+            assert form["word"] == word
+
+            names = [[p["name"] for p in each["pieces"]] for each in device.all_analyses(word)]
+            assert sorted(names[:5]) + sorted(names[5:]) == [
+                [stem, f"a{n}", *again, "past"] for again in [[], ["again"]] for n in range(5)
+            ]
+            assert len(device.all_results(find=word)) == 10
+
+
 def a_stem_alone_gets_every_default():
     count = 1000  # Their pieces nearly fill the largest reply.
     with server(
@@ -333,6 +360,7 @@ resource.setrlimit(resource.RLIMIT_NOFILE, (1024, 1024))
 a_class_uses_a_whole_dictionary()
 short_affixes_vary_by_class_and_meaning()
 a_learner_leaves_out_every_mark()
+each_stem_has_its_own_aspects()
 a_stem_alone_gets_every_default()
 a_costly_word_holds_nobody_up()
 a_speaker_is_heard_however_many_readings_there_are()
