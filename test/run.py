@@ -43,6 +43,14 @@ def server(*options, **rows):
             process.kill()
 
 
+@contextlib.contextmanager
+def within(seconds):
+    start = time.monotonic()
+    yield
+    taken = time.monotonic() - start
+    assert taken < seconds, f"that took {taken:.1f} s"
+
+
 class Device:
     def __init__(self, number):
         self.socket = socket.socket(socket.AF_INET, socket.SOCK_DGRAM)
@@ -239,6 +247,39 @@ def each_stem_has_its_own_aspects():
             assert len(device.all_results(find=word)) == 10
 
 
+def an_affix_has_any_number_of_rows(slot, when):
+    """Each of the slot's meanings has a row for every stem, which `when` picks by its number."""
+    rng = random.Random(slot)
+
+    def sounds(consonants):
+        start, end = (rng.choice(["", rng.choice("aeiouv")]) for _ in range(2))
+        return start + rng.choice("aeiouv").join(rng.choices("bfhkmnprstwz", k=consonants)) + end
+
+    def affix():
+        return rng.choice(["", *"aeiouv"]) if rng.random() < 0.8 else sounds(1)
+
+    sizes = {"prefix": 2, "person": 5, "stem": 0, "aspect": 5, "suffix": 5, "tense": 5}
+    required = ["person", "stem", "aspect", "tense"]
+    with server(
+        slots=[f"{name},{'yes' if name in required else 'no'}" for name in sizes],
+        stems=[f"s{n},{sounds(2 + n % 3)},gloss" for n in range(10_000)],
+        affixes=[
+            f"{name},{name}.{n},{affix()},gloss,{condition}"
+            for name in sizes
+            for n in range(sizes[name])
+            for condition in ([when.format(i) for i in range(10_000)] if name == slot else [""])
+        ],
+        rules=[A_VOWEL_DROPS],
+    ):
+        device = Device(0)
+        with within(seconds=15):  # At their limit, these 40 lookups would take 80.
+            for stem in rng.sample(range(10_000), 20):
+                meanings = [f"{name}.{rng.randrange(n)}" for name, n in sizes.items() if n]
+                [form] = device.all_results(build=f"s{stem}", meanings=meanings)
+                assert form in device.all_analyses(form["word"])
+                assert form | {"match": "exact"} in device.all_results(find=form["word"])
+
+
 def a_stem_alone_gets_every_default():
     count = 1000  # Their pieces nearly fill the largest reply.
     with server(
@@ -361,6 +402,8 @@ a_class_uses_a_whole_dictionary()
 short_affixes_vary_by_class_and_meaning()
 a_learner_leaves_out_every_mark()
 each_stem_has_its_own_aspects()
+an_affix_has_any_number_of_rows("person", when="s{0}")
+an_affix_has_any_number_of_rows("aspect", when="tense s{0}")
 a_stem_alone_gets_every_default()
 a_costly_word_holds_nobody_up()
 a_speaker_is_heard_however_many_readings_there_are()
