@@ -10,12 +10,19 @@ pub const stem_slot = "stem"
 // word has that label, or that none does.
 pub data Condition { label: Text, is_present: Bool }
 
-// One form of an entry (an allomorph), and when it's used.
-pub data Shape { form: Text, conditions: List<Condition> }
+// One of an entry's rows: the position of one of its forms, and when that's used.
+pub data Shape { form: Size, conditions: List<Condition> }
 
 // A stem or an affix. An affix's name is the meaning that a device asks for. A word uses the first
-// shape whose conditions all hold.
-pub data Entry { name: Text, gloss: Text, labels: List<Text>, shapes: List<Shape> }
+// shape whose conditions all hold. There may be a shape for every stem, so the search goes by the
+// forms (allomorphs), which are listed once each.
+pub data Entry {
+  name: Text,
+  gloss: Text,
+  labels: List<Text>,
+  forms: List<Text>,
+  shapes: List<Shape>,
+}
 
 // A position in the word, which at most one of its entries fills. `default` is the position of the
 // entry that's meant when a request to build a word names none of them.
@@ -333,13 +340,18 @@ fn Shape.suits(self, labels: [Text]) -> Bool {
   @conditions.all(condition => labels.has(condition.label) == condition.is_present)
 }
 
-// The shape at this position is the first of the chosen entry's to suit these labels.
-pub spec fn Slot.uses_shape(self, choice: Size?, shape_at: Int, labels: [Text]) -> Bool {
+// The first of the shapes to suit these labels has the form at this position.
+pub spec fn picks(shapes: [Shape], form_at: Int, labels: [Text]) -> Bool {
+  any at, shape in shapes {
+    shape.form == form_at
+      and shape.suits(labels)
+      and every earlier in 0..at { not shapes[earlier].suits(labels) }
+  }
+}
+
+pub spec fn Slot.uses_form(self, choice: Size?, form_at: Int, labels: [Text]) -> Bool {
   chosen = choice else return true
-  @entries.get(chosen) is some(entry)
-    and entry.shapes.get(shape_at) is some(shape)
-    and shape.suits(labels)
-    and every earlier in 0..shape_at { not entry.shapes[earlier].suits(labels) }
+  @entries.get(chosen) is some(entry) and picks(entry.shapes, form_at, labels)
 }
 
 // A required slot has to be filled, and with an entry that has a shape for this word.
@@ -357,7 +369,7 @@ fn Slot.choose_form(self, choice: Size?, labels: [Text]) -> Text fails BuildErro
 
   entry = @entries[choice else return ""]
   shape = entry.shapes.first_where(shape => shape.suits(labels)) else fail :no_form(entry.name)
-  shape.form
+  entry.forms[shape.form]
 }
 
 // There's one piece for each slot that's filled, in the order of the slots. Each shows its own
@@ -508,19 +520,19 @@ pub fn Grammar.line_up(self, recipe: Recipe, forms: [Text]) -> Breakdown {
   Breakdown { word, pieces }
 }
 
-// Filling this slot with the choice, in the shape at this position, may turn `rest` into the word.
+// Filling this slot with the choice, in the form at this position, may turn `rest` into the word.
 pub spec fn Slot.extends(
   self,
   rules: [Rule],
   rest: Str,
   choice: Size?,
-  shape_at: Int,
+  form_at: Int,
   word: Str,
 ) -> Bool {
-  chosen = choice else return not @is_required and shape_at == 0 and rest == word
+  chosen = choice else return not @is_required and form_at == 0 and rest == word
   @entries.get(chosen) is some(entry)
-    and entry.shapes.get(shape_at) is some(shape)
-    and joining.joins(rules, rest, Side { sounds: shape.form, labels: entry.labels }, word)
+    and entry.forms.get(form_at) is some(form)
+    and joining.joins(rules, rest, Side { sounds: form, labels: entry.labels }, word)
 }
 
 // These choices for the first slots may make the word, where all the pieces have these labels.
@@ -528,9 +540,9 @@ pub spec fn Grammar.may_begin(self, choices: [Size?], labels: [Text], word: Str)
   if choices.size == 0 { return word == "" }
   last = choices.size - 1
   last < @slots.size and any rest: Text {
-    @may_begin(choices[..last], labels, rest) and any shape_at: Size {
-      @slots[last].extends(@rules, rest, choices[last], shape_at, word)
-        and @slots[last].uses_shape(choices[last], shape_at, labels)
+    @may_begin(choices[..last], labels, rest) and any form_at: Size {
+      @slots[last].extends(@rules, rest, choices[last], form_at, word)
+        and @slots[last].uses_form(choices[last], form_at, labels)
     }
   }
 }
@@ -552,19 +564,19 @@ pub spec fn Slot.turns(
   rules: [Rule],
   earlier: Start,
   choice: Size?,
-  shape_at: Int,
+  form_at: Int,
   start: Start,
 ) -> Bool {
-  chosen = choice else return not @is_required and shape_at == 0 and earlier == start
+  chosen = choice else return not @is_required and form_at == 0 and earlier == start
   @entries.get(chosen) is some(entry)
-    and entry.shapes.get(shape_at) is some(shape)
+    and entry.forms.get(form_at) is some(form)
     and joining.joins_exactly(
       rules,
       Side { sounds: earlier.word, labels: earlier.labels },
-      Side { sounds: shape.form, labels: entry.labels },
+      Side { sounds: form, labels: entry.labels },
       start.word,
     )
-    and if shape.form == "" { start.labels == earlier.labels } else { start.labels == entry.labels }
+    and if form == "" { start.labels == earlier.labels } else { start.labels == entry.labels }
 }
 
 // Like `may_begin`, but exact.
@@ -572,9 +584,9 @@ pub spec fn Grammar.begins(self, choices: [Size?], labels: [Text], start: Start)
   if choices.size == 0 { return start.word == "" and start.labels.size == 0 }
   last = choices.size - 1
   last < @slots.size and any earlier: Start {
-    @begins(choices[..last], labels, earlier) and any shape_at: Size {
-      @slots[last].turns(@rules, earlier, choices[last], shape_at, start)
-        and @slots[last].uses_shape(choices[last], shape_at, labels)
+    @begins(choices[..last], labels, earlier) and any form_at: Size {
+      @slots[last].turns(@rules, earlier, choices[last], form_at, start)
+        and @slots[last].uses_form(choices[last], form_at, labels)
     }
   }
 }
@@ -590,7 +602,7 @@ pub spec fn Grammar.spells(self, recipe: [Size?], word: Str) -> Bool {
 spec fn Slot.offers(self, choice: Size?, form: Str, labels: [Text]) -> Bool {
   chosen = choice else return not @is_required
   @entries.get(chosen) is some(entry)
-    and any at, shape in entry.shapes { shape.form == form and @uses_shape(choice, at, labels) }
+    and any at, listed in entry.forms { listed == form and @uses_form(choice, at, labels) }
 }
 
 // Puts together the word that has these forms, one for each slot.

@@ -8,14 +8,14 @@ part of search
 
 import ./letters { Letters }
 
-// Each slot's shapes, by the plain spelling of the ending that each is sure to leave.
+// Each slot's forms, by the plain spelling of the ending that each is sure to leave.
 pub type LooseIndex { slots: List<SlotIndex> }
 
 fn SlotIndex.in_plain_spelling(self, letters: Letters) -> SlotIndex {
   claim result.respells(self, letters)
 
   var index = SlotIndex {}
-  for ending, shapes in @by_ending {
+  for ending, forms in @by_ending {
     invariant every done, listed in @by_ending {
       if not _rest.has(done) {
         every at in listed { index.lists_under(letters, at, done) }
@@ -23,7 +23,7 @@ fn SlotIndex.in_plain_spelling(self, letters: Letters) -> SlotIndex {
     }
 
     plain = letters.plain(ending)
-    index.by_ending.get_or_insert(plain, []).extend(shapes)
+    index.by_ending.get_or_insert(plain, []).extend(forms)
     index.longest_ending = max(index.longest_ending, plain.size)
   }
 
@@ -37,10 +37,10 @@ pub fn LooseIndex.new(exact: Index, letters: Letters) -> LooseIndex {
 }
 
 // A step between two clues.
-data Guess { rest: Clue, choice: Size?, shape: Size, word: Clue }
+data Guess { rest: Clue, choice: Size?, form: Size, word: Clue }
 
 fn Guess.plain_step(self) -> Step {
-  Step { rest: @rest.plain, choice: @choice, shape: @shape, word: @word.plain }
+  Step { rest: @rest.plain, choice: @choice, form: @form, word: @word.plain }
 }
 
 // Like `peel`, with clues in place of words.
@@ -58,37 +58,37 @@ fn peel_loosely(
     }
   }
 
-  shapes = index.shapes_at_end_of(word.plain)
+  forms = index.forms_at_end_of(word.plain)
   var guesses = List<Guess>()
-  for done, at in shapes {
+  for done, at in forms {
     invariant every turn: Turn {
       if turn.is_taken(rules, slot)
           and word.fits(letters, turn.start.word)
           and turn.choice is some(chosen)
-          and shapes[..done].has(ShapeAt { entry: chosen, shape: turn.shape }) {
+          and forms[..done].has(FormAt { entry: chosen, form: turn.form }) {
         any guess in guesses { guess.word == word and guess.fits(letters, turn) }
       }
     }
 
     entry = slot.entries[at.entry]
-    piece = Side { sounds: entry.shapes[at.shape].form, labels: entry.labels }
+    piece = Side { sounds: entry.forms[at.form], labels: entry.labels }
     guesses.append(joining.unjoin_loosely(rules, letters, word, piece)
-      .map(rest => Guess { rest, choice: at.entry, shape: at.shape, word }))
+      .map(rest => Guess { rest, choice: at.entry, form: at.form, word }))
   }
 
-  // The index left out no shape that could end the word.
+  // The index left out no form that could end the word.
   prove every turn: Turn {
     if turn.is_taken(rules, slot)
         and word.fits(letters, turn.start.word)
         and turn.choice is some(chosen) {
-      shapes.has(ShapeAt { entry: chosen, shape: turn.shape })
+      forms.has(FormAt { entry: chosen, form: turn.form })
     }
   } by {
-    shape_is_listed(rules, letters, slot, index, turn)
+    form_is_listed(rules, letters, slot, index, turn)
   }
 
   if not slot.is_required {
-    guesses.push(Guess { rest: word, choice: none, shape: 0, word })
+    guesses.push(Guess { rest: word, choice: none, form: 0, word })
   }
 
   guesses
@@ -152,20 +152,20 @@ fn LooseIndex.search(
   prove every word in words {
     every reading: Reading {
       every earlier: Start {
-        every shape: Size {
+        every form: Size {
           if reading.choices.size == count
               and reading.is_wanted(grammar, wanted)
               and word.fits(letters, reading.start.word)
               and grammar.begins(reading.choices[..last], reading.labels, earlier)
-              and slot.turns(grammar.rules, earlier, reading.choices[last], shape, reading.start)
-              and slot.uses_shape(reading.choices[last], shape, reading.labels) {
+              and slot.turns(grammar.rules, earlier, reading.choices[last], form, reading.start)
+              and slot.uses_form(reading.choices[last], form, reading.labels) {
             reading.is_in(grammar, letters, layers + [steps], word.plain)
           }
         }
       }
     }
   } by {
-    turn = Turn { earlier, choice: reading.choices[last], shape, start: reading.start }
+    turn = Turn { earlier, choice: reading.choices[last], form, start: reading.start }
     shorter = Reading { choices: reading.choices[..last], labels: reading.labels, start: earlier }
     prove turn.is_taken(grammar.rules, slot) and shorter.is_wanted(grammar, wanted)
     prove any guess in guesses { guess.word == word and guess.fits(letters, turn) }
@@ -185,11 +185,11 @@ fn LooseIndex.search(
 // Joins the step's piece to the true sounds so far.
 fn extended(rules: [Rule], slot: Slot, earlier: Start, step: Step) -> Start {
   claim every start: Start {
-    if slot.turns(rules, earlier, step.choice, step.shape, start) { result == start }
+    if slot.turns(rules, earlier, step.choice, step.form, start) { result == start }
   }
 
   entry = slot.entries[step.choice else return earlier]
-  piece = Side { sounds: entry.shapes[step.shape].form, labels: entry.labels }
+  piece = Side { sounds: entry.forms[step.form], labels: entry.labels }
   Start {
     word: joining.join(rules, Side { sounds: earlier.word, labels: earlier.labels }, piece).word,
     labels: if piece.sounds == "" { earlier.labels } else { entry.labels },
@@ -236,7 +236,7 @@ fn Sounded.add_slot(edit self, rules: [Rule], letters: Letters, slot: Slot, plai
 
       next = extended(rules, slot, start, step)
       if letters.plain(next.word) != step.word { continue }
-      steps.add(Step { rest: start.word, choice: step.choice, shape: step.shape, word: next.word })
+      steps.add(Step { rest: start.word, choice: step.choice, form: step.form, word: next.word })
       starts.get_or_insert(step.word, Set()).add(next)
     }
   }
@@ -301,7 +301,7 @@ pub fn LooseIndex.candidates(
   var groups: List<Layers> = [@search(grammar, letters, wanted, grammar.slots.size, clues)]
   spec all = groups[0]
 
-  // The shapes are settled first, since those of one entry often differ only in their marks.
+  // The shapes are settled first, since the forms of one entry often differ only in their marks.
   while trails.next_settled(grammar.slots, edit groups, plains) is some(layers) {
     invariant every trail: List<Step> {
       every reading: Reading {

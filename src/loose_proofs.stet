@@ -5,25 +5,25 @@ part of search
 import ./letters { plain_keeps_ending }
 import ./trails { follows, holds, is_trail, is_waiting, leads }
 
-// The shape is listed under the plain spelling of this ending.
-spec fn SlotIndex.lists_under(self, letters: Letters, at: ShapeAt, ending: Str) -> Bool {
-  any plain, shapes in @by_ending {
-    shapes.has(at) and plain.size <= @longest_ending and plain.bytes == letters.plain_of(ending)
+// The form is listed under the plain spelling of this ending.
+spec fn SlotIndex.lists_under(self, letters: Letters, at: FormAt, ending: Str) -> Bool {
+  any plain, forms in @by_ending {
+    forms.has(at) and plain.size <= @longest_ending and plain.bytes == letters.plain_of(ending)
   }
 }
 
 spec fn SlotIndex.covers_loosely(self, rules: [Rule], letters: Letters, entries: [Entry]) -> Bool {
-  every at: ShapeAt {
-    if at.entry < entries.size and at.shape < entries[at.entry].shapes.size {
+  every at: FormAt {
+    if at.entry < entries.size and at.form < entries[at.entry].forms.size {
       any ending: Text {
         @lists_under(letters, at, ending)
-          and joining.is_kept(rules, entries[at.entry].shapes[at.shape].form, ending)
+          and joining.is_kept(rules, entries[at.entry].forms[at.form], ending)
       }
     }
   }
 }
 
-// The index lists each of the grammar's shapes.
+// The index lists each of the grammar's forms.
 pub spec fn LooseIndex.covers(self, grammar: Grammar, letters: Letters) -> Bool {
   @slots.size == grammar.slots.size and every at, slot in grammar.slots {
     @slots[at].covers_loosely(grammar.rules, letters, slot.entries)
@@ -31,8 +31,8 @@ pub spec fn LooseIndex.covers(self, grammar: Grammar, letters: Letters) -> Bool 
 }
 
 spec fn SlotIndex.respells(self, exact: SlotIndex, letters: Letters) -> Bool {
-  every ending, shapes in exact.by_ending {
-    every at in shapes { @lists_under(letters, at, ending) }
+  every ending, forms in exact.by_ending {
+    every at in forms { @lists_under(letters, at, ending) }
   }
 }
 
@@ -42,37 +42,31 @@ pub spec fn LooseIndex.respells(self, exact: Index, letters: Letters) -> Bool {
 }
 
 // A step in true sounds.
-data Turn { earlier: Start, choice: Size?, shape: Size, start: Start }
+data Turn { earlier: Start, choice: Size?, form: Size, start: Start }
 
 spec fn Turn.is_taken(self, rules: [Rule], slot: Slot) -> Bool {
-  slot.turns(rules, @earlier, @choice, @shape, @start)
+  slot.turns(rules, @earlier, @choice, @form, @start)
 }
 
 spec fn Guess.fits(self, letters: Letters, turn: Turn) -> Bool {
-  @choice == turn.choice and @shape == turn.shape and @rest.fits(letters, turn.earlier.word)
+  @choice == turn.choice and @form == turn.form and @rest.fits(letters, turn.earlier.word)
 }
 
-// The last piece's shape is listed under an ending of the word's plain spelling.
-proof fn shape_is_listed(
-  rules: [Rule],
-  letters: Letters,
-  slot: Slot,
-  index: SlotIndex,
-  turn: Turn,
-) {
+// The last piece's form is listed under an ending of the word's plain spelling.
+proof fn form_is_listed(rules: [Rule], letters: Letters, slot: Slot, index: SlotIndex, turn: Turn) {
   require index.covers_loosely(rules, letters, slot.entries), turn.is_taken(rules, slot)
   claim if turn.choice is some(chosen) {
-    any plain, shapes in index.by_ending {
-      shapes.has(ShapeAt { entry: chosen, shape: turn.shape })
+    any plain, forms in index.by_ending {
+      forms.has(FormAt { entry: chosen, form: turn.form })
         and plain.size <= index.longest_ending
         and letters.plain_of(turn.start.word).ends_with(plain)
     }
   }
 
   if turn.choice is some(chosen) {
-    form = slot.entries[chosen].shapes[turn.shape].form
+    form = slot.entries[chosen].forms[turn.form]
     prove any ending: Text {
-      index.lists_under(letters, ShapeAt { entry: chosen, shape: turn.shape }, ending)
+      index.lists_under(letters, FormAt { entry: chosen, form: turn.form }, ending)
         and joining.is_kept(rules, form, ending)
     }
 
@@ -94,7 +88,7 @@ spec fn sounds_out(grammar: Grammar, letters: Letters, trail: [Step], start: Sta
     and step.word.bytes == letters.plain_of(start.word)
     and any earlier: Start {
       sounds_out(grammar, letters, trail[..last], earlier)
-        and grammar.slots[last].turns(grammar.rules, earlier, step.choice, step.shape, start)
+        and grammar.slots[last].turns(grammar.rules, earlier, step.choice, step.form, start)
     }
 }
 
@@ -144,9 +138,9 @@ proof fn reading_goes_further(
   require layers.size < grammar.slots.size, earlier.is_in(grammar, letters, layers, step.rest)
   require reading.choices == earlier.choices + [step.choice], reading.labels == earlier.labels
   require steps.has(step), step.word.bytes == letters.plain_of(reading.start.word)
-  require grammar.slots[layers.size].uses_shape(step.choice, step.shape, reading.labels)
+  require grammar.slots[layers.size].uses_form(step.choice, step.form, reading.labels)
   require grammar.slots[layers.size].turns(
-    grammar.rules, earlier.start, step.choice, step.shape, reading.start,
+    grammar.rules, earlier.start, step.choice, step.form, reading.start,
   )
   claim reading.is_in(grammar, letters, layers + [steps], step.word)
 
@@ -165,12 +159,12 @@ spec fn is_reached(starts: Map<Text, Set<Start>>, plain: Str, start: Start) -> B
 spec fn Turn.is_along(self, rules: [Rule], letters: Letters, slot: Slot, plain_step: Step) -> Bool {
   @is_taken(rules, slot)
     and @choice == plain_step.choice
-    and @shape == plain_step.shape
+    and @form == plain_step.form
     and plain_step.word.bytes == letters.plain_of(@start.word)
 }
 
 spec fn Turn.step(self) -> Step {
-  Step { rest: @earlier.word, choice: @choice, shape: @shape, word: @start.word }
+  Step { rest: @earlier.word, choice: @choice, form: @form, word: @start.word }
 }
 
 // Each turn along a plain step was taken, from each start that had been reached.
@@ -234,7 +228,7 @@ proof fn sounding_goes_further(
                 grammar.rules,
                 earlier,
                 trail[at].choice,
-                trail[at].shape,
+                trail[at].form,
                 reading.start,
               ) {
             is_reached(after.starts, plain, reading.start)
@@ -247,7 +241,7 @@ proof fn sounding_goes_further(
     }
   } by {
     step = trail[at]
-    turn = Turn { earlier, choice: step.choice, shape: step.shape, start: reading.start }
+    turn = Turn { earlier, choice: step.choice, form: step.form, start: reading.start }
     shorter = Reading { choices: reading.choices[..at], labels: reading.labels, start: earlier }
     prove shorter.is_in(grammar, letters, plain_layers[..at], step.rest)
     trails.leads_further(

@@ -143,8 +143,9 @@ test "awkward names and sounds are refused in the tables, or else survive both r
 
 test "a word that couldn't be sent back is reported as a bug, and never sent" {
   sim.allow_panics(1)
-  shapes = [Shape { form: "Pira", conditions: [] }]  // No table could give this capital.
-  entries = [Entry { name: "walk", gloss: "walk", labels: [], shapes }]
+  forms: List<Text> = ["Pira"]  // No table could give this capital.
+  shapes: List<Shape> = [Shape { form: 0, conditions: [] }]
+  entries = [Entry { name: "walk", gloss: "walk", labels: [], forms, shapes }]
   lexicon = Lexicon(Grammar([Slot { name: "stem", is_required: true, entries }], []), [])
   expect answer(lexicon, `{"id":7,"build":"walk"}`)
     == `{"id":7,"error":"internal_error","message":"the server has a bug"}`

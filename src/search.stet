@@ -9,36 +9,36 @@ import ./grammar { Entry, Grammar, Narrowing, Recipe, Slot, Start, are_labels_of
 import ./joining { Clue, Rule, Side }
 import ./trails { Layers, Step }
 
-data ShapeAt { entry: Size, shape: Size }
+data FormAt { entry: Size, form: Size }
 
-// A slot's shapes, by the ending that each is sure to leave on a word when it's joined.
-data SlotIndex { by_ending: Map<Text, List<ShapeAt>> = Map(), longest_ending: Size = 0 }
+// A slot's forms, by the ending that each is sure to leave on a word when it's joined.
+data SlotIndex { by_ending: Map<Text, List<FormAt>> = Map(), longest_ending: Size = 0 }
 
 pub type Index { slots: List<SlotIndex> }
 
-spec fn SlotIndex.lists(self, rules: [Rule], at: ShapeAt, form: Str) -> Bool {
-  any ending, shapes in @by_ending {
-    shapes.has(at) and ending.size <= @longest_ending and joining.is_kept(rules, form, ending)
+spec fn SlotIndex.lists(self, rules: [Rule], at: FormAt, form: Str) -> Bool {
+  any ending, forms in @by_ending {
+    forms.has(at) and ending.size <= @longest_ending and joining.is_kept(rules, form, ending)
   }
 }
 
 spec fn SlotIndex.covers(self, rules: [Rule], entries: [Entry]) -> Bool {
-  every at: ShapeAt {
-    if at.entry < entries.size and at.shape < entries[at.entry].shapes.size {
-      @lists(rules, at, entries[at.entry].shapes[at.shape].form)
+  every at: FormAt {
+    if at.entry < entries.size and at.form < entries[at.entry].forms.size {
+      @lists(rules, at, entries[at.entry].forms[at.form])
     }
   }
 }
 
 spec fn SlotIndex.lists_only(self, entries: [Entry]) -> Bool {
-  every _, shapes in @by_ending {
-    every at in shapes {
-      at.entry < entries.size and at.shape < entries[at.entry].shapes.size
+  every _, forms in @by_ending {
+    every at in forms {
+      at.entry < entries.size and at.form < entries[at.entry].forms.size
     }
   }
 }
 
-// The index lists each of the grammar's shapes, and nothing else.
+// The index lists each of the grammar's forms, and nothing else.
 pub spec fn Index.covers(self, grammar: Grammar) -> Bool {
   @slots.size == grammar.slots.size and every at, slot in grammar.slots {
     @slots[at].covers(grammar.rules, slot.entries) and @slots[at].lists_only(slot.entries)
@@ -52,16 +52,16 @@ fn SlotIndex.new(rules: [Rule], slot: Slot) -> SlotIndex {
   for entry_at, entry in slot.entries {
     invariant index.covers(rules, slot.entries[..entry_at])
 
-    for shape_at, shape in entry.shapes {
+    for form_at, form in entry.forms {
       invariant index.covers(rules, slot.entries[..entry_at])
-      invariant every at: ShapeAt {
-        if at.entry == entry_at and at.shape < shape_at {
-          index.lists(rules, at, entry.shapes[at.shape].form)
+      invariant every at: FormAt {
+        if at.entry == entry_at and at.form < form_at {
+          index.lists(rules, at, entry.forms[at.form])
         }
       }
 
-      ending = joining.kept_ending(rules, shape.form)
-      index.by_ending.get_or_insert(ending, []).push(ShapeAt { entry: entry_at, shape: shape_at })
+      ending = joining.kept_ending(rules, form)
+      index.by_ending.get_or_insert(ending, []).push(FormAt { entry: entry_at, form: form_at })
       index.longest_ending = max(index.longest_ending, ending.size)
     }
   }
@@ -75,31 +75,31 @@ pub fn Index.new(grammar: Grammar) -> Index {
   Index { slots: grammar.slots.map(slot => SlotIndex(grammar.rules, slot)) }
 }
 
-fn SlotIndex.shapes_at_end_of(self, word: Str) -> List<ShapeAt> {
+fn SlotIndex.forms_at_end_of(self, word: Str) -> List<FormAt> {
   claim every ending, listed in @by_ending {
     if word.ends_with(ending) and ending.size <= @longest_ending {
       every at in listed { result.has(at) }
     }
   }
 
-  var shapes = List<ShapeAt>()
+  var forms = List<FormAt>()
   for start in max(word.size - @longest_ending, 0)..word.size + 1 {
     invariant every ending, listed in @by_ending {
       if word.ends_with(ending) and word.size - start < ending.size <= @longest_ending {
-        every at in listed { shapes.has(at) }
+        every at in listed { forms.has(at) }
       }
     }
 
     if word.is_boundary(start) and @by_ending.get(word[start..]) is some(more) {
-      shapes.extend(more)
+      forms.extend(more)
     }
   }
 
-  shapes
+  forms
 }
 
 spec fn is_step(rules: [Rule], slot: Slot, step: Step) -> Bool {
-  slot.extends(rules, step.rest, step.choice, step.shape, step.word)
+  slot.extends(rules, step.rest, step.choice, step.form, step.word)
 }
 
 fn peel(rules: [Rule], slot: Slot, index: SlotIndex, word: Str) -> List<Step> {
@@ -108,38 +108,36 @@ fn peel(rules: [Rule], slot: Slot, index: SlotIndex, word: Str) -> List<Step> {
     if step.word == word and is_step(rules, slot, step) { result.has(step) }
   }
 
-  shapes = index.shapes_at_end_of(word)
+  forms = index.forms_at_end_of(word)
   var steps = List<Step>()
-  for done, at in shapes {
-    invariant every earlier in shapes[..done] {
+  for done, at in forms {
+    invariant every earlier in forms[..done] {
       every rest: Text {
-        if slot.extends(rules, rest, earlier.entry, earlier.shape, word) {
-          steps.has(Step { rest, choice: earlier.entry, shape: earlier.shape, word })
+        if slot.extends(rules, rest, earlier.entry, earlier.form, word) {
+          steps.has(Step { rest, choice: earlier.entry, form: earlier.form, word })
         }
       }
     }
 
     entry = slot.entries[at.entry]
-    piece = Side { sounds: entry.shapes[at.shape].form, labels: entry.labels }
+    piece = Side { sounds: entry.forms[at.form], labels: entry.labels }
     steps.append(joining.unjoin(rules, word, piece)
-      .map(rest => Step { rest, choice: at.entry, shape: at.shape, word }))
+      .map(rest => Step { rest, choice: at.entry, form: at.form, word }))
   }
 
-  // The index left out no shape that could end the word.
+  // The index left out no form that could end the word.
   prove every entry_at, entry in slot.entries {
-    every shape_at, shape in entry.shapes {
+    every form_at, form in entry.forms {
       every rest: Text {
-        if joining.joins(rules, rest, Side { sounds: shape.form, labels: entry.labels }, word) {
-          slot.extends(rules, rest, entry_at, shape_at, word)
-            and shapes.has(ShapeAt { entry: entry_at, shape: shape_at })
+        if joining.joins(rules, rest, Side { sounds: form, labels: entry.labels }, word) {
+          slot.extends(rules, rest, entry_at, form_at, word)
+            and forms.has(FormAt { entry: entry_at, form: form_at })
         }
       }
     }
   }
 
-  if not slot.is_required {
-    steps.push(Step { rest: word, choice: none, shape: 0, word })
-  }
+  if not slot.is_required { steps.push(Step { rest: word, choice: none, form: 0, word }) }
 
   steps
 }
@@ -192,7 +190,7 @@ fn Index.search(self, grammar: Grammar, count: Size, words: Set<Text>) -> Layers
       every step in steps {
         if choices.size == count
             and step.choice == choices[last]
-            and slot.uses_shape(step.choice, step.shape, labels)
+            and slot.uses_form(step.choice, step.form, labels)
             and trails.leads(grammar.slots, layers, choices[..last], labels, step.rest) {
           trails.leads(grammar.slots, layers + [steps], choices, labels, step.word)
         }

@@ -140,14 +140,12 @@ fn check_label(row: Row, label: Str, known_labels: Set<Text>) {
   }
 }
 
-fn parse_shape(row: Row, known_labels: Set<Text>) -> Shape {
-  conditions = row.list("when").map(word => {
+fn parse_conditions(row: Row, known_labels: Set<Text>) -> List<Condition> {
+  row.list("when").map(word => {
     label = word.trim_prefix("!")
     check_label(row, label, known_labels)
     Condition { label, is_present: not word.starts_with("!") }
   })
-
-  Shape { form: row.sounds("form"), conditions }
 }
 
 // An entry's later rows only add shapes. They may repeat its gloss and classes, or leave them
@@ -169,10 +167,12 @@ fn EntryRow.check_continues(self, first: EntryRow) {
 
 fn parse_entry(rows: [EntryRow], known_labels: Set<Text>) -> Entry {
   first = rows[0]
-  var shapes = List<Shape>()
+  var positions = Map<Text, Size>(), shapes = List<Shape>()
   for entry_row in rows {
     entry_row.check_continues(first)
-    shape = parse_shape(entry_row.row, known_labels)
+    conditions = parse_conditions(entry_row.row, known_labels)
+    form = entry_row.row.sounds("form")
+    shape = Shape { form: positions.get_or_insert(form, positions.size), conditions }
     if shapes.any(earlier => earlier.conditions.all(each => shape.conditions.has(each))) {
       fail entry_row.row.mistake("an earlier row of \"{first.name}\" is always used instead")
     }
@@ -181,7 +181,7 @@ fn parse_entry(rows: [EntryRow], known_labels: Set<Text>) -> Entry {
   }
 
   gloss = first.row.required_text("gloss")
-  Entry { name: first.name, gloss, labels: first.labels(), shapes }
+  Entry { name: first.name, gloss, labels: first.labels(), forms: positions.keys(), shapes }
 }
 
 // Reads the slot's own row of slots.csv, once the slot has its entries.

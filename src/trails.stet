@@ -1,14 +1,14 @@
 // The search finds the steps that each slot may have taken. A trail is one step for each slot, from
-// nothing to the whole word. This lists the recipes of the trails whose shapes suit their labels.
+// nothing to the whole word. This lists the recipes of the trails whose forms suit their labels.
 //
 // Most trails don't, and there can be billions, so they're ruled out in groups. A step is dropped
 // once no trail through it can meet its conditions. While a condition depends on the trail, the
 // trails are split into two groups by its label.
 import ./grammar { Recipe, Shape, Slot, are_labels_of }
 
-// One way that a slot may have been filled, to turn `rest` into `word`. `shape` is a position among
-// the chosen entry's shapes, and is 0 if the slot is left empty.
-pub data Step { rest: Text, choice: Size?, shape: Size, word: Text }
+// One way that a slot may have been filled, to turn `rest` into `word`. `form` is a position among
+// the chosen entry's forms, and is 0 if the slot is left empty.
+pub data Step { rest: Text, choice: Size?, form: Size, word: Text }
 
 // The steps for each slot, which stand for all the trails that can be made of them.
 pub type Layers = List<List<Step>>
@@ -30,10 +30,10 @@ pub spec fn holds(layers: [List<Step>], trail: [Step]) -> Bool {
   layers.size == trail.size and every at, step in trail { layers[at].has(step) }
 }
 
-// The trail makes these choices, each in the shape that these labels call for.
+// The trail makes these choices, each in the form that these labels call for.
 pub spec fn follows(slots: [Slot], trail: [Step], choices: [Size?], labels: [Text]) -> Bool {
   trail.size == choices.size and trail.size <= slots.size and every at, step in trail {
-    step.choice == choices[at] and slots[at].uses_shape(step.choice, step.shape, labels)
+    step.choice == choices[at] and slots[at].uses_form(step.choice, step.form, labels)
   }
 }
 
@@ -75,7 +75,7 @@ pub proof fn leads_further(
   require choices.size == layers.size + 1, layers.size < slots.size
   require leads(slots, layers, choices[..layers.size], labels, step.rest)
   require steps.has(step), step.choice == choices[layers.size]
-  require slots[layers.size].uses_shape(step.choice, step.shape, labels)
+  require slots[layers.size].uses_form(step.choice, step.form, labels)
   claim leads(slots, layers + [steps], choices, labels, step.word)
 
   prove every trail: List<Step> {
@@ -172,21 +172,26 @@ fn Labels.must_suit(self, shape: Shape) -> Bool {
 
 fn Labels.allow(self, slot: Slot, step: Step) -> Bool {
   claim every labels: List<Text> {
-    if @bound(labels) and slot.uses_shape(step.choice, step.shape, labels) { result }
+    if @bound(labels) and slot.uses_form(step.choice, step.form, labels) { result }
   }
 
   shapes = slot.entries[step.choice else return true].shapes
-  @may_suit(shapes[step.shape]) and not shapes[..step.shape].any(earlier => @must_suit(earlier))
+  for shape in shapes {
+    if shape.form == step.form and @may_suit(shape) { return true }
+    if @must_suit(shape) { return false }
+  }
+
+  false
 }
 
-// Returns a label that some step's shape depends on, and that only some trails have.
+// Returns a label that some step's form depends on, and that only some trails have.
 fn Labels.undecided(self, slots: [Slot], layers: Layers) -> Text? {
   for at, steps in layers {
     for step in steps {
-      for shape in slots[at].entries[step.choice else continue].shapes[..step.shape + 1] {
-        for each in shape.conditions {
-          if @possible.has(each.label) and not @certain.has(each.label) { return each.label }
-        }
+      shapes = slots[at].entries[step.choice else continue].shapes
+      first = shapes.first_where(shape => @may_suit(shape)) else continue
+      for each in first.conditions {
+        if @possible.has(each.label) and not @certain.has(each.label) { return each.label }
       }
     }
   }
@@ -288,14 +293,14 @@ fn add_found(edit recipes: Set<Recipe>, found: Found) {
   for _, more in found { recipes.add_all(more) }
 }
 
-// The trail makes one of the words from the recipe, in the shapes that its labels call for.
+// The trail makes one of the words from the recipe, in the forms that its labels call for.
 pub spec fn is_true_trail(slots: [Slot], trail: [Step], recipe: [Size?], words: Set<Text>) -> Bool {
   makes_one_of(trail, words) and any labels: List<Text> {
     are_labels_of(slots, recipe, labels) and follows(slots, trail, recipe, labels)
   }
 }
 
-// Drops the steps whose shapes no trail can use.
+// Drops the steps whose forms no trail can use.
 fn Labels.narrow(self, slots: [Slot], layers: Layers) -> Layers {
   claim every trail: List<Step> {
     every recipe: Recipe {
@@ -312,7 +317,7 @@ fn Labels.narrow(self, slots: [Slot], layers: Layers) -> Layers {
   allowed
 }
 
-// Returns smaller groups that have all the true trails, or none if every trail's shapes suit it.
+// Returns smaller groups that have all the true trails, or none if every trail's forms suit it.
 fn refine(slots: [Slot], layers: Layers) -> List<Layers>? {
   claim if result is some(groups) {
     every trail: List<Step> {
@@ -350,7 +355,7 @@ pub spec fn is_waiting(groups: [Layers], trail: [Step]) -> Bool {
   any group in groups { holds(group, trail) }
 }
 
-// Takes out a group in which every trail's shapes suit it. Returns none once there are no more.
+// Takes out a group in which every trail's forms suit it. Returns none once there are no more.
 pub fn next_settled(slots: [Slot], edit groups: List<Layers>, words: Set<Text>) -> Layers? {
   claim every trail: List<Step> {
     every recipe: Recipe {
