@@ -176,12 +176,8 @@ fn Labels.allow(self, slot: Slot, step: Step) -> Bool {
   }
 
   shapes = slot.entries[step.choice else return true].shapes
-  for shape in shapes {
-    if shape.form == step.form and @may_suit(shape) { return true }
-    if @must_suit(shape) { return false }
-  }
-
-  false
+  at = shapes.find_where(shape => shape.form == step.form and @may_suit(shape)) else return false
+  not shapes[..at].any(earlier => @must_suit(earlier))
 }
 
 // Returns a label that some step's form depends on, and that only some trails have.
