@@ -213,3 +213,32 @@ test "nor do sounds that a dropped letter might have swallowed" {
   expect found(tables, "pira") == ["pira walk exact"]
   expect page_of(tables, `{"find":"pir"}`).total == 1023
 }
+
+// A consonant drops before a consonant, and each new slot can add a k, or a ʔ that's forgiven.
+fn with_stops(slot_count: Int) -> Tables {
+  var tables = Tables { ..example(), letters: "letter,plain\nʔ," }
+  for n in 0..slot_count {
+    tables.slots += "s{n},no,\n"
+    tables.affixes += "s{n},m{n}ʔ,ʔ,gloss,\ns{n},m{n}k,k,gloss,\n"
+  }
+
+  consonants = "b f h k m n p r s t w z ʔ"
+  tables.rules += "a consonant drops,{consonants},,,,{consonants},,\n"
+  tables
+}
+
+test "an ordinary word is found where a forgiven letter can make a consonant drop" {
+  tables = with_stops(each(9, 14))
+  expect found(tables, "zopiref", each("", `,"stem":"walk"`)) == ["zopiréf walk loose"]
+  expect found(tables, "zopiréf") == ["zopiréf walk exact"]
+  expect found(tables, "qqq") == []
+  expect found(tables, "zumo") == ["zumo Speaker A exact"]
+}
+
+test "such a word's many readings are all found" {
+  tables = with_stops(8)
+  expect page_of(tables, each(`{"find":"zopirek"}`, `{"analyze":"zopirék"}`)).total == 3280
+  lexicon = tables.lexicon()
+  forms = lexicon.find("zopirek", lexicon.grammar.narrowing(none, []))
+  expect forms.all(form => summary(form) == "zopirék walk loose")
+}
