@@ -1,5 +1,6 @@
 // These ask as a device does, so they cover the request and the reply too.
 import json
+import random
 import sim
 import ./example { example }
 import ./protocol
@@ -241,4 +242,40 @@ test "such a word's many readings are all found" {
   lexicon = tables.lexicon()
   forms = lexicon.find("zopirek", lexicon.grammar.narrowing(none, []))
   expect forms.all(form => summary(form) == "zopirék walk loose")
+}
+
+const short_sounds = ["a", "e", "i", "o", "b", "f", "k", "m", "n", "p", "h", "ʔ", ":"]
+
+// Each of many slots has affixes of one sound, and each rule takes a sound away before some of
+// them. The last three sounds are forgiven. Every word has the stem's z.
+fn eroding_language(seed: u64) -> Tables {
+  var rng = random.new(seed)
+  var tables = Tables {
+    slots: "slot,required\nstem,yes\n",
+    stems: "stem,form,gloss\nsleep,zub,sleep",
+    affixes: "slot,meaning,form,gloss\n",
+    rules: "rule,left,right,becomes,before\n",
+    forms: "word,stem,meanings,speaker",
+    letters: "letter,plain\nh,\nʔ,\n:,",
+  }
+
+  for n in 0..20 {
+    tables.slots += "s{n},no\n"
+    for m in 0..3 {
+      tables.affixes += "s{n},m{n}.{m},{short_sounds[rng.below(short_sounds.size)]},gloss\n"
+    }
+  }
+
+  for n in 0..1 + rng.below(3) {
+    left = short_sounds.filter(_ => rng.below(4) > 0).join(" ")
+    before = short_sounds.filter(_ => rng.below(4) > 0).join(" ")
+    tables.rules += "{n},{left},,{["", "", "ʔ"][rng.below(3)]},{before}\n"
+  }
+
+  tables
+}
+
+test "whatever sounds the rules take away, a word with no readings isn't refused" (seed: u64) {
+  set_time_limit(120s)
+  expect found(eroding_language(seed), each("qqq", "fubakeni")) == []
 }

@@ -23,6 +23,10 @@ HEADERS = {
     "forms": "word,stem,meanings,speaker",
     "letters": "letter,plain",
 }
+VOWELS = " ".join(v + tone for v in "aeiouv" for tone in ["", "\u0301", "\u0300", "\u0302"])
+A_VOWEL_DROPS = f"drop,{VOWELS},,,{VOWELS}"
+CONSONANTS = "b f h k m n p r s t w z ʔ"
+A_CONSONANT_DROPS = f"drop,{CONSONANTS},,,{CONSONANTS}"
 
 
 @contextlib.contextmanager
@@ -221,8 +225,43 @@ def a_learner_leaves_out_every_mark():
             assert form in device.all_results(find=typed, stem=f"s{n}", meanings=meanings)
 
 
-VOWELS = " ".join(v + tone for v in "aeiouv" for tone in ["", "\u0301", "\u0300", "\u0302"])
-A_VOWEL_DROPS = f"drop,{VOWELS},,,{VOWELS}"
+def a_learner_leaves_out_glottal_stops(seed):
+    rng = random.Random(seed)
+
+    def sounds(consonants):
+        start, end = (rng.choice(["", rng.choice("aeiouv")]) for _ in range(2))
+        return start + rng.choice("aeiouv").join(rng.choices("bfhkmnprstwzʔ", k=consonants)) + end
+
+    def affix():
+        return "ʔ" if rng.random() < 0.05 else sounds(rng.choice([1, 2, 2]))
+
+    sizes = {f"prefix{n}": 2 for n in range(7)} | {"person": 70, "stem": 0}
+    sizes |= {f"suffix{n}": 5 for n in range(8)} | {"tense": 7}
+    required = ["person", "stem", "tense"]
+    classes = [f"class{n}" for n in range(28)]
+    with server(
+        slots=[f"{slot},{'yes' if slot in required else 'no'}" for slot in sizes],
+        stems=[f"s{n},{sounds(2 + n % 3)},gloss,,{classes[n % 28]}" for n in range(3000)],
+        affixes=[
+            f"{slot},{slot}.{n},{affix()},gloss,{when}"
+            for slot in sizes
+            for n in range(sizes[slot])
+            for when in rng.sample(classes, 2) + [""]
+        ],
+        rules=[A_CONSONANT_DROPS, A_VOWEL_DROPS],
+        letters=["ʔ,"],
+    ):
+        device = Device(0)
+        for n in range(10):
+            slots = [slot for slot in sizes if slot in required or rng.random() < 0.15]
+            meanings = [f"{slot}.{rng.randrange(sizes[slot])}" for slot in slots if slot != "stem"]
+            [form] = device.all_results(build=f"s{n}", meanings=meanings)
+            typed = form["word"].replace("ʔ", "")
+            form["match"] = "exact" if typed == form["word"] else "loose"
+
+            page = device.ask(find=typed)
+            assert page.get("total") and "incomplete" not in page, (typed, page)
+            assert form in device.all_results(find=typed, stem=f"s{n}", meanings=meanings)
 
 
 def each_stem_has_its_own_aspects():
@@ -401,6 +440,8 @@ resource.setrlimit(resource.RLIMIT_NOFILE, (1024, 1024))
 a_class_uses_a_whole_dictionary()
 short_affixes_vary_by_class_and_meaning()
 a_learner_leaves_out_every_mark()
+for seed in range(4):
+    a_learner_leaves_out_glottal_stops(seed)
 each_stem_has_its_own_aspects()
 an_affix_has_any_number_of_rows("person", when="s{0}")
 an_affix_has_any_number_of_rows("aspect", when="tense s{0}")
