@@ -222,9 +222,6 @@ fn Rule.undo_loosely(self, letters: Letters, word: Clue, right: Side) -> Clue? {
   head = try word.without(letters, @change.becomes + tail)
   if not allows(@after, sounds => head.may_end_with(letters, sounds)) { return none }
 
-  // Pieces of dropped letters fit anywhere, so without the ending, each could put back more sounds.
-  // Elsewhere it would only make more clues to follow.
-  ending = if head.plain == word.plain { head.ending + @change.left } else { "" }
   prove every start: Text {
     letters.plain_of(start + @change.left)
       == letters.plain_of(start) + letters.plain_of(@change.left)
@@ -232,7 +229,9 @@ fn Rule.undo_loosely(self, letters: Letters, word: Clue, right: Side) -> Clue? {
     plain_parts_join(letters, start, @change.left)
   }
 
-  Clue { plain: head.plain + letters.plain(@change.left), ending }
+  // A piece of dropped letters fits any plain spelling. Without the ending, it could be taken off
+  // just after these sounds were put back, and put back more, in slot after slot.
+  Clue { plain: head.plain + letters.plain(@change.left), ending: head.ending + @change.left }
 }
 
 // Like `unjoin`, with clues in place of words. A mark that's left out can keep any rule from
