@@ -1,10 +1,7 @@
 # Notes
 
 ## Open questions
-- Should a default pass over a speaker's form that leaves its slot empty? Say that a speaker gave
-  `zufo` for eat with `i !tense`, and that tense has a default. The ticket on defaults would fill in
-  the tense for eat with `i`. Then no request could build `zufo`, and asking for its analysis would
-  give another word, against rules 1 and 4. So for now that request gets `zufo`, with no default.
+None.
 
 ## Rules that must always hold
 1. If a speaker gave a form for what I mean, I get that form, and never a generated one. When I
@@ -41,8 +38,6 @@
   comma or a semicolon.
 - If several choices in a rule's `left` or `right` match, the one that's listed first is used.
 - A speaker's word is sent as they wrote it. A generated one is in lower case.
-- A speaker's form covers exactly its own stem and meanings. With one more meaning, the word is
-  generated again.
 - A `build` uses no defaults if a speaker gave a form for exactly the stem and meanings that it
   names. Otherwise it uses the default of every slot that it leaves empty, even if using just some
   of them would lead to a speaker's form.
@@ -50,7 +45,7 @@
 - If a row of forms.csv leaves several required slots empty without a `!`, the message names the
   first.
 - Several speakers' forms for the same meanings are all given, in the order of forms.csv. Generated
-  analyses are listed with the fewest pieces first.
+  analyses are listed with the fewest pieces first, and those with as many in no set order.
 - A speaker's `pieces` have to spell the word, either through the joining rules or as they stand.
 - Stems, meanings, classes and slots all need different names, except that a slot's only affix may
   have the slot's name.

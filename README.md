@@ -129,12 +129,20 @@ exactly one letter or a sign such as `:`, and has just one row. Neither cell may
 no `plain` may contain a letter that has a row.
 
 ## Limits
-- A lookup gets 2 s of processor time and 256 MiB, which is enough for about 100,000 analyses. Past
-  that, a word that speakers gave gets their forms, marked `incomplete`. Any other is refused as
-  `too_complex`, even if the server built it. A `find` has the same limits, and past them gets the
-  speakers' forms that it would have kept, if there are any. Narrowing it makes less to search.
+- A lookup gets 2 s of processor time and 256 MiB, which is enough for about 100,000 analyses of a
+  short word. It's fewer for a long one, or where an affix has thousands of rows. Past that, a word
+  that speakers gave gets their forms, marked `incomplete`. Any other is refused as `too_complex`,
+  even if the server built it. A `find` has the same limits, and past them gets the speakers' forms
+  that it would have kept, if there are any. Narrowing it makes less to search.
 - Once a speaker gives a form for a stem and meanings, the regular word that it replaces is never
   offered for them, by analyzing or finding. A learner who sends that word may get no results.
+- A speaker's form replaces the word for exactly its meanings. One more meaning, even a silent one,
+  gets a generated word.
+- A short row's missing cells are blank.
+- letters.csv needs exactly that name, and a broken link counts as no table.
+- A `word` cell is one word, and signs such as `Ø` or `/` in a form are sounds. Each variant needs
+  its own row.
+- Nothing warns of a `when` that can't hold, or of a rule that an earlier one hides.
 - The syllabary isn't converted, so a word in it doesn't find its pieces in romanized tables.
   Speakers can add a syllabary spelling as one more form.
 - Cheap lookups don't go ahead of other devices' costly ones. If 30 addresses send a word that's over
@@ -158,7 +166,7 @@ Building:
   proved where your names are known and don't conflict.
 - You never get `missing_meaning` for an optional slot, or for one that has a default.
 - If a required slot is still empty after the defaults, you get `missing_meaning` for the first such
-  slot, and never `no_form`. Only a speaker's form, an unknown name or a conflict goes ahead of that.
+  slot, and never `no_form`. Only a speaker's form, an unknown name or a conflict comes before that.
 
 Analyzing:
 - All the forms that speakers gave for the word come first. Generated ones follow, each once, with
@@ -212,16 +220,16 @@ words from many devices can take about 600 MB for each core.
 
 **Only tested:**
 - Reading the CSV files, turning their rows into slots, defaults, pieces, rules and letters, and
-  reporting mistakes and unused classes.
-- Which JSON counts as a request, and which gets `bad_request`. The rules on results start from a
-  request that was accepted.
+  reporting mistakes and unused classes. That includes that no row swallows another's line.
+- Which JSON counts as a request, which gets `bad_request`, and what a field stands for if it's null
+  or left out. The rules on results start from a request that was accepted.
 - Which spellings count as the same word, and each character's plain spelling. The proofs take both
   from the code. They're tried on every assigned character of Unicode.
 - Choosing the right form of a piece and the right rule, and splitting a speaker's word where they
   did. Whole replies are compared with a slow model, on random languages.
-- That an ordinary word stays within the limits, on several large invented languages. That doesn't
-  hold for all tables. Where each of 10,000 stems has its own rows in affixes.csv, a word with only
-  a few analyses can get `too_complex`.
+- That an ordinary word stays within the limits, on several large invented languages. In some, each
+  of 10,000 stems has its own affix rows. In others, consonants drop and some affixes are just a
+  letter that letters.csv drops.
 - That a reply is only `incomplete` or `too_complex` when its lookup went over a limit.
 - Which error a refusal gives, apart from the above, and which datagrams and networks get no reply.
 - Taking turns, and dropping a request that's late or that comes in a flood. test/run.py also runs
