@@ -1,6 +1,6 @@
-// The rules in NOTES.md, for requests as devices send them. `answer` claims that a reply fits, and
-// is a page of what `look_up` finds or is marked as incomplete, which is rule 5. These say what it
-// finds.
+// Rules 1 to 9 of NOTES.md, in that order, for requests as devices send them. They say what
+// `look_up` finds. Rule 10 is the claim of `answer`, which ties that to the reply. Rule 11 is
+// tested in protocol.tests, and rule 12 in sheet.tests.
 part of protocol
 
 import ./grammar {
@@ -126,7 +126,7 @@ pub proof fn incomplete_finds_come_first(
   }
 }
 
-// Rules 2 and 6, for every result of every request.
+// Rules 2 and 3, for every result of every request.
 pub proof fn result_is_honest(lexicon: Lexicon, request: Request, form: Form) {
   require results(lexicon, request).has(form)
   claim is_labeled_generated(form) or any given in lexicon.approved { credits(form, given) }
@@ -134,6 +134,25 @@ pub proof fn result_is_honest(lexicon: Lexicon, request: Request, form: Form) {
   claim any recipe: Recipe {
     lexicon.grammar.is_recipe(recipe) and lexicon.grammar.are_pieces_of(recipe, form.pieces)
   }
+}
+
+// Rule 4. A built word has the stem and every meaning that I named, and no piece twice.
+pub proof fn named_meaning_is_never_replaced(
+  lexicon: Lexicon,
+  request: Request,
+  stem: Str,
+  form: Form,
+) {
+  require request.builds(stem)
+  require results(lexicon, request).has(form)
+  claim have_names(form.pieces, normalize(stem), request.normal_meanings())
+  claim has_no_name_twice(form.pieces)
+
+  meanings = request.normal_meanings()
+  recipe = lexicon.intended(lexicon.grammar.recipe(normalize(stem), meanings))
+  prove lexicon.build(recipe).has(form)
+  pieces_name_their_recipe(lexicon.grammar, recipe, form.pieces, normalize(stem), meanings)
+  pieces_have_included_names(lexicon.grammar, recipe, form.pieces, normalize(stem), meanings)
 }
 
 // A built word's pieces are the stem and the meanings that I asked for, and the defaults of the
@@ -204,7 +223,7 @@ pub proof fn defaults_are_as_if_named(
   prove lexicon.intended(recipe) == recipe
 }
 
-// Rule 9. I'm only told that a meaning is missing for a required slot that has no default.
+// Rule 5. I'm only told that a meaning is missing for a required slot that has no default.
 pub proof fn default_is_never_missing(lexicon: Lexicon, request: Request, stem: Str, name: Text) {
   require request.builds(stem), reason_refused(lexicon, request) == BuildError.missing_meaning(name)
   claim any slot in lexicon.grammar.slots {
@@ -212,7 +231,7 @@ pub proof fn default_is_never_missing(lexicon: Lexicon, request: Request, stem: 
   }
 }
 
-// Rule 12. If a required slot is still empty after the defaults, I'm told of the first such slot,
+// Rule 5. If a required slot is still empty after the defaults, I'm told of the first such slot,
 // and get no other refusal. Only a speaker's form goes ahead of that.
 pub proof fn empty_slot_is_reported(
   lexicon: Lexicon,
@@ -234,25 +253,6 @@ pub proof fn empty_slot_is_reported(
   prove lexicon.approved.filter(given => given.recipe == recipe).size == 0
 }
 
-// Rule 10. A built word has the stem and every meaning that I named, and no piece twice.
-pub proof fn named_meaning_is_never_replaced(
-  lexicon: Lexicon,
-  request: Request,
-  stem: Str,
-  form: Form,
-) {
-  require request.builds(stem)
-  require results(lexicon, request).has(form)
-  claim have_names(form.pieces, normalize(stem), request.normal_meanings())
-  claim has_no_name_twice(form.pieces)
-
-  meanings = request.normal_meanings()
-  recipe = lexicon.intended(lexicon.grammar.recipe(normalize(stem), meanings))
-  prove lexicon.build(recipe).has(form)
-  pieces_name_their_recipe(lexicon.grammar, recipe, form.pieces, normalize(stem), meanings)
-  pieces_have_included_names(lexicon.grammar, recipe, form.pieces, normalize(stem), meanings)
-}
-
 // A word that the tables can make is never refused, which the rules below would otherwise allow.
 pub proof fn regular_word_is_built(
   lexicon: Lexicon,
@@ -267,7 +267,7 @@ pub proof fn regular_word_is_built(
   claim if lexicon.grammar.generate(recipe) returns _ { forms.size > 0 }
 }
 
-// Rule 3. A word that was built is found again, with the same label, pieces and sound changes.
+// Rule 6. A word that was built is found again, with the same label, pieces and sound changes.
 pub proof fn built_word_is_recovered(
   lexicon: Lexicon,
   build: Request,
@@ -292,7 +292,7 @@ pub proof fn built_word_is_recovered(
   }
 }
 
-// Rule 4. An analysis is of my word, and asking for the stem and meanings that it shows gives it.
+// Rule 7. An analysis is of my word, and asking for the stem and meanings that it shows gives it.
 pub proof fn analysis_is_true(
   lexicon: Lexicon,
   analyze: Request,
@@ -322,7 +322,7 @@ pub proof fn analysis_is_true(
   }
 }
 
-// Rule 7. A word that was built is found by any spelling with the same plain spelling, unless I
+// Rule 8. A word that was built is found by any spelling with the same plain spelling, unless I
 // narrow by a name that it doesn't have.
 pub proof fn built_word_is_found(
   lexicon: Lexicon,
@@ -353,7 +353,7 @@ pub proof fn built_word_is_found(
   built_form_is_found(lexicon, recipe, form, normalize(word), find.narrowing(lexicon), forms)
 }
 
-// Rule 8. What I find has the names that I narrowed by, and is just what building its stem and
+// Rule 9. What I find has the names that I narrowed by, and is just what building its stem and
 // meanings gives. So it's spelled truly, and is never a new word or a replaced one.
 pub proof fn found_word_is_true(
   lexicon: Lexicon,
@@ -396,7 +396,7 @@ pub proof fn found_word_is_true(
   }
 }
 
-// Rule 8. What I find has my word's plain spelling. It's called exact if it's spelled as I typed
+// Rule 9. What I find has my word's plain spelling. It's called exact if it's spelled as I typed
 // it, which is when analyzing would list it, and otherwise loose.
 pub proof fn match_is_honest(
   lexicon: Lexicon,
