@@ -1,4 +1,4 @@
-// The invented vocabulary in example/, for other tests to use.
+// Invented vocabularies for other tests to use, starting with the one in example/.
 import ./tables { Tables }
 
 const slots: [u8] = embed "../example/slots.csv"
@@ -26,3 +26,18 @@ pub fn with_defaults(cells: [(Str, Str)]) -> Tables {
 
   tables
 }
+
+// The stem zub, and this many optional slots that can each add the same sounds.
+pub fn alike_slots(count: Size, sounds: Str) -> Tables {
+  Tables {
+    slots: "slot,required\nstem,yes\n" + List.filled_by(count, n => "s{n},no\n").join(""),
+    stems: "stem,form,gloss\nsleep,zub,sleep\n",
+    affixes: "slot,meaning,form,gloss\n"
+      + List.filled_by(count, n => "s{n},m{n},{sounds},g\n").join(""),
+    rules: "rule,left,right,becomes\n",
+    forms: "word,stem,meanings,speaker\n",
+  }
+}
+
+// If any of 40 slots can add an a, this has 10^11 readings.
+pub const costly_word: Text = "zub" + "a".repeat(20)

@@ -2,16 +2,9 @@
 import json
 import random
 import sim
-import ./example { example }
-import ./protocol
-import ./reply { ErrorCode, Page, Refusal }
+import ./device { ask, error_of, page_of }
+import ./example { alike_slots, costly_word, example }
 import ./tables { Tables }
-
-fn ask(tables: Tables, request: Str) -> Text {
-  protocol.answer(tables.lexicon(), request) else "no reply"
-}
-
-fn page_of(tables: Tables, request: Str) -> Page { json.decode<Page>(ask(tables, request)) }
 
 // Gives each result's word, its speaker or else its stem, and its match. `more` is more fields.
 fn found(tables: Tables, word: Str, more: Str = "") -> List<Text> {
@@ -95,17 +88,14 @@ test "a stem and meanings keep just the results that have them all" {
   expect found(tables, "zopiref", `,"stem":null,"meanings":[]`) == found(tables, "zopiref")
 }
 
-fn error_of(request: Str) -> ErrorCode { json.decode<Refusal>(ask(with_homonyms(), request)).error }
-
 test "the names that narrow are matched as in building" {
-  word = each("zopiref", "nothing")
-  find = `{"find":"` + word + `",`
-  expect error_of(find + each(`"stem":"run"}`, `"stem":"wálk"}`, `"stem":"past"}`, `"stem":""}`))
-    == :unknown_stem
-  expect error_of(
-    find + each(`"meanings":["soon"]}`, `"meanings":["pást"]}`, `"meanings":["walk"]}`)
-  ) == :unknown_meaning
-  expect error_of(find + `"meanings":["past","future"]}`) == :conflicting_meanings
+  tables = with_homonyms()
+  find = `{"find":"` + each("zopiref", "nothing") + `",`
+  stem = each("run", "wálk", "past", "")
+  expect error_of(tables, find + `"stem":"` + stem + `"}`) == :unknown_stem
+  meaning = each("soon", "pást", "walk")
+  expect error_of(tables, find + `"meanings":["` + meaning + `"]}`) == :unknown_meaning
+  expect error_of(tables, find + `"meanings":["past","future"]}`) == :conflicting_meanings
 }
 
 test "the letters table says what else to forgive" {
@@ -144,36 +134,31 @@ test "a request asks for one thing, and only a find takes a stem" {
     `{"analyze":"zumo","stem":"eat"}`,
     `{"build":"eat","stem":"eat","meanings":["i","past"]}`,
   )
-  expect error_of(request) == :bad_request
+  expect error_of(with_homonyms(), request) == :bad_request
 }
 
 test "a find's reply gets no reply, and nor does a stem by itself" {
   expect ask(example(), each(ask(example(), `{"find":"zumo"}`), `{"stem":"eat"}`)) == "no reply"
 }
 
-// Any of 40 slots can add an á, so a word that ends in 20 a's has 10^11 readings.
-fn alike_slots() -> Tables {
-  Tables {
-    slots: "slot,required\nstem,yes\n" + List.filled_by(40, n => "s{n},no").join("\n"),
-    stems: "stem,form,gloss\nsleep,zub,sleep\nhum,{"ná".repeat(30)},hum",
-    affixes: "slot,meaning,form,gloss\n" + List.filled_by(40, n => "s{n},m{n},á,g").join("\n"),
-    rules: "rule,left,right,becomes",
-    forms: "word,stem,meanings,speaker\nzub{"á".repeat(20)},sleep,m0,Speaker A",
-  }
+// Any of 40 slots can add an á, so the costly word lacks 20 marks.
+fn with_many_marks() -> Tables {
+  var tables = alike_slots(40, "á")
+  tables.stems += "hum,{"ná".repeat(30)},hum\n"
+  tables.forms += "zub{"á".repeat(20)},sleep,m0,Speaker A\n"
+  tables
 }
 
-const costly_word: Text = "zub" + "a".repeat(20)
-
 test "a word stays within the limits however many marks it lacks" {
-  expect found(alike_slots(), "na".repeat(30)) == ["{"ná".repeat(30)} hum loose"]
-  page = page_of(alike_slots(), `{"find":"zubaa"}`)
+  expect found(with_many_marks(), "na".repeat(30)) == ["{"ná".repeat(30)} hum loose"]
+  page = page_of(with_many_marks(), `{"find":"zubaa"}`)
   expect page.total == 780 and page.incomplete is none
 }
 
 test "a word with too many readings gets the speakers' forms alone" {
   set_time_limit(120s)
   sim.allow_panics(1)
-  page = page_of(alike_slots(), `{"find":"` + costly_word + `"}`)
+  page = page_of(with_many_marks(), `{"find":"` + costly_word + `"}`)
   expect page.results.map(summary) == ["zub{"á".repeat(20)} Speaker A loose"]
   expect page.total == 1 and page.incomplete == true
 }
@@ -181,33 +166,31 @@ test "a word with too many readings gets the speakers' forms alone" {
 test "a word with too many readings is refused if the speakers' forms are narrowed away" {
   set_time_limit(120s)
   sim.allow_panics(1)
-  refused = ask(alike_slots(), `{"find":"` + costly_word + `","meanings":["m1"]}`)
-  expect json.decode<Refusal>(refused).error == :too_complex
+  request = `{"find":"` + costly_word + `","meanings":["m1"]}`
+  expect error_of(with_many_marks(), request) == :too_complex
 }
 
 test "readings that are narrowed away don't count toward the limits" {
   meanings = json.encode(List.filled_by(19, n => "m{n + 1}"))
-  expect found(alike_slots(), costly_word, `,"stem":"hum"`) == []
-  expect page_of(alike_slots(), `{"find":"` + costly_word + `","meanings":` + meanings + "}").total
-    == 21
+  expect found(with_many_marks(), costly_word, `,"stem":"hum"`) == []
+  request = `{"find":"` + costly_word + `","meanings":` + meanings + "}"
+  expect page_of(with_many_marks(), request).total == 21
 }
 
 test "nor do readings that the rules forbid, at the first joins or the last" {
-  var tables = alike_slots()
-  tables.slots += "\nlast,no"
-  tables.affixes += "\nlast,past,ef,past"
-  tables.rules += each("\ná drops,á,á,á", "\ná and e merge,á,e,o")
+  var tables = with_many_marks()
+  tables.slots += "last,no"
+  tables.affixes += "last,past,ef,past"
+  tables.rules += each("á drops,á,á,á", "á and e merge,á,e,o")
   expect found(tables, costly_word + "ef") == []
 }
 
 // If each slot could put back any vowel, there'd be 6^10 words that this might have come from.
 test "nor do sounds that a dropped letter might have swallowed" {
   tables = Tables {
-    slots: "slot,required\nstem,yes\n" + List.filled_by(10, n => "s{n},no").join("\n"),
+    ..alike_slots(10, "ʔ"),
     stems: "stem,form,gloss\nwalk,pira,walk",
-    affixes: "slot,meaning,form,gloss\n" + List.filled_by(10, n => "s{n},m{n},ʔ,g").join("\n"),
     rules: "rule,left,right,becomes,before\na vowel drops before a stop,a e i o u,,,ʔ",
-    forms: "word,stem,meanings,speaker",
     letters: "letter,plain\nʔ,",
   }
 

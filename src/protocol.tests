@@ -1,16 +1,13 @@
 import sim
-import ./example { example, with_defaults }
+import ./device { ask, build, error_of, outcome, page_of }
+import ./example { alike_slots, costly_word, example, with_defaults }
 import ./grammar { Entry, Grammar, Shape, Slot }
 import ./reply { Page, Refusal }
 import ./sheet { Mistake }
 import ./tables { Tables }
 
-fn ask(request: Str) -> Text { answer(example().lexicon(), request) else "no reply" }
-
-fn error_of(request: Str) -> ErrorCode { json.decode<Refusal>(ask(request)).error }
-
 test "a built form is sent piece by piece" {
-  expect ask(`{"id":7,"build":"Walk","meanings":["future"," I"]}`)
+  expect ask(example(), `{"id":7,"build":"Walk","meanings":["future"," I"]}`)
     == `{"id":7,"total":1,"omitted":0,"results":[{"word":"zopirapu","source":"generated","pieces":[`
       + `{"slot":"person","name":"i","gloss":"I","form":"zo"},`
       + `{"slot":"stem","name":"walk","gloss":"walk","form":"pira"},`
@@ -18,7 +15,7 @@ test "a built form is sent piece by piece" {
 }
 
 test "a speaker's form is labeled, and names the speaker" {
-  expect ask(`{"analyze":"zumo"}`).contains(
+  expect ask(example(), `{"analyze":"zumo"}`).contains(
     `{"word":"zumo","source":"speaker","speaker":"Speaker A","pieces":[`
       + `{"slot":"person","name":"i","gloss":"I"},`
   )
@@ -26,19 +23,19 @@ test "a speaker's form is labeled, and names the speaker" {
 
 test "a word is analyzed however it was typed" {
   word = each("bapiréf", " BAPIRE\u{301}F")
-  expect ask(json.object().put("analyze", word).finish())
-    == ask(`{"build":"walk","meanings":["not","they","past"]}`)
+  expect ask(example(), json.object().put("analyze", word).finish())
+    == ask(example(), `{"build":"walk","meanings":["not","they","past"]}`)
 }
 
 test "a word with no analyses isn't an error" {
-  expect ask(`{"analyze":"zzz"}`) == `{"total":0,"omitted":0,"results":[]}`
+  expect ask(example(), `{"analyze":"zzz"}`) == `{"total":0,"omitted":0,"results":[]}`
 }
 
 // Returns the counts in the reply, from tables in which 30 stems sound alike.
 fn counts(request: Str) -> (Int, Int, Int) {
   var tables = example()
   for n in 1..30 { tables.stems += "walk{n},pira,walk\n" }
-  page = json.decode<Page>(answer(tables.lexicon(), request) else "no reply")
+  page = page_of(tables, request)
   (page.total, page.results.size, page.omitted)
 }
 
@@ -53,28 +50,31 @@ test "a reply is limited to 1400 bytes unless the device says otherwise" {
 }
 
 test "a refusal has a code for the device and a message for the learner" {
-  expect ask(`{"id":7,"build":"fly"}`)
+  expect ask(example(), `{"id":7,"build":"fly"}`)
     == `{"id":7,"error":"unknown_stem","message":"there's no stem named \"fly\""}`
-  expect error_of(`{"build":"walk","meanings":["we"]}`) == :unknown_meaning
-  expect error_of(`{"build":"walk","meanings":["i","you"]}`) == :conflicting_meanings
-  expect error_of(`{"build":"walk"}`) == :missing_meaning
-  expect error_of(`{"build":"sleep","meanings":["i","again","past"]}`) == :no_form
+  expect error_of(example(), `{"build":"walk","meanings":["we"]}`) == :unknown_meaning
+  expect error_of(example(), `{"build":"walk","meanings":["i","you"]}`) == :conflicting_meanings
+  expect error_of(example(), `{"build":"walk"}`) == :missing_meaning
+  expect error_of(example(), `{"build":"sleep","meanings":["i","again","past"]}`) == :no_form
 }
 
 test "a malformed request is refused, and keeps its id" {
-  expect ask(`{"id":7,"build":5}`).starts_with(`{"id":7,"error":"bad_request"`)
-  expect error_of(`{"build":"walk","meaning":["i"]}`) == :bad_request
-  expect error_of(`{"build":"walk","analyze":"zopira"}`) == :bad_request
-  expect error_of(`{"analyze":"zopira","meanings":["i"]}`) == :bad_request
-  expect error_of(`{"analyze":"zopira","skip":-1}`) == :bad_request
-  expect error_of(`{"analyze":"zopira","max_bytes":511}`) == :bad_request
-  expect error_of(`{"analyze":"zopira","max_bytes":65508}`) == :bad_request
-  expect error_of(`{"id":"x","build":"walk"}`) == :bad_request
+  expect ask(example(), `{"id":7,"build":5}`).starts_with(`{"id":7,"error":"bad_request"`)
+  expect error_of(example(), `{"build":"walk","meaning":["i"]}`) == :bad_request
+  expect error_of(example(), `{"build":"walk","analyze":"zopira"}`) == :bad_request
+  expect error_of(example(), `{"analyze":"zopira","meanings":["i"]}`) == :bad_request
+  expect error_of(example(), `{"analyze":"zopira","skip":-1}`) == :bad_request
+  expect error_of(example(), `{"analyze":"zopira","max_bytes":511}`) == :bad_request
+  expect error_of(example(), `{"analyze":"zopira","max_bytes":65508}`) == :bad_request
+  expect error_of(example(), `{"id":"x","build":"walk"}`) == :bad_request
 }
 
 test "a reply or a stray datagram gets no reply" {
-  expect ask(each("", "hello", "[]", `{}`)) == "no reply"
-  expect ask(ask(each(`{"build":"fly"}`, `{"build":"walk","meanings":["i","past"]}`))) == "no reply"
+  expect ask(example(), each("", "hello", "[]", `{}`)) == "no reply"
+  expect ask(
+    example(),
+    ask(example(), each(`{"build":"fly"}`, `{"build":"walk","meanings":["i","past"]}`)),
+  ) == "no reply"
 }
 
 // That a generated word is in its normal spelling is only checked, so this shows that it passes.
@@ -165,36 +165,29 @@ test "any text gets a reply that fits" (text: Text, meanings: List<Text>) {
 test "a speaker's word is found even if it was pasted with an invisible character" {
   var tables = example()
   tables.forms += "zopira\u{200b},sing,you past,C\n"
-  found = answer(tables.lexicon(), `{"analyze":"zopira"}`) else "no reply"
-  expect json.decode<Page>(found).results.map(form => form.speaker) == ["C", none]
-  expect ask(`{"analyze":"\ufeffzu\u00admo"}`) == ask(`{"analyze":"zumo"}`)
-}
-
-fn page_of(lexicon: Lexicon, request: Str) -> Page {
-  json.decode<Page>(answer(lexicon, request) else "no reply")
+  expect page_of(tables, `{"analyze":"zopira"}`).results.map(form => form.speaker) == ["C", none]
+  expect ask(example(), `{"analyze":"\ufeffzu\u00admo"}`) == ask(example(), `{"analyze":"zumo"}`)
 }
 
 test "a form with no tense is built and analyzed without one, and requests don't take !" {
   var tables = example()
   tables.forms += "zufo,eat,i !tense,Speaker A,zu-fo,\n"
-  lexicon = tables.lexicon()
-  [given] = page_of(lexicon, `{"build":"eat","meanings":["i"]}`).results else panic("there's one")
+  [given] = page_of(tables, `{"build":"eat","meanings":["i"]}`).results else panic("there's one")
   expect given.word == "zufo" and given.speaker == "Speaker A"
   expect given.pieces_source is some(:speaker)
   expect given.pieces.map(piece => piece.form) == ["zu", "fo"]
-  expect page_of(lexicon, `{"analyze":"zufo"}`).results == [given]
+  expect page_of(tables, `{"analyze":"zufo"}`).results == [given]
 
-  regular = page_of(lexicon, `{"build":"eat","meanings":["i","present"]}`).results
+  regular = page_of(tables, `{"build":"eat","meanings":["i","present"]}`).results
   expect regular.map(form => "{form.word} {form.source.name}") == ["zofe generated"]
 
-  refused = answer(lexicon, `{"build":"eat","meanings":["i","!tense"]}`) else "no reply"
-  expect json.decode<Refusal>(refused).error == :unknown_meaning
+  expect error_of(tables, `{"build":"eat","meanings":["i","!tense"]}`) == :unknown_meaning
 }
 
 test "a split that the tables supplied isn't shown as the speaker's" {
-  expect ask(`{"analyze":"rupiréf"}`)
+  expect ask(example(), `{"analyze":"rupiréf"}`)
     .contains(`"source":"speaker","speaker":"Speaker A","pieces_source":"generated","pieces":[`)
-  expect ask(`{"analyze":"zomef"}`)
+  expect ask(example(), `{"analyze":"zomef"}`)
     .contains(`"source":"speaker","speaker":"Speaker B","pieces_source":"speaker","pieces":[`)
 }
 
@@ -203,46 +196,40 @@ fn splitters(page: Page) -> List<Text> {
 }
 
 test "only a speaker's form that shows sounds says who split it" {
-  lexicon = example().lexicon()
-  expect splitters(page_of(lexicon, `{"build":"eat","meanings":["i","past"]}`))
+  expect splitters(page_of(example(), `{"build":"eat","meanings":["i","past"]}`))
     == ["zumo -", "zomef speaker"]
-  expect not ask(each(`{"analyze":"zumo"}`, `{"analyze":"zopiréf"}`)).contains("pieces_source")
-  expect page_of(lexicon, `{"analyze":"zofarnef"}`).total == 0
+  expect not ask(example(), each(`{"analyze":"zumo"}`, `{"analyze":"zopiréf"}`))
+    .contains("pieces_source")
+  expect page_of(example(), `{"analyze":"zofarnef"}`).total == 0
 }
 
 test "a speaker's split is theirs even where the tables agree" {
   var tables = example()
   tables.forms += "rupiréf,walk,you past,Speaker B,ru-pira-ef,\n"
   request = each(`{"build":"walk","meanings":["you","past"]}`, `{"analyze":"rupiréf"}`)
-  page = page_of(tables.lexicon(), request)
+  page = page_of(tables, request)
   expect splitters(page) == ["rupiréf generated", "rupiréf speaker"]
   expect page.results.map(form => form.speaker) == ["Speaker A", "Speaker B"]
   expect page.results[0].pieces == page.results[1].pieces
   expect page.results[1].pieces[2].change?.rule == "a and e merge"
 }
 
-// Any of 40 slots can add an a, so a word that ends in 20 of them has 10^11 analyses.
-fn alike_slots() -> Lexicon {
-  costly = "zub" + "a".repeat(20)
-  Tables {
-    slots: "slot,required\nstem,yes\n" + List.filled_by(40, n => "s{n},no").join("\n"),
-    stems: "stem,form,gloss\nsleep,zub,sleep",
-    affixes: "slot,meaning,form,gloss\n" + List.filled_by(40, n => "s{n},m{n},a,g").join("\n"),
-    rules: "rule,left,right,becomes",
-    forms: "word,stem,meanings,speaker\n{costly},sleep,m0,A\n{costly},sleep,m1,B\nzubaa,sleep,m2,A",
-  }.lexicon()
+fn with_costly_speakers() -> Tables {
+  var tables = alike_slots(40, "a")
+  tables.forms += "{costly_word},sleep,m0,A\n{costly_word},sleep,m1,B\nzubaa,sleep,m2,A\n"
+  tables
 }
 
 test "a speaker's word with too many analyses gets their forms alone, however it was typed" {
   set_time_limit(120s)
   sim.allow_panics(1)
-  lexicon = alike_slots()
+  tables = with_costly_speakers()
   given = ["m0", "m1"].flat_map(meaning => {
-    page_of(lexicon, `{"build":"sleep","meanings":["` + meaning + `"]}`).results
+    page_of(tables, `{"build":"sleep","meanings":["` + meaning + `"]}`).results
   })
 
   expect given.map(form => form.speaker) == ["A", "B"]
-  expect page_of(lexicon, `{"id":7,"analyze":" ZUB` + "a".repeat(20) + `"}`)
+  expect page_of(tables, `{"id":7,"analyze":" ZUB` + "a".repeat(20) + `"}`)
     == Page { id: 7, total: 2, omitted: 0, incomplete: true, results: given }
 }
 
@@ -263,7 +250,7 @@ test "a lookup that's over its limits is refused, unless it would list a speaker
 }
 
 test "a speaker's word whose analyses can be counted isn't marked as incomplete" {
-  page = page_of(alike_slots(), `{"analyze":"zubaa"}`)
+  page = page_of(with_costly_speakers(), `{"analyze":"zubaa"}`)
   expect page.total == 781 and page.incomplete is none and page.results[0].speaker == "A"
 }
 
@@ -286,26 +273,10 @@ test "a find that's over its limits is a page of the speakers' forms that it kee
   expect page.id == 7 and page.total == 2 and page.omitted == 0 and page.incomplete == true
 }
 
-fn ask_of(tables: Tables, request: Str) -> Text {
-  answer(tables.lexicon(), request) else "no reply"
-}
-
-// `names` is a stem and its meanings. `more` is more fields.
-fn build(tables: Tables, names: Str, more: Str = "") -> Text {
-  words = names.words().map(word => copy word)
-  ask_of(tables, `{"build":"` + words[0] + `","meanings":` + json.encode(words[1..]) + more + "}")
-}
-
-// Gives the error, or else each result's word with its speaker.
-fn outcome(sent: Str) -> Text {
-  if json.try_decode<Refusal>(sent) is some(refusal) { return refusal.error.name }
-  json.decode<Page>(sent).results.map(form => "{form.word} {form.speaker else "-"}").join(", ")
-}
-
 fn they_present() -> Tables { with_defaults([("person", "they"), ("tense", "present")]) }
 
 test "a stem alone is built with every default, and shows their pieces" {
-  expect ask_of(they_present(), `{"build":"walk"}`)
+  expect ask(they_present(), `{"build":"walk"}`)
     == `{"total":1,"omitted":0,"results":[{"word":"apira","source":"generated","pieces":[`
       + `{"slot":"person","name":"they","gloss":"they","form":"a"},`
       + `{"slot":"stem","name":"walk","gloss":"walk","form":"pira"},`
@@ -334,12 +305,12 @@ test "defaults fill just the slots that I left empty, and the reply is as if I'd
 test "defaults don't narrow a find, or change an analysis" {
   tables = they_present()
   request = each(`{"find":"zopiref"}`, `{"find":"zopiref","meanings":["i"]}`)
-  page = page_of(tables.lexicon(), request)
+  page = page_of(tables, request)
   expect page.total == 1
     and page.results[0].pieces.map(piece => piece.name) == ["i", "walk", "past"]
-  expect ask_of(tables, request) == ask(request)
-  expect ask_of(tables, `{"analyze":"apira"}`) == build(tables, "walk")
-  expect page_of(tables.lexicon(), `{"analyze":"pira"}`).total == 0
+  expect ask(tables, request) == ask(example(), request)
+  expect ask(tables, `{"analyze":"apira"}`) == build(tables, "walk")
+  expect page_of(tables, `{"analyze":"pira"}`).total == 0
 }
 
 test "a default leads to the speakers' forms, and a slot without one still needs a meaning" {
@@ -374,7 +345,7 @@ test "a default doesn't hide a speaker's form for just what I named" {
   var tables = with_defaults([("person", "they"), ("tense", each("present", "past"))])
   tables.forms += "zufo,eat,i !tense,C,,\npir,walk,!person !tense,C,,\n"
   expect outcome(build(tables, "eat i")) == "zufo C"
-  expect build(tables, "eat i") == ask_of(tables, `{"analyze":"zufo"}`)
+  expect build(tables, "eat i") == ask(tables, `{"analyze":"zufo"}`)
   expect outcome(build(tables, "walk")) == "pir C"
   expect outcome(build(tables, "eat i present")) == "zofe -"
   expect outcome(build(tables, "eat i past")) == "zumo Speaker A, zomef Speaker B"
@@ -421,18 +392,18 @@ test "speakers' forms, unknown names and conflicts go ahead of an empty slot" {
 }
 
 test "a null field counts as left out" {
-  expect ask(`{"id":1,"analyze":"zumo","meanings":null,"skip":null,"max_bytes":null}`)
-    == ask(`{"id":1,"analyze":"zumo"}`)
-  expect ask(`{"find":"zumo","stem":null,"meanings":null}`)
+  expect ask(example(), `{"id":1,"analyze":"zumo","meanings":null,"skip":null,"max_bytes":null}`)
+    == ask(example(), `{"id":1,"analyze":"zumo"}`)
+  expect ask(example(), `{"find":"zumo","stem":null,"meanings":null}`)
     .contains(`"word":"zumo","source":"speaker","speaker":"Speaker A","match":"exact"`)
-  expect error_of(`{"build":"walk","meanings":null}`) == :missing_meaning
-  expect outcome(ask_of(they_present(), `{"build":"walk","meanings":null}`)) == "apira -"
-  expect ask(`{"id":1,"analyze":null}`) == "no reply"
+  expect error_of(example(), `{"build":"walk","meanings":null}`) == :missing_meaning
+  expect outcome(ask(they_present(), `{"build":"walk","meanings":null}`)) == "apira -"
+  expect ask(example(), `{"id":1,"analyze":null}`) == "no reply"
 }
 
 test "a null doesn't excuse a meaning, or a field that no request has" {
   request = each(`{"build":"walk","meanings":[null]}`, `{"analyze":"zumo","meaning":null}`)
-  expect error_of(request) == :bad_request
+  expect error_of(example(), request) == :bad_request
 }
 
 // The fields are read off the type, so one that's added later is tried too.
