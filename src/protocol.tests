@@ -6,56 +6,12 @@ import ./reply { Page, Refusal }
 import ./sheet { Mistake }
 import ./tables { Tables }
 
-test "a built form is sent piece by piece" {
-  expect ask(example(), `{"id":7,"build":"Walk","meanings":["future"," I"]}`)
-    == `{"id":7,"total":1,"omitted":0,"results":[{"word":"zopirapu","source":"generated","pieces":[`
-      + `{"slot":"person","name":"i","gloss":"I","form":"zo"},`
-      + `{"slot":"stem","name":"walk","gloss":"walk","form":"pira"},`
-      + `{"slot":"tense","name":"future","gloss":"will","form":"pu"}]}]}`
-}
+// ## Which datagrams are requests
 
-test "a speaker's form is labeled, and names the speaker" {
-  expect ask(example(), `{"analyze":"zumo"}`).contains(
-    `{"word":"zumo","source":"speaker","speaker":"Speaker A","pieces":[`
-      + `{"slot":"person","name":"i","gloss":"I"},`
-  )
-}
-
-test "a word is analyzed however it was typed" {
-  word = each("bapiréf", " BAPIRE\u{301}F")
-  expect ask(example(), json.object().put("analyze", word).finish())
-    == ask(example(), `{"build":"walk","meanings":["not","they","past"]}`)
-}
-
-test "a word with no analyses isn't an error" {
-  expect ask(example(), `{"analyze":"zzz"}`) == `{"total":0,"omitted":0,"results":[]}`
-}
-
-// Returns the counts in the reply, from tables in which 30 stems sound alike.
-fn counts(request: Str) -> (Int, Int, Int) {
-  var tables = example()
-  for n in 1..30 { tables.stems += "walk{n},pira,walk\n" }
-  page = page_of(tables, request)
-  (page.total, page.results.size, page.omitted)
-}
-
-test "a device can skip the analyses that it has, or ask for a larger reply" {
-  expect counts(`{"analyze":"zopira"}`) == (30, 6, 24)  // Each takes about 225 bytes.
-  expect counts(`{"analyze":"zopira","skip":27}`) == (30, 3, 0)
-  expect counts(`{"analyze":"zopira","max_bytes":9000}`) == (30, 30, 0)
-}
-
-test "a reply is limited to 1400 bytes unless the device says otherwise" {
-  expect json.decode<Request>(`{"analyze":"zopira"}`).size_limit() == 1400
-}
-
-test "a refusal has a code for the device and a message for the learner" {
-  expect ask(example(), `{"id":7,"build":"fly"}`)
-    == `{"id":7,"error":"unknown_stem","message":"there's no stem named \"fly\""}`
-  expect error_of(example(), `{"build":"walk","meanings":["we"]}`) == :unknown_meaning
-  expect error_of(example(), `{"build":"walk","meanings":["i","you"]}`) == :conflicting_meanings
-  expect error_of(example(), `{"build":"walk"}`) == :missing_meaning
-  expect error_of(example(), `{"build":"sleep","meanings":["i","again","past"]}`) == :no_form
+test "a reply or a stray datagram gets no reply" {
+  expect ask(example(), each("", "hello", "[]", `{}`)) == "no reply"
+  sent = ask(example(), each(`{"build":"fly"}`, `{"build":"walk","meanings":["i","past"]}`))
+  expect ask(example(), sent) == "no reply"
 }
 
 test "a malformed request is refused, and keeps its id" {
@@ -69,12 +25,125 @@ test "a malformed request is refused, and keeps its id" {
   expect error_of(example(), `{"id":"x","build":"walk"}`) == :bad_request
 }
 
-test "a reply or a stray datagram gets no reply" {
-  expect ask(example(), each("", "hello", "[]", `{}`)) == "no reply"
-  expect ask(
-    example(),
-    ask(example(), each(`{"build":"fly"}`, `{"build":"walk","meanings":["i","past"]}`)),
-  ) == "no reply"
+test "a null field counts as left out" {
+  expect ask(example(), `{"id":1,"analyze":"zumo","meanings":null,"skip":null,"max_bytes":null}`)
+    == ask(example(), `{"id":1,"analyze":"zumo"}`)
+  expect ask(example(), `{"find":"zumo","stem":null,"meanings":null}`)
+    .contains(`"word":"zumo","source":"speaker","speaker":"Speaker A","match":"exact"`)
+  expect error_of(example(), `{"build":"walk","meanings":null}`) == :missing_meaning
+  expect outcome(ask(they_present(), `{"build":"walk","meanings":null}`)) == "apira -"
+  expect ask(example(), `{"id":1,"analyze":null}`) == "no reply"
+}
+
+test "a null doesn't excuse a meaning, or a field that no request has" {
+  request = each(`{"build":"walk","meanings":[null]}`, `{"analyze":"zumo","meaning":null}`)
+  expect error_of(example(), request) == :bad_request
+}
+
+// The fields are read off the type, so one that's added later is tried too.
+test "any request gets the same reply with a null field as without it" (drawn: Request) {
+  request = each(
+    drawn,
+    Request { ..drawn, analyze: "zumo", build: none, find: none, stem: none, meanings: [] },
+    Request {
+      ..drawn,
+      analyze: none,
+      build: "eat",
+      find: none,
+      stem: none,
+      meanings: ["i", "past"],
+    },
+    Request { ..drawn, analyze: none, build: none, find: "zumo", stem: "eat", meanings: ["i"] },
+  )
+  lexicon = example().lexicon()
+  message = json.parse(json.encode(request))
+  for field in message.root().entries() {
+    var with_null = message.tree(), without = message.tree()
+    _ = with_null.put(field.name, :null)
+    _ = without.remove(field.name)
+    expect answer(lexicon, with_null.json()) == answer(lexicon, without.json())
+  }
+}
+
+// ## Results
+
+test "a built form is sent piece by piece" {
+  expect ask(example(), `{"id":7,"build":"Walk","meanings":["future"," I"]}`)
+    == `{"id":7,"total":1,"omitted":0,"results":[{"word":"zopirapu","source":"generated","pieces":[`
+      + `{"slot":"person","name":"i","gloss":"I","form":"zo"},`
+      + `{"slot":"stem","name":"walk","gloss":"walk","form":"pira"},`
+      + `{"slot":"tense","name":"future","gloss":"will","form":"pu"}]}]}`
+}
+
+test "a word with no analyses isn't an error" {
+  expect ask(example(), `{"analyze":"zzz"}`) == `{"total":0,"omitted":0,"results":[]}`
+}
+
+test "a speaker's form is labeled, and names the speaker" {
+  expect ask(example(), `{"analyze":"zumo"}`).contains(
+    `{"word":"zumo","source":"speaker","speaker":"Speaker A","pieces":[`
+      + `{"slot":"person","name":"i","gloss":"I"},`
+  )
+}
+
+test "a split that the tables supplied isn't shown as the speaker's" {
+  expect ask(example(), `{"analyze":"rupiréf"}`)
+    .contains(`"source":"speaker","speaker":"Speaker A","pieces_source":"generated","pieces":[`)
+  expect ask(example(), `{"analyze":"zomef"}`)
+    .contains(`"source":"speaker","speaker":"Speaker B","pieces_source":"speaker","pieces":[`)
+}
+
+fn splitters(page: Page) -> List<Text> {
+  page.results.map(form => "{form.word} {form.pieces_source?.name else "-"}")
+}
+
+test "only a speaker's form that shows sounds says who split it" {
+  expect splitters(page_of(example(), `{"build":"eat","meanings":["i","past"]}`))
+    == ["zumo -", "zomef speaker"]
+  expect not ask(example(), each(`{"analyze":"zumo"}`, `{"analyze":"zopiréf"}`))
+    .contains("pieces_source")
+  expect page_of(example(), `{"analyze":"zofarnef"}`).total == 0
+}
+
+test "a speaker's split is theirs even where the tables agree" {
+  var tables = example()
+  tables.forms += "rupiréf,walk,you past,Speaker B,ru-pira-ef,\n"
+  request = each(`{"build":"walk","meanings":["you","past"]}`, `{"analyze":"rupiréf"}`)
+  page = page_of(tables, request)
+  expect splitters(page) == ["rupiréf generated", "rupiréf speaker"]
+  expect page.results.map(form => form.speaker) == ["Speaker A", "Speaker B"]
+  expect page.results[0].pieces == page.results[1].pieces
+  expect page.results[1].pieces[2].change?.rule == "a and e merge"
+}
+
+test "a form with no tense is built and analyzed without one, and requests don't take !" {
+  var tables = example()
+  tables.forms += "zufo,eat,i !tense,Speaker A,zu-fo,\n"
+  [given] = page_of(tables, `{"build":"eat","meanings":["i"]}`).results else panic("there's one")
+  expect given.word == "zufo" and given.speaker == "Speaker A"
+  expect given.pieces_source is some(:speaker)
+  expect given.pieces.map(piece => piece.form) == ["zu", "fo"]
+  expect page_of(tables, `{"analyze":"zufo"}`).results == [given]
+
+  regular = page_of(tables, `{"build":"eat","meanings":["i","present"]}`).results
+  expect regular.map(form => "{form.word} {form.source.name}") == ["zofe generated"]
+
+  expect error_of(tables, `{"build":"eat","meanings":["i","!tense"]}`) == :unknown_meaning
+}
+
+// ## How a word was typed
+
+test "a word is analyzed however it was typed" {
+  word = each("bapiréf", " BAPIRE\u{301}F")
+  expect ask(example(), json.object().put("analyze", word).finish())
+    == ask(example(), `{"build":"walk","meanings":["not","they","past"]}`)
+}
+
+test "a speaker's word is found even if it was pasted with an invisible character" {
+  var tables = example()
+  tables.forms += "zopira\u{200b},sing,you past,C\n"
+  expect page_of(tables, `{"analyze":"zopira"}`).results.map(form => form.speaker) == ["C", none]
+  expect ask(example(), `{"analyze":"\ufeffzu\u00admo"}`) == ask(example(), `{"analyze":"zumo"}`)
 }
 
 // That a generated word is in its normal spelling is only checked, so this shows that it passes.
@@ -151,127 +220,7 @@ test "a word that couldn't be sent back is reported as a bug, and never sent" {
     == `{"id":7,"error":"internal_error","message":"the server has a bug"}`
 }
 
-test "any text gets a reply that fits" (text: Text, meanings: List<Text>) {
-  request = each(
-    Request { id: none, analyze: text, build: none },
-    Request { id: none, analyze: none, build: text },
-    Request { id: none, analyze: none, build: none, find: text },
-    Request { id: none, analyze: none, build: none, find: "zopiref", stem: text, meanings },
-    Request { id: none, analyze: none, build: "walk", meanings },
-  )
-  expect answer(example().lexicon(), json.encode(request)) is some(sent) and sent.size <= 1400
-}
-
-test "a speaker's word is found even if it was pasted with an invisible character" {
-  var tables = example()
-  tables.forms += "zopira\u{200b},sing,you past,C\n"
-  expect page_of(tables, `{"analyze":"zopira"}`).results.map(form => form.speaker) == ["C", none]
-  expect ask(example(), `{"analyze":"\ufeffzu\u00admo"}`) == ask(example(), `{"analyze":"zumo"}`)
-}
-
-test "a form with no tense is built and analyzed without one, and requests don't take !" {
-  var tables = example()
-  tables.forms += "zufo,eat,i !tense,Speaker A,zu-fo,\n"
-  [given] = page_of(tables, `{"build":"eat","meanings":["i"]}`).results else panic("there's one")
-  expect given.word == "zufo" and given.speaker == "Speaker A"
-  expect given.pieces_source is some(:speaker)
-  expect given.pieces.map(piece => piece.form) == ["zu", "fo"]
-  expect page_of(tables, `{"analyze":"zufo"}`).results == [given]
-
-  regular = page_of(tables, `{"build":"eat","meanings":["i","present"]}`).results
-  expect regular.map(form => "{form.word} {form.source.name}") == ["zofe generated"]
-
-  expect error_of(tables, `{"build":"eat","meanings":["i","!tense"]}`) == :unknown_meaning
-}
-
-test "a split that the tables supplied isn't shown as the speaker's" {
-  expect ask(example(), `{"analyze":"rupiréf"}`)
-    .contains(`"source":"speaker","speaker":"Speaker A","pieces_source":"generated","pieces":[`)
-  expect ask(example(), `{"analyze":"zomef"}`)
-    .contains(`"source":"speaker","speaker":"Speaker B","pieces_source":"speaker","pieces":[`)
-}
-
-fn splitters(page: Page) -> List<Text> {
-  page.results.map(form => "{form.word} {form.pieces_source?.name else "-"}")
-}
-
-test "only a speaker's form that shows sounds says who split it" {
-  expect splitters(page_of(example(), `{"build":"eat","meanings":["i","past"]}`))
-    == ["zumo -", "zomef speaker"]
-  expect not ask(example(), each(`{"analyze":"zumo"}`, `{"analyze":"zopiréf"}`))
-    .contains("pieces_source")
-  expect page_of(example(), `{"analyze":"zofarnef"}`).total == 0
-}
-
-test "a speaker's split is theirs even where the tables agree" {
-  var tables = example()
-  tables.forms += "rupiréf,walk,you past,Speaker B,ru-pira-ef,\n"
-  request = each(`{"build":"walk","meanings":["you","past"]}`, `{"analyze":"rupiréf"}`)
-  page = page_of(tables, request)
-  expect splitters(page) == ["rupiréf generated", "rupiréf speaker"]
-  expect page.results.map(form => form.speaker) == ["Speaker A", "Speaker B"]
-  expect page.results[0].pieces == page.results[1].pieces
-  expect page.results[1].pieces[2].change?.rule == "a and e merge"
-}
-
-fn with_costly_speakers() -> Tables {
-  var tables = alike_slots(40, "a")
-  tables.forms += "{costly_word},sleep,m0,A\n{costly_word},sleep,m1,B\nzubaa,sleep,m2,A\n"
-  tables
-}
-
-test "a speaker's word with too many analyses gets their forms alone, however it was typed" {
-  set_time_limit(120s)
-  sim.allow_panics(1)
-  tables = with_costly_speakers()
-  given = ["m0", "m1"].flat_map(meaning => {
-    page_of(tables, `{"build":"sleep","meanings":["` + meaning + `"]}`).results
-  })
-
-  expect given.map(form => form.speaker) == ["A", "B"]
-  expect page_of(tables, `{"id":7,"analyze":" ZUB` + "a".repeat(20) + `"}`)
-    == Page { id: 7, total: 2, omitted: 0, incomplete: true, results: given }
-}
-
-test "a lookup that's over its limits is refused, unless it would list a speaker's word" {
-  request = each(
-    Request { id: 7, analyze: "zopira", build: none },
-    Request { id: 7, analyze: none, build: "eat", meanings: ["i", "past"] },
-    Request { id: 7, analyze: "zumo", build: "eat" },
-    Request { id: 7, analyze: "zumo", build: none, meanings: ["i"] },
-    Request { id: 7, analyze: "zumo", build: none, stem: "eat" },
-    Request { id: 7, analyze: "zumo", build: none, find: "zumo" },
-    Request { id: 7, analyze: none, build: none, find: "zopiref" },
-    Request { id: 7, analyze: none, build: none, find: "zumo", stem: "walk" },
-    Request { id: 7, analyze: none, build: none, find: "zumo", meanings: ["you"] },
-  )
-  expect respond_over_limit(example().lexicon(), request)
-    .starts_with(`{"id":7,"error":"too_complex"`)
-}
-
-test "a speaker's word whose analyses can be counted isn't marked as incomplete" {
-  page = page_of(with_costly_speakers(), `{"analyze":"zubaa"}`)
-  expect page.total == 781 and page.incomplete is none and page.results[0].speaker == "A"
-}
-
-test "a find that's over its limits is a page of the speakers' forms that it keeps, exact ones first" {
-  var tables = example()
-  tables.forms += "zúmo,sing,i past,C\nzùmo,sing,you past,D\n"
-  request = Request {
-    id: 7,
-    analyze: none,
-    build: none,
-    find: "ZÚMO",
-    meanings: ["i"],
-    skip: each(0, 1),
-  }
-
-  page = json.decode<Page>(respond_over_limit(tables.lexicon(), request))
-  expected: List<Text> = ["zúmo exact", "zumo loose"]
-  expect page.results.map(form => "{form.word} {form.spelling?.name else "-"}")
-    == expected[request.skip_count()..]
-  expect page.id == 7 and page.total == 2 and page.omitted == 0 and page.incomplete == true
-}
+// ## Defaults
 
 fn they_present() -> Tables { with_defaults([("person", "they"), ("tense", "present")]) }
 
@@ -358,6 +307,17 @@ test "a speaker's form with an empty slot is reached through defaults only if th
   expect outcome(build(tables, "eat")) == expected
 }
 
+// ## Refusals
+
+test "a refusal has a code for the device and a message for the learner" {
+  expect ask(example(), `{"id":7,"build":"fly"}`)
+    == `{"id":7,"error":"unknown_stem","message":"there's no stem named \"fly\""}`
+  expect error_of(example(), `{"build":"walk","meanings":["we"]}`) == :unknown_meaning
+  expect error_of(example(), `{"build":"walk","meanings":["i","you"]}`) == :conflicting_meanings
+  expect error_of(example(), `{"build":"walk"}`) == :missing_meaning
+  expect error_of(example(), `{"build":"sleep","meanings":["i","again","past"]}`) == :no_form
+}
+
 // Each of eat's forms names its tense.
 fn with_tensed_eat(take tables: Tables) -> Tables {
   tables.stems = tables.stems.replace("eat,fe,,,", "eat,fe,,,present")
@@ -391,42 +351,94 @@ test "speakers' forms, unknown names and conflicts go ahead of an empty slot" {
   expect build(tables, "eat you") == missing("tense")
 }
 
-test "a null field counts as left out" {
-  expect ask(example(), `{"id":1,"analyze":"zumo","meanings":null,"skip":null,"max_bytes":null}`)
-    == ask(example(), `{"id":1,"analyze":"zumo"}`)
-  expect ask(example(), `{"find":"zumo","stem":null,"meanings":null}`)
-    .contains(`"word":"zumo","source":"speaker","speaker":"Speaker A","match":"exact"`)
-  expect error_of(example(), `{"build":"walk","meanings":null}`) == :missing_meaning
-  expect outcome(ask(they_present(), `{"build":"walk","meanings":null}`)) == "apira -"
-  expect ask(example(), `{"id":1,"analyze":null}`) == "no reply"
+// ## The limit on a reply's size
+
+// Returns the counts in the reply, from tables in which 30 stems sound alike.
+fn counts(request: Str) -> (Int, Int, Int) {
+  var tables = example()
+  for n in 1..30 { tables.stems += "walk{n},pira,walk\n" }
+  page = page_of(tables, request)
+  (page.total, page.results.size, page.omitted)
 }
 
-test "a null doesn't excuse a meaning, or a field that no request has" {
-  request = each(`{"build":"walk","meanings":[null]}`, `{"analyze":"zumo","meaning":null}`)
-  expect error_of(example(), request) == :bad_request
+test "a device can skip the analyses that it has, or ask for a larger reply" {
+  expect counts(`{"analyze":"zopira"}`) == (30, 6, 24)  // Each takes about 225 bytes.
+  expect counts(`{"analyze":"zopira","skip":27}`) == (30, 3, 0)
+  expect counts(`{"analyze":"zopira","max_bytes":9000}`) == (30, 30, 0)
 }
 
-// The fields are read off the type, so one that's added later is tried too.
-test "any request gets the same reply with a null field as without it" (drawn: Request) {
+test "a reply is limited to 1400 bytes unless the device says otherwise" {
+  expect json.decode<Request>(`{"analyze":"zopira"}`).size_limit() == 1400
+}
+
+test "any text gets a reply that fits" (text: Text, meanings: List<Text>) {
   request = each(
-    drawn,
-    Request { ..drawn, analyze: "zumo", build: none, find: none, stem: none, meanings: [] },
-    Request {
-      ..drawn,
-      analyze: none,
-      build: "eat",
-      find: none,
-      stem: none,
-      meanings: ["i", "past"],
-    },
-    Request { ..drawn, analyze: none, build: none, find: "zumo", stem: "eat", meanings: ["i"] },
+    Request { id: none, analyze: text, build: none },
+    Request { id: none, analyze: none, build: text },
+    Request { id: none, analyze: none, build: none, find: text },
+    Request { id: none, analyze: none, build: none, find: "zopiref", stem: text, meanings },
+    Request { id: none, analyze: none, build: "walk", meanings },
   )
-  lexicon = example().lexicon()
-  message = json.parse(json.encode(request))
-  for field in message.root().entries() {
-    var with_null = message.tree(), without = message.tree()
-    _ = with_null.put(field.name, :null)
-    _ = without.remove(field.name)
-    expect answer(lexicon, with_null.json()) == answer(lexicon, without.json())
+  expect answer(example().lexicon(), json.encode(request)) is some(sent) and sent.size <= 1400
+}
+
+// ## The limits on a lookup's time and memory
+
+fn with_costly_speakers() -> Tables {
+  var tables = alike_slots(40, "a")
+  tables.forms += "{costly_word},sleep,m0,A\n{costly_word},sleep,m1,B\nzubaa,sleep,m2,A\n"
+  tables
+}
+
+test "a speaker's word with too many analyses gets their forms alone, however it was typed" {
+  set_time_limit(120s)
+  sim.allow_panics(1)
+  tables = with_costly_speakers()
+  given = ["m0", "m1"].flat_map(meaning => {
+    page_of(tables, `{"build":"sleep","meanings":["` + meaning + `"]}`).results
+  })
+
+  expect given.map(form => form.speaker) == ["A", "B"]
+  expect page_of(tables, `{"id":7,"analyze":" ZUB` + "a".repeat(20) + `"}`)
+    == Page { id: 7, total: 2, omitted: 0, incomplete: true, results: given }
+}
+
+test "a speaker's word whose analyses can be counted isn't marked as incomplete" {
+  page = page_of(with_costly_speakers(), `{"analyze":"zubaa"}`)
+  expect page.total == 781 and page.incomplete is none and page.results[0].speaker == "A"
+}
+
+test "a lookup that's over its limits is refused, unless it would list a speaker's word" {
+  request = each(
+    Request { id: 7, analyze: "zopira", build: none },
+    Request { id: 7, analyze: none, build: "eat", meanings: ["i", "past"] },
+    Request { id: 7, analyze: "zumo", build: "eat" },
+    Request { id: 7, analyze: "zumo", build: none, meanings: ["i"] },
+    Request { id: 7, analyze: "zumo", build: none, stem: "eat" },
+    Request { id: 7, analyze: "zumo", build: none, find: "zumo" },
+    Request { id: 7, analyze: none, build: none, find: "zopiref" },
+    Request { id: 7, analyze: none, build: none, find: "zumo", stem: "walk" },
+    Request { id: 7, analyze: none, build: none, find: "zumo", meanings: ["you"] },
+  )
+  expect respond_over_limit(example().lexicon(), request)
+    .starts_with(`{"id":7,"error":"too_complex"`)
+}
+
+test "a find that's over its limits is a page of the speakers' forms that it keeps, exact ones first" {
+  var tables = example()
+  tables.forms += "zúmo,sing,i past,C\nzùmo,sing,you past,D\n"
+  request = Request {
+    id: 7,
+    analyze: none,
+    build: none,
+    find: "ZÚMO",
+    meanings: ["i"],
+    skip: each(0, 1),
   }
+
+  page = json.decode<Page>(respond_over_limit(tables.lexicon(), request))
+  expected: List<Text> = ["zúmo exact", "zumo loose"]
+  expect page.results.map(form => "{form.word} {form.spelling?.name else "-"}")
+    == expected[request.skip_count()..]
+  expect page.id == 7 and page.total == 2 and page.omitted == 0 and page.incomplete == true
 }
