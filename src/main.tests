@@ -1,32 +1,61 @@
 // These tests run the real main on a simulated network and clock.
 import server/scenarios {
-  checkpoint, run_command, send_sigterm, start, udp_connect_to, write_bytes,
+  checkpoint, run_command, send_sigterm, start, udp_connect_to, write_bytes, write_file,
 }
-import ./example { with_defaults }
+import ./example { example, with_defaults }
+import ./tables { Tables }
 
 with scenarios
 
-const example_files = embed "../example/"
+const options: List<Text> = ["--listen", "127.0.0.1:8090", "--tables", "."]
+
+// Runs the scenario with these tables on the disk, before any server has started.
+fn with_tables(tables: Tables, scenario: fn()) {
+  var files: List<(Str, [u8])> = [
+    ("slots.csv", tables.slots.bytes),
+    ("stems.csv", tables.stems.bytes),
+    ("affixes.csv", tables.affixes.bytes),
+    ("rules.csv", tables.rules.bytes),
+    ("forms.csv", tables.forms.bytes),
+  ]
+
+  if tables.letters is some(letters) { files.push(("letters.csv", letters.bytes)) }
+  scenarios.run(main, autostart: false, files: files, scenario)
+}
+
+// Starts the server, and returns the lines that it wrote on standard error.
+fn start_up() -> List<Text> {
+  since = checkpoint()
+  start(options)
+  since.log_lines()
+}
+
+// Expects the server to exit with 2 before it listens, and returns the mistake that it named.
+fn mistake_at_start(folder: Str = ".") -> Text {
+  ended = run_command("--listen 127.0.0.1:8090 --tables {folder}")
+  expect ended.exit_code == 2 and ended.stdout == ""
+  ended.stderr.strip_prefix("verb-pieces: ") else panic("the program names itself")
+}
 
 fn with_server(scenario: fn()) {
-  scenarios.run(
-    main,
-    settings: ["--listen", "127.0.0.1:8090", "--tables", "."],
-    files: example_files,
-    scenario,
-  )
+  with_tables(example(), () => {
+    start(options)
+    scenario()
+  })
 }
 
 // Returns the reply, which is empty if none came.
-fn ask(device: Str, request: Str) -> Text {
+fn send(device: Str, request: Str) -> Text {
   udp_connect_to(device, 8090)
   write_bytes(device, request, 1s).bytes().utf8_lossy()
 }
 
+// ## Serving
+
 test "a device asks for a form" {
   with_server(() => {
-    expect ask("tablet", `{"build":"walk","meanings":["i","future"]}`).contains(`"zopirapu"`)
-    expect ask("tablet", `{"build":"fly"}`).starts_with(`{"error":"unknown_stem"`)
+    expect send("tablet", `{"build":"walk","meanings":["i","future"]}`).contains(`"zopirapu"`)
+    expect send("tablet", `{"build":"fly"}`).starts_with(`{"error":"unknown_stem"`)
   })
 }
 
@@ -34,7 +63,7 @@ test "devices that ask at once each get their own reply" {
   with_server(() => {
     words = ["zumo", "zopira", "anombe"]
     replies = simulate(only: [], () => tasks.map_index(3, n => {
-      ask("tablet-{n}", "\{\"id\":{n},\"analyze\":\"{words[n]}\"}")
+      send("tablet-{n}", "\{\"id\":{n},\"analyze\":\"{words[n]}\"}")
     }))
 
     for n, reply in replies {
@@ -44,17 +73,16 @@ test "devices that ask at once each get their own reply" {
 }
 
 test "a datagram that isn't a request gets no reply" {
-  with_server(() => { expect ask("tablet", "hello") == "" })
+  with_server(() => { expect send("tablet", "hello") == "" })
 }
 
 test "only the networks that are allowed get replies" {
   with_server(() => {
-    options: List<Text> = ["--listen", "127.0.0.1:8090", "--tables", ".", "--allow", "192.0.2.0/24"]
-    start(options)
-    expect ask("tablet", `{"analyze":"zumo"}`) == ""
+    start(options + ["--allow", "192.0.2.0/24"])
+    expect send("tablet", `{"analyze":"zumo"}`) == ""
 
-    start(options + ["--allow", "127.0.0.0/8"])
-    expect ask("tablet", `{"analyze":"zumo"}`).contains("Speaker A")
+    start(options + ["--allow", "192.0.2.0/24", "--allow", "127.0.0.0/8"])
+    expect send("tablet", `{"analyze":"zumo"}`).contains("Speaker A")
   })
 }
 
@@ -66,30 +94,22 @@ test "it stops at once when it's told to" {
   })
 }
 
+// ## Mistakes in the tables
+
 test "it doesn't start without its tables" {
-  scenarios.run(main, autostart: false, () => {
-    ended = run_command("--listen 127.0.0.1:8090 --tables tables")
-    expect ended.exit_code == 2 and ended.stdout == ""
-    expect ended.stderr.contains(`"tables/slots.csv": no such file or folder`)
+  with_tables(example(), () => {
+    expect mistake_at_start("tables").contains(`"tables/slots.csv": no such file or folder`)
   })
-}
-
-// Runs the scenario before any server has started, with more rows in some of the example's files.
-fn with_rows(rows: [(Str, Str)], scenario: fn()) {
-  files = example_files.map(((name, bytes)) => {
-    (name, concat([bytes, rows.first_where(more => more.0 == name)?.1 else ""]))
-  })
-
-  scenarios.run(main, autostart: false, files: files.map(file => (file.0, file.1[..])), scenario)
 }
 
 test "it doesn't start if a speaker's row leaves a required slot empty, or misplaces a !" {
   meanings = each("i", "i present !tense", "i present !negation", "i !past")
-  with_rows([("forms.csv", "zufo,eat,{meanings},Speaker A,,\n")], () => {
-    ended = run_command("--listen 127.0.0.1:8090 --tables .")
-    expect ended.exit_code == 2 and ended.stdout == ""
-    expect ended.stderr.starts_with("verb-pieces: forms.csv, row 5: ")
-    expect meanings != "i" or ended.stderr.contains("!tense")
+  var tables = example()
+  tables.forms += "zufo,eat,{meanings},Speaker A,,\n"
+  with_tables(tables, () => {
+    mistake = mistake_at_start()
+    expect mistake.starts_with("forms.csv, row 5: ")
+    expect meanings != "i" or mistake.contains("!tense")
   })
 }
 
@@ -100,11 +120,11 @@ test "it doesn't start if a cell has a line break, as between two ditto marks" {
     ("forms.csv", "zimo,eat,you past,Speaker A,,\"Said\ntwice\"\n", 5),
     ("stems.csv", "hop,ket,\",,\nskip,mo,\",,\n", 7),
   )
-  with_rows([(file, rows)], () => {
-    ended = run_command("--listen 127.0.0.1:8090 --tables .")
-    expect ended.exit_code == 2 and ended.stdout == ""
-    expect ended.stderr.starts_with("verb-pieces: {file}, row {row}: ")
-    expect ended.stderr.contains("stray quote")
+  var tables = example()
+  if file == "forms.csv" { tables.forms += rows } else { tables.stems += rows }
+  with_tables(tables, () => {
+    mistake = mistake_at_start()
+    expect mistake.starts_with("{file}, row {row}: ") and mistake.contains("stray quote")
   })
 }
 
@@ -114,11 +134,13 @@ test "a quoted cell on one line may have commas and quotes" {
     `zamo,eat,they past,Speaker A,,""""`,
   ]
   line_end = each("\n", "\r\n")
-  with_rows([("forms.csv", rows.join(line_end) + line_end)], () => {
+  var tables = example()
+  tables.forms += rows.join(line_end) + line_end
+  with_tables(tables, () => {
     expect start_up() == []
-    expect ask("tablet", `{"build":"eat","meanings":["you","past"]}`)
+    expect send("tablet", `{"build":"eat","meanings":["you","past"]}`)
       .contains(`"word":"zimo","source":"speaker","speaker":"Speaker A, elder",`)
-    expect ask("tablet", `{"build":"eat","meanings":["they","past"]}`)
+    expect send("tablet", `{"build":"eat","meanings":["they","past"]}`)
       .contains(`"word":"zamo","source":"speaker","speaker":"Speaker A",`)
   })
 }
@@ -131,49 +153,27 @@ test "it doesn't start if a default is a mistake" {
     ("tense", "soon", 6),
     ("tense", "present past", 6),
   )
-  slots = with_defaults([(slot, cell)]).slots
-  files = example_files.map(((name, bytes)) => {
-    (name, if name == "slots.csv" { slots.bytes } else { bytes[..] })
+  with_tables(with_defaults([(slot, cell)]), () => {
+    expect mistake_at_start().starts_with("slots.csv, row {row}: ")
   })
-
-  scenarios.run(main, autostart: false, files: files, () => {
-    ended = run_command("--listen 127.0.0.1:8090 --tables .")
-    expect ended.exit_code == 2 and ended.stdout == ""
-    expect ended.stderr.starts_with("verb-pieces: slots.csv, row {row}: ")
-  })
-}
-
-// Runs the scenario before any server has started, with a letters table beside the example's five.
-fn with_letters(table: [u8], scenario: fn()) {
-  files = example_files.map(file => (file.0, file.1[..])) + [("letters.csv", table)]
-  scenarios.run(main, autostart: false, files: files, scenario)
 }
 
 test "it doesn't start if the letters table has a mistake" {
   row = each("P,f", "ts,j", "é,e", "j,é", "f,ph", "b,v")
-  with_letters("letter,plain\np,b\n{row}\n", () => {
-    ended = run_command("--listen 127.0.0.1:8090 --tables .")
-    expect ended.exit_code == 2 and ended.stdout == ""
-    expect ended.stderr.starts_with(
-      "verb-pieces: letters.csv, row {if row == "b,v" { 2 } else { 3 }}: "
-    )
+  with_tables(Tables { ..example(), letters: "letter,plain\np,b\n{row}\n" }, () => {
+    expect mistake_at_start().starts_with("letters.csv, row {if row == "b,v" { 2 } else { 3 }}: ")
   })
 }
 
 test "a letters table that can't be read isn't taken for a missing one" {
   table: List<u8> = each([], [0xff])
-  with_letters(table, () => {
-    ended = run_command("--listen 127.0.0.1:8090 --tables .")
-    expect ended.exit_code == 2 and ended.stderr.starts_with("verb-pieces: letters.csv: ")
+  with_tables(example(), () => {
+    write_file("letters.csv", table)
+    expect mistake_at_start().starts_with("letters.csv: ")
   })
 }
 
-// Starts the server, and returns the lines that it wrote on standard error.
-fn start_up() -> List<Text> {
-  since = checkpoint()
-  start(["--listen", "127.0.0.1:8090", "--tables", "."])
-  since.log_lines()
-}
+// ## Warnings
 
 fn unused_class(place: Str, class: Str) -> Text {
   "verb-pieces: warning: {place}: no when, left_piece or right_piece names the class \"{class}\""
@@ -182,16 +182,20 @@ fn unused_class(place: Str, class: Str) -> Text {
 const i_am_seated = `{"build":"sit","meanings":["i","present"]}`
 
 test "a misspelled class gets one warning, and the server still answers" {
-  with_rows([("stems.csv", "sit,rom,be seated,stat,\nlie,fum,be lying down,Stat,\n")], () => {
+  var tables = example()
+  tables.stems += "sit,rom,be seated,stat,\nlie,fum,be lying down,Stat,\n"
+  with_tables(tables, () => {
     expect start_up() == [unused_class("stems.csv, row 7", "stat")]
-    expect ask("tablet", i_am_seated).contains(`"word":"zorom"`)
+    expect send("tablet", i_am_seated).contains(`"word":"zorom"`)
   })
 }
 
 test "there's no warning once the class is spelled right" {
-  with_rows([("stems.csv", "sit,rom,be seated,state,\nlie,fum,be lying down,state,\n")], () => {
+  var tables = example()
+  tables.stems += "sit,rom,be seated,state,\nlie,fum,be lying down,state,\n"
+  with_tables(tables, () => {
     expect start_up() == []
-    expect ask("tablet", i_am_seated).contains(`"word":"arrom"`)
+    expect send("tablet", i_am_seated).contains(`"word":"arrom"`)
   })
 }
 
@@ -205,7 +209,7 @@ type Mentions = List<(Class, Mention)> where it.size <= 4
 
 // Two stems and then two affixes have these classes. The stems type theirs in capitals, and the
 // first repeats them in a later row.
-fn tables_with(classes: [Classes; 4], mentions: [(Class, Mention)]) -> List<(Text, Text)> {
+fn with_classes(classes: [Classes; 4], mentions: [(Class, Mention)]) -> Tables {
   cells = classes.map(listed => listed.map(class => copy class.name).join(" "))
   var stems = "stem,form,gloss,classes,when\nsit,rom,sit,{cells[0].upper_ascii()},near\n"
   stems += "lie,fum,lie,{cells[1].upper_ascii()}\nsit,rum,,{cells[0]}\n"
@@ -223,13 +227,8 @@ fn tables_with(classes: [Classes; 4], mentions: [(Class, Mention)]) -> List<(Tex
     }
   }
 
-  [
-    ("slots.csv", "slot,required\nstem,yes\nplace,no"),
-    ("stems.csv", stems),
-    ("affixes.csv", affixes),
-    ("rules.csv", rules),
-    ("forms.csv", "word,stem,meanings,speaker"),
-  ]
+  slots = "slot,required\nstem,yes\nplace,no"
+  Tables { slots, stems, affixes, rules, forms: "word,stem,meanings,speaker" }
 }
 
 test "each class that nothing names gets one warning, where it first appears, and no other does" (
@@ -245,14 +244,8 @@ test "each class that nothing names gets one warning, where it first appears, an
     some(unused_class(places[first], class.name))
   })
 
-  files = tables_with(classes, mentions)
-  scenarios.run(
-    main,
-    autostart: false,
-    files: files.map(file => (file.0[..], file.1.bytes)),
-    () => {
-      expect start_up().sorted() == expected.sorted()
-      expect ask("tablet", `{"build":"lie"}`).contains(`"word":"fum"`)
-    },
-  )
+  with_tables(with_classes(classes, mentions), () => {
+    expect start_up().sorted() == expected.sorted()
+    expect send("tablet", `{"build":"lie"}`).contains(`"word":"fum"`)
+  })
 }
