@@ -128,6 +128,30 @@ test "it doesn't start if a cell has a line break, as between two ditto marks" {
   })
 }
 
+test "a stray quote in the last row is only called a line break if one follows it" {
+  (notes, mistake) = each(
+    ("\"", "forms.csv: a quote isn't closed, on line 5\n"),
+    (
+      "\"\n",
+      "forms.csv, row 5: a cell has a line break in it, and a stray quote may be the cause\n",
+    ),
+    (`said "zimo"`, "forms.csv: an unquoted cell contains a quote, on line 5"),
+  )
+  var tables = example()
+  tables.forms += "zimo,eat,you past,Speaker A,,{notes}"
+  with_tables(tables, () => { expect mistake_at_start().starts_with(mistake) })
+}
+
+test "Unicode's line separator counts as a space" {
+  var tables = example()
+  tables.forms += "zimo,eat,you\u{2028}past,Speaker A,,\n"
+  with_tables(tables, () => {
+    expect start_up() == []
+    expect send("tablet", `{"build":"eat","meanings":["you","past"]}`)
+      .contains(`"word":"zimo","source":"speaker","speaker":"Speaker A",`)
+  })
+}
+
 test "a quoted cell on one line may have commas and quotes" {
   rows = [
     `zimo,eat,you past,"Speaker A, elder",,"Said ""zimo"", twice"`,
@@ -156,6 +180,17 @@ test "it doesn't start if a default is a mistake" {
   with_tables(with_defaults([(slot, cell)]), () => {
     expect mistake_at_start().starts_with("slots.csv, row {row}: ")
   })
+}
+
+test "a mistake in a default is named after one in the affixes, and before one in the rules" {
+  (affixes, rules, place) = each(
+    ("", ",a,e,e,,,,\n", "slots.csv, row 6"),
+    ("mood,may,po,may,\n", "", "affixes.csv, row 11"),
+  )
+  var tables = with_defaults([("tense", "soon")])
+  tables.affixes += affixes
+  tables.rules += rules
+  with_tables(tables, () => { expect mistake_at_start().starts_with("{place}: ") })
 }
 
 test "it doesn't start if the letters table has a mistake" {

@@ -25,6 +25,17 @@ test "a malformed request is refused, and keeps its id" {
   expect error_of(example(), `{"id":"x","build":"walk"}`) == :bad_request
 }
 
+test "a request's fields are checked before its names, and an empty list of meanings is none" {
+  expect outcome(ask(example(), `{"analyze":"zumo","meanings":[]}`)) == "zumo Speaker A"
+  request = each(
+    `{"analyze":"zumo","meanings":["soon"]}`,
+    `{"build":"fly","stem":"eat"}`,
+    `{"find":"zumo","build":"eat","stem":"fly"}`,
+  )
+  expect error_of(example(), request) == :bad_request
+  expect error_of(example(), `{"find":"zumo","stem":"fly"}`) == :unknown_stem
+}
+
 test "a null field counts as left out" {
   expect ask(example(), `{"id":1,"analyze":"zumo","meanings":null,"skip":null,"max_bytes":null}`)
     == ask(example(), `{"id":1,"analyze":"zumo"}`)
@@ -129,6 +140,41 @@ test "a form with no tense is built and analyzed without one, and requests don't
   expect regular.map(form => "{form.word} {form.source.name}") == ["zofe generated"]
 
   expect error_of(tables, `{"build":"eat","meanings":["i","!tense"]}`) == :unknown_meaning
+}
+
+// Gives the stem and meanings of each result of an "analyze" or a "find", with its source.
+fn readings(tables: Tables, field: Str, word: Str) -> List<Text> {
+  page = page_of(tables, json.object().put(field, word).finish())
+  expect page.total == page.results.size
+  page.results.map(form => "{form.pieces.map(piece => piece.name).join(" ")} {form.source.name}")
+}
+
+test "a stem's rows are tried in order, even where two apart have the same sounds" {
+  var tables = example()
+  tables.stems += "go,ket,go,,past\ngo,mo,,,future\ngo,ket,,,\n"
+  expect outcome(build(tables, "go i past")) == "zoketef -"
+  expect outcome(build(tables, "go i future")) == "zomopu -"
+  expect outcome(build(tables, "go i present")) == "zoket -"
+
+  field = each("analyze", "find")
+  expect readings(tables, field, "zoket") == ["i go present generated"]
+  expect readings(tables, field, each("zoketpu", "zomo")) == []
+}
+
+test "of a rule's choices that match, the one that's listed first is used" {
+  (left, word, other) = each(("ra a", "zopiupu", "zopirupu"), ("a ra", "zopirupu", "zopiupu"))
+  var tables = example()
+  tables.rules += "u before p,{left},,u,,p,,\n"
+  expect outcome(build(tables, "walk i future")) == "{word} -"
+  expect readings(tables, "analyze", word) == ["i walk future generated"]
+  expect readings(tables, "analyze", other) == []
+}
+
+test "a speaker's form replaces the word for just its meanings, and not with a silent one more" {
+  var tables = example()
+  tables.affixes += "repetition,once,,once,\n"
+  expect readings(tables, each("analyze", "find"), "zofarnef") == ["i eat once past generated"]
+  expect outcome(build(tables, "eat i past")) == "zumo Speaker A, zomef Speaker B"
 }
 
 // ## How a word was typed
