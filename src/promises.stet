@@ -319,6 +319,9 @@ pub proof fn analysis_is_true(
     prove normalize(stem) == stem
     prove build.normal_meanings() == build.named_meanings()
     analysis_is_built(lexicon, normalize(word), form, recipe)
+    prove lexicon.grammar.recipe(stem, build.named_meanings()) == recipe
+    prove lexicon.intended(recipe) == recipe
+    prove built == lexicon.build(recipe)
   }
 }
 

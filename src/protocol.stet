@@ -14,14 +14,27 @@ const lookup_limits: tasks.Limits = tasks.Limits { cpu: :total(2s), memory: 256 
 
 // Every field is optional, since only an optional can be null, which counts as left out.
 data Request is Json {
-  id: Int?,  // repeated in the reply, so that a device can tell a late one from the one it awaits
-  analyze: Text?,
-  build: Text?,
+  id: Int? = none,  // repeated, so that a device can tell a late reply from the one it awaits
+  analyze: Text? = none,
+  build: Text? = none,
   find: Text? = none,
   stem: Text? = none,  // narrows a `find`
   meanings: List<Text>? = none,
   skip: Size? = none,
   max_bytes: ReplySize? = none,
+}
+
+// What a request asks for. The word or the stem's name is in its normal spelling.
+type Question = analyze(word: Text) | build(stem: Text) | find(word: Text)
+
+// Returns none unless the request asks for exactly one thing, with just the fields that it takes.
+fn Request.question(self) -> Question? {
+  match (@analyze, @build, @find, @stem) {
+    (some(word), none, none, none) if @named_meanings().is_empty() => :analyze(normalize(word))
+    (none, some(stem), none, none) => :build(normalize(stem))
+    (none, none, some(word), _) => :find(normalize(word))
+    else => none
+  }
 }
 
 fn Request.named_meanings(self) -> [Text] { @meanings else [] }
@@ -62,7 +75,7 @@ table code_of(reason: BuildError) -> ErrorCode {
   :no_form(_)                 => :no_form
 }
 
-// Returns none unless the request asks for exactly one thing.
+// Returns none if the request has no question.
 fn look_up(lexicon: Lexicon, request: Request) -> List<Form>? {
   claim if request.analyze is some(word) and request.analyzes(word) {
     succeeds and result == lexicon.analyze(normalize(word))
@@ -75,13 +88,11 @@ fn look_up(lexicon: Lexicon, request: Request) -> List<Form>? {
       }
   }
 
-  if request.stem is not none and request.find is none { return none }
-  match (request.analyze, request.build, request.find) {
-    (some(word), none, none) if request.named_meanings().is_empty() =>
-      lexicon.analyze(normalize(word))
-    (none, none, some(word)) => lexicon.find(normalize(word), request.narrowing(lexicon))
-    (none, some(stem), none) => {
-      named = lexicon.grammar.recipe(normalize(stem), request.normal_meanings())
+  match try request.question() {
+    :analyze(word) => lexicon.analyze(word)
+    :find(word) => lexicon.find(word, request.narrowing(lexicon))
+    :build(stem) => {
+      named = lexicon.grammar.recipe(stem, request.normal_meanings())
       forms = lexicon.build(lexicon.intended(named))
       if not forms.all(can_be_sent_back) {
         panic("parts in their normal spelling make such a word")
@@ -89,7 +100,6 @@ fn look_up(lexicon: Lexicon, request: Request) -> List<Form>? {
 
       forms
     }
-    else => none
   }
 }
 
@@ -141,14 +151,14 @@ spec fn is_response_over_limit(text: Str, lexicon: Lexicon, request: Request) ->
 
 // Returns the speakers' forms that a search's results would have begun with.
 fn look_up_given(lexicon: Lexicon, request: Request) -> List<Form> {
-  match (request.analyze, request.build, request.find) {
-    (some(word), none, none) if request.named_meanings().is_empty() and request.stem is none =>
-      lexicon.speaker_analyses(normalize(word))
-    (none, none, some(word)) => {
+  question = request.question() else return []
+  match question {
+    :analyze(word) => lexicon.speaker_analyses(word)
+    :find(word) => {
       wanted = request.narrowing(lexicon) catch _ { return [] }
-      lexicon.find_given(normalize(word), wanted)
+      lexicon.find_given(word, wanted)
     }
-    else => []
+    :build(_) => []
   }
 }
 

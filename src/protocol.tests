@@ -53,18 +53,12 @@ test "a null doesn't excuse a meaning, or a field that no request has" {
 
 // The fields are read off the type, so one that's added later is tried too.
 test "any request gets the same reply with a null field as without it" (drawn: Request) {
+  no_question = Request { ..drawn, analyze: none, build: none, find: none, stem: none }
   request = each(
     drawn,
-    Request { ..drawn, analyze: "zumo", build: none, find: none, stem: none, meanings: [] },
-    Request {
-      ..drawn,
-      analyze: none,
-      build: "eat",
-      find: none,
-      stem: none,
-      meanings: ["i", "past"],
-    },
-    Request { ..drawn, analyze: none, build: none, find: "zumo", stem: "eat", meanings: ["i"] },
+    Request { ..no_question, analyze: "zumo", meanings: [] },
+    Request { ..no_question, build: "eat", meanings: ["i", "past"] },
+    Request { ..no_question, find: "zumo", stem: "eat", meanings: ["i"] },
   )
   lexicon = example().lexicon()
   message = json.parse(json.encode(request))
@@ -241,16 +235,10 @@ test "awkward names and sounds are refused in the tables, or else survive both r
     return
   }
 
-  var request = Request {
-    id: none,
-    analyze: none,
-    build: "x{spelled(name)}",
-    meanings: ["i", "past"],
-  }
-
+  var request = Request { build: "x{spelled(name)}", meanings: ["i", "past"] }
   built = respond(lexicon, request)
   [found] = json.decode<Page>(built).results else panic("one word is built")
-  expect respond(lexicon, Request { id: none, analyze: found.word, build: none }) == built
+  expect respond(lexicon, Request { analyze: found.word }) == built
 
   request.build = found.pieces[1].name
   expect respond(lexicon, request) == built
@@ -419,11 +407,11 @@ test "a reply is limited to 1400 bytes unless the device says otherwise" {
 
 test "any text gets a reply that fits" (text: Text, meanings: List<Text>) {
   request = each(
-    Request { id: none, analyze: text, build: none },
-    Request { id: none, analyze: none, build: text },
-    Request { id: none, analyze: none, build: none, find: text },
-    Request { id: none, analyze: none, build: none, find: "zopiref", stem: text, meanings },
-    Request { id: none, analyze: none, build: "walk", meanings },
+    Request { analyze: text },
+    Request { build: text },
+    Request { find: text },
+    Request { find: "zopiref", stem: text, meanings },
+    Request { build: "walk", meanings },
   )
   expect answer(example().lexicon(), json.encode(request)) is some(sent) and sent.size <= 1400
 }
@@ -456,15 +444,15 @@ test "a speaker's word whose analyses can be counted isn't marked as incomplete"
 
 test "a lookup that's over its limits is refused, unless it would list a speaker's word" {
   request = each(
-    Request { id: 7, analyze: "zopira", build: none },
-    Request { id: 7, analyze: none, build: "eat", meanings: ["i", "past"] },
+    Request { id: 7, analyze: "zopira" },
+    Request { id: 7, build: "eat", meanings: ["i", "past"] },
     Request { id: 7, analyze: "zumo", build: "eat" },
-    Request { id: 7, analyze: "zumo", build: none, meanings: ["i"] },
-    Request { id: 7, analyze: "zumo", build: none, stem: "eat" },
-    Request { id: 7, analyze: "zumo", build: none, find: "zumo" },
-    Request { id: 7, analyze: none, build: none, find: "zopiref" },
-    Request { id: 7, analyze: none, build: none, find: "zumo", stem: "walk" },
-    Request { id: 7, analyze: none, build: none, find: "zumo", meanings: ["you"] },
+    Request { id: 7, analyze: "zumo", meanings: ["i"] },
+    Request { id: 7, analyze: "zumo", stem: "eat" },
+    Request { id: 7, analyze: "zumo", find: "zumo" },
+    Request { id: 7, find: "zopiref" },
+    Request { id: 7, find: "zumo", stem: "walk" },
+    Request { id: 7, find: "zumo", meanings: ["you"] },
   )
   expect respond_over_limit(example().lexicon(), request)
     .starts_with(`{"id":7,"error":"too_complex"`)
@@ -473,14 +461,7 @@ test "a lookup that's over its limits is refused, unless it would list a speaker
 test "a find that's over its limits is a page of the speakers' forms that it keeps, exact ones first" {
   var tables = example()
   tables.forms += "zúmo,sing,i past,C\nzùmo,sing,you past,D\n"
-  request = Request {
-    id: 7,
-    analyze: none,
-    build: none,
-    find: "ZÚMO",
-    meanings: ["i"],
-    skip: each(0, 1),
-  }
+  request = Request { id: 7, find: "ZÚMO", meanings: ["i"], skip: each(0, 1) }
 
   page = json.decode<Page>(respond_over_limit(tables.lexicon(), request))
   expected: List<Text> = ["zúmo exact", "zumo loose"]
