@@ -73,9 +73,12 @@ pub fn read_folder(folder: Path) -> Tables {
   }
 }
 
-// Returns the slots by name and in order, still empty.
-fn parse_slots(text: Str) -> Map<Text, Slot> {
-  var slots = Map<Text, Slot>()
+// A row of slots.csv. Its default can only be read once the slot's entries are known.
+data SlotRow { name: Text, is_required: Bool, row: Row }
+
+// Returns the rows by name and in order.
+fn parse_slot_rows(text: Str) -> Map<Text, SlotRow> {
+  var slots = Map<Text, SlotRow>()
   for row in slots_layout.rows(text) {
     name = row.name("slot")
     if slots.has(name) { fail row.mistake("the slot \"{name}\" is there twice") }
@@ -86,7 +89,7 @@ fn parse_slots(text: Str) -> Map<Text, Slot> {
     }
 
     if name == stem_slot and not is_required { fail row.mistake("the stem is always required") }
-    slots[name] = Slot { name, is_required, entries: [] }
+    slots[name] = SlotRow { name, is_required, row }
   }
 
   if not slots.has(stem_slot) {
@@ -184,15 +187,38 @@ fn parse_entry(rows: [EntryRow], known_labels: Set<Text>) -> Entry {
   Entry { name: first.name, gloss, labels: first.labels(), forms: positions.keys(), shapes }
 }
 
-// Reads the slot's own row of slots.csv, once the slot has its entries.
-fn parse_default(row: Row, slot: Slot) -> Size? {
-  if row.text("default") == "" { return none }
-  if slot.name == stem_slot { fail row.mistake("the stem can't have a default") }
-  if not slot.is_required { fail row.mistake("only a required slot can have a default") }
-  [name] = row.names("default") else fail row.mistake("\"default\" has to be just one meaning")
-  at = slot.entries.find_where(entry => entry.name == name)
-    else fail row.mistake("the default \"{name}\" isn't a meaning of the slot \"{slot.name}\"")
+// Returns the entries by their slot's name.
+fn parse_entries(
+  entry_rows: [EntryRow],
+  slot_rows: Map<Text, SlotRow>,
+  known_labels: Set<Text>,
+) -> Map<Text, List<Entry>> {
+  var entries = Map<Text, List<Entry>>()
+  for _, rows in entry_rows.group_by(row => row.name) {
+    first = rows[0]
+    if not slot_rows.has(first.slot) {
+      fail first.row.mistake("there's no slot named \"{first.slot}\"")
+    }
+
+    entries.get_or_insert(first.slot, []).push(parse_entry(rows, known_labels))
+  }
+
+  entries
+}
+
+fn SlotRow.parse_default(self, entries: [Entry]) -> Size? {
+  if @row.text("default") == "" { return none }
+  if @name == stem_slot { fail @row.mistake("the stem can't have a default") }
+  if not @is_required { fail @row.mistake("only a required slot can have a default") }
+  [meaning] = @row.names("default") else fail @row.mistake("\"default\" has to be just one meaning")
+  at = entries.find_where(entry => entry.name == meaning)
+    else fail @row.mistake("the default \"{meaning}\" isn't a meaning of the slot \"{@name}\"")
   at
+}
+
+fn SlotRow.parse_slot(self, take entries: List<Entry>) -> Slot {
+  default = @parse_default(entries)
+  Slot { name: @name, is_required: @is_required, entries, default }
 }
 
 fn parse_labels(row: Row, column: Str, known_labels: Set<Text>) -> List<Text> {
@@ -228,23 +254,14 @@ fn parse_rules(text: Str, known_labels: Set<Text>) -> List<Rule> {
 }
 
 pub fn Tables.grammar(self) -> Grammar {
-  var slots = parse_slots(@slots)
+  slot_rows = parse_slot_rows(@slots)
+  slot_names = slot_rows.keys()
   entry_rows = @entry_rows()
-  check_labels_differ(entry_rows, slots.keys())
-  known_labels = Set.of(slots.keys() + entry_rows.flat_map(row => row.labels()))
-  for _, rows in entry_rows.group_by(row => row.name) {
-    first = rows[0]
-    edit slot =
-      slots.get(first.slot) else fail first.row.mistake("there's no slot named \"{first.slot}\"")
-    slot.entries.push(parse_entry(rows, known_labels))
-  }
-
-  for row in slots_layout.rows(@slots) {
-    edit slot = slots.get(row.name("slot")) else panic("each row has made a slot")
-    slot.default = parse_default(row, slot)
-  }
-
-  Grammar(slots.values(), parse_rules(@rules, known_labels))
+  check_labels_differ(entry_rows, slot_names)
+  known_labels = Set.of(slot_names + entry_rows.flat_map(row => row.labels()))
+  var entries = parse_entries(entry_rows, slot_rows, known_labels)
+  slots = slot_rows.map((name, row) => row.parse_slot(entries.swap_remove(name) else []))
+  Grammar(slots, parse_rules(@rules, known_labels))
 }
 
 pub fn Tables.forgiven_letters(self) -> Letters {
