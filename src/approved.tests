@@ -1,10 +1,10 @@
-import ./example { example }
+import ./example { example, lexicon_of }
 import ./tables { Tables }
 
 // Returns the pieces of the first row's word, with a * for a sound change, or else the mistake.
 fn shown(rows: Str) -> Text {
   tables = Tables { ..example(), forms: "word,stem,meanings,speaker,pieces\n{rows}" }
-  lexicon = tables.lexicon() catch mistake { return mistake.problem }
+  lexicon = lexicon_of(tables) catch mistake { return mistake.problem }
   form = lexicon.analyze(rows.cut(',').0)[0]
   form.pieces
     .map(piece => {
@@ -73,6 +73,6 @@ test "! names the slot, even where its only affix has the same name" {
   tables.affixes += "mood,mood,,plainly\n"
   meanings = each("mood", "!mood", "mood !mood", "")
   tables.forms = "word,stem,meanings,speaker\nzumo,eat,i past {meanings},A"
-  is_accepted = (tables.lexicon().analyze("zumo").size == 1) catch _ { false }
+  is_accepted = (lexicon_of(tables).analyze("zumo").size == 1) catch _ { false }
   expect is_accepted == (meanings is "mood" | "!mood")
 }

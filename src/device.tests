@@ -1,11 +1,12 @@
 // Helpers that ask as a device does, of a server that has these tables.
 import json
+import ./example { lexicon_of }
 import ./protocol
 import ./reply { ErrorCode, Page, Refusal }
 import ./tables { Tables }
 
 pub fn ask(tables: Tables, request: Str) -> Text {
-  protocol.answer(tables.lexicon(), request) else "no reply"
+  protocol.answer(lexicon_of(tables), request) else "no reply"
 }
 
 pub fn page_of(tables: Tables, request: Str) -> Page { json.decode<Page>(ask(tables, request)) }

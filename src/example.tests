@@ -1,4 +1,6 @@
 // Invented vocabularies for other tests to use, starting with the one in example/.
+import ./grammar { Grammar }
+import ./lexicon { Lexicon }
 import ./tables { Tables }
 
 const slots: [u8] = embed "../example/slots.csv"
@@ -6,6 +8,9 @@ const stems: [u8] = embed "../example/stems.csv"
 const affixes: [u8] = embed "../example/affixes.csv"
 const rules: [u8] = embed "../example/rules.csv"
 const forms: [u8] = embed "../example/forms.csv"
+
+pub fn grammar_of(tables: Tables) -> Grammar { tables.parse_grammar().value }
+pub fn lexicon_of(tables: Tables) -> Lexicon { tables.parse().value }
 
 pub fn example() -> Tables {
   Tables {

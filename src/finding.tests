@@ -3,7 +3,7 @@ import json
 import random
 import sim
 import ./device { ask, error_of, page_of }
-import ./example { alike_slots, costly_word, example }
+import ./example { alike_slots, costly_word, example, lexicon_of }
 import ./tables { Tables }
 
 // Gives each result's word, its speaker or else its stem, and its match. `more` is more fields.
@@ -222,7 +222,7 @@ test "an ordinary word is found where a forgiven letter can make a consonant dro
 test "such a word's many readings are all found" {
   tables = with_stops(8)
   expect page_of(tables, each(`{"find":"zopirek"}`, `{"analyze":"zopirék"}`)).total == 3280
-  lexicon = tables.lexicon()
+  lexicon = lexicon_of(tables)
   forms = lexicon.find("zopirek", lexicon.grammar.narrowing(none, []))
   expect forms.all(form => summary(form) == "zopirék walk loose")
 }

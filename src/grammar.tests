@@ -1,7 +1,7 @@
-import ./example { example }
+import ./example { example, grammar_of }
 
 fn generated(stem: Str, meanings: Str) -> Breakdown {
-  grammar = example().grammar()
+  grammar = grammar_of(example())
   grammar.generate(grammar.recipe(stem, meanings.words().map(meaning => copy meaning)))
 }
 
@@ -35,7 +35,7 @@ test "an affix's form can depend on the stem's class, and a stem's on the meanin
 test "an entry keeps the classes of its first row" {
   var tables = example()
   tables.stems += "rest,fub,rest,state,past\nrest,fob\n"
-  grammar = tables.grammar()
+  grammar = grammar_of(tables)
   expect grammar.generate(grammar.recipe("rest", ["i", "present"])).word == "arfob"
 }
 

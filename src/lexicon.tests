@@ -1,8 +1,8 @@
-import ./example { example }
+import ./example { example, lexicon_of }
 import ./tables { Tables }
 
 fn analyses(tables: Tables, word: Str) -> List<Text> {
-  tables.lexicon().analyze(word).map(form => form.pieces.map(piece => piece.name).join(" "))
+  lexicon_of(tables).analyze(word).map(form => form.pieces.map(piece => piece.name).join(" "))
 }
 
 test "a word is taken apart through its sound changes and silent pieces" {
@@ -28,7 +28,7 @@ test "a piece is found even when a rule has swallowed all of it" {
 }
 
 test "every word of the example is analyzed into the pieces that built it" {
-  lexicon = example().lexicon()
+  lexicon = lexicon_of(example())
   meanings: List<Text> = [each("i", "you", "they"), each("present", "past", "future")]
   extras: List<Text> = each([], ["not"], ["again"], ["not", "again"])
   form = lexicon.build(lexicon.grammar.recipe(each("walk", "sing", "eat"), meanings + extras))[0]
@@ -40,7 +40,7 @@ fn labeled(forms: [Form]) -> List<Text> {
 }
 
 fn built(tables: Tables, stem: Str, meanings: List<Text>) -> List<Text> {
-  lexicon = tables.lexicon()
+  lexicon = lexicon_of(tables)
   labeled(lexicon.build(lexicon.grammar.recipe(stem, meanings)))
 }
 
@@ -57,13 +57,13 @@ test "the word that a speaker replaced is no longer analyzed" {
 }
 
 test "a regular word that a speaker gave is listed once, as theirs" {
-  expect labeled(example().lexicon().analyze("rupiréf")) == ["rupiréf speaker Speaker A"]
+  expect labeled(lexicon_of(example()).analyze("rupiréf")) == ["rupiréf speaker Speaker A"]
 }
 
 test "a speaker's analysis comes before a generated one, spelled as they wrote it" {
   var tables = example()
   tables.forms += "Zopira,sing,not you again past,C\n"
-  expect labeled(tables.lexicon().analyze("zopira")) == ["Zopira speaker C", "zopira generated -"]
+  expect labeled(lexicon_of(tables).analyze("zopira")) == ["Zopira speaker C", "zopira generated -"]
 }
 
 test "a speaker can give a form that the grammar can't generate" {

@@ -20,13 +20,12 @@ data Options is cli.Cli {
 }
 
 fn load(folder: Path) -> Lexicon {
-  texts = tables.read_folder(folder)
-  lexicon = texts.lexicon()
-  for warning in texts.unused_classes(lexicon.grammar) {
+  parsed = tables.read_folder(folder).parse()
+  for warning in parsed.warnings {
     Log.line("verb-pieces: warning: {system.unquoted_line(warning.text())}")
   }
 
-  lexicon
+  parsed.value
 }
 
 fn main() -> u8 {

@@ -4,6 +4,7 @@
 import json
 import random
 import unicode
+import ./example { grammar_of, lexicon_of }
 import ./grammar { Breakdown, Piece, Recipe }
 import ./joining { Change }
 import ./lexicon { Form, Lexicon, Source }
@@ -375,7 +376,7 @@ fn results(lexicon: Lexicon, question: Str) -> List<Form> {
 
 fn compare_with_model(seed: u64) {
   language = random_language(seed)
-  lexicon = language.tables().lexicon()
+  lexicon = lexicon_of(language.tables())
   var rng = random.new(seed), generated = List<Form>()
   var words = Set.of(language.given.map(given => given.word))
   for names in all_choices() {
@@ -443,7 +444,7 @@ fn rank(form: Form) -> (Bool, Bool, Int) {
 
 fn compare_finding_with_model(seed: u64) {
   language = random_language(seed)
-  lexicon = language.tables().lexicon()
+  lexicon = lexicon_of(language.tables())
   var rng = random.new(seed), words = Set<Text>()
   var built = language.given.map(given => (given.word, language.speaker_form(given)))
   choices = all_choices()
@@ -489,7 +490,7 @@ test "the search offers no recipe that a `when` rules out" (seed: u64) {
   language.given = []
   for edit rule in language.rules { rule.left_piece = [] }  // The search doesn't check these.
 
-  grammar = language.tables().grammar()
+  grammar = grammar_of(language.tables())
   index = search.Index(grammar)
   var recipes = Map<Text, Set<Recipe>>()
   for names in all_choices() {
@@ -508,7 +509,7 @@ test "the loose search offers just the recipes that have a plain spelling" (seed
   for edit rule in language.rules { rule.left_piece = [] }
 
   tables = language.tables()
-  grammar = tables.grammar()
+  grammar = grammar_of(tables)
   letters = tables.forgiven_letters()
   index = search.LooseIndex(search.Index(grammar), letters)
   var recipes = Map<Text, Set<Recipe>>()

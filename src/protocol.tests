@@ -1,6 +1,6 @@
 import sim
 import ./device { ask, build, error_of, outcome, page_of }
-import ./example { alike_slots, costly_word, example, with_defaults }
+import ./example { alike_slots, costly_word, example, lexicon_of, with_defaults }
 import ./grammar { Entry, Grammar, Shape, Slot }
 import ./reply { Page, Refusal }
 import ./sheet { Mistake }
@@ -60,7 +60,7 @@ test "any request gets the same reply with a null field as without it" (drawn: R
     Request { ..no_question, build: "eat", meanings: ["i", "past"] },
     Request { ..no_question, find: "zumo", stem: "eat", meanings: ["i"] },
   )
-  lexicon = example().lexicon()
+  lexicon = lexicon_of(example())
   message = json.parse(json.encode(request))
   for field in message.root().entries() {
     var with_null = message.tree(), without = message.tree()
@@ -193,7 +193,7 @@ test "a generated word is found when it's sent back, in any script that the tabl
   var tables = example()
   tables.affixes += "person,we,{prefix},we\n"
   tables.stems += "fly,{stem},fly\n"
-  lexicon = tables.lexicon() catch mistake {
+  lexicon = lexicon_of(tables) catch mistake {
     expect stem is "\u{301}b" | "\u{1161}" | "\u{16d67}"
     expect mistake.problem.ends_with("an accent that has no letter")
     return
@@ -230,7 +230,7 @@ test "awkward names and sounds are refused in the tables, or else survive both r
   var tables = example()
   tables.stems += "x{spelled(name)},{spelled(form)}b,fly\n"
   tables.rules += "odd,o,,{spelled(becomes)}\n"
-  lexicon = tables.lexicon() catch mistake {
+  lexicon = lexicon_of(tables) catch mistake {
     expect mistake.problem.ends_with("an accent that has no letter")
     return
   }
@@ -321,7 +321,7 @@ test "a column of blank defaults fills nothing in" {
 test "defaults aren't added to a speaker's row" {
   var tables = they_present()
   tables.forms += "zufo,eat,i,C,,\n"
-  expect tables.lexicon() fails Mistake { place: "forms.csv, row 5", .. }
+  expect lexicon_of(tables) fails Mistake { place: "forms.csv, row 5", .. }
 }
 
 test "a default doesn't hide a speaker's form for just what I named" {
@@ -413,7 +413,7 @@ test "any text gets a reply that fits" (text: Text, meanings: List<Text>) {
     Request { find: "zopiref", stem: text, meanings },
     Request { build: "walk", meanings },
   )
-  expect answer(example().lexicon(), json.encode(request)) is some(sent) and sent.size <= 1400
+  expect answer(lexicon_of(example()), json.encode(request)) is some(sent) and sent.size <= 1400
 }
 
 // ## The limits on a lookup's time and memory
@@ -454,7 +454,7 @@ test "a lookup that's over its limits is refused, unless it would list a speaker
     Request { id: 7, find: "zumo", stem: "walk" },
     Request { id: 7, find: "zumo", meanings: ["you"] },
   )
-  expect respond_over_limit(example().lexicon(), request)
+  expect respond_over_limit(lexicon_of(example()), request)
     .starts_with(`{"id":7,"error":"too_complex"`)
 }
 
@@ -463,7 +463,7 @@ test "a find that's over its limits is a page of the speakers' forms that it kee
   tables.forms += "zúmo,sing,i past,C\nzùmo,sing,you past,D\n"
   request = Request { id: 7, find: "ZÚMO", meanings: ["i"], skip: each(0, 1) }
 
-  page = json.decode<Page>(respond_over_limit(tables.lexicon(), request))
+  page = json.decode<Page>(respond_over_limit(lexicon_of(tables), request))
   expected: List<Text> = ["zúmo exact", "zumo loose"]
   expect page.results.map(form => "{form.word} {form.spelling?.name else "-"}")
     == expected[request.skip_count()..]

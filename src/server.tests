@@ -1,4 +1,4 @@
-import ./example { example }
+import ./example { example, lexicon_of }
 
 fn address(text: Str) -> addr.Addr { addr.parse(text) else panic("that's an address") }
 
@@ -54,7 +54,7 @@ test "a request that's still waiting after 10 s is dropped, and its device is an
 }
 
 test "a lookup that's not done in 10 s gives no reply" {
-  lexicon = example().lexicon()
+  lexicon = lexicon_of(example())
   delay = each(9s, 11s)
   reply = in_turn(address("10.0.0.1"), () => {
     _ = tasks.sleep(delay)

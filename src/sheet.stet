@@ -44,12 +44,22 @@ fn Layout.place_of(self, reader: csv.Reader) -> Text { "{@file}, row {reader.row
 // meant to have several. So none may.
 const line_break_problem = "a cell has a line break in it, and a stray quote may be the cause"
 
+// The reader gives no cells for a row that it can't read, so this goes by how far the row got. A
+// quote that isn't closed is reported where it opens, but it runs to the end of the text.
+fn failed_past_first_line(reader: csv.Reader, failure: csv.ParseError, text: Str) -> Bool {
+  last_line = if failure.kind is :unclosed_quote { text.count("\n") + 1 } else { failure.line }
+  last_line != reader.line
+}
+
 // Reads the text's next row, and returns false if there are no more.
 fn Layout.read_row(self, edit reader: csv.Reader, text: Str) -> Bool {
   has_row = reader.next() catch e {
-    last_line = if e.kind is :unclosed_quote { text.count("\n") + 1 } else { e.line }
-    if last_line == reader.line { fail Mistake { place: @file, problem: "{e}" } }
-    fail Mistake { place: @place_of(reader), problem: line_break_problem }
+    // A row that ran on has a line break in it, and the failure may blame a later line that's fine.
+    if failed_past_first_line(reader, e, text) {
+      fail Mistake { place: @place_of(reader), problem: line_break_problem }
+    }
+
+    fail Mistake { place: @file, problem: "{e}" }
   }
 
   if has_row and reader.row.any(cell => cell.has('\n') or cell.has('\r')) {

@@ -253,34 +253,6 @@ fn parse_rules(text: Str, known_labels: Set<Text>) -> List<Rule> {
   rules
 }
 
-pub fn Tables.grammar(self) -> Grammar {
-  slot_rows = parse_slot_rows(@slots)
-  slot_names = slot_rows.keys()
-  entry_rows = @entry_rows()
-  check_labels_differ(entry_rows, slot_names)
-  known_labels = Set.of(slot_names + entry_rows.flat_map(row => row.labels()))
-  var entries = parse_entries(entry_rows, slot_rows, known_labels)
-  slots = slot_rows.map((name, row) => row.parse_slot(entries.swap_remove(name) else []))
-  Grammar(slots, parse_rules(@rules, known_labels))
-}
-
-pub fn Tables.forgiven_letters(self) -> Letters {
-  letters.parse(letters_layout.rows(@letters else return Letters()))
-}
-
-pub fn Tables.lexicon(self) -> Lexicon {
-  // The speakers' forms are just the rows of their table, in order.
-  claim if succeeds and forms_layout.rows(@forms) returns rows {
-    result.approved.size == rows.size and every at, row in rows {
-      approved.is_from_row(result.approved[at], row, result.grammar)
-    }
-  }
-
-  grammar = @grammar()
-  forms = approved.parse(forms_layout.rows(@forms), grammar)
-  Lexicon(grammar, forms, @forgiven_letters())
-}
-
 // The labels that some `when`, `left_piece` or `right_piece` names.
 fn named_labels(grammar: Grammar) -> Set<Text> {
   var labels = Set.of(grammar.rules.flat_map(rule => rule.left_labels + rule.right_labels))
@@ -296,11 +268,10 @@ fn named_labels(grammar: Grammar) -> Set<Text> {
 }
 
 // A class that nothing names may be misspelled, or may be kept for later, so it isn't refused. This
-// reports each one's first row. The grammar is the one that was read from these tables.
-pub fn Tables.unused_classes(self, grammar: Grammar) -> List<Mistake> {
-  named = named_labels(grammar)
+// reports each one's first row.
+fn unused_classes(entry_rows: [EntryRow], named: Set<Text>) -> List<Mistake> {
   var unused = Map<Text, Mistake>()
-  for each in @entry_rows() {
+  for each in entry_rows {
     for class in each.row.classes() {
       if named.has(class) or unused.has(class) { continue }
       unused[class] =
@@ -309,4 +280,37 @@ pub fn Tables.unused_classes(self, grammar: Grammar) -> List<Mistake> {
   }
 
   unused.values()
+}
+
+// What was read from the tables, with warnings of what may be mistakes in them.
+pub data Parsed<T> { value: T, warnings: List<Mistake> }
+
+pub fn Tables.parse_grammar(self) -> Parsed<Grammar> {
+  slot_rows = parse_slot_rows(@slots)
+  slot_names = slot_rows.keys()
+  entry_rows = @entry_rows()
+  check_labels_differ(entry_rows, slot_names)
+  known_labels = Set.of(slot_names + entry_rows.flat_map(row => row.labels()))
+  var entries = parse_entries(entry_rows, slot_rows, known_labels)
+  slots = slot_rows.map((name, row) => row.parse_slot(entries.swap_remove(name) else []))
+  grammar = Grammar(slots, parse_rules(@rules, known_labels))
+  warnings = unused_classes(entry_rows, named_labels(grammar))
+  Parsed { value: grammar, warnings }
+}
+
+pub fn Tables.forgiven_letters(self) -> Letters {
+  letters.parse(letters_layout.rows(@letters else return Letters()))
+}
+
+pub fn Tables.parse(self) -> Parsed<Lexicon> {
+  // The speakers' forms are just the rows of their table, in order.
+  claim if succeeds and forms_layout.rows(@forms) returns rows {
+    result.value.approved.size == rows.size and every at, row in rows {
+      approved.is_from_row(result.value.approved[at], row, result.value.grammar)
+    }
+  }
+
+  Parsed { value: grammar, warnings } = take @parse_grammar()
+  forms = approved.parse(forms_layout.rows(@forms), grammar)
+  Parsed { value: Lexicon(grammar, forms, @forgiven_letters()), warnings }
 }

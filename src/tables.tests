@@ -1,8 +1,8 @@
 import unicode
-import ./example { example, with_defaults }
+import ./example { example, grammar_of, with_defaults }
 
 fn mistake_in(tables: Tables) -> Text {
-  _ = tables.grammar() catch mistake { return "{mistake}" }
+  _ = grammar_of(tables) catch mistake { return "{mistake}" }
   "none"
 }
 
@@ -44,14 +44,14 @@ test "a default has to be one of its own slot's meanings" {
 
 test "a default is matched like any other name" {
   cell = each("past", "PAST", " Past ", "pa\u{ad}st", "\u{200b} past")
-  slots = with_defaults([("person", "i"), ("tense", cell)]).grammar().slots
+  slots = grammar_of(with_defaults([("person", "i"), ("tense", cell)])).slots
   expect slots.map(slot => slot.default.map(at => slot.entries[at].name))
     == [none, "i", none, none, "past"]
 }
 
 test "a default that looks blank is no default, in any slot" {
   cell = (each("negation", "stem", "tense"), each("", " ", "\u{200b}"))
-  expect with_defaults([cell]).grammar().slots == example().grammar().slots
+  expect grammar_of(with_defaults([cell])).slots == grammar_of(example()).slots
 }
 
 test "mistakes in the stems and affixes" {
@@ -143,10 +143,10 @@ test "whatever is between a list's items, it's read as a space or else refused" 
   more: Separators,
 ) {
   var gaps = List<Text>.filled(6, " ")
-  expected = with_lists(gaps).grammar()
+  expected = grammar_of(with_lists(gaps))
   gap = ([first] + more).map(separator => copy separator.cell_text).join("")
   gaps[each(0..6)] = gap
-  grammar = with_lists(gaps).grammar() catch _ {
+  grammar = grammar_of(with_lists(gaps)) catch _ {
     expect gap.has(',') or gap.has(';') or gap.has('\n')
     return
   }
@@ -184,15 +184,13 @@ test "how a name or a sound was typed changes nothing, in any cell" (ways: [[u8;
 
   var grammars = List<Grammar>()
   for typed in [rows, List.filled_by(5, at => retyped(rows[at], ways[at]))] {
-    grammars.push(
-      Tables {
-        slots: "slot,required\npérson,yes\nstem,yes\nténse,no",
-        stems: "stem,form,gloss",
-        affixes: "slot,meaning,form,gloss,classes,when\n" + typed[..3].join("\n"),
-        rules: "rule,left,right,becomes,left_piece,right_piece\n" + typed[3..].join("\n"),
-        forms: "",
-      }.grammar()
-    )
+    grammars.push(grammar_of(Tables {
+      slots: "slot,required\npérson,yes\nstem,yes\nténse,no",
+      stems: "stem,form,gloss",
+      affixes: "slot,meaning,form,gloss,classes,when\n" + typed[..3].join("\n"),
+      rules: "rule,left,right,becomes,left_piece,right_piece\n" + typed[3..].join("\n"),
+      forms: "",
+    }))
   }
 
   expect grammars[0].slots == grammars[1].slots and grammars[0].rules == grammars[1].rules
