@@ -48,7 +48,7 @@ fn check_empty_slots(row: Row, grammar: Grammar, recipe: Recipe) {
   }
 }
 
-// Reads a cell such as "zo-m-ef", and returns a form for each slot.
+// Reads a cell such as "zo-m-ef", and returns the sounds for each slot.
 fn parse_split(row: Row, recipe: Recipe) -> List<Text> {
   parts = row.text("pieces").split('-').map(part => normalize(part))
   needed = recipe.count(choice => choice is not none)
@@ -56,18 +56,18 @@ fn parse_split(row: Row, recipe: Recipe) -> List<Text> {
     fail row.mistake("\"pieces\" needs {needed} parts, one for the stem and for each meaning")
   }
 
-  var forms = List<Text>(), next = 0
+  var slot_sounds = List<Text>(), next = 0
   for choice in recipe {
     if choice is none {
-      forms.push("")
+      slot_sounds.push("")
     } else {
       row.check_sounds(parts[next])
-      forms.push(parts[next])
+      slot_sounds.push(parts[next])
       next += 1
     }
   }
 
-  forms
+  slot_sounds
 }
 
 // A word's pieces, and who split it into them. If nobody did, they say only what it means.
@@ -96,10 +96,10 @@ fn parse_pieces(row: Row, grammar: Grammar, recipe: Recipe, word: Str) -> Split 
     return Split { source: none, pieces: grammar.unsplit_pieces(recipe) }
   }
 
-  forms = parse_split(row, recipe)
-  joined = grammar.assemble(recipe, forms)
+  slot_sounds = parse_split(row, recipe)
+  joined = grammar.assemble(recipe, slot_sounds)
   if joined.word == word { return Split { source: :speaker, pieces: joined.pieces } }
-  plain = grammar.line_up(recipe, forms)
+  plain = grammar.line_up(recipe, slot_sounds)
   if plain.word == word { return Split { source: :speaker, pieces: plain.pieces } }
   fail row.mistake("the pieces make \"{joined.word}\", not \"{word}\"")
 }

@@ -9,7 +9,7 @@ fn shown(rows: Str) -> Text {
   form.pieces
     .map(piece => {
       mark = if piece.change is none { "" } else { "*" }
-      "{piece.name}={mark}{piece.form else "?"}"
+      "{piece.name}={mark}{piece.sounds else "?"}"
     })
     .join(" ")
 }

@@ -10,18 +10,18 @@ pub const stem_slot = "stem"
 // word has that label, or that none does.
 pub data Condition { label: Text, is_present: Bool }
 
-// One of an entry's rows: the position of one of its forms, and when that's used.
-pub data Shape { form: Size, conditions: List<Condition> }
+// One of an entry's rows in its table: which of its allomorphs to use, and when.
+pub data Usage { allomorph_at: Size, conditions: List<Condition> }
 
-// A stem or an affix. An affix's name is the meaning that a device asks for. A word uses the first
-// shape whose conditions all hold. There may be a shape for every stem, so the search goes by the
-// forms (allomorphs), which are listed once each.
+// A stem or an affix. An affix's name is the meaning that a device asks for. Its allomorphs are the
+// ways that it can sound, and a word goes by the first usage whose conditions all hold. There may
+// be a usage for every stem, so the search goes by the allomorphs, which are listed once each.
 pub data Entry {
   name: Text,
   gloss: Text,
   labels: List<Text>,
-  forms: List<Text>,
-  shapes: List<Shape>,
+  allomorphs: List<Text>,
+  usages: List<Usage>,
 }
 
 // A position in the word, which at most one of its entries fills. `default` is the position of the
@@ -36,7 +36,7 @@ fn Slot.has_valid_default(self) -> Bool {
 // A stem with its intended meaning. For each slot, it has the position of the entry that fills it.
 pub type Recipe = List<Size?>
 
-data Place { slot: Size, entry: Size }
+data Place { slot_at: Size, entry_at: Size }
 
 pub type Grammar {
   pub readonly slots: List<Slot>,
@@ -58,40 +58,40 @@ pub type Grammar {
   }
 
 spec fn leads_to(places: Map<Text, Place>, name: Str, slot_at: Int, entry_at: Int) -> Bool {
-  places.get(name) is some(place) and place.slot == slot_at and place.entry == entry_at
+  places.get(name) is some(place) and place.slot_at == slot_at and place.entry_at == entry_at
 }
 
 spec fn is_index_of(places: Map<Text, Place>, slots: [Slot]) -> Bool {
   every name, place in places {
-    place.slot < slots.size
-      and place.entry < slots[place.slot].entries.size
-      and slots[place.slot].entries[place.entry].name == name
+    place.slot_at < slots.size
+      and place.entry_at < slots[place.slot_at].entries.size
+      and slots[place.slot_at].entries[place.entry_at].name == name
   }
 }
 
-// `change` is what happened where this piece met the ones before it. `form` is none in a speaker's
-// irregular word that they didn't split.
-pub data Piece { slot: Text, name: Text, gloss: Text, form: Text?, change: Change? = none }
-pub Piece is Json
+// `change` is what happened where this piece met the ones before it. `sounds` is none in a
+// speaker's irregular word that they didn't split.
+pub data Piece { slot: Text, name: Text, gloss: Text, sounds: Text?, change: Change? = none }
+pub Piece is Json { sounds as "form" }
 
 pub data Breakdown { word: Text, pieces: List<Piece> }
 
 // A learner who joins the pieces in order, making just the changes that are shown, gets the word.
 pub spec fn adds_up(pieces: [Piece], word: Str) -> Bool {
   last = pieces.last() else return word == ""
-  form = last.form else return false
+  sounds = last.sounds else return false
   any rest: Text {
     adds_up(pieces[..pieces.size - 1], rest)
       and if last.change is some(change) {
-        change.makes(rest, form, word)
+        change.makes(rest, sounds, word)
       } else {
-        word == rest + form
+        word == rest + sounds
       }
   }
 }
 
 pub spec fn is_unsplit(pieces: [Piece]) -> Bool {
-  every piece in pieces { piece.form is none and piece.change is none }
+  every piece in pieces { piece.sounds is none and piece.change is none }
 }
 
 pub type BuildError =
@@ -134,7 +134,7 @@ pub fn Grammar.new(take slots: List<Slot>, take rules: List<Rule>) -> Grammar {
   for slot_at, slot in slots {
     for entry_at, entry in slot.entries {
       if places.has(entry.name) { panic("no two entries have the same name") }
-      places[entry.name] = Place { slot: slot_at, entry: entry_at }
+      places[entry.name] = Place { slot_at, entry_at }
     }
   }
 
@@ -293,18 +293,18 @@ pub fn Grammar.narrowing(self, stem: Str?, meanings: [Text]) -> Narrowing fails 
   var choices: List<Size?> = List.filled(@slots.size, none)
   if stem is some(name) {
     place = @places.get(name) else fail :unknown_stem(name)
-    if place.slot != @stem_at { fail :unknown_stem(name) }
-    choices[@stem_at] = place.entry
+    if place.slot_at != @stem_at { fail :unknown_stem(name) }
+    choices[@stem_at] = place.entry_at
   }
 
   for meaning in meanings {
     place = @places.get(meaning) else fail :unknown_meaning(meaning)
-    if place.slot == @stem_at { fail :unknown_meaning(meaning) }
-    if choices[place.slot] is some(other) and other != place.entry {
-      fail :conflicting_meanings(@slots[place.slot].entries[other].name, meaning)
+    if place.slot_at == @stem_at { fail :unknown_meaning(meaning) }
+    if choices[place.slot_at] is some(other) and other != place.entry_at {
+      fail :conflicting_meanings(@slots[place.slot_at].entries[other].name, meaning)
     }
 
-    choices[place.slot] = place.entry
+    choices[place.slot_at] = place.entry_at
   }
 
   Narrowing { choices }
@@ -336,40 +336,40 @@ fn Grammar.labels(self, recipe: Recipe) -> List<Text> {
   labels
 }
 
-fn Shape.suits(self, labels: [Text]) -> Bool {
+fn Usage.suits(self, labels: [Text]) -> Bool {
   @conditions.all(condition => labels.has(condition.label) == condition.is_present)
 }
 
-// The first of the shapes to suit these labels has the form at this position.
-pub spec fn picks(shapes: [Shape], form_at: Int, labels: [Text]) -> Bool {
-  any at, shape in shapes {
-    shape.form == form_at
-      and shape.suits(labels)
-      and every earlier in 0..at { not shapes[earlier].suits(labels) }
+// The first of the usages to suit these labels has the allomorph at this position.
+pub spec fn picks(usages: [Usage], allomorph_at: Int, labels: [Text]) -> Bool {
+  any at, usage in usages {
+    usage.allomorph_at == allomorph_at
+      and usage.suits(labels)
+      and every earlier in 0..at { not usages[earlier].suits(labels) }
   }
 }
 
-pub spec fn Slot.uses_form(self, choice: Size?, form_at: Int, labels: [Text]) -> Bool {
+pub spec fn Slot.uses_allomorph(self, choice: Size?, allomorph_at: Int, labels: [Text]) -> Bool {
   chosen = choice else return true
-  @entries.get(chosen) is some(entry) and picks(entry.shapes, form_at, labels)
+  @entries.get(chosen) is some(entry) and picks(entry.usages, allomorph_at, labels)
 }
 
-// A required slot has to be filled, and with an entry that has a shape for this word.
-spec fn Slot.has_form(self, choice: Size?, labels: [Text]) -> Bool {
+// A required slot has to be filled, and with an entry that has a usage for this word.
+spec fn Slot.has_allomorph(self, choice: Size?, labels: [Text]) -> Bool {
   chosen = choice else return not @is_required
-  @entries.get(chosen) is some(entry) and any shape in entry.shapes { shape.suits(labels) }
+  @entries.get(chosen) is some(entry) and any usage in entry.usages { usage.suits(labels) }
 }
 
 // Returns what this slot adds to a word whose pieces have these labels.
-fn Slot.choose_form(self, choice: Size?, labels: [Text]) -> Text fails BuildError {
+fn Slot.choose_sounds(self, choice: Size?, labels: [Text]) -> Text fails BuildError {
   proved require choice is not none or not @is_required
-  claim succeeds == @has_form(choice, labels)
+  claim succeeds == @has_allomorph(choice, labels)
   claim if succeeds { @offers(choice, result, labels) }
   claim never (fails :missing_meaning(_))
 
   entry = @entries[choice else return ""]
-  shape = entry.shapes.first_where(shape => shape.suits(labels)) else fail :no_form(entry.name)
-  entry.forms[shape.form]
+  usage = entry.usages.first_where(usage => usage.suits(labels)) else fail :no_form(entry.name)
+  entry.allomorphs[usage.allomorph_at]
 }
 
 // There's one piece for each slot that's filled, in the order of the slots. Each shows its own
@@ -499,40 +499,47 @@ pub fn Grammar.unsplit_pieces(self, recipe: Recipe) -> List<Piece> {
   var pieces = List<Piece>()
   for at, slot in @slots {
     entry = slot.entries[recipe[at] else continue]
-    pieces.push(Piece { slot: slot.name, name: entry.name, gloss: entry.gloss, form: none })
+    pieces.push(Piece { slot: slot.name, name: entry.name, gloss: entry.gloss, sounds: none })
   }
 
   pieces
 }
 
-// Puts these forms, one for each slot, side by side with no sound changes.
-pub fn Grammar.line_up(self, recipe: Recipe, forms: [Text]) -> Breakdown {
+// Puts these sounds, one for each slot, side by side with no sound changes.
+pub fn Grammar.line_up(self, recipe: Recipe, slot_sounds: [Text]) -> Breakdown {
   claim if @is_recipe(recipe) { @are_pieces_of(recipe, result.pieces) }
   claim adds_up(result.pieces, result.word)
 
   var word = "", pieces = List<Piece>()
   for at, slot in @slots {
     entry = slot.entries[recipe[at] else continue]
-    pieces.push(Piece { slot: slot.name, name: entry.name, gloss: entry.gloss, form: forms[at] })
-    word += forms[at]
+    pieces.push(Piece {
+      slot: slot.name,
+      name: entry.name,
+      gloss: entry.gloss,
+      sounds: slot_sounds[at],
+    })
+
+    word += slot_sounds[at]
   }
 
   Breakdown { word, pieces }
 }
 
-// Filling this slot with the choice, in the form at this position, may turn `rest` into the word.
+// Filling this slot with the choice, as the allomorph at this position, may turn `rest` into the
+// word.
 pub spec fn Slot.extends(
   self,
   rules: [Rule],
   rest: Str,
   choice: Size?,
-  form_at: Int,
+  allomorph_at: Int,
   word: Str,
 ) -> Bool {
-  chosen = choice else return not @is_required and form_at == 0 and rest == word
+  chosen = choice else return not @is_required and allomorph_at == 0 and rest == word
   @entries.get(chosen) is some(entry)
-    and entry.forms.get(form_at) is some(form)
-    and joining.joins(rules, rest, Side { sounds: form, labels: entry.labels }, word)
+    and entry.allomorphs.get(allomorph_at) is some(sounds)
+    and joining.joins(rules, rest, Side { sounds, labels: entry.labels }, word)
 }
 
 // These choices for the first slots may make the word, where all the pieces have these labels.
@@ -540,9 +547,9 @@ pub spec fn Grammar.may_begin(self, choices: [Size?], labels: [Text], word: Str)
   if choices.size == 0 { return word == "" }
   last = choices.size - 1
   last < @slots.size and any rest: Text {
-    @may_begin(choices[..last], labels, rest) and any form_at: Size {
-      @slots[last].extends(@rules, rest, choices[last], form_at, word)
-        and @slots[last].uses_form(choices[last], form_at, labels)
+    @may_begin(choices[..last], labels, rest) and any allomorph_at: Size {
+      @slots[last].extends(@rules, rest, choices[last], allomorph_at, word)
+        and @slots[last].uses_allomorph(choices[last], allomorph_at, labels)
     }
   }
 }
@@ -564,19 +571,19 @@ pub spec fn Slot.turns(
   rules: [Rule],
   earlier: Start,
   choice: Size?,
-  form_at: Int,
+  allomorph_at: Int,
   start: Start,
 ) -> Bool {
-  chosen = choice else return not @is_required and form_at == 0 and earlier == start
+  chosen = choice else return not @is_required and allomorph_at == 0 and earlier == start
   @entries.get(chosen) is some(entry)
-    and entry.forms.get(form_at) is some(form)
+    and entry.allomorphs.get(allomorph_at) is some(sounds)
     and joining.joins_exactly(
       rules,
       Side { sounds: earlier.word, labels: earlier.labels },
-      Side { sounds: form, labels: entry.labels },
+      Side { sounds, labels: entry.labels },
       start.word,
     )
-    and if form == "" { start.labels == earlier.labels } else { start.labels == entry.labels }
+    and if sounds == "" { start.labels == earlier.labels } else { start.labels == entry.labels }
 }
 
 // Like `may_begin`, but exact.
@@ -584,9 +591,9 @@ pub spec fn Grammar.begins(self, choices: [Size?], labels: [Text], start: Start)
   if choices.size == 0 { return start.word == "" and start.labels.size == 0 }
   last = choices.size - 1
   last < @slots.size and any earlier: Start {
-    @begins(choices[..last], labels, earlier) and any form_at: Size {
-      @slots[last].turns(@rules, earlier, choices[last], form_at, start)
-        and @slots[last].uses_form(choices[last], form_at, labels)
+    @begins(choices[..last], labels, earlier) and any allomorph_at: Size {
+      @slots[last].turns(@rules, earlier, choices[last], allomorph_at, start)
+        and @slots[last].uses_allomorph(choices[last], allomorph_at, labels)
     }
   }
 }
@@ -599,18 +606,19 @@ pub spec fn Grammar.spells(self, recipe: [Size?], word: Str) -> Bool {
   }
 }
 
-spec fn Slot.offers(self, choice: Size?, form: Str, labels: [Text]) -> Bool {
+spec fn Slot.offers(self, choice: Size?, sounds: Str, labels: [Text]) -> Bool {
   chosen = choice else return not @is_required
-  @entries.get(chosen) is some(entry)
-    and any at, listed in entry.forms { listed == form and @uses_form(choice, at, labels) }
+  @entries.get(chosen) is some(entry) and any at, listed in entry.allomorphs {
+    listed == sounds and @uses_allomorph(choice, at, labels)
+  }
 }
 
-// Puts together the word that has these forms, one for each slot.
-pub fn Grammar.assemble(self, recipe: Recipe, forms: [Text]) -> Breakdown {
+// Puts together the word that has these sounds, one for each slot.
+pub fn Grammar.assemble(self, recipe: Recipe, slot_sounds: [Text]) -> Breakdown {
   claim every labels: List<Text> {
     if recipe.size == @slots.size
-        and forms.size == @slots.size
-        and (every at, slot in @slots { slot.offers(recipe[at], forms[at], labels) }) {
+        and slot_sounds.size == @slots.size
+        and (every at, slot in @slots { slot.offers(recipe[at], slot_sounds[at], labels) }) {
       @may_begin(recipe, labels, result.word)
         and any start: Start { start.word == result.word and @begins(recipe, labels, start) }
     }
@@ -623,26 +631,28 @@ pub fn Grammar.assemble(self, recipe: Recipe, forms: [Text]) -> Breakdown {
   for at, slot in @slots {
     invariant every labels: List<Text> {
       if recipe.size == @slots.size
-          and forms.size == @slots.size
-          and (every each, other in @slots { other.offers(recipe[each], forms[each], labels) }) {
+          and slot_sounds.size == @slots.size
+          and (every each, other in @slots {
+            other.offers(recipe[each], slot_sounds[each], labels)
+          }) {
         @begins(recipe[..at], labels, Start { word, labels: left_labels })
       }
     }
 
     entry = slot.entries[recipe[at] else continue]
-    form = forms[at]
+    sounds = slot_sounds[at]
     left = Side { sounds: word, labels: left_labels }
-    joined = joining.join(@rules, left, Side { sounds: form, labels: entry.labels })
+    joined = joining.join(@rules, left, Side { sounds, labels: entry.labels })
     pieces.push(Piece {
       slot: slot.name,
       name: entry.name,
       gloss: entry.gloss,
-      form,
+      sounds,
       change: joined.change,
     })
 
     word = joined.word
-    if form != "" { left_labels = entry.labels }
+    if sounds != "" { left_labels = entry.labels }
   }
 
   Breakdown { word, pieces }
@@ -650,7 +660,7 @@ pub fn Grammar.assemble(self, recipe: Recipe, forms: [Text]) -> Breakdown {
 
 pub fn Grammar.generate(self, recipe: Recipe) -> Breakdown fails BuildError {
   require @is_recipe(recipe)
-  claim succeeds == every at, slot in @slots { slot.has_form(recipe[at], @labels(recipe)) }
+  claim succeeds == every at, slot in @slots { slot.has_allomorph(recipe[at], @labels(recipe)) }
   claim if succeeds {
     @may_spell(recipe, result.word)
       and @spells(recipe, result.word)
@@ -663,13 +673,13 @@ pub fn Grammar.generate(self, recipe: Recipe) -> Breakdown fails BuildError {
     if @is_first_empty(recipe, at) { fails :missing_meaning(name) and name == @slots[at].name }
   }
 
-  // This comes first, since a piece may have no form only because the slot is empty.
+  // This comes first, since a piece may have no allomorph only because the slot is empty.
   for at, slot in @slots {
     if slot.is_required and recipe[at] is none { fail :missing_meaning(slot.name) }
   }
 
   labels = @labels(recipe)
-  var forms = List<Text>()
-  for at, slot in @slots { forms.push(slot.choose_form(recipe[at], labels)) }
-  @assemble(recipe, forms)
+  var slot_sounds = List<Text>()
+  for at, slot in @slots { slot_sounds.push(slot.choose_sounds(recipe[at], labels)) }
+  @assemble(recipe, slot_sounds)
 }

@@ -14,7 +14,7 @@ test "pieces go in the order of the slots, whatever order the meanings came in" 
 test "a silent affix is still a piece" {
   built = generated("walk", "i present")
   expect built.word == "zopira"
-  expect built.pieces[2] == Piece { slot: "tense", name: "present", gloss: "now", form: "" }
+  expect built.pieces[2] == Piece { slot: "tense", name: "present", gloss: "now", sounds: "" }
 }
 
 test "meanings that make no word are refused" {
@@ -46,7 +46,7 @@ test "a word isn't guessed when none of an entry's forms suits it" {
 test "each sound change is shown on the piece that was being joined" {
   built = generated("walk", "not they past")
   expect built.word == "bapiréf"
-  expect built.pieces.map(piece => piece.form) == ["bi", "a", "pira", "ef"]
+  expect built.pieces.map(piece => piece.sounds) == ["bi", "a", "pira", "ef"]
   expect built.pieces.map(piece => piece.change) == [
     none,
     Change { rule: "a vowel drops before a vowel", left: "i", right: "", becomes: "" },

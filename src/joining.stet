@@ -45,28 +45,28 @@ fn Rule.matches(self, word: Str, right: Side) -> Bool {
   word != "" and allows(@after, sounds => head.ends_with(sounds)) and @accepts(right, tail)
 }
 
-// Joining the form to `rest` with this change gives the word.
-pub spec fn Change.makes(self, rest: Str, form: Str, word: Str) -> Bool {
+// Joining the sounds to `rest` with this change gives the word.
+pub spec fn Change.makes(self, rest: Str, sounds: Str, word: Str) -> Bool {
   rest.strip_suffix(@left) is some(head)
-    and form.strip_prefix(@right) is some(tail)
+    and sounds.strip_prefix(@right) is some(tail)
     and word == head + @becomes + tail
 }
 
-fn Change.apply(self, rest: Str, form: Str) -> Text {
-  claim @makes(rest, form, result)
+fn Change.apply(self, rest: Str, sounds: Str) -> Text {
+  claim @makes(rest, sounds, result)
 
   head = rest.strip_suffix(@left) else panic("the rule matched")
-  tail = form.strip_prefix(@right) else panic("the rule matched")
+  tail = sounds.strip_prefix(@right) else panic("the rule matched")
   head + @becomes + tail
 }
 
-// Returns what the word was, if this change could have joined the form to it.
-fn Change.undo(self, word: Str, form: Str) -> Text? {
+// Returns what the word was, if this change could have joined the sounds to it.
+fn Change.undo(self, word: Str, sounds: Str) -> Text? {
   claim every rest: Text {
-    if @makes(rest, form, word) { result == rest }
+    if @makes(rest, sounds, word) { result == rest }
   }
 
-  tail = try form.strip_prefix(@right)
+  tail = try sounds.strip_prefix(@right)
   changed = try word.strip_suffix(tail)
   head = try changed.strip_suffix(@becomes)
   head + @left
@@ -254,13 +254,13 @@ pub fn unjoin_loosely(rules: [Rule], letters: Letters, word: Clue, right: Side) 
   earlier
 }
 
-// Returns the end of a form that no rule can replace as the form is joined.
-pub fn kept_ending(rules: [Rule], form: Str) -> Text {
-  claim is_kept(rules, form, result)
+// Returns the end of a piece's sounds that no rule can replace as the piece is joined.
+pub fn kept_ending(rules: [Rule], sounds: Str) -> Text {
+  claim is_kept(rules, sounds, result)
 
-  var ending = form
+  var ending = sounds
   for rule in rules {
-    if form.strip_prefix(rule.change.right) is some(tail) and tail.size < ending.size {
+    if sounds.strip_prefix(rule.change.right) is some(tail) and tail.size < ending.size {
       ending = tail
     }
   }
@@ -268,9 +268,9 @@ pub fn kept_ending(rules: [Rule], form: Str) -> Text {
   ending
 }
 
-pub spec fn is_kept(rules: [Rule], form: Str, ending: Str) -> Bool {
-  form.ends_with(ending) and every rule in rules {
-    if form.strip_prefix(rule.change.right) is some(tail) { ending.size <= tail.size }
+pub spec fn is_kept(rules: [Rule], sounds: Str, ending: Str) -> Bool {
+  sounds.ends_with(ending) and every rule in rules {
+    if sounds.strip_prefix(rule.change.right) is some(tail) { ending.size <= tail.size }
   }
 }
 

@@ -2,13 +2,9 @@ fn change(left: Str, right: Str, becomes: Str) -> Change {
   Change { rule: "test", left, right, becomes }
 }
 
-fn joined(rules: [Rule], word: Str, form: Str) -> Text {
+fn joined(rules: [Rule], word: Str, sounds: Str) -> Text {
   labels: List<Text> = ["person", "stem"]
-  join(
-    rules,
-    Side { sounds: word, labels: labels[..1] },
-    Side { sounds: form, labels: labels[1..] },
-  ).word
+  join(rules, Side { sounds: word, labels: labels[..1] }, Side { sounds, labels: labels[1..] }).word
 }
 
 test "only the first rule that matches is applied" {
@@ -49,5 +45,5 @@ test "a rule doesn't part a letter from its accent" {
 
 test "the kept ending is what's left by the rule that replaces most" {
   rules = ["o", "omb", "om", "pira"].map(right => Rule { change: change("a", right, "") })
-  expect ["ombe", "pira", "zub"].map(form => kept_ending(rules, form)) == ["e", "", "zub"]
+  expect ["ombe", "pira", "zub"].map(sounds => kept_ending(rules, sounds)) == ["e", "", "zub"]
 }

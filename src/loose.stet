@@ -8,14 +8,14 @@ part of search
 
 import ./letters { Letters }
 
-// Each slot's forms, by the plain spelling of the ending that each is sure to leave.
+// Each slot's allomorphs, by the plain spelling of the ending that each is sure to leave.
 pub type LooseIndex { slots: List<SlotIndex> }
 
 fn SlotIndex.in_plain_spelling(self, letters: Letters) -> SlotIndex {
   claim result.respells(self, letters)
 
   var index = SlotIndex {}
-  for ending, forms in @by_ending {
+  for ending, allomorphs in @by_ending {
     invariant every done, listed in @by_ending {
       if not _rest.has(done) {
         every at in listed { index.lists_under(letters, at, done) }
@@ -23,7 +23,7 @@ fn SlotIndex.in_plain_spelling(self, letters: Letters) -> SlotIndex {
     }
 
     plain = letters.plain(ending)
-    index.by_ending.get_or_insert(plain, []).extend(forms)
+    index.by_ending.get_or_insert(plain, []).extend(allomorphs)
     index.longest_ending = max(index.longest_ending, plain.size)
   }
 
@@ -37,10 +37,10 @@ pub fn LooseIndex.new(exact: Index, letters: Letters) -> LooseIndex {
 }
 
 // A step between two clues.
-data Guess { rest: Clue, choice: Size?, form: Size, word: Clue }
+data Guess { rest: Clue, choice: Size?, allomorph_at: Size, word: Clue }
 
 fn Guess.plain_step(self) -> Step {
-  Step { rest: @rest.plain, choice: @choice, form: @form, word: @word.plain }
+  Step { rest: @rest.plain, choice: @choice, allomorph_at: @allomorph_at, word: @word.plain }
 }
 
 // Like `peel`, with clues in place of words.
@@ -58,37 +58,40 @@ fn peel_loosely(
     }
   }
 
-  forms = index.forms_at_end_of(word.plain)
+  allomorphs = index.allomorphs_at_end_of(word.plain)
   var guesses = List<Guess>()
-  for done, at in forms {
+  for done, at in allomorphs {
     invariant every turn: Turn {
       if turn.is_taken(rules, slot)
           and word.fits(letters, turn.start.word)
           and turn.choice is some(chosen)
-          and forms[..done].has(FormAt { entry: chosen, form: turn.form }) {
+          and allomorphs[..done].has(AllomorphAt {
+            entry_at: chosen,
+            allomorph_at: turn.allomorph_at,
+          }) {
         any guess in guesses { guess.word == word and guess.fits(letters, turn) }
       }
     }
 
-    entry = slot.entries[at.entry]
-    piece = Side { sounds: entry.forms[at.form], labels: entry.labels }
+    entry = slot.entries[at.entry_at]
+    piece = Side { sounds: entry.allomorphs[at.allomorph_at], labels: entry.labels }
     guesses.append(joining.unjoin_loosely(rules, letters, word, piece)
-      .map(rest => Guess { rest, choice: at.entry, form: at.form, word }))
+      .map(rest => Guess { rest, choice: at.entry_at, allomorph_at: at.allomorph_at, word }))
   }
 
-  // The index left out no form that could end the word.
+  // The index left out no allomorph that could end the word.
   prove every turn: Turn {
     if turn.is_taken(rules, slot)
         and word.fits(letters, turn.start.word)
         and turn.choice is some(chosen) {
-      forms.has(FormAt { entry: chosen, form: turn.form })
+      allomorphs.has(AllomorphAt { entry_at: chosen, allomorph_at: turn.allomorph_at })
     }
   } by {
-    form_is_listed(rules, letters, slot, index, turn)
+    allomorph_is_listed(rules, letters, slot, index, turn)
   }
 
   if not slot.is_required {
-    guesses.push(Guess { rest: word, choice: none, form: 0, word })
+    guesses.push(Guess { rest: word, choice: none, allomorph_at: 0, word })
   }
 
   guesses
@@ -152,20 +155,26 @@ fn LooseIndex.search(
   prove every word in words {
     every reading: Reading {
       every earlier: Start {
-        every form: Size {
+        every allomorph_at: Size {
           if reading.choices.size == count
               and reading.is_wanted(grammar, wanted)
               and word.fits(letters, reading.start.word)
               and grammar.begins(reading.choices[..last], reading.labels, earlier)
-              and slot.turns(grammar.rules, earlier, reading.choices[last], form, reading.start)
-              and slot.uses_form(reading.choices[last], form, reading.labels) {
+              and slot.turns(
+                grammar.rules,
+                earlier,
+                reading.choices[last],
+                allomorph_at,
+                reading.start,
+              )
+              and slot.uses_allomorph(reading.choices[last], allomorph_at, reading.labels) {
             reading.is_in(grammar, letters, layers + [steps], word.plain)
           }
         }
       }
     }
   } by {
-    turn = Turn { earlier, choice: reading.choices[last], form, start: reading.start }
+    turn = Turn { earlier, choice: reading.choices[last], allomorph_at, start: reading.start }
     shorter = Reading { choices: reading.choices[..last], labels: reading.labels, start: earlier }
     prove turn.is_taken(grammar.rules, slot) and shorter.is_wanted(grammar, wanted)
     prove any guess in guesses { guess.word == word and guess.fits(letters, turn) }
@@ -185,11 +194,11 @@ fn LooseIndex.search(
 // Joins the step's piece to the true sounds so far.
 fn extended(rules: [Rule], slot: Slot, earlier: Start, step: Step) -> Start {
   claim every start: Start {
-    if slot.turns(rules, earlier, step.choice, step.form, start) { result == start }
+    if slot.turns(rules, earlier, step.choice, step.allomorph_at, start) { result == start }
   }
 
   entry = slot.entries[step.choice else return earlier]
-  piece = Side { sounds: entry.forms[step.form], labels: entry.labels }
+  piece = Side { sounds: entry.allomorphs[step.allomorph_at], labels: entry.labels }
   Start {
     word: joining.join(rules, Side { sounds: earlier.word, labels: earlier.labels }, piece).word,
     labels: if piece.sounds == "" { earlier.labels } else { entry.labels },
@@ -236,7 +245,13 @@ fn Sounded.add_slot(edit self, rules: [Rule], letters: Letters, slot: Slot, plai
 
       next = extended(rules, slot, start, step)
       if letters.plain(next.word) != step.word { continue }
-      steps.add(Step { rest: start.word, choice: step.choice, form: step.form, word: next.word })
+      steps.add(Step {
+        rest: start.word,
+        choice: step.choice,
+        allomorph_at: step.allomorph_at,
+        word: next.word,
+      })
+
       starts.get_or_insert(step.word, Set()).add(next)
     }
   }
@@ -301,7 +316,8 @@ pub fn LooseIndex.candidates(
   var groups: List<Layers> = [@search(grammar, letters, wanted, grammar.slots.size, clues)]
   spec all = groups[0]
 
-  // The shapes are settled first, since the forms of one entry often differ only in their marks.
+  // Conditions are settled before the true sounds are joined, since the allomorphs of one entry
+  // often differ only in their marks.
   while trails.next_settled(grammar.slots, edit groups, plains) is some(layers) {
     invariant every trail: List<Step> {
       every reading: Reading {

@@ -5,25 +5,25 @@ part of search
 import ./letters { plain_keeps_ending }
 import ./trails { follows, holds, is_trail, is_waiting, leads }
 
-// The form is listed under the plain spelling of this ending.
-spec fn SlotIndex.lists_under(self, letters: Letters, at: FormAt, ending: Str) -> Bool {
-  any plain, forms in @by_ending {
-    forms.has(at) and plain.size <= @longest_ending and plain.bytes == letters.plain_of(ending)
+// The allomorph is listed under the plain spelling of this ending.
+spec fn SlotIndex.lists_under(self, letters: Letters, at: AllomorphAt, ending: Str) -> Bool {
+  any plain, allomorphs in @by_ending {
+    allomorphs.has(at) and plain.size <= @longest_ending and plain.bytes == letters.plain_of(ending)
   }
 }
 
 spec fn SlotIndex.covers_loosely(self, rules: [Rule], letters: Letters, entries: [Entry]) -> Bool {
-  every at: FormAt {
-    if at.entry < entries.size and at.form < entries[at.entry].forms.size {
+  every at: AllomorphAt {
+    if at.entry_at < entries.size and at.allomorph_at < entries[at.entry_at].allomorphs.size {
       any ending: Text {
         @lists_under(letters, at, ending)
-          and joining.is_kept(rules, entries[at.entry].forms[at.form], ending)
+          and joining.is_kept(rules, entries[at.entry_at].allomorphs[at.allomorph_at], ending)
       }
     }
   }
 }
 
-// The index lists each of the grammar's forms.
+// The index lists each of the grammar's allomorphs.
 pub spec fn LooseIndex.covers(self, grammar: Grammar, letters: Letters) -> Bool {
   @slots.size == grammar.slots.size and every at, slot in grammar.slots {
     @slots[at].covers_loosely(grammar.rules, letters, slot.entries)
@@ -31,8 +31,8 @@ pub spec fn LooseIndex.covers(self, grammar: Grammar, letters: Letters) -> Bool 
 }
 
 spec fn SlotIndex.respells(self, exact: SlotIndex, letters: Letters) -> Bool {
-  every ending, forms in exact.by_ending {
-    every at in forms { @lists_under(letters, at, ending) }
+  every ending, allomorphs in exact.by_ending {
+    every at in allomorphs { @lists_under(letters, at, ending) }
   }
 }
 
@@ -42,36 +42,44 @@ pub spec fn LooseIndex.respells(self, exact: Index, letters: Letters) -> Bool {
 }
 
 // A step in true sounds.
-data Turn { earlier: Start, choice: Size?, form: Size, start: Start }
+data Turn { earlier: Start, choice: Size?, allomorph_at: Size, start: Start }
 
 spec fn Turn.is_taken(self, rules: [Rule], slot: Slot) -> Bool {
-  slot.turns(rules, @earlier, @choice, @form, @start)
+  slot.turns(rules, @earlier, @choice, @allomorph_at, @start)
 }
 
 spec fn Guess.fits(self, letters: Letters, turn: Turn) -> Bool {
-  @choice == turn.choice and @form == turn.form and @rest.fits(letters, turn.earlier.word)
+  @choice == turn.choice
+    and @allomorph_at == turn.allomorph_at
+    and @rest.fits(letters, turn.earlier.word)
 }
 
-// The last piece's form is listed under an ending of the word's plain spelling.
-proof fn form_is_listed(rules: [Rule], letters: Letters, slot: Slot, index: SlotIndex, turn: Turn) {
+// The last piece's allomorph is listed under an ending of the word's plain spelling.
+proof fn allomorph_is_listed(
+  rules: [Rule],
+  letters: Letters,
+  slot: Slot,
+  index: SlotIndex,
+  turn: Turn,
+) {
   require index.covers_loosely(rules, letters, slot.entries), turn.is_taken(rules, slot)
   claim if turn.choice is some(chosen) {
-    any plain, forms in index.by_ending {
-      forms.has(FormAt { entry: chosen, form: turn.form })
+    any plain, allomorphs in index.by_ending {
+      allomorphs.has(AllomorphAt { entry_at: chosen, allomorph_at: turn.allomorph_at })
         and plain.size <= index.longest_ending
         and letters.plain_of(turn.start.word).ends_with(plain)
     }
   }
 
   if turn.choice is some(chosen) {
-    form = slot.entries[chosen].forms[turn.form]
+    at = AllomorphAt { entry_at: chosen, allomorph_at: turn.allomorph_at }
+    sounds = slot.entries[chosen].allomorphs[turn.allomorph_at]
     prove any ending: Text {
-      index.lists_under(letters, FormAt { entry: chosen, form: turn.form }, ending)
-        and joining.is_kept(rules, form, ending)
+      index.lists_under(letters, at, ending) and joining.is_kept(rules, sounds, ending)
     }
 
     prove every ending: Text {
-      if joining.is_kept(rules, form, ending) {
+      if joining.is_kept(rules, sounds, ending) {
         letters.plain_of(turn.start.word).ends_with(letters.plain_of(ending))
       }
     } by {
@@ -88,7 +96,7 @@ spec fn sounds_out(grammar: Grammar, letters: Letters, trail: [Step], start: Sta
     and step.word.bytes == letters.plain_of(start.word)
     and any earlier: Start {
       sounds_out(grammar, letters, trail[..last], earlier)
-        and grammar.slots[last].turns(grammar.rules, earlier, step.choice, step.form, start)
+        and grammar.slots[last].turns(grammar.rules, earlier, step.choice, step.allomorph_at, start)
     }
 }
 
@@ -138,9 +146,9 @@ proof fn reading_goes_further(
   require layers.size < grammar.slots.size, earlier.is_in(grammar, letters, layers, step.rest)
   require reading.choices == earlier.choices + [step.choice], reading.labels == earlier.labels
   require steps.has(step), step.word.bytes == letters.plain_of(reading.start.word)
-  require grammar.slots[layers.size].uses_form(step.choice, step.form, reading.labels)
+  require grammar.slots[layers.size].uses_allomorph(step.choice, step.allomorph_at, reading.labels)
   require grammar.slots[layers.size].turns(
-    grammar.rules, earlier.start, step.choice, step.form, reading.start,
+    grammar.rules, earlier.start, step.choice, step.allomorph_at, reading.start,
   )
   claim reading.is_in(grammar, letters, layers + [steps], step.word)
 
@@ -159,12 +167,12 @@ spec fn is_reached(starts: Map<Text, Set<Start>>, plain: Str, start: Start) -> B
 spec fn Turn.is_along(self, rules: [Rule], letters: Letters, slot: Slot, plain_step: Step) -> Bool {
   @is_taken(rules, slot)
     and @choice == plain_step.choice
-    and @form == plain_step.form
+    and @allomorph_at == plain_step.allomorph_at
     and plain_step.word.bytes == letters.plain_of(@start.word)
 }
 
 spec fn Turn.step(self) -> Step {
-  Step { rest: @earlier.word, choice: @choice, form: @form, word: @start.word }
+  Step { rest: @earlier.word, choice: @choice, allomorph_at: @allomorph_at, word: @start.word }
 }
 
 // Each turn along a plain step was taken, from each start that had been reached.
@@ -228,7 +236,7 @@ proof fn sounding_goes_further(
                 grammar.rules,
                 earlier,
                 trail[at].choice,
-                trail[at].form,
+                trail[at].allomorph_at,
                 reading.start,
               ) {
             is_reached(after.starts, plain, reading.start)
@@ -241,7 +249,13 @@ proof fn sounding_goes_further(
     }
   } by {
     step = trail[at]
-    turn = Turn { earlier, choice: step.choice, form: step.form, start: reading.start }
+    turn = Turn {
+      earlier,
+      choice: step.choice,
+      allomorph_at: step.allomorph_at,
+      start: reading.start,
+    }
+
     shorter = Reading { choices: reading.choices[..at], labels: reading.labels, start: earlier }
     prove shorter.is_in(grammar, letters, plain_layers[..at], step.rest)
     trails.leads_further(

@@ -39,7 +39,7 @@ const letter_tables: List<List<(Text, Text)>> = [
 // The model works on whole letters, so it can't part one from its accent.
 type Letters = List<Text>
 
-data ModelShape { slot: Text, name: Text, form: Letters, when: List<Text> }
+data ModelUsage { slot: Text, name: Text, sounds: Letters, when: List<Text> }
 
 // A list with no choices is a blank cell.
 data ModelRule {
@@ -59,7 +59,7 @@ data Given { word: Text, written: Text, names: List<Text>, speaker: Text, split:
 data Language {
   alphabet: Letters,
   required: List<Text>,
-  shapes: List<ModelShape> = [],
+  usages: List<ModelUsage> = [],
   rules: List<ModelRule> = [],
   given: List<Given> = [],
   letter_rows: List<(Text, Text)> = [],
@@ -140,8 +140,8 @@ fn random_language(seed: u64) -> Language {
     if rng.below(3) == 0 { language.required.push(slot) }
     for name in ["{slot}0", "{slot}1"] {
       for when in random_whens(edit rng) {
-        form = language.sounds(edit rng, if slot == "stem" { 1 } else { 0 }, 3)
-        language.shapes.push(ModelShape { slot, name, form, when })
+        sounds = language.sounds(edit rng, if slot == "stem" { 1 } else { 0 }, 3)
+        language.usages.push(ModelUsage { slot, name, sounds, when })
       }
     }
   }
@@ -193,12 +193,12 @@ fn Language.tables(self) -> Tables {
     tables.slots += "{slot},{if @required.has(slot) { "yes" } else { "no" }},{default}\n"
   }
 
-  for shape in @shapes {
-    cells = "{shape.name},{shape.form.join("")},{shape.when.join(" ")},gloss of {shape.name}"
-    match shape.name {
+  for usage in @usages {
+    cells = "{usage.name},{usage.sounds.join("")},{usage.when.join(" ")},gloss of {usage.name}"
+    match usage.name {
       "stem0" => tables.stems += "{cells},rare odd\n"
       "stem1" => tables.stems += "{cells}\n"
-      else => tables.affixes += "{shape.slot},{cells}\n"
+      else => tables.affixes += "{usage.slot},{cells}\n"
     }
   }
 
@@ -238,50 +238,51 @@ fn or_blank(choices: [Letters]) -> List<Letters> {
   if choices.is_empty() { [[]] } else { choices }
 }
 
-// Returns the first choices for `left` and `right` that the word and the form have where they meet.
-fn ModelRule.sides(self, word: Letters, form: Letters) -> (Letters, Letters)? {
+// Returns the first choices for `left` and `right` that the word and the piece have where they
+// meet.
+fn ModelRule.sides(self, word: Letters, sounds: Letters) -> (Letters, Letters)? {
   left = try or_blank(@left).first_where(left => {
     or_blank(@after).any(after => word.last_items(after.size + left.size) == after + left)
   })
 
   right = try or_blank(@right).first_where(right => {
-    or_blank(@before).any(before => form.first_items(right.size + before.size) == right + before)
+    or_blank(@before).any(before => sounds.first_items(right.size + before.size) == right + before)
   })
 
   (copy left, copy right)
 }
 
-fn piece(name: Str, form: Text?, change: Change? = none) -> Piece {
-  Piece { slot: name[..name.size - 1], name, gloss: "gloss of {name}", form, change }
+fn piece(name: Str, sounds: Text?, change: Change? = none) -> Piece {
+  Piece { slot: name[..name.size - 1], name, gloss: "gloss of {name}", sounds, change }
 }
 
-fn Language.join(self, names: [Text], forms: [Letters]) -> Breakdown {
+fn Language.join(self, names: [Text], parts: [Letters]) -> Breakdown {
   var word: Letters = [], previous = "", pieces = List<Piece>()
   for at, name in names {
-    form = forms[at]
+    sounds = parts[at]
     matching = @rules.find_where(rule => {
       not word.is_empty()
-        and not form.is_empty()
-        and rule.sides(word, form) is not none
+        and not sounds.is_empty()
+        and rule.sides(word, sounds) is not none
         and passes(rule.left_piece, previous)
         and passes(rule.right_piece, name)
     })
 
-    if matching is some(number) and @rules[number].sides(word, form) is some((left, right)) {
+    if matching is some(number) and @rules[number].sides(word, sounds) is some((left, right)) {
       becomes = @rules[number].becomes
-      word = word[..word.size - left.size] + becomes + form[right.size..]
-      pieces.push(piece(name, form.join(""), Change {
+      word = word[..word.size - left.size] + becomes + sounds[right.size..]
+      pieces.push(piece(name, sounds.join(""), Change {
         rule: "{number}",
         left: left.join(""),
         right: right.join(""),
         becomes: becomes.join(""),
       }))
     } else {
-      word += form
-      pieces.push(piece(name, form.join("")))
+      word += sounds
+      pieces.push(piece(name, sounds.join("")))
     }
 
-    if not form.is_empty() { previous = name }
+    if not sounds.is_empty() { previous = name }
   }
 
   Breakdown { word: word.join(""), pieces }
@@ -289,16 +290,16 @@ fn Language.join(self, names: [Text], forms: [Letters]) -> Breakdown {
 
 fn Language.generate(self, names: [Text]) -> Breakdown? {
   if not @required.all(slot => holds(slot, names)) { return none }
-  var forms = List<Letters>()
+  var parts = List<Letters>()
   for name in names {
-    shape = try @shapes.first_where(shape => {
-      shape.name == name and shape.when.all(condition => holds(condition, names))
+    usage = try @usages.first_where(usage => {
+      usage.name == name and usage.when.all(condition => holds(condition, names))
     })
 
-    forms.push(shape.form)
+    parts.push(usage.sounds)
   }
 
-  @join(names, forms)
+  @join(names, parts)
 }
 
 fn Language.pieces_of(self, given: Given) -> List<Piece> {
@@ -353,7 +354,7 @@ fn Language.refusal(self, names: [Text]) -> (ErrorCode, Text) {
   empty = slot_names.first_where(slot => @required.has(slot) and not holds(slot, names))
   if empty is some(slot) { return (:missing_meaning, slot) }
   formless = names.filter(name => {
-    not @shapes.any(shape => shape.name == name and shape.when.all(each => holds(each, names)))
+    not @usages.any(usage => usage.name == name and usage.when.all(each => holds(each, names)))
   })
 
   (:no_form, formless[0])

@@ -1,7 +1,7 @@
 import sim
 import ./device { ask, build, error_of, outcome, page_of }
 import ./example { alike_slots, costly_word, example, lexicon_of, with_defaults }
-import ./grammar { Entry, Grammar, Shape, Slot }
+import ./grammar { Entry, Grammar, Slot, Usage }
 import ./reply { Page, Refusal }
 import ./sheet { Mistake }
 import ./tables { Tables }
@@ -127,7 +127,7 @@ test "a form with no tense is built and analyzed without one, and requests don't
   [given] = page_of(tables, `{"build":"eat","meanings":["i"]}`).results else panic("there's one")
   expect given.word == "zufo" and given.speaker == "Speaker A"
   expect given.pieces_source is some(:speaker)
-  expect given.pieces.map(piece => piece.form) == ["zu", "fo"]
+  expect given.pieces.map(piece => piece.sounds) == ["zu", "fo"]
   expect page_of(tables, `{"analyze":"zufo"}`).results == [given]
 
   regular = page_of(tables, `{"build":"eat","meanings":["i","present"]}`).results
@@ -224,11 +224,11 @@ fn spelled(text: AwkwardText) -> Text { text.map(each => copy each.sounds).join(
 
 test "awkward names and sounds are refused in the tables, or else survive both round trips" (
   name: AwkwardText,
-  form: AwkwardText,
+  sounds: AwkwardText,
   becomes: AwkwardText,
 ) {
   var tables = example()
-  tables.stems += "x{spelled(name)},{spelled(form)}b,fly\n"
+  tables.stems += "x{spelled(name)},{spelled(sounds)}b,fly\n"
   tables.rules += "odd,o,,{spelled(becomes)}\n"
   lexicon = lexicon_of(tables) catch mistake {
     expect mistake.problem.ends_with("an accent that has no letter")
@@ -246,9 +246,9 @@ test "awkward names and sounds are refused in the tables, or else survive both r
 
 test "a word that couldn't be sent back is reported as a bug, and never sent" {
   sim.allow_panics(1)
-  forms: List<Text> = ["Pira"]  // No table could give this capital.
-  shapes: List<Shape> = [Shape { form: 0, conditions: [] }]
-  entries = [Entry { name: "walk", gloss: "walk", labels: [], forms, shapes }]
+  allomorphs: List<Text> = ["Pira"]  // No table could give this capital.
+  usages: List<Usage> = [Usage { allomorph_at: 0, conditions: [] }]
+  entries = [Entry { name: "walk", gloss: "walk", labels: [], allomorphs, usages }]
   lexicon = Lexicon(Grammar([Slot { name: "stem", is_required: true, entries }], []), [])
   expect answer(lexicon, `{"id":7,"build":"walk"}`)
     == `{"id":7,"error":"internal_error","message":"the server has a bug"}`

@@ -1,5 +1,5 @@
 // Finds the recipes that might have made a word, by taking pieces off its end and undoing their
-// sound changes. Listing every form ahead of time wouldn't do, since one stem can have millions.
+// sound changes. Listing every word ahead of time wouldn't do, since one stem can have millions.
 //
 // The search must never miss a recipe, but it may find too many, as it ignores a rule's left
 // labels. Its caller settles each recipe by generating it.
@@ -9,36 +9,37 @@ import ./grammar { Entry, Grammar, Narrowing, Recipe, Slot, Start, are_labels_of
 import ./joining { Clue, Rule, Side }
 import ./trails { Layers, Step }
 
-data FormAt { entry: Size, form: Size }
+// Where one of a slot's allomorphs is.
+data AllomorphAt { entry_at: Size, allomorph_at: Size }
 
-// A slot's forms, by the ending that each is sure to leave on a word when it's joined.
-data SlotIndex { by_ending: Map<Text, List<FormAt>> = Map(), longest_ending: Size = 0 }
+// A slot's allomorphs, by the ending that each is sure to leave on a word when it's joined.
+data SlotIndex { by_ending: Map<Text, List<AllomorphAt>> = Map(), longest_ending: Size = 0 }
 
 pub type Index { slots: List<SlotIndex> }
 
-spec fn SlotIndex.lists(self, rules: [Rule], at: FormAt, form: Str) -> Bool {
-  any ending, forms in @by_ending {
-    forms.has(at) and ending.size <= @longest_ending and joining.is_kept(rules, form, ending)
+spec fn SlotIndex.lists(self, rules: [Rule], at: AllomorphAt, sounds: Str) -> Bool {
+  any ending, allomorphs in @by_ending {
+    allomorphs.has(at) and ending.size <= @longest_ending and joining.is_kept(rules, sounds, ending)
   }
 }
 
 spec fn SlotIndex.covers(self, rules: [Rule], entries: [Entry]) -> Bool {
-  every at: FormAt {
-    if at.entry < entries.size and at.form < entries[at.entry].forms.size {
-      @lists(rules, at, entries[at.entry].forms[at.form])
+  every at: AllomorphAt {
+    if at.entry_at < entries.size and at.allomorph_at < entries[at.entry_at].allomorphs.size {
+      @lists(rules, at, entries[at.entry_at].allomorphs[at.allomorph_at])
     }
   }
 }
 
 spec fn SlotIndex.lists_only(self, entries: [Entry]) -> Bool {
-  every _, forms in @by_ending {
-    every at in forms {
-      at.entry < entries.size and at.form < entries[at.entry].forms.size
+  every _, allomorphs in @by_ending {
+    every at in allomorphs {
+      at.entry_at < entries.size and at.allomorph_at < entries[at.entry_at].allomorphs.size
     }
   }
 }
 
-// The index lists each of the grammar's forms, and nothing else.
+// The index lists each of the grammar's allomorphs, and nothing else.
 pub spec fn Index.covers(self, grammar: Grammar) -> Bool {
   @slots.size == grammar.slots.size and every at, slot in grammar.slots {
     @slots[at].covers(grammar.rules, slot.entries) and @slots[at].lists_only(slot.entries)
@@ -52,16 +53,16 @@ fn SlotIndex.new(rules: [Rule], slot: Slot) -> SlotIndex {
   for entry_at, entry in slot.entries {
     invariant index.covers(rules, slot.entries[..entry_at])
 
-    for form_at, form in entry.forms {
+    for allomorph_at, sounds in entry.allomorphs {
       invariant index.covers(rules, slot.entries[..entry_at])
-      invariant every at: FormAt {
-        if at.entry == entry_at and at.form < form_at {
-          index.lists(rules, at, entry.forms[at.form])
+      invariant every at: AllomorphAt {
+        if at.entry_at == entry_at and at.allomorph_at < allomorph_at {
+          index.lists(rules, at, entry.allomorphs[at.allomorph_at])
         }
       }
 
-      ending = joining.kept_ending(rules, form)
-      index.by_ending.get_or_insert(ending, []).push(FormAt { entry: entry_at, form: form_at })
+      ending = joining.kept_ending(rules, sounds)
+      index.by_ending.get_or_insert(ending, []).push(AllomorphAt { entry_at, allomorph_at })
       index.longest_ending = max(index.longest_ending, ending.size)
     }
   }
@@ -75,31 +76,31 @@ pub fn Index.new(grammar: Grammar) -> Index {
   Index { slots: grammar.slots.map(slot => SlotIndex(grammar.rules, slot)) }
 }
 
-fn SlotIndex.forms_at_end_of(self, word: Str) -> List<FormAt> {
+fn SlotIndex.allomorphs_at_end_of(self, word: Str) -> List<AllomorphAt> {
   claim every ending, listed in @by_ending {
     if word.ends_with(ending) and ending.size <= @longest_ending {
       every at in listed { result.has(at) }
     }
   }
 
-  var forms = List<FormAt>()
+  var allomorphs = List<AllomorphAt>()
   for start in max(word.size - @longest_ending, 0)..word.size + 1 {
     invariant every ending, listed in @by_ending {
       if word.ends_with(ending) and word.size - start < ending.size <= @longest_ending {
-        every at in listed { forms.has(at) }
+        every at in listed { allomorphs.has(at) }
       }
     }
 
     if word.is_boundary(start) and @by_ending.get(word[start..]) is some(more) {
-      forms.extend(more)
+      allomorphs.extend(more)
     }
   }
 
-  forms
+  allomorphs
 }
 
 spec fn is_step(rules: [Rule], slot: Slot, step: Step) -> Bool {
-  slot.extends(rules, step.rest, step.choice, step.form, step.word)
+  slot.extends(rules, step.rest, step.choice, step.allomorph_at, step.word)
 }
 
 fn peel(rules: [Rule], slot: Slot, index: SlotIndex, word: Str) -> List<Step> {
@@ -108,36 +109,43 @@ fn peel(rules: [Rule], slot: Slot, index: SlotIndex, word: Str) -> List<Step> {
     if step.word == word and is_step(rules, slot, step) { result.has(step) }
   }
 
-  forms = index.forms_at_end_of(word)
+  allomorphs = index.allomorphs_at_end_of(word)
   var steps = List<Step>()
-  for done, at in forms {
-    invariant every earlier in forms[..done] {
+  for done, at in allomorphs {
+    invariant every earlier in allomorphs[..done] {
       every rest: Text {
-        if slot.extends(rules, rest, earlier.entry, earlier.form, word) {
-          steps.has(Step { rest, choice: earlier.entry, form: earlier.form, word })
+        if slot.extends(rules, rest, earlier.entry_at, earlier.allomorph_at, word) {
+          steps.has(Step {
+            rest,
+            choice: earlier.entry_at,
+            allomorph_at: earlier.allomorph_at,
+            word,
+          })
         }
       }
     }
 
-    entry = slot.entries[at.entry]
-    piece = Side { sounds: entry.forms[at.form], labels: entry.labels }
+    entry = slot.entries[at.entry_at]
+    piece = Side { sounds: entry.allomorphs[at.allomorph_at], labels: entry.labels }
     steps.append(joining.unjoin(rules, word, piece)
-      .map(rest => Step { rest, choice: at.entry, form: at.form, word }))
+      .map(rest => Step { rest, choice: at.entry_at, allomorph_at: at.allomorph_at, word }))
   }
 
-  // The index left out no form that could end the word.
+  // The index left out no allomorph that could end the word.
   prove every entry_at, entry in slot.entries {
-    every form_at, form in entry.forms {
+    every allomorph_at, sounds in entry.allomorphs {
       every rest: Text {
-        if joining.joins(rules, rest, Side { sounds: form, labels: entry.labels }, word) {
-          slot.extends(rules, rest, entry_at, form_at, word)
-            and forms.has(FormAt { entry: entry_at, form: form_at })
+        if joining.joins(rules, rest, Side { sounds, labels: entry.labels }, word) {
+          slot.extends(rules, rest, entry_at, allomorph_at, word)
+            and allomorphs.has(AllomorphAt { entry_at, allomorph_at })
         }
       }
     }
   }
 
-  if not slot.is_required { steps.push(Step { rest: word, choice: none, form: 0, word }) }
+  if not slot.is_required {
+    steps.push(Step { rest: word, choice: none, allomorph_at: 0, word })
+  }
 
   steps
 }
@@ -190,7 +198,7 @@ fn Index.search(self, grammar: Grammar, count: Size, words: Set<Text>) -> Layers
       every step in steps {
         if choices.size == count
             and step.choice == choices[last]
-            and slot.uses_form(step.choice, step.form, labels)
+            and slot.uses_allomorph(step.choice, step.allomorph_at, labels)
             and trails.leads(grammar.slots, layers, choices[..last], labels, step.rest) {
           trails.leads(grammar.slots, layers + [steps], choices, labels, step.word)
         }

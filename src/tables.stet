@@ -1,7 +1,7 @@
 // Reads the tables that a language program keeps as CSV files, and refuses any with a mistake.
 import io
 import ./approved
-import ./grammar { Condition, Entry, Grammar, Shape, Slot, stem_slot }
+import ./grammar { Condition, Entry, Grammar, Usage, Slot, stem_slot }
 import ./joining { Change, Rule }
 import ./letters { Letters }
 import ./lexicon { Lexicon }
@@ -151,7 +151,7 @@ fn parse_conditions(row: Row, known_labels: Set<Text>) -> List<Condition> {
   })
 }
 
-// An entry's later rows only add shapes. They may repeat its gloss and classes, or leave them
+// An entry's later rows only add usages. They may repeat its gloss and classes, or leave them
 // blank.
 fn EntryRow.check_continues(self, first: EntryRow) {
   if @slot != first.slot {
@@ -170,21 +170,21 @@ fn EntryRow.check_continues(self, first: EntryRow) {
 
 fn parse_entry(rows: [EntryRow], known_labels: Set<Text>) -> Entry {
   first = rows[0]
-  var positions = Map<Text, Size>(), shapes = List<Shape>()
+  var positions = Map<Text, Size>(), usages = List<Usage>()
   for entry_row in rows {
     entry_row.check_continues(first)
     conditions = parse_conditions(entry_row.row, known_labels)
-    form = entry_row.row.sounds("form")
-    shape = Shape { form: positions.get_or_insert(form, positions.size), conditions }
-    if shapes.any(earlier => earlier.conditions.all(each => shape.conditions.has(each))) {
+    sounds = entry_row.row.sounds("form")
+    usage = Usage { allomorph_at: positions.get_or_insert(sounds, positions.size), conditions }
+    if usages.any(earlier => earlier.conditions.all(each => usage.conditions.has(each))) {
       fail entry_row.row.mistake("an earlier row of \"{first.name}\" is always used instead")
     }
 
-    shapes.push(shape)
+    usages.push(usage)
   }
 
   gloss = first.row.required_text("gloss")
-  Entry { name: first.name, gloss, labels: first.labels(), forms: positions.keys(), shapes }
+  Entry { name: first.name, gloss, labels: first.labels(), allomorphs: positions.keys(), usages }
 }
 
 // Returns the entries by their slot's name.
@@ -258,8 +258,8 @@ fn named_labels(grammar: Grammar) -> Set<Text> {
   var labels = Set.of(grammar.rules.flat_map(rule => rule.left_labels + rule.right_labels))
   for slot in grammar.slots {
     for entry in slot.entries {
-      for shape in entry.shapes {
-        for condition in shape.conditions { labels.add(condition.label) }
+      for usage in entry.usages {
+        for condition in usage.conditions { labels.add(condition.label) }
       }
     }
   }

@@ -1,14 +1,15 @@
 // The search finds the steps that each slot may have taken. A trail is one step for each slot, from
-// nothing to the whole word. This lists the recipes of the trails whose forms suit their labels.
+// nothing to the whole word. This lists the recipes of the trails whose allomorphs suit their
+// labels.
 //
 // Most trails don't, and there can be billions, so they're ruled out in groups. A step is dropped
 // once no trail through it can meet its conditions. While a condition depends on the trail, the
 // trails are split into two groups by its label.
-import ./grammar { Recipe, Shape, Slot, are_labels_of }
+import ./grammar { Recipe, Usage, Slot, are_labels_of }
 
-// One way that a slot may have been filled, to turn `rest` into `word`. `form` is a position among
-// the chosen entry's forms, and is 0 if the slot is left empty.
-pub data Step { rest: Text, choice: Size?, form: Size, word: Text }
+// One way that a slot may have been filled, to turn `rest` into `word`. `allomorph_at` is a
+// position among the chosen entry's allomorphs, and is 0 if the slot is left empty.
+pub data Step { rest: Text, choice: Size?, allomorph_at: Size, word: Text }
 
 // The steps for each slot, which stand for all the trails that can be made of them.
 pub type Layers = List<List<Step>>
@@ -30,10 +31,10 @@ pub spec fn holds(layers: [List<Step>], trail: [Step]) -> Bool {
   layers.size == trail.size and every at, step in trail { layers[at].has(step) }
 }
 
-// The trail makes these choices, each in the form that these labels call for.
+// The trail makes these choices, each in the allomorph that these labels call for.
 pub spec fn follows(slots: [Slot], trail: [Step], choices: [Size?], labels: [Text]) -> Bool {
   trail.size == choices.size and trail.size <= slots.size and every at, step in trail {
-    step.choice == choices[at] and slots[at].uses_form(step.choice, step.form, labels)
+    step.choice == choices[at] and slots[at].uses_allomorph(step.choice, step.allomorph_at, labels)
   }
 }
 
@@ -75,7 +76,7 @@ pub proof fn leads_further(
   require choices.size == layers.size + 1, layers.size < slots.size
   require leads(slots, layers, choices[..layers.size], labels, step.rest)
   require steps.has(step), step.choice == choices[layers.size]
-  require slots[layers.size].uses_form(step.choice, step.form, labels)
+  require slots[layers.size].uses_allomorph(step.choice, step.allomorph_at, labels)
   claim leads(slots, layers + [steps], choices, labels, step.word)
 
   prove every trail: List<Step> {
@@ -158,34 +159,35 @@ fn Labels.new(slots: [Slot], layers: Layers) -> Labels {
   Labels { certain, possible }
 }
 
-fn Labels.may_suit(self, shape: Shape) -> Bool {
-  shape.conditions.all(each => {
+fn Labels.may_suit(self, usage: Usage) -> Bool {
+  usage.conditions.all(each => {
     if each.is_present { @possible.has(each.label) } else { not @certain.has(each.label) }
   })
 }
 
-fn Labels.must_suit(self, shape: Shape) -> Bool {
-  shape.conditions.all(each => {
+fn Labels.must_suit(self, usage: Usage) -> Bool {
+  usage.conditions.all(each => {
     if each.is_present { @certain.has(each.label) } else { not @possible.has(each.label) }
   })
 }
 
 fn Labels.allow(self, slot: Slot, step: Step) -> Bool {
   claim every labels: List<Text> {
-    if @bound(labels) and slot.uses_form(step.choice, step.form, labels) { result }
+    if @bound(labels) and slot.uses_allomorph(step.choice, step.allomorph_at, labels) { result }
   }
 
-  shapes = slot.entries[step.choice else return true].shapes
-  at = shapes.find_where(shape => shape.form == step.form and @may_suit(shape)) else return false
-  not shapes[..at].any(earlier => @must_suit(earlier))
+  usages = slot.entries[step.choice else return true].usages
+  at = usages.find_where(usage => usage.allomorph_at == step.allomorph_at and @may_suit(usage))
+    else return false
+  not usages[..at].any(earlier => @must_suit(earlier))
 }
 
-// Returns a label that some step's form depends on, and that only some trails have.
+// Returns a label that some step's allomorph depends on, and that only some trails have.
 fn Labels.undecided(self, slots: [Slot], layers: Layers) -> Text? {
   for at, steps in layers {
     for step in steps {
-      shapes = slots[at].entries[step.choice else continue].shapes
-      first = shapes.first_where(shape => @may_suit(shape)) else continue
+      usages = slots[at].entries[step.choice else continue].usages
+      first = usages.first_where(usage => @may_suit(usage)) else continue
       for each in first.conditions {
         if @possible.has(each.label) and not @certain.has(each.label) { return each.label }
       }
@@ -289,14 +291,14 @@ fn add_found(edit recipes: Set<Recipe>, found: Found) {
   for _, more in found { recipes.add_all(more) }
 }
 
-// The trail makes one of the words from the recipe, in the forms that its labels call for.
+// The trail makes one of the words from the recipe, in the allomorphs that its labels call for.
 pub spec fn is_true_trail(slots: [Slot], trail: [Step], recipe: [Size?], words: Set<Text>) -> Bool {
   makes_one_of(trail, words) and any labels: List<Text> {
     are_labels_of(slots, recipe, labels) and follows(slots, trail, recipe, labels)
   }
 }
 
-// Drops the steps whose forms no trail can use.
+// Drops the steps whose allomorphs no trail can use.
 fn Labels.narrow(self, slots: [Slot], layers: Layers) -> Layers {
   claim every trail: List<Step> {
     every recipe: Recipe {
@@ -313,7 +315,8 @@ fn Labels.narrow(self, slots: [Slot], layers: Layers) -> Layers {
   allowed
 }
 
-// Returns smaller groups that have all the true trails, or none if every trail's forms suit it.
+// Returns smaller groups that have all the true trails, or none if every trail's allomorphs suit
+// it.
 fn refine(slots: [Slot], layers: Layers) -> List<Layers>? {
   claim if result is some(groups) {
     every trail: List<Step> {
@@ -351,7 +354,7 @@ pub spec fn is_waiting(groups: [Layers], trail: [Step]) -> Bool {
   any group in groups { holds(group, trail) }
 }
 
-// Takes out a group in which every trail's forms suit it. Returns none once there are no more.
+// Takes out a group in which every trail's allomorphs suit it. Returns none once there are no more.
 pub fn next_settled(slots: [Slot], edit groups: List<Layers>, words: Set<Text>) -> Layers? {
   claim every trail: List<Step> {
     every recipe: Recipe {
