@@ -528,7 +528,7 @@ pub fn Grammar.line_up(self, recipe: Recipe, slot_sounds: [Text]) -> Breakdown {
 
 // Filling this slot with the choice, as the allomorph at this position, may turn `rest` into the
 // word.
-pub spec fn Slot.extends(
+pub spec fn Slot.steps_roughly(
   self,
   rules: [Rule],
   rest: Str,
@@ -539,16 +539,16 @@ pub spec fn Slot.extends(
   chosen = choice else return not @is_required and allomorph_at == 0 and rest == word
   @entries.get(chosen) is some(entry)
     and entry.allomorphs.get(allomorph_at) is some(sounds)
-    and joining.joins(rules, rest, Side { sounds, labels: entry.labels }, word)
+    and joining.joins_roughly(rules, rest, Side { sounds, labels: entry.labels }, word)
 }
 
 // These choices for the first slots may make the word, where all the pieces have these labels.
-pub spec fn Grammar.may_begin(self, choices: [Size?], labels: [Text], word: Str) -> Bool {
+pub spec fn Grammar.begins_roughly(self, choices: [Size?], labels: [Text], word: Str) -> Bool {
   if choices.size == 0 { return word == "" }
   last = choices.size - 1
   last < @slots.size and any rest: Text {
-    @may_begin(choices[..last], labels, rest) and any allomorph_at: Size {
-      @slots[last].extends(@rules, rest, choices[last], allomorph_at, word)
+    @begins_roughly(choices[..last], labels, rest) and any allomorph_at: Size {
+      @slots[last].steps_roughly(@rules, rest, choices[last], allomorph_at, word)
         and @slots[last].uses_allomorph(choices[last], allomorph_at, labels)
     }
   }
@@ -556,17 +556,17 @@ pub spec fn Grammar.may_begin(self, choices: [Size?], labels: [Text], word: Str)
 
 // This is true of whatever is generated, and the search finds all that it's true of, which is why a
 // generated word can always be analyzed.
-pub spec fn Grammar.may_spell(self, recipe: [Size?], word: Str) -> Bool {
+pub spec fn Grammar.spells_roughly(self, recipe: [Size?], word: Str) -> Bool {
   any labels: List<Text> {
-    are_labels_of(@slots, recipe, labels) and @may_begin(recipe, labels, word)
+    are_labels_of(@slots, recipe, labels) and @begins_roughly(recipe, labels, word)
   }
 }
 
 // A word so far, with the labels of its last piece that wasn't silent.
 pub data Start { word: Text, labels: List<Text> }
 
-// Like `extends`, but exact, since it knows which piece is on the left.
-pub spec fn Slot.turns(
+// The same step as in `steps_roughly`, where the piece on the left is known.
+pub spec fn Slot.steps_exactly(
   self,
   rules: [Rule],
   earlier: Start,
@@ -586,23 +586,24 @@ pub spec fn Slot.turns(
     and if sounds == "" { start.labels == earlier.labels } else { start.labels == entry.labels }
 }
 
-// Like `may_begin`, but exact.
-pub spec fn Grammar.begins(self, choices: [Size?], labels: [Text], start: Start) -> Bool {
+// Like `begins_roughly`, with exact steps.
+pub spec fn Grammar.begins_exactly(self, choices: [Size?], labels: [Text], start: Start) -> Bool {
   if choices.size == 0 { return start.word == "" and start.labels.size == 0 }
   last = choices.size - 1
   last < @slots.size and any earlier: Start {
-    @begins(choices[..last], labels, earlier) and any allomorph_at: Size {
-      @slots[last].turns(@rules, earlier, choices[last], allomorph_at, start)
+    @begins_exactly(choices[..last], labels, earlier) and any allomorph_at: Size {
+      @slots[last].steps_exactly(@rules, earlier, choices[last], allomorph_at, start)
         and @slots[last].uses_allomorph(choices[last], allomorph_at, labels)
     }
   }
 }
 
-// Like `may_spell`, but exact. The loose search finds all that this is true of.
-pub spec fn Grammar.spells(self, recipe: [Size?], word: Str) -> Bool {
+// Like `spells_roughly`, with exact steps. The loose search finds all that this is true of.
+pub spec fn Grammar.spells_exactly(self, recipe: [Size?], word: Str) -> Bool {
   any labels: List<Text> {
-    are_labels_of(@slots, recipe, labels)
-      and any start: Start { start.word == word and @begins(recipe, labels, start) }
+    are_labels_of(@slots, recipe, labels) and any start: Start {
+      start.word == word and @begins_exactly(recipe, labels, start)
+    }
   }
 }
 
@@ -619,8 +620,9 @@ pub fn Grammar.assemble(self, recipe: Recipe, slot_sounds: [Text]) -> Breakdown 
     if recipe.size == @slots.size
         and slot_sounds.size == @slots.size
         and (every at, slot in @slots { slot.offers(recipe[at], slot_sounds[at], labels) }) {
-      @may_begin(recipe, labels, result.word)
-        and any start: Start { start.word == result.word and @begins(recipe, labels, start) }
+      @begins_roughly(recipe, labels, result.word) and any start: Start {
+        start.word == result.word and @begins_exactly(recipe, labels, start)
+      }
     }
   }
 
@@ -635,7 +637,7 @@ pub fn Grammar.assemble(self, recipe: Recipe, slot_sounds: [Text]) -> Breakdown 
           and (every each, other in @slots {
             other.offers(recipe[each], slot_sounds[each], labels)
           }) {
-        @begins(recipe[..at], labels, Start { word, labels: left_labels })
+        @begins_exactly(recipe[..at], labels, Start { word, labels: left_labels })
       }
     }
 
@@ -662,8 +664,8 @@ pub fn Grammar.generate(self, recipe: Recipe) -> Breakdown fails BuildError {
   require @is_recipe(recipe)
   claim succeeds == every at, slot in @slots { slot.has_allomorph(recipe[at], @labels(recipe)) }
   claim if succeeds {
-    @may_spell(recipe, result.word)
-      and @spells(recipe, result.word)
+    @spells_roughly(recipe, result.word)
+      and @spells_exactly(recipe, result.word)
       and adds_up(result.pieces, result.word)
       and @are_pieces_of(recipe, result.pieces)
   }

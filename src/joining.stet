@@ -73,7 +73,7 @@ fn Change.undo(self, word: Str, sounds: Str) -> Text? {
 }
 
 // Joining `right` to `rest` may give the word, depending on which piece `rest` ends in.
-pub spec fn joins(rules: [Rule], rest: Str, right: Side, word: Str) -> Bool {
+pub spec fn joins_roughly(rules: [Rule], rest: Str, right: Side, word: Str) -> Bool {
   claim if result {
     word == rest + right.sounds or any rule in rules { rule.change.makes(rest, right.sounds, word) }
   }
@@ -84,7 +84,7 @@ pub spec fn joins(rules: [Rule], rest: Str, right: Side, word: Str) -> Bool {
     if rule.left_labels.is_empty() { return false }
   }
 
-  joins(rules[1..], rest, right, word)
+  joins_roughly(rules[1..], rest, right, word)
 }
 
 // The word is made with no change, or with that of any rule that matches.
@@ -94,7 +94,7 @@ pub spec fn joins_by_some(rules: [Rule], rest: Str, right: Side, word: Str) -> B
   }
 }
 
-// Like `joins`, where the piece on the left is known, so that there's only one such word.
+// Like `joins_roughly`, where the piece on the left is known, so that there's only one such word.
 pub spec fn joins_exactly(rules: [Rule], left: Side, right: Side, word: Str) -> Bool {
   claim if result { joins_by_some(rules, left.sounds, right, word) }
 
@@ -109,7 +109,7 @@ pub spec fn joins_exactly(rules: [Rule], left: Side, right: Side, word: Str) -> 
 
 // A silent piece changes nothing, so the pieces on either side of it meet.
 pub fn join(rules: [Rule], left: Side, right: Side) -> Joined {
-  claim joins(rules, left.sounds, right, result.word)
+  claim joins_roughly(rules, left.sounds, right, result.word)
   claim every word: Text {
     joins_exactly(rules, left, right, word) == (word == result.word)
   }
@@ -131,7 +131,7 @@ pub fn join(rules: [Rule], left: Side, right: Side) -> Joined {
 }
 
 fn may_join(rules: [Rule], rest: Str, right: Side, word: Str) -> Bool {
-  claim result == joins(rules, rest, right, word)
+  claim result == joins_roughly(rules, rest, right, word)
 
   for rule in rules {
     if not rule.matches(rest, right) { continue }
@@ -145,7 +145,7 @@ fn may_join(rules: [Rule], rest: Str, right: Side, word: Str) -> Bool {
 // Returns all that the word may have been before `right` was joined to it.
 pub fn unjoin(rules: [Rule], word: Str, right: Side) -> List<Text> {
   claim every rest: Text {
-    if joins(rules, rest, right, word) { result.has(rest) }
+    if joins_roughly(rules, rest, right, word) { result.has(rest) }
   }
 
   var earlier = List<Text>()
@@ -276,7 +276,7 @@ pub spec fn is_kept(rules: [Rule], sounds: Str, ending: Str) -> Bool {
 
 // This is why the search can look a piece up by its kept ending.
 pub proof fn word_has_kept_ending(rules: [Rule], rest: Str, right: Side, word: Str) {
-  require joins(rules, rest, right, word)
+  require joins_roughly(rules, rest, right, word)
   claim every ending: Text {
     if is_kept(rules, right.sounds, ending) { word.ends_with(ending) }
   }

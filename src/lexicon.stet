@@ -175,8 +175,8 @@ pub fn Lexicon.build(self, recipe: Recipe) -> List<Form> {
 fn Lexicon.generated(self, recipe: Recipe) -> Form? {
   require @grammar.is_recipe(recipe)
   claim if result is some(form) {
-    @grammar.may_spell(recipe, form.word)
-      and @grammar.spells(recipe, form.word)
+    @grammar.spells_roughly(recipe, form.word)
+      and @grammar.spells_exactly(recipe, form.word)
       and is_labeled_generated(form)
       and @grammar.are_pieces_of(recipe, form.pieces)
       and shows_its_word(form)

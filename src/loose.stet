@@ -30,10 +30,10 @@ fn SlotIndex.in_plain_spelling(self, letters: Letters) -> SlotIndex {
   index
 }
 
-pub fn LooseIndex.new(exact: Index, letters: Letters) -> LooseIndex {
-  claim result.respells(exact, letters)
+pub fn LooseIndex.new(index: Index, letters: Letters) -> LooseIndex {
+  claim result.respells(index, letters)
 
-  LooseIndex { slots: exact.slots.map(slot => slot.in_plain_spelling(letters)) }
+  LooseIndex { slots: index.slots.map(slot => slot.in_plain_spelling(letters)) }
 }
 
 // A step between two clues.
@@ -52,24 +52,24 @@ fn peel_loosely(
   word: Clue,
 ) -> List<Guess> {
   proved require index.covers_loosely(rules, letters, slot.entries)
-  claim every turn: Turn {
-    if turn.is_taken(rules, slot) and word.fits(letters, turn.start.word) {
-      any guess in result { guess.word == word and guess.fits(letters, turn) }
+  claim every exact: ExactStep {
+    if exact.is_taken(rules, slot) and word.fits(letters, exact.start.word) {
+      any guess in result { guess.word == word and guess.fits(letters, exact) }
     }
   }
 
   allomorphs = index.allomorphs_at_end_of(word.plain)
   var guesses = List<Guess>()
   for done, at in allomorphs {
-    invariant every turn: Turn {
-      if turn.is_taken(rules, slot)
-          and word.fits(letters, turn.start.word)
-          and turn.choice is some(chosen)
+    invariant every exact: ExactStep {
+      if exact.is_taken(rules, slot)
+          and word.fits(letters, exact.start.word)
+          and exact.choice is some(chosen)
           and allomorphs[..done].has(AllomorphAt {
             entry_at: chosen,
-            allomorph_at: turn.allomorph_at,
+            allomorph_at: exact.allomorph_at,
           }) {
-        any guess in guesses { guess.word == word and guess.fits(letters, turn) }
+        any guess in guesses { guess.word == word and guess.fits(letters, exact) }
       }
     }
 
@@ -80,14 +80,14 @@ fn peel_loosely(
   }
 
   // The index left out no allomorph that could end the word.
-  prove every turn: Turn {
-    if turn.is_taken(rules, slot)
-        and word.fits(letters, turn.start.word)
-        and turn.choice is some(chosen) {
-      allomorphs.has(AllomorphAt { entry_at: chosen, allomorph_at: turn.allomorph_at })
+  prove every exact: ExactStep {
+    if exact.is_taken(rules, slot)
+        and word.fits(letters, exact.start.word)
+        and exact.choice is some(chosen) {
+      allomorphs.has(AllomorphAt { entry_at: chosen, allomorph_at: exact.allomorph_at })
     }
   } by {
-    allomorph_is_listed(rules, letters, slot, index, turn)
+    allomorph_is_listed(rules, letters, slot, index, exact)
   }
 
   if not slot.is_required {
@@ -135,11 +135,11 @@ fn LooseIndex.search(
   var guesses = List<Guess>()
   for word in words {
     invariant every done in words {
-      every turn: Turn {
+      every exact: ExactStep {
         if not _rest.has(done)
-            and turn.is_taken(grammar.rules, slot)
-            and done.fits(letters, turn.start.word) {
-          any guess in guesses { guess.word == done and guess.fits(letters, turn) }
+            and exact.is_taken(grammar.rules, slot)
+            and done.fits(letters, exact.start.word) {
+          any guess in guesses { guess.word == done and guess.fits(letters, exact) }
         }
       }
     }
@@ -159,8 +159,8 @@ fn LooseIndex.search(
           if reading.choices.size == count
               and reading.is_wanted(grammar, wanted)
               and word.fits(letters, reading.start.word)
-              and grammar.begins(reading.choices[..last], reading.labels, earlier)
-              and slot.turns(
+              and grammar.begins_exactly(reading.choices[..last], reading.labels, earlier)
+              and slot.steps_exactly(
                 grammar.rules,
                 earlier,
                 reading.choices[last],
@@ -174,12 +174,12 @@ fn LooseIndex.search(
       }
     }
   } by {
-    turn = Turn { earlier, choice: reading.choices[last], allomorph_at, start: reading.start }
+    exact = ExactStep { earlier, choice: reading.choices[last], allomorph_at, start: reading.start }
     shorter = Reading { choices: reading.choices[..last], labels: reading.labels, start: earlier }
-    prove turn.is_taken(grammar.rules, slot) and shorter.is_wanted(grammar, wanted)
-    prove any guess in guesses { guess.word == word and guess.fits(letters, turn) }
+    prove exact.is_taken(grammar.rules, slot) and shorter.is_wanted(grammar, wanted)
+    prove any guess in guesses { guess.word == word and guess.fits(letters, exact) }
     prove every guess in guesses {
-      if guess.word == word and guess.fits(letters, turn) {
+      if guess.word == word and guess.fits(letters, exact) {
         reading.is_in(grammar, letters, layers + [steps], word.plain)
       }
     } by {
@@ -192,9 +192,9 @@ fn LooseIndex.search(
 }
 
 // Joins the step's piece to the true sounds so far.
-fn extended(rules: [Rule], slot: Slot, earlier: Start, step: Step) -> Start {
+fn start_after(rules: [Rule], slot: Slot, earlier: Start, step: Step) -> Start {
   claim every start: Start {
-    if slot.turns(rules, earlier, step.choice, step.allomorph_at, start) { result == start }
+    if slot.steps_exactly(rules, earlier, step.choice, step.allomorph_at, start) { result == start }
   }
 
   entry = slot.entries[step.choice else return earlier]
@@ -216,10 +216,10 @@ fn Sounded.add_slot(edit self, rules: [Rule], letters: Letters, slot: Slot, plai
   var steps = Set<Step>(), starts = Map<Text, Set<Start>>()
   for at, step in plain_steps {
     invariant every done in plain_steps[..at] {
-      every turn: Turn {
-        if is_reached(@starts, done.rest, turn.earlier)
-            and turn.is_along(rules, letters, slot, done) {
-          is_reached(starts, done.word, turn.start) and steps.has(turn.step())
+      every exact: ExactStep {
+        if is_reached(@starts, done.rest, exact.earlier)
+            and exact.is_along(rules, letters, slot, done) {
+          is_reached(starts, done.word, exact.start) and steps.has(exact.step())
         }
       }
     }
@@ -227,23 +227,23 @@ fn Sounded.add_slot(edit self, rules: [Rule], letters: Letters, slot: Slot, plai
     earlier = @starts.get(step.rest) else continue
     for start in earlier {
       invariant every done in plain_steps[..at] {
-        every turn: Turn {
-          if is_reached(@starts, done.rest, turn.earlier)
-              and turn.is_along(rules, letters, slot, done) {
-            is_reached(starts, done.word, turn.start) and steps.has(turn.step())
+        every exact: ExactStep {
+          if is_reached(@starts, done.rest, exact.earlier)
+              and exact.is_along(rules, letters, slot, done) {
+            is_reached(starts, done.word, exact.start) and steps.has(exact.step())
           }
         }
       }
 
-      invariant every turn: Turn {
-        if earlier.has(turn.earlier)
-            and not _rest.has(turn.earlier)
-            and turn.is_along(rules, letters, slot, step) {
-          is_reached(starts, step.word, turn.start) and steps.has(turn.step())
+      invariant every exact: ExactStep {
+        if earlier.has(exact.earlier)
+            and not _rest.has(exact.earlier)
+            and exact.is_along(rules, letters, slot, step) {
+          is_reached(starts, step.word, exact.start) and steps.has(exact.step())
         }
       }
 
-      next = extended(rules, slot, start, step)
+      next = start_after(rules, slot, start, step)
       if letters.plain(next.word) != step.word { continue }
       steps.add(Step {
         rest: start.word,
@@ -302,7 +302,7 @@ pub fn LooseIndex.candidates(
   proved require @covers(grammar, letters)
   claim every recipe: Recipe {
     every word: Text {
-      if grammar.spells(recipe, word)
+      if grammar.spells_exactly(recipe, word)
           and wanted.keeps(recipe)
           and letters.plain_of(word) == plain.bytes {
         result.has(recipe)
@@ -337,7 +337,7 @@ pub fn LooseIndex.candidates(
     every labels: List<Text> {
       every start: Start {
         if are_labels_of(grammar.slots, recipe, labels)
-            and grammar.begins(recipe, labels, start)
+            and grammar.begins_exactly(recipe, labels, start)
             and wanted.keeps(recipe)
             and letters.plain_of(start.word) == plain.bytes {
           found.has(recipe)

@@ -30,28 +30,28 @@ pub spec fn LooseIndex.covers(self, grammar: Grammar, letters: Letters) -> Bool 
   }
 }
 
-spec fn SlotIndex.respells(self, exact: SlotIndex, letters: Letters) -> Bool {
-  every ending, allomorphs in exact.by_ending {
+spec fn SlotIndex.respells(self, original: SlotIndex, letters: Letters) -> Bool {
+  every ending, allomorphs in original.by_ending {
     every at in allomorphs { @lists_under(letters, at, ending) }
   }
 }
 
-pub spec fn LooseIndex.respells(self, exact: Index, letters: Letters) -> Bool {
-  @slots.size == exact.slots.size
-    and every at, slot in @slots { slot.respells(exact.slots[at], letters) }
+pub spec fn LooseIndex.respells(self, original: Index, letters: Letters) -> Bool {
+  @slots.size == original.slots.size
+    and every at, slot in @slots { slot.respells(original.slots[at], letters) }
 }
 
-// A step in true sounds.
-data Turn { earlier: Start, choice: Size?, allomorph_at: Size, start: Start }
+// A step in true sounds, between two starts, as `steps_exactly` takes it.
+data ExactStep { earlier: Start, choice: Size?, allomorph_at: Size, start: Start }
 
-spec fn Turn.is_taken(self, rules: [Rule], slot: Slot) -> Bool {
-  slot.turns(rules, @earlier, @choice, @allomorph_at, @start)
+spec fn ExactStep.is_taken(self, rules: [Rule], slot: Slot) -> Bool {
+  slot.steps_exactly(rules, @earlier, @choice, @allomorph_at, @start)
 }
 
-spec fn Guess.fits(self, letters: Letters, turn: Turn) -> Bool {
-  @choice == turn.choice
-    and @allomorph_at == turn.allomorph_at
-    and @rest.fits(letters, turn.earlier.word)
+spec fn Guess.fits(self, letters: Letters, exact: ExactStep) -> Bool {
+  @choice == exact.choice
+    and @allomorph_at == exact.allomorph_at
+    and @rest.fits(letters, exact.earlier.word)
 }
 
 // The last piece's allomorph is listed under an ending of the word's plain spelling.
@@ -60,30 +60,30 @@ proof fn allomorph_is_listed(
   letters: Letters,
   slot: Slot,
   index: SlotIndex,
-  turn: Turn,
+  exact: ExactStep,
 ) {
-  require index.covers_loosely(rules, letters, slot.entries), turn.is_taken(rules, slot)
-  claim if turn.choice is some(chosen) {
+  require index.covers_loosely(rules, letters, slot.entries), exact.is_taken(rules, slot)
+  claim if exact.choice is some(chosen) {
     any plain, allomorphs in index.by_ending {
-      allomorphs.has(AllomorphAt { entry_at: chosen, allomorph_at: turn.allomorph_at })
+      allomorphs.has(AllomorphAt { entry_at: chosen, allomorph_at: exact.allomorph_at })
         and plain.size <= index.longest_ending
-        and letters.plain_of(turn.start.word).ends_with(plain)
+        and letters.plain_of(exact.start.word).ends_with(plain)
     }
   }
 
-  if turn.choice is some(chosen) {
-    at = AllomorphAt { entry_at: chosen, allomorph_at: turn.allomorph_at }
-    sounds = slot.entries[chosen].allomorphs[turn.allomorph_at]
+  if exact.choice is some(chosen) {
+    at = AllomorphAt { entry_at: chosen, allomorph_at: exact.allomorph_at }
+    sounds = slot.entries[chosen].allomorphs[exact.allomorph_at]
     prove any ending: Text {
       index.lists_under(letters, at, ending) and joining.is_kept(rules, sounds, ending)
     }
 
     prove every ending: Text {
       if joining.is_kept(rules, sounds, ending) {
-        letters.plain_of(turn.start.word).ends_with(letters.plain_of(ending))
+        letters.plain_of(exact.start.word).ends_with(letters.plain_of(ending))
       }
     } by {
-      plain_keeps_ending(letters, turn.start.word, ending)
+      plain_keeps_ending(letters, exact.start.word, ending)
     }
   }
 }
@@ -96,7 +96,9 @@ spec fn sounds_out(grammar: Grammar, letters: Letters, trail: [Step], start: Sta
     and step.word.bytes == letters.plain_of(start.word)
     and any earlier: Start {
       sounds_out(grammar, letters, trail[..last], earlier)
-        and grammar.slots[last].turns(grammar.rules, earlier, step.choice, step.allomorph_at, start)
+        and grammar.slots[last].steps_exactly(
+          grammar.rules, earlier, step.choice, step.allomorph_at, start,
+        )
     }
 }
 
@@ -129,7 +131,7 @@ spec fn Reading.is_in(
 }
 
 spec fn Reading.is_wanted(self, grammar: Grammar, wanted: Narrowing) -> Bool {
-  grammar.begins(@choices, @labels, @start)
+  grammar.begins_exactly(@choices, @labels, @start)
     and every at, choice in @choices { at < wanted.choices.size and wanted.allows(at, choice) }
 }
 
@@ -147,7 +149,7 @@ proof fn reading_goes_further(
   require reading.choices == earlier.choices + [step.choice], reading.labels == earlier.labels
   require steps.has(step), step.word.bytes == letters.plain_of(reading.start.word)
   require grammar.slots[layers.size].uses_allomorph(step.choice, step.allomorph_at, reading.labels)
-  require grammar.slots[layers.size].turns(
+  require grammar.slots[layers.size].steps_exactly(
     grammar.rules, earlier.start, step.choice, step.allomorph_at, reading.start,
   )
   claim reading.is_in(grammar, letters, layers + [steps], step.word)
@@ -164,18 +166,24 @@ spec fn is_reached(starts: Map<Text, Set<Start>>, plain: Str, start: Start) -> B
   starts.get(plain) is some(alike) and alike.has(start)
 }
 
-spec fn Turn.is_along(self, rules: [Rule], letters: Letters, slot: Slot, plain_step: Step) -> Bool {
+spec fn ExactStep.is_along(
+  self,
+  rules: [Rule],
+  letters: Letters,
+  slot: Slot,
+  plain_step: Step,
+) -> Bool {
   @is_taken(rules, slot)
     and @choice == plain_step.choice
     and @allomorph_at == plain_step.allomorph_at
     and plain_step.word.bytes == letters.plain_of(@start.word)
 }
 
-spec fn Turn.step(self) -> Step {
+spec fn ExactStep.step(self) -> Step {
   Step { rest: @earlier.word, choice: @choice, allomorph_at: @allomorph_at, word: @start.word }
 }
 
-// Each turn along a plain step was taken, from each start that had been reached.
+// Each exact step along a plain step was taken, from each start that had been reached.
 spec fn Sounded.adds_slot(
   self,
   before: Sounded,
@@ -186,10 +194,10 @@ spec fn Sounded.adds_slot(
 ) -> Bool {
   last = before.layers.size
   @layers.size == last + 1 and @layers[..last] == before.layers and every step in plain_steps {
-    every turn: Turn {
-      if is_reached(before.starts, step.rest, turn.earlier)
-          and turn.is_along(rules, letters, slot, step) {
-        is_reached(@starts, step.word, turn.start) and @layers[last].has(turn.step())
+    every exact: ExactStep {
+      if is_reached(before.starts, step.rest, exact.earlier)
+          and exact.is_along(rules, letters, slot, step) {
+        is_reached(@starts, step.word, exact.start) and @layers[last].has(exact.step())
       }
     }
   }
@@ -232,7 +240,7 @@ proof fn sounding_goes_further(
           if holds(plain_layers[..at + 1], trail)
               and reading.has_trail(grammar, letters, trail, plain)
               and sounds_out(grammar, letters, trail[..at], earlier)
-              and grammar.slots[at].turns(
+              and grammar.slots[at].steps_exactly(
                 grammar.rules,
                 earlier,
                 trail[at].choice,
@@ -249,7 +257,7 @@ proof fn sounding_goes_further(
     }
   } by {
     step = trail[at]
-    turn = Turn {
+    exact = ExactStep {
       earlier,
       choice: step.choice,
       allomorph_at: step.allomorph_at,
@@ -264,7 +272,7 @@ proof fn sounding_goes_further(
       after.layers[at],
       reading.choices,
       reading.labels,
-      turn.step(),
+      exact.step(),
     )
   }
 }

@@ -100,7 +100,7 @@ fn SlotIndex.allomorphs_at_end_of(self, word: Str) -> List<AllomorphAt> {
 }
 
 spec fn is_step(rules: [Rule], slot: Slot, step: Step) -> Bool {
-  slot.extends(rules, step.rest, step.choice, step.allomorph_at, step.word)
+  slot.steps_roughly(rules, step.rest, step.choice, step.allomorph_at, step.word)
 }
 
 fn peel(rules: [Rule], slot: Slot, index: SlotIndex, word: Str) -> List<Step> {
@@ -114,7 +114,7 @@ fn peel(rules: [Rule], slot: Slot, index: SlotIndex, word: Str) -> List<Step> {
   for done, at in allomorphs {
     invariant every earlier in allomorphs[..done] {
       every rest: Text {
-        if slot.extends(rules, rest, earlier.entry_at, earlier.allomorph_at, word) {
+        if slot.steps_roughly(rules, rest, earlier.entry_at, earlier.allomorph_at, word) {
           steps.has(Step {
             rest,
             choice: earlier.entry_at,
@@ -135,8 +135,8 @@ fn peel(rules: [Rule], slot: Slot, index: SlotIndex, word: Str) -> List<Step> {
   prove every entry_at, entry in slot.entries {
     every allomorph_at, sounds in entry.allomorphs {
       every rest: Text {
-        if joining.joins(rules, rest, Side { sounds, labels: entry.labels }, word) {
-          slot.extends(rules, rest, entry_at, allomorph_at, word)
+        if joining.joins_roughly(rules, rest, Side { sounds, labels: entry.labels }, word) {
+          slot.steps_roughly(rules, rest, entry_at, allomorph_at, word)
             and allomorphs.has(AllomorphAt { entry_at, allomorph_at })
         }
       }
@@ -159,7 +159,7 @@ fn Index.search(self, grammar: Grammar, count: Size, words: Set<Text>) -> Layers
   claim every word in words {
     every choices: Recipe {
       every labels: List<Text> {
-        if choices.size == count and grammar.may_begin(choices, labels, word) {
+        if choices.size == count and grammar.begins_roughly(choices, labels, word) {
           trails.leads(grammar.slots, result, choices, labels, word)
         }
       }
@@ -215,7 +215,7 @@ fn Index.search(self, grammar: Grammar, count: Size, words: Set<Text>) -> Layers
 pub fn Index.candidates(self, grammar: Grammar, word: Str) -> Set<Recipe> {
   proved require @covers(grammar)
   claim every recipe: Recipe {
-    if grammar.may_spell(recipe, word) { result.has(recipe) }
+    if grammar.spells_roughly(recipe, word) { result.has(recipe) }
   }
 
   words = Set.of([copy word])

@@ -224,12 +224,12 @@ spec fn is_found(found: Found, word: Str, recipe: [Size?]) -> Bool {
 }
 
 // Adds one more slot to the recipes that were found for the slots before it.
-fn extend(earlier: Found, steps: [Step]) -> Found {
-  claim extends(earlier, steps, result)
+fn lengthen_recipes(earlier: Found, steps: [Step]) -> Found {
+  claim are_lengthened(earlier, steps, result)
 
   var found: Found = Map()
   for done, step in steps {
-    invariant extends(earlier, steps[..done], found)
+    invariant are_lengthened(earlier, steps[..done], found)
 
     starts = earlier.get(step.rest) else continue
     found.get_or_insert(step.word, Set()).extend(starts.map(start => start + [step.choice]))
@@ -238,7 +238,8 @@ fn extend(earlier: Found, steps: [Step]) -> Found {
   found
 }
 
-spec fn extends(earlier: Found, steps: [Step], found: Found) -> Bool {
+// Each earlier recipe is found again with the choice of each step that follows it.
+spec fn are_lengthened(earlier: Found, steps: [Step], found: Found) -> Bool {
   every step in steps {
     every start: Recipe {
       if is_found(earlier, step.rest, start) { is_found(found, step.word, start + [step.choice]) }
@@ -274,7 +275,7 @@ fn all_recipes(layers: Layers) -> Found {
       }
     }
 
-    found = extend(found, steps)
+    found = lengthen_recipes(found, steps)
   }
 
   found
