@@ -14,27 +14,27 @@ fn matched(take form: Form, is_exact: Bool) -> Form {
 }
 
 spec fn are_grouped_by_plain(
-  groups: Map<Text, List<Frozen<Approved>>>,
-  approved: [Frozen<Approved>],
+  groups: Map<Text, List<Frozen<SpeakerForm>>>,
+  speaker_forms: [Frozen<SpeakerForm>],
   letters: Letters,
 ) -> Bool {
   every plain: Text {
     (groups.get(plain) else [])
-      == approved.filter(given => letters.plain_of(given.normal_word) == plain.bytes)
+      == speaker_forms.filter(each => letters.plain_of(each.normal_word) == plain.bytes)
   }
 }
 
 fn group_by_plain(
-  approved: [Frozen<Approved>],
+  speaker_forms: [Frozen<SpeakerForm>],
   letters: Letters,
-) -> Map<Text, List<Frozen<Approved>>> {
-  claim are_grouped_by_plain(result, approved, letters)
+) -> Map<Text, List<Frozen<SpeakerForm>>> {
+  claim are_grouped_by_plain(result, speaker_forms, letters)
 
-  var groups = Map<Text, List<Frozen<Approved>>>()
-  for at, given in approved {
-    invariant are_grouped_by_plain(groups, approved[..at], letters)
+  var groups = Map<Text, List<Frozen<SpeakerForm>>>()
+  for at, speaker_form in speaker_forms {
+    invariant are_grouped_by_plain(groups, speaker_forms[..at], letters)
 
-    groups.get_or_insert(letters.plain(given.normal_word), []).push(given)
+    groups.get_or_insert(letters.plain(speaker_form.normal_word), []).push(speaker_form)
   }
 
   groups
@@ -42,38 +42,42 @@ fn group_by_plain(
 
 // The speakers' forms that a `find` keeps: the exact ones and then the loose, each in their table's
 // order.
-pub spec fn Lexicon.given_like(self, word: Str, wanted: Narrowing) -> [Frozen<Approved>] {
-  claim every given in result {
-    @approved.has(given)
-      and wanted.keeps(given.recipe)
-      and @letters.plain_of(given.normal_word) == @letters.plain_of(word)
+pub spec fn Lexicon.speaker_forms_like(
+  self,
+  word: Str,
+  wanted: Narrowing,
+) -> [Frozen<SpeakerForm>] {
+  claim every speaker_form in result {
+    @speaker_forms.has(speaker_form)
+      and wanted.keeps(speaker_form.recipe)
+      and @letters.plain_of(speaker_form.normal_word) == @letters.plain_of(word)
   }
 
-  claim every given in @approved {
-    if wanted.keeps(given.recipe)
-        and @letters.plain_of(given.normal_word) == @letters.plain_of(word) {
-      result.has(given)
+  claim every speaker_form in @speaker_forms {
+    if wanted.keeps(speaker_form.recipe)
+        and @letters.plain_of(speaker_form.normal_word) == @letters.plain_of(word) {
+      result.has(speaker_form)
     }
   }
 
-  kept = @approved
-    .filter(given => @letters.plain_of(given.normal_word) == @letters.plain_of(word))
-    .filter(given => wanted.keeps(given.recipe))
-  kept.filter(given => given.normal_word == word) + kept.filter(given => given.normal_word != word)
+  kept = @speaker_forms
+    .filter(each => @letters.plain_of(each.normal_word) == @letters.plain_of(word))
+    .filter(each => wanted.keeps(each.recipe))
+  kept.filter(each => each.normal_word == word) + kept.filter(each => each.normal_word != word)
 }
 
-// This takes no search.
-pub fn Lexicon.find_given(self, word: Str, wanted: Narrowing) -> List<Form> {
-  spec alike = @given_like(word, wanted)
+// Returns what speakers said of the words that are like this one. This takes no search.
+pub fn Lexicon.speaker_matches(self, word: Str, wanted: Narrowing) -> List<Form> {
+  spec alike = @speaker_forms_like(word, wanted)
   claim result.size == alike.size and every at, form in result {
     credits(form, alike[at]) and is_matched(form, alike[at].normal_word == word)
   }
 
-  approved = @by_plain.get(@letters.plain(word)) else return []
-  kept = approved.filter(given => wanted.keeps(given.recipe))
-  exact = kept.filter(given => given.normal_word == word)
-  loose = kept.filter(given => given.normal_word != word)
-  (exact + loose).map(given => matched(speaker_form(given), given.normal_word == word))
+  speaker_forms = @by_plain.get(@letters.plain(word)) else return []
+  kept = speaker_forms.filter(each => wanted.keeps(each.recipe))
+  exact = kept.filter(each => each.normal_word == word)
+  loose = kept.filter(each => each.normal_word != word)
+  (exact + loose).map(each => matched(each.to_form(), each.normal_word == word))
 }
 
 // The form is the one that's generated for the recipe, and a `find` for the word has to list it.
@@ -104,7 +108,7 @@ pub spec fn are_distinct_and_closest_first(forms: [Form], word: Str) -> Bool {
   }
 }
 
-fn Lexicon.find_generated(self, word: Str, wanted: Narrowing) -> List<Form> {
+fn Lexicon.generated_matches(self, word: Str, wanted: Narrowing) -> List<Form> {
   claim every form in result {
     any recipe: Recipe { @is_generated_like(form, recipe, word, wanted) }
   }
@@ -158,7 +162,7 @@ fn Lexicon.find_generated(self, word: Str, wanted: Narrowing) -> List<Form> {
 
 // The word has to be in its normal spelling.
 pub fn Lexicon.find(self, word: Str, wanted: Narrowing) -> List<Form> {
-  spec alike = @given_like(word, wanted)
+  spec alike = @speaker_forms_like(word, wanted)
   claim result.size >= alike.size
   claim every at, form in result {
     if at < alike.size {
@@ -179,14 +183,15 @@ pub fn Lexicon.find(self, word: Str, wanted: Narrowing) -> List<Form> {
 
   claim are_distinct_and_closest_first(result[alike.size..], word)
   claim every form in result {
-    (is_labeled_generated(form) or any given in @approved { credits(form, given) })
+    (is_labeled_generated(form)
+        or any speaker_form in @speaker_forms { credits(form, speaker_form) })
       and shows_its_word(form)
       and any recipe: Recipe {
         @grammar.is_recipe(recipe) and @grammar.are_pieces_of(recipe, form.pieces)
       }
   }
 
-  @find_given(word, wanted) + @find_generated(word, wanted)
+  @speaker_matches(word, wanted) + @generated_matches(word, wanted)
 }
 
 // This is the form's word in its normal spelling.
@@ -216,7 +221,9 @@ pub proof fn found_form_is_built(
   claim wanted.keeps(recipe) and lexicon.build(recipe).has(form.unmatched())
 
   if form.source is :speaker {
-    prove any given in lexicon.given_like(word, wanted) { credits(form, given) }
+    prove any speaker_form in lexicon.speaker_forms_like(word, wanted) {
+      credits(form, speaker_form)
+    }
   }
 }
 
@@ -235,8 +242,8 @@ pub proof fn exact_form_is_analyzed(
   claim form.is_like(lexicon.letters, word)
 
   if form.source is :speaker {
-    prove any given in lexicon.given_like(word, wanted) {
-      credits(form, given) and is_matched(form, given.normal_word == word)
+    prove any speaker_form in lexicon.speaker_forms_like(word, wanted) {
+      credits(form, speaker_form) and is_matched(form, speaker_form.normal_word == word)
     }
   }
 }
@@ -258,8 +265,10 @@ pub proof fn built_form_is_found(
   claim any found in forms { found.unmatched() == form }
 
   if form.source is :speaker {
-    spec for_recipe = lexicon.approved.filter(given => given.recipe == recipe)
-    prove any given in for_recipe { credits(form, given) }
-    prove any given in lexicon.given_like(word, wanted) { credits(form, given) }
+    spec for_recipe = lexicon.speaker_forms.filter(each => each.recipe == recipe)
+    prove any speaker_form in for_recipe { credits(form, speaker_form) }
+    prove any speaker_form in lexicon.speaker_forms_like(word, wanted) {
+      credits(form, speaker_form)
+    }
   }
 }

@@ -12,7 +12,7 @@ import ./spelling { normalize }
 pub type Source = speaker | generated
 
 // A form that a speaker gave. `word` is as they wrote it, and `normal_word` is how it's looked up.
-pub data Approved {
+pub data SpeakerForm {
   recipe: Recipe,
   word: Text,
   normal_word: Text,
@@ -23,7 +23,7 @@ pub data Approved {
 
 // The form is looked up by its own word, and its pieces are its own stem and meanings. They show
 // sounds only if it says who split it, and then those add up to the word.
-pub spec fn Approved.is_sound(self, grammar: Grammar) -> Bool {
+pub spec fn SpeakerForm.is_sound(self, grammar: Grammar) -> Bool {
   @normal_word == normalize(@word)
     and grammar.is_recipe(@recipe)
     and grammar.are_pieces_of(@recipe, @pieces)
@@ -49,32 +49,32 @@ pub type Lexicon {
   pub readonly letters: Letters,
   index: search.Index,
   loose_index: search.LooseIndex,
-  by_recipe: Map<Recipe, List<Frozen<Approved>>>,
-  by_word: Map<Text, List<Frozen<Approved>>>,  // by normal spelling
-  by_plain: Map<Text, List<Frozen<Approved>>>,
-  pub readonly approved: ProofOnly<List<Frozen<Approved>>>,
+  by_recipe: Map<Recipe, List<Frozen<SpeakerForm>>>,
+  by_word: Map<Text, List<Frozen<SpeakerForm>>>,  // by normal spelling
+  by_plain: Map<Text, List<Frozen<SpeakerForm>>>,
+  pub readonly speaker_forms: ProofOnly<List<Frozen<SpeakerForm>>>,
 }
   claim @index.covers(@grammar)
   claim @loose_index.covers(@grammar, @letters)
-  claim every given in @approved { given.is_sound(@grammar) }
-  claim every given in @approved {
-    @by_recipe.has(given.recipe) and @by_word.has(given.normal_word)
+  claim every speaker_form in @speaker_forms { speaker_form.is_sound(@grammar) }
+  claim every speaker_form in @speaker_forms {
+    @by_recipe.has(speaker_form.recipe) and @by_word.has(speaker_form.normal_word)
   }
   claim every recipe, group in @by_recipe {
-    group.size > 0 and group == @approved.filter(given => given.recipe == recipe)
+    group.size > 0 and group == @speaker_forms.filter(each => each.recipe == recipe)
   }
   claim every word, group in @by_word {
-    group == @approved.filter(given => given.normal_word == word)
+    group == @speaker_forms.filter(each => each.normal_word == word)
   }
-  claim are_grouped_by_plain(@by_plain, @approved, @letters)
+  claim are_grouped_by_plain(@by_plain, @speaker_forms, @letters)
 
 // The form is just what this speaker gave, and is labeled as theirs.
-pub spec fn credits(form: Form, given: Approved) -> Bool {
+pub spec fn credits(form: Form, speaker_form: SpeakerForm) -> Bool {
   form.source is :speaker
-    and form.speaker == given.speaker
-    and form.word == given.word
-    and form.pieces_source == given.pieces_source
-    and form.pieces == given.pieces
+    and form.speaker == speaker_form.speaker
+    and form.word == speaker_form.word
+    and form.pieces_source == speaker_form.pieces_source
+    and form.pieces == speaker_form.pieces
 }
 
 pub spec fn is_labeled_generated(form: Form) -> Bool {
@@ -93,32 +93,32 @@ pub spec fn shows_its_word(form: Form) -> Bool {
 
 pub fn Lexicon.new(
   take grammar: Grammar,
-  take approved: List<Frozen<Approved>>,
+  take speaker_forms: List<Frozen<SpeakerForm>>,
   take letters: Letters = Letters(),
 ) -> Lexicon {
-  proved require every given in approved { given.is_sound(grammar) }
-  claim result.approved == approved
+  proved require every speaker_form in speaker_forms { speaker_form.is_sound(grammar) }
+  claim result.speaker_forms == speaker_forms
 
   index = search.Index(grammar)
   Lexicon {
     loose_index: search.LooseIndex(index, letters),
     index,
     grammar,
-    by_recipe: approved.group_by(given => given.recipe),
-    by_word: approved.group_by(given => given.normal_word),
-    by_plain: group_by_plain(approved, letters),
+    by_recipe: speaker_forms.group_by(each => each.recipe),
+    by_word: speaker_forms.group_by(each => each.normal_word),
+    by_plain: group_by_plain(speaker_forms, letters),
     letters,
-    approved: proof_only(approved),
+    speaker_forms: proof_only(speaker_forms),
   }
 }
 
-fn speaker_form(given: Approved) -> Form {
+fn SpeakerForm.to_form(self) -> Form {
   Form {
-    word: given.word,
+    word: @word,
     source: :speaker,
-    speaker: given.speaker,
-    pieces_source: given.pieces_source,
-    pieces: given.pieces,
+    speaker: @speaker,
+    pieces_source: @pieces_source,
+    pieces: @pieces,
   }
 }
 
@@ -129,7 +129,7 @@ fn generated_form(take built: Breakdown) -> Form {
 // Returns what's meant by a request that names this recipe. A speaker's form that leaves a required
 // slot empty can only be asked for by leaving that slot out, so defaults mustn't hide it.
 pub fn Lexicon.intended(self, named: Recipe) -> Recipe {
-  claim if any given in @approved { given.recipe == named } {
+  claim if any speaker_form in @speaker_forms { speaker_form.recipe == named } {
     result == named
   } else if @grammar.is_recipe(named) {
     @grammar.is_filled_in(named, result)
@@ -142,7 +142,7 @@ pub fn Lexicon.intended(self, named: Recipe) -> Recipe {
 
 // Returns every form that speakers gave for the recipe, or else the one that the grammar generates.
 pub fn Lexicon.build(self, recipe: Recipe) -> List<Form> {
-  spec for_recipe = @approved.filter(given => given.recipe == recipe)
+  spec for_recipe = @speaker_forms.filter(each => each.recipe == recipe)
   claim if for_recipe.size > 0 {
     succeeds
       and result.size == for_recipe.size
@@ -167,7 +167,10 @@ pub fn Lexicon.build(self, recipe: Recipe) -> List<Form> {
     }
   }
 
-  if @by_recipe.get(recipe) is some(approved) { return approved.map(given => speaker_form(given)) }
+  if @by_recipe.get(recipe) is some(speaker_forms) {
+    return speaker_forms.map(each => each.to_form())
+  }
+
   [generated_form(@grammar.generate(recipe))]
 }
 
@@ -234,17 +237,17 @@ fn Lexicon.generated_analyses(self, word: Str) -> List<Form> {
 
 // Returns what speakers said of a word that's in its normal spelling. This takes no search.
 pub fn Lexicon.speaker_analyses(self, word: Str) -> List<Form> {
-  spec for_word = @approved.filter(given => given.normal_word == word)
+  spec for_word = @speaker_forms.filter(each => each.normal_word == word)
   claim result.size == for_word.size
     and every at, form in result { credits(form, for_word[at]) and form.spelling is none }
 
-  approved = @by_word.get(word) else return []
-  approved.map(given => speaker_form(given))
+  speaker_forms = @by_word.get(word) else return []
+  speaker_forms.map(each => each.to_form())
 }
 
 // The word has to be in its normal spelling.
 pub fn Lexicon.analyze(self, word: Str) -> List<Form> {
-  spec for_word = @approved.filter(given => given.normal_word == word)
+  spec for_word = @speaker_forms.filter(each => each.normal_word == word)
   claim result.size >= for_word.size
   claim every at, form in result {
     if at < for_word.size {
@@ -313,8 +316,8 @@ pub proof fn speaker_form_is_recovered(
   require analyses == lexicon.analyze(normalize(form.word))
   claim analyses.has(form)
 
-  spec for_recipe = lexicon.approved.filter(given => given.recipe == recipe)
-  prove any given in for_recipe { credits(form, given) }
+  spec for_recipe = lexicon.speaker_forms.filter(each => each.recipe == recipe)
+  prove any speaker_form in for_recipe { credits(form, speaker_form) }
 }
 
 // An analysis is among what's built for the recipe that its pieces show.
@@ -323,9 +326,9 @@ pub proof fn analysis_is_built(lexicon: Lexicon, word: Str, form: Form, recipe: 
   require lexicon.grammar.is_recipe(recipe), lexicon.grammar.are_pieces_of(recipe, form.pieces)
   claim lexicon.build(recipe).has(form)
 
-  spec for_word = lexicon.approved.filter(given => given.normal_word == word)
+  spec for_word = lexicon.speaker_forms.filter(each => each.normal_word == word)
   if form.source is :speaker {
-    prove any given in for_word { credits(form, given) }
+    prove any speaker_form in for_word { credits(form, speaker_form) }
   } else {
     prove lexicon.generated(recipe) == form
   }

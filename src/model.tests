@@ -54,14 +54,20 @@ data ModelRule {
 
 // A row of forms.csv. `written` is how the speaker typed the word, and `split` is the `pieces`
 // cell.
-data Given { word: Text, written: Text, names: List<Text>, speaker: Text, split: List<Letters>? }
+data ModelSpeakerForm {
+  word: Text,
+  written: Text,
+  names: List<Text>,
+  speaker: Text,
+  split: List<Letters>?,
+}
 
 data Language {
   alphabet: Letters,
   required: List<Text>,
   usages: List<ModelUsage> = [],
   rules: List<ModelRule> = [],
-  given: List<Given> = [],
+  speaker_forms: List<ModelSpeakerForm> = [],
   letter_rows: List<(Text, Text)> = [],
   defaults: List<Text> = [],
 }
@@ -119,7 +125,12 @@ fn typed(edit rng: random.Rng, word: Str) -> Text {
 }
 
 // The word may be irregular or regular, or have pieces that spell it with or without the rules.
-fn Language.random_given(self, edit rng: random.Rng, names: [Text], speaker: Str) -> Given {
+fn Language.random_speaker_form(
+  self,
+  edit rng: random.Rng,
+  names: [Text],
+  speaker: Str,
+) -> ModelSpeakerForm {
   parts = names.map(_ => @sounds(edit rng, 0, 2))
   kind = rng.below(4)
   word = match kind {
@@ -130,7 +141,7 @@ fn Language.random_given(self, edit rng: random.Rng, names: [Text], speaker: Str
   }
 
   split = if kind < 2 { none } else { some(parts) }
-  Given { word, written: typed(edit rng, word), names, speaker, split }
+  ModelSpeakerForm { word, written: typed(edit rng, word), names, speaker, split }
 }
 
 fn random_language(seed: u64) -> Language {
@@ -161,8 +172,8 @@ fn random_language(seed: u64) -> Language {
   for names in all_choices() {
     for speaker in ["A", "B"] {
       if rng.below(12) > 0 { continue }
-      given = language.random_given(edit rng, names, speaker)
-      if given.word != "" { language.given.push(given) }
+      speaker_form = language.random_speaker_form(edit rng, names, speaker)
+      if speaker_form.word != "" { language.speaker_forms.push(speaker_form) }
     }
   }
 
@@ -208,11 +219,12 @@ fn Language.tables(self) -> Tables {
     tables.rules += "{rule.left_piece.join(" ")},{rule.right_piece.join(" ")}\n"
   }
 
-  for given in @given {
-    empty = slot_names.filter(slot => @required.has(slot) and not holds(slot, given.names))
-    meanings = (empty.map(slot => "!{slot}") + meanings_of(given.names)).join(" ")
-    pieces = (given.split else []).map(part => part.join("")).join("-")
-    tables.forms += "{given.written},{stem_of(given.names)},{meanings},{given.speaker},{pieces}\n"
+  for speaker_form in @speaker_forms {
+    empty = slot_names.filter(slot => @required.has(slot) and not holds(slot, speaker_form.names))
+    meanings = (empty.map(slot => "!{slot}") + meanings_of(speaker_form.names)).join(" ")
+    pieces = (speaker_form.split else []).map(part => part.join("")).join("-")
+    tables.forms += "{speaker_form.written},{stem_of(speaker_form.names)},{meanings},"
+    tables.forms += "{speaker_form.speaker},{pieces}\n"
   }
 
   if not @letter_rows.is_empty() {
@@ -302,41 +314,46 @@ fn Language.generate(self, names: [Text]) -> Breakdown? {
   @join(names, parts)
 }
 
-fn Language.pieces_of(self, given: Given) -> List<Piece> {
-  made = if given.split is some(parts) { @join(given.names, parts) } else { @generate(given.names) }
-  if made is some(breakdown) and breakdown.word == given.word { return breakdown.pieces }
-  List.filled_by(given.names.size, at => {
-    piece(given.names[at], given.split.map(parts => parts[at].join("")))
+fn Language.pieces_of(self, speaker_form: ModelSpeakerForm) -> List<Piece> {
+  made = if speaker_form.split is some(parts) {
+    @join(speaker_form.names, parts)
+  } else {
+    @generate(speaker_form.names)
+  }
+
+  if made is some(breakdown) and breakdown.word == speaker_form.word { return breakdown.pieces }
+  List.filled_by(speaker_form.names.size, at => {
+    piece(speaker_form.names[at], speaker_form.split.map(parts => parts[at].join("")))
   })
 }
 
-fn Language.who_split(self, given: Given) -> Source? {
-  if given.split is not none { return :speaker }
-  if @generate(given.names)?.word == given.word { :generated } else { none }
+fn Language.who_split(self, speaker_form: ModelSpeakerForm) -> Source? {
+  if speaker_form.split is not none { return :speaker }
+  if @generate(speaker_form.names)?.word == speaker_form.word { :generated } else { none }
 }
 
-fn Language.speaker_form(self, given: Given) -> Form {
+fn Language.form_of(self, speaker_form: ModelSpeakerForm) -> Form {
   Form {
-    word: given.written,
+    word: speaker_form.written,
     source: :speaker,
-    speaker: given.speaker,
-    pieces_source: @who_split(given),
-    pieces: @pieces_of(given),
+    speaker: speaker_form.speaker,
+    pieces_source: @who_split(speaker_form),
+    pieces: @pieces_of(speaker_form),
   }
 }
 
 fn Language.build(self, names: [Text]) -> List<Form> {
-  given = @given.filter(given => given.names == names)
-  if given.is_empty() and @generate(names) is some(made) {
+  speaker_forms = @speaker_forms.filter(each => each.names == names)
+  if speaker_forms.is_empty() and @generate(names) is some(made) {
     return [Form { word: made.word, source: :generated, speaker: none, pieces: made.pieces }]
   }
 
-  given.map(each => @speaker_form(each))
+  speaker_forms.map(each => @form_of(each))
 }
 
 // What a request to build these names stands for.
 fn Language.meant(self, names: [Text]) -> List<Text> {
-  if @given.any(given => given.names == names) { return names }
+  if @speaker_forms.any(each => each.names == names) { return names }
   slot_names.flat_map(slot => {
     (if holds(slot, names) { names } else { @defaults[..] }).filter(name => has_label(name, slot))
   })
@@ -379,7 +396,7 @@ fn compare_with_model(seed: u64) {
   language = random_language(seed)
   lexicon = lexicon_of(language.tables())
   var rng = random.new(seed), generated = List<Form>()
-  var words = Set.of(language.given.map(given => given.word))
+  var words = Set.of(language.speaker_forms.map(each => each.word))
   for names in all_choices() {
     var meanings = meanings_of(names)
     rng.shuffle(edit meanings)
@@ -402,12 +419,12 @@ fn compare_with_model(seed: u64) {
 
   for word in words {
     found = results(lexicon, `"analyze":` + json.encode(typed(edit rng, word)))
-    given =
-      language.given.filter(each => each.word == word).map(each => language.speaker_form(each))
-    expect found.first_items(given.size) == given
+    speaker_forms =
+      language.speaker_forms.filter(each => each.word == word).map(each => language.form_of(each))
+    expect found.first_items(speaker_forms.size) == speaker_forms
 
     expected = generated.filter(form => form.word == word)
-    others = found[given.size..]
+    others = found[speaker_forms.size..]
     expect others.size == expected.size and expected.all(form => others.has(form))
     expect others.map(form => form.pieces.size).is_sorted()
   }
@@ -447,7 +464,7 @@ fn compare_finding_with_model(seed: u64) {
   language = random_language(seed)
   lexicon = lexicon_of(language.tables())
   var rng = random.new(seed), words = Set<Text>()
-  var built = language.given.map(given => (given.word, language.speaker_form(given)))
+  var built = language.speaker_forms.map(each => (each.word, language.form_of(each)))
   choices = all_choices()
   for names in choices {
     regular = language.generate(names) else continue
@@ -456,7 +473,7 @@ fn compare_finding_with_model(seed: u64) {
     built.append(generated.map(form => (form.word, form)))
   }
 
-  words.extend(language.given.map(given => given.word))
+  words.extend(language.speaker_forms.map(each => each.word))
   by_plain = built.group_by(((word, _)) => language.plain(word))
   for word in words {
     sent = language.misspelled(edit rng, word)
@@ -488,7 +505,7 @@ test "finding agrees with the model" (seed: u64) {
 test "the search offers no recipe that a `when` rules out" (seed: u64) {
   set_time_limit(120s)
   var language = random_language(seed)
-  language.given = []
+  language.speaker_forms = []
   for edit rule in language.rules { rule.left_piece = [] }  // The search doesn't check these.
 
   grammar = grammar_of(language.tables())

@@ -30,16 +30,16 @@ spec fn Request.finds(self, word: Str) -> Bool {
 }
 
 // Some speaker gave the word that the request asks about.
-spec fn Request.analyzes_given_word(self, lexicon: Lexicon) -> Bool {
-  @analyze is some(word)
-    and @analyzes(word)
-    and any given in lexicon.approved { normalize(given.word) == normalize(word) }
+spec fn Request.analyzes_speaker_word(self, lexicon: Lexicon) -> Bool {
+  @analyze is some(word) and @analyzes(word) and any speaker_form in lexicon.speaker_forms {
+    normalize(speaker_form.word) == normalize(word)
+  }
 }
 
 // Some speaker gave a form for just the stem and meanings that the request names.
-spec fn Request.names_given_form(self, lexicon: Lexicon) -> Bool {
-  @build is some(stem) and any given in lexicon.approved {
-    are_named(given.pieces, normalize(stem), @normal_meanings())
+spec fn Request.names_speaker_form(self, lexicon: Lexicon) -> Bool {
+  @build is some(stem) and any speaker_form in lexicon.speaker_forms {
+    are_named(speaker_form.pieces, normalize(stem), @normal_meanings())
   }
 }
 
@@ -61,19 +61,25 @@ pub proof fn speaker_is_never_overruled(
   at: Size,
   forms: List<Form>,
 ) {
-  require request.builds(stem), at < lexicon.approved.size
-  require are_named(lexicon.approved[at].pieces, normalize(stem), request.normal_meanings())
+  require request.builds(stem), at < lexicon.speaker_forms.size
+  require are_named(lexicon.speaker_forms[at].pieces, normalize(stem), request.normal_meanings())
   require forms == results(lexicon, request)
-  claim any form in forms { credits(form, lexicon.approved[at]) }
+  claim any form in forms { credits(form, lexicon.speaker_forms[at]) }
   claim every form in forms { form.source is :speaker }
-  claim forms == lexicon.build(lexicon.approved[at].recipe)
+  claim forms == lexicon.build(lexicon.speaker_forms[at].recipe)
 
-  given = lexicon.approved[at]
+  speaker_form = lexicon.speaker_forms[at]
   meanings = request.normal_meanings()
-  pieces_name_their_recipe(lexicon.grammar, given.recipe, given.pieces, normalize(stem), meanings)
-  prove lexicon.approved.filter(other => other.recipe == given.recipe).has(given)
-  prove lexicon.grammar.recipe(normalize(stem), meanings) == given.recipe
-  prove forms == lexicon.build(given.recipe)
+  pieces_name_their_recipe(
+    lexicon.grammar,
+    speaker_form.recipe,
+    speaker_form.pieces,
+    normalize(stem),
+    meanings,
+  )
+  prove lexicon.speaker_forms.filter(other => other.recipe == speaker_form.recipe).has(speaker_form)
+  prove lexicon.grammar.recipe(normalize(stem), meanings) == speaker_form.recipe
+  prove forms == lexicon.build(speaker_form.recipe)
 }
 
 // Rule 1. When I look up a word, I get all that speakers said of it, ahead of anything generated.
@@ -84,11 +90,11 @@ pub proof fn speakers_come_first(
   at: Size,
   forms: List<Form>,
 ) {
-  require request.analyzes(word), at < lexicon.approved.size
-  require normalize(lexicon.approved[at].word) == normalize(word)
+  require request.analyzes(word), at < lexicon.speaker_forms.size
+  require normalize(lexicon.speaker_forms[at].word) == normalize(word)
   require forms == results(lexicon, request)
   claim any position, form in forms {
-    credits(form, lexicon.approved[at])
+    credits(form, lexicon.speaker_forms[at])
       and every earlier in 0..position { forms[earlier].source is :speaker }
   }
 
@@ -101,13 +107,13 @@ pub proof fn incomplete_results_come_first(
   lexicon: Lexicon,
   request: Request,
   word: Str,
-  given: List<Form>,
+  first_forms: List<Form>,
   forms: List<Form>,
 ) {
   require request.analyzes(word)
-  require given == lexicon.speaker_analyses(normalize(word))
+  require first_forms == lexicon.speaker_analyses(normalize(word))
   require forms == results(lexicon, request)
-  claim given.size <= forms.size and every at, form in given { form == forms[at] }
+  claim first_forms.size <= forms.size and every at, form in first_forms { form == forms[at] }
 }
 
 // The same goes for a `find`.
@@ -115,21 +121,22 @@ pub proof fn incomplete_finds_come_first(
   lexicon: Lexicon,
   request: Request,
   word: Str,
-  given: List<Form>,
+  first_forms: List<Form>,
   forms: List<Form>,
 ) {
   require request.finds(word)
-  require given == look_up_given(lexicon, request)
+  require first_forms == look_up_speaker_forms(lexicon, request)
   require forms == results(lexicon, request)
-  claim given.size <= forms.size and every at, form in forms {
-    if at < given.size { form == given[at] } else { form.source is :generated }
+  claim first_forms.size <= forms.size and every at, form in forms {
+    if at < first_forms.size { form == first_forms[at] } else { form.source is :generated }
   }
 }
 
 // Rules 2 and 3, for every result of every request.
 pub proof fn result_is_honest(lexicon: Lexicon, request: Request, form: Form) {
   require results(lexicon, request).has(form)
-  claim is_labeled_generated(form) or any given in lexicon.approved { credits(form, given) }
+  claim is_labeled_generated(form)
+    or any speaker_form in lexicon.speaker_forms { credits(form, speaker_form) }
   claim shows_its_word(form)
   claim any recipe: Recipe {
     lexicon.grammar.is_recipe(recipe) and lexicon.grammar.are_pieces_of(recipe, form.pieces)
@@ -166,7 +173,7 @@ pub proof fn pieces_are_as_asked(
 ) {
   require request.builds(stem), lexicon.grammar.adds_defaults(request.normal_meanings(), meant)
   require results(lexicon, request).has(form)
-  claim if request.names_given_form(lexicon) {
+  claim if request.names_speaker_form(lexicon) {
     are_named(form.pieces, normalize(stem), request.normal_meanings())
   } else {
     are_named(form.pieces, normalize(stem), meant)
@@ -176,8 +183,8 @@ pub proof fn pieces_are_as_asked(
   named = lexicon.grammar.recipe(normalize(stem), meanings)
   recipe = lexicon.intended(named)
   prove lexicon.build(recipe).has(form)
-  given_form_has_named_recipe(lexicon, request, stem, named)
-  if not request.names_given_form(lexicon) {
+  speaker_form_has_named_recipe(lexicon, request, stem, named)
+  if not request.names_speaker_form(lexicon) {
     defaults_fill_as_named(lexicon.grammar, named, recipe, normalize(stem), meanings, meant)
   }
 
@@ -185,16 +192,28 @@ pub proof fn pieces_are_as_asked(
   pieces_name_their_recipe(lexicon.grammar, recipe, form.pieces, normalize(stem), meant)
 }
 
-proof fn given_form_has_named_recipe(lexicon: Lexicon, request: Request, stem: Str, named: Recipe) {
+proof fn speaker_form_has_named_recipe(
+  lexicon: Lexicon,
+  request: Request,
+  stem: Str,
+  named: Recipe,
+) {
   require request.builds(stem)
   require lexicon.grammar.recipe(normalize(stem), request.normal_meanings()) == named
-  claim request.names_given_form(lexicon) == any given in lexicon.approved { given.recipe == named }
+  claim request.names_speaker_form(lexicon)
+    == any speaker_form in lexicon.speaker_forms { speaker_form.recipe == named }
 
   meanings = request.normal_meanings()
-  prove every given in lexicon.approved {
-    are_named(given.pieces, normalize(stem), meanings) == (given.recipe == named)
+  prove every speaker_form in lexicon.speaker_forms {
+    are_named(speaker_form.pieces, normalize(stem), meanings) == (speaker_form.recipe == named)
   } by {
-    pieces_name_their_recipe(lexicon.grammar, given.recipe, given.pieces, normalize(stem), meanings)
+    pieces_name_their_recipe(
+      lexicon.grammar,
+      speaker_form.recipe,
+      speaker_form.pieces,
+      normalize(stem),
+      meanings,
+    )
   }
 }
 
@@ -207,7 +226,7 @@ pub proof fn defaults_are_as_if_named(
   stem: Str,
   named: Recipe,
 ) {
-  require short.builds(stem), full.builds(stem), not short.names_given_form(lexicon)
+  require short.builds(stem), full.builds(stem), not short.names_speaker_form(lexicon)
   require lexicon.grammar.is_recipe_for(named, normalize(stem), short.normal_meanings())
   require lexicon.grammar.adds_defaults(short.normal_meanings(), full.normal_meanings())
   require results(lexicon, short) returns _, results(lexicon, full) returns _
@@ -217,7 +236,7 @@ pub proof fn defaults_are_as_if_named(
   meanings = short.normal_meanings()
   meant = full.normal_meanings()
   recipe = lexicon.intended(named)
-  given_form_has_named_recipe(lexicon, short, stem, named)
+  speaker_form_has_named_recipe(lexicon, short, stem, named)
   defaults_fill_as_named(lexicon.grammar, named, recipe, normalize(stem), meanings, meant)
   prove lexicon.grammar.recipe(normalize(stem), meant) == recipe
   prove lexicon.intended(recipe) == recipe
@@ -245,12 +264,15 @@ pub proof fn empty_slot_is_reported(
   require request.builds(stem), reason == reason_refused(lexicon, request)
   require lexicon.grammar.is_recipe_for(named, normalize(stem), request.normal_meanings())
   require lexicon.grammar.is_filled_in(named, recipe), lexicon.grammar.is_first_empty(recipe, at)
-  require every given in lexicon.approved { given.recipe != named and given.recipe != recipe }
+  require every speaker_form in lexicon.speaker_forms {
+    speaker_form.recipe != named and speaker_form.recipe != recipe
+  }
+
   claim reason == BuildError.missing_meaning(lexicon.grammar.slots[at].name)
 
   prove lexicon.grammar.recipe(normalize(stem), request.normal_meanings()) == named
   prove lexicon.intended(named) == recipe
-  prove lexicon.approved.filter(given => given.recipe == recipe).size == 0
+  prove lexicon.speaker_forms.filter(each => each.recipe == recipe).size == 0
 }
 
 // A word that the tables can make is never refused, which the rules below would otherwise allow.

@@ -137,26 +137,26 @@ fn respond(lexicon: Lexicon, request: Request) -> Text {
 spec fn is_response_over_limit(text: Str, lexicon: Lexicon, request: Request) -> Bool {
   opaque
 
-  if request.analyze is some(word) and request.analyzes_given_word(lexicon) {
+  if request.analyze is some(word) and request.analyzes_speaker_word(lexicon) {
     is_page_for(text, request, lexicon.speaker_analyses(normalize(word)), :speakers_only)
   } else if request.find is some(word)
       and request.finds(word)
       and request.narrowing(lexicon) returns wanted
-      and lexicon.find_given(normalize(word), wanted).size > 0 {
-    is_page_for(text, request, lexicon.find_given(normalize(word), wanted), :speakers_only)
+      and lexicon.speaker_matches(normalize(word), wanted).size > 0 {
+    is_page_for(text, request, lexicon.speaker_matches(normalize(word), wanted), :speakers_only)
   } else {
     reply.is_refusal(text, request.id, :too_complex)
   }
 }
 
 // Returns the speakers' forms that a search's results would have begun with.
-fn look_up_given(lexicon: Lexicon, request: Request) -> List<Form> {
+fn look_up_speaker_forms(lexicon: Lexicon, request: Request) -> List<Form> {
   question = request.question() else return []
   match question {
     :analyze(word) => lexicon.speaker_analyses(word)
     :find(word) => {
       wanted = request.narrowing(lexicon) catch _ { return [] }
-      lexicon.find_given(word, wanted)
+      lexicon.speaker_matches(word, wanted)
     }
     :build(_) => []
   }
@@ -167,7 +167,7 @@ fn look_up_given(lexicon: Lexicon, request: Request) -> List<Form> {
 fn respond_over_limit(lexicon: Lexicon, request: Request) -> Text {
   claim is_response_over_limit(result, lexicon, request) and result.size <= request.size_limit()
 
-  forms = look_up_given(lexicon, request)
+  forms = look_up_speaker_forms(lexicon, request)
   if forms.is_empty() {
     return reply.refusal(request.id, :too_complex, "there are too many ways to read this word")
   }

@@ -124,11 +124,12 @@ test "a speaker's split is theirs even where the tables agree" {
 test "a form with no tense is built and analyzed without one, and requests don't take !" {
   var tables = example()
   tables.forms += "zufo,eat,i !tense,Speaker A,zu-fo,\n"
-  [given] = page_of(tables, `{"build":"eat","meanings":["i"]}`).results else panic("there's one")
-  expect given.word == "zufo" and given.speaker == "Speaker A"
-  expect given.pieces_source is some(:speaker)
-  expect given.pieces.map(piece => piece.sounds) == ["zu", "fo"]
-  expect page_of(tables, `{"analyze":"zufo"}`).results == [given]
+  page = page_of(tables, `{"build":"eat","meanings":["i"]}`)
+  [speaker_form] = page.results else panic("there's one")
+  expect speaker_form.word == "zufo" and speaker_form.speaker == "Speaker A"
+  expect speaker_form.pieces_source is some(:speaker)
+  expect speaker_form.pieces.map(piece => piece.sounds) == ["zu", "fo"]
+  expect page_of(tables, `{"analyze":"zufo"}`).results == [speaker_form]
 
   regular = page_of(tables, `{"build":"eat","meanings":["i","present"]}`).results
   expect regular.map(form => "{form.word} {form.source.name}") == ["zofe generated"]
@@ -428,13 +429,13 @@ test "a speaker's word with too many analyses gets their forms alone, however it
   set_time_limit(120s)
   sim.allow_panics(1)
   tables = with_costly_speakers()
-  given = ["m0", "m1"].flat_map(meaning => {
+  speaker_forms = ["m0", "m1"].flat_map(meaning => {
     page_of(tables, `{"build":"sleep","meanings":["` + meaning + `"]}`).results
   })
 
-  expect given.map(form => form.speaker) == ["A", "B"]
+  expect speaker_forms.map(form => form.speaker) == ["A", "B"]
   expect page_of(tables, `{"id":7,"analyze":" ZUB` + "a".repeat(20) + `"}`)
-    == Page { id: 7, total: 2, omitted: 0, incomplete: true, results: given }
+    == Page { id: 7, total: 2, omitted: 0, incomplete: true, results: speaker_forms }
 }
 
 test "a speaker's word whose analyses can be counted isn't marked as incomplete" {

@@ -1,6 +1,6 @@
 // Reads the tables that a language program keeps as CSV files, and refuses any with a mistake.
 import io
-import ./approved
+import ./speaker_forms
 import ./grammar { Condition, Entry, Grammar, Usage, Slot, stem_slot }
 import ./joining { Change, Rule }
 import ./letters { Letters }
@@ -305,12 +305,12 @@ pub fn Tables.forgiven_letters(self) -> Letters {
 pub fn Tables.parse(self) -> Parsed<Lexicon> {
   // The speakers' forms are just the rows of their table, in order.
   claim if succeeds and forms_layout.rows(@forms) returns rows {
-    result.value.approved.size == rows.size and every at, row in rows {
-      approved.is_from_row(result.value.approved[at], row, result.value.grammar)
+    result.value.speaker_forms.size == rows.size and every at, row in rows {
+      speaker_forms.is_from_row(result.value.speaker_forms[at], row, result.value.grammar)
     }
   }
 
   Parsed { value: grammar, warnings } = take @parse_grammar()
-  forms = approved.parse(forms_layout.rows(@forms), grammar)
+  forms = speaker_forms.parse(forms_layout.rows(@forms), grammar)
   Parsed { value: Lexicon(grammar, forms, @forgiven_letters()), warnings }
 }

@@ -1,6 +1,6 @@
 // Reads the rows of the table of forms that speakers gave.
 import ./grammar { Grammar, Piece, Recipe, adds_up, is_unsplit }
-import ./lexicon { Approved, Source }
+import ./lexicon { Source, SpeakerForm }
 import ./sheet { Row }
 import ./spelling { normalize }
 
@@ -134,26 +134,28 @@ spec fn credits_split(
 
 // The form has this row's word and speaker, and is for its stem and meanings. If the row splits the
 // word, the form shows sounds that add up to it.
-pub spec fn is_from_row(given: Approved, row: Row, grammar: Grammar) -> Bool {
-  given.word == row.text("word")
-    and given.speaker == row.text("speaker")
+pub spec fn is_from_row(speaker_form: SpeakerForm, row: Row, grammar: Grammar) -> Bool {
+  speaker_form.word == row.text("word")
+    and speaker_form.speaker == row.text("speaker")
     and row.list("stem").first() is some(stem)
-    and grammar.is_recipe_for(given.recipe, stem, meanings_of(row))
-    and says_what_is_empty(row, grammar, given.recipe)
-    and credits_split(given.pieces_source, given.pieces, row, grammar, given.recipe)
-    and (row.text("pieces") == "" or adds_up(given.pieces, given.normal_word))
+    and grammar.is_recipe_for(speaker_form.recipe, stem, meanings_of(row))
+    and says_what_is_empty(row, grammar, speaker_form.recipe)
+    and credits_split(
+      speaker_form.pieces_source, speaker_form.pieces, row, grammar, speaker_form.recipe,
+    )
+    and (row.text("pieces") == "" or adds_up(speaker_form.pieces, speaker_form.normal_word))
 }
 
-pub fn parse(rows: [Row], grammar: Grammar) -> List<Frozen<Approved>> {
+pub fn parse(rows: [Row], grammar: Grammar) -> List<Frozen<SpeakerForm>> {
   claim if succeeds {
-    every given in result { given.is_sound(grammar) }
+    every speaker_form in result { speaker_form.is_sound(grammar) }
   }
 
   claim if succeeds {
     result.size == rows.size and every at, row in rows { is_from_row(result[at], row, grammar) }
   }
 
-  var approved = List<Frozen<Approved>>(), seen = Set<(Recipe, Text, Text)>()
+  var speaker_forms = List<Frozen<SpeakerForm>>(), seen = Set<(Recipe, Text, Text)>()
   for row in rows {
     written = row.required_text("word")
     word = normalize(written)
@@ -166,7 +168,7 @@ pub fn parse(rows: [Row], grammar: Grammar) -> List<Frozen<Approved>> {
     }
 
     split = parse_pieces(row, grammar, recipe, word)
-    approved.push(Frozen.of(Approved {
+    speaker_forms.push(Frozen.of(SpeakerForm {
       recipe,
       word: written,
       normal_word: word,
@@ -176,5 +178,5 @@ pub fn parse(rows: [Row], grammar: Grammar) -> List<Frozen<Approved>> {
     }))
   }
 
-  approved
+  speaker_forms
 }
