@@ -23,10 +23,11 @@ HEADERS = {
     "forms": "word,stem,meanings,speaker",
     "letters": "letter,plain",
 }
-VOWELS = " ".join(v + tone for v in "aeiouv" for tone in ["", "\u0301", "\u0300", "\u0302"])
-A_VOWEL_DROPS = f"drop,{VOWELS},,,{VOWELS}"
-CONSONANTS = "b f h k m n p r s t w z ʔ"
-A_CONSONANT_DROPS = f"drop,{CONSONANTS},,,{CONSONANTS}"
+VOWELS = "aeiouv"
+TONES = ["", "\u0301", "\u0300", "\u0302"]
+TONED_VOWELS = [vowel + tone for vowel in VOWELS for tone in TONES]
+CONSONANTS = "bfhkmnprstwz"
+CLASSES = [f"class{n}" for n in range(28)]
 
 
 @contextlib.contextmanager
@@ -96,31 +97,87 @@ class Device:
                 return results
 
 
+def numbered(name, count, size):
+    return {f"{name}{n}": size for n in range(count)}
+
+
+# Each of these has a language's slots in order, with the number of meanings in each.
+UP_TO_THE_STEM = numbered("prefix", 7, size=2) | {"person": 70, "stem": 0}
+FULL_VERB = UP_TO_THE_STEM | {"aspect": 5} | numbered("suffix", 4, size=5)
+FULL_VERB |= {"tense": 7, "clitic": 10}
+
+
+class Language:
+    """Draws a large language's rows and requests. Its names are like s3 and tense.3."""
+
+    REQUIRED = ["person", "stem", "aspect", "tense"]
+
+    def __init__(self, rng, sizes, consonants=CONSONANTS):
+        self.rng, self.sizes, self.consonants = rng, sizes, consonants
+
+    def sounds(self, count, between=None):
+        """Returns this many consonants, with a vowel between them and perhaps one at each end."""
+        start, end = (self.rng.choice(["", self.rng.choice(VOWELS)]) for _ in range(2))
+        vowel = between or self.rng.choice(VOWELS)
+        return start + vowel.join(self.rng.choices(self.consonants, k=count)) + end
+
+    def slots(self):
+        return [f"{slot},{'yes' if slot in self.REQUIRED else 'no'}" for slot in self.sizes]
+
+    def affixes(self, rows):
+        """For each of a slot's meanings, `rows(slot)` gives the form and `when` of each row."""
+        return [
+            f"{slot},{slot}.{n},{form},gloss,{when}"
+            for slot, size in self.sizes.items()
+            for n in range(size)
+            for form, when in rows(slot)
+        ]
+
+    def whens(self, labels):
+        """Returns two conditions, and then a blank one for any other word."""
+        return self.rng.sample(labels, 2) + [""]
+
+    def meanings(self, chance=None):
+        """Fills every slot, or else the required ones and each other with this chance."""
+        slots = [
+            slot
+            for slot in self.sizes
+            if chance is None or slot in self.REQUIRED or self.rng.random() < chance
+        ]
+        slots.remove("stem")
+        return [f"{slot}.{self.rng.randrange(self.sizes[slot])}" for slot in slots]
+
+
+def stems_in_classes(count, form):
+    return [f"s{n},{form(n)},gloss,,{CLASSES[n % len(CLASSES)]}" for n in range(count)]
+
+
+def drop_before_another(sounds):
+    """Returns the rule that any of these sounds drops before any of them."""
+    return f"drop,{' '.join(sounds)},,,{' '.join(sounds)}"
+
+
 def a_class_uses_a_whole_dictionary():
     rng = random.Random(1)
+    language = Language(rng, UP_TO_THE_STEM | numbered("suffix", 4, size=6) | {"tense": 5})
 
-    def sounds(syllables):
+    # These have just the sounds that the rules change.
+    def syllables(count):
         start = rng.choice(["", "", "a", "e"])
-        return start + "".join(rng.choice("bfprz") + rng.choice("aeiou") for _ in range(syllables))
-
-    sizes = {f"prefix{n}": 2 for n in range(7)} | {"person": 70, "stem": 0}
-    sizes |= {f"suffix{n}": 6 for n in range(4)} | {"tense": 5}
-    required = ["person", "stem", "tense"]
-
-    def random_meanings():
-        slots = [slot for slot in sizes if slot in required or rng.random() < 0.3]
-        return [f"{slot}.{rng.randrange(sizes[slot])}" for slot in slots if slot != "stem"]
+        return start + "".join(rng.choice("bfprz") + rng.choice("aeiou") for _ in range(count))
 
     with server(
-        slots=[f"{slot},{'yes' if slot in required else 'no'}" for slot in sizes],
-        stems=[f"s{n},{sounds(3)},gloss,tense.{t}" for n in range(10_000) for t in range(5)],
-        affixes=[f"{s},{s}.{n},{sounds(2)},gloss" for s in sizes for n in range(sizes[s])],
+        slots=language.slots(),
+        stems=[f"s{n},{syllables(3)},gloss,tense.{t}" for n in range(10_000) for t in range(5)],
+        affixes=language.affixes(lambda slot: [(syllables(2), "")]),
         rules=[f"merge,{v},{c},{c}{c}," for v in "iou" for c in "bfprz"] + ["drop,a e i o u,,,a e"],
-        forms=[f"{sounds(6)},s{n % 10_000},person.{n % 70} !tense,Speaker" for n in range(50_000)],
+        forms=[
+            f"{syllables(6)},s{n % 10_000},person.{n % 70} !tense,Speaker" for n in range(50_000)
+        ],
     ):
         devices = [Device(n) for n in range(100)]
         for n, device in enumerate(devices):
-            device.send(id=n, build=f"s{n * 100}", meanings=random_meanings(), max_bytes=4000)
+            device.send(id=n, build=f"s{n * 100}", meanings=language.meanings(0.3), max_bytes=4000)
         replies = [device.receive() for device in devices]
 
         for n, (device, reply) in enumerate(zip(devices, replies)):
@@ -137,84 +194,61 @@ def a_class_uses_a_whole_dictionary():
 
 def short_affixes_vary_by_class_and_meaning():
     rng = random.Random(1)
-    vowels = "a e i o u v"
+    language = Language(rng, FULL_VERB)
+    labels = CLASSES + [f"{slot}.{n}" for slot in ["person", "aspect", "tense"] for n in range(5)]
 
-    def sounds(consonants):
-        start, end = (rng.choice(["", rng.choice(vowels.split())]) for _ in range(2))
-        return start + "a".join(rng.choices("bfhkmnprstwz", k=consonants)) + end
-
-    def affix(when):
+    def short_form(when):
         chance = rng.random()
         if when and chance < 0.1:
             return ""
-        return rng.choice(vowels.split()) if chance > 0.85 else sounds(rng.choice([1, 1, 2]))
+        return rng.choice(VOWELS) if chance > 0.85 else language.sounds(rng.choice([1, 1, 2]), "a")
 
-    sizes = {f"prefix{n}": 2 for n in range(7)} | {"person": 70, "stem": 0, "aspect": 5}
-    sizes |= {f"suffix{n}": 5 for n in range(4)} | {"tense": 7, "clitic": 10}
-    required = ["person", "stem", "aspect", "tense"]
-    classes = [f"class{n}" for n in range(28)]
-    labels = classes + [f"{slot}.{n}" for slot in ["person", "aspect", "tense"] for n in range(5)]
+    def rows(slot):
+        whens = CLASSES if slot == "aspect" else language.whens(labels)
+        return [(short_form(when), when) for when in whens]
 
     with server(
-        slots=[f"{slot},{'yes' if slot in required else 'no'}" for slot in sizes],
-        stems=[f"s{n},{sounds(rng.randint(2, 4))},gloss,,{classes[n % 28]}" for n in range(2000)],
-        affixes=[
-            f"{slot},{slot}.{n},{affix(when)},gloss,{when}"
-            for slot in sizes
-            for n in range(sizes[slot])
-            for when in (classes if slot == "aspect" else rng.sample(labels, 2) + [""])
-        ],
-        rules=[f"drop,{vowels},,,{vowels}"],
+        slots=language.slots(),
+        stems=stems_in_classes(2000, lambda n: language.sounds(rng.randint(2, 4), "a")),
+        affixes=language.affixes(rows),
+        rules=[drop_before_another(VOWELS)],
     ):
         device = Device(0)
         for n in range(50):
-            slots = [slot for slot in sizes if slot in required or rng.random() < 0.15]
-            meanings = [f"{slot}.{rng.randrange(sizes[slot])}" for slot in slots if slot != "stem"]
+            meanings = language.meanings(0.15)
             [form] = device.ask(build=f"s{n}", meanings=meanings, max_bytes=4000)["results"]
             assert form in device.all_analyses(form["word"])
 
 
 def a_learner_leaves_out_every_mark():
     rng = random.Random(1)
-    tones = ["", "\u0301", "\u0300", "\u0302"]
-    vowels = [vowel + tone for vowel in "aeiouv" for tone in tones]
+    language = Language(rng, FULL_VERB, CONSONANTS + "ʔ")
 
-    def sounds(consonants):
-        start, end = (rng.choice(["", rng.choice("aeiouv")]) for _ in range(2))
-        return start + rng.choice("aeiouv").join(rng.choices("bfhkmnprstwzʔ", k=consonants)) + end
-
-    def marked(form):
-        marks = [tone + length for tone in tones for length in ["", "", ":"]]
-        return "".join(c + rng.choice(marks) if c in "aeiouv" else c for c in form)
+    def marked(sounds):
+        marks = [tone + length for tone in TONES for length in ["", "", ":"]]
+        return "".join(c + rng.choice(marks) if c in VOWELS else c for c in sounds)
 
     def plain(word):
         letters = unicodedata.normalize("NFD", word)
         return "".join(c for c in letters if not unicodedata.combining(c) and c not in "ʔ:")
 
-    sizes = {f"prefix{n}": 2 for n in range(7)} | {"person": 70, "stem": 0, "aspect": 5}
-    sizes |= {f"suffix{n}": 5 for n in range(4)} | {"tense": 7, "clitic": 10}
-    required = ["person", "stem", "aspect", "tense"]
-    classes = [f"class{n}" for n in range(28)]
+    # An affix's rows differ only in their marks, as do the sounds that a class's rules change.
+    def rows(slot):
+        sounds = language.sounds(rng.choice([0, 1, 1, 2]))
+        whens = CLASSES if slot == "aspect" else language.whens(CLASSES)
+        return [(marked(sounds), when) for when in whens]
 
-    # An affix's forms differ only in their marks, as do the sounds that a class's rules change.
     with server(
-        slots=[f"{slot},{'yes' if slot in required else 'no'}" for slot in sizes],
-        stems=[f"s{n},{marked(sounds(2 + n % 3))},gloss,,{classes[n % 28]}" for n in range(10_000)],
-        affixes=[
-            f"{slot},{slot}.{n},{marked(form)},gloss,{when}"
-            for slot in sizes
-            for n in range(sizes[slot])
-            for form in [sounds(rng.choice([0, 1, 1, 2]))]
-            for when in (classes if slot == "aspect" else rng.sample(classes, 2) + [""])
-        ],
-        rules=[f"tone,{v[0]},,{v},,{name}" for v, name in zip(vowels, classes)]
-        + [f"merge,{' '.join(vowels)},{v},{v}" for v in vowels],
+        slots=language.slots(),
+        stems=stems_in_classes(10_000, lambda n: marked(language.sounds(2 + n % 3))),
+        affixes=language.affixes(rows),
+        rules=[f"tone,{v[0]},,{v},,{name}" for v, name in zip(TONED_VOWELS, CLASSES)]
+        + [f"merge,{' '.join(TONED_VOWELS)},{v},{v}" for v in TONED_VOWELS],
         letters=["ʔ,", ":,"],
     ):
         device = Device(0)
         for n in range(50):
-            slots = [slot for slot in sizes if slot in required or rng.random() < 0.15]
-            meanings = [f"{slot}.{rng.randrange(sizes[slot])}" for slot in slots if slot != "stem"]
+            meanings = language.meanings(0.15)
             [form] = device.ask(build=f"s{n}", meanings=meanings, max_bytes=4000)["results"]
             typed = plain(form["word"])
             form["match"] = "exact" if typed == form["word"] else "loose"
@@ -227,34 +261,23 @@ def a_learner_leaves_out_every_mark():
 
 def a_learner_leaves_out_glottal_stops(seed):
     rng = random.Random(seed)
+    sizes = UP_TO_THE_STEM | numbered("suffix", 8, size=5) | {"tense": 7}
+    language = Language(rng, sizes, CONSONANTS + "ʔ")
 
-    def sounds(consonants):
-        start, end = (rng.choice(["", rng.choice("aeiouv")]) for _ in range(2))
-        return start + rng.choice("aeiouv").join(rng.choices("bfhkmnprstwzʔ", k=consonants)) + end
-
+    # A bare ʔ is forgiven, and makes the consonant before it drop.
     def affix():
-        return "ʔ" if rng.random() < 0.05 else sounds(rng.choice([1, 2, 2]))
+        return "ʔ" if rng.random() < 0.05 else language.sounds(rng.choice([1, 2, 2]))
 
-    sizes = {f"prefix{n}": 2 for n in range(7)} | {"person": 70, "stem": 0}
-    sizes |= {f"suffix{n}": 5 for n in range(8)} | {"tense": 7}
-    required = ["person", "stem", "tense"]
-    classes = [f"class{n}" for n in range(28)]
     with server(
-        slots=[f"{slot},{'yes' if slot in required else 'no'}" for slot in sizes],
-        stems=[f"s{n},{sounds(2 + n % 3)},gloss,,{classes[n % 28]}" for n in range(3000)],
-        affixes=[
-            f"{slot},{slot}.{n},{affix()},gloss,{when}"
-            for slot in sizes
-            for n in range(sizes[slot])
-            for when in rng.sample(classes, 2) + [""]
-        ],
-        rules=[A_CONSONANT_DROPS, A_VOWEL_DROPS],
+        slots=language.slots(),
+        stems=stems_in_classes(3000, lambda n: language.sounds(2 + n % 3)),
+        affixes=language.affixes(lambda slot: [(affix(), w) for w in language.whens(CLASSES)]),
+        rules=[drop_before_another(language.consonants), drop_before_another(TONED_VOWELS)],
         letters=["ʔ,"],
     ):
         device = Device(0)
         for n in range(10):
-            slots = [slot for slot in sizes if slot in required or rng.random() < 0.15]
-            meanings = [f"{slot}.{rng.randrange(sizes[slot])}" for slot in slots if slot != "stem"]
+            meanings = language.meanings(0.15)
             [form] = device.all_results(build=f"s{n}", meanings=meanings)
             typed = form["word"].replace("ʔ", "")
             form["match"] = "exact" if typed == form["word"] else "loose"
@@ -272,7 +295,7 @@ def each_stem_has_its_own_aspects():
         slots=["stem,yes", "aspect,yes", "repetition,no", "tense,yes"],
         stems=[f"v{i},{''.join(stem)},gloss" for i, stem in zip(range(10_000), stems)],
         affixes=aspects + ["repetition,again,i,gloss", "tense,past,ef,gloss"],
-        rules=[A_VOWEL_DROPS],
+        rules=[drop_before_another(TONED_VOWELS)],
     ):
         device = Device(0)
         for stem, word in [("v0", "bababef"), ("v9999", "muzuzef")]:
@@ -289,32 +312,26 @@ def each_stem_has_its_own_aspects():
 def an_affix_has_any_number_of_rows(slot, when):
     """Each of the slot's meanings has a row for every stem, which `when` picks by its number."""
     rng = random.Random(slot)
-
-    def sounds(consonants):
-        start, end = (rng.choice(["", rng.choice("aeiouv")]) for _ in range(2))
-        return start + rng.choice("aeiouv").join(rng.choices("bfhkmnprstwz", k=consonants)) + end
+    sizes = {"prefix": 2, "person": 5, "stem": 0, "aspect": 5, "suffix": 5, "tense": 5}
+    language = Language(rng, sizes)
 
     def affix():
-        return rng.choice(["", *"aeiouv"]) if rng.random() < 0.8 else sounds(1)
+        return rng.choice(["", *VOWELS]) if rng.random() < 0.8 else language.sounds(1)
 
-    sizes = {"prefix": 2, "person": 5, "stem": 0, "aspect": 5, "suffix": 5, "tense": 5}
-    required = ["person", "stem", "aspect", "tense"]
+    def rows(name):
+        whens = [when.format(n) for n in range(10_000)] if name == slot else [""]
+        return [(affix(), each) for each in whens]
+
     with server(
-        slots=[f"{name},{'yes' if name in required else 'no'}" for name in sizes],
-        stems=[f"s{n},{sounds(2 + n % 3)},gloss" for n in range(10_000)],
-        affixes=[
-            f"{name},{name}.{n},{affix()},gloss,{condition}"
-            for name in sizes
-            for n in range(sizes[name])
-            for condition in ([when.format(i) for i in range(10_000)] if name == slot else [""])
-        ],
-        rules=[A_VOWEL_DROPS],
+        slots=language.slots(),
+        stems=[f"s{n},{language.sounds(2 + n % 3)},gloss" for n in range(10_000)],
+        affixes=language.affixes(rows),
+        rules=[drop_before_another(TONED_VOWELS)],
     ):
         device = Device(0)
         with within(seconds=15):  # At their limit, these 40 lookups would take 80.
             for stem in rng.sample(range(10_000), 20):
-                meanings = [f"{name}.{rng.randrange(n)}" for name, n in sizes.items() if n]
-                [form] = device.all_results(build=f"s{stem}", meanings=meanings)
+                [form] = device.all_results(build=f"s{stem}", meanings=language.meanings())
                 assert form in device.all_analyses(form["word"])
                 assert form | {"match": "exact"} in device.all_results(find=form["word"])
 
@@ -409,14 +426,12 @@ def a_flood_holds_nobody_up(addresses):
 def a_stranger_holds_nobody_up():
     with server("--allow", "127.0.0.1/32", **ALIKE_SLOTS):
         device, stranger = Device(0), Device(1)
-        start = time.monotonic()
-        for _ in range(50):
-            for _ in range(100):
-                stranger.send(analyze="zub")
-            assert device.ask(analyze="zub")["total"] == 1
+        with within(seconds=3):
+            for _ in range(50):
+                for _ in range(100):
+                    stranger.send(analyze="zub")
+                assert device.ask(analyze="zub")["total"] == 1
 
-        seconds = time.monotonic() - start
-        assert seconds < 3, f"5,000 datagrams from a stranger took {seconds:.1f} s"
         assert stranger.count_waiting_replies() == 0
 
 
