@@ -1,24 +1,35 @@
 # Verb Pieces Lookup
 
-A UDP server that builds and takes apart Cherokee verb forms, from tables written by speakers. It
-shows each piece of a word, and the sound changes between them. It comes with no Cherokee of its
-own: the vocabulary in example/ and in the tests is invented.
+A Cherokee verb carries much of its meaning in prefixes and suffixes, so learners often can't find
+it in a dictionary. This is a UDP server that helps them, from tables that speakers write. A
+classroom device sends it a word to take apart, or asks it to build one. The reply shows each piece
+of the word, and the sound changes between them.
+
+The server comes with no Cherokee of its own. The vocabulary in example/ and in the tests is
+invented, and in it `zo` + `pira` + `ef` makes `zopiréf`, "I walked". That word shows the terms that
+this page uses:
+- A *stem* is the core of a verb. The stem named `walk` sounds like `pira`.
+- An *affix* is a prefix or a suffix, and its name is a *meaning*. The meaning `i` is the prefix
+  `zo`, and `past` is the suffix `ef`. Stems and affixes are a word's *pieces*.
+- A *slot* is a place in the word that holds at most one piece. Here the slots `person`, `stem` and
+  `tense` are filled. Those are required, and others, such as `negation`, may stay empty.
+- A *rule* changes sounds where two pieces meet. Here `a` and `e` merge into `é`.
+- A *speaker's form* is a whole word that a speaker gave for a stem and its meanings. It always
+  takes the place of the *generated* form, which the server makes from the pieces and rules.
+
+## Running it
+Build the server, and start it on the example's tables:
 
     stet build
     tmp/main --listen 127.0.0.1:9000 --tables example
 
-Then ask it something, from bash in another terminal:
+Then, from bash in another terminal, ask it to build "I walked":
 
     exec 3<>/dev/udp/127.0.0.1/9000
     echo '{"id":1,"build":"walk","meanings":["i","past"]}' >&3
     dd bs=64k count=1 status=none <&3
 
-To serve a classroom, listen on `0.0.0.0:9000`. There's no sign-in or encryption, so the server only
-answers loopback, private and link-local addresses. To choose the networks yourself, add
-`--allow 192.0.2.0/24` for each.
-
-## Requests and replies
-Each is one datagram of JSON. The request above and `{"id":1,"analyze":"zopiréf"}` both get this:
+It sends this reply, all on one line:
 
 ```json
 {"id":1,"total":1,"omitted":0,"results":[
@@ -29,21 +40,36 @@ Each is one datagram of JSON. The request above and `{"id":1,"analyze":"zopiréf
      "change":{"rule":"a and e merge","left":"a","right":"e","becomes":"é"}}]}]}
 ```
 
+To take the word apart, send `{"id":1,"analyze":"zopiréf"}`, which gets the same reply.
+
+To serve a classroom, listen on `0.0.0.0:9000`. There's no sign-in or encryption, so the server only
+answers loopback, private and link-local addresses. To choose the networks yourself, add
+`--allow 192.0.2.0/24` for each.
+
+## Requests and replies
+Each is one datagram of JSON. A request has exactly one of `analyze`, `build` and `find`.
+
 | A request's field | What it is |
 |-|-|
 | `analyze` | A word to take apart |
-| `build`, `meanings` | Or else a stem's name, and a list of meanings in any order. A slot that's left out gets its default |
-| `find`, `stem`, `meanings` | Or else a word in everyday spelling, with an optional stem's name and meanings to narrow it |
+| `build` | The name of the stem to build a word from |
+| `find` | A word in everyday spelling, which may lack its accents |
+| `meanings` | A list of meanings in any order, to build with or to narrow a `find` |
+| `stem` | A stem's name, to narrow a `find` |
 | `id` | An optional whole number, which the reply repeats |
 | `max_bytes` | The largest reply to send, from 512 to 65507. The default is 1400 |
 | `skip` | How many results to pass over. The default is 0 |
 
 - Any of those fields may be null, which counts as left out.
+- It's a `bad_request` to ask for two things, to send `stem` without `find`, or to send a meaning
+  with `analyze`.
+- An `analyze` lists speakers' forms first, and then generated ones, with the fewest pieces first.
 - `source` is `"generated"` or `"speaker"`. A speaker's form also has `speaker`, with their name.
 - If a speaker's form shows its pieces' sounds, `pieces_source` says who split it. That's `"speaker"`
   if their row has `pieces`, even where the tables agree, and `"generated"` if the tables did. An
   unsplit form and a generated one have no such field.
-- A piece's `change` is what happened where it met the pieces before it.
+- A piece's `form` is its sounds, and its `change` is what happened where it met the pieces before
+  it.
 - `omitted` is how many more results didn't fit. Ask again with `skip` to get them, or with a larger
   `max_bytes` if not even one fit.
 - `"incomplete":true` says that analyzing or finding ran out of time or memory, so the generated
@@ -68,13 +94,12 @@ rules still work on the true sounds, so forgiving a spelling never makes a new w
 - `{"find":"zopiref","stem":"walk","meanings":["past"]}` keeps only results with that stem and all
   those meanings, and `total` counts those. Either field can be left out, as can required slots.
   The names are matched as in building, so their accents count.
-- `find` with `analyze` or `build` is a `bad_request`, and so is `stem` with either of those.
 
 ## The tables
-They're five CSV files in UTF-8, which a spreadsheet can save, and an optional sixth. Start from a
-copy of example/. The server reads them as it starts, and if it finds a mistake it names the file
-and row, and exits with 2. Columns in *italics* can be left out, and any table can have a *notes*
-column. A cell lists several things with spaces between them.
+The tables are five CSV files in UTF-8, which a spreadsheet can save, and an optional sixth. Start
+from a copy of example/. The server reads them as it starts, and if it finds a mistake it names the
+file and row, and exits with 2. Columns in *italics* can be left out, and any table can have a
+*notes* column. A cell lists several things with spaces between them.
 
 A cell with a line break anywhere in it is a mistake, even under *notes*, since two stray quotes
 would make one such cell of all the rows between them. A quoted cell on one line is fine.
@@ -91,17 +116,29 @@ would make one such cell of all the rows between them. A quoted cell on one line
 **Slots** are listed in the order of the word, and one is named `stem`. Each holds at most one piece.
 `required` is yes or no.
 
-A required slot, other than the stem's, can have one of its own meanings as its `default`. If a
-`build` request has no meaning for that slot, the reply is the one that naming the default would
-get, and shows its piece like any other. So with `they` for person and `present` for tense,
-`{"build":"walk"}` gives `apira`. The first required slot that's still empty gets
-`missing_meaning`, which goes ahead of `no_form`. Defaults change nothing for `analyze` or `find`,
-and aren't added to the rows of forms.csv.
+A required slot, other than the stem's, can have one of its own meanings as its `default`. The
+example has none, so there `{"build":"walk"}` gets `missing_meaning`. With this as slots.csv, it
+gives `apira`:
 
-**Stems and affixes** are written without hyphens, and an affix with a blank form is silent. A
-piece's *labels* are its name, its slot and its classes. If it has several forms, give it a row for
-each, and the first whose `when` holds is used. `state !past` holds if some piece of the word has
-the label `state`, and none has `past`.
+    slot,required,default
+    negation,no,
+    person,yes,they
+    stem,yes,
+    repetition,no,
+    tense,yes,present
+
+A `build` uses no defaults if a speaker gave a form for exactly the stem and meanings that it names.
+Otherwise it uses the default of every slot that it leaves empty, even if using just some would lead
+to a speaker's form, and the reply is the one that naming them would get. The first required slot
+that's still empty gets `missing_meaning`, which goes ahead of `no_form`. Defaults change nothing
+for `analyze` or `find`, and aren't added to the rows of forms.csv.
+
+**Stems and affixes** have their sounds under `form`, without hyphens, and an affix with a blank
+`form` is silent. The `gloss` is the translation that a learner is shown. A *class* is a name of
+your own for a group of pieces, and a piece's *labels* are its name, its slot and its classes. If a
+piece sounds different in different words, give it a row for each way, and the first whose `when`
+holds is used. `state !past` holds if some piece of the word has the label `state`, and none has
+`past`.
 
 A class that no `when`, `left_piece` or `right_piece` names, with or without `!`, may be misspelled.
 As the server starts, it warns of each in one line on standard error, and goes on. The line has the
@@ -153,59 +190,42 @@ no `plain` may contain a letter that has a row.
   server has 1,024. With 2,048 under way, the server reads no more until one is done.
 
 ## What's proved, and what's tested
-**Proved,** for any tables once they're read. The proofs don't say that a reply comes, or that a
-lookup finishes. Any request may get `internal_error`, or go over its limits and get `too_complex`
-or an `incomplete` page. So the rules on which results you get are for lookups that finish.
+In short, it's proved that a speaker's form always goes ahead of a generated one and is labeled as
+theirs, that a built word can be analyzed and found again, that every result is a word that the
+server builds, and that a reply fits the device and counts its results or says that it's incomplete.
+It isn't proved that a lookup stays within its limits, or that a reply comes.
 
-Building:
-- If speakers gave forms for a stem and meanings, you get exactly those. Otherwise, if the tables
-  can make a word for them, you get a generated one.
-- The word has the stem and every meaning that you named, once each. A default never replaces one.
-- If a speaker gave a form for exactly what you named, no default is added. Otherwise you get the
-  same results or refusal as if you'd named the default of each slot that you left empty. That's
-  proved where your names are known and don't conflict.
-- You never get `missing_meaning` for an optional slot, or for one that has a default.
-- If a required slot is still empty after the defaults, you get `missing_meaning` for the first such
-  slot, and never `no_form`. Only a speaker's form, an unknown name or a conflict comes before that.
+Reading the tables, choosing each piece's sounds and the right rule, and deciding which spellings
+count as the same are only tested. `stet prove` checks the proofs, and `stet test --scripts` runs
+the tests.
 
-Analyzing:
-- All the forms that speakers gave for the word come first. Generated ones follow, each once, with
-  the fewest pieces first.
-- Analyzing a word that was built recovers the same pieces and sound changes.
-- Every analysis is of the word that you sent, and building its stem and meanings gives it again.
-
-Finding:
-- A word that was built is found by any spelling with the same plain spelling, unless you narrow by
-  a name that it doesn't have.
-- Every result has your word's plain spelling, and the names that you narrowed by. Apart from
-  `match`, it's a form that building its stem and meanings gives.
-- A result is `"exact"` if analyzing your word would list it, and otherwise `"loose"`. Other
-  requests give no `match`.
-- The results are in the order given above, and no row of forms.csv or generated form comes twice.
-
-Every result:
+### In more detail
+**Proved,** for any tables once they're read. Any request may get `internal_error`, or go over its
+limits and get `too_complex` or an `incomplete` page. So the rules on which results you get are for
+lookups that finish.
+- Building gives exactly the speakers' forms if there are any, and otherwise a generated word if the
+  tables can make one. The word has the stem and every meaning that you named, once each. Defaults
+  and `missing_meaning` work as described above, where your names are known and don't conflict. You
+  never get `missing_meaning` for a slot that's optional or has a default.
+- Analyzing a word that was built recovers the same pieces and sound changes. Every analysis is of
+  the word that you sent, and building its stem and meanings gives it again.
+- Finding gets a built word by any spelling with the same plain spelling, unless you narrow it away.
+  Every result has your word's plain spelling and the names that you narrowed by, is a form that
+  building gives, and has the right `match`. Other requests give no `match`.
+- Analyzing and finding list their results in the order given above, and none comes twice.
 - A form labeled as a speaker's has the word, speaker, stem and meanings of its own row of
-  forms.csv. It leaves a required slot empty only where the row says so with `!`. All other forms
-  are labeled as generated.
-- A speaker's form has `pieces_source` `"speaker"` if its row has `pieces`. If not, and the tables
-  make the same word, it has `"generated"` and the tables' pieces. Otherwise it's unsplit, with no
-  `pieces_source` and no sounds. A generated form never has that field.
-- The pieces are in the order of the slots, and each has its own slot and gloss.
-- The pieces and sound changes add up to the word, unless it's unsplit. A speaker's word may differ
-  from them in how it was typed, such as its capitals.
-
-Every reply:
-- It's a refusal, or a page of the results in order, and it's within `max_bytes`. A page ends early
-  only if the next result wouldn't fit.
-- It repeats your `id`, if that's written in plain digits and fits a signed 64-bit integer.
-- `total` and `omitted` count all the results exactly, unless the page is marked `incomplete`.
-- If an `analyze` or a `find` goes over its limits, and speakers' forms are among its results, it
-  never gets `too_complex`. It gets an `incomplete` page that lists and counts just those forms.
+  forms.csv, and the right `pieces_source`. It leaves a required slot empty only where the row says
+  so with `!`. All other forms are labeled as generated.
+- The pieces are in the order of the slots, and each has its own slot and gloss. They and the sound
+  changes add up to the word, unless it's unsplit. A speaker's word may differ from them in how it
+  was typed, such as its capitals.
+- A reply is a refusal or a page of the results, and is within `max_bytes`. A page ends early only
+  if the next result wouldn't fit, and its counts are exact unless it's `incomplete`. A reply
+  repeats your `id`, if that's written in plain digits and fits a signed 64-bit integer.
+- An `analyze` or a `find` that goes over its limits gets an `incomplete` page of just the speakers'
+  forms, if any are among its results, and never `too_complex`.
 - A datagram gets at most one reply, which goes to its sender, and only after the check of networks
   has passed. The check itself is only tested.
-
-src/promises.stet states these rules for requests, and `answer` in src/protocol.stet ties them to
-the reply.
 
 **Checked as it runs.** The proofs rely on these checks, and only tests show that they pass:
 - As the server starts, that one required slot holds the stems, that the names of stems and meanings
@@ -225,8 +245,8 @@ words from many devices can take about 600 MB for each core.
   or left out. The rules on results start from a request that was accepted.
 - Which spellings count as the same word, and each character's plain spelling. The proofs take both
   from the code. They're tried on every assigned character of Unicode.
-- Choosing the right form of a piece and the right rule, and splitting a speaker's word where they
-  did. Whole replies are compared with a slow model, on random languages.
+- Choosing the right sounds for a piece and the right rule, and splitting a speaker's word where
+  they did. Whole replies are compared with a slow model, on random languages.
 - That an ordinary word stays within the limits, on several large invented languages. In some, each
   of 10,000 stems has its own affix rows. In others, consonants drop and some affixes are just a
   letter that letters.csv drops.
@@ -235,3 +255,10 @@ words from many devices can take about 600 MB for each core.
 - Taking turns, and dropping a request that's late or that comes in a flood. test/run.py also runs
   the built server with 10,000 stems and 100 devices, and floods it with costly words and with a
   stranger's datagrams.
+
+## Reading the code
+A request goes from src/server.stet to src/protocol.stet, which asks src/lexicon.stet for its
+results. Words are built in src/grammar/generating.stet, analyzed in src/search.stet and found in
+src/loose.stet, and src/tables.stet reads the tables. NOTES.md lists the rules that must always
+hold. src/promises.stet states those on results as claims, and `answer` in src/protocol.stet ties
+them to the reply.
